@@ -1,0 +1,40 @@
+# Notes
+
+## Open questions
+- **May a resident keep the cradle away for good?** The brief sets no limit on private hours, so there's none on their length. Someone who reserves every working hour stops their whole strip from being cleaned, and the supervisor only sees that there's no time to start.
+- **May supervisors see private hours?** The brief only hides them from neighbors. Here supervisors aren't shown them either. They do see which starting times are ruled out, and on a strip with few residents they could work out whose hours those are. That's why a supervisor can't also be a resident.
+
+## Rules that must always hold
+1. The cradle is never planned outside a home during its private hours. That goes for every strip that the home has windows on, so for both sides of a corner apartment.
+2. If a descent and private hours clash, whichever reached the server first stands, and the other is refused.
+3. Nobody is shown private hours but the person who reserved them.
+4. Nobody else can reserve or release your private hours. They end when you're moved out.
+5. There's one cradle, so it's never booked for two strips at once.
+6. A descent is booked for the future, from the top floor, at the tower's pace.
+7. Only supervisors change the tower, its apartments, who lives in them, and the descents.
+8. Every apartment's windows are on the tower, and every resident's apartment exists.
+
+| Who | Sees | Does |
+|-|-|-|
+| A visitor | The sign-in form | Creates an account |
+| A newcomer | Nothing about the tower | Says which apartment is theirs, and waits for a supervisor |
+| A resident | Their own home, when the cradle will pass it, and their own private hours | Reserves and releases private hours |
+| A supervisor | The tower, apartments, residents, strips, starting times and descents | Records the tower and its apartments, moves people in and out, and books, moves, calls off and signs off descents |
+| An admin | What a supervisor sees | What a supervisor does, and gives out roles |
+
+## Other rules
+- Every date and time is Dubai's, wherever the reader is.
+- Floors count from 1. A strip is named by its side and its place from the left as seen from outside, such as N1.
+- Times include their start and not their end, so hours that end at 09:00 don't clash with a cradle that arrives at 09:00.
+- Private hours are for one day, or repeat on chosen weekdays. If they end at or before the time that they start, they run into the next day.
+- Private hours that clash with a booked descent are refused whole, even if they repeat and only one day clashes. The refusal says when the cradle comes.
+- Only what's still to come can clash. A cradle that has already gone by stops nothing.
+- People who share a home each have their own private hours, up to 50, and don't see each other's.
+- Strips that have never been cleaned come first, and then the rest by the day of their last cleaning. Ties go north, east, south, west, and then by number.
+- Starting times are offered on the quarter hour, up to a year ahead. A descent has to fit in a working day, and leave time to move the cradle before and after any other.
+- From 15 June to 15 September, no descent runs between 12:30 and 15:00, which is the UAE's midday break. A supervisor can turn that off.
+- A strip has one booked descent at a time. It can be moved until it starts, called off at any time, and signed off as cleaned once it has ended.
+- A booked descent keeps its times if the pace or the working hours change. The number of floors can't change while any is booked.
+- An apartment can't be given other windows if a booked descent would pass those in its private hours, and can't be removed while anyone lives in it.
+- Two apartments may share a strip on one floor, since a cradle can span a wall.
+- Residents are told on their page, and not by mail. They see that a descent was moved or called off until the day that it was planned for is over.
