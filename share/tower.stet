@@ -1,0 +1,69 @@
+// The tower, its strips of windows, and the hours that its cleaners work.
+import json { Json }
+import ./clock
+import ./clock { ClockTime, Weekdays }
+
+pub table Side | letter: Str | label: Str {
+  north        | "N"         | "North"
+  east         | "E"         | "East"
+  south        | "S"         | "South"
+  west         | "W"         | "West"
+}
+
+pub const most_strips = 24
+
+pub type StripNumber = Int where 1 <= it <= most_strips
+
+// Strips are numbered from the left as seen from outside.
+pub data Strip { side: Side, number: StripNumber }
+
+pub fn Strip.name(self) -> Text { "{@side.letter}{@number}" }
+
+// A form shows the message that follows each `where`.
+pub type TowerName = Text
+  where not it.is_blank() and it.char_count() <= 60, "Enter a name of up to 60 characters."
+
+pub type Floor = Int where 1 <= it <= 200, "Enter a number from 1 to 200."
+pub type StripCount = Int where 0 <= it <= most_strips, "Enter a number from 0 to 24."
+pub type Pace = Int where 1 <= it <= 60, "Enter from 1 to 60 minutes."
+pub type Changeover = Int where 0 <= it <= 240, "Enter from 0 to 240 minutes."
+
+pub data StripCounts { north: StripCount, east: StripCount, south: StripCount, west: StripCount }
+
+pub data Tower {
+  name: TowerName,
+  floors: Floor,
+  strip_counts: StripCounts,
+  minutes_per_floor: Pace,
+  minutes_to_move: Changeover,  // from one strip to the next
+  workdays: Weekdays,
+  work_starts: ClockTime,
+  work_ends: ClockTime,
+  keeps_midday_break: Bool,
+}
+
+// A supervisor sees and sets all of it.
+pub Tower is Json
+
+pub fn Tower.strip_count(self, side: Side) -> StripCount {
+  match side {
+    :north => @strip_counts.north
+    :east => @strip_counts.east
+    :south => @strip_counts.south
+    :west => @strip_counts.west
+  }
+}
+
+pub fn Tower.has_strip(self, strip: Strip) -> Bool { strip.number <= @strip_count(strip.side) }
+
+pub fn Tower.strips_on(self, side: Side) -> List<Strip> {
+  List.filled_by(@strip_count(side), i => Strip { side, number: i + 1 })
+}
+
+pub fn Tower.strips(self) -> List<Strip> { Side.all.flat_map(side => @strips_on(side)) }
+
+pub fn Tower.descent_minutes(self) -> Int { @floors * @minutes_per_floor }
+
+pub fn Tower.workday_minutes(self) -> Int {
+  clock.since_midnight(@work_ends) - clock.since_midnight(@work_starts)
+}

@@ -1,0 +1,104 @@
+// Where a supervisor describes the tower, and how its cleaners work.
+import editing { Draft }
+import widgets/toasts
+import ../../share/clock { Weekday, clock_time }
+import ../../share/tower { StripCounts, Tower }
+import ../../share/wording
+import ../../src/setup
+import ./layout { Field, Shell }
+
+const suggested = Tower {
+  name: "Our tower",
+  floors: 30,
+  strip_counts: StripCounts { north: 6, east: 4, south: 6, west: 4 },
+  minutes_per_floor: 4,
+  minutes_to_move: 30,
+  workdays: [:monday, :tuesday, :wednesday, :thursday, :friday, :saturday],
+  work_starts: clock_time(7),
+  work_ends: clock_time(17),
+  keeps_midday_break: true,
+}
+
+view TowerScreen() at "/tower" in Shell {
+  live saved = await Server.setup.current()
+  var draft = Draft.of(@saved).preset((edit new) => if @saved is none { new.set(suggested) })
+
+  <title>"Tower"</title>
+  <hgroup>
+    <h1>"Tower"</h1>
+    <p>"Every starting time is worked out from these figures."</p>
+  </hgroup>
+  <form
+    edits={edit @draft}
+    key={1}
+    on.submit={
+      await Server.setup.save(form)
+      toasts.show("The tower has been saved.", kind: :success)
+    }
+  >
+    <div class="columns">
+      <BuildingFields draft={edit @draft}/>
+      <CrewFields draft={edit @draft}/>
+    </div>
+    <footer><button class="primary">"Save tower"</button></footer>
+  </form>
+}
+
+view BuildingFields(edit draft: Draft<Tower?>) {
+  <div class="card stack">
+    <h2>"The building"</h2>
+    <Field label="Name" value={edit @draft.name} required/>
+    <Field label="Floors" type="number" value={edit @draft.floors} required/>
+    <h3>"Strips of windows on each side"</h3>
+    <div class="fields">
+      <Field label="North" type="number" value={edit @draft.strip_counts.north} required/>
+      <Field label="East" type="number" value={edit @draft.strip_counts.east} required/>
+      <Field label="South" type="number" value={edit @draft.strip_counts.south} required/>
+      <Field label="West" type="number" value={edit @draft.strip_counts.west} required/>
+    </div>
+    <p class="muted">
+      "A strip is what the cradle cleans on one way down. N1 is the leftmost on the north side, as seen from outside."
+    </p>
+  </div>
+}
+
+view CrewFields(edit draft: Draft<Tower?>) {
+  <div class="card stack">
+    <h2>"The cleaners"</h2>
+    <div class="fields">
+      <Field
+        label="Minutes per floor"
+        type="number"
+        value={edit @draft.minutes_per_floor}
+        required
+      />
+      <Field
+        label="Minutes between strips"
+        type="number"
+        value={edit @draft.minutes_to_move}
+        required
+      />
+    </div>
+    if @draft.floors.value() is some(floors) and @draft.minutes_per_floor.value() is some(pace) {
+      <p class="muted" role="status">
+        "A descent takes {wording.duration(floors * pace)}. Any that's already booked keeps its times."
+      </p>
+    }
+    <div class="fields">
+      <Field label="Work starts" type="time" value={edit @draft.work_starts} required/>
+      <Field label="Work ends" type="time" value={edit @draft.work_ends} required/>
+    </div>
+    <fieldset class="toggles">
+      <legend>"Working days"</legend>
+      for day in Weekday.all {
+        <label>
+          <input type="checkbox" value={day} checked={edit @draft.workdays}/>{day.short}
+        </label>
+      }
+    </fieldset>
+    <label>
+      <input type="checkbox" role="switch" checked={edit @draft.keeps_midday_break}/>
+      "Stop from 12:30 to 15:00 in summer (15 June to 15 September)"
+    </label>
+  </div>
+}

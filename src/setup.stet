@@ -1,0 +1,27 @@
+// Describing the tower, and how its cleaners work.
+import calls { Edit }
+import server/backend { Staff }
+import ../share/tower { Tower }
+import ../share/wording
+import ./state { State }
+
+export query current(_: Staff, db: State) -> Tower? { db.tower }
+
+// allow(mass-assignment): a supervisor sets every field of the tower.
+export mutation save(_: Staff, edit db: State, change: Edit<Tower?>) -> Tower? {
+  tower = change.over(db.tower) else fail calls.invalid("Describe the tower first.")
+  check_can_be_cleaned(tower)
+  db.tower = tower
+  tower
+}
+
+fn check_can_be_cleaned(tower: Tower) {
+  if tower.strips().is_empty() {
+    fail calls.invalid("Give at least one side a strip of windows.", field: "strip_counts.north")
+  }
+
+  if tower.descent_minutes() > tower.workday_minutes() {
+    needed = wording.duration(tower.descent_minutes())
+    fail calls.invalid("A descent takes {needed}, so the day has to be longer.", field: "work_ends")
+  }
+}
