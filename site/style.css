@@ -5,6 +5,7 @@
 
 a.account { text-decoration: none }
 .narrow-form { max-width: 28rem }
+.wide-form { max-width: 60rem }
 
 /* Short fields that share a line. */
 .fields { display: grid; grid-template-columns: repeat(auto-fit, minmax(5.5rem, 1fr)); gap: .75rem }
@@ -12,6 +13,7 @@ a.account { text-decoration: none }
 /* Checkboxes or radio buttons that look like a row of keys. */
 .toggles { display: flex; flex-flow: row wrap; gap: .375rem; padding: 0; border: 0 }
 .toggles label {
+  display: block;
   position: relative;
   padding: .4rem .7rem;
   border: 1px solid var(--input);

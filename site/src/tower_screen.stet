@@ -29,6 +29,7 @@ view TowerScreen() at "/tower" in Shell {
     <p>"Every starting time is worked out from these figures."</p>
   </hgroup>
   <form
+    class="wide-form"
     edits={edit @draft}
     key={1}
     on.submit={
