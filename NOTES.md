@@ -24,7 +24,7 @@
 
 ## Other rules
 - Every date and time is Dubai's, wherever the reader is.
-- Floors count from 1. A strip is named by its side and its place from the left as seen from outside, such as N1.
+- Floors count from 1. A strip is named by its side and its place on that side, counting clockwise as seen from above, such as N1.
 - Times include their start and not their end, so hours that end at 09:00 don't clash with a cradle that arrives at 09:00.
 - Private hours are for one day, or repeat on chosen weekdays. If they end at or before the time that they start, they run into the next day.
 - Private hours that clash with a booked descent are refused whole, even if they repeat and only one day clashes. The refusal says when the cradle comes.
@@ -36,5 +36,6 @@
 - A strip has one booked descent at a time. It can be moved until it starts, called off at any time, and signed off as cleaned once it has ended.
 - A booked descent keeps its times if the pace or the working hours change. The number of floors can't change while any is booked.
 - An apartment can't be given other windows if a booked descent would pass those in its private hours, and can't be removed while anyone lives in it.
+- No two apartments have the same number, whatever its capitals or spaces. One can be repeated up the tower if its number starts with its floor, so that 504 gives 604 and 704. If any of those is taken, none is added.
 - Two apartments may share a strip on one floor, since a cradle can span a wall.
 - Residents are told on their page, and not by mail. They see that a descent was moved or called off until the day that it was planned for is over.

@@ -1,4 +1,6 @@
-import ./tower { Floor, Strip }
+import json { Json }
+import unicode
+import ./tower { Floor, Strip, Tower }
 
 pub type ApartmentNumber = Text
   where not it.is_blank() and it.char_count() <= 12, "Enter a number of up to 12 characters."
@@ -7,3 +9,15 @@ pub type Windows = List<Strip> where 1 <= it.size <= 96, "Choose at least one st
 
 // A corner apartment has strips on two sides.
 pub data Apartment { number: ApartmentNumber, floor: Floor, strips: Windows }
+
+// A supervisor sets all of it, and its residents see all of it.
+pub Apartment is Json
+
+pub fn Apartment.is_on(self, tower: Tower) -> Bool {
+  @floor <= tower.floors and @strips.all(strip => tower.has_strip(strip))
+}
+
+pub fn Apartment.is_corner(self) -> Bool { @strips.any(strip => strip.side != @strips[0].side) }
+
+// Numbers that have the same key name the same apartment, as "12 a" and "12A" do.
+pub fn number_key(number: Str) -> Text { unicode.name_key(number).replace(" ", "") }

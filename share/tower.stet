@@ -14,10 +14,27 @@ pub const most_strips = 24
 
 pub type StripNumber = Int where 1 <= it <= most_strips
 
-// Strips are numbered from the left as seen from outside.
+// Strips are numbered clockwise as seen from above, so the north side's last is next to E1.
 pub data Strip { side: Side, number: StripNumber }
 
 pub fn Strip.name(self) -> Text { "{@side.letter}{@number}" }
+
+pub Strip is Shown {
+  fn text(self) -> Text { @name() }
+}
+
+pub Strip is FromText {
+  fn read(text: Str) -> Strip? {
+    side = try Side.all.first_where(side => text.starts_with(side.letter))
+    number = try (try text.strip_prefix(side.letter)).parse_digits(10)
+    Strip { side, number: try StripNumber.of(number) }
+  }
+}
+
+test "a strip is read back from its name" (strip: Strip) {
+  expect Strip.read(strip.name()) == strip
+  expect Strip.read(each("", "N", "N0", "N25", "X1", "N-1")) is none
+}
 
 // A form shows the message that follows each `where`.
 pub type TowerName = Text

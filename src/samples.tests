@@ -1,9 +1,11 @@
 // The tower that the tests share. A scene starts on Monday 1 March 2027, just after 13:00 in Dubai.
 import calls { Edit }
 import server/scenarios { TestClient }
+import ../share/apartment { Apartment }
 import ../share/clock { clock_time }
-import ../share/tower { StripCounts, Tower }
+import ../share/tower { Strip, StripCounts, Tower }
 import ./account { signed_in }
+import ./apartments
 import ./setup
 
 // A descent takes an hour, so it can start from 08:00 to 15:00.
@@ -19,6 +21,16 @@ pub const small_tower = Tower {
   keeps_midday_break: true,
 }
 
+pub const n1 = Strip { side: :north, number: 1 }
+pub const n2 = Strip { side: :north, number: 2 }
+pub const e1 = Strip { side: :east, number: 1 }
+pub const e2 = Strip { side: :east, number: 2 }
+pub const s1 = Strip { side: :south, number: 1 }
+
+// The cradle reaches the corner 30 minutes after it starts, and 802 after 12.
+pub const corner_501 = Apartment { number: "501", floor: 5, strips: [n2, e1] }
+pub const flat_802 = Apartment { number: "802", floor: 8, strips: [n1, n2] }
+
 pub fn save_tower(supervisor: TestClient, tower: Tower) {
   saved = supervisor.send(Server.setup.current())
   _ = supervisor.send(Server.setup.save(Edit.of(saved, some(tower))))
@@ -28,5 +40,11 @@ pub fn save_tower(supervisor: TestClient, tower: Tower) {
 pub fn set_up_tower() -> TestClient {
   sam = signed_in("admin")
   save_tower(sam, small_tower)
+  for home in [corner_501, flat_802] { _ = sam.send(Server.apartments.add(home, none)) }
   sam
+}
+
+pub fn apartment_id(supervisor: TestClient, number: Str) -> Text {
+  listed = supervisor.send(Server.apartments.list())
+  copy (listed.first_where(it => it.apartment.number == number) else panic("not listed")).id
 }

@@ -11,6 +11,7 @@ export query current(_: Staff, db: State) -> Tower? { db.tower }
 export mutation save(_: Staff, edit db: State, change: Edit<Tower?>) -> Tower? {
   tower = change.over(db.tower) else fail calls.invalid("Describe the tower first.")
   check_can_be_cleaned(tower)
+  check_keeps_windows(db, tower)
   db.tower = tower
   tower
 }
@@ -23,5 +24,11 @@ fn check_can_be_cleaned(tower: Tower) {
   if tower.descent_minutes() > tower.workday_minutes() {
     needed = wording.duration(tower.descent_minutes())
     fail calls.invalid("A descent takes {needed}, so the day has to be longer.", field: "work_ends")
+  }
+}
+
+fn check_keeps_windows(db: State, tower: Tower) {
+  if db.apartments.all().values().first_where(home => not home.is_on(tower)) is some(home) {
+    fail calls.invalid("Apartment {home.number} has windows that the tower would no longer have.")
   }
 }

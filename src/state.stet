@@ -3,6 +3,7 @@
 import server/members
 import server/saved_state
 import server/store
+import ../share/apartment { Apartment }
 import ../share/tower { Tower }
 import ./roles { Role }
 
@@ -10,10 +11,19 @@ import ./roles { Role }
 pub type UserName = Text
   where not it.is_blank() and it.char_count() <= 100, "Enter a name of up to 100 characters."
 
+pub data ApartmentIndexes { number: store.Index<Text> }
+
+pub ApartmentIndexes is store.Indexes<Text, Apartment> {
+  fn add_keys(edit self, _id: Text, home: Apartment) {
+    @number.add_unique(apartment.number_key(home.number))
+  }
+}
+
 pub type State {
   // By user id. Show these to others, and not email addresses.
   pub names: store.Table<Text, UserName> = store.Table(),
   pub tower: Tower? = none,  // until a supervisor has described it
+  pub apartments: store.Table<Text, Apartment, store.InMemory, ApartmentIndexes> = store.Table(),
 }
 
 pub State is store.Tables
@@ -40,14 +50,30 @@ pub State is saved_state.Stored {
   // nothing is saved.
   fn rules(before: State, after: State, edit tx: saved_state.Tx) {
     // A new table won't compile until it's listed here.
-    State { names, tower } = after
+    State { names, tower, apartments } = after
     is_supervisor = tx.role >= Role.supervisor.rank()
 
     only_own_name = names.all_changes(before.names, (member_id, _, _) => member_id == tx.user_id)
     tx.guard_rule("only a supervisor can set someone else's name", only_own_name or is_supervisor)
 
-    same_plans = tower == before.tower
+    same_plans =
+      tower == before.tower and apartments.all_changes(before.apartments, (_, _, _) => false)
     kept_plans = tx.keeps_rule("only a supervisor changes the plans", same_plans or is_supervisor)
     proved require kept_plans
   }
+
+  // These are about the rows whoever saved them, so a new release tests them all when it starts.
+  fn invariants(before: State, after: State, edit checks: saved_state.Checks) {
+    State { tower, apartments, .. } = after
+
+    homes_fit = apartments.all_new_values(
+      before.apartments,
+      home => copy home,
+      home => after.fits(home),
+    ) and (tower == before.tower or apartments.all().values().all(home => after.fits(home)))
+    kept_homes_fit = checks.keeps_rule("every apartment's windows are on the tower", homes_fit)
+    proved require kept_homes_fit
+  }
 }
+
+fn State.fits(self, home: Apartment) -> Bool { @tower is some(tower) and home.is_on(tower) }

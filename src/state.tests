@@ -1,8 +1,12 @@
 // These tests break each rule in `State.rules` on purpose. The mutations never do, so nothing else
 // would notice if a rule were weakened or removed.
-import ./samples { small_tower }
+import ./samples { corner_501, small_tower }
 
-fn sample_state() -> State { State { tower: small_tower } }
+fn sample_state() -> State {
+  var db = State { tower: small_tower }
+  db.apartments.insert("501", corner_501)
+  db
+}
 
 // Returns the rule that `user_id` would break by this edit. Sam is the supervisor.
 fn broken_rule(user_id: Str, make_edit: fn(edit State)) -> Text? {
@@ -23,4 +27,13 @@ test "only a supervisor changes the tower" {
   faster = Tower { ..small_tower, minutes_per_floor: 1 }
   expect broken_rule("sam", db => { db.tower = faster }) is none
   expect broken_rule("ann", db => { db.tower = faster }) == "only a supervisor changes the plans"
+  expect broken_rule("ann", db => db.apartments.remove("501"))
+    == "only a supervisor changes the plans"
+}
+
+test "every apartment's windows are on the tower" {
+  rule = "every apartment's windows are on the tower"
+  too_high = Apartment { ..corner_501, floor: 11 }
+  expect broken_rule("sam", db => db.apartments.put("501", too_high)) == rule
+  expect broken_rule("sam", db => { db.tower = Tower { ..small_tower, floors: 4 } }) == rule
 }

@@ -58,7 +58,7 @@ view BuildingFields(edit draft: Draft<Tower?>) {
       <Field label="West" type="number" value={edit @draft.strip_counts.west} required/>
     </div>
     <p class="muted">
-      "A strip is what the cradle cleans on one way down. N1 is the leftmost on the north side, as seen from outside."
+      "A strip is what the cradle cleans on one way down. They're numbered clockwise round the tower, so N1 is at the northwest corner."
     </p>
   </div>
 }

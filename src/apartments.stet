@@ -1,0 +1,100 @@
+// The supervisor's record of each apartment's floor and strips.
+import calls { Edit, Seen }
+import unicode
+import server/backend { Staff, Tx }
+import ../share/apartment { Apartment, ApartmentNumber, number_key }
+import ../share/tower { Floor, Tower }
+import ./access
+import ./state { State }
+
+pub data Listed { key id: Text, apartment: Apartment }
+
+// From the lowest floor up.
+export query list(_: Staff, db: State) -> List<Listed> {
+  homes = db.apartments.all().map(row => Listed { id: row.key(), apartment: row.value() })
+  homes.sorted_by(it => (it.apartment.floor, it.apartment.number[..]))
+}
+
+// Most floors of a tower are alike, so this can repeat the apartment on each up to `up_to_floor`.
+// It returns how many it added.
+// allow(mass-assignment): a supervisor sets every field of an apartment.
+export mutation add(
+  staff: Staff,
+  edit db: State,
+  edit tx: Tx,
+  apartment: Apartment,
+  up_to_floor: Floor?,
+) -> Int {
+  tower = access.tower(db, staff)
+  top = up_to_floor else apartment.floor
+  if top < apartment.floor {
+    fail calls.invalid("Enter a floor above the apartment's own.", field: "up_to_floor")
+  }
+
+  for floor in apartment.floor..=top {
+    home = repeated_on(tidied(apartment), floor)
+    id = tx.new_id()
+    check_fits(db, tower, id, home)
+    db.apartments.insert(id, home)
+  }
+
+  top - apartment.floor + 1
+}
+
+// allow(mass-assignment): a supervisor sets every field of an apartment.
+export mutation update(
+  staff: Staff,
+  edit db: State,
+  id: Text,
+  change: Edit<Apartment>,
+) -> Apartment {
+  home = tidied(change.over(access.apartment(db, staff, id)))
+  check_fits(db, access.tower(db, staff), id, home)
+  db.apartments.put(id, home)
+  home
+}
+
+// allow(mass-assignment): what was seen is only compared.
+export mutation remove(staff: Staff, edit db: State, id: Text, seen: Seen<Apartment>) {
+  seen.check_unchanged(access.apartment(db, staff, id))
+  db.apartments.remove(id)
+}
+
+// Trims the number, and lists each strip once, in order round the tower.
+fn tidied(home: Apartment) -> Apartment {
+  number = ApartmentNumber.of(unicode.trim(home.number))
+    else fail calls.invalid("Enter the apartment's number.", field: "number")
+
+  var strips = home.strips.sorted_by(strip => (Int(strip.side), strip.number))
+  strips.dedup()
+  Apartment { number, floor: home.floor, strips }
+}
+
+// The same apartment on another floor, as 504 is 1204 on the twelfth.
+fn repeated_on(home: Apartment, floor: Floor) -> Apartment {
+  if floor == home.floor { return home }
+  unit = home.number.strip_prefix("{home.floor}") else fail calls.invalid(
+    "To be repeated, its number has to start with its floor.",
+    field: "number",
+  )
+
+  number = ApartmentNumber.of("{floor}{unit}")
+    else fail calls.invalid("That number would be too long on floor {floor}.", field: "number")
+
+  Apartment { ..home, number, floor }
+}
+
+fn check_fits(db: State, tower: Tower, id: Str, home: Apartment) {
+  if home.floor > tower.floors {
+    fail calls.invalid("The tower has only {tower.floors} floors.")
+  }
+
+  if not home.is_on(tower) {
+    fail calls.invalid("The tower doesn't have all of those strips.")
+  }
+
+  if db.apartments.find(it => it.number, number_key(home.number)) is some((other, _))
+      and other != id {
+    fail calls.invalid("There's already an apartment {home.number}.", field: "number")
+  }
+}
