@@ -32,3 +32,41 @@ a.account { text-decoration: none }
 .sign-in-again > .row { order: -1 }
 .sign-in-again::backdrop { background: var(--background) }
 fieldset[name=code] { display: contents }
+
+/* A floor from above. Each wall runs clockwise. */
+.floor-plan {
+  display: grid;
+  grid-template: ". north ." 2rem "west inside east" minmax(7rem, auto) ". south ." 2rem / 2.5rem 1fr 2.5rem;
+  gap: .25rem;
+  overflow-x: auto;
+}
+.wall { display: flex; gap: .25rem }
+.wall.north { grid-area: north }
+.wall.east { grid-area: east; flex-direction: column }
+.wall.south { grid-area: south; flex-direction: row-reverse }
+.wall.west { grid-area: west; flex-direction: column-reverse }
+.floor-plan .inside {
+  grid-area: inside;
+  display: grid;
+  place-content: center;
+  padding: .5rem;
+  border-radius: var(--radius);
+  background: var(--muted);
+  color: var(--muted-foreground);
+  text-align: center;
+}
+.window {
+  position: relative;
+  display: grid;
+  flex: 1;
+  place-content: center;
+  gap: 0;
+  min-width: 1.75rem;
+  min-height: 1.75rem;
+  border: 1px solid var(--input);
+  border-radius: .25rem;
+  font-size: .8rem;
+}
+.window input { position: absolute; inset: 0; width: 100%; height: 100%; margin: 0; opacity: 0; cursor: pointer }
+.window:has(:checked), .window.mine { border-color: var(--primary); background: var(--primary); color: var(--primary-foreground) }
+.window:has(:focus-visible) { outline: 2px solid var(--ring); outline-offset: -4px }

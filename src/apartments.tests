@@ -1,3 +1,4 @@
+import test_tabs { css }
 import server/scenarios { TestClient }
 import ../share/tower { Strip }
 import ./main { play }
@@ -66,5 +67,32 @@ test "the tower can't shrink from under an apartment" with scenarios {
   play(() => {
     expect save_tower(set_up_tower(), Tower { ..small_tower, floors: 7 }) fails e
       and e.message == "Apartment 802 has windows that the tower would no longer have."
+  })
+}
+
+// ## Through the page
+
+test "a supervisor adds a column of corner apartments, edits one and removes one"
+    with scenarios, test_tabs {
+  play(() => {
+    tab = set_up_tower().open_tab("/apartments")
+    tab.click("Add apartments")
+    tab.type("Number", "903")
+    tab.type("Floor", "9")
+    tab.type("Repeat up to floor", "10")
+    tab.click("Add")
+    expect tab.is_visible("Choose at least one strip.")
+    for strip in ["S1", "E2"] { tab.click(strip) }
+    tab.click("Add")
+    expect tab.is_visible("Added 2 apartments.")
+
+    tab.click("Edit 903")
+    tab.click("S1")
+    tab.click("Save")
+    tab.click("Edit 802")
+    tab.click("Remove")
+    tab.click("Remove it")
+    expect tab.texts(css("tbody td:nth-child(-n+3)"))
+      == ["501", "5", "N2, E1 Corner", "903", "9", "E2", "1003", "10", "E2, S1 Corner"]
   })
 }

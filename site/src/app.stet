@@ -4,6 +4,7 @@ import site
 import ../../src/account
 import ./layout { Layout, Shell }
 import ./account_screen
+import ./apartments_screen
 import ./people_screen
 import ./reset_screens
 import ./sign_in { SignInForm }

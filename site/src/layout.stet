@@ -47,6 +47,10 @@ view SupervisorNav() {
   live section = router.segments().first() else ""
 
   <nav>
+    <a href="/apartments" aria-current={if @section == "apartments" { "page" }}>
+      <Icon name={icons.door_closed}/>
+      "Apartments"
+    </a>
     <a href="/people" aria-current={if @section == "people" { "page" }}>
       <Icon name={icons.users}/>
       "People"
@@ -56,6 +60,16 @@ view SupervisorNav() {
       "Tower"
     </a>
   </nav>
+}
+
+// Takes the place of a supervisor's screen on a new server.
+pub view NeedsTower() {
+  <div class="empty">
+    <Icon name={icons.building_2}/>
+    <h1>"Start with the tower"</h1>
+    <p>"Say how many floors and strips it has, and how many minutes a floor takes."</p>
+    <a class="button primary" href="/tower">"Set up the tower"</a>
+  </div>
 }
 
 // An input and its label. If what's typed is refused, Stet puts the reason after the label, inside
