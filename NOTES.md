@@ -18,7 +18,7 @@
 |-|-|-|
 | A visitor | The sign-in form | Creates an account |
 | A newcomer | Nothing about the tower | Says which apartment is theirs, and waits for a supervisor |
-| A resident | Their own home, when the cradle will pass it, and their own private hours | Reserves and releases private hours |
+| A resident | The tower's description, their own home, when the cradle will pass it, and their own private hours | Reserves and releases private hours |
 | A supervisor | The tower, apartments, residents, strips, starting times and descents | Records the tower and its apartments, moves people in and out, and books, moves, calls off and signs off descents |
 | An admin | What a supervisor sees | What a supervisor does, and gives out roles |
 
@@ -29,6 +29,7 @@
 - Private hours are for one day, or repeat on chosen weekdays. If they end at or before the time that they start, they run into the next day.
 - Private hours that clash with a booked descent are refused whole, even if they repeat and only one day clashes. The refusal says when the cradle comes.
 - Only what's still to come can clash. A cradle that has already gone by stops nothing.
+- A person lives in one apartment, and has to be moved out of it before they're moved into another or made a supervisor.
 - People who share a home each have their own private hours, up to 50, and don't see each other's.
 - Strips that have never been cleaned come first, and then the rest by the day of their last cleaning. Ties go north, east, south, west, and then by number.
 - Starting times are offered on the quarter hour, up to a year ahead. A descent has to fit in a working day, and leave time to move the cradle before and after any other.

@@ -5,6 +5,7 @@
 
 a.account { text-decoration: none }
 .narrow-form { max-width: 28rem }
+.newcomer { width: 100%; max-width: 30rem; margin: 2rem auto }
 .wide-form { max-width: 60rem }
 
 /* Short fields that share a line. */

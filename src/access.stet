@@ -1,10 +1,15 @@
 // Who may see and do what. Queries and mutations get their rows from these functions, and don't
 // test the caller themselves. Only a supervisor or an admin can be a `Staff`.
 import calls
-import server/backend { Staff }
+import server/backend { Staff, User }
 import ../share/apartment { Apartment }
 import ../share/tower { Tower }
+import ./roles { Role }
 import ./state { State }
+
+// ## Supervisors
+
+pub fn is_supervisor(user: User) -> Bool { user.role >= Role.supervisor.rank() }
 
 pub fn tower(db: State, _: Staff) -> Tower {
   db.tower else fail calls.not_found("The tower hasn't been set up yet.")
@@ -12,4 +17,31 @@ pub fn tower(db: State, _: Staff) -> Tower {
 
 pub fn apartment(db: State, _: Staff, id: Str) -> Apartment {
   db.apartments.get(id) else fail calls.not_found("That apartment has been removed.")
+}
+
+// ## Newcomers
+
+pub fn check_is_newcomer(db: State, user: User) {
+  if is_supervisor(user) {
+    fail calls.forbidden("A supervisor can't also be a resident.")
+  }
+
+  if db.residents.has(user.id) { fail calls.forbidden("You've already been moved in.") }
+}
+
+pub fn own_request(db: State, user: User) -> Text? { db.requests.get(user.id) }
+
+// ## Residents
+
+// A caller who lives in the tower. Only this module can make one, so no export can ask as someone
+// else.
+pub check Resident {
+  pub readonly id: Text,
+  pub readonly apartment_id: Text,
+  pub readonly apartment: Apartment,
+}
+
+pub fn resident(db: State, user: User) -> Resident? {
+  apartment_id = try db.residents.get(user.id)
+  Resident { id: user.id, apartment_id, apartment: try db.apartments.get(apartment_id) }
 }

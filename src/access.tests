@@ -1,9 +1,13 @@
 import server/access_test { Customer }
 import server/scenarios { anonymous }
 import server/two_worlds
+import ../share/apartment { Apartment }
 import ./account { joined, signed_in }
 import ./main { play }
 import ./people { invited }
+import ./samples { corner_501, moved_in, save_tower, small_tower }
+import ./apartments
+import ./residents
 
 // This fails if a user can see or change what's another's, or use what's only for staff. It finds
 // each export by itself.
@@ -36,17 +40,30 @@ const only_for_admins = """
   /_calls/people/set_disabled
   """
 
-// This is called for each of two users, on one server. If the test can't make an export work, it
-// prints a line to add here, and a release waits for that.
+const only_for_supervisors: List<Text> = [
+  "/_calls/people/*",
+  "/_calls/setup/*",
+  "/_calls/apartments/*",
+  "/_calls/residents/requests",
+  "/_calls/residents/decline",
+  "/_calls/residents/move_in",
+  "/_calls/residents/move_out",
+]
+
+// This is called for each of two neighbors, on one server.
 fn set_up_users(name: Str) -> Customer {
-  (user, signed_out, admin) = (joined(name), joined("old-{name}"), signed_in("admin"))
+  (signed_out, admin) = (joined("old-{name}"), signed_in("admin"))
   expect signed_out.post("/_calls/sign_out", "").status() == 204
   ((clerk, _), (leaver, leaver_id)) =
     (invited("clerk-{name}", :supervisor), invited("left-{name}", :supervisor))
+
+  save_tower(admin, small_tower)
+  _ = admin.send(Server.apartments.add(Apartment { ..corner_501, number: name }, none))
+  joined("new-{name}").send(Server.residents.ask_to_move_in(name))
   Customer {
-    people: [user],
-    staff: [copy admin, copy clerk],  // They may see every user's data.
-    staff_only: ["/_calls/people/*", "/_calls/setup/*", "/_calls/apartments/*"],
+    people: [moved_in(admin, name, name)],
+    staff: [copy admin, copy clerk],
+    staff_only: only_for_supervisors,
     refused: [(signed_out, "/_calls/account/me"), (clerk, only_for_admins)],
     leavers: [(leaver, admin.new_call(Server.people.set_disabled(leaver_id, true)))],
   }

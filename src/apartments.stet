@@ -57,6 +57,7 @@ export mutation update(
 // allow(mass-assignment): what was seen is only compared.
 export mutation remove(staff: Staff, edit db: State, id: Text, seen: Seen<Apartment>) {
   seen.check_unchanged(access.apartment(db, staff, id))
+  if db.resident_count(id) > 0 { fail calls.invalid("Move its residents out first.") }
   db.apartments.remove(id)
 }
 

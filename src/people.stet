@@ -10,6 +10,7 @@ import server/password_reset
 import ./account
 import ./account { UserName }
 import ./account_mail
+import ./residents
 import ./roles
 import ./roles { Role }
 import ./state { database, State }
@@ -64,6 +65,7 @@ Invitation is backend.Change {
     if @role is not :resident { roles.check_at_least(staff.role, :admin) }
     member = password_reset.invite(edit tx, @email, members.as_staff(staff), database)
     members.set_role(edit tx, member.id, @role.rank(), members.as_staff(staff), database)
+    residents.prepare_for_role(edit db, member.id, @role)
     db.names.put(member.id, @name)
   }
 }
@@ -71,12 +73,14 @@ Invitation is backend.Change {
 // Removes someone who hasn't accepted, which ends their link and frees their address.
 export mutation withdraw(staff: Staff, edit db: State, edit tx: Tx, id: Text) {
   members.withdraw_invitation(edit tx, id, members.as_staff(staff), database)
+  residents.forget_home(edit db, id)
   db.names.remove(id)
 }
 
-export mutation set_role(staff: Staff, edit _db: State, edit tx: Tx, id: Text, role: Role) {
+export mutation set_role(staff: Staff, edit db: State, edit tx: Tx, id: Text, role: Role) {
   roles.check_at_least(staff.role, :admin)
   members.set_role(edit tx, id, role.rank(), members.as_staff(staff), database)
+  residents.prepare_for_role(edit db, id, role)
 }
 
 // For someone who has left. They're signed out and can't sign in, and their rows stay.

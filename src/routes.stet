@@ -4,8 +4,10 @@ import server/http
 import ./account
 import ./account_mail
 import ./apartments
+import ./my_home
 import ./people
 import ./reset
+import ./residents
 import ./setup
 import ./state { database }
 
@@ -20,8 +22,10 @@ pub fn config() -> http.Config {
 pub fn add(edit router: backend.Router) {
   account.add_routes(edit router)
   apartments.add_routes(edit router)
+  my_home.add_routes(edit router)
   people.add_routes(edit router)
   reset.add_routes(edit router)
+  residents.add_routes(edit router)
   setup.add_routes(edit router)
   backend.add_sign_out(edit router, database)
   router.background(() => account_mail.send_codes(database))

@@ -1,11 +1,13 @@
 // The tower that the tests share. A scene starts on Monday 1 March 2027, just after 13:00 in Dubai.
-import calls { Edit }
+import calls { Edit, Seen }
 import server/scenarios { TestClient }
 import ../share/apartment { Apartment }
 import ../share/clock { clock_time }
 import ../share/tower { Strip, StripCounts, Tower }
-import ./account { signed_in }
+import ./account { joined, signed_in }
 import ./apartments
+import ./people { id_of }
+import ./residents
 import ./setup
 
 // A descent takes an hour, so it can start from 08:00 to 15:00.
@@ -47,4 +49,17 @@ pub fn set_up_tower() -> TestClient {
 pub fn apartment_id(supervisor: TestClient, number: Str) -> Text {
   listed = supervisor.send(Server.apartments.list())
   copy (listed.first_where(it => it.apartment.number == number) else panic("not listed")).id
+}
+
+pub fn moved_in(supervisor: TestClient, name: Str, number: Str) -> TestClient {
+  resident = joined(name)
+  supervisor.send(
+    Server.residents.move_in(id_of(supervisor, name), apartment_id(supervisor, number))
+  )
+  resident
+}
+
+pub fn move_out(supervisor: TestClient, name: Str, number: Str) {
+  seen = Seen.of(some(apartment_id(supervisor, number)))
+  supervisor.send(Server.residents.move_out(id_of(supervisor, name), seen))
 }

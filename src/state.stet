@@ -3,7 +3,7 @@
 import server/members
 import server/saved_state
 import server/store
-import ../share/apartment { Apartment }
+import ../share/apartment { Apartment, ApartmentNumber }
 import ../share/tower { Tower }
 import ./roles { Role }
 
@@ -19,11 +19,21 @@ pub ApartmentIndexes is store.Indexes<Text, Apartment> {
   }
 }
 
+pub data ResidentIndexes { apartment: store.Index<Text> }
+
+pub ResidentIndexes is store.Indexes<Text, Text> {
+  fn add_keys(edit self, _person_id: Text, apartment_id: Text) { @apartment.add(apartment_id) }
+}
+
 pub type State {
   // By user id. Show these to others, and not email addresses.
   pub names: store.Table<Text, UserName> = store.Table(),
   pub tower: Tower? = none,  // until a supervisor has described it
   pub apartments: store.Table<Text, Apartment, store.InMemory, ApartmentIndexes> = store.Table(),
+
+  // By user id, the number that each newcomer gave, and the id of each resident's apartment.
+  pub requests: store.Table<Text, ApartmentNumber> = store.Table(),
+  pub residents: store.Table<Text, Text, store.InMemory, ResidentIndexes> = store.Table(),
 }
 
 pub State is store.Tables
@@ -50,21 +60,25 @@ pub State is saved_state.Stored {
   // nothing is saved.
   fn rules(before: State, after: State, edit tx: saved_state.Tx) {
     // A new table won't compile until it's listed here.
-    State { names, tower, apartments } = after
+    State { names, tower, apartments, requests, residents } = after
     is_supervisor = tx.role >= Role.supervisor.rank()
 
     only_own_name = names.all_changes(before.names, (member_id, _, _) => member_id == tx.user_id)
     tx.guard_rule("only a supervisor can set someone else's name", only_own_name or is_supervisor)
 
-    same_plans =
-      tower == before.tower and apartments.all_changes(before.apartments, (_, _, _) => false)
+    only_own_request = requests.all_changes(before.requests, (id, _, _) => id == tx.user_id)
+    tx.guard_rule("only a supervisor can answer a request", only_own_request or is_supervisor)
+
+    same_plans = tower == before.tower
+      and apartments.all_changes(before.apartments, (_, _, _) => false)
+      and residents.all_changes(before.residents, (_, _, _) => false)
     kept_plans = tx.keeps_rule("only a supervisor changes the plans", same_plans or is_supervisor)
     proved require kept_plans
   }
 
   // These are about the rows whoever saved them, so a new release tests them all when it starts.
   fn invariants(before: State, after: State, edit checks: saved_state.Checks) {
-    State { tower, apartments, .. } = after
+    State { tower, apartments, residents, .. } = after
 
     homes_fit = apartments.all_new_values(
       before.apartments,
@@ -73,7 +87,23 @@ pub State is saved_state.Stored {
     ) and (tower == before.tower or apartments.all().values().all(home => after.fits(home)))
     kept_homes_fit = checks.keeps_rule("every apartment's windows are on the tower", homes_fit)
     proved require kept_homes_fit
+
+    homes_exist = residents.all_new_values(
+      before.residents,
+      id => copy id,
+      id => apartments.has(id),
+    )
+      and apartments.all_changes(before.apartments, (id, _, home) => {
+        home is not none or after.resident_count(id) == 0
+      })
+
+    kept_homes_exist = checks.keeps_rule("every resident's apartment exists", homes_exist)
+    proved require kept_homes_exist
   }
 }
 
 fn State.fits(self, home: Apartment) -> Bool { @tower is some(tower) and home.is_on(tower) }
+
+pub fn State.resident_count(self, apartment_id: Str) -> Int {
+  @residents.count_by(it => it.apartment, apartment_id)
+}

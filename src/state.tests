@@ -5,6 +5,7 @@ import ./samples { corner_501, small_tower }
 fn sample_state() -> State {
   var db = State { tower: small_tower }
   db.apartments.insert("501", corner_501)
+  db.residents.insert("ann", "501")
   db
 }
 
@@ -36,4 +37,17 @@ test "every apartment's windows are on the tower" {
   too_high = Apartment { ..corner_501, floor: 11 }
   expect broken_rule("sam", db => db.apartments.put("501", too_high)) == rule
   expect broken_rule("sam", db => { db.tower = Tower { ..small_tower, floors: 4 } }) == rule
+}
+
+test "only a supervisor answers a request, or moves someone in" {
+  expect broken_rule("bo", db => db.requests.put("bo", "501")) is none
+  expect broken_rule("ann", db => db.requests.put("bo", "501")) is not none
+  expect broken_rule("sam", db => db.residents.put("bo", "501")) is none
+  expect broken_rule("bo", db => db.residents.put("bo", "501")) is not none
+}
+
+test "every resident's apartment exists" {
+  rule = "every resident's apartment exists"
+  expect broken_rule("sam", db => db.residents.put("bo", "999")) == rule
+  expect broken_rule("sam", db => db.apartments.remove("501")) == rule
 }

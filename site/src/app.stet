@@ -1,10 +1,11 @@
 // The page. Each screen is a view with an address, in one of the files that's imported here.
 import calls { CallError }
 import site
-import ../../src/account
+import ../../src/my_home
 import ./layout { Layout, Shell }
 import ./account_screen
 import ./apartments_screen
+import ./newcomer { Newcomer }
 import ./people_screen
 import ./reset_screens
 import ./sign_in { SignInForm }
@@ -13,9 +14,13 @@ import ./tower_screen
 const config = site.Config {}
 
 view FirstScreen() at "/" in Shell {
-  live me = await Server.account.me()
+  live standing = await Server.my_home.standing()
 
-  <h1>"Welcome, {@me.name}"</h1>
+  match @standing {
+    :supervisor => <h1>"Strips"</h1>
+    :newcomer(asked_for) => <Newcomer asked_for={asked_for}/>
+    :resident(home) => <h1>"Apartment {home.apartment.number}"</h1>
+  }
 }
 
 // This takes a screen's place if there's no such address, or if a query that the screen awaits is

@@ -1,0 +1,71 @@
+// Who lives where. A newcomer says which apartment is theirs, and a supervisor moves them in.
+import calls { Seen }
+import server/backend { Staff, Tx, User }
+import ../share/apartment { ApartmentNumber, number_key }
+import ./access
+import ./account
+import ./roles { Role }
+import ./state { State }
+
+// It takes any number, so that a stranger can't find out which exist.
+export mutation ask_to_move_in(user: User, edit db: State, number: ApartmentNumber) {
+  access.check_is_newcomer(db, user)
+  db.requests.put(user.id, number)
+}
+
+// `apartment_id` is none if no apartment has that number.
+pub data Request { key person_id: Text, name: Text, number: Text, apartment_id: Text? }
+
+export query requests(_: Staff, db: State) -> List<Request> {
+  db.requests.all().map(row => Request {
+    person_id: row.key(),
+    name: account.name_of(db, row.key()),
+    number: row.value(),
+    apartment_id: db.apartments
+      .find(it => it.number, number_key(row.value()))
+      .map(found => found.0),
+  })
+}
+
+export mutation decline(_: Staff, edit db: State, person_id: Text) { db.requests.remove(person_id) }
+
+export mutation move_in(
+  staff: Staff,
+  edit db: State,
+  edit tx: Tx,
+  person_id: Text,
+  apartment_id: Text,
+) {
+  person = tx.members.get(person_id) else fail calls.not_found("That account has been removed.")
+  _ = access.apartment(db, staff, apartment_id)
+  if db.residents.has(person_id) {
+    fail calls.invalid("{account.name_of(db, person_id)} has already been moved into an apartment.")
+  }
+
+  if person.role >= Role.supervisor.rank() { fail supervisor_as_resident() }
+  db.requests.remove(person_id)
+  db.residents.insert(person_id, apartment_id)
+}
+
+export mutation move_out(_: Staff, edit db: State, person_id: Text, apartment_id: Seen<Text?>) {
+  apartment_id.check_unchanged(db.residents.get(person_id))
+  forget_home(edit db, person_id)
+}
+
+pub fn forget_home(edit db: State, person_id: Str) {
+  db.requests.remove(person_id)
+  db.residents.remove(person_id)
+}
+
+// Call this in the change that gives someone a role.
+pub fn prepare_for_role(edit db: State, person_id: Str, role: Role) {
+  if role is :resident { return }
+  if db.residents.has(person_id) { fail supervisor_as_resident() }
+  db.requests.remove(person_id)
+}
+
+fn supervisor_as_resident() -> calls.CallError {
+  calls.invalid(
+    "A supervisor can't also be a resident, since the starting times hint at neighbors' private hours."
+  )
+}

@@ -1,0 +1,59 @@
+import test_tabs { css }
+import server/scenarios { becomes_true }
+import ./account { joined }
+import ./main { play }
+import ./people { id_of, invited }
+import ./samples { apartment_id, corner_501, move_out, moved_in, set_up_tower }
+import ./apartments
+import ./my_home
+
+test "a newcomer waits, and sees their home once a supervisor confirms it"
+    with scenarios, test_tabs {
+  play(() => {
+    (sam, tab) = (set_up_tower(), joined("ann").open_tab("/"))
+    tab.type("Apartment number", "50 1")
+    tab.click("Ask the supervisor")
+    expect tab.is_visible("Waiting for the supervisor to confirm that you live in 50 1.")
+
+    [request] = sam.send(Server.residents.requests()) else never
+    sam.send(Server.residents.move_in(request.person_id, request.apartment_id else never))
+    expect becomes_true(15s, () => tab.is_visible("Apartment 501"))
+    expect sam.send(Server.residents.requests()).is_empty()
+  })
+}
+
+test "nobody moves themselves in, or is moved into two apartments" with scenarios {
+  play(() => {
+    sam = set_up_tower()
+    ann = moved_in(sam, "ann", "501")
+    second_home = Server.residents.move_in(id_of(sam, "ann"), apartment_id(sam, "802"))
+    expect ann.send(second_home) fails e and e.kind is :forbidden
+    expect ann.send(Server.residents.ask_to_move_in("802")) fails e and e.kind is :forbidden
+    expect sam.send(second_home) fails e
+      and e.message == "ann has already been moved into an apartment."
+    expect move_out(sam, "ann", "802") fails e and e.code == "changed_elsewhere"
+  })
+}
+
+test "a supervisor can't also be a resident, whichever comes first" with scenarios {
+  play(() => {
+    sam = set_up_tower()
+    (_, (_, bo_id)) = (moved_in(sam, "ann", "501"), invited("bo", :supervisor))
+    expect sam.send(Server.residents.move_in(bo_id, apartment_id(sam, "802"))) fails e
+      and e.message.starts_with("A supervisor can't also be a resident")
+    expect sam.send(Server.people.set_role(id_of(sam, "ann"), each(:supervisor, :admin))) fails e
+      and e.message.starts_with("A supervisor can't also be a resident")
+  })
+}
+
+test "an apartment is only removed once it's empty" with scenarios {
+  play(() => {
+    sam = set_up_tower()
+    ann = moved_in(sam, "ann", "501")
+    removal = Server.apartments.remove(apartment_id(sam, "501"), Seen.of(corner_501))
+    expect sam.send(removal) fails e and e.message == "Move its residents out first."
+    move_out(sam, "ann", "501")
+    sam.send(removal)
+    expect ann.send(Server.my_home.standing()) is :newcomer(none)
+  })
+}
