@@ -5,7 +5,7 @@ import ../share/apartment { ApartmentNumber, number_key }
 import ./access
 import ./account
 import ./roles { Role }
-import ./state { State }
+import ./state { database, State }
 
 // It takes any number, so that a stranger can't find out which exist.
 export mutation ask_to_move_in(user: User, edit db: State, number: ApartmentNumber) {
@@ -14,16 +14,17 @@ export mutation ask_to_move_in(user: User, edit db: State, number: ApartmentNumb
 }
 
 // `apartment_id` is none if no apartment has that number.
-pub data Request { key person_id: Text, name: Text, number: Text, apartment_id: Text? }
+pub data Request { key person_id: Text, name: Text, email: Text, number: Text, apartment_id: Text? }
 
-export query requests(_: Staff, db: State) -> List<Request> {
-  db.requests.all().map(row => Request {
-    person_id: row.key(),
-    name: account.name_of(db, row.key()),
-    number: row.value(),
-    apartment_id: db.apartments
-      .find(it => it.number, number_key(row.value()))
-      .map(found => found.0),
+// Anyone can give any name, so this has the address that they've shown is theirs.
+export query requests(_: Staff) -> List<Request> {
+  db = database.state()
+  db.requests.all().to_list().map(((person_id, number)) => Request {
+    person_id,
+    name: account.name_of(db, person_id),
+    email: database.members().get(person_id)?.name else "",
+    number,
+    apartment_id: db.apartments.find(it => it.number, number_key(number)).map(found => found.0),
   })
 }
 
@@ -47,9 +48,13 @@ export mutation move_in(
   db.residents.insert(person_id, apartment_id)
 }
 
-export mutation move_out(_: Staff, edit db: State, person_id: Text, apartment_id: Seen<Text?>) {
-  apartment_id.check_unchanged(db.residents.get(person_id))
+export mutation move_out(_: Staff, edit db: State, person_id: Text, number: Seen<Text?>) {
+  number.check_unchanged(apartment_number(db, person_id))
   forget_home(edit db, person_id)
+}
+
+pub fn apartment_number(db: State, person_id: Str) -> Text? {
+  db.apartments.get(try db.residents.get(person_id))?.number
 }
 
 pub fn forget_home(edit db: State, person_id: Str) {

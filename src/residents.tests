@@ -57,3 +57,27 @@ test "an apartment is only removed once it's empty" with scenarios {
     expect ann.send(Server.my_home.standing()) is :newcomer(none)
   })
 }
+
+test "a supervisor answers requests, and moves people in and out" with scenarios, test_tabs {
+  play(() => {
+    sam = set_up_tower()
+    joined("ann").send(Server.residents.ask_to_move_in("802"))
+    joined("bo").send(Server.residents.ask_to_move_in("999"))
+    tab = sam.open_tab("/people")
+    expect tab.has_text(css(".requests"), "bo@example.com · No apartment has that number.")
+    tab.click("Confirm ann@example.com")
+    tab.click("Decline bo@example.com")
+    expect not tab.is_visible("Waiting to be moved in")
+
+    tab.click("Manage bo@example.com")
+    tab.click("Move in")
+    tab.type("Their apartment", "501")
+    tab.click("Move them in")
+    expect tab.texts(css("tbody td:nth-child(-n+2)")) == ["Admin", "", "ann", "802", "bo", "501"]
+
+    tab.click("Manage ann@example.com")
+    tab.click("Move out")
+    tab.click("Move them out")
+    expect tab.texts(css("tbody td:nth-child(2)")) == ["", "", "501"]
+  })
+}

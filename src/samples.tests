@@ -60,6 +60,6 @@ pub fn moved_in(supervisor: TestClient, name: Str, number: Str) -> TestClient {
 }
 
 pub fn move_out(supervisor: TestClient, name: Str, number: Str) {
-  seen = Seen.of(some(apartment_id(supervisor, number)))
+  seen = Seen.of(some(Text(number)))
   supervisor.send(Server.residents.move_out(id_of(supervisor, name), seen))
 }

@@ -1,77 +1,99 @@
-// The staff's list of accounts. For anyone else the query is refused, and they get the error page.
+// The supervisor's list of accounts, and of the newcomers who are waiting to be moved in.
+import icons { Icon }
+import extra/data_table { DataTable }
 import ../../src/account
 import ../../src/people { Person }
-import ../../src/roles { Role }
-import ./layout { Field, Shell }
+import ../../src/residents { Request }
+import ./layout { Shell }
+import ./person_actions { InviteDialog, MoveInDialog, PersonMenu }
 
 view PeopleScreen() at "/people" in Shell {
   live everyone = await Server.people.list()
+  live requests = await Server.residents.requests()
   live me = await Server.account.me()
   live is_admin = @me.role is :admin
+  var is_inviting = false
 
   <title>"People"</title>
-  <h1>"People"</h1>
-  <ul class="list">
-    for person in @everyone { <PersonRow person={person} is_admin={@is_admin}/> }
-  </ul>
-  <h2>"Invite someone"</h2>
-  <form
-    class="card"
-    on.submit={
-      await Server.people.invite(form)
-      form.reset()
-    }
-  >
-    <Field label="Their name" name="name" required autocomplete="off"/>
-    <Field label="Their email" name="email" type="email" required autocomplete="off"/>
-    <label>
-      "Their role"
-      <select name="role">
-        for role in Role.all.filter(it => @is_admin or it is :resident) key role {
-          <option value={role}>{role.name}</option>
-        }
-      </select>
-    </label>
-    if @is_admin {
-      <p class="muted">"An admin can demote or disable any other admin, including you."</p>
-    }
-    <button class="primary">"Invite"</button>
-  </form>
+  <header>
+    <hgroup>
+      <h1>"People"</h1>
+      <p>"Residents can create their own accounts, or you can invite them."</p>
+    </hgroup>
+    <button class="primary" on.click={@is_inviting = true}>
+      <Icon name={icons.mail}/>
+      "Invite someone"
+    </button>
+  </header>
+  if not @requests.is_empty() {
+    <div class="card stack">
+      <h2>"Waiting to be moved in"</h2>
+      <ul class="list requests">
+        for request in @requests { <RequestRow request={request}/> }
+      </ul>
+    </div>
+  }
+  <PeopleTable everyone={@everyone} is_admin={@is_admin}/>
+  if @is_inviting {
+    <InviteDialog is_admin={@is_admin} on.close={@is_inviting = false}/>
+  }
 }
 
-view PersonRow(person: Person, is_admin: Bool) {
-  <li tabindex="-1">
+view RequestRow(request: Request) {
+  <li>
     <div>
-      "{person.name} ({person.email})"
+      "{request.name} says they live in {request.number}"
       <small>
-        {person.role.name}
-        if person.is_invited { ", invited" }
+        {request.email}
+        if request.apartment_id is none { " · No apartment has that number." }
       </small>
     </div>
-    if person.may_change {
-      for role in Role.all.filter(it => is_admin and it != person.role) key role {
-        <button
-          aria-label="Make {person.email} {role.name}"
-          on.click={await Server.people.set_role(person.id, role)}
-        >
-          "Make {role.name}"
-        </button>
-      }
-      verb = if person.is_disabled { "Enable" } else { "Disable" }
+    <button
+      class="ghost"
+      aria-label="Decline {request.email}"
+      on.click={await Server.residents.decline(request.person_id)}
+    >
+      "Decline"
+    </button>
+    if request.apartment_id is some(apartment_id) {
       <button
-        aria-label="{verb} {person.email}"
-        on.click={await Server.people.set_disabled(person.id, not person.is_disabled)}
+        aria-label="Confirm {request.email}"
+        on.click={await Server.residents.move_in(request.person_id, apartment_id)}
       >
-        {verb}
+        "Confirm"
       </button>
-      if person.is_invited {
-        <button
-          aria-label="Delete {person.email}"
-          on.click={await Server.people.withdraw(person.id)}
-        >
-          "Delete"
-        </button>
-      }
     }
   </li>
+}
+
+view PeopleTable(everyone: List<Person>, is_admin: Bool) {
+  live columns = [
+    data_table.column("name", "Name"),
+    data_table.column("apartment", "Apartment"),
+    data_table.column("email", "Email"),
+    data_table.column("role", "Role", filter: true),
+    data_table.actions_column("Actions"),
+  ]
+
+  live table = data_table.table(everyone, person => person.id, @columns, default_sort: "name")
+  var moving_in: Person? = none
+
+  <DataTable table={@table} label="People">
+    view cell(person, field) {
+      match field {
+        "name" => {
+          "{person.name} "
+          if person.is_invited { <span class="badge">"Invited"</span> }
+          if person.is_disabled { <span class="badge danger">"Disabled"</span> }
+        }
+        "actions" => if person.may_change {
+          <PersonMenu person={person} is_admin={is_admin} on.move_in={@moving_in = person}/>
+        }
+        else => "{@table.cell_text(person, field)}"
+      }
+    }
+  </DataTable>
+  if @moving_in is some(person) {
+    <MoveInDialog person={person} on.close={@moving_in = none}/>
+  }
 }
