@@ -1,4 +1,5 @@
 // Hours when a resident doesn't want the cradle outside, and whether a descent intrudes on them.
+import json { Json }
 import time { Date }
 import ./apartment { Apartment }
 import ./clock
@@ -14,6 +15,9 @@ pub data PrivateHours {
   from: ClockTime,
   to: ClockTime,
 }
+
+// A resident sets all of it.
+pub PrivateHours is Json
 
 pub fn PrivateHours.once(day: Date, from: ClockTime, to: ClockTime) -> PrivateHours {
   weekday = clock.weekday_of(day.day_number())
@@ -42,6 +46,17 @@ pub fn PrivateHours.span_on(self, day: Int) -> Span {
   if not @begin_on(day) { return Span { start: midnight, end: midnight } }
   (from, to) = (clock.since_midnight(@from), clock.since_midnight(@to))
   Span { start: midnight + from, end: midnight + if from < to { to } else { to + minutes_per_day } }
+}
+
+// The first stretch that isn't over by `now`, if there is one.
+pub fn PrivateHours.next_span(self, now: Int) -> Span? {
+  first = max(@first_day.day_number(), clock.day_of(now) - 1)
+  for day in first..=first + 8 {
+    span = @span_on(day)
+    if span.end > max(span.start, now) { return span }
+  }
+
+  none
 }
 
 fn PrivateHours.touch(self, span: Span) -> Bool {

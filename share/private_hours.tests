@@ -55,3 +55,14 @@ test "a cradle that has gone by intrudes on nothing" {
   expect intrudes(descent, corner, hours, start + 35)
   expect not intrudes(descent, corner, hours, start + 36)
 }
+
+test "weekly hours that have just ended are next in a week" {
+  hours = PrivateHours {
+    ..PrivateHours.once(march(2), clock_time(9), clock_time(10)),
+    last_day: none,
+  }
+
+  ends = clock.at(march(9), clock_time(10))
+  expect hours.next_span(ends - 1)?.end == ends
+  expect hours.next_span(ends)?.start == clock.at(march(16), clock_time(9))
+}

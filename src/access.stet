@@ -2,7 +2,9 @@
 // test the caller themselves. Only a supervisor or an admin can be a `Staff`.
 import calls
 import server/backend { Staff, User }
+import server/private_rows
 import ../share/apartment { Apartment }
+import ../share/private_hours { PrivateHours }
 import ../share/tower { Tower }
 import ./roles { Role }
 import ./state { State }
@@ -44,4 +46,13 @@ pub check Resident {
 pub fn resident(db: State, user: User) -> Resident? {
   apartment_id = try db.residents.get(user.id)
   Resident { id: user.id, apartment_id, apartment: try db.apartments.get(apartment_id) }
+}
+
+pub fn check_is_resident(db: State, user: User) -> Resident {
+  resident(db, user) else fail calls.forbidden("Only someone who lives in the tower can do that.")
+}
+
+pub fn own_hours(db: State, resident: Resident) -> List<PrivateHours> {
+  stored = db.private_hours.get((resident.apartment_id, resident.id)) else return []
+  stored.read(private_rows.read_as(resident.id)) else panic("a row's key names its owner")
 }

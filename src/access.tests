@@ -5,9 +5,10 @@ import ../share/apartment { Apartment }
 import ./account { joined, signed_in }
 import ./main { play }
 import ./people { invited }
-import ./samples { corner_501, moved_in, save_tower, small_tower }
+import ./samples { corner_501, hours_on, moved_in, save_tower, small_tower }
 import ./apartments
 import ./residents
+import ./my_hours
 
 // This fails if a user can see or change what's another's, or use what's only for staff. It finds
 // each export by itself.
@@ -60,8 +61,10 @@ fn set_up_users(name: Str) -> Customer {
   save_tower(admin, small_tower)
   _ = admin.send(Server.apartments.add(Apartment { ..corner_501, number: name }, none))
   joined("new-{name}").send(Server.residents.ask_to_move_in(name))
+  resident = moved_in(admin, name, name)
+  resident.send(Server.my_hours.reserve(hours_on(2, 9, 10)))
   Customer {
-    people: [moved_in(admin, name, name)],
+    people: [resident],
     staff: [copy admin, copy clerk],
     staff_only: only_for_supervisors,
     refused: [(signed_out, "/_calls/account/me"), (clerk, only_for_admins)],

@@ -59,6 +59,8 @@ pub fn apartment_number(db: State, person_id: Str) -> Text? {
 
 pub fn forget_home(edit db: State, person_id: Str) {
   db.requests.remove(person_id)
+  apartment_id = db.residents.get(person_id) else return
+  db.private_hours.remove((apartment_id, person_id))
   db.residents.remove(person_id)
 }
 

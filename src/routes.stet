@@ -5,6 +5,7 @@ import ./account
 import ./account_mail
 import ./apartments
 import ./my_home
+import ./my_hours
 import ./people
 import ./reset
 import ./residents
@@ -23,6 +24,7 @@ pub fn add(edit router: backend.Router) {
   account.add_routes(edit router)
   apartments.add_routes(edit router)
   my_home.add_routes(edit router)
+  my_hours.add_routes(edit router)
   people.add_routes(edit router)
   reset.add_routes(edit router)
   residents.add_routes(edit router)

@@ -1,8 +1,10 @@
 // The tower that the tests share. A scene starts on Monday 1 March 2027, just after 13:00 in Dubai.
 import calls { Edit, Seen }
+import time { Date }
 import server/scenarios { TestClient }
 import ../share/apartment { Apartment }
-import ../share/clock { clock_time }
+import ../share/clock { Weekdays, clock_time }
+import ../share/private_hours { PrivateHours }
 import ../share/tower { Strip, StripCounts, Tower }
 import ./account { joined, signed_in }
 import ./apartments
@@ -32,6 +34,16 @@ pub const s1 = Strip { side: :south, number: 1 }
 // The cradle reaches the corner 30 minutes after it starts, and 802 after 12.
 pub const corner_501 = Apartment { number: "501", floor: 5, strips: [n2, e1] }
 pub const flat_802 = Apartment { number: "802", floor: 8, strips: [n1, n2] }
+
+pub fn march(day: Int) -> Date { Date.of(2027, 3, day) else never }
+
+pub fn hours_on(day: Int, from: Int, to: Int) -> PrivateHours {
+  PrivateHours.once(march(day), clock_time(from), clock_time(to))
+}
+
+pub fn every_week(weekdays: Weekdays, from: Int, to: Int) -> PrivateHours {
+  PrivateHours { ..hours_on(1, from, to), last_day: none, weekdays }
+}
 
 pub fn save_tower(supervisor: TestClient, tower: Tower) {
   saved = supervisor.send(Server.setup.current())

@@ -1,9 +1,11 @@
 // What the server saves, and the rules that it follows. Rows are held in memory, and each change is
 // synced to a log on disk before the reply is sent.
 import server/members
+import server/private_rows { Private }
 import server/saved_state
 import server/store
 import ../share/apartment { Apartment, ApartmentNumber }
+import ../share/private_hours { PrivateHours }
 import ../share/tower { Tower }
 import ./roles { Role }
 
@@ -34,6 +36,9 @@ pub type State {
   // By user id, the number that each newcomer gave, and the id of each resident's apartment.
   pub requests: store.Table<Text, ApartmentNumber> = store.Table(),
   pub residents: store.Table<Text, Text, store.InMemory, ResidentIndexes> = store.Table(),
+
+  // By apartment id and user id. Each row's owner is that user.
+  pub private_hours: store.Table<(Text, Text), Private<List<PrivateHours>>> = store.Table(),
 }
 
 pub State is store.Tables
@@ -60,7 +65,7 @@ pub State is saved_state.Stored {
   // nothing is saved.
   fn rules(before: State, after: State, edit tx: saved_state.Tx) {
     // A new table won't compile until it's listed here.
-    State { names, tower, apartments, requests, residents } = after
+    State { names, tower, apartments, requests, residents, private_hours } = after
     is_supervisor = tx.role >= Role.supervisor.rank()
 
     only_own_name = names.all_changes(before.names, (member_id, _, _) => member_id == tx.user_id)
@@ -74,11 +79,21 @@ pub State is saved_state.Stored {
       and residents.all_changes(before.residents, (_, _, _) => false)
     kept_plans = tx.keeps_rule("only a supervisor changes the plans", same_plans or is_supervisor)
     proved require kept_plans
+
+    only_own_hours = private_hours.all_changes(
+      before.private_hours,
+      ((_, person_id), _, stored) => {
+        person_id == tx.user_id or (stored is none and not residents.has(person_id))
+      },
+    )
+    kept_own_hours =
+      tx.keeps_rule("only you can change your hours, until you move out", only_own_hours)
+    proved require kept_own_hours
   }
 
   // These are about the rows whoever saved them, so a new release tests them all when it starts.
   fn invariants(before: State, after: State, edit checks: saved_state.Checks) {
-    State { tower, apartments, residents, .. } = after
+    State { tower, apartments, residents, private_hours, .. } = after
 
     homes_fit = apartments.all_new_values(
       before.apartments,
@@ -99,6 +114,19 @@ pub State is saved_state.Stored {
 
     kept_homes_exist = checks.keeps_rule("every resident's apartment exists", homes_exist)
     proved require kept_homes_exist
+
+    at_own_home = private_hours.all_changes(
+      before.private_hours,
+      ((home_id, person_id), _, stored) => {
+        stored is none or (stored?.owner == person_id and residents.get(person_id) == home_id)
+      },
+    )
+      and residents.all_changes(before.residents, (person_id, old_home, _) => {
+        old_home is not some(home_id) or not private_hours.has((home_id, person_id))
+      })
+
+    kept_at_own_home = checks.keeps_rule("private hours are for their owner's home", at_own_home)
+    proved require kept_at_own_home
   }
 }
 

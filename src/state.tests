@@ -1,11 +1,12 @@
 // These tests break each rule in `State.rules` on purpose. The mutations never do, so nothing else
 // would notice if a rule were weakened or removed.
-import ./samples { corner_501, small_tower }
+import ./samples { corner_501, hours_on, small_tower }
 
 fn sample_state() -> State {
   var db = State { tower: small_tower }
   db.apartments.insert("501", corner_501)
   db.residents.insert("ann", "501")
+  db.private_hours.insert(("501", "ann"), Private("ann", [hours_on(2, 9, 10)]))
   db
 }
 
@@ -50,4 +51,18 @@ test "every resident's apartment exists" {
   rule = "every resident's apartment exists"
   expect broken_rule("sam", db => db.residents.put("bo", "999")) == rule
   expect broken_rule("sam", db => db.apartments.remove("501")) == rule
+}
+
+test "only you can change your hours, until you move out" {
+  rule = "only you can change your hours, until you move out"
+  expect broken_rule("ann", db => db.private_hours.put(("501", "ann"), Private("ann", []))) is none
+  expect broken_rule("sam", db => db.private_hours.put(("501", "ann"), Private("ann", []))) == rule
+  expect broken_rule("sam", db => db.private_hours.remove(("501", "ann"))) == rule
+}
+
+test "private hours are for their owner's home" {
+  rule = "private hours are for their owner's home"
+  expect broken_rule("bo", db => db.private_hours.put(("501", "bo"), Private("bo", []))) == rule
+  expect broken_rule("ann", db => db.private_hours.put(("501", "ann"), Private("bo", []))) == rule
+  expect broken_rule("sam", db => db.residents.remove("ann")) == rule
 }

@@ -55,6 +55,7 @@ pub view MoveInDialog(person: Person, on.close) {
 
   <dialog.Dialog aria-label="Move in" on.close={on.close()}>
     <h2>"Move {person.name} in"</h2>
+    // allow(unchecked-edit): it starts blank, and the server refuses anyone who already has a home.
     <form
       on.submit={
         await Server.residents.move_in(person.id, form)

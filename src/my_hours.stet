@@ -1,0 +1,56 @@
+// A resident's own private hours.
+import calls
+import server/backend { Now, User }
+import server/private_rows { Private }
+import ../share/clock
+import ../share/private_hours { PrivateHours }
+import ./access
+import ./access { Resident }
+import ./state { State }
+
+const most_reservations = 50
+
+// Those that aren't over, soonest first.
+export query list(user: User, db: State, now: Now) -> List<PrivateHours> {
+  minute = clock.minute_of(now)
+  current = still_to_come(db, access.check_is_resident(db, user), minute)
+  current.sorted_by(hours => hours.next_span(minute)?.start else minute)
+}
+
+// allow(mass-assignment): a resident sets every field of their own hours.
+export mutation reserve(user: User, edit db: State, now: Now, hours: PrivateHours) {
+  resident = access.check_is_resident(db, user)
+  minute = clock.minute_of(now)
+  var reserved = still_to_come(db, resident, minute)
+  check_can_add(reserved, hours, minute)
+  reserved.push(hours)
+  save(edit db, resident, reserved)
+}
+
+// Hours have no id, since the gaps between ids would tell a resident when others had reserved some.
+// allow(mass-assignment): they're only compared.
+export mutation release(user: User, edit db: State, hours: PrivateHours) {
+  resident = access.check_is_resident(db, user)
+  kept = access.own_hours(db, resident).filter(other => other != hours)
+  save(edit db, resident, kept)
+}
+
+fn still_to_come(db: State, resident: Resident, now: Int) -> List<PrivateHours> {
+  access.own_hours(db, resident).filter(hours => hours.next_span(now) is not none)
+}
+
+fn check_can_add(reserved: [PrivateHours], hours: PrivateHours, now: Int) {
+  if hours.next_span(clock.midnight(hours.first_day)) is none {
+    fail calls.invalid("None of those weekdays falls between those dates.")
+  }
+
+  if hours.next_span(now) is none { fail calls.invalid("Those hours have already passed.") }
+  if reserved.has(hours) { fail calls.invalid("You've already reserved those hours.") }
+  if reserved.size >= most_reservations {
+    fail calls.invalid("You have {most_reservations} reservations. Release one to add another.")
+  }
+}
+
+fn save(edit db: State, resident: Resident, take reserved: List<PrivateHours>) {
+  db.private_hours.put((resident.apartment_id, resident.id), Private(resident.id, reserved))
+}
