@@ -50,4 +50,4 @@ pub fn clock_time(hour: Int, minute: Int = 0) -> ClockTime {
 }
 
 // Day 0 was a Thursday.
-pub fn weekday_of(day: Int) -> Weekday { Weekday.all[(day + 3).floor_mod(7)] }
+pub fn weekday_of(day: Int) -> Weekday { Weekday.all[(day.floor_mod(7) + 3) % 7] }

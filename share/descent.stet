@@ -1,4 +1,5 @@
 // One ride down one strip, and when it passes each floor.
+import json { Json }
 import ./apartment { Apartment }
 import ./clock { Minute, Span }
 import ./tower { Floor, Pace, Strip, Tower }
@@ -6,8 +7,16 @@ import ./tower { Floor, Pace, Strip, Tower }
 // It has its own copy of the tower's figures, so the times that residents were given don't shift.
 pub data Descent { strip: Strip, start: Minute, floors: Floor, minutes_per_floor: Pace }
 
+// There's nothing in it to hide from anyone whose windows it passes.
+pub Descent is Json
+
 pub fn Descent.new(tower: Tower, strip: Strip, start: Minute) -> Descent {
   Descent { strip, start, floors: tower.floors, minutes_per_floor: tower.minutes_per_floor }
+}
+
+// Whether it's on one of the tower's strips, and passes every floor.
+pub fn Descent.covers(self, tower: Tower) -> Bool {
+  tower.has_strip(@strip) and @floors == tower.floors
 }
 
 pub fn Descent.end(self) -> Int { @start + @floors * @minutes_per_floor }

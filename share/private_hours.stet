@@ -73,11 +73,17 @@ fn PrivateHours.touch_from(self, day: Int, span: Span) -> Bool {
   @span_on(day).overlaps(span)
 }
 
-// Whether the cradle would be outside this home in these hours, at `now` or later.
-pub fn intrudes(descent: Descent, home: Apartment, hours: PrivateHours, now: Int) -> Bool {
-  claim result == any minute: Int {
+// Whether there's a minute, at `now` or later, when the cradle is outside this home in these hours.
+pub spec fn clash(descent: Descent, home: Apartment, hours: PrivateHours, now: Int) -> Bool {
+  claim if result { home.strips.has(descent.strip) }
+
+  any minute: Int {
     minute >= now and descent.is_outside(home, minute) and hours.cover(minute)
   }
+}
+
+pub fn intrudes(descent: Descent, home: Apartment, hours: PrivateHours, now: Int) -> Bool {
+  claim result == clash(descent, home, hours, now)
 
   if not home.strips.has(descent.strip) or home.floor > descent.floors { return false }
   pass = descent.pass(home.floor)

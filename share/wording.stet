@@ -1,4 +1,7 @@
 // Times and lists as people read them. The server's refusals use these too, so they match the page.
+import time { Date }
+import ./clock
+import ./clock { Span }
 
 // As in "2 h 8 min".
 pub fn duration(minutes: Int) -> Text {
@@ -10,3 +13,19 @@ pub fn duration(minutes: Int) -> Text {
 }
 
 expect duration(45) == "45 min" and duration(120) == "2 h" and duration(128) == "2 h 8 min"
+
+// As in "09:05".
+pub fn time_at(minute: Int) -> Text {
+  since_midnight = minute.floor_mod(clock.minutes_per_day)
+  "{(since_midnight / 60).zero_pad(2)}:{(since_midnight % 60).zero_pad(2)}"
+}
+
+pub fn times(span: Span) -> Text { "{time_at(span.start)}–{time_at(span.end)}" }
+
+// As in "Tue 2 Mar".
+pub fn day(date: Date) -> Text {
+  "{clock.weekday_of(date.day_number()).short} {date.day} {time.month_names[date.month - 1][..3]}"
+}
+
+// As in "Tue 2 Mar, 09:05–09:11".
+pub fn day_and_times(span: Span) -> Text { "{day(clock.date_of(span.start))}, {times(span)}" }

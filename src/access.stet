@@ -4,8 +4,10 @@ import calls
 import server/backend { Staff, User }
 import server/private_rows
 import ../share/apartment { Apartment }
+import ../share/clock { Minute }
 import ../share/private_hours { PrivateHours }
-import ../share/tower { Tower }
+import ../share/tower { Strip, Tower }
+import ./planner { Planner }
 import ./roles { Role }
 import ./state { State }
 
@@ -19,6 +21,16 @@ pub fn tower(db: State, _: Staff) -> Tower {
 
 pub fn apartment(db: State, _: Staff, id: Str) -> Apartment {
   db.apartments.get(id) else fail calls.not_found("That apartment has been removed.")
+}
+
+// A planner tells which times private hours rule out, so no resident may have one.
+pub fn planner(db: State, staff: Staff, strip: Strip, now: Minute) -> Planner {
+  claim if succeeds { db.residents.row(staff.id) is none }
+
+  if db.residents.has(staff.id) { fail calls.forbidden("A resident can't plan descents.") }
+  saved = tower(db, staff)
+  if not saved.has_strip(strip) { fail calls.not_found("The tower has no strip {strip}.") }
+  Planner(db, saved, strip, now)
 }
 
 // ## Newcomers

@@ -45,6 +45,7 @@ const only_for_supervisors: List<Text> = [
   "/_calls/people/*",
   "/_calls/setup/*",
   "/_calls/apartments/*",
+  "/_calls/descents/*",
   "/_calls/residents/requests",
   "/_calls/residents/decline",
   "/_calls/residents/move_in",

@@ -1,10 +1,12 @@
 // The supervisor's record of each apartment's floor and strips.
 import calls { Edit, Seen }
 import unicode
-import server/backend { Staff, Tx }
+import server/backend { Now, Staff, Tx }
 import ../share/apartment { Apartment, ApartmentNumber, number_key }
+import ../share/clock
 import ../share/tower { Floor, Tower }
 import ./access
+import ./privacy
 import ./state { State }
 
 pub data Listed { key id: Text, apartment: Apartment }
@@ -32,12 +34,17 @@ export mutation add(
   }
 
   for floor in apartment.floor..=top {
+    invariant every id: Text {
+      if (old db).apartments.row(id) is not none { db.apartments.row(id) is not none }
+    }
+
     home = repeated_on(tidied(apartment), floor)
     id = tx.new_id()
     check_fits(db, tower, id, home)
     db.apartments.insert(id, home)
   }
 
+  check_privacy(db, tx.now)
   top - apartment.floor + 1
 }
 
@@ -45,12 +52,14 @@ export mutation add(
 export mutation update(
   staff: Staff,
   edit db: State,
+  now: Now,
   id: Text,
   change: Edit<Apartment>,
 ) -> Apartment {
   home = tidied(change.over(access.apartment(db, staff, id)))
   check_fits(db, access.tower(db, staff), id, home)
   db.apartments.put(id, home)
+  check_privacy(db, now)
   home
 }
 
@@ -97,5 +106,13 @@ fn check_fits(db: State, tower: Tower, id: Str, home: Apartment) {
   if db.apartments.find(it => it.number, number_key(home.number)) is some((other, _))
       and other != id {
     fail calls.invalid("There's already an apartment {home.number}.", field: "number")
+  }
+}
+
+fn check_privacy(db: State, now: Moment) {
+  if privacy.first_intrusion(db, clock.minute_of(now)) is some(descent) {
+    fail calls.invalid(
+      "The descent of {descent.strip} would then pass this home during its private hours. Call it off first."
+    )
   }
 }

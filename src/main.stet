@@ -14,11 +14,12 @@ import server/private_rows
 import server/saved_state
 import ./access
 import ./people
+import ./privacy
 import ./routes
 import ./state { database }
 
-// Only this can look inside saved private hours.
-claim never uses private_rows.read_as except [access.own_hours]
+// Only these can look inside saved private hours. The second is private to its module.
+claim never uses private_rows.read_as except [access.own_hours, privacy.hours_in]
 
 fn main() {
   system.private_file_modes()  // so that this machine's other users can't read what it saves

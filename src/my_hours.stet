@@ -3,9 +3,11 @@ import calls
 import server/backend { Now, User }
 import server/private_rows { Private }
 import ../share/clock
-import ../share/private_hours { PrivateHours }
+import ../share/private_hours { PrivateHours, clash, intrudes }
+import ../share/wording
 import ./access
 import ./access { Resident }
+import ./privacy
 import ./state { State }
 
 const most_reservations = 50
@@ -23,7 +25,12 @@ export mutation reserve(user: User, edit db: State, now: Now, hours: PrivateHour
   minute = clock.minute_of(now)
   var reserved = still_to_come(db, resident, minute)
   check_can_add(reserved, hours, minute)
+  check_cradle_is_away(db, resident, hours, minute)
   reserved.push(hours)
+  prove if privacy.is_kept(db, minute) {
+    every kept in reserved { is_clear(db, resident, kept, minute) }
+  }
+
   save(edit db, resident, reserved)
 }
 
@@ -51,6 +58,32 @@ fn check_can_add(reserved: [PrivateHours], hours: PrivateHours, now: Int) {
   }
 }
 
+spec fn is_clear(db: State, resident: Resident, hours: PrivateHours, now: Int) -> Bool {
+  every name: Text {
+    if db.booked.row(name) is some(descent) { not clash(descent, resident.apartment, hours, now) }
+  }
+}
+
+fn check_cradle_is_away(db: State, resident: Resident, hours: PrivateHours, now: Int) {
+  claim if succeeds { is_clear(db, resident, hours, now) }
+
+  home = resident.apartment
+  clashes = db.booked.all().values().filter(descent => intrudes(descent, home, hours, now))
+  first = clashes.min_by(descent => descent.start) else return
+  when = wording.day_and_times(first.pass(home.floor))
+  fail calls.invalid(
+    "The cradle is already booked to pass your {first.strip} window on {when}. Choose hours that leave that out, or ask the supervisor to move it."
+  )
+}
+
 fn save(edit db: State, resident: Resident, take reserved: List<PrivateHours>) {
+  claim every now: Int {
+    if privacy.is_kept(old db, now)
+        and (old db).apartments.row(resident.apartment_id) == resident.apartment
+        and every hours in reserved { is_clear(old db, resident, hours, now) } {
+      privacy.is_kept(db, now)
+    }
+  }
+
   db.private_hours.put((resident.apartment_id, resident.id), Private(resident.id, reserved))
 }

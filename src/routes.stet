@@ -4,6 +4,7 @@ import server/http
 import ./account
 import ./account_mail
 import ./apartments
+import ./descents
 import ./my_home
 import ./my_hours
 import ./people
@@ -23,6 +24,7 @@ pub fn config() -> http.Config {
 pub fn add(edit router: backend.Router) {
   account.add_routes(edit router)
   apartments.add_routes(edit router)
+  descents.add_routes(edit router)
   my_home.add_routes(edit router)
   my_hours.add_routes(edit router)
   people.add_routes(edit router)

@@ -3,11 +3,14 @@ import calls { Edit, Seen }
 import time { Date }
 import server/scenarios { TestClient }
 import ../share/apartment { Apartment }
+import ../share/descent { Descent }
+import ../share/clock
 import ../share/clock { Weekdays, clock_time }
 import ../share/private_hours { PrivateHours }
 import ../share/tower { Strip, StripCounts, Tower }
 import ./account { joined, signed_in }
 import ./apartments
+import ./descents
 import ./people { id_of }
 import ./residents
 import ./setup
@@ -43,6 +46,14 @@ pub fn hours_on(day: Int, from: Int, to: Int) -> PrivateHours {
 
 pub fn every_week(weekdays: Weekdays, from: Int, to: Int) -> PrivateHours {
   PrivateHours { ..hours_on(1, from, to), last_day: none, weekdays }
+}
+
+pub fn descent_on(strip: Strip, day: Int, hour: Int, minute: Int) -> Descent {
+  Descent(small_tower, strip, clock.at(march(day), clock_time(hour, minute)))
+}
+
+pub fn book(supervisor: TestClient, strip: Strip, day: Int, hour: Int, minute: Int) {
+  supervisor.send(Server.descents.book(descent_on(strip, day, hour, minute)))
 }
 
 pub fn save_tower(supervisor: TestClient, tower: Tower) {

@@ -12,6 +12,7 @@ export mutation save(_: Staff, edit db: State, change: Edit<Tower?>) -> Tower? {
   tower = change.over(db.tower) else fail calls.invalid("Describe the tower first.")
   check_can_be_cleaned(tower)
   check_keeps_windows(db, tower)
+  check_keeps_descents(db, tower)
   db.tower = tower
   tower
 }
@@ -30,5 +31,13 @@ fn check_can_be_cleaned(tower: Tower) {
 fn check_keeps_windows(db: State, tower: Tower) {
   if db.apartments.all().values().first_where(home => not home.is_on(tower)) is some(home) {
     fail calls.invalid("Apartment {home.number} has windows that the tower would no longer have.")
+  }
+}
+
+fn check_keeps_descents(db: State, tower: Tower) {
+  if db.booked.all().values().first_where(descent => not descent.covers(tower)) is some(descent) {
+    fail calls.invalid(
+      "The descent of {descent.strip} wouldn't fit that tower. Sign it off or call it off first."
+    )
   }
 }

@@ -5,9 +5,13 @@ import server/private_rows { Private }
 import server/saved_state
 import server/store
 import ../share/apartment { Apartment, ApartmentNumber }
+import ../share/clock
+import ../share/descent { Descent }
 import ../share/private_hours { PrivateHours }
 import ../share/tower { Tower }
+import ./privacy
 import ./roles { Role }
+import ./rules
 
 // A form shows the message that follows each `where`.
 pub type UserName = Text
@@ -39,6 +43,9 @@ pub type State {
 
   // By apartment id and user id. Each row's owner is that user.
   pub private_hours: store.Table<(Text, Text), Private<List<PrivateHours>>> = store.Table(),
+
+  // By the name of their strip, until they're signed off or called off.
+  pub booked: store.Table<Text, Descent> = store.Table(),
 }
 
 pub State is store.Tables
@@ -61,76 +68,75 @@ pub State is saved_state.Stored {
   keeps_jobs = true
   staff_role = Role.supervisor.rank()  // The lowest rank for an export that takes `Staff`.
 
-  // This runs after every change, whichever mutation, job or sign-up made it. If a rule is broken,
-  // nothing is saved.
+  // These run after every change, and if one is broken, nothing is saved. Each `proved require`
+  // also has to be proved for every mutation, including any that's added later.
   fn rules(before: State, after: State, edit tx: saved_state.Tx) {
-    // A new table won't compile until it's listed here.
-    State { names, tower, apartments, requests, residents, private_hours } = after
+    now = clock.minute_of(tx.now)
     is_supervisor = tx.role >= Role.supervisor.rank()
 
-    only_own_name = names.all_changes(before.names, (member_id, _, _) => member_id == tx.user_id)
-    tx.guard_rule("only a supervisor can set someone else's name", only_own_name or is_supervisor)
+    tx.guard_rule(
+      "the cradle is never planned outside a home during its private hours",
+      rules.keeps_privacy(before, after, now),
+    )
+    if not tx.skips_proof {
+      proved require if privacy.is_kept(before, now) { privacy.is_kept(after, now) }
+    }
 
-    only_own_request = requests.all_changes(before.requests, (id, _, _) => id == tx.user_id)
-    tx.guard_rule("only a supervisor can answer a request", only_own_request or is_supervisor)
+    tx.guard_rule(
+      "only a supervisor changes someone else's name or request",
+      is_supervisor or rules.changes_only_own_details(before, after, tx.user_id),
+    )
 
-    same_plans = tower == before.tower
-      and apartments.all_changes(before.apartments, (_, _, _) => false)
-      and residents.all_changes(before.residents, (_, _, _) => false)
-    kept_plans = tx.keeps_rule("only a supervisor changes the plans", same_plans or is_supervisor)
+    kept_plans = tx.keeps_rule(
+      "only a supervisor changes the plans",
+      is_supervisor or rules.leaves_plans_alone(before, after),
+    )
     proved require kept_plans
 
-    only_own_hours = private_hours.all_changes(
-      before.private_hours,
-      ((_, person_id), _, stored) => {
-        person_id == tx.user_id or (stored is none and not residents.has(person_id))
-      },
+    kept_own_hours = tx.keeps_rule(
+      "only you can change your hours, until you move out",
+      rules.changes_only_own_hours(before, after, tx.user_id),
     )
-    kept_own_hours =
-      tx.keeps_rule("only you can change your hours, until you move out", only_own_hours)
     proved require kept_own_hours
+
+    kept_ahead = tx.keeps_rule(
+      "a descent is booked for the future, at the tower's pace",
+      rules.books_ahead_at_pace(before, after, now),
+    )
+    proved require kept_ahead
   }
 
   // These are about the rows whoever saved them, so a new release tests them all when it starts.
   fn invariants(before: State, after: State, edit checks: saved_state.Checks) {
-    State { tower, apartments, residents, private_hours, .. } = after
-
-    homes_fit = apartments.all_new_values(
-      before.apartments,
-      home => copy home,
-      home => after.fits(home),
-    ) and (tower == before.tower or apartments.all().values().all(home => after.fits(home)))
-    kept_homes_fit = checks.keeps_rule("every apartment's windows are on the tower", homes_fit)
-    proved require kept_homes_fit
-
-    homes_exist = residents.all_new_values(
-      before.residents,
-      id => copy id,
-      id => apartments.has(id),
+    kept_apart = checks.keeps_rule(
+      "the cradle is never booked for two strips at once",
+      rules.descents_are_apart(before, after),
     )
-      and apartments.all_changes(before.apartments, (id, _, home) => {
-        home is not none or after.resident_count(id) == 0
-      })
+    proved require kept_apart
 
-    kept_homes_exist = checks.keeps_rule("every resident's apartment exists", homes_exist)
-    proved require kept_homes_exist
-
-    at_own_home = private_hours.all_changes(
-      before.private_hours,
-      ((home_id, person_id), _, stored) => {
-        stored is none or (stored?.owner == person_id and residents.get(person_id) == home_id)
-      },
+    kept_whole = checks.keeps_rule(
+      "a descent passes every floor of the tower",
+      rules.descents_are_whole(before, after),
     )
-      and residents.all_changes(before.residents, (person_id, old_home, _) => {
-        old_home is not some(home_id) or not private_hours.has((home_id, person_id))
-      })
+    proved require kept_whole
 
-    kept_at_own_home = checks.keeps_rule("private hours are for their owner's home", at_own_home)
-    proved require kept_at_own_home
+    kept_fit = checks.keeps_rule(
+      "every apartment's windows are on the tower",
+      rules.homes_fit(before, after),
+    )
+    proved require kept_fit
+
+    kept_homes =
+      checks.keeps_rule("every resident's apartment exists", rules.homes_exist(before, after))
+    proved require kept_homes
+
+    kept_at_home = checks.keeps_rule(
+      "private hours are for their owner's home",
+      rules.hours_are_at_home(before, after),
+    )
+    proved require kept_at_home
   }
 }
-
-fn State.fits(self, home: Apartment) -> Bool { @tower is some(tower) and home.is_on(tower) }
 
 pub fn State.resident_count(self, apartment_id: Str) -> Int {
   @residents.count_by(it => it.apartment, apartment_id)

@@ -1,12 +1,15 @@
 // These tests break each rule in `State.rules` on purpose. The mutations never do, so nothing else
 // would notice if a rule were weakened or removed.
-import ./samples { corner_501, hours_on, small_tower }
+import ../share/tower { StripCounts }
+import ./samples { corner_501, descent_on, e1, hours_on, n1, n2, small_tower }
 
 fn sample_state() -> State {
   var db = State { tower: small_tower }
   db.apartments.insert("501", corner_501)
   db.residents.insert("ann", "501")
   db.private_hours.insert(("501", "ann"), Private("ann", [hours_on(2, 9, 10)]))
+  db.booked.insert("N1", descent_on(n1, 2, 9, 0))
+  db.booked.insert("N2", descent_on(n2, 3, 9, 0))
   db
 }
 
@@ -35,9 +38,11 @@ test "only a supervisor changes the tower" {
 
 test "every apartment's windows are on the tower" {
   rule = "every apartment's windows are on the tower"
+  no_east = StripCounts { ..small_tower.strip_counts, east: 0 }
   too_high = Apartment { ..corner_501, floor: 11 }
   expect broken_rule("sam", db => db.apartments.put("501", too_high)) == rule
-  expect broken_rule("sam", db => { db.tower = Tower { ..small_tower, floors: 4 } }) == rule
+  expect broken_rule("sam", db => { db.tower = Tower { ..small_tower, strip_counts: no_east } })
+    == rule
 }
 
 test "only a supervisor answers a request, or moves someone in" {
@@ -65,4 +70,31 @@ test "private hours are for their owner's home" {
   expect broken_rule("bo", db => db.private_hours.put(("501", "bo"), Private("bo", []))) == rule
   expect broken_rule("ann", db => db.private_hours.put(("501", "ann"), Private("bo", []))) == rule
   expect broken_rule("sam", db => db.residents.remove("ann")) == rule
+}
+
+test "no change puts the cradle outside a home during its private hours" {
+  rule = "the cradle is never planned outside a home during its private hours"
+  wednesday: Private<List<PrivateHours>> = Private("ann", [hours_on(3, 9, 10)])
+  wider = Apartment { ..corner_501, strips: [n1] }
+  expect broken_rule("sam", db => db.booked.put("N1", descent_on(e1, 2, 9, 0))) == rule
+  expect broken_rule("ann", db => db.private_hours.put(("501", "ann"), wednesday)) == rule
+  expect broken_rule("sam", db => db.apartments.put("501", wider)) == rule
+}
+
+test "a descent is booked by a supervisor, ahead, at the tower's pace and for every floor" {
+  thursday = descent_on(e1, 4, 9, 0)
+  expect broken_rule("sam", db => db.booked.put("E1", thursday)) is none
+  expect broken_rule("ann", db => db.booked.put("E1", thursday)) is not none
+  wrong = each(
+    Descent { ..thursday, start: 0 },
+    Descent { ..thursday, minutes_per_floor: 1 },
+    Descent { ..thursday, floors: 4 },
+  )
+  expect broken_rule("sam", db => db.booked.put("E1", wrong)) is not none
+  expect broken_rule("sam", db => { db.tower = Tower { ..small_tower, floors: 11 } }) is not none
+}
+
+test "the cradle is never booked for two strips at once" {
+  expect broken_rule("sam", db => db.booked.put("E1", descent_on(e1, 3, 9, 59)))
+    == "the cradle is never booked for two strips at once"
 }

@@ -1,0 +1,150 @@
+import calls { Edit }
+import tasks
+import server/scenarios { kill, start, wait }
+import ../share/apartment { Apartment }
+import ../share/tower { Strip, Tower }
+import ./account { joined }
+import ./apartments
+import ./main { play }
+import ./my_hours
+import ./samples {
+  apartment_id, book, corner_501, descent_on, e1, e2, every_week, hours_on, moved_in, n1, n2, s1,
+  save_tower, set_up_tower, small_tower,
+}
+
+const is_private = "That descent would pass a home during its private hours."
+
+test "no descent passes either side of a corner in its private hours" with scenarios {
+  play(() => {
+    sam = set_up_tower()
+    moved_in(sam, "ann", "501").send(Server.my_hours.reserve(hours_on(2, 9, 10)))
+    side = each(n2, e1)
+    expect book(sam, side, 2, 8, 25) fails e and e.message == is_private
+    expect book(sam, side, 2, 9, 29) fails e and e.message == is_private
+
+    // The cradle is above the corner for most of the hour, and reaches it just as that ends.
+    book(sam, side, 2, 9, 30)
+  })
+}
+
+test "private hours that clash with a booked descent are refused, with its time" with scenarios {
+  play(() => {
+    sam = set_up_tower()
+    ann = moved_in(sam, "ann", "501")
+    book(sam, e1, 9, 9, 0)
+    book(sam, n1, 2, 9, 0)
+    clashing = each(hours_on(9, 9, 10), every_week([:tuesday], 9, 10), hours_on(8, 22, 10))
+    expect ann.send(Server.my_hours.reserve(clashing)) fails e
+      and e.message.contains("your E1 window on Tue 9 Mar, 09:30–09:36.")
+    ann.send(Server.my_hours.reserve(hours_on(2, 9, 10)))
+  })
+}
+
+test "a cradle that went by this morning doesn't stop daily hours" with scenarios {
+  play(() => {
+    sam = set_up_tower()
+    ann = moved_in(sam, "ann", "501")
+    book(sam, n2, 1, 13, 15)
+    daily = Server.my_hours.reserve(every_week([:monday, :tuesday], 13, 15))
+    wait(48m)
+    expect ann.send(daily) fails e and e.kind is :invalid
+    wait(3m)
+    ann.send(daily)
+  })
+}
+
+test "of a descent and clashing hours that arrive together, exactly one is accepted"
+    with scenarios {
+  play(() => {
+    simulate(only: [], () => {
+      sam = set_up_tower()
+      ann = moved_in(sam, "ann", "501")
+      is_booking_first = each(true, false)
+      accepted = tasks.map_index(2, i => {
+        reply = if (i == 0) == is_booking_first {
+          sam.post_call(Server.descents.book(descent_on(e1, 2, 9, 0)))
+        } else {
+          ann.post_call(Server.my_hours.reserve(hours_on(2, 9, 10)))
+        }
+
+        reply.status()
+      })
+
+      expect accepted.sorted() == [200, 400]
+    })
+  })
+}
+
+test "of four descents that race for the cradle, one gets it" with scenarios {
+  play(() => {
+    simulate(only: [], () => {
+      (sam, strips) = (set_up_tower(), [n1, n2, e1, e2])
+      replies = tasks.map_index(4, i => {
+        sam.post_call(Server.descents.book(descent_on(strips[i], 2, 9, i * 15)))
+      })
+
+      expect replies.count(reply => reply.status() == 200) == 1
+    })
+  })
+}
+
+test "a booking is saved once through crashes, and still holds after a restart" with scenarios {
+  play(() => {
+    sam = set_up_tower()
+    ann = moved_in(sam, "ann", "501")
+    same_call = sam.with_header("idempotency-key", "k1")
+    _ = simulate(() => same_call.post_call(Server.descents.book(descent_on(e1, 9, 9, 0))))
+    book(same_call, e1, 9, 9, 0)
+    kill()
+    start([])
+    expect ann.send(Server.my_hours.reserve(hours_on(9, 9, 10))) fails e and e.kind is :invalid
+  })
+}
+
+test "a descent that can't be worked is refused, with the reason" with scenarios {
+  play(() => {
+    sam = set_up_tower()
+    book(sam, n1, 2, 10, 0)
+    mistakes: List<(Descent, Text)> = [
+      (descent_on(n2, 1, 13, 0), "That time has passed."),
+      (descent_on(n2, 6, 9, 0), "The cleaners don't work on that day."),
+      (descent_on(n2, 2, 7, 59), "That descent doesn't fit in the working day."),
+      (descent_on(n2, 2, 15, 1), "That descent doesn't fit in the working day."),
+      (descent_on(n2, 2, 8, 31), "The cradle is needed on another strip then."),
+      (descent_on(n2, 2, 11, 29), "The cradle is needed on another strip then."),
+      (descent_on(n1, 3, 9, 0), "N1 already has a descent booked."),
+      (descent_on(Strip { side: :west, number: 1 }, 3, 9, 0), "The tower has no strip W1."),
+      (Descent(small_tower, n2, 10_000_000_000), "Descents can be booked up to a year ahead."),
+    ]
+
+    for (mistake, message) in mistakes {
+      expect sam.send(Server.descents.book(mistake)) fails e and e.message == message
+    }
+
+    book(sam, n2, 2, 8, 30)
+    book(sam, e1, 2, 11, 30)
+    book(sam, e2, 2, 15, 0)
+    expect book(joined("ann"), s1, 3, 9, 0) fails e and e.kind is :forbidden
+  })
+}
+
+test "times that were worked out at another pace aren't booked" with scenarios {
+  play(() => {
+    sam = set_up_tower()
+    save_tower(sam, Tower { ..small_tower, minutes_per_floor: 7 })
+    expect book(sam, n1, 2, 9, 0) fails e and e.message.contains("pace have changed")
+  })
+}
+
+test "a change to an apartment or the tower can't undermine a booked descent" with scenarios {
+  play(() => {
+    sam = set_up_tower()
+    moved_in(sam, "ann", "501").send(Server.my_hours.reserve(hours_on(2, 9, 10)))
+    book(sam, n1, 2, 9, 0)
+    wider = Edit.of(corner_501, Apartment { ..corner_501, strips: [n1, n2, e1] })
+    expect sam.send(Server.apartments.update(apartment_id(sam, "501"), wider)) fails e
+      and e.message.starts_with("The descent of N1 would then pass this home during its private")
+    expect save_tower(sam, Tower { ..small_tower, floors: 11 }) fails e
+      and e.message.starts_with("The descent of N1 wouldn't fit that tower.")
+  })
+}

@@ -1,0 +1,92 @@
+// When a descent of one strip can start. The times that are offered and the check on a booking both
+// come from `Planner.obstacle`, so they agree.
+import time { Date }
+import ../share/clock
+import ../share/clock { Minute, Span, minutes_per_day }
+import ../share/descent { Descent }
+import ../share/tower { Strip, Tower }
+import ./privacy
+import ./state { State }
+
+const furthest_ahead = 366 * minutes_per_day
+
+pub type Obstacle =
+  | passed
+  | too_far_ahead
+  | day_off
+  | outside_working_hours
+  | midday_break
+  | cradle_busy
+  | private_hours
+
+pub table Obstacle.explanation(self) -> Str {
+  :passed                => "That time has passed."
+  :too_far_ahead         => "Descents can be booked up to a year ahead."
+  :day_off               => "The cleaners don't work on that day."
+  :outside_working_hours => "That descent doesn't fit in the working day."
+  :midday_break          => "That descent would run into the summer's midday break."
+  :cradle_busy           => "The cradle is needed on another strip then."
+  :private_hours         => "That descent would pass a home during its private hours."
+}
+
+pub type Planner {
+  pub readonly tower: Tower,
+  pub readonly strip: Strip,
+  pub readonly now: Minute,
+  booked: List<(Text, Descent)>,
+  reserved: privacy.Reserved,
+}
+
+pub fn Planner.new(db: State, tower: Tower, strip: Strip, now: Minute) -> Planner {
+  booked = db.booked.all().to_list()
+  Planner { tower, strip, now, booked, reserved: privacy.Reserved(db, strip) }
+}
+
+pub fn Planner.descent_at(self, start: Minute) -> Descent { Descent(@tower, @strip, start) }
+
+// Why a descent can't start then, or none if it can. Private hours come last, so that they're only
+// given away where they make a difference.
+pub fn Planner.obstacle(self, start: Minute) -> Obstacle? {
+  if start <= @now { return :passed }
+  if start > @now + furthest_ahead { return :too_far_ahead }
+  descent = @descent_at(start)
+  if working_day_obstacle(@tower, descent.span()) is some(obstacle) { return obstacle }
+  if @needs_cradle_elsewhere(descent) { return :cradle_busy }
+
+  if @reserved.rule_out(descent, @now) { return :private_hours }
+  none
+}
+
+// The strip's own descent is no obstacle, since a new one would replace it.
+fn Planner.needs_cradle_elsewhere(self, descent: Descent) -> Bool {
+  own_name = @strip.name()
+  @booked.any(row => row.0 != own_name and are_too_close(descent, row.1, @tower.minutes_to_move))
+}
+
+fn working_day_obstacle(tower: Tower, span: Span) -> Obstacle? {
+  date = clock.date_of(span.start)
+  if not tower.workdays.has(clock.weekday_of(date.day_number())) { return :day_off }
+  if span.start < clock.at(date, tower.work_starts) or span.end > clock.at(date, tower.work_ends) {
+    return :outside_working_hours
+  }
+
+  if tower.keeps_midday_break and midday_break(date)?.overlaps(span) == true {
+    return :midday_break
+  }
+
+  none
+}
+
+// The UAE bans work in the sun at these times.
+fn midday_break(date: Date) -> Span? {
+  day_of_year: (Int, Int) = (date.month, date.day)
+  if day_of_year < (6, 15) or day_of_year > (9, 15) { return none }
+  Span {
+    start: clock.at(date, clock.clock_time(12, 30)),
+    end: clock.at(date, clock.clock_time(15)),
+  }
+}
+
+fn are_too_close(a: Descent, b: Descent, minutes_to_move: Int) -> Bool {
+  a.start < b.end() + minutes_to_move and b.start < a.end() + minutes_to_move
+}

@@ -1,0 +1,105 @@
+// The one place that reads everyone's private hours. All that leaves it is whether a descent would
+// intrude on any.
+import server/private_rows
+import server/private_rows { Private }
+import ../share/apartment { Apartment }
+import ../share/descent { Descent }
+import ../share/private_hours { PrivateHours, clash, intrudes }
+import ../share/tower { Strip }
+import ./state { State }
+
+// The brief's main rule. From `now` on, there's no minute at which a booked descent is outside a
+// home whose private hours cover that minute.
+pub spec fn is_kept(db: State, now: Int) -> Bool {
+  every name: Text {
+    if db.booked.row(name) is some(descent) { not disturbs(db, descent, now) }
+  }
+}
+
+pub spec fn disturbs(db: State, descent: Descent, now: Int) -> Bool {
+  any key: (Text, Text) { disturbs_row(db, key, descent, now) }
+}
+
+spec fn disturbs_row(db: State, key: (Text, Text), descent: Descent, now: Int) -> Bool {
+  db.private_hours.row(key) is some(stored)
+    and db.apartments.row(key.0) is some(home)
+    and any hours in hours_in(stored) { clash(descent, home, hours, now) }
+}
+
+pub proof fn holds_on_a_new_server(now: Int) { claim is_kept(State {}, now) }
+
+pub proof fn holds_as_time_passes(db: State, now: Int, later: Int) {
+  claim if is_kept(db, now) and now <= later { is_kept(db, later) }
+}
+
+// One resident's hours, and the home that they're for.
+data Reservation { home: Apartment, hours: List<PrivateHours> }
+
+spec fn Reservation.clashes_with(self, descent: Descent, now: Int) -> Bool {
+  any hours in @hours { clash(descent, @home, hours, now) }
+}
+
+// The private hours behind one strip, gathered once so that many starting times can be tried.
+pub type Reserved { reservations: List<Reservation> }
+
+pub spec fn Reserved.clash_with(self, descent: Descent, now: Int) -> Bool {
+  any it in @reservations { it.clashes_with(descent, now) }
+}
+
+pub fn Reserved.new(db: State, strip: Strip) -> Reserved {
+  claim every descent: Descent, now: Int {
+    if descent.strip == strip {
+      result.clash_with(descent, now) == disturbs(db, descent, now)
+    }
+  }
+
+  var reservations = List<Reservation>()
+  keys = db.private_hours.all().keys()
+  for done, key in keys {
+    invariant every descent: Descent, now: Int {
+      if descent.strip == strip {
+        (any it in reservations { it.clashes_with(descent, now) })
+          == any earlier in keys[..done] { disturbs_row(db, earlier, descent, now) }
+      }
+    }
+
+    if reservation_on(db, strip, key) is some(found) { reservations.push(found) }
+  }
+
+  Reserved { reservations }
+}
+
+fn reservation_on(db: State, strip: Strip, key: (Text, Text)) -> Reservation? {
+  claim every descent: Descent, now: Int {
+    if descent.strip == strip {
+      (result is some(found) and found.clashes_with(descent, now))
+        == disturbs_row(db, key, descent, now)
+    }
+  }
+
+  (stored, home) = (try db.private_hours.get(key), try db.apartments.get(key.0))
+  if home.strips.has(strip) { Reservation { home, hours: hours_in(stored) } } else { none }
+}
+
+pub fn Reserved.rule_out(self, descent: Descent, now: Int) -> Bool {
+  claim result == @clash_with(descent, now)
+
+  @reservations.any(it => it.hours.any(hours => intrudes(descent, it.home, hours, now)))
+}
+
+pub fn would_intrude(db: State, descent: Descent, now: Int) -> Bool {
+  claim result == disturbs(db, descent, now)
+
+  Reserved(db, descent.strip).rule_out(descent, now)
+}
+
+// A booked descent that breaks the rule, if there is one.
+pub fn first_intrusion(db: State, now: Int) -> Descent? {
+  claim (result is none) == is_kept(db, now)
+
+  db.booked.all().values().first_where(descent => would_intrude(db, descent, now))
+}
+
+fn hours_in(stored: Private<List<PrivateHours>>) -> List<PrivateHours> {
+  stored.read(private_rows.read_as(stored.owner)) else panic("its owner may read it")
+}

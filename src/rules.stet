@@ -1,0 +1,104 @@
+// The tests behind `State.rules` and `State.invariants`. Each looks only at what a change has
+// touched.
+import server/store
+import ../share/apartment { Apartment }
+import ../share/descent { Descent }
+import ./privacy
+import ./state { State }
+
+pub fn keeps_privacy(before: State, after: State, now: Int) -> Bool {
+  is_unaffected = is_same(before.booked, after.booked)
+    and is_same(before.private_hours, after.private_hours)
+    and is_same(before.apartments, after.apartments)
+
+  is_unaffected or privacy.first_intrusion(after, now) is none
+}
+
+// ## Who may change what
+
+pub fn changes_only_own_details(before: State, after: State, user_id: Str) -> Bool {
+  after.names.all_changes(before.names, (id, _, _) => id == user_id)
+    and after.requests.all_changes(before.requests, (id, _, _) => id == user_id)
+}
+
+pub fn changes_only_own_hours(before: State, after: State, user_id: Str) -> Bool {
+  after.private_hours.all_changes(before.private_hours, ((_, id), _, stored) => {
+    id == user_id or (stored is none and not after.residents.has(id))
+  })
+}
+
+pub fn leaves_plans_alone(before: State, after: State) -> Bool {
+  after.tower == before.tower
+    and is_same(before.apartments, after.apartments)
+    and is_same(before.residents, after.residents)
+    and is_same(before.booked, after.booked)
+}
+
+fn is_same<K: store.SavedKey, V: Equal + Copy + Owned, By: store.Indexes<K, V>>(
+  before: store.Table<K, V, store.InMemory, By>,
+  after: store.Table<K, V, store.InMemory, By>,
+) -> Bool {
+  after.all_changes(before, (_, _, _) => false)
+}
+
+// ## Descents
+
+pub fn books_ahead_at_pace(before: State, after: State, now: Int) -> Bool {
+  after.booked.all_new_values(
+    before.booked,
+    it => it,
+    descent => {
+      descent.start > now and descent.minutes_per_floor == after.tower?.minutes_per_floor
+    },
+  )
+}
+
+pub fn descents_are_apart(before: State, after: State) -> Bool {
+  after.booked.all_changes(before.booked, (name, _, changed) => {
+    descent = changed else return true
+    after.booked.all()
+      .to_list()
+      .all(row => row.0 == name or not row.1.span().overlaps(descent.span()))
+  })
+}
+
+pub fn descents_are_whole(before: State, after: State) -> Bool {
+  after.booked.all_new_values(before.booked, it => it, descent => is_whole(after, descent))
+    and (after.tower == before.tower or after.booked.all().values().all(it => is_whole(after, it)))
+}
+
+fn is_whole(db: State, descent: Descent) -> Bool {
+  db.tower is some(tower) and descent.covers(tower)
+}
+
+// ## Homes
+
+pub fn homes_fit(before: State, after: State) -> Bool {
+  homes = after.apartments
+  homes.all_new_values(before.apartments, it => copy it, home => fits(after, home))
+    and (after.tower == before.tower or homes.all().values().all(home => fits(after, home)))
+}
+
+fn fits(db: State, home: Apartment) -> Bool { db.tower is some(tower) and home.is_on(tower) }
+
+pub fn homes_exist(before: State, after: State) -> Bool {
+  after.residents.all_new_values(before.residents, id => copy id, id => after.apartments.has(id))
+    and after.apartments.all_changes(before.apartments, (id, _, _) => {
+      after.apartments.has(id) or after.resident_count(id) == 0
+    })
+}
+
+pub fn hours_are_at_home(before: State, after: State) -> Bool {
+  are_at_home = after.private_hours.all_changes(
+    before.private_hours,
+    ((home_id, id), _, stored) => {
+      stored is none or (stored?.owner == id and after.residents.get(id) == home_id)
+    },
+  )
+
+  none_left_behind = after.residents.all_changes(before.residents, (id, old_home, _) => {
+    old_home is not some(home_id) or not after.private_hours.has((home_id, id))
+  })
+
+  are_at_home and none_left_behind
+}
