@@ -41,3 +41,9 @@ pub fn Descent.floor_at(self, minute: Int) -> Int? {
 pub spec fn Descent.is_outside(self, home: Apartment, minute: Int) -> Bool {
   home.strips.has(@strip) and @floor_at(minute) == home.floor
 }
+
+pub type Reason = Text
+  where not it.is_blank() and it.char_count() <= 120, "Give a reason of up to 120 characters."
+
+// What became of a descent that's no longer booked.
+pub type Outcome = cleaned | moved | called_off(Reason)

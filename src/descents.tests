@@ -148,3 +148,51 @@ test "a change to an apartment or the tower can't undermine a booked descent" wi
       and e.message.starts_with("The descent of N1 wouldn't fit that tower.")
   })
 }
+
+test "a descent is moved in one step, and stays put if the new time is refused" with scenarios {
+  play(() => {
+    sam = set_up_tower()
+    moved_in(sam, "ann", "501").send(Server.my_hours.reserve(hours_on(3, 9, 10)))
+    book(sam, n2, 2, 9, 0)
+    (first, later) = (descent_on(n2, 2, 9, 0), descent_on(n2, 2, 9, 15))
+    expect sam.send(Server.descents.move(Seen.of(first), descent_on(n2, 3, 9, 0))) fails e
+      and e.message == is_private
+    expect sam.send(Server.descents.schedule()) == Schedule { booked: [first], past: [] }
+
+    sam.send(Server.descents.move(Seen.of(first), later))
+    expect sam.send(Server.descents.call_off(Seen.of(first), "Wind")) fails e
+      and e.code == "changed_elsewhere"
+    expect sam.send(Server.descents.schedule()).booked == [later]
+  })
+}
+
+test "calling a descent off frees its time for private hours" with scenarios {
+  play(() => {
+    sam = set_up_tower()
+    ann = moved_in(sam, "ann", "501")
+    book(sam, n2, 2, 9, 0)
+    calling_off = Server.descents.call_off(Seen.of(descent_on(n2, 2, 9, 0)), "High wind")
+    expect ann.send(calling_off) fails e and e.kind is :forbidden
+    sam.send(calling_off)
+    ann.send(Server.my_hours.reserve(hours_on(2, 9, 10)))
+    expect sam.send(calling_off) fails e
+      and e.message == "That descent has already been signed off or called off."
+  })
+}
+
+test "a descent that's under way can't be moved or signed off" with scenarios {
+  play(() => {
+    sam = set_up_tower()
+    book(sam, n1, 1, 14, 0)
+    seen = Seen.of(descent_on(n1, 1, 14, 0))
+    wait(119m)
+    expect sam.send(Server.descents.move(seen, descent_on(n1, 2, 9, 0))) fails e
+      and e.message == "That descent has started, so it can only be called off."
+    expect sam.send(Server.descents.sign_off(seen)) fails e
+      and e.message == "That descent hasn't ended yet."
+
+    wait(1m)
+    sam.send(Server.descents.sign_off(seen))
+    expect sam.send(Server.descents.schedule()).past.map(it => copy it.outcome) == [:cleaned]
+  })
+}

@@ -32,6 +32,8 @@ pub fn leaves_plans_alone(before: State, after: State) -> Bool {
     and is_same(before.apartments, after.apartments)
     and is_same(before.residents, after.residents)
     and is_same(before.booked, after.booked)
+    and is_same(before.history, after.history)
+    and is_same(before.last_cleaned, after.last_cleaned)
 }
 
 fn is_same<K: store.SavedKey, V: Equal + Copy + Owned, By: store.Indexes<K, V>>(
@@ -55,11 +57,18 @@ pub fn books_ahead_at_pace(before: State, after: State, now: Int) -> Bool {
 
 pub fn descents_are_apart(before: State, after: State) -> Bool {
   after.booked.all_changes(before.booked, (name, _, changed) => {
-    descent = changed else return true
-    after.booked.all()
-      .to_list()
-      .all(row => row.0 == name or not row.1.span().overlaps(descent.span()))
+    changed is not some(descent) or has_cradle_to_itself(after, name, descent)
   })
+}
+
+fn has_cradle_to_itself(db: State, name: Text, descent: Descent) -> Bool {
+  claim result == every other_name: Text {
+    if other_name != name and db.booked.row(other_name) is some(other) {
+      not other.span().overlaps(descent.span())
+    }
+  }
+
+  db.booked.all().to_list().all(row => row.0 == name or not row.1.span().overlaps(descent.span()))
 }
 
 pub fn descents_are_whole(before: State, after: State) -> Bool {

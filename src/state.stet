@@ -1,12 +1,13 @@
 // What the server saves, and the rules that it follows. Rows are held in memory, and each change is
 // synced to a log on disk before the reply is sent.
+import time { Date }
 import server/members
 import server/private_rows { Private }
 import server/saved_state
 import server/store
 import ../share/apartment { Apartment, ApartmentNumber }
 import ../share/clock
-import ../share/descent { Descent }
+import ../share/descent { Descent, Outcome }
 import ../share/private_hours { PrivateHours }
 import ../share/tower { Tower }
 import ./privacy
@@ -31,6 +32,8 @@ pub ResidentIndexes is store.Indexes<Text, Text> {
   fn add_keys(edit self, _person_id: Text, apartment_id: Text) { @apartment.add(apartment_id) }
 }
 
+pub data Ended { descent: Descent, outcome: Outcome }
+
 pub type State {
   // By user id. Show these to others, and not email addresses.
   pub names: store.Table<Text, UserName> = store.Table(),
@@ -46,6 +49,8 @@ pub type State {
 
   // By the name of their strip, until they're signed off or called off.
   pub booked: store.Table<Text, Descent> = store.Table(),
+  pub history: store.Table<(Int, Text), Ended> = store.Table(),  // by starting minute and id
+  pub last_cleaned: store.Table<Text, Date> = store.Table(),     // by the name of the strip
 }
 
 pub State is store.Tables
