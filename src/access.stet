@@ -19,6 +19,12 @@ pub fn tower(db: State, _: Staff) -> Tower {
   db.tower else fail calls.not_found("The tower hasn't been set up yet.")
 }
 
+pub fn tower_with(db: State, staff: Staff, strip: Strip) -> Tower {
+  saved = tower(db, staff)
+  if not saved.has_strip(strip) { fail calls.not_found("The tower has no strip {strip}.") }
+  saved
+}
+
 pub fn apartment(db: State, _: Staff, id: Str) -> Apartment {
   db.apartments.get(id) else fail calls.not_found("That apartment has been removed.")
 }
@@ -28,9 +34,7 @@ pub fn planner(db: State, staff: Staff, strip: Strip, now: Minute) -> Planner {
   claim if succeeds { db.residents.row(staff.id) is none }
 
   if db.residents.has(staff.id) { fail calls.forbidden("A resident can't plan descents.") }
-  saved = tower(db, staff)
-  if not saved.has_strip(strip) { fail calls.not_found("The tower has no strip {strip}.") }
-  Planner(db, saved, strip, now)
+  Planner(db, tower_with(db, staff, strip), strip, now)
 }
 
 // ## Newcomers

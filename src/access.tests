@@ -46,6 +46,7 @@ const only_for_supervisors: List<Text> = [
   "/_calls/setup/*",
   "/_calls/apartments/*",
   "/_calls/descents/*",
+  "/_calls/strips/*",
   "/_calls/residents/requests",
   "/_calls/residents/decline",
   "/_calls/residents/move_in",

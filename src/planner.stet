@@ -8,6 +8,7 @@ import ../share/tower { Strip, Tower }
 import ./privacy
 import ./state { State }
 
+const minutes_between_offers = 15
 const furthest_ahead = 366 * minutes_per_day
 
 pub type Obstacle =
@@ -29,6 +30,9 @@ pub table Obstacle.explanation(self) -> Str {
   :private_hours         => "That descent would pass a home during its private hours."
 }
 
+// A starting time, which is offered if nothing is in its way.
+pub data Slot { start: Minute, obstacle: Obstacle? }
+
 pub type Planner {
   pub readonly tower: Tower,
   pub readonly strip: Strip,
@@ -43,6 +47,28 @@ pub fn Planner.new(db: State, tower: Tower, strip: Strip, now: Minute) -> Planne
 }
 
 pub fn Planner.descent_at(self, start: Minute) -> Descent { Descent(@tower, @strip, start) }
+
+// Each quarter hour from which a descent would fit in the day's working hours.
+pub fn Planner.slots_on(self, date: Date) -> List<Slot> {
+  first =
+    clock.at(date, @tower.work_starts).ceil_div(minutes_between_offers) * minutes_between_offers
+  last = clock.at(date, @tower.work_ends) - @tower.descent_minutes()
+  var slots = List<Slot>()
+  for start in first..=last by minutes_between_offers {
+    slots.push(Slot { start, obstacle: @obstacle(start) })
+  }
+
+  slots
+}
+
+pub fn Planner.first_offer(self, days: Int) -> Minute? {
+  for ahead in 0..days {
+    slots = @slots_on(clock.date_of(@now + ahead * minutes_per_day))
+    if slots.first_where(slot => slot.obstacle is none) is some(offer) { return offer.start }
+  }
+
+  none
+}
 
 // Why a descent can't start then, or none if it can. Private hours come last, so that they're only
 // given away where they make a difference.

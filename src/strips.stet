@@ -1,0 +1,100 @@
+// Which strips have waited longest, and when each could be cleaned.
+import calls { Edit }
+import time { Date }
+import server/backend { Now, Staff }
+import ../share/apartment { Apartment }
+import ../share/clock
+import ../share/clock { Minute }
+import ../share/descent { Descent }
+import ../share/tower { Strip, Tower }
+import ./access
+import ./planner { Slot }
+import ./state { State }
+
+// `first_offer` is none if it's booked, or if there's no time to start in the next two weeks.
+pub data StripStatus { strip: Strip, last_cleaned: Date?, booked: Descent?, first_offer: Minute? }
+
+pub data Overview { tower: Tower, strips: List<StripStatus> }
+
+// It's none until the tower has been set up.
+export query overview(staff: Staff, db: State, now: Now) -> Overview? {
+  tower = try db.tower
+  statuses = tower.strips().map(strip => status_of(staff, db, strip, clock.minute_of(now)))
+  Overview { tower, strips: most_neglected_first(statuses) }
+}
+
+fn status_of(staff: Staff, db: State, strip: Strip, now: Minute) -> StripStatus {
+  booked = db.booked.get(strip.name())
+  StripStatus {
+    strip,
+    last_cleaned: db.last_cleaned.get(strip.name()),
+    booked,
+    first_offer: if booked is none {
+      access.planner(db, staff, strip, now).first_offer(days: 14)
+    } else {
+      none
+    },
+  }
+}
+
+// The sort is stable, so ties stay in order round the tower.
+fn most_neglected_first(statuses: [StripStatus]) -> List<StripStatus> {
+  claim is_permutation(result, statuses)
+  claim every i in 1..result.size {
+    if result[i - 1].last_cleaned is some(earlier) {
+      result[i].last_cleaned is some(later) and earlier.day_number() <= later.day_number()
+    }
+  }
+
+  statuses.sorted_by(it => it.last_cleaned?.day_number() else Int.min_value())
+}
+
+// ## One strip
+
+pub data StripDetails {
+  tower: Tower,
+  last_cleaned: Date?,
+  booked: Descent?,
+  homes: List<Apartment>,
+}
+
+export query details(staff: Staff, db: State, strip: Strip) -> StripDetails {
+  StripDetails {
+    tower: access.tower_with(db, staff, strip),
+    last_cleaned: db.last_cleaned.get(strip.name()),
+    booked: db.booked.get(strip.name()),
+    homes: db.apartments.all().values().filter(home => home.strips.has(strip)),
+  }
+}
+
+pub data Day { date: Date, slots: List<Slot> }
+
+// Seven days of starting times, from `from` or else from today.
+export query week(staff: Staff, db: State, now: Now, strip: Strip, from: Date?) -> List<Day> {
+  minute = clock.minute_of(now)
+  planner = access.planner(db, staff, strip, minute)
+  today = clock.date_of(minute)
+  first = max(from else today, today)
+  last = first.plus_days(6) else fail calls.not_found("That's too far ahead.")
+  first.through(last).map(date => Day { date, slots: planner.slots_on(date) })
+}
+
+// For a cleaning that wasn't booked here, such as the last one before the app was used.
+export mutation set_last_cleaned(
+  staff: Staff,
+  edit db: State,
+  now: Now,
+  strip: Strip,
+  change: Edit<Date?>,
+) -> Date? {
+  _ = access.tower_with(db, staff, strip)
+  day = change.over(db.last_cleaned.get(strip.name()))
+  match day {
+    some(future) if future > clock.date_of(clock.minute_of(now)) =>
+      fail calls.invalid("That day hasn't come yet.")
+    some(past) => db.last_cleaned.put(strip.name(), past)
+    none => db.last_cleaned.remove(strip.name())
+  }
+
+  day
+}
