@@ -22,10 +22,12 @@ pub fn time_at(minute: Int) -> Text {
 
 pub fn times(span: Span) -> Text { "{time_at(span.start)}–{time_at(span.end)}" }
 
+pub fn weekday(date: Date) -> Text { clock.weekday_of(date.day_number()).short }
+
+pub fn day_of_month(date: Date) -> Text { "{date.day} {time.month_names[date.month - 1][..3]}" }
+
 // As in "Tue 2 Mar".
-pub fn day(date: Date) -> Text {
-  "{clock.weekday_of(date.day_number()).short} {date.day} {time.month_names[date.month - 1][..3]}"
-}
+pub fn day(date: Date) -> Text { "{weekday(date)} {day_of_month(date)}" }
 
 // As in "Tue 2 Mar, 09:05–09:11".
 pub fn day_and_times(span: Span) -> Text { "{day(clock.date_of(span.start))}, {times(span)}" }

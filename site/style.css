@@ -71,3 +71,47 @@ fieldset[name=code] { display: contents }
 .window input { position: absolute; inset: 0; width: 100%; height: 100%; margin: 0; opacity: 0; cursor: pointer }
 .window:has(:checked), .window.mine { border-color: var(--primary); background: var(--primary); color: var(--primary-foreground) }
 .window:has(:focus-visible) { outline: 2px solid var(--ring); outline-offset: -4px }
+
+/* What the colors mean, wherever times are drawn. */
+:root {
+  --free: light-dark(#2a86c4, #5db2ea);
+  --private: light-dark(#8a4fb0, #c79be6);
+  --cradle: light-dark(#c26a00, #f3a641);
+}
+.free { --tone: var(--free) }
+.private_hours { --tone: var(--private) }
+.cradle_busy { --tone: var(--cradle) }
+.closed { --tone: var(--border) }
+.legend { display: flex; flex-wrap: wrap; gap: .25rem 1rem; margin: 0; padding: 0; list-style: none; font-size: .85rem; color: var(--muted-foreground) }
+.legend li { display: flex; align-items: center; gap: .375rem; margin: 0 }
+.swatch { width: .75rem; height: .75rem; border-radius: .2rem; background: var(--tone) }
+
+/* Choosing a starting time. */
+.strip-columns { display: grid; gap: 1.25rem; align-items: start; grid-template-columns: minmax(0, 1fr) }
+@media screen and (min-width: 56rem) { .strip-columns { grid-template-columns: minmax(0, 3fr) minmax(0, 2fr) } }
+@media screen { .run-sheet { max-height: max(20rem, 100dvh - 24rem) } }
+.days { display: grid; grid-template-columns: repeat(7, minmax(0, 1fr)); gap: .25rem }
+.day { display: grid; gap: .25rem; padding: .5rem .25rem; border: 2px solid transparent; border-radius: var(--radius); text-align: center }
+.day:hover { background: var(--muted) }
+.day[aria-pressed=true] { border-color: var(--primary) }
+.day small { color: var(--muted-foreground) }
+.day-bar { display: flex; height: .5rem; overflow: hidden; border-radius: .25rem }
+.day-bar span { flex: 1; background: var(--tone) }
+.slots { display: grid; grid-template-columns: repeat(4, minmax(0, 1fr)); gap: .375rem }
+@media (min-width: 76rem) { .slots { grid-template-columns: repeat(8, minmax(0, 1fr)) } }
+.slot {
+  display: flex;
+  align-items: center;
+  justify-content: center;
+  gap: .25rem;
+  padding: .55rem 0;
+  border: 1px solid transparent;
+  border-radius: var(--radius);
+  font-variant-numeric: tabular-nums;
+}
+.slot svg { width: .85rem; height: .85rem }
+.slot.free { border-color: var(--tone); color: var(--primary-text); font-weight: 600 }
+.slot.free:hover { background: color-mix(in srgb, var(--tone) 15%, transparent) }
+.slot.free[aria-pressed=true] { background: var(--primary); color: var(--primary-foreground) }
+.slot:disabled { opacity: 1; background: color-mix(in srgb, var(--tone) 14%, transparent); color: var(--tone) }
+.slot.closed { color: var(--muted-foreground); text-decoration: line-through }

@@ -4,34 +4,13 @@ import time { Date }
 import ../share/clock
 import ../share/clock { Minute, Span, minutes_per_day }
 import ../share/descent { Descent }
+import ../share/slot { Obstacle, Slot }
 import ../share/tower { Strip, Tower }
 import ./privacy
 import ./state { State }
 
 const minutes_between_offers = 15
 const furthest_ahead = 366 * minutes_per_day
-
-pub type Obstacle =
-  | passed
-  | too_far_ahead
-  | day_off
-  | outside_working_hours
-  | midday_break
-  | cradle_busy
-  | private_hours
-
-pub table Obstacle.explanation(self) -> Str {
-  :passed                => "That time has passed."
-  :too_far_ahead         => "Descents can be booked up to a year ahead."
-  :day_off               => "The cleaners don't work on that day."
-  :outside_working_hours => "That descent doesn't fit in the working day."
-  :midday_break          => "That descent would run into the summer's midday break."
-  :cradle_busy           => "The cradle is needed on another strip then."
-  :private_hours         => "That descent would pass a home during its private hours."
-}
-
-// A starting time, which is offered if nothing is in its way.
-pub data Slot { start: Minute, obstacle: Obstacle? }
 
 pub type Planner {
   pub readonly tower: Tower,

@@ -6,9 +6,9 @@ import ../share/apartment { Apartment }
 import ../share/clock
 import ../share/clock { Minute }
 import ../share/descent { Descent }
+import ../share/slot { Slot }
 import ../share/tower { Strip, Tower }
 import ./access
-import ./planner { Slot }
 import ./state { State }
 
 // `first_offer` is none if it's booked, or if there's no time to start in the next two weeks.

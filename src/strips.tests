@@ -1,5 +1,6 @@
 import calls { Seen }
-import server/scenarios { TestClient, wait }
+import test_tabs { css }
+import server/scenarios { TestClient, becomes_true, wait }
 import ../share/wording
 import ./descents
 import ./main { play }
@@ -46,5 +47,74 @@ test "each strip's first offer fits round private hours and the other descents" 
     book(sam, s1, 1, 14, 0)
     firsts = queue(sam).map(it => it.first_offer.map(wording.time_at) else "booked")
     expect firsts == ["08:00", "10:30", "10:30", "08:00", "booked"]
+  })
+}
+
+// ## Through the page
+
+test "a supervisor sees which times are free, and when one would pass each floor"
+    with scenarios, test_tabs {
+  play(() => {
+    sam = set_up_tower()
+    moved_in(sam, "ann", "501").send(Server.my_hours.reserve(hours_on(2, 9, 10)))
+    book(sam, s1, 2, 13, 0)
+    tab = sam.open_tab("/strips/N2")
+    expect tab.is_visible("North side · 2 apartments · 1 h from top to bottom")
+    expect tab.texts(css(".day .count"))
+      == ["8 free", "14 free", "29 free", "29 free", "29 free", "Day off", "Day off"]
+
+    tab.click("Tue 2 Mar")
+    expect tab.texts(css(".slot.private_hours")) == ["08:30", "08:45", "09:00", "09:15"]
+    expect tab.count(css(".slot.cradle_busy")) == 11 and tab.is_disabled("11:45")
+    tab.click("09:30")
+    expect tab.texts(css(".run-sheet tbody td"))[6..18] == [
+      "8", "09:42–09:48", "802", "7", "09:48–09:54", "", "6", "09:54–10:00", "", "5", "10:00–10:06",
+      "501",
+    ]
+
+    tab.click("Book 09:30")
+    expect sam.send(Server.strips.details(n2)).booked == descent_on(n2, 2, 9, 30)
+  })
+}
+
+test "a booking that's overtaken by private hours is refused, and says why"
+    with scenarios, test_tabs {
+  play(() => {
+    sam = set_up_tower()
+    ann = moved_in(sam, "ann", "501")
+    tab = sam.open_tab("/strips/E1")
+    tab.click("Later week")
+    tab.click("09:00")
+    tab.set_network(:late_request(2s))
+    tab.click("Book 09:00")
+    ann.send(Server.my_hours.reserve(hours_on(8, 9, 10)))
+    expect becomes_true(15s, () => tab.is_visible("That time is no longer free. Choose another."))
+    expect becomes_true(
+      15s,
+      () => tab.has_text(css("body"), "would pass a home during its private hours"),
+    )
+    expect sam.send(Server.strips.details(e1)).booked is none
+  })
+}
+
+test "a descent is booked once, whatever the network does" with scenarios, test_tabs {
+  play(() => {
+    sam = set_up_tower()
+    tab = sam.open_tab("/strips/E1")
+    tab.click("14:00")
+    tab.set_network(each(:lost_request(1), :lost_reply(1), :repeat(5s)))
+    tab.click("Book 14:00")
+    wait(45s)
+    expect sam.send(Server.descents.schedule()).booked == [descent_on(e1, 1, 14, 0)]
+    expect not tab.has_text(css("body"), "already has a descent")
+  })
+}
+
+test "a time that passes while the screen is open is no longer offered" with scenarios, test_tabs {
+  play(() => {
+    tab = set_up_tower().open_tab("/strips/E1")
+    tab.click("13:15")
+    wait(16m)
+    expect tab.is_disabled("13:15") and tab.is_disabled("Book 13:15")
   })
 }

@@ -9,6 +9,7 @@ import ./newcomer { Newcomer }
 import ./people_screen
 import ./reset_screens
 import ./sign_in { SignInForm }
+import ./strip_screen
 import ./tower_screen
 
 const config = site.Config {}

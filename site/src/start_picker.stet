@@ -1,0 +1,138 @@
+// A week of starting times for one strip, to choose one from.
+import icons { Icon }
+import time { Date }
+import ../../share/clock
+import ../../share/clock { Minute }
+import ../../share/slot { Slot }
+import ../../share/wording
+import ../../src/strips { Day }
+import ./tower_clock
+
+// A time may have passed since the server offered it.
+fn is_offered(slot: Slot, now: Int) -> Bool { slot.obstacle is none and slot.start > now }
+
+pub fn is_on_offer(week: [Day], start: Int, now: Int) -> Bool {
+  week.any(day => day.slots.any(slot => slot.start == start and is_offered(slot, now)))
+}
+
+table Look      | label: Str {
+  free          | "Free"
+  private_hours | "Private hours"
+  cradle_busy   | "Cradle elsewhere"
+  closed        | "Not available"
+}
+
+fn look_of(slot: Slot, now: Int) -> Look {
+  match slot.obstacle {
+    _ if slot.start <= now => :closed
+    none => :free
+    some(:private_hours) => :private_hours
+    some(:cradle_busy) => :cradle_busy
+    else => :closed
+  }
+}
+
+pub view StartPicker(week: List<Day>, edit from: Date?, edit start: Minute?) {
+  var opened = @start.map(clock.date_of)
+  live first_free = week.first_where(day => day.slots.any(it => is_offered(it, tower_clock.now)))
+  live shown = week.first_where(day => day.date == @opened) else @first_free else week[0]
+
+  fn turn(days: Int) {
+    @from = week[0].date.plus_days(days)
+    @start = none
+  }
+
+  <div class="card stack picker">
+    <div class="row">
+      <h2>"Choose a starting time"</h2>
+      <button
+        class="ghost icon end"
+        aria-label="Earlier week"
+        disabled={week[0].date <= tower_clock.today}
+        on.click={turn(-7)}
+      >
+        <Icon name={icons.chevron_left}/>
+      </button>
+      <button class="ghost icon" aria-label="Later week" on.click={turn(7)}>
+        <Icon name={icons.chevron_right}/>
+      </button>
+    </div>
+    <div class="days">
+      for day in week key day.date {
+        <DayButton
+          day={day}
+          is_open={day.date == @shown.date}
+          on.open={
+            @opened = day.date
+            @start = none
+          }
+        />
+      }
+    </div>
+    if @first_free is none {
+      <p class="alert warning">"No time is free this week. Try a later one."</p>
+    }
+    <div class="slots">
+      for slot in @shown.slots key slot.start {
+        <SlotButton
+          slot={slot}
+          is_chosen={@start == slot.start}
+          on.choose={
+            @start = slot.start
+            @opened = clock.date_of(slot.start)
+          }
+        />
+      }
+    </div>
+    <ul class="legend">
+      for look in Look.all {
+        <li><span class="swatch {look.name}"></span>{look.label}</li>
+      }
+    </ul>
+  </div>
+}
+
+view DayButton(day: Day, is_open: Bool, on.open) {
+  live free_count = day.slots.count(slot => is_offered(slot, tower_clock.now))
+
+  <button
+    class="plain day"
+    aria-label={wording.day(day.date)}
+    aria-pressed={is_open}
+    on.click={on.open()}
+  >
+    <small>{wording.weekday(day.date)}</small>
+    <strong>{wording.day_of_month(day.date)}</strong>
+    <span class="day-bar">
+      for slot in day.slots key slot.start {
+        <span class={look_of(slot, tower_clock.now).name}></span>
+      }
+    </span>
+    <small class="count">
+      if day.slots.any(slot => slot.obstacle is some(:day_off)) {
+        "Day off"
+      } else {
+        "{@free_count} free"
+      }
+    </small>
+  </button>
+}
+
+view SlotButton(slot: Slot, is_chosen: Bool, on.choose) {
+  live look = look_of(slot, tower_clock.now)
+
+  <button
+    class="plain slot {@look.name}"
+    aria-pressed={is_chosen}
+    disabled={@look is not :free}
+    title={slot.obstacle?.explanation()}
+    on.click={on.choose()}
+  >
+    match @look {
+      :private_hours => <Icon name={icons.eye_off}/>
+      :cradle_busy => <Icon name={icons.arrow_down_to_line}/>
+      else => {}
+    }
+    {wording.time_at(slot.start)}
+  </button>
+}
