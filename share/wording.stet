@@ -26,6 +26,9 @@ pub fn weekday(date: Date) -> Text { clock.weekday_of(date.day_number()).short }
 
 pub fn day_of_month(date: Date) -> Text { "{date.day} {time.month_names[date.month - 1][..3]}" }
 
+// As in "2 Mar 2027".
+pub fn full_date(date: Date) -> Text { "{day_of_month(date)} {date.year}" }
+
 // As in "Tue 2 Mar".
 pub fn day(date: Date) -> Text { "{weekday(date)} {day_of_month(date)}" }
 

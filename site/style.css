@@ -115,3 +115,4 @@ fieldset[name=code] { display: contents }
 .slot.free[aria-pressed=true] { background: var(--primary); color: var(--primary-foreground) }
 .slot:disabled { opacity: 1; background: color-mix(in srgb, var(--tone) 14%, transparent); color: var(--tone) }
 .slot.closed { color: var(--muted-foreground); text-decoration: line-through }
+@media print { .no-print { display: none } }

@@ -1,6 +1,7 @@
 import calls { Edit }
 import tasks
-import server/scenarios { kill, start, wait }
+import test_tabs { css }
+import server/scenarios { becomes_true, kill, start, wait }
 import ../share/apartment { Apartment }
 import ../share/tower { Strip, Tower }
 import ./account { joined }
@@ -194,5 +195,48 @@ test "a descent that's under way can't be moved or signed off" with scenarios {
     wait(1m)
     sam.send(Server.descents.sign_off(seen))
     expect sam.send(Server.descents.schedule()).past.map(it => copy it.outcome) == [:cleaned]
+  })
+}
+
+// ## Through the page
+
+test "a supervisor moves a descent, and another's screen follows" with scenarios, test_tabs {
+  play(() => {
+    sam = set_up_tower()
+    book(sam, n2, 2, 9, 0)
+    (tab, schedule) = (sam.open_tab("/strips/N2"), sam.open_tab("/schedule", browser: "office"))
+    tab.click("Move")
+    tab.click("Wed 3 Mar")
+    tab.click("10:15")
+    tab.click("Move to 10:15")
+    expect tab.is_visible("Wed 3 Mar, 10:15–11:15") and tab.is_visible("Move")
+    expect becomes_true(
+      15s,
+      () => schedule.texts(css(".booked small")) == ["Wed 3 Mar, 10:15–11:15"],
+    )
+    expect schedule.texts(css("tbody td")) == ["N2", "2 Mar 2027", "09:00–10:00", "Moved"]
+  })
+}
+
+test "the schedule follows the cradle, and keeps what became of each descent"
+    with scenarios, test_tabs {
+  play(() => {
+    sam = set_up_tower()
+    tab = sam.open_tab("/schedule")
+    expect tab.is_visible("No descent is booked.")
+    book(sam, e1, 2, 9, 0)
+    book(sam, n1, 1, 13, 15)
+    wait(28m)
+    expect tab.texts(css(".booked a")) == ["Strip N1", "Strip E1"]
+    expect tab.texts(css(".booked .badge")) == ["Due at floor 8 now", "Booked"]
+
+    wait(48m)
+    tab.click("Sign off N1 as cleaned")
+    tab.click("Call off E1")
+    tab.type("Reason", "Sandstorm")
+    tab.click("Call it off")
+    expect tab.texts(css("tbody td:last-child")) == ["Called off: Sandstorm", "Cleaned"]
+    tab.visit("/strips/N1")
+    expect tab.is_visible("Last cleaned 1 Mar 2027")
   })
 }

@@ -118,3 +118,14 @@ test "a time that passes while the screen is open is no longer offered" with sce
     expect tab.is_disabled("13:15") and tab.is_disabled("Book 13:15")
   })
 }
+
+test "a supervisor records a cleaning from before the app" with scenarios, test_tabs {
+  play(() => {
+    tab = set_up_tower().open_tab("/strips/S1")
+    expect tab.is_visible("No cleaning recorded")
+    tab.click("Change the last cleaning")
+    tab.type("Day", "2026-11-20")
+    tab.click("Save")
+    expect tab.is_visible("Last cleaned 20 Nov 2026")
+  })
+}

@@ -8,6 +8,7 @@ import ./apartments_screen
 import ./newcomer { Newcomer }
 import ./people_screen
 import ./reset_screens
+import ./schedule_screen
 import ./sign_in { SignInForm }
 import ./strip_screen
 import ./tower_screen

@@ -47,6 +47,10 @@ view SupervisorNav() {
   live section = router.segments().first() else ""
 
   <nav>
+    <a href="/schedule" aria-current={if @section == "schedule" { "page" }}>
+      <Icon name={icons.calendar_clock}/>
+      "Schedule"
+    </a>
     <a href="/apartments" aria-current={if @section == "apartments" { "page" }}>
       <Icon name={icons.door_closed}/>
       "Apartments"

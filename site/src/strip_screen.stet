@@ -1,4 +1,5 @@
 // One strip: its starting times, or the descent that's booked for it.
+import calls { Seen }
 import time { Date }
 import widgets/toasts
 import ../../share/clock { Minute }
@@ -7,6 +8,8 @@ import ../../share/tower { Strip }
 import ../../share/wording
 import ../../src/descents
 import ../../src/strips { StripDetails }
+import ./booked_descent { ClosingButtons, Progress }
+import ./last_cleaned { LastCleaned }
 import ./layout { Shell }
 import ./run_sheet { RunSheet }
 import ./start_picker { StartPicker, is_on_offer }
@@ -19,29 +22,53 @@ view StripScreen(
 ) at "/strips/{strip}" in Shell {
   live details = await Server.strips.details(strip)
   live week = await Server.strips.week(strip, @from)
+  var is_moving = false
 
-  fn book(descent: Descent) {
-    await Server.descents.book(descent)
+  fn accept(descent: Descent) {
+    if @details.booked is some(current) {
+      await Server.descents.move(Seen.of(current), descent)
+    } else {
+      await Server.descents.book(descent)
+    }
+
     toasts.show("Booked. Residents can now see when to expect it.", kind: :success)
-    @start = none
+    (@start, @is_moving) = (none, false)
   }
 
   <title>"Strip {strip}"</title>
   <StripHeader strip={strip} details={@details}/>
-  <div class="strip-columns">
-    if @details.booked is some(booked) {
-      <div class="card"><h2>{wording.day_and_times(booked.span())}</h2></div>
-      <RunSheet descent={booked} homes={@details.homes}/>
-    } else {
+  if @details.booked is some(booked) {
+    <BookedCard descent={booked} is_moving={edit @is_moving}/>
+  }
+  if @details.booked is some(booked) and not @is_moving {
+    <RunSheet descent={booked} homes={@details.homes}/>
+  } else {
+    <div class="strip-columns">
       <StartPicker week={@week} from={edit @from} start={edit @start}/>
       <Proposal
         descent={@start.map(minute => Descent(@details.tower, strip, minute))}
         details={@details}
         is_free={is_on_offer(@week, @start else 0, tower_clock.now)}
-        verb="Book"
-        on.accept={await book(value)}
+        verb={if @details.booked is none { "Book" } else { "Move to" }}
+        on.accept={await accept(value)}
       />
-    }
+    </div>
+  }
+}
+
+view BookedCard(descent: Descent, edit is_moving: Bool) {
+  <div class="card row">
+    <h2>{wording.day_and_times(descent.span())}</h2>
+    <Progress descent={descent}/>
+    <div class="row end no-print">
+      if @is_moving {
+        <button on.click={@is_moving = false}>"Keep this time"</button>
+      } else {
+        <button class="ghost" on.click={Window.print()}>"Print for the crew"</button>
+        if descent.start > tower_clock.now { <button on.click={@is_moving = true}>"Move"</button> }
+        <ClosingButtons descent={descent}/>
+      }
+    </div>
   </div>
 }
 
@@ -54,6 +81,7 @@ view StripHeader(strip: Strip, details: StripDetails) {
         "{wording.duration(details.tower.descent_minutes())} from top to bottom"
       </p>
     </hgroup>
+    <LastCleaned strip={strip} day={details.last_cleaned}/>
   </header>
 }
 

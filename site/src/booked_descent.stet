@@ -1,0 +1,48 @@
+// How a booked descent is getting on, and what a supervisor can do with it.
+import calls
+import widgets/dialog
+import ../../share/descent { Descent }
+import ../../src/descents
+import ./layout { Field }
+import ./tower_clock
+
+pub view Progress(descent: Descent) {
+  if descent.floor_at(tower_clock.now) is some(floor) {
+    <span class="badge warning">"Due at floor {floor} now"</span>
+  } else if descent.start < tower_clock.now {
+    <span class="badge danger">"To sign off"</span>
+  } else {
+    <span class="badge primary">"Booked"</span>
+  }
+}
+
+pub view ClosingButtons(descent: Descent) {
+  live decision = calls.deciding_on(descent)
+  var is_calling_off = false
+
+  <button aria-label="Call off {descent.strip}" on.click={@is_calling_off = true}>
+    "Call off"
+  </button>
+  if descent.end() <= tower_clock.now {
+    <button
+      class="primary"
+      aria-label="Sign off {descent.strip} as cleaned"
+      on.click={await Server.descents.sign_off(@decision.seen)}
+    >
+      "Sign off as cleaned"
+    </button>
+  }
+  if @is_calling_off {
+    <dialog.Dialog aria-label="Call off a descent" on.close={@is_calling_off = false}>
+      <h2>"Call off the descent of {descent.strip}?"</h2>
+      <form on.submit={await Server.descents.call_off(@decision.seen, form)}>
+        <Field label="Reason" name="reason" placeholder="High wind" required autofocus/>
+        <p class="muted">"Residents on this strip will see it."</p>
+        <footer>
+          <button type="button" on.click={@is_calling_off = false}>"Keep it"</button>
+          <button class="danger">"Call it off"</button>
+        </footer>
+      </form>
+    </dialog.Dialog>
+  }
+}
