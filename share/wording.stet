@@ -34,3 +34,12 @@ pub fn day(date: Date) -> Text { "{weekday(date)} {day_of_month(date)}" }
 
 // As in "Tue 2 Mar, 09:05–09:11".
 pub fn day_and_times(span: Span) -> Text { "{day(clock.date_of(span.start))}, {times(span)}" }
+
+pub fn last_cleaned(days_ago: Int?) -> Text {
+  match days_ago {
+    none => "No cleaning recorded"
+    some(0) => "Cleaned today"
+    some(1) => "Cleaned yesterday"
+    some(days) => "Cleaned {days} days ago"
+  }
+}

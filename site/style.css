@@ -116,3 +116,46 @@ fieldset[name=code] { display: contents }
 .slot:disabled { opacity: 1; background: color-mix(in srgb, var(--tone) 14%, transparent); color: var(--tone) }
 .slot.closed { color: var(--muted-foreground); text-decoration: line-through }
 @media print { .no-print { display: none } }
+
+/* The tower, unfolded against the sky. */
+.dust-fresh { --tone: #3f9bd8 }
+.dust-light { --tone: #9cc3cf }
+.dust-heavy { --tone: #d9c08c }
+.dust-caked { --tone: #a9773f }
+.dust-unknown { --tone: #9a968f }
+.facade {
+  display: flex;
+  flex-wrap: wrap;
+  gap: 1.5rem;
+  padding: 2rem 2rem .75rem;
+  border-radius: calc(var(--radius) * 2);
+  background: linear-gradient(light-dark(#cfe7f7, #0d2438), light-dark(#fbf0dc, #2b2419));
+}
+.face { flex-basis: 7rem; min-width: 0; text-align: center }
+.face p { margin: .125rem 0 0; font-weight: 600 }
+.glass { display: flex; flex-wrap: wrap; gap: .5rem 0 }
+.strip { display: grid; flex: 1; gap: .375rem; min-width: 1.5rem; color: var(--foreground); font-size: .75rem; text-decoration: none }
+.panes {
+  position: relative;
+  height: 15rem;
+  border: solid light-dark(#2f4558, #0a141d);
+  border-width: 5px 1.5px 2px;
+  background: var(--tone) linear-gradient(#ffffff30, transparent 80%, #1d2f3f70 80%);
+}
+.strip:hover .panes { filter: brightness(1.12) }
+
+/* The cradle hangs from two ropes, which are as long as the floors above it. */
+.cradle { position: absolute; inset: 0 25% auto; border-inline: 1px solid #1d2f3f; transition: height 1s }
+.cradle::after {
+  content: "";
+  position: absolute;
+  inset: 100% -5px auto;
+  height: .7rem;
+  border: 1.5px solid #1d2f3f;
+  border-radius: 0 0 3px 3px;
+  background: #ff9d1c;
+}
+@media (max-width: 40rem) {
+  .facade { padding: 1rem 1rem .5rem; gap: 1rem }
+  .panes { height: 8rem }
+}

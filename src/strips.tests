@@ -1,11 +1,15 @@
 import calls { Seen }
 import test_tabs { css }
 import server/scenarios { TestClient, becomes_true, wait }
+import ../share/clock { Weekday }
 import ../share/wording
+import ./account { signed_in }
 import ./descents
 import ./main { play }
 import ./my_hours
-import ./samples { book, descent_on, e1, e2, hours_on, march, moved_in, n1, n2, s1, set_up_tower }
+import ./samples {
+  book, descent_on, e1, e2, every_week, hours_on, march, moved_in, n1, n2, s1, set_up_tower,
+}
 
 pub fn record_cleaning(sam: TestClient, strip: Strip, days_ago: Int) {
   _ = sam.send(Server.strips.set_last_cleaned(strip, Edit.of(none, march(1).plus_days(-days_ago))))
@@ -127,5 +131,55 @@ test "a supervisor records a cleaning from before the app" with scenarios, test_
     tab.type("Day", "2026-11-20")
     tab.click("Save")
     expect tab.is_visible("Last cleaned 20 Nov 2026")
+  })
+}
+
+test "the first screen lists and draws the strips by how long they've waited"
+    with scenarios, test_tabs {
+  play(() => {
+    sam = set_up_tower()
+    for (strip, days_ago) in [(n1, 30), (n2, 91), (e1, 90), (s1, 31)] {
+      record_cleaning(sam, strip, days_ago)
+    }
+
+    moved_in(sam, "ann", "802").send(Server.my_hours.reserve(every_week(Weekday.all, 0, 0)))
+    book(sam, e2, 1, 13, 15)
+    wait(46m)
+    tab = sam.open_tab("/")
+    expect tab.texts(css("tbody td")) == [
+      "E2",
+      "No cleaning recorded",
+      "Mon 1 Mar, 13:15–14:15 Due at floor 5 now",
+      "N2",
+      "Cleaned 91 days ago",
+      "No free time in the next two weeks",
+      "E1",
+      "Cleaned 90 days ago",
+      "Could start Mon 1 Mar, 14:45",
+      "S1",
+      "Cleaned 31 days ago",
+      "Could start Mon 1 Mar, 14:45",
+      "N1",
+      "Cleaned 30 days ago",
+      "No free time in the next two weeks",
+    ]
+    expect tab.texts(css(".stats dd")) == ["1 of 5", "2", "1", "0"]
+      and tab.is_visible("Plan N2 next")
+
+    drawn = ["fresh", "caked", "heavy", "unknown", "light"]
+    expect drawn.flat_map(dust => tab.texts(css(".strip:has(.dust-{dust})")))
+      == ["N1", "N2", "E1", "E2", "S1"]
+    expect tab.texts(css(".strip:has(.cradle)")) == ["E2"]
+    expect tab.attribute(css(".cradle"), "style")?.contains("50%") == true
+
+    tab.click(css("a.row-link", text: "S1"))
+    tab.click("Book 14:45")
+    expect sam.send(Server.strips.details(s1)).booked == descent_on(s1, 1, 14, 45)
+  })
+}
+
+test "on a new server, each screen leads to setting up the tower" with scenarios, test_tabs {
+  play(() => {
+    expect signed_in("admin").open_tab(each("/", "/apartments")).is_visible("Set up the tower")
   })
 }

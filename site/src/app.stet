@@ -11,6 +11,7 @@ import ./reset_screens
 import ./schedule_screen
 import ./sign_in { SignInForm }
 import ./strip_screen
+import ./strips_overview { StripsScreen }
 import ./tower_screen
 
 const config = site.Config {}
@@ -19,7 +20,7 @@ view FirstScreen() at "/" in Shell {
   live standing = await Server.my_home.standing()
 
   match @standing {
-    :supervisor => <h1>"Strips"</h1>
+    :supervisor => <StripsScreen/>
     :newcomer(asked_for) => <Newcomer asked_for={asked_for}/>
     :resident(home) => <h1>"Apartment {home.apartment.number}"</h1>
   }

@@ -4,6 +4,7 @@ import icons { Icon }
 import router
 import widgets/dialog
 import widgets/toasts
+import widgets/tooltips
 import ../../src/account
 import ./sign_in { SignInAgain }
 
@@ -16,6 +17,7 @@ pub view Layout(children: view()) {
   <div class.signed-out={Server.session_ended}>children()</div>
   <dialog.ConfirmDialog/>
   <toasts.ToastList/>
+  <tooltips.Tooltips/>
 
   // The last title wins, and the screen's may be private.
   if Server.session_ended { <title>"Sign in again"</title> }
@@ -47,6 +49,10 @@ view SupervisorNav() {
   live section = router.segments().first() else ""
 
   <nav>
+    <a href="/" aria-current={if @section is "" | "strips" { "page" }}>
+      <Icon name={icons.columns_3}/>
+      "Strips"
+    </a>
     <a href="/schedule" aria-current={if @section == "schedule" { "page" }}>
       <Icon name={icons.calendar_clock}/>
       "Schedule"
