@@ -159,3 +159,20 @@ fieldset[name=code] { display: contents }
   .facade { padding: 1rem 1rem .5rem; gap: 1rem }
   .panes { height: 8rem }
 }
+
+/* A resident's next visits. */
+.visits {
+  display: grid;
+  align-content: center;
+  align-self: stretch;
+  gap: .375rem;
+  padding: 2rem;
+  border-radius: calc(var(--radius) * 2);
+  background: linear-gradient(160deg, #0f4f7c, #1f7ab8);
+  color: #fff;
+}
+.visits > * { margin: 0 }
+.visits h2 { font-size: clamp(1.5rem, 4vw, 2.4rem); color: inherit }
+.visits .eyebrow { font-weight: 600; letter-spacing: .06em; text-transform: uppercase; color: #ffd9a0 }
+.visits ul:not(:empty) { margin-top: 1rem; padding: 1rem 0 0; border-top: 1px solid #ffffff50; list-style: none }
+.cleanings { margin: 0; padding: 0; list-style: none; text-align: start }

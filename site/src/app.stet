@@ -5,6 +5,7 @@ import ../../src/my_home
 import ./layout { Layout, Shell }
 import ./account_screen
 import ./apartments_screen
+import ./home_screen { HomeScreen }
 import ./newcomer { Newcomer }
 import ./people_screen
 import ./reset_screens
@@ -22,7 +23,7 @@ view FirstScreen() at "/" in Shell {
   match @standing {
     :supervisor => <StripsScreen/>
     :newcomer(asked_for) => <Newcomer asked_for={asked_for}/>
-    :resident(home) => <h1>"Apartment {home.apartment.number}"</h1>
+    :resident(home) => <HomeScreen home={home}/>
   }
 }
 

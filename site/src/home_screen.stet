@@ -1,0 +1,84 @@
+// A resident's first screen: when to expect the cradle.
+import icons { Icon }
+import time
+import ../../share/clock
+import ../../share/wording
+import ../../src/my_home { Change, Home, Visit }
+import ./floor_plan { FloorPlan }
+import ./tower_clock
+
+pub view HomeScreen(home: Home) {
+  live coming = home.visits.filter(visit => visit.span.end > tower_clock.now)
+
+  <title>"Apartment {home.apartment.number}"</title>
+  <hgroup>
+    <h1>"Apartment {home.apartment.number}"</h1>
+    <p>"{home.tower.name}, floor {home.apartment.floor} · All times are Dubai's"</p>
+  </hgroup>
+  for i, change in home.changes key i { <ChangeNotice change={change}/> }
+  <div class="strip-columns">
+    <Visits visits={@coming}/>
+    <Windows home={home}/>
+  </div>
+}
+
+view Visits(visits: List<Visit>) {
+  <div class="visits">
+    if visits.first() is some(next) {
+      <p class="eyebrow">
+        if next.span.has(tower_clock.now) {
+          "The cradle is due outside now"
+        } else {
+          "Expect the cradle"
+        }
+      </p>
+      <h2>"{near_day(next.span.start, tower_clock.now)}, {wording.times(next.span)}"</h2>
+      <p>"at your {window_name(next)}"</p>
+      <ul>
+        for visit in visits[1..] key visit.strip.name() {
+          <li>"Then {wording.day_and_times(visit.span)}, at your {window_name(visit)}"</li>
+        }
+      </ul>
+    } else {
+      <h2>"No visit is planned"</h2>
+      <p>"When a descent is booked past your windows, its time will show here."</p>
+    }
+  </div>
+}
+
+fn near_day(minute: Int, now: Int) -> Text {
+  match clock.day_of(minute) - clock.day_of(now) {
+    0 => "Today"
+    1 => "Tomorrow"
+    else => wording.day(clock.date_of(minute))
+  }
+}
+
+fn window_name(visit: Visit) -> Text { "{visit.strip.side.name} window ({visit.strip})" }
+
+view ChangeNotice(change: Change) {
+  <p class="alert warning change">
+    <Icon name={icons.calendar_x}/>
+    <span>
+      "The visit to your {window_name(change.visit)} on {wording.day_and_times(change.visit.span)} "
+      if change.outcome is :called_off(reason) { "was called off: {reason}" } else { "was moved." }
+    </span>
+  </p>
+}
+
+view Windows(home: Home) {
+  <div class="card stack">
+    <h2>"Your windows"</h2>
+    <FloorPlan tower={home.tower}>
+      view window(strip) {
+        <span class="window" class.mine={home.apartment.strips.has(strip)}>{strip.name()}</span>
+      }
+      <ul class="cleanings">
+        for cleaning in home.last_cleanings key cleaning.strip.name() {
+          days_ago = cleaning.day.map(day => time.days_between(day, tower_clock.today))
+          <li>"{cleaning.strip}: {wording.last_cleaned(days_ago)}"</li>
+        }
+      </ul>
+    </FloorPlan>
+  </div>
+}

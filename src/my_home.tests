@@ -1,0 +1,64 @@
+import calls { Seen }
+import test_tabs { css }
+import server/scenarios { becomes_true, wait }
+import ./descents
+import ./main { play }
+import ./samples { book, descent_on, e1, moved_in, n1, n2, set_up_tower }
+import ./strips { record_cleaning }
+
+test "a resident sees when the cradle passes their own floor, on each of their strips"
+    with scenarios, test_tabs {
+  play(() => {
+    sam = set_up_tower()
+    record_cleaning(sam, e1, 12)
+    tab = moved_in(sam, "ann", "501").open_tab("/")
+    expect tab.is_visible("No visit is planned") and tab.texts(css(".window.mine")) == ["N2", "E1"]
+    expect tab.texts(css(".cleanings li"))
+      == ["N2: No cleaning recorded", "E1: Cleaned 12 days ago"]
+
+    book(sam, n1, 2, 8, 0)
+    book(sam, e1, 4, 14, 15)
+    book(sam, n2, 2, 10, 0)
+    expect becomes_true(15s, () => tab.is_visible("Tomorrow, 10:30–10:36"))
+    expect tab.is_visible("at your north window (N2)")
+    expect tab.texts(css(".visits li")) == ["Then Thu 4 Mar, 14:45–14:51, at your east window (E1)"]
+    expect moved_in(sam, "bo", "802").open_tab("/").is_visible("Tomorrow, 08:12–08:18")
+  })
+}
+
+test "a visit shows while it's due, and goes when it's over" with scenarios, test_tabs {
+  play(() => {
+    sam = set_up_tower()
+    book(sam, n1, 1, 13, 5)
+    bo = moved_in(sam, "bo", "802")
+    wait(22m)
+    tab = bo.open_tab("/")
+    expect tab.is_visible("The cradle is due outside now") and tab.is_visible("Today, 13:17–13:23")
+    wait(80s)
+    expect tab.is_visible("No visit is planned")
+  })
+}
+
+test "a resident is told of a visit that's moved or called off, until its day is over"
+    with scenarios, test_tabs {
+  play(() => {
+    sam = set_up_tower()
+    ann = moved_in(sam, "ann", "501")
+    for (strip, day) in [(n2, 2), (e1, 3), (n1, 4)] { book(sam, strip, day, 9, 0) }
+    sam.send(Server.descents.move(Seen.of(descent_on(n2, 2, 9, 0)), descent_on(n2, 5, 9, 0)))
+    for (strip, day) in [(e1, 3), (n1, 4)] {
+      sam.send(Server.descents.call_off(Seen.of(descent_on(strip, day, 9, 0)), "High wind"))
+    }
+
+    wait(34h)
+    tab = ann.open_tab("/")
+    expect tab.texts(css(".change")) == [
+      "The visit to your north window (N2) on Tue 2 Mar, 09:30–09:36 was moved.",
+      "The visit to your east window (E1) on Wed 3 Mar, 09:30–09:36 was called off: High wind",
+    ]
+
+    tab.close()
+    wait(1h)
+    expect ann.open_tab("/").count(css(".change")) == 1
+  })
+}
