@@ -222,20 +222,22 @@ test "the schedule follows the cradle, and keeps what became of each descent"
     with scenarios, test_tabs {
   play(() => {
     sam = set_up_tower()
-    tab = sam.open_tab("/schedule")
-    expect tab.is_visible("No descent is booked.")
     book(sam, e1, 2, 9, 0)
     book(sam, n1, 1, 13, 15)
     wait(28m)
+    tab = sam.open_tab("/schedule")
     expect tab.texts(css(".booked a")) == ["Strip N1", "Strip E1"]
     expect tab.texts(css(".booked .badge")) == ["Due at floor 8 now", "Booked"]
 
+    tab.visit("/forgot-password")  // A screen that follows changes would make the wait slow.
     wait(48m)
+    tab.visit("/schedule")
     tab.click("Sign off N1 as cleaned")
     tab.click("Call off E1")
     tab.type("Reason", "Sandstorm")
     tab.click("Call it off")
     expect tab.texts(css("tbody td:last-child")) == ["Called off: Sandstorm", "Cleaned"]
+    expect tab.is_visible("No descent is booked.")
     tab.visit("/strips/N1")
     expect tab.is_visible("Last cleaned 1 Mar 2027")
   })

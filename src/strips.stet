@@ -16,8 +16,9 @@ pub data StripStatus { strip: Strip, last_cleaned: Date?, booked: Descent?, firs
 
 pub data Overview { tower: Tower, strips: List<StripStatus> }
 
-// It's none until the tower has been set up.
-export query overview(staff: Staff, db: State, now: Now) -> Overview? {
+// It's none until the tower has been set up. The page passes each new quarter hour, so that it asks
+// again as first offers pass.
+export query overview(staff: Staff, db: State, now: Now, _quarter_hour: Int = 0) -> Overview? {
   tower = try db.tower
   statuses = tower.strips().map(strip => status_of(staff, db, strip, clock.minute_of(now)))
   Overview { tower, strips: most_neglected_first(statuses) }

@@ -116,9 +116,11 @@ test "a descent is booked once, whatever the network does" with scenarios, test_
 
 test "a time that passes while the screen is open is no longer offered" with scenarios, test_tabs {
   play(() => {
-    tab = set_up_tower().open_tab("/strips/E1")
+    sam = set_up_tower()
+    wait(14m)
+    tab = sam.open_tab("/strips/E1")
     tab.click("13:15")
-    wait(16m)
+    wait(80s)
     expect tab.is_disabled("13:15") and tab.is_disabled("Book 13:15")
   })
 }

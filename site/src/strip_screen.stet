@@ -1,5 +1,5 @@
 // One strip: its starting times, or the descent that's booked for it.
-import calls { Seen }
+import calls
 import time { Date }
 import widgets/toasts
 import ../../share/clock { Minute }
@@ -7,7 +7,7 @@ import ../../share/descent { Descent }
 import ../../share/tower { Strip }
 import ../../share/wording
 import ../../src/descents
-import ../../src/strips { StripDetails }
+import ../../src/strips { Day, StripDetails }
 import ./booked_descent { ClosingButtons, Progress }
 import ./last_cleaned { LastCleaned }
 import ./layout { Shell }
@@ -22,50 +22,98 @@ view StripScreen(
 ) at "/strips/{strip}" in Shell {
   live details = await Server.strips.details(strip)
   live week = await Server.strips.week(strip, @from)
-  var is_moving = false
-
-  fn accept(descent: Descent) {
-    if @details.booked is some(current) {
-      await Server.descents.move(Seen.of(current), descent)
-    } else {
-      await Server.descents.book(descent)
-    }
-
-    toasts.show("Booked. Residents can now see when to expect it.", kind: :success)
-    (@start, @is_moving) = (none, false)
-  }
 
   <title>"Strip {strip}"</title>
   <StripHeader strip={strip} details={@details}/>
   if @details.booked is some(booked) {
-    <BookedCard descent={booked} is_moving={edit @is_moving}/>
-  }
-  if @details.booked is some(booked) and not @is_moving {
-    <RunSheet descent={booked} homes={@details.homes}/>
+    <BookedStrip
+      descent={booked}
+      details={@details}
+      week={@week}
+      from={edit @from}
+      start={edit @start}
+    />
   } else {
-    <div class="strip-columns">
-      <StartPicker week={@week} from={edit @from} start={edit @start}/>
-      <Proposal
-        descent={@start.map(minute => Descent(@details.tower, strip, minute))}
-        details={@details}
-        is_free={is_on_offer(@week, @start else 0, tower_clock.now)}
-        verb={if @details.booked is none { "Book" } else { "Move to" }}
-        on.accept={await accept(value)}
-      />
-    </div>
+    <Planning
+      strip={strip}
+      details={@details}
+      week={@week}
+      from={edit @from}
+      start={edit @start}
+      on.accept={
+        await Server.descents.book(value)
+        toasts.show("Booked. Residents can now see when to expect it.", kind: :success)
+      }
+    />
   }
 }
 
-view BookedCard(descent: Descent, edit is_moving: Bool) {
+view BookedStrip(
+  descent: Descent,
+  details: StripDetails,
+  week: List<Day>,
+  edit from: Date?,
+  edit start: Minute?,
+) {
+  live decision = calls.deciding_on(descent)
+  var is_moving = false
+
+  <BookedCard
+    descent={descent}
+    is_moving={@is_moving}
+    on.toggle={
+      @is_moving = not @is_moving
+      @start = none
+    }
+  />
+  if @is_moving {
+    <Planning
+      strip={descent.strip}
+      details={details}
+      week={week}
+      from={edit @from}
+      start={edit @start}
+      on.accept={
+        await Server.descents.move(@decision.seen, value)
+        toasts.show("Moved. Residents can now see the new time.", kind: :success)
+        @is_moving = false
+      }
+    />
+  } else {
+    <RunSheet descent={descent} homes={details.homes}/>
+  }
+}
+
+view Planning(
+  strip: Strip,
+  details: StripDetails,
+  week: List<Day>,
+  edit from: Date?,
+  edit start: Minute?,
+  on.accept: Descent,
+) {
+  <div class="strip-columns">
+    <StartPicker week={week} from={edit @from} start={edit @start}/>
+    <Proposal
+      descent={@start.map(minute => Descent(details.tower, strip, minute))}
+      details={details}
+      is_free={is_on_offer(week, @start else 0, tower_clock.now)}
+      verb={if details.booked is none { "Book" } else { "Move to" }}
+      on.accept={await on.accept(value)}
+    />
+  </div>
+}
+
+view BookedCard(descent: Descent, is_moving: Bool, on.toggle) {
   <div class="card row">
     <h2>{wording.day_and_times(descent.span())}</h2>
     <Progress descent={descent}/>
     <div class="row end no-print">
-      if @is_moving {
-        <button on.click={@is_moving = false}>"Keep this time"</button>
+      if is_moving {
+        <button on.click={on.toggle()}>"Keep this time"</button>
       } else {
         <button class="ghost" on.click={Window.print()}>"Print for the crew"</button>
-        if descent.start > tower_clock.now { <button on.click={@is_moving = true}>"Move"</button> }
+        if descent.start > tower_clock.now { <button on.click={on.toggle()}>"Move"</button> }
         <ClosingButtons descent={descent}/>
       }
     </div>

@@ -1,4 +1,5 @@
 // The supervisor's first screen: the strips, longest-neglected first.
+import calls
 import fields
 import icons { Icon }
 import extra/data_table
@@ -12,9 +13,10 @@ import ./layout { NeedsTower }
 import ./tower_clock
 
 pub view StripsScreen() {
-  live loaded = Server.strips.overview()
+  live latest = Server.strips.overview(tower_clock.now / 15)
+  live loaded = calls.keep_previous(@latest)
 
-  match @loaded {
+  match @loaded.value {
     some(some(overview)) => <StripsOverview overview={overview}/>
     some(none) => <NeedsTower/>
     none => <div class="facade skeleton" aria-busy="true"></div>
