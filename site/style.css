@@ -87,8 +87,8 @@ fieldset[name=code] { display: contents }
 .swatch { width: .75rem; height: .75rem; border-radius: .2rem; background: var(--tone) }
 
 /* Choosing a starting time. */
-.strip-columns { display: grid; gap: 1.25rem; align-items: start; grid-template-columns: minmax(0, 1fr) }
-@media screen and (min-width: 56rem) { .strip-columns { grid-template-columns: minmax(0, 3fr) minmax(0, 2fr) } }
+.two-columns { display: grid; gap: 1.25rem; align-items: start; grid-template-columns: minmax(0, 1fr) }
+@media screen and (min-width: 56rem) { .two-columns { grid-template-columns: minmax(0, 3fr) minmax(0, 2fr) } }
 @media screen { .run-sheet { max-height: max(20rem, 100dvh - 24rem) } }
 .days { display: grid; grid-template-columns: repeat(7, minmax(0, 1fr)); gap: .25rem }
 .day { display: grid; gap: .25rem; padding: .5rem .25rem; border: 2px solid transparent; border-radius: var(--radius); text-align: center }
@@ -176,3 +176,4 @@ fieldset[name=code] { display: contents }
 .visits .eyebrow { font-weight: 600; letter-spacing: .06em; text-transform: uppercase; color: #ffd9a0 }
 .visits ul:not(:empty) { margin-top: 1rem; padding: 1rem 0 0; border-top: 1px solid #ffffff50; list-style: none }
 .cleanings { margin: 0; padding: 0; list-style: none; text-align: start }
+.private-icon { color: var(--private) }

@@ -1,11 +1,14 @@
+import test_tabs { BrowserTab, css }
 import time { Date }
-import server/scenarios { kill, start, wait }
+import server/scenarios { becomes_true, kill, start, wait }
 import ../share/clock { clock_time }
 import ./account { joined }
 import ./main { play }
 import ./people { id_of }
 import ./residents
-import ./samples { apartment_id, every_week, hours_on, march, move_out, moved_in, set_up_tower }
+import ./samples {
+  apartment_id, book, e1, every_week, hours_on, march, move_out, moved_in, set_up_tower,
+}
 
 test "hours are listed soonest first, until they're over or released" with scenarios {
   play(() => {
@@ -79,5 +82,65 @@ test "hours last through a restart, and end when their resident moves out" with 
     move_out(sam, "ann", "501")
     sam.send(Server.residents.move_in(id_of(sam, "ann"), apartment_id(sam, "501")))
     expect ann.send(Server.my_hours.list()).is_empty()
+  })
+}
+
+// ## Through the page
+
+fn fill_in(tab: BrowserTab, fields: [(Str, Str)]) {
+  for (label, text) in fields { tab.type(label, text) }
+}
+
+test "a resident reserves a night and a weekly morning, and releases one"
+    with scenarios, test_tabs {
+  play(() => {
+    ann = moved_in(set_up_tower(), "ann", "501")
+    tab = ann.open_tab("/")
+    expect tab.is_visible("You haven't reserved any.")
+    fill_in(tab, [("Day", "2027-03-05"), ("From", "22:00"), ("To", "10:30")])
+    tab.click("Reserve")
+    tab.click("Every week")
+    fill_in(tab, [("Last day, if any", "2027-04-30"), ("From", "07:00"), ("To", "09:00")])
+    tab.click("Reserve")
+    expect tab.is_visible("Choose at least one day.")
+    for day in ["Thu", "Tue"] { tab.click(day) }
+    tab.click("Reserve")
+    expect tab.texts(css(".hours span"))
+      == ["Every Tue, Thu, 07:00–09:00", "Fri 5 Mar 2027, 22:00–10:30 the next day"]
+    expect tab.is_visible("From 1 Mar 2027 to 30 Apr 2027")
+
+    tab.click("Release Fri 5 Mar 2027, 22:00–10:30 the next day")
+    tab.click("Release them")
+    expect ann.send(Server.my_hours.list()) == [
+      PrivateHours { ..every_week([:tuesday, :thursday], 7, 9), last_day: Date.of(2027, 4, 30) },
+    ]
+  })
+}
+
+test "hours that are overtaken by a booking are refused, and what was typed stays"
+    with scenarios, test_tabs {
+  play(() => {
+    sam = set_up_tower()
+    tab = moved_in(sam, "ann", "501").open_tab("/")
+    fill_in(tab, [("Day", "2027-03-02"), ("From", "09:00"), ("To", "10:00")])
+    tab.set_network(:late_request(2s))
+    tab.click("Reserve")
+    book(sam, e1, 2, 9, 0)
+    expect becomes_true(
+      15s,
+      () => tab.has_text(css("form"), "your E1 window on Tue 2 Mar, 09:30–09:36."),
+    )
+    expect tab.is_visible("You haven't reserved any.") and tab.value("From") == "09:00"
+  })
+}
+
+test "hours are reserved once, whatever the network does" with scenarios, test_tabs {
+  play(() => {
+    tab = moved_in(set_up_tower(), "ann", "501").open_tab("/")
+    fill_in(tab, [("From", "00:00"), ("To", "00:00")])
+    tab.set_network(each(:lost_request(1), :lost_reply(1)))
+    tab.click("Reserve")
+    expect becomes_true(45s, () => tab.value("From") == "")
+    expect tab.texts(css(".hours span")) == ["Mon 1 Mar 2027, all day"]
   })
 }

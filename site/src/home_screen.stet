@@ -1,13 +1,17 @@
-// A resident's first screen: when to expect the cradle.
+// A resident's first screen: when to expect the cradle, and when to keep it away.
 import icons { Icon }
 import time
 import ../../share/clock
 import ../../share/wording
 import ../../src/my_home { Change, Home, Visit }
+import ../../src/my_hours
 import ./floor_plan { FloorPlan }
+import ./hours_form { HoursForm }
+import ./hours_list { HoursList }
 import ./tower_clock
 
 pub view HomeScreen(home: Home) {
+  live reserved = Server.my_hours.list()
   live coming = home.visits.filter(visit => visit.span.end > tower_clock.now)
 
   <title>"Apartment {home.apartment.number}"</title>
@@ -16,10 +20,16 @@ pub view HomeScreen(home: Home) {
     <p>"{home.tower.name}, floor {home.apartment.floor} · All times are Dubai's"</p>
   </hgroup>
   for i, change in home.changes key i { <ChangeNotice change={change}/> }
-  <div class="strip-columns">
+  <div class="two-columns">
     <Visits visits={@coming}/>
     <Windows home={home}/>
   </div>
+  if @reserved is some(hours) {
+    <div class="two-columns">
+      <HoursList reserved={hours}/>
+      <HoursForm/>
+    </div>
+  }
 }
 
 view Visits(visits: List<Visit>) {

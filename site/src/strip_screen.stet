@@ -92,7 +92,7 @@ view Planning(
   edit start: Minute?,
   on.accept: Descent,
 ) {
-  <div class="strip-columns">
+  <div class="two-columns">
     <StartPicker week={week} from={edit @from} start={edit @start}/>
     <Proposal
       descent={@start.map(minute => Descent(details.tower, strip, minute))}
