@@ -177,3 +177,17 @@ fieldset[name=code] { display: contents }
 .visits ul:not(:empty) { margin-top: 1rem; padding: 1rem 0 0; border-top: 1px solid #ffffff50; list-style: none }
 .cleanings { margin: 0; padding: 0; list-style: none; text-align: start }
 .private-icon { color: var(--private) }
+
+/* A resident's week. Each track is one day, with a line every three hours. */
+.week { display: grid; grid-template-columns: auto minmax(0, 1fr); gap: .375rem .75rem; align-items: center; font-size: .85rem }
+.scale { display: flex; color: var(--muted-foreground); font-size: .75rem }
+.scale span { flex: 1; min-width: 0 }
+.track {
+  position: relative;
+  height: 1.5rem;
+  border-radius: .25rem;
+  background: var(--muted) linear-gradient(to left, var(--border) 1px, transparent 1px) 0 0 / 12.5%;
+}
+.bar { position: absolute; inset-block: .2rem; min-width: 4px; border-radius: .2rem; background: var(--tone) }
+.bar.cradle_busy { inset-block: -.1rem }
+@media (max-width: 40rem) { .scale span:nth-child(even) { visibility: hidden } }

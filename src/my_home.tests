@@ -3,7 +3,8 @@ import test_tabs { css }
 import server/scenarios { becomes_true, wait }
 import ./descents
 import ./main { play }
-import ./samples { book, descent_on, e1, moved_in, n1, n2, set_up_tower }
+import ./my_hours
+import ./samples { book, descent_on, e1, every_week, hours_on, moved_in, n1, n2, set_up_tower }
 import ./strips { record_cleaning }
 
 test "a resident sees when the cradle passes their own floor, on each of their strips"
@@ -60,5 +61,28 @@ test "a resident is told of a visit that's moved or called off, until its day is
     tab.close()
     wait(1h)
     expect ann.open_tab("/").count(css(".change")) == 1
+  })
+}
+
+test "the week shows private hours and visits on their days, to scale" with scenarios, test_tabs {
+  play(() => {
+    sam = set_up_tower()
+    ann = moved_in(sam, "ann", "501")
+    for hours in [hours_on(2, 21, 6), every_week([:monday], 15, 16)] {
+      ann.send(Server.my_hours.reserve(hours))
+    }
+
+    book(sam, e1, 3, 11, 30)
+    book(sam, n2, 8, 9, 0)
+    tab = ann.open_tab("/")
+    expect tab.texts(css(".bar")) == [
+      "Private: Mon 1 Mar, 15:00–16:00",
+      "Private: Tue 2 Mar, 21:00–00:00",
+      "Private: Wed 3 Mar, 00:00–06:00",
+      "Cradle at E1: Wed 3 Mar, 12:00–12:06",
+    ]
+
+    night = tab.attribute(css(".bar", text: "Private: Tue 2 Mar, 21:00–00:00"), "style") else ""
+    expect night.contains("left: 87.5%") and night.contains("width: 12.5%")
   })
 }

@@ -9,6 +9,7 @@ import ./floor_plan { FloorPlan }
 import ./hours_form { HoursForm }
 import ./hours_list { HoursList }
 import ./tower_clock
+import ./week_chart { WeekChart }
 
 pub view HomeScreen(home: Home) {
   live reserved = Server.my_hours.list()
@@ -25,6 +26,7 @@ pub view HomeScreen(home: Home) {
     <Windows home={home}/>
   </div>
   if @reserved is some(hours) {
+    <WeekChart visits={@coming} reserved={hours}/>
     <div class="two-columns">
       <HoursList reserved={hours}/>
       <HoursForm/>
