@@ -3,6 +3,7 @@
 /* The blue of the tower's glass, with sandy grays. */
 @palette { color: #14659b; gray: warm }
 
+td .badge { margin-inline-start: .5rem }
 a.account { text-decoration: none }
 .narrow-form { max-width: 28rem }
 .newcomer { width: 100%; max-width: 30rem; margin: 2rem auto }
@@ -26,6 +27,9 @@ a.account { text-decoration: none }
 .toggles label:has(:focus-visible) { outline: 2px solid var(--ring); outline-offset: 2px }
 .toggles .field-error { flex-basis: 100% }
 
+.welcome { display: grid; justify-items: center; gap: .5rem; margin-block: 3rem 1.5rem; text-align: center }
+.welcome > * { margin: 0 }
+.welcome svg { width: 3rem; height: 3rem; color: var(--primary-text) }
 .sign-in { width: 100%; max-width: 24rem; margin-inline: auto }
 .signed-out { visibility: hidden }
 .sign-in-again { width: 26rem; border: 0; background: none; box-shadow: none }
@@ -58,10 +62,10 @@ fieldset[name=code] { display: contents }
 }
 .window {
   position: relative;
-  display: grid;
+  display: flex;
   flex: 1;
-  place-content: center;
-  gap: 0;
+  align-items: center;
+  justify-content: center;
   min-width: 1.75rem;
   min-height: 1.75rem;
   border: 1px solid var(--input);
@@ -82,14 +86,18 @@ fieldset[name=code] { display: contents }
 .private_hours { --tone: var(--private) }
 .cradle_busy { --tone: var(--cradle) }
 .closed { --tone: var(--border) }
-.legend { display: flex; flex-wrap: wrap; gap: .25rem 1rem; margin: 0; padding: 0; list-style: none; font-size: .85rem; color: var(--muted-foreground) }
+.legend { display: flex; flex-wrap: wrap; gap: .25rem 1rem; margin-block: 0; padding: 0; list-style: none; font-size: .85rem; color: var(--muted-foreground) }
 .legend li { display: flex; align-items: center; gap: .375rem; margin: 0 }
 .swatch { width: .75rem; height: .75rem; border-radius: .2rem; background: var(--tone) }
 
 /* Choosing a starting time. */
 .two-columns { display: grid; gap: 1.25rem; align-items: start; grid-template-columns: minmax(0, 1fr) }
 @media screen and (min-width: 56rem) { .two-columns { grid-template-columns: minmax(0, 3fr) minmax(0, 2fr) } }
-@media screen { .run-sheet { max-height: max(20rem, 100dvh - 24rem) } }
+@media screen { .proposal .run-sheet { max-height: 24.5rem } }
+/* On a phone the proposal is below the times, so its button stays in view above the nav. */
+@media screen and (max-width: 40rem) {
+  .proposal > .primary { position: fixed; z-index: 5; inset: auto 1rem 4.5rem; width: auto; min-height: 2.75rem; box-shadow: 0 2px 12px #0005 }
+}
 .days { display: grid; grid-template-columns: repeat(7, minmax(0, 1fr)); gap: .25rem }
 .day { display: grid; gap: .25rem; padding: .5rem .25rem; border: 2px solid transparent; border-radius: var(--radius); text-align: center }
 .day:hover { background: var(--muted) }
@@ -131,6 +139,9 @@ fieldset[name=code] { display: contents }
   border-radius: calc(var(--radius) * 2);
   background: linear-gradient(light-dark(#cfe7f7, #0d2438), light-dark(#fbf0dc, #2b2419));
 }
+.facade + .legend { margin-block: .75rem 1.5rem }
+.swatch.cradle-mark { border: 1.5px solid #1d2f3f; background: #ff9d1c }
+.strip-name { display: inline-flex; align-items: center; gap: .5rem; font-weight: 600 }
 .face { flex-basis: 7rem; min-width: 0; text-align: center }
 .face p { margin: .125rem 0 0; font-weight: 600 }
 .glass { display: flex; flex-wrap: wrap; gap: .5rem 0 }
@@ -176,6 +187,7 @@ fieldset[name=code] { display: contents }
 .visits .eyebrow { font-weight: 600; letter-spacing: .06em; text-transform: uppercase; color: #ffd9a0 }
 .visits ul:not(:empty) { margin-top: 1rem; padding: 1rem 0 0; border-top: 1px solid #ffffff50; list-style: none }
 .cleanings { margin: 0; padding: 0; list-style: none; text-align: start }
+.change { max-width: none }
 .private-icon { color: var(--private) }
 
 /* A resident's week. Each track is one day, with a line every three hours. */

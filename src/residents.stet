@@ -28,6 +28,8 @@ export query requests(_: Staff) -> List<Request> {
   })
 }
 
+export query waiting_count(_: Staff, db: State) -> Int { db.requests.size() }
+
 export mutation decline(_: Staff, edit db: State, person_id: Text) { db.requests.remove(person_id) }
 
 export mutation move_in(

@@ -65,6 +65,7 @@ test "a supervisor answers requests, and moves people in and out" with scenarios
     joined("bo").send(Server.residents.ask_to_move_in("999"))
     tab = sam.open_tab("/people")
     expect tab.has_text(css(".requests"), "bo@example.com · No apartment has that number.")
+    expect tab.texts(css("nav .waiting")) == ["2 waiting"]
     tab.click("Confirm ann@example.com")
     tab.click("Decline bo@example.com")
     expect not tab.is_visible("Waiting to be moved in")

@@ -1,5 +1,6 @@
 // The page. Each screen is a view with an address, in one of the files that's imported here.
 import calls { CallError }
+import icons { Icon }
 import site
 import ../../src/my_home
 import ./layout { Layout, Shell }
@@ -33,6 +34,13 @@ view ErrorPage(error: CallError) at else in Layout {
   <main class="flow narrow">
     // If a session has just ended, the layout is already offering a sign-in.
     if error.kind is :signed_out and not Server.session_ended {
+      <div class="welcome">
+        <Icon name={icons.building_2}/>
+        <h1>"Cradle Descents"</h1>
+        <p class="muted">
+          "See when the window cleaners will pass, and keep your private hours private."
+        </p>
+      </div>
       <SignInForm/>
     } else {
       <h1>{error.message}</h1>

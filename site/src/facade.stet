@@ -44,8 +44,12 @@ pub view Facade(tower: Tower, strips: List<StripStatus>) {
     for dust in Dust.all {
       <li><span class="swatch dust-{dust.name}"></span>{dust.label}</li>
     }
-    <li><span class="swatch cradle_busy"></span>"Cradle booked"</li>
+    <li><span class="swatch cradle-mark"></span>"Cradle booked"</li>
   </ul>
+}
+
+pub view DustSwatch(status: StripStatus) {
+  <span class="swatch dust-{dust_after(days_waiting(status, tower_clock.today)).name}"></span>
 }
 
 view StripColumn(status: StripStatus, floors: Int) {

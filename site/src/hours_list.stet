@@ -8,7 +8,7 @@ import ../../share/wording
 import ../../src/my_hours
 
 pub view HoursList(reserved: List<PrivateHours>) {
-  <div class="stack">
+  <div class="card stack">
     <h2>"Your private hours"</h2>
     <p class="muted">
       "Only you are shown these. The supervisor just sees which starting times aren't free."

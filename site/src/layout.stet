@@ -6,6 +6,7 @@ import widgets/dialog
 import widgets/toasts
 import widgets/tooltips
 import ../../src/account
+import ../../src/residents
 import ./sign_in { SignInAgain }
 
 // Goes around every screen.
@@ -47,27 +48,27 @@ pub view Shell(children: view()) in Layout {
 
 view SupervisorNav() {
   live section = router.segments().first() else ""
+  live waiting = Server.residents.waiting_count()
 
   <nav>
     <a href="/" aria-current={if @section is "" | "strips" { "page" }}>
-      <Icon name={icons.columns_3}/>
-      "Strips"
+      <Icon name={icons.columns_3}/>"Strips"
     </a>
     <a href="/schedule" aria-current={if @section == "schedule" { "page" }}>
-      <Icon name={icons.calendar_clock}/>
-      "Schedule"
+      <Icon name={icons.calendar_clock}/>"Schedule"
     </a>
     <a href="/apartments" aria-current={if @section == "apartments" { "page" }}>
-      <Icon name={icons.door_closed}/>
-      "Apartments"
+      <Icon name={icons.door_closed}/>"Apartments"
     </a>
     <a href="/people" aria-current={if @section == "people" { "page" }}>
       <Icon name={icons.users}/>
       "People"
+      if @waiting is some(count) and count > 0 {
+        <span class="badge warning waiting">"{count}" <span class="sr-only">" waiting"</span></span>
+      }
     </a>
     <a href="/tower" aria-current={if @section == "tower" { "page" }}>
-      <Icon name={icons.settings}/>
-      "Tower"
+      <Icon name={icons.settings}/>"Tower"
     </a>
   </nav>
 }

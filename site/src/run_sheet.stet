@@ -5,7 +5,7 @@ import ../../share/apartment { Apartment }
 import ../../share/descent { Descent }
 import ../../share/wording
 
-data Row { floor: Int, times: Text, homes: Text }
+data Row { floor: Text, times: Text, homes: Text }
 
 Row is fields.Fields
 
@@ -13,7 +13,11 @@ fn rows_of(descent: Descent, homes: [Apartment]) -> List<Row> {
   var rows = List<Row>()
   for floor in reverse 1..=descent.floors {
     numbers = homes.filter(home => home.floor == floor).map(home => Text(home.number))
-    rows.push(Row { floor, times: wording.times(descent.pass(floor)), homes: numbers.join(", ") })
+    rows.push(Row {
+      floor: "{floor}",
+      times: wording.times(descent.pass(floor)),
+      homes: numbers.join(", "),
+    })
   }
 
   rows
@@ -21,13 +25,13 @@ fn rows_of(descent: Descent, homes: [Apartment]) -> List<Row> {
 
 pub view RunSheet(descent: Descent, homes: List<Apartment>) {
   live columns = [
-    data_table.column("floor", "Floor", sortable: false),
-    data_table.column("times", "Cradle outside", sortable: false),
+    data_table.column("floor", "Floor", sortable: false, width: 64),
+    data_table.column("times", "Cradle outside", sortable: false, width: 136),
     data_table.column("homes", "Apartment", sortable: false),
   ]
 
   live table =
-    data_table.table(rows_of(descent, homes), row => "{row.floor}", @columns, is_paged: false)
+    data_table.table(rows_of(descent, homes), row => row.floor, @columns, is_paged: false)
 
   <data_table.Table table={@table} label="Floor by floor" class="run-sheet" cards={false}/>
 }

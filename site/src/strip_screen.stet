@@ -145,7 +145,7 @@ view Proposal(
     if descent is some(proposed) {
       <h2>{wording.day_and_times(proposed.span())}</h2>
       if is_free {
-        <p class="muted">"This passes every home outside its private hours."</p>
+        <p class="muted">"This keeps clear of every home's private hours."</p>
       } else {
         <p class="alert warning" role="status">"That time is no longer free. Choose another."</p>
       }

@@ -8,7 +8,7 @@ import ../../share/descent { Descent }
 import ../../share/wording
 import ../../src/strips { Overview, StripStatus }
 import ./booked_descent { Progress }
-import ./facade { Facade, days_waiting }
+import ./facade { DustSwatch, Facade, days_waiting }
 import ./layout { NeedsTower }
 import ./tower_clock
 
@@ -58,7 +58,7 @@ view Figures(strips: List<StripStatus>) {
 
   <dl class="stats">
     <div>
-      <dt>"Cleaned in 30 days"</dt><dd>"{@waits.count(days => days <= 30)} of {strips.size}"</dd>
+      <dt>"Cleaned in the last 30 days"</dt><dd>"{@waits.count(days => days <= 30)} of {strips.size}"</dd>
     </div>
     <div>
       <dt>"Over 90 days, or no record"</dt>
@@ -87,7 +87,9 @@ view Queue(strips: List<StripStatus>) {
     view cell(row, field) {
       status = strips.get(row.position) else return
       match field {
-        "strip" => <a class="row-link" href={planning_link(status)}>{status.strip.name()}</a>
+        "strip" => <a class="row-link strip-name" href={planning_link(status)}>
+          <DustSwatch status={status}/>{status.strip.name()}
+        </a>
         "cleaned" => "{wording.last_cleaned(days_waiting(status, tower_clock.today))}"
         else => <NextDescent booked={status.booked} first_offer={status.first_offer}/>
       }
