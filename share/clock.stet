@@ -5,8 +5,12 @@ import time { Date, TimeOfDay }
 pub const minutes_per_day = 24 * 60
 const minutes_ahead_of_utc = 4 * 60
 
-// Minutes since 1970 began in Dubai. The range has room for any Date.
-pub type Minute = Int where -10_000_000_000 <= it <= 10_000_000_000
+// Minutes are counted from when 1970 began in Dubai. These are the ends of the years 0 to 9999, so
+// each Minute has a Date.
+const first_minute = -719_528 * minutes_per_day
+pub const last_minute = 2_932_897 * minutes_per_day - 1
+
+pub type Minute = Int where first_minute <= it <= last_minute
 
 pub type ClockTime = TimeOfDay where it.second == 0 and it.ms == 0, "Enter hours and minutes."
 
@@ -31,7 +35,7 @@ pub fn Span.has(self, minute: Int) -> Bool { @start <= minute < @end }
 pub fn Span.overlaps(self, other: Span) -> Bool { max(@start, other.start) < min(@end, other.end) }
 
 pub fn minute_of(moment: Moment) -> Minute {
-  (moment.ms().floor_div(60_000) + minutes_ahead_of_utc).clamp(-10_000_000_000, 10_000_000_000)
+  (moment.ms().floor_div(60_000) + minutes_ahead_of_utc).clamp(first_minute, last_minute)
 }
 
 // Days are counted as `Date.day_number` counts them.

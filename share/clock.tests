@@ -14,3 +14,7 @@ test "spans that only touch don't overlap" {
   expect morning.overlaps(Span { start: 539, end: 600 })
   expect not morning.overlaps(Span { start: 500, end: 500 })
 }
+
+test "every minute has a date" {
+  expect "{date_of(first_minute)} {date_of(last_minute)}" == "0000-01-01 9999-12-31"
+}

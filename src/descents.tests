@@ -115,7 +115,7 @@ test "a descent that can't be worked is refused, with the reason" with scenarios
       (descent_on(n2, 2, 11, 29), "The cradle is needed on another strip then."),
       (descent_on(n1, 3, 9, 0), "N1 already has a descent booked."),
       (descent_on(Strip { side: :west, number: 1 }, 3, 9, 0), "The tower has no strip W1."),
-      (Descent(small_tower, n2, 10_000_000_000), "Descents can be booked up to a year ahead."),
+      (Descent(small_tower, n2, clock.last_minute), "Descents can be booked up to a year ahead."),
     ]
 
     for (mistake, message) in mistakes {

@@ -185,3 +185,13 @@ test "on a new server, each screen leads to setting up the tower" with scenarios
     expect signed_in("admin").open_tab(each("/", "/apartments")).is_visible("Set up the tower")
   })
 }
+
+test "an address with a far-off time or date offers nothing" with scenarios, test_tabs {
+  play(() => {
+    tab = set_up_tower().open_tab("/strips/E1?from=9999-12-25&start={clock.last_minute}")
+    expect tab.is_visible("No time is free this week. Try another.")
+      and tab.is_disabled("Book 23:59")
+    tab.visit("/strips/E1?from=9999-12-31")
+    expect tab.is_visible("That's too far ahead.")
+  })
+}

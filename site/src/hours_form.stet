@@ -28,6 +28,7 @@ view OneDayForm() {
     await reserve(PrivateHours.once(day, from, to))
   }
 
+  // allow(unchecked-edit): it only adds, and suggests today.
   <form
     data-never-store=""
     on.submit={
@@ -51,6 +52,7 @@ view WeeklyForm() {
     await reserve(PrivateHours { first_day, last_day, weekdays, from, to })
   }
 
+  // allow(unchecked-edit): it only adds, and suggests today.
   <form
     data-never-store=""
     on.submit={

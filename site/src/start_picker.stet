@@ -70,7 +70,7 @@ pub view StartPicker(week: List<Day>, edit from: Date?, edit start: Minute?) {
       }
     </div>
     if @first_free is none {
-      <p class="alert warning">"No time is free this week. Try a later one."</p>
+      <p class="alert warning">"No time is free this week. Try another."</p>
     }
     <div class="slots">
       for slot in @shown.slots key slot.start {

@@ -58,7 +58,8 @@ view Figures(strips: List<StripStatus>) {
 
   <dl class="stats">
     <div>
-      <dt>"Cleaned in the last 30 days"</dt><dd>"{@waits.count(days => days <= 30)} of {strips.size}"</dd>
+      <dt>"Cleaned in the last 30 days"</dt>
+      <dd>"{@waits.count(days => days <= 30)} of {strips.size}"</dd>
     </div>
     <div>
       <dt>"Over 90 days, or no record"</dt>
