@@ -1,14 +1,22 @@
+import calls { Edit, Seen }
 import server/access_test { Customer }
-import server/scenarios { anonymous }
+import server/request_search
+import server/scenarios { TestClient, anonymous }
 import server/two_worlds
 import ../share/apartment { Apartment }
 import ./account { joined, signed_in }
 import ./main { play }
-import ./people { invited }
-import ./samples { corner_501, hours_on, moved_in, save_tower, small_tower }
+import ./people { id_of, invited }
+import ./samples {
+  apartment_id, book, corner_501, descent_on, e1, flat_802, hours_on, march, moved_in, n2,
+  save_tower, set_up_tower, small_tower,
+}
 import ./apartments
 import ./residents
 import ./my_hours
+import ./descents
+import ./setup
+import ./strips
 
 // This fails if a user can see or change what's another's, or use what's only for staff. It finds
 // each export by itself.
@@ -20,19 +28,63 @@ test "each route keeps users apart" with scenarios {
   ])
 }
 
-// The test above lets a `:shared` route send anything. This one plays a scene twice, changing only
-// a secret, and fails if any route then sends an outsider something different.
-test "only staff can tell what a member's email address is" with scenarios {
+// It sends thousands of generated calls, moves the clock and restarts the server.
+test "no call breaks a rule or panics" (seed: request_search.Seed) with scenarios {
+  set_time_limit(5m)
+  request_search.run(play, seed, set_up_users)
+}
+
+// This plays a scene twice, changing only a secret, and fails if any route then sends an outsider
+// something different.
+test "no neighbor, housemate or stranger can tell that Ann has private hours" with scenarios {
   set_time_limit(5m)
   two_worlds.run(play, worlds => {
-    (admin, (bo, _)) = (signed_in("admin"), invited("bo"))
-    _ = worlds.secretly_either(
-      owner: admin,
-      outsiders: [bo, anonymous()],
-      () => admin.post_call(Server.people.invite("Ann", "ann@example.com", :resident)),
-      () => admin.post_call(Server.people.invite("Ann", "amy@example.com", :resident)),
-    )
+    sam = set_up_tower()
+    ann = moved_in(sam, "ann", "501")
+    outsiders = [moved_in(sam, "bo", "802"), moved_in(sam, "cy", "501"), joined("di"), anonymous()]
+    _ = worlds.secretly(owner: ann, outsiders: outsiders, () => {
+      ann.post_call(Server.my_hours.reserve(hours_on(2, 9, 10)))
+    })
+
+    book(sam, n2, 3, 9, 0)
+    for outsider in outsiders { try_writes(sam, outsider) }
   })
+}
+
+test "only a supervisor can tell what a resident's email address is" with scenarios {
+  set_time_limit(5m)
+  two_worlds.run(play, worlds => {
+    sam = set_up_tower()
+    outsiders = [moved_in(sam, "bo", "802"), anonymous()]
+    _ = worlds.secretly_either(
+      owner: sam,
+      outsiders: outsiders,
+      () => sam.post_call(Server.people.invite("Ann", "ann@example.com", :resident)),
+      () => sam.post_call(Server.people.invite("Ann", "amy@example.com", :resident)),
+    )
+    for outsider in outsiders { try_writes(sam, outsider) }
+  })
+}
+
+// Sends the writes that two_worlds can't make up, with arguments that would run into Ann's hours.
+fn try_writes(sam: TestClient, outsider: TestClient) {
+  (home_id, booked) = (apartment_id(sam, "501"), Seen.of(descent_on(n2, 3, 9, 0)))
+  replies = [
+    outsider.post_call(Server.descents.book(descent_on(e1, 2, 9, 0))),
+    outsider.post_call(Server.descents.move(booked, descent_on(n2, 2, 9, 0))),
+    outsider.post_call(Server.descents.call_off(booked, "Wind")),
+    outsider.post_call(Server.descents.sign_off(booked)),
+    outsider.post_call(Server.apartments.add(Apartment { ..corner_501, number: "502" }, none)),
+    outsider.post_call(Server.apartments.update(home_id, Edit.of(corner_501, flat_802))),
+    outsider.post_call(Server.apartments.remove(home_id, Seen.of(corner_501))),
+    outsider.post_call(Server.residents.move_out(id_of(sam, "bo"), Seen.of(some(Text("802"))))),
+    outsider.post_call(Server.setup.save(Edit.of(some(small_tower), some(small_tower)))),
+    outsider.post_call(Server.strips.set_last_cleaned(n2, Edit.of(none, some(march(1))))),
+  ]
+
+  expect replies.all(reply => reply.status() is 401 | 403)
+  _ = outsider.post_call(Server.my_hours.reserve(hours_on(2, 9, 10)))
+  _ = outsider.post_call(Server.my_hours.release(hours_on(2, 9, 10)))
 }
 
 // List what a lower role may use after `except`, so that a route that's added later is refused too.
@@ -62,10 +114,17 @@ fn set_up_users(name: Str) -> Customer {
     (invited("clerk-{name}", :supervisor), invited("left-{name}", :supervisor))
 
   save_tower(admin, small_tower)
-  _ = admin.send(Server.apartments.add(Apartment { ..corner_501, number: name }, none))
+
+  // They share no strip, since those who do are rightly shown the same descents.
+  (strip, day) = if name == access_test.names[0] { (n2, 3) } else { (e1, 4) }
+  _ = admin.send(Server.apartments.add(Apartment { number: name, floor: 5, strips: [strip] }, none))
   joined("new-{name}").send(Server.residents.ask_to_move_in(name))
   resident = moved_in(admin, name, name)
   resident.send(Server.my_hours.reserve(hours_on(2, 9, 10)))
+  book(admin, strip, day, 9, 0)
+  admin.send(Server.descents.call_off(Seen.of(descent_on(strip, day, 9, 0)), "Wind"))
+  book(admin, strip, day, 9, 0)
+  _ = admin.send(Server.strips.set_last_cleaned(strip, Edit.of(none, some(march(1)))))
   Customer {
     people: [resident],
     staff: [copy admin, copy clerk],

@@ -16,6 +16,7 @@ import ./access
 import ./people
 import ./privacy
 import ./routes
+import ./secrecy  // so that its proofs are part of a release
 import ./state { database }
 
 // Only these can look inside saved private hours. The second is private to its module.

@@ -65,14 +65,15 @@ spec fn is_clear(db: State, resident: Resident, hours: PrivateHours, now: Int) -
 }
 
 fn check_cradle_is_away(db: State, resident: Resident, hours: PrivateHours, now: Int) {
-  claim if succeeds { is_clear(db, resident, hours, now) }
+  claim succeeds == is_clear(db, resident, hours, now)
 
   home = resident.apartment
-  clashes = db.booked.all().values().filter(descent => intrudes(descent, home, hours, now))
-  first = clashes.min_by(descent => descent.start) else return
+  clashes = db.booked.all().to_list().filter(row => intrudes(row.1, home, hours, now))
+  (name, first) = clashes.min_by(row => row.1.start) else return
+  prove db.booked.row(name) == first and clash(first, home, hours, now)
   when = wording.day_and_times(first.pass(home.floor))
   fail calls.invalid(
-    "The cradle is already booked to pass your {first.strip} window on {when}. Choose hours that leave that out, or ask the supervisor to move it."
+    "The cradle is already booked to pass your {name} window on {when}. Choose hours that leave that out, or ask the supervisor to move it."
   )
 }
 
