@@ -8,8 +8,8 @@ import ./account { joined, signed_in }
 import ./main { play }
 import ./people { id_of, invited }
 import ./samples {
-  apartment_id, book, corner_501, descent_on, e1, flat_802, hours_on, march, moved_in, n2,
-  save_tower, set_up_tower, small_tower,
+  apartment_id, book, corner_501, descent_on, e1, every_week, flat_802, hours_on, march, moved_in,
+  n2, save_tower, set_up_tower, small_tower,
 }
 import ./apartments
 import ./residents
@@ -25,6 +25,8 @@ test "each route keeps users apart" with scenarios {
   access_test.run(play, set_up_users, [
     :shared("/_calls/account/join"),
     :shared("/_calls/reset/*"),
+    // It only works once a descent has ended. `try_writes` checks that it refuses residents.
+    :untested("/_calls/descents/sign_off"),
   ])
 }
 
@@ -120,9 +122,11 @@ fn set_up_users(name: Str) -> Customer {
   _ = admin.send(Server.apartments.add(Apartment { number: name, floor: 5, strips: [strip] }, none))
   joined("new-{name}").send(Server.residents.ask_to_move_in(name))
   resident = moved_in(admin, name, name)
-  resident.send(Server.my_hours.reserve(hours_on(2, 9, 10)))
+  resident.send(Server.my_hours.reserve(every_week([:tuesday], 9, 10)))
   book(admin, strip, day, 9, 0)
-  admin.send(Server.descents.call_off(Seen.of(descent_on(strip, day, 9, 0)), "Wind"))
+  (first, later) = (descent_on(strip, day, 9, 0), descent_on(strip, day, 11, 0))
+  admin.send(Server.descents.move(Seen.of(first), later))
+  admin.send(Server.descents.call_off(Seen.of(later), "Wind"))
   book(admin, strip, day, 9, 0)
   _ = admin.send(Server.strips.set_last_cleaned(strip, Edit.of(none, some(march(1)))))
   Customer {

@@ -24,6 +24,7 @@ export mutation reserve(user: User, edit db: State, now: Now, hours: PrivateHour
   resident = access.check_is_resident(db, user)
   minute = clock.minute_of(now)
   var reserved = still_to_come(db, resident, minute)
+  if reserved.has(hours) { return }
   check_can_add(reserved, hours, minute)
   check_cradle_is_away(db, resident, hours, minute)
   reserved.push(hours)
@@ -52,7 +53,6 @@ fn check_can_add(reserved: [PrivateHours], hours: PrivateHours, now: Int) {
   }
 
   if hours.next_span(now) is none { fail calls.invalid("Those hours have already passed.") }
-  if reserved.has(hours) { fail calls.invalid("You've already reserved those hours.") }
   if reserved.size >= most_reservations {
     fail calls.invalid("You have {most_reservations} reservations. Release one to add another.")
   }

@@ -10,12 +10,12 @@ import ./samples {
   apartment_id, book, e1, every_week, hours_on, march, move_out, moved_in, set_up_tower,
 }
 
-test "hours are listed soonest first, until they're over or released" with scenarios {
+test "hours are listed once, soonest first, until they're over or released" with scenarios {
   play(() => {
     ann = moved_in(set_up_tower(), "ann", "501")
     (today, tomorrow, fridays) =
       (hours_on(1, 12, 14), hours_on(2, 9, 10), every_week([:friday], 8, 9))
-    for hours in [fridays, tomorrow, today] { ann.send(Server.my_hours.reserve(hours)) }
+    for hours in [fridays, tomorrow, today, tomorrow] { ann.send(Server.my_hours.reserve(hours)) }
     expect ann.send(Server.my_hours.list()) == [today, tomorrow, fridays]
 
     wait(1h)
@@ -27,11 +27,9 @@ test "hours are listed soonest first, until they're over or released" with scena
 test "hours that mean nothing are refused, with the reason" with scenarios {
   play(() => {
     ann = moved_in(set_up_tower(), "ann", "501")
-    ann.send(Server.my_hours.reserve(hours_on(2, 9, 10)))
     no_days = "None of those weekdays falls between those dates."
     mistakes: List<(PrivateHours, Text)> = [
       (hours_on(1, 9, 13), "Those hours have already passed."),
-      (hours_on(2, 9, 10), "You've already reserved those hours."),
       (PrivateHours { ..every_week([:friday], 8, 9), last_day: march(4) }, no_days),
       (PrivateHours { ..hours_on(9, 8, 9), last_day: march(2) }, no_days),
     ]

@@ -77,8 +77,9 @@ fn reservation_on(db: State, strip: Strip, key: (Text, Text)) -> Reservation? {
     }
   }
 
-  (stored, home) = (try db.private_hours.get(key), try db.apartments.get(key.0))
-  if home.strips.has(strip) { Reservation { home, hours: hours_in(stored) } } else { none }
+  home = try db.apartments.get(key.0)
+  if not home.strips.has(strip) { return none }
+  Reservation { home, hours: hours_in(try db.private_hours.get(key)) }
 }
 
 pub fn Reserved.rule_out(self, descent: Descent, now: Int) -> Bool {
