@@ -122,7 +122,7 @@ fn set_up_users(name: Str) -> Customer {
   _ = admin.send(Server.apartments.add(Apartment { number: name, floor: 5, strips: [strip] }, none))
   joined("new-{name}").send(Server.residents.ask_to_move_in(name))
   resident = moved_in(admin, name, name)
-  resident.send(Server.my_hours.reserve(every_week([:tuesday], 9, 10)))
+  resident.send(Server.my_hours.reserve(every_week([:tuesday], 14, 15)))
   book(admin, strip, day, 9, 0)
   (first, later) = (descent_on(strip, day, 9, 0), descent_on(strip, day, 11, 0))
   admin.send(Server.descents.move(Seen.of(first), later))

@@ -1,0 +1,128 @@
+#!/usr/bin/env python3
+"""Runs the built server with the largest tower that it allows, and times its heaviest calls.
+
+That's 200 floors and 96 strips, here with 2,400 apartments, a descent booked for every strip, and
+residents who each have as many reservations as they may.
+"""
+
+import json
+import os
+import re
+import subprocess
+import time
+import urllib.request
+from datetime import date, timedelta
+from pathlib import Path
+
+RESIDENTS = int(os.environ.get("RESIDENTS", 12))
+SLOWEST_ALLOWED = 5  # In seconds. It's loose, since other tests share the machine.
+STRIPS = [f"{side}{number}" for side in "NESW" for number in range(1, 25)]
+WEEKDAYS = "monday tuesday wednesday thursday friday saturday sunday".split()
+LOG = Path("server.log")
+slowest = {}
+
+
+class Client:
+    def __init__(self):
+        self.opener = urllib.request.build_opener(urllib.request.HTTPCookieProcessor())
+
+    def call(self, route, **arguments):
+        request = urllib.request.Request(
+            f"{os.environ['URL']}/_calls/{route}",
+            json.dumps(arguments).encode(),
+            {"content-type": "application/json"},
+        )
+        started = time.monotonic()
+        reply = json.load(self.opener.open(request, timeout=60))
+        slowest[route] = max(slowest.get(route, 0), time.monotonic() - started)
+        return reply
+
+
+def wait_for_log(pattern, count):
+    for _ in range(600):
+        found = re.findall(pattern, LOG.read_text())
+        if len(found) >= count:
+            return found
+        time.sleep(0.1)
+    raise SystemExit(f"the server never logged {pattern}:\n{LOG.read_text()[-2000:]}")
+
+
+def signed_in(email):
+    client = Client()
+    client.call("account/sign_in", email=email, password="a-password")
+    return client
+
+
+def build_tower(admin):
+    tower = {
+        "name": "Largest",
+        "floors": 200,
+        "strip_counts": dict.fromkeys(["north", "east", "south", "west"], 24),
+        "minutes_per_floor": 1,
+        "minutes_to_move": 0,
+        "workdays": WEEKDAYS,
+        "work_starts": "05:00",
+        "work_ends": "20:00",
+        "keeps_midday_break": False,
+    }
+    admin.call("setup/save", change={"was": None, "now": tower})
+    for unit in range(12):
+        apartment = {"number": f"1{unit:02}", "floor": 1, "strips": STRIPS[unit * 8 :][:8]}
+        admin.call("apartments/add", apartment=apartment, up_to_floor=200)
+
+
+def move_residents_in(admin):
+    for i in range(RESIDENTS):
+        admin.call("people/invite", name=f"{i}", email=f"{i}@example.com", role="resident")
+    for code in wait_for_log(r"/reset#([\w.-]+)", RESIDENTS):
+        Client().call("reset/set_password", code=code, password="a-password")
+    people = [person for person in admin.call("people/list") if person["role"] == "resident"]
+    for person, home in zip(people, admin.call("apartments/list")):
+        admin.call("residents/move_in", person_id=person["id"], apartment_id=home["id"])
+    return [signed_in(person["email"]) for person in people]
+
+
+def reserve(resident, number):
+    """Reserves every morning, in hours that differ a little with `number`."""
+    first_day = str(date.today() - timedelta(days=1))
+    hours = {"first_day": first_day, "weekdays": WEEKDAYS, "from": f"04:{number:02}", "to": "12:00"}
+    resident.call("my_hours/reserve", hours=hours)
+
+
+def book_every_strip(admin):
+    for i, strip in enumerate(STRIPS):
+        day = str(date.today() + timedelta(days=2 + i // 2))
+        slots = admin.call("strips/week", strip=strip, **{"from": day})[0]["slots"]
+        start = next(slot["start"] for slot in slots if slot.get("obstacle") is None)
+        descent = {"strip": strip, "start": start, "floors": 200, "minutes_per_floor": 1}
+        admin.call("descents/book", offered=descent)
+
+
+def run():
+    wait_for_log("listening on", 1)
+    admin = signed_in("admin@example.com")
+    build_tower(admin)
+    residents = move_residents_in(admin)
+    for resident in residents:
+        for number in range(49):
+            reserve(resident, number)
+    assert len(admin.call("strips/overview")["strips"]) == 96
+
+    book_every_strip(admin)
+    reserve(residents[0], 49)
+    visits = residents[0].call("my_home/standing")["resident"]["visits"]
+    assert len(visits) == 8 and all(visit["span"]["start"] % 1440 >= 720 for visit in visits)
+
+    for route, seconds in slowest.items():
+        print(f"{seconds * 1000:6.0f} ms  {route}")
+    assert max(slowest.values()) < SLOWEST_ALLOWED
+
+
+settings = {"ADMIN_EMAIL": "admin@example.com", "ADMIN_PASSWORD": "a-password", "SMTP": "log"}
+with LOG.open("w") as log:
+    server = subprocess.Popen(os.environ["PROGRAM"], env=os.environ | settings, stdout=log, stderr=log)
+    try:
+        run()
+    finally:
+        server.terminate()
+        server.wait()
