@@ -61,12 +61,14 @@ fn visits_to(home: Apartment, booked: [Descent]) -> List<Visit> {
   passing.map(descent => visit_of(descent, home)).sorted_by(visit => visit.span.start)
 }
 
-// The visits that were planned for today or later, and then moved or called off.
+// The visits that were planned for today or later, and then moved or called off. One that has been
+// booked again for the same time is left out, since the cradle is coming after all.
 fn changes_since(db: State, home: Apartment, today: Date) -> List<Change> {
   db.history.all()
     .from(clock.midnight(today))
     .values()
     .filter(it => home.strips.has(it.descent.strip) and it.outcome is not :cleaned)
+    .filter(it => db.booked.get(it.descent.strip.name()) != it.descent)
     .map(it => Change { visit: visit_of(it.descent, home), outcome: it.outcome })
 }
 

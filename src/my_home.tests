@@ -86,3 +86,15 @@ test "the week shows private hours and visits on their days, to scale" with scen
     expect night.contains("left: 87.5%") and night.contains("width: 12.5%")
   })
 }
+
+test "a visit that's called off and then booked again isn't said to be off" with scenarios {
+  play(() => {
+    sam = set_up_tower()
+    ann = moved_in(sam, "ann", "501")
+    book(sam, n2, 2, 9, 0)
+    sam.send(Server.descents.call_off(Seen.of(descent_on(n2, 2, 9, 0)), "High wind"))
+    book(sam, n2, 2, 9, 0)
+    :resident(home) = ann.send(Server.my_home.standing()) else never
+    expect home.visits.size == 1 and home.changes.is_empty()
+  })
+}
