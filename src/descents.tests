@@ -198,6 +198,17 @@ test "a descent that's under way can't be moved or signed off" with scenarios {
   })
 }
 
+test "the cradle still needs time to move once a descent is signed off" with scenarios {
+  play(() => {
+    sam = set_up_tower()
+    book(sam, n1, 1, 13, 15)
+    wait(76m)
+    sam.send(Server.descents.sign_off(Seen.of(descent_on(n1, 1, 13, 15))))
+    expect book(sam, n2, 1, 14, 30) fails e and e.message.starts_with("The cradle is needed")
+    book(sam, n2, 1, 14, 45)
+  })
+}
+
 // ## Through the page
 
 test "a supervisor moves a descent, and another's screen follows" with scenarios, test_tabs {

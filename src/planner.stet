@@ -17,12 +17,15 @@ pub type Planner {
   pub readonly strip: Strip,
   pub readonly now: Minute,
   booked: List<(Text, Descent)>,
+  just_cleaned: List<Descent>,  // The cradle may still be on its way from one of these.
   reserved: privacy.Reserved,
 }
 
 pub fn Planner.new(db: State, tower: Tower, strip: Strip, now: Minute) -> Planner {
   booked = db.booked.all().to_list()
-  Planner { tower, strip, now, booked, reserved: privacy.Reserved(db, strip) }
+  recent = db.history.all().from(now - 2 * minutes_per_day).values()
+  just_cleaned = recent.filter(it => it.outcome is :cleaned).map(it => it.descent)
+  Planner { tower, strip, now, booked, just_cleaned, reserved: privacy.Reserved(db, strip) }
 }
 
 pub fn Planner.descent_at(self, start: Minute) -> Descent { Descent(@tower, @strip, start) }
@@ -66,6 +69,7 @@ pub fn Planner.obstacle(self, start: Minute) -> Obstacle? {
 fn Planner.needs_cradle_elsewhere(self, descent: Descent) -> Bool {
   own_name = @strip.name()
   @booked.any(row => row.0 != own_name and are_too_close(descent, row.1, @tower.minutes_to_move))
+    or @just_cleaned.any(other => are_too_close(descent, other, @tower.minutes_to_move))
 }
 
 fn working_day_obstacle(tower: Tower, span: Span) -> Obstacle? {
