@@ -98,11 +98,15 @@ fieldset[name=code] { display: contents }
 @media screen and (max-width: 40rem) {
   .proposal > .primary { position: fixed; z-index: 5; inset: auto 1rem 4.5rem; width: auto; min-height: 2.75rem; box-shadow: 0 2px 12px #0005 }
 }
-.days { display: grid; grid-template-columns: repeat(7, minmax(0, 1fr)); gap: .25rem }
-.day { display: grid; gap: .25rem; padding: .5rem .25rem; border: 2px solid transparent; border-radius: var(--radius); text-align: center }
-.day:hover { background: var(--muted) }
-.day[aria-pressed=true] { border-color: var(--primary) }
+.days { display: grid; grid-template-columns: repeat(7, minmax(0, 1fr)); gap: 0 }
+.days [role=tab] { display: block; height: auto; padding: .5rem .25rem; white-space: normal }
+.days [role=tab][aria-selected=true] { border-radius: var(--radius) var(--radius) 0 0; background: var(--muted) }
+.day { display: grid; gap: .25rem; text-align: center }
 .day small { color: var(--muted-foreground) }
+@media (max-width: 40rem) {
+  .days [role=tab] { padding-inline: .125rem; white-space: nowrap }
+  .day, .day small { font-size: .7rem }
+}
 .day-bar { display: flex; height: .5rem; overflow: hidden; border-radius: .25rem }
 .day-bar span { flex: 1; background: var(--tone) }
 .slots { display: grid; grid-template-columns: repeat(4, minmax(0, 1fr)); gap: .375rem }

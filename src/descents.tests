@@ -217,7 +217,7 @@ test "a supervisor moves a descent, and another's screen follows" with scenarios
     book(sam, n2, 2, 9, 0)
     (tab, schedule) = (sam.open_tab("/strips/N2"), sam.open_tab("/schedule", browser: "office"))
     tab.click("Move")
-    tab.click("Wed 3 Mar")
+    tab.click(css(".day strong", text: "3 Mar"))
     tab.click("10:15")
     tab.click("Move to 10:15")
     expect tab.is_visible("Wed 3 Mar, 10:15–11:15") and tab.is_visible("Move")

@@ -67,7 +67,7 @@ test "a supervisor sees which times are free, and when one would pass each floor
     expect tab.texts(css(".day .count"))
       == ["8 free", "14 free", "29 free", "29 free", "29 free", "Day off", "Day off"]
 
-    tab.click("Tue 2 Mar")
+    tab.click(css(".day strong", text: "2 Mar"))
     expect tab.texts(css(".slot.private_hours")) == ["08:30", "08:45", "09:00", "09:15"]
     expect tab.count(css(".slot.cradle_busy")) == 11 and tab.is_disabled("11:45")
     tab.click("09:30")

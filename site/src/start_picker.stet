@@ -1,6 +1,7 @@
 // A week of starting times for one strip, to choose one from.
 import icons { Icon }
 import time { Date }
+import widgets/tabs
 import ../../share/clock
 import ../../share/clock { Minute }
 import ../../share/slot { Slot }
@@ -57,22 +58,25 @@ pub view StartPicker(week: List<Day>, edit from: Date?, edit start: Minute?) {
         <Icon name={icons.chevron_right}/>
       </button>
     </div>
-    <div class="days">
-      for day in week key day.date {
-        <DayButton
-          day={day}
-          is_open={day.date == @shown.date}
-          on.open={
-            @opened = day.date
-            @start = none
-          }
-        />
+    <tabs.Tabs
+      id="days"
+      class="days"
+      aria-label="Days"
+      items={week.map(day => day.date)}
+      selected={@shown.date}
+      on.select={
+        @opened = value
+        @start = none
       }
-    </div>
+    >
+      view label(date) {
+        if week.first_where(day => day.date == date) is some(day) { <DaySummary day={day}/> }
+      }
+    </tabs.Tabs>
     if @first_free is none {
       <p class="alert warning">"No time is free this week. Try another."</p>
     }
-    <div class="slots">
+    <tabs.Panel id="days" class="slots">
       for slot in @shown.slots key slot.start {
         <SlotButton
           slot={slot}
@@ -83,7 +87,7 @@ pub view StartPicker(week: List<Day>, edit from: Date?, edit start: Minute?) {
           }
         />
       }
-    </div>
+    </tabs.Panel>
     <ul class="legend">
       for look in Look.all {
         <li><span class="swatch {look.name}"></span>{look.label}</li>
@@ -92,15 +96,10 @@ pub view StartPicker(week: List<Day>, edit from: Date?, edit start: Minute?) {
   </div>
 }
 
-view DayButton(day: Day, is_open: Bool, on.open) {
+view DaySummary(day: Day) {
   live free_count = day.slots.count(slot => is_offered(slot, tower_clock.now))
 
-  <button
-    class="plain day"
-    aria-label={wording.day(day.date)}
-    aria-pressed={is_open}
-    on.click={on.open()}
-  >
+  <span class="day">
     <small>{wording.weekday(day.date)}</small>
     <strong>{wording.day_of_month(day.date)}</strong>
     <span class="day-bar">
@@ -115,7 +114,7 @@ view DayButton(day: Day, is_open: Bool, on.open) {
         "{@free_count} free"
       }
     </small>
-  </button>
+  </span>
 }
 
 view SlotButton(slot: Slot, is_chosen: Bool, on.choose) {
