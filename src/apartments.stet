@@ -34,6 +34,7 @@ export mutation add(
   }
 
   for floor in apartment.floor..=top {
+    // The proof that every resident's apartment exists needs to know that none is removed.
     invariant every id: Text {
       if (old db).apartments.row(id) is not none { db.apartments.row(id) is not none }
     }

@@ -26,6 +26,7 @@ spec fn disturbs_row(db: State, key: (Text, Text), descent: Descent, now: Int) -
     and any hours in hours_in(stored) { clash(descent, home, hours, now) }
 }
 
+// `State.rules` proves that each change keeps the rule. With these two, it always holds.
 pub proof fn holds_on_a_new_server(now: Int) { claim is_kept(State {}, now) }
 
 pub proof fn holds_as_time_passes(db: State, now: Int, later: Int) {

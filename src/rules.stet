@@ -1,5 +1,5 @@
-// The tests behind `State.rules` and `State.invariants`. Each looks only at what a change has
-// touched.
+// The tests behind `State.rules` and `State.invariants`. Each takes the State before and after a
+// change, and skips the tables that it left alone.
 import server/store
 import ../share/apartment { Apartment }
 import ../share/descent { Descent }
@@ -28,12 +28,25 @@ pub fn changes_only_own_hours(before: State, after: State, user_id: Str) -> Bool
 }
 
 pub fn leaves_plans_alone(before: State, after: State) -> Bool {
-  after.tower == before.tower
-    and is_same(before.apartments, after.apartments)
-    and is_same(before.residents, after.residents)
-    and is_same(before.booked, after.booked)
-    and is_same(before.history, after.history)
-    and is_same(before.last_cleaned, after.last_cleaned)
+  // A new table won't compile until it's listed here, so that someone decides who may change it.
+  State {
+    tower,
+    apartments,
+    residents,
+    booked,
+    history,
+    last_cleaned,
+    names: _,
+    requests: _,
+    private_hours: _,
+  } = after
+
+  tower == before.tower
+    and is_same(before.apartments, apartments)
+    and is_same(before.residents, residents)
+    and is_same(before.booked, booked)
+    and is_same(before.history, history)
+    and is_same(before.last_cleaned, last_cleaned)
 }
 
 fn is_same<K: store.SavedKey, V: Equal + Copy + Owned, By: store.Indexes<K, V>>(

@@ -98,3 +98,9 @@ test "the cradle is never booked for two strips at once" {
   expect broken_rule("sam", db => db.booked.put("E1", descent_on(e1, 3, 9, 59)))
     == "the cradle is never booked for two strips at once"
 }
+
+test "only a supervisor rewrites the history" {
+  ended = Ended { descent: descent_on(n1, 2, 9, 0), outcome: :cleaned }
+  expect broken_rule("ann", db => db.history.put((0, "1"), ended)) is not none
+  expect broken_rule("ann", db => db.last_cleaned.put("N1", samples.march(1))) is not none
+}
