@@ -66,3 +66,29 @@ test "weekly hours that have just ended are next in a week" {
   expect hours.next_span(ends - 1)?.end == ends
   expect hours.next_span(ends)?.start == clock.at(march(16), clock_time(9))
 }
+
+type MarchDay = Int where 1 <= it <= 31
+type Hour = Int where 0 <= it <= 23
+
+// Hours that have no next stretch are deleted, so this searches much further than `next_span` does.
+test "hours are only over when no stretch is left" (
+  first: MarchDay,
+  last: MarchDay?,
+  weekdays: Weekdays,
+  from: Hour,
+  to: Hour,
+  today: MarchDay,
+  hour: Hour,
+) {
+  hours = PrivateHours {
+    first_day: march(first),
+    last_day: last.map(day => march(day)),
+    weekdays,
+    from: clock_time(from),
+    to: clock_time(to),
+  }
+
+  now = clock.at(march(today), clock_time(hour))
+  stretches = List.filled_by(90, i => hours.span_on(march(1).day_number() + i))
+  expect hours.next_span(now) == stretches.first_where(it => it.start < it.end and now < it.end)
+}

@@ -4,6 +4,7 @@
 @palette { color: #14659b; gray: warm }
 
 td .badge { margin-inline-start: .5rem }
+.requests small { white-space: normal }
 a.account { text-decoration: none }
 .narrow-form { max-width: 28rem }
 .newcomer { width: 100%; max-width: 30rem; margin: 2rem auto }

@@ -105,3 +105,8 @@ pub fn first_intrusion(db: State, now: Int) -> Descent? {
 fn hours_in(stored: Private<List<PrivateHours>>) -> List<PrivateHours> {
   stored.read(private_rows.read_as(stored.owner)) else panic("its owner may read it")
 }
+
+// The rule and the code both call `hours_in`, so only this would notice if it lost any.
+pub proof fn hours_are_read_back(owner: Str, hours: List<PrivateHours>) {
+  claim identical(hours_in(Private(owner, hours)), hours)
+}
