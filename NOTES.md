@@ -27,9 +27,12 @@
 - Floors count from 1. A strip is named by its side and its place on that side, counting clockwise as seen from above, such as N1.
 - Times include their start and not their end, so hours that end at 09:00 don't clash with a cradle that arrives at 09:00.
 - Private hours are for one day, or repeat on chosen weekdays. If they end at or before the time that they start, they run into the next day.
+- Reserving the same hours twice changes nothing, and hours that are wholly past are refused.
 - Private hours that clash with a booked descent are refused whole, even if they repeat and only one day clashes. The refusal says when the cradle comes.
 - Only what's still to come can clash. A cradle that has already gone by stops nothing.
 - A person lives in one apartment, and has to be moved out of it before they're moved into another or made a supervisor.
+- A newcomer whose request is declined is shown the question again.
+- The schedule's history shows the latest 500 descents.
 - People who share a home each have their own private hours, up to 50, and don't see each other's.
 - Strips that have never been cleaned come first, and then the rest by the day of their last cleaning. Ties go north, east, south, west, and then by number.
 - Starting times are offered on the quarter hour, up to a year ahead. A descent has to fit in a working day, and leave time to move the cradle before and after any other.
@@ -39,4 +42,4 @@
 - An apartment can't be given other windows if a booked descent would pass those in its private hours, and can't be removed while anyone lives in it.
 - No two apartments have the same number, whatever its capitals or spaces. One can be repeated up the tower if its number starts with its floor, so that 504 gives 604 and 704. If any of those is taken, none is added.
 - Two apartments may share a strip on one floor, since a cradle can span a wall.
-- Residents are told on their page, and not by mail. They see that a descent was moved or called off until the day that it was planned for is over.
+- Residents are told on their page, and not by mail. They see that a descent was moved or called off until the day that it was planned for is over, unless it's booked again for the same time.
