@@ -98,3 +98,15 @@ test "a visit that's called off and then booked again isn't said to be off" with
     expect home.visits.size == 1 and home.changes.is_empty()
   })
 }
+
+test "a visit that's signed off shows as a cleaning, and not as a change"
+    with scenarios, test_tabs {
+  play(() => {
+    sam = set_up_tower()
+    book(sam, e1, 1, 14, 0)
+    wait(3h)
+    sam.send(Server.descents.sign_off(Seen.of(descent_on(e1, 1, 14, 0))))
+    tab = moved_in(sam, "ann", "501").open_tab("/")
+    expect tab.is_visible("E1: Cleaned today") and tab.count(css(".change")) == 0
+  })
+}

@@ -171,12 +171,25 @@ test "the first screen lists and draws the strips by how long they've waited"
     drawn = ["fresh", "caked", "heavy", "unknown", "light"]
     expect drawn.flat_map(dust => tab.texts(css(".strip:has(.dust-{dust})")))
       == ["N1", "N2", "E1", "E2", "S1"]
+    expect tab.texts(css(".strip")) == ["N1", "N2", "E1", "E2", "S1"]
     expect tab.texts(css(".strip:has(.cradle)")) == ["E2"]
     expect tab.attribute(css(".cradle"), "style")?.contains("50%") == true
 
     tab.click(css("a.row-link", text: "S1"))
     tab.click("Book 14:45")
     expect sam.send(Server.strips.details(s1)).booked == descent_on(s1, 1, 14, 45)
+  })
+}
+
+test "a descent that has ended is counted as one to sign off, and isn't drawn"
+    with scenarios, test_tabs {
+  play(() => {
+    sam = set_up_tower()
+    for (strip, day) in [(n1, 1), (n2, 2), (e1, 3)] { book(sam, strip, day, 14, 0) }
+    wait(3h)
+    tab = sam.open_tab("/")
+    expect tab.texts(css(".stats dd")) == ["0 of 5", "5", "2", "1"]
+    expect tab.texts(css(".strip:has(.cradle)")) == ["N2", "E1"]
   })
 }
 
