@@ -41,7 +41,11 @@ pub fn minute_of(moment: Moment) -> Minute {
 // Days are counted as `Date.day_number` counts them.
 pub fn day_of(minute: Int) -> Int { minute.floor_div(minutes_per_day) }
 
-pub fn date_of(minute: Int) -> Date { Date.from_day_number(day_of(minute)) }
+pub fn date_of(minute: Int) -> Date {
+  claim midnight(result) <= minute < midnight(result) + minutes_per_day
+
+  Date.from_day_number(day_of(minute))
+}
 
 pub fn midnight(date: Date) -> Minute { date.day_number() * minutes_per_day }
 

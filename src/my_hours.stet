@@ -3,6 +3,7 @@ import calls
 import server/backend { Now, User }
 import server/private_rows { Private }
 import ../share/clock
+import ../share/clock { Minute }
 import ../share/private_hours { PrivateHours, clash, intrudes }
 import ../share/wording
 import ./access
@@ -43,11 +44,11 @@ export mutation release(user: User, edit db: State, hours: PrivateHours) {
   save(edit db, resident, kept)
 }
 
-fn still_to_come(db: State, resident: Resident, now: Int) -> List<PrivateHours> {
+fn still_to_come(db: State, resident: Resident, now: Minute) -> List<PrivateHours> {
   access.own_hours(db, resident).filter(hours => hours.next_span(now) is not none)
 }
 
-fn check_can_add(reserved: [PrivateHours], hours: PrivateHours, now: Int) {
+fn check_can_add(reserved: [PrivateHours], hours: PrivateHours, now: Minute) {
   if hours.next_span(clock.midnight(hours.first_day)) is none {
     fail calls.invalid("None of those weekdays falls between those dates.")
   }
