@@ -62,6 +62,8 @@ pub fn PrivateHours.span_on(self, day: Int) -> Span {
 
 // Whether they cover no minute from `now` on.
 pub spec fn PrivateHours.are_over(self, now: Int) -> Bool {
+  opaque
+
   not any minute: Int { minute >= now and @cover(minute) }
 }
 

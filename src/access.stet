@@ -8,6 +8,7 @@ import ../share/clock { Minute }
 import ../share/private_hours { PrivateHours }
 import ../share/tower { Strip, Tower }
 import ./planner { Planner }
+import ./privacy
 import ./roles { Role }
 import ./state { State }
 
@@ -69,6 +70,10 @@ pub fn check_is_resident(db: State, user: User) -> Resident {
 }
 
 pub fn own_hours(db: State, resident: Resident) -> List<PrivateHours> {
+  claim if db.residents.row(resident.id) == resident.apartment_id {
+    result == privacy.hours_of(db, resident.id)
+  }
+
   stored = db.private_hours.get((resident.apartment_id, resident.id)) else return []
   stored.read(private_rows.read_as(resident.id)) else panic("a row's key names its owner")
 }

@@ -2,6 +2,7 @@
 import calls
 import server/backend { Now, User }
 import server/private_rows { Private }
+import ../share/apartment { Apartment }
 import ../share/clock
 import ../share/clock { Minute }
 import ../share/private_hours { PrivateHours, clash, intrudes }
@@ -9,12 +10,21 @@ import ../share/wording
 import ./access
 import ./access { Resident }
 import ./privacy
+import ./privacy { has_reserved, home_of, hours_of }
 import ./state { State }
 
 const most_reservations = 50
 
 // Those that aren't over, soonest first.
 export query list(user: User, db: State, now: Now) -> List<PrivateHours> {
+  claim succeeds == (home_of(db, user.id) is not none)
+  claim if succeeds {
+    every hours: PrivateHours {
+      result.has(hours)
+        == (has_reserved(db, user.id, hours) and not hours.are_over(clock.minute_of(now)))
+    }
+  }
+
   minute = clock.minute_of(now)
   current = still_to_come(db, access.check_is_resident(db, user), minute)
   current.sorted_by(hours => hours.next_span(minute)?.start else minute)
@@ -22,6 +32,22 @@ export query list(user: User, db: State, now: Now) -> List<PrivateHours> {
 
 // allow(mass-assignment): a resident sets every field of their own hours.
 export mutation reserve(user: User, edit db: State, now: Now, hours: PrivateHours) {
+  spec present = clock.minute_of(now)
+  claim succeeds == may_reserve(old db, user.id, hours, present)
+  claim if succeeds { has_reserved(db, user.id, hours) }
+  claim if has_reserved(old db, user.id, hours) { identical(db, old db) }
+
+  // Of their other hours, none is added, and only those that are over can go.
+  claim every other: PrivateHours {
+    if has_reserved(db, user.id, other) { other == hours or has_reserved(old db, user.id, other) }
+  }
+
+  claim every other: PrivateHours {
+    if has_reserved(old db, user.id, other) {
+      has_reserved(db, user.id, other) or other.are_over(present)
+    }
+  }
+
   resident = access.check_is_resident(db, user)
   minute = clock.minute_of(now)
   var reserved = still_to_come(db, resident, minute)
@@ -30,7 +56,7 @@ export mutation reserve(user: User, edit db: State, now: Now, hours: PrivateHour
   check_cradle_is_away(db, resident, hours, minute)
   reserved.push(hours)
   prove if privacy.is_kept(db, minute) {
-    every kept in reserved { is_clear(db, resident, kept, minute) }
+    every kept in reserved { is_clear(db, resident.apartment, kept, minute) }
   }
 
   save(edit db, resident, reserved)
@@ -39,12 +65,33 @@ export mutation reserve(user: User, edit db: State, now: Now, hours: PrivateHour
 // Hours have no id, since the gaps between ids would tell a resident when others had reserved some.
 // allow(mass-assignment): they're only compared.
 export mutation release(user: User, edit db: State, hours: PrivateHours) {
+  claim succeeds == (home_of(old db, user.id) is not none)
+  claim if succeeds {
+    every other: PrivateHours {
+      has_reserved(db, user.id, other) == (has_reserved(old db, user.id, other) and other != hours)
+    }
+  }
+
   resident = access.check_is_resident(db, user)
   kept = access.own_hours(db, resident).filter(other => other != hours)
   save(edit db, resident, kept)
 }
 
+// Asking again for hours that they already have is always accepted.
+spec fn may_reserve(db: State, person_id: Text, hours: PrivateHours, now: Int) -> Bool {
+  home = home_of(db, person_id) else return false
+  has_room = hours_of(db, person_id).count(it => not it.are_over(now)) < 50
+  not hours.are_over(now)
+    and (has_reserved(db, person_id, hours) or (has_room and is_clear(db, home, hours, now)))
+}
+
 fn still_to_come(db: State, resident: Resident, now: Minute) -> List<PrivateHours> {
+  proved require db.residents.row(resident.id) == resident.apartment_id
+  claim result == hours_of(db, resident.id).filter(hours => not hours.are_over(now))
+  claim every hours: PrivateHours {
+    result.has(hours) == (has_reserved(db, resident.id, hours) and not hours.are_over(now))
+  }
+
   access.own_hours(db, resident).filter(hours => hours.next_span(now) is not none)
 }
 
@@ -59,14 +106,14 @@ fn check_can_add(reserved: [PrivateHours], hours: PrivateHours, now: Minute) {
   }
 }
 
-spec fn is_clear(db: State, resident: Resident, hours: PrivateHours, now: Int) -> Bool {
+spec fn is_clear(db: State, home: Apartment, hours: PrivateHours, now: Int) -> Bool {
   every name: Text {
-    if db.booked.row(name) is some(descent) { not clash(descent, resident.apartment, hours, now) }
+    if db.booked.row(name) is some(descent) { not clash(descent, home, hours, now) }
   }
 }
 
 fn check_cradle_is_away(db: State, resident: Resident, hours: PrivateHours, now: Int) {
-  claim succeeds == is_clear(db, resident, hours, now)
+  claim succeeds == is_clear(db, resident.apartment, hours, now)
 
   home = resident.apartment
   clashes = db.booked.all().to_list().filter(row => intrudes(row.1, home, hours, now))
@@ -79,10 +126,12 @@ fn check_cradle_is_away(db: State, resident: Resident, hours: PrivateHours, now:
 }
 
 fn save(edit db: State, resident: Resident, take reserved: List<PrivateHours>) {
+  proved require db.residents.row(resident.id) == resident.apartment_id
+  claim hours_of(db, resident.id) == reserved
   claim every now: Int {
     if privacy.is_kept(old db, now)
         and (old db).apartments.row(resident.apartment_id) == resident.apartment
-        and every hours in reserved { is_clear(old db, resident, hours, now) } {
+        and every hours in reserved { is_clear(old db, resident.apartment, hours, now) } {
       privacy.is_kept(db, now)
     }
   }

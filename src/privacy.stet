@@ -33,6 +33,34 @@ pub proof fn holds_as_time_passes(db: State, now: Int, later: Int) {
   claim if is_kept(db, now) and now <= later { is_kept(db, later) }
 }
 
+// Whether these hours are saved for this person, where `is_kept` looks for them.
+pub spec fn has_reserved(db: State, person_id: Text, hours: PrivateHours) -> Bool {
+  hours_of(db, person_id).has(hours)
+}
+
+pub spec fn hours_of(db: State, person_id: Text) -> [PrivateHours] {
+  apartment_id = db.residents.row(person_id) else return []
+  stored = db.private_hours.row((apartment_id, person_id)) else return []
+  hours_in(stored)
+}
+
+pub spec fn home_of(db: State, person_id: Text) -> Apartment? {
+  apartment_id = db.residents.row(person_id) else return none
+  db.apartments.row(apartment_id)
+}
+
+// The rule from a resident's side: what they've reserved keeps the cradle from their own windows.
+pub proof fn protects(db: State, now: Int, person_id: Text, hours: PrivateHours, name: Text) {
+  claim if is_kept(db, now)
+      and has_reserved(db, person_id, hours)
+      and home_of(db, person_id) is some(home)
+      and db.booked.row(name) is some(descent) {
+    every minute: Int {
+      if minute >= now and hours.cover(minute) { not descent.is_outside(home, minute) }
+    }
+  }
+}
+
 // One resident's hours, and the home that they're for.
 data Reservation { home: Apartment, hours: List<PrivateHours> }
 
