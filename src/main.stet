@@ -13,6 +13,7 @@ import server/http
 import server/private_rows
 import server/saved_state
 import ./access
+import ./my_hours
 import ./people
 import ./privacy
 import ./routes
@@ -21,6 +22,9 @@ import ./state { database }
 
 // Only these can look inside saved private hours. The second is private to its module.
 claim never uses private_rows.read_as except [access.own_hours, privacy.hours_in]
+
+// Only these can save private hours, and their claims say that they lose none.
+claim never uses private_rows.Private.new except [my_hours.reserve, my_hours.release]
 
 fn main() {
   system.private_file_modes()  // so that this machine's other users can't read what it saves

@@ -21,9 +21,10 @@ pub fn changes_only_own_details(before: State, after: State, user_id: Str) -> Bo
     and after.requests.all_changes(before.requests, (id, _, _) => id == user_id)
 }
 
+// Even its owner can't remove a row, so that hours only go by way of src/my_hours.stet.
 pub fn changes_only_own_hours(before: State, after: State, user_id: Str) -> Bool {
   after.private_hours.all_changes(before.private_hours, ((_, id), _, stored) => {
-    id == user_id or (stored is none and not after.residents.has(id))
+    if stored is none { not after.residents.has(id) } else { id == user_id }
   })
 }
 

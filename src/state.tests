@@ -62,7 +62,7 @@ test "only you can change your hours, until you move out" {
   rule = "only you can change your hours, until you move out"
   expect broken_rule("ann", db => db.private_hours.put(("501", "ann"), Private("ann", []))) is none
   expect broken_rule("sam", db => db.private_hours.put(("501", "ann"), Private("ann", []))) == rule
-  expect broken_rule("sam", db => db.private_hours.remove(("501", "ann"))) == rule
+  expect broken_rule(each("sam", "ann"), db => db.private_hours.remove(("501", "ann"))) == rule
 }
 
 test "private hours are for their owner's home" {
