@@ -85,6 +85,7 @@ fn try_writes(sam: TestClient, outsider: TestClient) {
   ]
 
   expect replies.all(reply => reply.status() is 401 | 403)
+  _ = outsider.post_call(Server.my_hours.reserve(hours_on(3, 9, 10)))  // The cradle comes then.
   _ = outsider.post_call(Server.my_hours.reserve(hours_on(2, 9, 10)))
   _ = outsider.post_call(Server.my_hours.release(hours_on(2, 9, 10)))
 }

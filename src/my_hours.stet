@@ -36,6 +36,7 @@ export mutation reserve(user: User, edit db: State, now: Now, hours: PrivateHour
   claim succeeds == may_reserve(old db, user.id, hours, present)
   claim if succeeds { has_reserved(db, user.id, hours) }
   claim if has_reserved(old db, user.id, hours) { identical(db, old db) }
+  claim changes_only_own_row(old db, db, user.id)
 
   // Of their other hours, none is added, and only those that are over can go.
   claim every other: PrivateHours {
@@ -66,6 +67,7 @@ export mutation reserve(user: User, edit db: State, now: Now, hours: PrivateHour
 // allow(mass-assignment): they're only compared.
 export mutation release(user: User, edit db: State, hours: PrivateHours) {
   claim succeeds == (home_of(old db, user.id) is not none)
+  claim changes_only_own_row(old db, db, user.id)
   claim if succeeds {
     every other: PrivateHours {
       has_reserved(db, user.id, other) == (has_reserved(old db, user.id, other) and other != hours)
@@ -83,6 +85,14 @@ spec fn may_reserve(db: State, person_id: Text, hours: PrivateHours, now: Int) -
   has_room = hours_of(db, person_id).count(it => not it.are_over(now)) < 50
   not hours.are_over(now)
     and (has_reserved(db, person_id, hours) or (has_room and is_clear(db, home, hours, now)))
+}
+
+// So nothing about their hours is copied to where someone else could be shown it.
+spec fn changes_only_own_row(before: State, after: State, person_id: Text) -> Bool {
+  identical(after, State { ..before, private_hours: after.private_hours })
+    and every key: (Text, Text) {
+      key.1 == person_id or identical(after.private_hours.row(key), before.private_hours.row(key))
+    }
 }
 
 fn still_to_come(db: State, resident: Resident, now: Minute) -> List<PrivateHours> {

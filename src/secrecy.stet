@@ -1,10 +1,11 @@
-// Proofs that a resident's screen doesn't depend on anyone else's private hours. Nothing calls
-// these. Each asks a query twice, and between the two replaces or removes someone else's row.
+// Proofs that nothing a resident is told depends on anyone else's private hours. Nothing calls
+// these. Each makes a call twice, the second time with someone else's row replaced or removed.
 import server/backend { Now, User }
 import server/private_rows { Private }
 import ../share/private_hours { PrivateHours }
 import ./my_home
 import ./my_hours
+import ./privacy { hours_of }
 import ./state { State }
 
 type Row = Private<List<PrivateHours>>
@@ -38,6 +39,49 @@ pub fn home_stays_the_same(
   replace_row(edit db, key, row)
   after = outcome(() => my_home.standing(user, db, now))
   proof_only(identical(before, after))
+}
+
+// ## Writes
+// Each also leaves the caller's own row the same either way, and `changes_only_own_row` says that
+// it saves nothing else. So no later call can tell the two apart either.
+
+pub fn reserving_tells_nothing(
+  edit db: State,
+  user: User,
+  now: Now,
+  hours: PrivateHours,
+  key: (Text, Text),
+  row: Row?,
+) -> ProofOnly<Bool> fails nothing {
+  claim result
+
+  if key.1 == user.id { return proof_only(true) }
+  var other = copy db
+
+  // allow(lost-edit): it's only compared.
+  replace_row(edit other, key, row)
+  reply = outcome(() => my_hours.reserve(user, edit db, now, hours))
+  other_reply = outcome(() => my_hours.reserve(user, edit other, now, hours))
+  proof_only(identical(reply, other_reply) and hours_of(db, user.id) == hours_of(other, user.id))
+}
+
+pub fn releasing_tells_nothing(
+  edit db: State,
+  user: User,
+  hours: PrivateHours,
+  key: (Text, Text),
+  row: Row?,
+) -> ProofOnly<Bool> fails nothing {
+  claim result
+
+  if key.1 == user.id { return proof_only(true) }
+  var other = copy db
+
+  // allow(lost-edit): it's only compared.
+  replace_row(edit other, key, row)
+  reply = outcome(() => my_hours.release(user, edit db, hours))
+  other_reply = outcome(() => my_hours.release(user, edit other, hours))
+  proof_only(identical(reply, other_reply) and hours_of(db, user.id) == hours_of(other, user.id))
 }
 
 fn replace_row(edit db: State, key: (Text, Text), row: Row?) {
