@@ -5,6 +5,7 @@ import server/backend { Staff, User }
 import server/private_rows
 import ../share/apartment { Apartment }
 import ../share/clock { Minute }
+import ../share/descent { Descent }
 import ../share/private_hours { PrivateHours }
 import ../share/tower { Strip, Tower }
 import ./planner { Planner }
@@ -30,12 +31,24 @@ pub fn apartment(db: State, _: Staff, id: Str) -> Apartment {
   db.apartments.get(id) else fail calls.not_found("That apartment has been removed.")
 }
 
-// A planner tells which times private hours rule out, so no resident may have one.
+// These two tell which times private hours rule out, so no resident may use them. A claim in
+// main.stet leaves a call no other way to find that out.
 pub fn planner(db: State, staff: Staff, strip: Strip, now: Minute) -> Planner {
   claim if succeeds { db.residents.row(staff.id) is none }
 
-  if db.residents.has(staff.id) { fail calls.forbidden("A resident can't plan descents.") }
+  check_lives_elsewhere(db, staff)
   Planner(db, tower_with(db, staff, strip), strip, now)
+}
+
+pub fn first_intrusion(db: State, staff: Staff, now: Minute) -> Descent? {
+  claim if succeeds { db.residents.row(staff.id) is none }
+
+  check_lives_elsewhere(db, staff)
+  privacy.first_intrusion(db, now)
+}
+
+fn check_lives_elsewhere(db: State, staff: Staff) {
+  if db.residents.has(staff.id) { fail calls.forbidden("A resident can't plan descents.") }
 }
 
 // ## Newcomers

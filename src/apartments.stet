@@ -6,7 +6,6 @@ import ../share/apartment { Apartment, ApartmentNumber, number_key }
 import ../share/clock
 import ../share/tower { Floor, Tower }
 import ./access
-import ./privacy
 import ./state { State }
 
 pub data Listed { key id: Text, apartment: Apartment }
@@ -45,7 +44,7 @@ export mutation add(
     db.apartments.insert(id, home)
   }
 
-  check_privacy(db, tx.now)
+  check_privacy(db, staff, tx.now)
   top - apartment.floor + 1
 }
 
@@ -60,7 +59,7 @@ export mutation update(
   home = tidied(change.over(access.apartment(db, staff, id)))
   check_fits(db, access.tower(db, staff), id, home)
   db.apartments.put(id, home)
-  check_privacy(db, now)
+  check_privacy(db, staff, now)
   home
 }
 
@@ -110,8 +109,8 @@ fn check_fits(db: State, tower: Tower, id: Str, home: Apartment) {
   }
 }
 
-fn check_privacy(db: State, now: Moment) {
-  if privacy.first_intrusion(db, clock.minute_of(now)) is some(descent) {
+fn check_privacy(db: State, staff: Staff, now: Moment) {
+  if access.first_intrusion(db, staff, clock.minute_of(now)) is some(descent) {
     fail calls.invalid(
       "The descent of {descent.strip} would then pass this home during its private hours. Call it off first."
     )
