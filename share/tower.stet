@@ -19,6 +19,11 @@ pub data Strip { side: Side, number: StripNumber }
 
 pub fn Strip.name(self) -> Text { "{@side.letter}{@number}" }
 
+// Rows are saved under a strip's name, so two that shared one would overwrite each other.
+pub proof fn names_differ(one: Strip, other: Strip) {
+  claim (one.name() == other.name()) == (one == other)
+}
+
 pub Strip is Shown {
   fn text(self) -> Text { @name() }
 }

@@ -69,6 +69,35 @@ pub fn books_ahead_at_pace(before: State, after: State, now: Int) -> Bool {
   )
 }
 
+// Booking finds a strip's descent by its name, and the planner finds recent ones by their start.
+pub spec fn is_filed(db: State) -> Bool {
+  (every name: Text { if db.booked.row(name) is some(descent) { name == descent.strip.name() } })
+    and every key: (Int, Text) {
+      if db.history.row(key) is some(ended) { key.0 == ended.descent.start }
+    }
+}
+
+// `State.rules` proves that each change keeps it, and a start tests `descents_are_filed`.
+pub proof fn a_new_server_is_filed() { claim is_filed(State {}) }
+
+pub proof fn a_strip_has_one_descent(db: State, name: Text, other_name: Text) {
+  claim if is_filed(db) and db.booked.row(name) is some(one) and db.booked.row(other_name) is some(other) {
+    (one.strip == other.strip) == (name == other_name)
+  }
+}
+
+pub fn descents_are_filed(before: State, after: State) -> Bool {
+  are_named = after.booked.all_changes(before.booked, (name, _, changed) => {
+    changed is not some(descent) or name == descent.strip.name()
+  })
+
+  are_dated = after.history.all_changes(before.history, (key, _, changed) => {
+    changed is not some(ended) or key.0 == ended.descent.start
+  })
+
+  are_named and are_dated
+}
+
 pub fn descents_are_apart(before: State, after: State) -> Bool {
   after.booked.all_changes(before.booked, (name, _, changed) => {
     changed is not some(descent) or has_cradle_to_itself(after, name, descent)

@@ -85,6 +85,7 @@ pub State is saved_state.Stored {
     )
     if not tx.skips_proof {
       proved require if privacy.is_kept(before, now) { privacy.is_kept(after, now) }
+      proved require if rules.is_filed(before) { rules.is_filed(after) }
     }
 
     tx.guard_rule(
@@ -140,6 +141,12 @@ pub State is saved_state.Stored {
       rules.hours_are_at_home(before, after),
     )
     proved require kept_at_home
+
+    kept_filed = checks.keeps_rule(
+      "a descent is kept under its own strip's name, and then under its start",
+      rules.descents_are_filed(before, after),
+    )
+    proved require kept_filed
   }
 }
 

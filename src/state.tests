@@ -99,6 +99,16 @@ test "the cradle is never booked for two strips at once" {
     == "the cradle is never booked for two strips at once"
 }
 
+test "a descent is kept under its own strip's name, and then under its start" {
+  rule = "a descent is kept under its own strip's name, and then under its start"
+  second = descent_on(n1, 4, 9, 0)
+  expect broken_rule("sam", db => db.booked.put(each("E1", "N2", "n1"), second)) == rule
+
+  ended = Ended { descent: second, outcome: :cleaned }
+  expect broken_rule("sam", db => db.history.put((second.start, "1"), ended)) is none
+  expect broken_rule("sam", db => db.history.put((second.end(), "1"), ended)) == rule
+}
+
 test "only a supervisor rewrites the history" {
   ended = Ended { descent: descent_on(n1, 2, 9, 0), outcome: :cleaned }
   expect broken_rule("ann", db => db.history.put((0, "1"), ended)) is not none
