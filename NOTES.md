@@ -42,4 +42,4 @@
 - An apartment can't be given other windows if a booked descent would pass those in its private hours, and can't be removed while anyone lives in it.
 - No two apartments have the same number, whatever its capitals or spaces. One can be repeated up the tower if its number starts with its floor, so that 504 gives 604 and 704. If any of those is taken, none is added.
 - Two apartments may share a strip on one floor, since a cradle can span a wall.
-- Residents are told on their page, and not by mail. They see that a descent was moved or called off until the day that it was planned for is over, unless it's booked again for the same time.
+- Residents are told on their page, and not by mail. They see that a descent was moved or called off until the day that it was planned for is over, unless it's booked again for the same time. Then they only see what last became of it.

@@ -42,6 +42,14 @@ pub spec fn Descent.is_outside(self, home: Apartment, minute: Int) -> Bool {
   home.strips.has(@strip) and @floor_at(minute) == home.floor
 }
 
+pub fn Descent.passes(self, home: Apartment) -> Bool {
+  claim result == any minute: Int { @is_outside(home, minute) }
+
+  is_passed = home.strips.has(@strip) and home.floor <= @floors
+  prove if is_passed { @is_outside(home, @pass(home.floor).start) }
+  is_passed
+}
+
 pub type Reason = Text
   where not it.is_blank() and it.char_count() <= 120, "Give a reason of up to 120 characters."
 

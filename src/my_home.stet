@@ -7,6 +7,7 @@ import ../share/clock { Span }
 import ../share/descent { Descent, Outcome }
 import ../share/tower { Strip, Tower }
 import ./access
+import ./privacy
 import ./state { State }
 
 // When the cradle is, or was going to be, at one of the home's windows.
@@ -28,6 +29,13 @@ pub data Home {
 pub type Standing = supervisor | newcomer(Text?) | resident(Home)
 
 export query standing(user: User, db: State, now: Now) -> Standing {
+  spec own_home = privacy.home_of(db, user.id)
+  claim succeeds
+    and (result is :resident(_)) == (own_home is not none and not access.is_supervisor(user))
+  claim if succeeds and result is :resident(shown) {
+    shown.apartment == own_home and are_the_visits(shown.visits, db, shown.apartment)
+  }
+
   if access.is_supervisor(user) { return :supervisor }
   resident = access.resident(db, user) else return :newcomer(access.own_request(db, user))
   :resident(describe(db, resident.apartment, clock.date_of(clock.minute_of(now))))
@@ -37,7 +45,7 @@ fn describe(db: State, home: Apartment, today: Date) -> Home {
   Home {
     tower: db.tower else panic("a tower is set up before its apartments"),
     apartment: home,
-    visits: visits_to(home, db.booked.all().values()),
+    visits: visits_to(db, home),
     changes: changes_since(db, home, today),
     last_cleanings: home.strips.map(strip => Cleaning {
       strip,
@@ -46,32 +54,60 @@ fn describe(db: State, home: Apartment, today: Date) -> Home {
   }
 }
 
-// Soonest first.
-fn visits_to(home: Apartment, booked: [Descent]) -> List<Visit> {
-  // At any minute when a descent has the cradle outside, the resident has been told to expect it.
-  claim every descent in booked {
-    every minute: Int {
-      if descent.is_outside(home, minute) {
-        any visit in result { visit.span.has(minute) }
-      }
+// One for each booked descent that passes the home, and no other, soonest first.
+spec fn are_the_visits(visits: [Visit], db: State, home: Apartment) -> Bool {
+  booked = db.booked.entries()
+  none_is_missing = every (_, descent) in booked {
+    if descent.passes(home) {
+      any visit in visits { visit.is_made_by(descent, home) }
     }
   }
 
-  passing = booked.filter(descent => home.strips.has(descent.strip))
-  passing.map(descent => visit_of(descent, home)).sorted_by(visit => visit.span.start)
+  none_is_invented = every visit in visits {
+    any (_, descent) in booked { visit.is_made_by(descent, home) }
+  }
+
+  none_is_missing
+    and none_is_invented
+    and visits.size == booked.count(row => row.1.passes(home))
+    and every i in 1..visits.size { visits[i - 1].span.start <= visits[i].span.start }
 }
 
-// The visits that were planned for today or later, and then moved or called off. One that has been
-// booked again for the same time is left out, since the cradle is coming after all.
+// Whether it names the descent's strip, and has just the minutes when that's outside the home.
+spec fn Visit.is_made_by(self, descent: Descent, home: Apartment) -> Bool {
+  opaque
+
+  descent.passes(home)
+    and @strip == descent.strip
+    and every minute: Int { @span.has(minute) == descent.is_outside(home, minute) }
+}
+
+fn visits_to(db: State, home: Apartment) -> List<Visit> {
+  claim are_the_visits(result, db, home)
+
+  passing = db.booked.all().to_list().filter(row => row.1.passes(home))
+  passing.map(row => visit_of(row.1, home)).sorted_by(visit => visit.span.start)
+}
+
+// The visits that were planned for today or later, and then moved or called off. If one was booked
+// again for the same time, only what last became of it counts.
 fn changes_since(db: State, home: Apartment, today: Date) -> List<Change> {
-  db.history.all()
-    .from(clock.midnight(today))
-    .values()
-    .filter(it => home.strips.has(it.descent.strip) and it.outcome is not :cleaned)
-    .filter(it => db.booked.get(it.descent.strip.name()) != it.descent)
-    .map(it => Change { visit: visit_of(it.descent, home), outcome: it.outcome })
+  ended =
+    db.history.all().from(clock.midnight(today)).values().filter(it => it.descent.passes(home))
+  var changes = List<Change>()
+  for i, it in ended {
+    was_booked_again = db.booked.get(it.descent.strip.name()) == it.descent
+      or ended[i + 1..].any(later => later.descent == it.descent)
+
+    if it.outcome is :cleaned or was_booked_again { continue }
+    changes.push(Change { visit: visit_of(it.descent, home), outcome: it.outcome })
+  }
+
+  changes
 }
 
 fn visit_of(descent: Descent, home: Apartment) -> Visit {
+  claim if descent.passes(home) { result.is_made_by(descent, home) }
+
   Visit { strip: descent.strip, span: descent.pass(home.floor) }
 }

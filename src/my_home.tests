@@ -1,10 +1,14 @@
 import calls { Seen }
 import test_tabs { css }
-import server/scenarios { becomes_true, wait }
+import server/scenarios { TestClient, becomes_true, wait }
+import ./apartments
 import ./descents
 import ./main { play }
 import ./my_hours
-import ./samples { book, descent_on, e1, every_week, hours_on, moved_in, n1, n2, set_up_tower }
+import ./samples {
+  book, descent_on, e1, every_week, hours_on, moved_in, n1, n2, save_tower, set_up_tower,
+  small_tower,
+}
 import ./strips { record_cleaning }
 
 test "a resident sees when the cradle passes their own floor, on each of their strips"
@@ -96,6 +100,40 @@ test "a visit that's called off and then booked again isn't said to be off" with
     book(sam, n2, 2, 9, 0)
     :resident(home) = ann.send(Server.my_home.standing()) else never
     expect home.visits.size == 1 and home.changes.is_empty()
+  })
+}
+
+fn outcomes_told_to(resident: TestClient) -> List<Outcome> {
+  :resident(home) = resident.send(Server.my_home.standing()) else never
+  home.changes.map(change => copy change.outcome)
+}
+
+test "a resident is only told what last became of a visit that was booked twice" with scenarios {
+  play(() => {
+    sam = set_up_tower()
+    (ann, seen) = (moved_in(sam, "ann", "501"), Seen.of(descent_on(n2, 1, 14, 0)))
+    for reason in ["Wind", "Sand"] {
+      book(sam, n2, 1, 14, 0)
+      sam.send(Server.descents.call_off(seen, reason))
+    }
+
+    expect outcomes_told_to(ann) == [:called_off("Sand")]
+
+    book(sam, n2, 1, 14, 0)
+    wait(2h)
+    sam.send(Server.descents.sign_off(seen))
+    expect outcomes_told_to(ann).is_empty()
+  })
+}
+
+test "a floor that was added since isn't told of a descent that was called off" with scenarios {
+  play(() => {
+    sam = set_up_tower()
+    book(sam, n2, 2, 9, 0)
+    sam.send(Server.descents.call_off(Seen.of(descent_on(n2, 2, 9, 0)), "Wrong height"))
+    save_tower(sam, Tower { ..small_tower, floors: 11 })
+    _ = sam.send(Server.apartments.add(Apartment { number: "1101", floor: 11, strips: [n2] }, none))
+    expect outcomes_told_to(moved_in(sam, "ann", "1101")).is_empty()
   })
 }
 

@@ -71,7 +71,9 @@ pub fn books_ahead_at_pace(before: State, after: State, now: Int) -> Bool {
 
 // Booking finds a strip's descent by its name, and the planner finds recent ones by their start.
 pub spec fn is_filed(db: State) -> Bool {
-  (every name: Text { if db.booked.row(name) is some(descent) { name == descent.strip.name() } })
+  (every name: Text {
+    if db.booked.row(name) is some(descent) { name == descent.strip.name() }
+  })
     and every key: (Int, Text) {
       if db.history.row(key) is some(ended) { key.0 == ended.descent.start }
     }
@@ -81,7 +83,9 @@ pub spec fn is_filed(db: State) -> Bool {
 pub proof fn a_new_server_is_filed() { claim is_filed(State {}) }
 
 pub proof fn a_strip_has_one_descent(db: State, name: Text, other_name: Text) {
-  claim if is_filed(db) and db.booked.row(name) is some(one) and db.booked.row(other_name) is some(other) {
+  claim if is_filed(db)
+      and db.booked.row(name) is some(one)
+      and db.booked.row(other_name) is some(other) {
     (one.strip == other.strip) == (name == other_name)
   }
 }
