@@ -5,38 +5,123 @@ import ../share/clock
 import ../share/clock { Minute, Span, minutes_per_day }
 import ../share/descent { Descent }
 import ../share/slot { Obstacle, Slot }
-import ../share/tower { Strip, Tower }
+import ../share/tower { Strip, Tower, names_differ }
+import ./free_times { has_the_cradle, is_in_working_time, is_working_minute, leave_time_to_move }
+import ./free_times
 import ./privacy
+import ./rules
 import ./state { State }
 
 const minutes_between_offers = 15
 const furthest_ahead = 366 * minutes_per_day
 
+// The tallest tower at the slowest pace, and then the longest move.
+const longest_use_of_cradle = 200 * 60 + 240
+
 pub type Planner {
   pub readonly tower: Tower,
   pub readonly strip: Strip,
   pub readonly now: Minute,
-  booked: List<(Text, Descent)>,
-  just_cleaned: List<Descent>,  // The cradle may still be on its way from one of these.
+  in_the_way: List<Descent>,  // the others that need the cradle
   reserved: privacy.Reserved,
 }
 
 pub fn Planner.new(db: State, tower: Tower, strip: Strip, now: Minute) -> Planner {
-  booked = db.booked.all().to_list()
-  recent = db.history.all().from(now - 2 * minutes_per_day).values()
-  just_cleaned = recent.filter(it => it.outcome is :cleaned).map(it => it.descent)
-  Planner { tower, strip, now, booked, just_cleaned, reserved: privacy.Reserved(db, strip) }
+  claim result.tower == tower and result.strip == strip and result.now == now
+  claim if rules.is_filed(db) {
+    every start: Minute {
+      result.is_free(start) == free_times.is_free(db, tower, strip, start, now)
+    }
+  }
+
+  Planner {
+    tower,
+    strip,
+    now,
+    in_the_way: uses_of_cradle(db, tower, strip, now),
+    reserved: privacy.Reserved(db, strip),
+  }
+}
+
+fn uses_of_cradle(db: State, tower: Tower, strip: Strip, now: Minute) -> List<Descent> {
+  claim every name: Text {
+    if db.booked.row(name) is some(other) and name != strip.name() { result.has(other) }
+  }
+
+  claim if rules.is_filed(db) {
+    every descent: Descent {
+      if descent.strip == strip and descent.start > now {
+        (every other in result { leave_time_to_move(tower, descent, other) })
+          == has_the_cradle(db, tower, descent)
+      }
+    }
+  }
+
+  own_name = strip.name()
+  prove every other: Strip { (other.name() == own_name) == (other == strip) } by {
+    names_differ(other, strip)
+  }
+
+  booked_apart_from(db, own_name) + still_moving_from(db, tower, now)
+}
+
+// The strip's own descent is no obstacle, since a new one would replace it.
+fn booked_apart_from(db: State, own_name: Text) -> List<Descent> {
+  claim every other: Descent {
+    result.has(other) == any name: Text { name != own_name and db.booked.row(name) == other }
+  }
+
+  db.booked.all().to_list().filter(row => row.0 != own_name).map(row => row.1)
+}
+
+// The descents that have been signed off, but that the cradle may still be on its way from.
+fn still_moving_from(db: State, tower: Tower, now: Minute) -> List<Descent> {
+  claim if rules.is_filed(db) {
+    every descent: Descent {
+      result.has(descent)
+        == (descent.end() + tower.minutes_to_move > now and any key: (Int, Text) {
+          db.history.row(key) is some(ended)
+            and ended.outcome is :cleaned
+            and ended.descent == descent
+        })
+    }
+  }
+
+  recent = db.history.all().from(now - longest_use_of_cradle).values()
+  cleaned = recent.filter(it => it.outcome is :cleaned).map(it => it.descent)
+  cleaned.filter(descent => descent.end() + tower.minutes_to_move > now)
+}
+
+// `free_times.is_free`, of the rows that the planner has gathered.
+pub spec fn Planner.is_free(self, start: Minute) -> Bool {
+  descent = @descent_at(start)
+  @now < start <= @now + furthest_ahead
+    and is_in_working_time(@tower, descent)
+    and (every other in @in_the_way { leave_time_to_move(@tower, descent, other) })
+    and not @reserved.clash_with(descent, @now)
 }
 
 pub fn Planner.descent_at(self, start: Minute) -> Descent { Descent(@tower, @strip, start) }
 
 // Each quarter hour from which a descent would fit in the day's working hours.
 pub fn Planner.slots_on(self, date: Date) -> List<Slot> {
+  claim every start: Minute {
+    result.has(Slot { start, obstacle: none })
+      == (start % 15 == 0 and clock.day_of(start) == date.day_number() and @is_free(start))
+  }
+
+  claim result.is_sorted_by(slot => slot.start)
+
   first =
     clock.at(date, @tower.work_starts).ceil_div(minutes_between_offers) * minutes_between_offers
   last = clock.at(date, @tower.work_ends) - @tower.descent_minutes()
   var slots = List<Slot>()
   for start in first..=last by minutes_between_offers {
+    invariant every earlier: Minute {
+      slots.has(Slot { start: earlier, obstacle: none })
+        == (first <= earlier < start and earlier % 15 == 0 and @is_free(earlier))
+    }
+
     slots.push(Slot { start, obstacle: @obstacle(start) })
   }
 
@@ -44,7 +129,20 @@ pub fn Planner.slots_on(self, date: Date) -> List<Slot> {
 }
 
 pub fn Planner.first_offer(self, days: Int) -> Minute? {
+  claim if result is some(first) { first % 15 == 0 and @is_free(first) }
+
+  // None on those days is earlier, or if it finds none, there are none.
+  claim every start: Minute {
+    if start % 15 == 0 and @is_free(start) and clock.day_of(start) < clock.day_of(@now) + days {
+      result is some(first) and first <= start
+    }
+  }
+
   for ahead in 0..days {
+    invariant every start: Minute {
+      if start % 15 == 0 and @is_free(start) { clock.day_of(start) >= clock.day_of(@now) + ahead }
+    }
+
     slots = @slots_on(clock.date_of(@now + ahead * minutes_per_day))
     if slots.first_where(slot => slot.obstacle is none) is some(offer) { return offer.start }
   }
@@ -55,31 +153,34 @@ pub fn Planner.first_offer(self, days: Int) -> Minute? {
 // Why a descent can't start then, or none if it can. Private hours come last, so that they're only
 // given away where they make a difference.
 pub fn Planner.obstacle(self, start: Minute) -> Obstacle? {
+  claim (result is none) == @is_free(start)
+
   if start <= @now { return :passed }
   if start > @now + furthest_ahead { return :too_far_ahead }
   descent = @descent_at(start)
-  if working_day_obstacle(@tower, descent.span()) is some(obstacle) { return obstacle }
-  if @needs_cradle_elsewhere(descent) { return :cradle_busy }
+  if working_day_obstacle(@tower, descent) is some(obstacle) { return obstacle }
+  if @in_the_way.any(other => are_too_close(descent, other, @tower.minutes_to_move)) {
+    return :cradle_busy
+  }
 
   if @reserved.rule_out(descent, @now) { return :private_hours }
   none
 }
 
-// The strip's own descent is no obstacle, since a new one would replace it.
-fn Planner.needs_cradle_elsewhere(self, descent: Descent) -> Bool {
-  own_name = @strip.name()
-  @booked.any(row => row.0 != own_name and are_too_close(descent, row.1, @tower.minutes_to_move))
-    or @just_cleaned.any(other => are_too_close(descent, other, @tower.minutes_to_move))
-}
+fn working_day_obstacle(tower: Tower, descent: Descent) -> Obstacle? {
+  claim (result is none) == is_in_working_time(tower, descent)
 
-fn working_day_obstacle(tower: Tower, span: Span) -> Obstacle? {
+  span = descent.span()
   date = clock.date_of(span.start)
   if not tower.workdays.has(clock.weekday_of(date.day_number())) { return :day_off }
   if span.start < clock.at(date, tower.work_starts) or span.end > clock.at(date, tower.work_ends) {
+    prove not is_working_minute(tower, date, span.start)
+      or not is_working_minute(tower, date, span.end - 1)
     return :outside_working_hours
   }
 
   if tower.keeps_midday_break and midday_break(date)?.overlaps(span) == true {
+    prove not is_working_minute(tower, date, max(span.start, clock.midnight(date) + 750))
     return :midday_break
   }
 

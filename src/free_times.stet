@@ -1,0 +1,56 @@
+// When a descent may start, as NOTES.md words it. None of this runs. The planner and the mutations
+// that book are proved to agree with it, so it mustn't call their helpers.
+import time { Date }
+import ../share/clock
+import ../share/clock { Minute, minutes_per_day }
+import ../share/descent { Descent }
+import ../share/tower { Strip, Tower }
+import ./privacy
+import ./state { State }
+
+// Whether nothing is in the way of a descent of this strip from `start`.
+pub spec fn is_free(db: State, tower: Tower, strip: Strip, start: Minute, now: Int) -> Bool {
+  descent = Descent(tower, strip, start)
+  now < start <= now + 366 * minutes_per_day
+    and is_in_working_time(tower, descent)
+    and has_the_cradle(db, tower, descent)
+    and not privacy.disturbs(db, descent, now)
+}
+
+pub spec fn is_in_working_time(tower: Tower, descent: Descent) -> Bool {
+  date = clock.date_of(descent.start)
+  is_workday = any weekday in tower.workdays { Int(weekday) + 1 == date.weekday() }
+  is_workday
+    and every minute in descent.start..descent.end() { is_working_minute(tower, date, minute) }
+}
+
+pub spec fn is_working_minute(tower: Tower, date: Date, minute: Int) -> Bool {
+  time_of_day = minute - clock.midnight(date)
+  is_summer = 615 <= 100 * Int(date.month) + date.day <= 915
+  is_break = tower.keeps_midday_break and is_summer and 12 * 60 + 30 <= time_of_day < 15 * 60
+  not is_break
+    and clock.since_midnight(tower.work_starts)
+      <= time_of_day
+      < clock.since_midnight(tower.work_ends)
+}
+
+// The strip's own booked descent is left out, since this one would replace it.
+pub spec fn has_the_cradle(db: State, tower: Tower, descent: Descent) -> Bool {
+  clear_of_booked = every name: Text {
+    if db.booked.row(name) is some(other) and other.strip != descent.strip {
+      leave_time_to_move(tower, descent, other)
+    }
+  }
+
+  clear_of_cleaned = every key: (Int, Text) {
+    if db.history.row(key) is some(ended) and ended.outcome is :cleaned {
+      leave_time_to_move(tower, descent, ended.descent)
+    }
+  }
+
+  clear_of_booked and clear_of_cleaned
+}
+
+pub spec fn leave_time_to_move(tower: Tower, one: Descent, other: Descent) -> Bool {
+  max(other.start - one.end(), one.start - other.end()) >= tower.minutes_to_move
+}
