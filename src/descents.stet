@@ -4,12 +4,24 @@ import server/backend { Staff, Tx }
 import ../share/clock
 import ../share/descent { Descent, Outcome, Reason }
 import ./access
+import ./free_times { can_be_booked }
+import ./rules
 import ./state { Ended, State }
 
 // `offered` is the descent that the supervisor was shown. Whatever has been saved since counts,
 // since a mutation's checks and its edits are one transaction.
 // allow(mass-assignment): it's only saved if it's what the planner would offer now.
 export mutation book(staff: Staff, edit db: State, edit tx: Tx, offered: Descent) {
+  spec name = offered.strip.name()
+  claim if rules.is_filed(old db) {
+    succeeds
+      == (may_place(old db, staff, offered, old tx.now) and (old db).booked.row(name) is none)
+  }
+
+  claim if succeeds {
+    db.booked.row(name) == offered and db.booked.differs_only_at((old db).booked, name)
+  }
+
   if db.booked.has(offered.strip.name()) {
     fail calls.invalid("{offered.strip} already has a descent booked.")
   }
@@ -26,6 +38,18 @@ export mutation move(
   seen: Seen<Descent>,
   offered: Descent,
 ) {
+  spec name = offered.strip.name()
+  spec is_a_move =
+    is_booked(old db, seen.value) and offered.strip == seen.value.strip and offered != seen.value
+  spec is_in_time = clock.minute_of(old tx.now) < seen.value.start
+  claim if rules.is_filed(old db) {
+    succeeds == (is_a_move and is_in_time and may_place(old db, staff, offered, old tx.now))
+  }
+
+  claim if succeeds {
+    db.booked.row(name) == offered and db.booked.differs_only_at((old db).booked, name)
+  }
+
   current = still_booked(db, seen)
   if current.start <= clock.minute_of(tx.now) {
     fail calls.invalid("That descent has started, so it can only be called off.")
@@ -64,8 +88,18 @@ export mutation sign_off(_: Staff, edit db: State, edit tx: Tx, seen: Seen<Desce
   close(edit db, edit tx, descent, :cleaned)
 }
 
+spec fn may_place(db: State, staff: Staff, offered: Descent, now: Moment) -> Bool {
+  db.residents.row(staff.id) is none and can_be_booked(db, offered, clock.minute_of(now))
+}
+
+spec fn is_booked(db: State, descent: Descent) -> Bool {
+  db.booked.row(descent.strip.name()) == descent
+}
+
 // Books the descent, in place of any other that its strip has.
 fn place(staff: Staff, edit db: State, tx: Tx, offered: Descent) {
+  claim if rules.is_filed(old db) { succeeds == may_place(old db, staff, offered, tx.now) }
+
   planner = access.planner(db, staff, offered.strip, clock.minute_of(tx.now))
   if offered != planner.descent_at(offered.start) {
     fail calls.invalid("The tower's floors or pace have changed. Check the new times.")

@@ -8,8 +8,18 @@ import ../share/tower { Strip, Tower }
 import ./privacy
 import ./state { State }
 
+// Whether this is a descent of the tower as it is now, with nothing in its way.
+pub spec fn can_be_booked(db: State, descent: Descent, now: Int) -> Bool {
+  db.tower is some(tower)
+    and tower.has_strip(descent.strip)
+    and descent == Descent(tower, descent.strip, descent.start)
+    and is_free(db, tower, descent.strip, descent.start, now)
+}
+
 // Whether nothing is in the way of a descent of this strip from `start`.
 pub spec fn is_free(db: State, tower: Tower, strip: Strip, start: Minute, now: Int) -> Bool {
+  opaque
+
   descent = Descent(tower, strip, start)
   now < start <= now + 366 * minutes_per_day
     and is_in_working_time(tower, descent)

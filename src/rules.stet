@@ -3,6 +3,7 @@
 import server/store
 import ../share/apartment { Apartment }
 import ../share/descent { Descent }
+import ./free_times
 import ./privacy
 import ./state { State }
 
@@ -67,6 +68,15 @@ pub fn books_ahead_at_pace(before: State, after: State, now: Int) -> Bool {
       descent.start > now and descent.minutes_per_floor == after.tower?.minutes_per_floor
     },
   )
+}
+
+// So a later mutation can't skip the working hours, the midday break or the time to move the cradle.
+pub spec fn books_only_free_times(before: State, after: State, now: Int) -> Bool {
+  every name: Text {
+    if after.booked.row(name) is some(descent) and before.booked.row(name) != descent {
+      free_times.can_be_booked(before, descent, now)
+    }
+  }
 }
 
 // Booking finds a strip's descent by its name, and the planner finds recent ones by their start.

@@ -86,6 +86,7 @@ pub State is saved_state.Stored {
     if not tx.skips_proof {
       proved require if privacy.is_kept(before, now) { privacy.is_kept(after, now) }
       proved require if rules.is_filed(before) { rules.is_filed(after) }
+      proved require if rules.is_filed(before) { rules.books_only_free_times(before, after, now) }
     }
 
     tx.guard_rule(

@@ -9,6 +9,8 @@ import ../share/descent { Descent }
 import ../share/slot { Slot }
 import ../share/tower { Strip, Tower }
 import ./access
+import ./free_times { can_be_booked }
+import ./rules
 import ./state { State }
 
 // `first_offer` is none if it's booked, or if there's no time to start in the next two weeks.
@@ -72,6 +74,27 @@ pub data Day { date: Date, slots: List<Slot> }
 
 // Seven days of starting times, from `from` or else from today.
 export query week(staff: Staff, db: State, now: Now, strip: Strip, from: Date?) -> List<Day> {
+  spec first_day = max(from?.day_number() else Int.min_value(), clock.day_of(clock.minute_of(now)))
+  claim succeeds
+    == (db.residents.row(staff.id) is none
+      and db.tower?.has_strip(strip) == true
+      and first_day + 6 <= clock.day_of(clock.last_minute))
+  claim if succeeds {
+    result.size == 7 and every i, day in result { day.date.day_number() == first_day + i }
+  }
+
+  // A quarter hour is offered exactly when `descents.book` would find nothing in its way.
+  claim if succeeds and rules.is_filed(db) and db.tower is some(tower) {
+    every day in result {
+      every start: Minute {
+        day.slots.has(Slot { start, obstacle: none })
+          == (start % 15 == 0
+            and clock.day_of(start) == day.date.day_number()
+            and can_be_booked(db, Descent(tower, strip, start), clock.minute_of(now)))
+      }
+    }
+  }
+
   minute = clock.minute_of(now)
   planner = access.planner(db, staff, strip, minute)
   today = clock.date_of(minute)
