@@ -79,10 +79,20 @@ pub fn Tower.strip_count(self, side: Side) -> StripCount {
 pub fn Tower.has_strip(self, strip: Strip) -> Bool { strip.number <= @strip_count(strip.side) }
 
 pub fn Tower.strips_on(self, side: Side) -> List<Strip> {
+  claim every strip: Strip {
+    result.has(strip) == (strip.side == side and @has_strip(strip))
+  } by {
+    prove if strip.side == side and @has_strip(strip) { result[strip.number - 1] == strip }
+  }
+
   List.filled_by(@strip_count(side), i => Strip { side, number: i + 1 })
 }
 
-pub fn Tower.strips(self) -> List<Strip> { Side.all.flat_map(side => @strips_on(side)) }
+pub fn Tower.strips(self) -> List<Strip> {
+  claim every strip: Strip { result.has(strip) == @has_strip(strip) }
+
+  Side.all.flat_map(side => @strips_on(side))
+}
 
 pub fn Tower.descent_minutes(self) -> Int { @floors * @minutes_per_floor }
 

@@ -50,6 +50,8 @@ export mutation move(
     db.booked.row(name) == offered and db.booked.differs_only_at((old db).booked, name)
   }
 
+  claim if succeeds { is_in_history(db, seen.value, :moved) }
+
   current = still_booked(db, seen)
   if current.start <= clock.minute_of(tx.now) {
     fail calls.invalid("That descent has started, so it can only be called off.")
@@ -71,12 +73,29 @@ export mutation call_off(
   seen: Seen<Descent>,
   reason: Reason,
 ) {
+  claim succeeds == is_booked(old db, seen.value)
+  claim if succeeds { is_closed(old db, db, seen.value, :called_off(reason)) }
+  claim identical(db.last_cleaned, (old db).last_cleaned)
+
   close(edit db, edit tx, still_booked(db, seen), :called_off(reason))
 }
 
 // This waits for the end, since until then the floors below are still expecting the cradle.
 // allow(mass-assignment): what was seen is only compared.
 export mutation sign_off(_: Staff, edit db: State, edit tx: Tx, seen: Seen<Descent>) {
+  spec strip_name = seen.value.strip.name()
+  spec earlier_day = (old db).last_cleaned.row(strip_name)?.day_number() else Int.min_value()
+  claim succeeds
+    == (is_booked(old db, seen.value) and seen.value.end() <= clock.minute_of(old tx.now))
+  claim if succeeds { is_closed(old db, db, seen.value, :cleaned) }
+
+  // The strip's last cleaning is the descent's day, unless a later one has been recorded.
+  claim if succeeds {
+    db.last_cleaned.row(strip_name)?.day_number()
+        == max(earlier_day, clock.day_of(seen.value.start))
+      and db.last_cleaned.differs_only_at((old db).last_cleaned, strip_name)
+  }
+
   descent = still_booked(db, seen)
   if clock.minute_of(tx.now) < descent.end() {
     fail calls.invalid("That descent hasn't ended yet.")
@@ -94,6 +113,16 @@ spec fn may_place(db: State, staff: Staff, offered: Descent, now: Moment) -> Boo
 
 spec fn is_booked(db: State, descent: Descent) -> Bool {
   db.booked.row(descent.strip.name()) == descent
+}
+
+spec fn is_closed(before: State, after: State, descent: Descent, outcome: Outcome) -> Bool {
+  after.booked.row(descent.strip.name()) is none
+    and after.booked.differs_only_at(before.booked, descent.strip.name())
+    and is_in_history(after, descent, outcome)
+}
+
+spec fn is_in_history(db: State, descent: Descent, outcome: Outcome) -> Bool {
+  any key: (Int, Text) { db.history.row(key) == Ended { descent, outcome } }
 }
 
 // Books the descent, in place of any other that its strip has.

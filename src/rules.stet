@@ -70,7 +70,8 @@ pub fn books_ahead_at_pace(before: State, after: State, now: Int) -> Bool {
   )
 }
 
-// So a later mutation can't skip the working hours, the midday break or the time to move the cradle.
+// So a later mutation can't skip the working hours, the midday break or the time to move the
+// cradle.
 pub spec fn books_only_free_times(before: State, after: State, now: Int) -> Bool {
   every name: Text {
     if after.booked.row(name) is some(descent) and before.booked.row(name) != descent {

@@ -21,12 +21,36 @@ pub data Overview { tower: Tower, strips: List<StripStatus> }
 // It's none until the tower has been set up. The page passes each new quarter hour, so that it asks
 // again as first offers pass.
 export query overview(staff: Staff, db: State, now: Now, _quarter_hour: Int = 0) -> Overview? {
+  claim if succeeds { result?.tower == db.tower }
+  claim if succeeds and result is some(shown) {
+    is_longest_neglected_first(shown.strips)
+      and (every strip: Strip {
+        shown.tower.has_strip(strip) == any it in shown.strips { it.strip == strip }
+      })
+      and every it in shown.strips { it.is_as_saved(db) }
+  }
+
   tower = try db.tower
   statuses = tower.strips().map(strip => status_of(staff, db, strip, clock.minute_of(now)))
   Overview { tower, strips: most_neglected_first(statuses) }
 }
 
+spec fn StripStatus.is_as_saved(self, db: State) -> Bool {
+  @last_cleaned == db.last_cleaned.row(@strip.name()) and @booked == db.booked.row(@strip.name())
+}
+
+// Those that have never been cleaned come before all the rest.
+spec fn is_longest_neglected_first(statuses: [StripStatus]) -> Bool {
+  every i in 1..statuses.size {
+    if statuses[i - 1].last_cleaned is some(earlier) {
+      statuses[i].last_cleaned is some(later) and earlier.day_number() <= later.day_number()
+    }
+  }
+}
+
 fn status_of(staff: Staff, db: State, strip: Strip, now: Minute) -> StripStatus {
+  claim if succeeds { result.strip == strip and result.is_as_saved(db) }
+
   booked = db.booked.get(strip.name())
   StripStatus {
     strip,
@@ -43,11 +67,7 @@ fn status_of(staff: Staff, db: State, strip: Strip, now: Minute) -> StripStatus 
 // The sort is stable, so ties stay in order round the tower.
 fn most_neglected_first(statuses: [StripStatus]) -> List<StripStatus> {
   claim is_permutation(result, statuses)
-  claim every i in 1..result.size {
-    if result[i - 1].last_cleaned is some(earlier) {
-      result[i].last_cleaned is some(later) and earlier.day_number() <= later.day_number()
-    }
-  }
+  claim is_longest_neglected_first(result)
 
   statuses.sorted_by(it => it.last_cleaned?.day_number() else Int.min_value())
 }
