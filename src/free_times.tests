@@ -1,0 +1,215 @@
+// Compares the planner with a slow model, which paints a calendar a minute at a time. It shares no
+// code with the planner or with the rule that it's proved against, so it checks that rule too.
+import random
+import server/private_rows { Private }
+import ../share/apartment { Apartment }
+import ../share/clock { ClockTime, Weekday, Weekdays, clock_time }
+import ../share/descent { Outcome }
+import ../share/private_hours { PrivateHours }
+import ../share/slot { Obstacle, Slot }
+import ./planner { Planner }
+import ./samples { e1, e2, n1, n2, s1, small_tower }
+import ./state { Ended }
+
+data Wish { home: Apartment, hours: PrivateHours }
+
+// It's still booked if it has no outcome.
+data Ride { descent: Descent, outcome: Outcome? }
+
+// What bears on the starting times of N2 on `date`.
+data World { tower: Tower, date: Date, now: Minute, wishes: List<Wish>, rides: List<Ride> }
+
+test "each quarter hour is offered or refused as a slow model says, and for its reason" (
+  seed: u64,
+) {
+  var rng = random.new(seed)
+  for _ in 0..10 {
+    world = any_world(edit rng)
+    planner = Planner(saved(world), world.tower, n2, world.now)
+    expect planner.slots_on(world.date) == model_slots(world)
+  }
+}
+
+fn saved(world: World) -> State {
+  var db = State { tower: world.tower }
+  for i, wish in world.wishes {
+    db.apartments.insert("{i}", Apartment { ..wish.home, number: "{i}" })
+    db.private_hours.insert(("{i}", "{i}"), Private("{i}", [wish.hours]))
+  }
+
+  for i, ride in world.rides {
+    match ride.outcome {
+      none => db.booked.insert(ride.descent.strip.name(), ride.descent)
+      some(outcome) =>
+        db.history.insert((ride.descent.start, "{i}"), Ended { descent: ride.descent, outcome })
+    }
+  }
+
+  db
+}
+
+// ## The model. Its times are minutes since midnight on the world's date.
+
+fn model_slots(world: World) -> List<Slot> {
+  (tower, private, busy) = (world.tower, private_minutes(world), busy_minutes(world))
+  var slots = List<Slot>()
+  for start in 0..1440 by 15 {
+    ride = ride_down(tower, start)
+    if ride.any(
+      ((_, time)) => time < minutes(tower.work_starts) or time >= minutes(tower.work_ends)
+    ) {
+      continue
+    }
+
+    minute = midnight_of(world.date) + start
+    obstacle: Obstacle? = if minute <= world.now {
+      :passed
+    } else if minute - world.now > 366 * 1440 {
+      :too_far_ahead
+    } else if not falls_on(world.date, tower.workdays) {
+      :day_off
+    } else if ride.any(((_, time)) => is_midday_break(world, time)) {
+      :midday_break
+    } else if ride.any(((_, time)) => busy.has(time)) {
+      :cradle_busy
+    } else if ride.any(place => private.has(place)) {
+      :private_hours
+    } else {
+      none
+    }
+
+    slots.push(Slot { start: minute, obstacle })
+  }
+
+  slots
+}
+
+// The floor that the cradle is at, for each minute.
+fn ride_down(tower: Tower, start: Int) -> List<(Int, Int)> {
+  var places = List<(Int, Int)>()
+  for floor in reverse 1..=tower.floors {
+    for _ in 0..tower.minutes_per_floor { places.push((floor, start + places.size)) }
+  }
+
+  places
+}
+
+// Each floor of N2 and minute that someone wants to themselves.
+fn private_minutes(world: World) -> Set<(Int, Int)> {
+  var private = Set<(Int, Int)>()
+  for Wish { home, hours } in world.wishes {
+    for offset in [-1, 0] {
+      day = later(world.date, offset)
+      is_in_dates = hours.first_day <= day and day <= (hours.last_day else day)
+      if not (home.strips.has(n2) and is_in_dates and falls_on(day, hours.weekdays)) { continue }
+      var time = minutes(hours.from)
+      loop {
+        private.add((home.floor, offset * 1440 + time))
+        time += 1
+        if time % 1440 == minutes(hours.to) { break }
+      }
+    }
+  }
+
+  private
+}
+
+// Each minute when the cradle is on another descent, or on its way to or from one.
+fn busy_minutes(world: World) -> Set<Int> {
+  var busy = Set<Int>()
+  for Ride { descent, outcome } in world.rides {
+    if not (outcome is some(:cleaned) or (outcome is none and descent.strip != n2)) { continue }
+    (start, move) = (descent.start - midnight_of(world.date), world.tower.minutes_to_move)
+    for time in start - move..start + descent.floors * descent.minutes_per_floor + move {
+      busy.add(time)
+    }
+  }
+
+  busy
+}
+
+fn is_midday_break(world: World, time: Int) -> Bool {
+  is_summer = date(world.date.year, 6, 15) <= world.date <= date(world.date.year, 9, 15)
+  world.tower.keeps_midday_break and is_summer and 750 <= time < 900
+}
+
+fn falls_on(day: Date, weekdays: Weekdays) -> Bool { weekdays.has(Weekday.all[day.weekday() - 1]) }
+
+fn midnight_of(day: Date) -> Int { day.day_number() * 1440 }
+
+fn minutes(time: ClockTime) -> Int { time.hour * 60 + time.minute }
+
+fn later(day: Date, days: Int) -> Date { day.plus_days(days) else never }
+
+fn date(year: Int, month: Int, day: Int) -> Date { Date.of(year, month, day) else never }
+
+// ## Worlds, drawn evenly and close to one date, so that things in them often meet.
+
+fn any_world(edit rng: random.Rng) -> World {
+  turning_points = [date(2027, 6, 15), date(2027, 9, 15), date(2028, 1, 1), date(2028, 2, 29)]
+  day = later(turning_points[rng.below(4)], rng.below(5) - 2)
+  tower = Tower {
+    ..small_tower,
+    floors: 1 + rng.below(10),
+    minutes_per_floor: 1 + rng.below(10),
+    minutes_to_move: rng.below(61),
+    workdays: any_weekdays(edit rng),
+    work_starts: any_time(edit rng, 0, 10),
+    work_ends: any_time(edit rng, 14, 24),
+    keeps_midday_break: rng.below(4) > 0,
+  }
+
+  days_ago = [0, 1, 1, 9, 9, 366][rng.below(6)]
+  World {
+    tower,
+    date: day,
+    now: midnight_of(day) - days_ago * 1440 + minutes(any_time(edit rng, 0, 24)),
+    wishes: List.filled_by(rng.below(6), _ => any_wish(edit rng, tower, day)),
+    rides: [n1, e1, n2, e2, s1].map(strip => any_ride(edit rng, strip, day))[rng.below(6)..],
+  }
+}
+
+fn any_wish(edit rng: random.Rng, tower: Tower, day: Date) -> Wish {
+  sides: List<List<Strip>> = [[n2], [n1, n2], [n2, e1], [n1, e1]]
+  from = any_time(edit rng, 0, 24)
+  Wish {
+    home: Apartment {
+      number: "1",
+      floor: 1 + rng.below(tower.floors),
+      strips: sides[rng.below(4)],
+    },
+    hours: PrivateHours {
+      first_day: later(day, [-30, -7, -1, 0, 1][rng.below(5)]),
+      last_day: if rng.below(2) == 0 { none } else { later(day, rng.below(4) - 2) },
+      weekdays: any_weekdays(edit rng),
+      from,
+      to: if rng.below(10) == 0 { from } else { any_time(edit rng, 0, 24) },
+    },
+  }
+}
+
+fn any_ride(edit rng: random.Rng, strip: Strip, day: Date) -> Ride {
+  outcomes: List<Outcome?> = [none, none, :cleaned, :moved, :called_off("Wind")]
+  start = midnight_of(day)
+    + minutes(any_time(edit rng, 0, 24))
+    - if rng.below(5) == 0 { 1440 } else { 0 }
+  Ride {
+    descent: Descent {
+      strip,
+      start,
+      floors: 1 + rng.below(10),
+      minutes_per_floor: 1 + rng.below(10),
+    },
+    outcome: outcomes[rng.below(5)],
+  }
+}
+
+fn any_weekdays(edit rng: random.Rng) -> Weekdays {
+  Weekdays.of(Weekday.all.filter(_ => rng.below(5) > 0)) else [:friday]
+}
+
+// Half of them are on the quarter hour, where they tie with starting times.
+fn any_time(edit rng: random.Rng, first_hour: Int, end_hour: Int) -> ClockTime {
+  minute = if rng.below(2) == 0 { 15 * rng.below(4) } else { rng.below(60) }
+  clock_time(first_hour + rng.below(end_hour - first_hour), minute)
+}
