@@ -1,15 +1,17 @@
 import calls { Edit, Seen }
 import server/access_test { Customer }
 import server/request_search
-import server/scenarios { TestClient, anonymous }
+import server/scenarios { TestClient, anonymous, move_clock }
 import server/two_worlds
 import ../share/apartment { Apartment }
+import ../share/tower { Tower }
 import ./account { joined, signed_in }
 import ./main { play }
 import ./people { id_of, invited }
+import ./roles { Role }
 import ./samples {
-  apartment_id, book, corner_501, descent_on, e1, every_week, flat_802, hours_on, march, moved_in,
-  n2, save_tower, set_up_tower, small_tower,
+  apartment_id, book, corner_501, descent_on, e1, e2, every_week, flat_802, hours_on, march,
+  moved_in, n1, n2, s1, save_tower, set_up_tower, small_tower,
 }
 import ./apartments
 import ./residents
@@ -22,18 +24,21 @@ import ./strips
 // each export by itself.
 test "each route keeps users apart" with scenarios {
   set_time_limit(5m)
-  access_test.run(play, set_up_users, [
+  access_test.run(play_after_cleaning, set_up_users, [
     :shared("/_calls/account/join"),
     :shared("/_calls/reset/*"),
-    // It only works once a descent has ended. `try_writes` checks that it refuses residents.
-    :untested("/_calls/descents/sign_off"),
   ])
 }
 
 // It sends thousands of generated calls, moves the clock and restarts the server.
 test "no call breaks a rule or panics" (seed: request_search.Seed) with scenarios {
   set_time_limit(5m)
-  request_search.run(play, seed, set_up_users)
+
+  // The search can't follow a mailed code. src/reset.tests has that route, which edits no table
+  // here.
+  request_search.run(play_after_cleaning, seed, set_up_users, except: [
+    "POST /_calls/reset/set_password",
+  ])
 }
 
 // This plays a scene twice, changing only a secret, and fails if any route then sends an outsider
@@ -109,6 +114,19 @@ const only_for_supervisors: List<Text> = [
   "/_calls/residents/move_out",
 ]
 
+// Starts with a tower, and two descents that have ended and are waiting to be signed off. The
+// search replays a set-up's requests but not its waits, so that can't be done in `set_up_users`.
+fn play_after_cleaning(scene: fn()) {
+  play(() => {
+    admin = signed_in("admin")
+    save_tower(admin, small_tower)
+    book(admin, n1, 1, 13, 15)
+    book(admin, e2, 1, 14, 45)
+    move_clock(3h)
+    scene()
+  })
+}
+
 // This is called for each of two neighbors, on one server.
 fn set_up_users(name: Str) -> Customer {
   (signed_out, admin) = (joined("old-{name}"), signed_in("admin"))
@@ -116,25 +134,46 @@ fn set_up_users(name: Str) -> Customer {
   ((clerk, _), (leaver, leaver_id)) =
     (invited("clerk-{name}", :supervisor), invited("left-{name}", :supervisor))
 
-  save_tower(admin, small_tower)
+  add_rare_cases(admin, name)
 
   // They share no strip, since those who do are rightly shown the same descents.
   (strip, day) = if name == access_test.names[0] { (n2, 3) } else { (e1, 4) }
   _ = admin.send(Server.apartments.add(Apartment { number: name, floor: 5, strips: [strip] }, none))
-  joined("new-{name}").send(Server.residents.ask_to_move_in(name))
+  newcomer = joined("new-{name}")
+  newcomer.send(Server.residents.ask_to_move_in(name))
   resident = moved_in(admin, name, name)
   resident.send(Server.my_hours.reserve(every_week([:tuesday], 14, 15)))
+  resident.send(Server.my_hours.reserve(hours_on(5, 22, 7)))
   book(admin, strip, day, 9, 0)
   (first, later) = (descent_on(strip, day, 9, 0), descent_on(strip, day, 11, 0))
   admin.send(Server.descents.move(Seen.of(first), later))
   admin.send(Server.descents.call_off(Seen.of(later), "Wind"))
   book(admin, strip, day, 9, 0)
   _ = admin.send(Server.strips.set_last_cleaned(strip, Edit.of(none, some(march(1)))))
+  for tower in [Tower { ..small_tower, minutes_to_move: 20 }, small_tower] {
+    save_tower(admin, tower)
+  }
+
   Customer {
-    people: [resident],
+    people: [resident, newcomer],
     staff: [copy admin, copy clerk],
     staff_only: only_for_supervisors,
     refused: [(signed_out, "/_calls/account/me"), (clerk, only_for_admins)],
     leavers: [(leaver, admin.new_call(Server.people.set_disabled(leaver_id, true)))],
+  }
+}
+
+// Leaves an invitation to withdraw and an empty apartment to remove. It also sends the edits that
+// the search can't make up, and undoes each so that it can be sent again.
+fn add_rare_cases(admin: TestClient, name: Str) {
+  admin.send(Server.people.invite("guest-{name}", "guest-{name}@example.com", :resident))
+  guest_id = id_of(admin, "guest-{name}")
+  for role in [Role.supervisor, :resident] { admin.send(Server.people.set_role(guest_id, role)) }
+
+  empty = Apartment { number: "0{name}", floor: 1, strips: [s1] }
+  _ = admin.send(Server.apartments.add(empty, none))
+  (id, higher) = (apartment_id(admin, empty.number), Apartment { ..empty, floor: 2 })
+  for change in [Edit.of(empty, higher), Edit.of(higher, empty)] {
+    _ = admin.send(Server.apartments.update(id, change))
   }
 }
