@@ -57,29 +57,38 @@ test "a cradle that went by this morning doesn't stop daily hours" with scenario
 test "of a descent and clashing hours that arrive together, exactly one is accepted"
     with scenarios {
   play(() => {
+    sam = set_up_tower()
+    ann = moved_in(sam, "ann", "501")
+    (clashing, hours) = (descent_on(e1, 2, 9, 0), hours_on(2, 9, 10))
+    (is_booking_first, is_a_move) = (each(true, false), each(true, false))
+    if is_a_move { book(sam, e1, 3, 9, 0) }
     simulate(only: [], () => {
-      sam = set_up_tower()
-      ann = moved_in(sam, "ann", "501")
-      is_booking_first = each(true, false)
-      accepted = tasks.map_index(2, i => {
-        reply = if (i == 0) == is_booking_first {
-          sam.post_call(Server.descents.book(descent_on(e1, 2, 9, 0)))
+      statuses = tasks.map_index(2, i => {
+        reply = if (i == 0) != is_booking_first {
+          ann.post_call(Server.my_hours.reserve(hours))
+        } else if is_a_move {
+          sam.post_call(Server.descents.move(Seen.of(descent_on(e1, 3, 9, 0)), clashing))
         } else {
-          ann.post_call(Server.my_hours.reserve(hours_on(2, 9, 10)))
+          sam.post_call(Server.descents.book(clashing))
         }
 
         reply.status()
       })
 
-      expect accepted.sorted() == [200, 400]
+      expect statuses.sorted() == [200, 400]
+
+      // What's saved is the one that was told so.
+      is_booked = statuses[if is_booking_first { 0 } else { 1 }] == 200
+      expect sam.send(Server.descents.schedule()).booked.has(clashing) == is_booked
+      expect ann.send(Server.my_hours.list()).has(hours) != is_booked
     })
   })
 }
 
 test "of four descents that race for the cradle, one gets it" with scenarios {
   play(() => {
+    (sam, strips) = (set_up_tower(), [n1, n2, e1, e2])
     simulate(only: [], () => {
-      (sam, strips) = (set_up_tower(), [n1, n2, e1, e2])
       replies = tasks.map_index(4, i => {
         sam.post_call(Server.descents.book(descent_on(strips[i], 2, 9, i * 15)))
       })

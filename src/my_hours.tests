@@ -1,6 +1,7 @@
+import tasks
 import test_tabs { BrowserTab, css }
 import time { Date }
-import server/scenarios { becomes_true, kill, start, wait }
+import server/scenarios { becomes_true, kill, power_loss, start, wait }
 import ../share/clock { clock_time }
 import ./account { joined }
 import ./main { play }
@@ -80,6 +81,37 @@ test "hours last through a restart, and end when their resident moves out" with 
     move_out(sam, "ann", "501")
     sam.send(Server.residents.move_in(id_of(sam, "ann"), apartment_id(sam, "501")))
     expect ann.send(Server.my_hours.list()).is_empty()
+  })
+}
+
+test "hours that are reserved and released at the same time don't undo each other" with scenarios {
+  play(() => {
+    sam = set_up_tower()
+    (ann, bo) = (moved_in(sam, "ann", "501"), moved_in(sam, "bo", "501"))
+    ann.send(Server.my_hours.reserve(hours_on(2, 9, 10)))
+    simulate(only: [], () => {
+      _ = tasks.map_index(4, i => match i {
+        0 => ann.send(Server.my_hours.release(hours_on(2, 9, 10)))
+        1 => bo.send(Server.my_hours.reserve(hours_on(2, 9, 10)))
+        else => ann.send(Server.my_hours.reserve(hours_on(i + 1, 9, 10)))
+      })
+
+      expect ann.send(Server.my_hours.list()) == [hours_on(3, 9, 10), hours_on(4, 9, 10)]
+      expect bo.send(Server.my_hours.list()) == [hours_on(2, 9, 10)]
+    })
+  })
+}
+
+test "hours that were accepted outlast any fault, and so do the earlier ones" with scenarios {
+  play(() => {
+    ann = moved_in(set_up_tower(), "ann", "501")
+    (earlier, later) = (hours_on(8, 9, 10), hours_on(9, 9, 10))
+    ann.send(Server.my_hours.reserve(earlier))
+    reply = simulate(() => ann.post_call(Server.my_hours.reserve(later)))
+    power_loss()
+    start([])
+    listed = ann.send(Server.my_hours.list())
+    expect listed == [earlier, later] or (reply.end is not :status(200) and listed == [earlier])
   })
 }
 
