@@ -23,17 +23,20 @@ fn broken_rule(user_id: Str, make_edit: fn(edit State)) -> Text? {
   tx.broken_rule.map(rule => Text("{rule.text()}"))
 }
 
+// A bad edit often breaks several rules, so each test names the one that it's about.
+const own_details = "only a supervisor changes someone else's name or request"
+const plans = "only a supervisor changes the plans"
+
 test "only a supervisor can set someone else's name" {
   expect broken_rule(each("ann", "sam"), db => db.names.put("ann", "Ann")) is none
-  expect broken_rule("bo", db => db.names.put("ann", "Ann")) is not none
+  expect broken_rule("bo", db => db.names.put("ann", "Ann")) == own_details
 }
 
 test "only a supervisor changes the tower" {
   faster = Tower { ..small_tower, minutes_per_floor: 1 }
   expect broken_rule("sam", db => { db.tower = faster }) is none
-  expect broken_rule("ann", db => { db.tower = faster }) == "only a supervisor changes the plans"
-  expect broken_rule("ann", db => db.apartments.remove("501"))
-    == "only a supervisor changes the plans"
+  expect broken_rule("ann", db => { db.tower = faster }) == plans
+  expect broken_rule("ann", db => db.apartments.remove("501")) == plans
 }
 
 test "every apartment's windows are on the tower" {
@@ -47,9 +50,9 @@ test "every apartment's windows are on the tower" {
 
 test "only a supervisor answers a request, or moves someone in" {
   expect broken_rule("bo", db => db.requests.put("bo", "501")) is none
-  expect broken_rule("ann", db => db.requests.put("bo", "501")) is not none
+  expect broken_rule("ann", db => db.requests.put("bo", "501")) == own_details
   expect broken_rule("sam", db => db.residents.put("bo", "501")) is none
-  expect broken_rule("bo", db => db.residents.put("bo", "501")) is not none
+  expect broken_rule("bo", db => db.residents.put("bo", "501")) == plans
 }
 
 test "every resident's apartment exists" {
@@ -84,14 +87,14 @@ test "no change puts the cradle outside a home during its private hours" {
 test "a descent is booked by a supervisor, ahead, at the tower's pace and for every floor" {
   thursday = descent_on(e1, 4, 9, 0)
   expect broken_rule("sam", db => db.booked.put("E1", thursday)) is none
-  expect broken_rule("ann", db => db.booked.put("E1", thursday)) is not none
-  wrong = each(
-    Descent { ..thursday, start: 0 },
-    Descent { ..thursday, minutes_per_floor: 1 },
-    Descent { ..thursday, floors: 4 },
-  )
-  expect broken_rule("sam", db => db.booked.put("E1", wrong)) is not none
-  expect broken_rule("sam", db => { db.tower = Tower { ..small_tower, floors: 11 } }) is not none
+  expect broken_rule("ann", db => db.booked.put("E1", thursday)) == plans
+  wrong = each(Descent { ..thursday, start: 0 }, Descent { ..thursday, minutes_per_floor: 1 })
+  expect broken_rule("sam", db => db.booked.put("E1", wrong))
+    == "a descent is booked for the future, at the tower's pace"
+
+  whole = "a descent passes every floor of the tower"
+  expect broken_rule("sam", db => db.booked.put("E1", Descent { ..thursday, floors: 4 })) == whole
+  expect broken_rule("sam", db => { db.tower = Tower { ..small_tower, floors: 11 } }) == whole
 }
 
 test "the cradle is never booked for two strips at once" {
@@ -111,6 +114,6 @@ test "a descent is kept under its own strip's name, and then under its start" {
 
 test "only a supervisor rewrites the history" {
   ended = Ended { descent: descent_on(n1, 2, 9, 0), outcome: :cleaned }
-  expect broken_rule("ann", db => db.history.put((0, "1"), ended)) is not none
-  expect broken_rule("ann", db => db.last_cleaned.put("N1", samples.march(1))) is not none
+  expect broken_rule("ann", db => db.history.put((ended.descent.start, "1"), ended)) == plans
+  expect broken_rule("ann", db => db.last_cleaned.put("N1", samples.march(1))) == plans
 }
