@@ -80,6 +80,15 @@ pub spec fn books_only_free_times(before: State, after: State, now: Int) -> Bool
   }
 }
 
+// Residents are told of a change from the history, so no descent may just vanish.
+pub spec fn records_each_ending(before: State, after: State) -> Bool {
+  every name: Text {
+    if before.booked.row(name) is some(descent) and after.booked.row(name) != descent {
+      any key: (Int, Text) { after.history.row(key)?.descent == descent }
+    }
+  }
+}
+
 // Booking finds a strip's descent by its name, and the planner finds recent ones by their start.
 pub spec fn is_filed(db: State) -> Bool {
   (every name: Text {
