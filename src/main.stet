@@ -22,6 +22,7 @@ import ./state { database }
 
 // Only these can look inside saved private hours. The second is private to its module.
 claim never uses private_rows.read_as except [access.own_hours, privacy.hours_in]
+claim never uses private_rows.Private.read_for_index
 
 // Every planner, and every answer to whether a descent would intrude, comes from `hours_in`. The
 // first two here refuse anyone who lives in the tower, and the third checks each change.
