@@ -8,11 +8,14 @@
 1. The cradle is never planned outside a home during its private hours. That goes for every strip that the home has windows on, so for both sides of a corner apartment.
 2. If a descent and private hours clash, whichever reached the server first stands, and the other is refused.
 3. Nobody is shown private hours but the person who reserved them.
-4. Nobody else can reserve or release your private hours. They end when you're moved out.
+4. Nobody else can reserve or release your private hours. Once accepted, they last until they're over, you release them, or you're moved out.
 5. There's one cradle, so it's never booked for two strips at once.
 6. A descent is booked for the future, from the top floor, at the tower's pace.
 7. Only supervisors change the tower, its apartments, who lives in them, and the descents.
 8. Every apartment's windows are on the tower, and every resident's apartment exists.
+9. A resident is shown exactly when each booked descent will be outside their home, and no other visit.
+10. A quarter hour is offered exactly when nothing is in its way, and a time that's offered can be booked.
+11. Nobody who lives in the tower can ask which times private hours rule out.
 
 | Who | Sees | Does |
 |-|-|-|
@@ -35,7 +38,7 @@
 - The schedule's history shows the latest 500 descents.
 - People who share a home each have their own private hours, up to 50, and don't see each other's.
 - Strips that have never been cleaned come first, and then the rest by the day of their last cleaning. Ties go north, east, south, west, and then by number.
-- Starting times are offered on the quarter hour, up to a year ahead. A descent has to fit in a working day, and leave time to move the cradle before and after any other.
+- Starting times are offered on the quarter hour, up to a year ahead. A descent has to fit in a working day, and leave time to move the cradle before and after any other. The server also accepts a free minute between quarter hours, if a call asks for one.
 - From 15 June to 15 September, no descent runs between 12:30 and 15:00, which is the UAE's midday break. A supervisor can turn that off.
 - A strip has one booked descent at a time. It can be moved until it starts, called off at any time, and signed off as cleaned once it has ended.
 - A booked descent keeps its times if the pace or the working hours change. The number of floors can't change while any is booked.

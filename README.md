@@ -18,33 +18,55 @@ To check a change, run `stet prove --thorough` and `stet test --thorough --scrip
 ## What's proved
 
 These hold for every mutation, including any that's added later (src/state.stet):
-- No booked descent has the cradle outside a home, on any of its strips, at a minute that its private hours cover, from the present on. An edit to an apartment keeps this by testing its own result, so there the rule is checked on every call. The proof takes it that the server's clock doesn't go back.
-- The cradle is never booked for two strips at once. A descent is booked for the future, at the tower's pace, and passes every floor.
+- No booked descent has the cradle outside a home, on any of its strips, at a minute that its private hours cover, from the present on. An edit to an apartment keeps this by testing its own result, so there the rule is checked on every call.
+- A descent is only booked when nothing is in its way (src/free_times.stet). It starts within the next year, passes every floor at the tower's pace, fits a working day, keeps the midday break, and leaves time to move the cradle. The cradle is never booked for two strips at once.
+- A booked descent is kept under its own strip's name, and no two strips share a name, so a strip has at most one. It can't stop being booked without going into the history.
 - Only supervisors and admins change the tower, apartments, who lives in them, descents and cleanings.
-- Only you can change your private hours, unless you're being moved out.
+- Your private hours only change when you reserve or release some, or are moved out.
 - Every apartment's windows are on the tower, and every resident's apartment exists.
 
-These hold for one function each:
-- The check of new private hours against the booked descents refuses exactly those that clash.
-- The two queries behind a resident's screen give the same replies whatever anyone else's private hours are (src/secrecy.stet). Only two functions can look inside saved hours at all.
-- Nobody who lives in the tower can get the planner, which knows the times that private hours rule out.
-- Each minute that a descent is outside a home is in one of the visits that are worked out for it. Fetching the descents and drawing the visits are only tested.
-- The list of strips is sorted with the longest-neglected first, and the sort loses none. Keeping each strip's date is only tested.
+These hold for a resident's calls:
+- Hours are accepted exactly when they aren't over, clash with no booked descent and are within the limit of 50, or when you have them already. They're then saved where the main rule looks for them.
+- Reserving keeps all your other hours that aren't over, and releasing removes just the ones that you name. Hours count as over only when they cover no minute from the present on. Your list has all those that aren't, and no others.
+- You're sent one visit for each booked descent that passes your home, and no other, soonest first. Each has that descent's strip, and just the minutes that it's outside.
+- Your home, your list of hours, reserving and releasing each give the same reply or refusal, whatever anyone else's private hours are (src/secrecy.stet).
+
+These hold for a supervisor's calls:
+- A strip's week offers a quarter hour exactly when nothing is in its way. Unless something has changed meanwhile, that time can be booked, or the strip's descent moved to it if that's at another time and hasn't started.
+- A descent can be called off whenever it's booked, and signed off exactly when it has ended. Signing off makes its day the strip's last cleaning, unless a later one is recorded.
+- The list of strips has every strip of the tower with its saved date, longest-neglected first.
+
+The compiler also checks that only two functions can look inside saved hours. One reads your own. A call can only reach the other, which is behind every planner and every answer about whether a descent would intrude, through two functions that are proved to refuse anyone who lives in the tower. The rules that check each change use it too (src/main.stet).
+
+### Where the proofs stop
+- They're about calls that return or are refused, and not ones that panic. They rely on sign-in naming the right caller, and on Stet's store saving each change whole, one at a time.
+- They take it that the server's clock doesn't go back. If it runs fast, hours may be deleted before they're really over.
+- They start from a new server. Rows that another release saved are tested at a start, by `State.invariants`, which doesn't include the main rule.
+- They end at the server's reply, so nothing on the page is proved.
+
+## What's checked as it runs
+
+- That only a supervisor changes someone else's name or request. This isn't proved.
+- The main rule and most of the others in src/state.stet, which are tested again after each change. A change that breaks one saves nothing.
 
 ## What's only tested
 
-- The calendar that those proofs rest on: Dubai's time, and which days repeating hours fall on. So is knowing when hours are over, after which they're deleted.
-- That every free quarter hour is offered, which is compared with a slow model. Working hours, the midday break and the time to move the cradle are tested by example.
-- That of a descent and clashing hours that arrive together, one is accepted. The proofs only show that both can't be, and rely on Stet's store making one change at a time.
-- That no other route or refusal tells a neighbor about private hours.
+- Turning the server's clock, and the times that people enter, into minutes in Dubai.
+- The reason that's given for a time that isn't offered. A slow model checks it, with weekly and overnight hours, other descents, days off and the midday break.
+- The first free time that's shown beside each strip, and the order of strips that tie. The planner is proved to find the earliest time, but not that the list shows it.
+- Telling residents of a visit that was moved or called off, and the order of their hours.
+- That when calls arrive together, they're answered as if one came first. The simulated races try a dozen or so orders each.
+- That no other route tells a neighbor about private hours, and that a supervisor can't also be a resident.
 - Accounts, lost replies, crashes, and everything on the page.
+
+A search also sends generated calls to each route, looking for a panic or a broken rule. It can't follow a mailed code, so only scenes test choosing a password by a link.
 
 Nothing knows where the cradle really is, so a crew that runs late should call the descent off. The data folder isn't encrypted, so whoever runs the server can read private hours.
 
 ## The code
 
 - share/ has the times and types that both sides use. Start with descent.stet and private_hours.stet.
-- src/ is the server. state.stet has the data and its rules, access.stet says who may see what, privacy.stet holds the main rule, and planner.stet finds starting times.
+- src/ is the server. state.stet has the data and its rules, access.stet says who may see what, privacy.stet holds the main rule, free_times.stet says when a descent may start, and planner.stet finds those times.
 - site/ is the page. It uses Stet's look, data tables, dialogs, tabs, menus, toasts, tooltips and combobox. It leaves the range slider, since private hours can run past midnight, and extra/zoomable, since the drawing of the tower wraps to fit and has no finer detail.
 
 ## Putting it online

@@ -1,5 +1,6 @@
-// Proofs that nothing a resident is told depends on anyone else's private hours. Nothing calls
-// these. Each makes a call twice, the second time with someone else's row replaced or removed.
+// Proofs that the four calls behind a resident's screen don't depend on anyone else's private
+// hours. Nothing calls these. Each makes a call twice, once with someone else's row replaced or
+// removed.
 import server/backend { Now, User }
 import server/private_rows { Private }
 import ../share/private_hours { PrivateHours }
@@ -42,8 +43,8 @@ pub fn home_stays_the_same(
 }
 
 // ## Writes
-// Each also leaves the caller's own row the same either way, and `changes_only_own_row` says that
-// it saves nothing else. So no later call can tell the two apart either.
+// Each also leaves the caller with the same hours either way, and its own claim says that it saves
+// nothing else.
 
 pub fn reserving_tells_nothing(
   edit db: State,
