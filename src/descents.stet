@@ -18,9 +18,7 @@ export mutation book(staff: Staff, edit db: State, edit tx: Tx, offered: Descent
       == (may_place(old db, staff, offered, old tx.now) and (old db).booked.row(name) is none)
   }
 
-  claim if succeeds {
-    db.booked.row(name) == offered and db.booked.differs_only_at((old db).booked, name)
-  }
+  claim if succeeds { is_placed(old db, db, offered) }
 
   if db.booked.has(offered.strip.name()) {
     fail calls.invalid("{offered.strip} already has a descent booked.")
@@ -38,7 +36,6 @@ export mutation move(
   seen: Seen<Descent>,
   offered: Descent,
 ) {
-  spec name = offered.strip.name()
   spec is_a_move =
     is_booked(old db, seen.value) and offered.strip == seen.value.strip and offered != seen.value
   spec is_in_time = clock.minute_of(old tx.now) < seen.value.start
@@ -46,10 +43,7 @@ export mutation move(
     succeeds == (is_a_move and is_in_time and may_place(old db, staff, offered, old tx.now))
   }
 
-  claim if succeeds {
-    db.booked.row(name) == offered and db.booked.differs_only_at((old db).booked, name)
-  }
-
+  claim if succeeds { is_placed(old db, db, offered) }
   claim if succeeds { is_in_history(db, seen.value, :moved) }
 
   current = still_booked(db, seen)
@@ -115,6 +109,18 @@ spec fn is_booked(db: State, descent: Descent) -> Bool {
   db.booked.row(descent.strip.name()) == descent
 }
 
+// It's booked, and the other strips' descents are as they were, and don't overlap it.
+spec fn is_placed(before: State, after: State, descent: Descent) -> Bool {
+  name = descent.strip.name()
+  after.booked.row(name) == descent
+    and after.booked.differs_only_at(before.booked, name)
+    and every other_name: Text {
+      if other_name != name and after.booked.row(other_name) is some(other) {
+        not other.span().overlaps(descent.span())
+      }
+    }
+}
+
 spec fn is_closed(before: State, after: State, descent: Descent, outcome: Outcome) -> Bool {
   after.booked.row(descent.strip.name()) is none
     and after.booked.differs_only_at(before.booked, descent.strip.name())
@@ -128,6 +134,7 @@ spec fn is_in_history(db: State, descent: Descent, outcome: Outcome) -> Bool {
 // Books the descent, in place of any other that its strip has.
 fn place(staff: Staff, edit db: State, tx: Tx, offered: Descent) {
   claim if rules.is_filed(old db) { succeeds == may_place(old db, staff, offered, tx.now) }
+  claim if succeeds { is_placed(old db, db, offered) }
 
   planner = access.planner(db, staff, offered.strip, clock.minute_of(tx.now))
   if offered != planner.descent_at(offered.start) {
@@ -138,14 +145,7 @@ fn place(staff: Staff, edit db: State, tx: Tx, offered: Descent) {
     fail calls.invalid(obstacle.explanation())
   }
 
-  name = offered.strip.name()
-  prove every other_name: Text {
-    if other_name != name and db.booked.row(other_name) is some(other) {
-      not other.span().overlaps(offered.span())
-    }
-  }
-
-  db.booked.put(name, offered)
+  db.booked.put(offered.strip.name(), offered)
 }
 
 fn still_booked(db: State, seen: Seen<Descent>) -> Descent {

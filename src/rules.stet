@@ -75,7 +75,10 @@ pub fn books_ahead_at_pace(before: State, after: State, now: Int) -> Bool {
 pub spec fn books_only_free_times(before: State, after: State, now: Int) -> Bool {
   every name: Text {
     if after.booked.row(name) is some(descent) and before.booked.row(name) != descent {
+      // The second test is for a change that books several at once.
       free_times.can_be_booked(before, descent, now)
+        and after.tower is some(tower)
+        and free_times.has_the_cradle(after, tower, descent)
     }
   }
 }
