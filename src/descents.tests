@@ -218,6 +218,22 @@ test "the cradle still needs time to move once a descent is signed off" with sce
   })
 }
 
+test "the cradle needs time to move from a descent that's called off under way" with scenarios {
+  play(() => {
+    sam = set_up_tower()
+    book(sam, n1, 1, 13, 15)
+    wait(45m)
+    sam.send(Server.descents.call_off(Seen.of(descent_on(n1, 1, 13, 15)), "The winch jammed"))
+    expect book(sam, s1, 1, 13, 59) fails e and e.message.starts_with("The cradle is needed")
+    expect book(sam, s1, 1, 14, 14) fails e and e.message.starts_with("The cradle is needed")
+
+    // The rest of its hour is free, and so is all of one that's called off before it starts.
+    book(sam, s1, 1, 14, 15)
+    sam.send(Server.descents.call_off(Seen.of(descent_on(s1, 1, 14, 15)), "Wrong strip"))
+    book(sam, e1, 1, 14, 15)
+  })
+}
+
 // ## Through the page
 
 test "a supervisor moves a descent, and another's screen follows" with scenarios, test_tabs {
