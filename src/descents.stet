@@ -128,7 +128,9 @@ spec fn is_closed(before: State, after: State, descent: Descent, outcome: Outcom
 }
 
 spec fn is_in_history(db: State, descent: Descent, outcome: Outcome) -> Bool {
-  any key: (Int, Text) { db.history.row(key) == Ended { descent, outcome } }
+  any key: (Int, Text) {
+    db.history.row(key) is some(ended) and ended.descent == descent and ended.outcome == outcome
+  }
 }
 
 // Books the descent, in place of any other that its strip has.
@@ -162,7 +164,8 @@ fn close(edit db: State, edit tx: Tx, descent: Descent, outcome: Outcome) {
 }
 
 fn record(edit db: State, edit tx: Tx, descent: Descent, outcome: Outcome) {
-  db.history.insert((descent.start, tx.new_id()), Ended { descent, outcome })
+  ended = Ended { descent, outcome, closed_at: clock.minute_of(tx.now) }
+  db.history.insert((descent.start, tx.new_id()), ended)
 }
 
 // ## The schedule

@@ -2,11 +2,11 @@
 // that book are proved to agree with it, so it mustn't call their helpers.
 import time { Date }
 import ../share/clock
-import ../share/clock { Minute, minutes_per_day }
+import ../share/clock { Minute, Span, minutes_per_day }
 import ../share/descent { Descent }
 import ../share/tower { Strip, Tower }
 import ./privacy
-import ./state { State }
+import ./state { Ended, State }
 
 // Whether this is a descent of the tower as it is now, with nothing in its way.
 pub spec fn can_be_booked(db: State, descent: Descent, now: Int) -> Bool {
@@ -48,19 +48,27 @@ pub spec fn is_working_minute(tower: Tower, date: Date, minute: Int) -> Bool {
 pub spec fn has_the_cradle(db: State, tower: Tower, descent: Descent) -> Bool {
   clear_of_booked = every name: Text {
     if db.booked.row(name) is some(other) and other.strip != descent.strip {
-      leave_time_to_move(tower, descent, other)
+      leave_time_to_move(tower, descent.span(), other.span())
     }
   }
 
-  clear_of_cleaned = every key: (Int, Text) {
-    if db.history.row(key) is some(ended) and ended.outcome is :cleaned {
-      leave_time_to_move(tower, descent, ended.descent)
+  clear_of_ridden = every key: (Int, Text) {
+    if db.history.row(key) is some(ended) and time_on_the_ropes(ended) is some(ride) {
+      leave_time_to_move(tower, descent.span(), ride)
     }
   }
 
-  clear_of_booked and clear_of_cleaned
+  clear_of_booked and clear_of_ridden
 }
 
-pub spec fn leave_time_to_move(tower: Tower, one: Descent, other: Descent) -> Bool {
-  max(other.start - one.end(), one.start - other.end()) >= tower.minutes_to_move
+// Whatever became of a descent, the cradle was out for as much of it as passed while it was booked.
+pub spec fn time_on_the_ropes(ended: Ended) -> Span? {
+  (start, end) = (ended.descent.start, ended.descent.end())
+  if ended.outcome is :cleaned { return Span { start, end } }
+  closed_at = ended.closed_at else return none
+  if closed_at < start { none } else { Span { start, end: min(closed_at, end) } }
+}
+
+pub spec fn leave_time_to_move(tower: Tower, one: Span, other: Span) -> Bool {
+  max(other.start - one.end, one.start - other.end) >= tower.minutes_to_move
 }

@@ -13,8 +13,8 @@ import ./state { Ended }
 
 data Wish { home: Apartment, hours: PrivateHours }
 
-// It's still booked if it has no outcome.
-data Ride { descent: Descent, outcome: Outcome? }
+// It's still booked if it has no outcome, and otherwise it was until `closed_at`.
+data Ride { descent: Descent, outcome: Outcome?, closed_at: Minute }
 
 // What bears on the starting times of N2 on `date`.
 data World { tower: Tower, date: Date, now: Minute, wishes: List<Wish>, rides: List<Ride> }
@@ -40,8 +40,10 @@ fn saved(world: World) -> State {
   for i, ride in world.rides {
     match ride.outcome {
       none => db.booked.insert(ride.descent.strip.name(), ride.descent)
-      some(outcome) =>
-        db.history.insert((ride.descent.start, "{i}"), Ended { descent: ride.descent, outcome })
+      some(outcome) => {
+        ended = Ended { descent: ride.descent, outcome, closed_at: ride.closed_at }
+        db.history.insert((ride.descent.start, "{i}"), ended)
+      }
     }
   }
 
@@ -117,12 +119,17 @@ fn private_minutes(world: World) -> Set<(Int, Int)> {
 // Each minute when the cradle is on another descent, or on its way to or from one.
 fn busy_minutes(world: World) -> Set<Int> {
   var busy = Set<Int>()
-  for Ride { descent, outcome } in world.rides {
-    if not (outcome is some(:cleaned) or (outcome is none and descent.strip != n2)) { continue }
-    (start, move) = (descent.start - midnight_of(world.date), world.tower.minutes_to_move)
-    for time in start - move..start + descent.floors * descent.minutes_per_floor + move {
-      busy.add(time)
+  for Ride { descent, outcome, closed_at } in world.rides {
+    planned = descent.floors * descent.minutes_per_floor
+    length = match outcome {
+      none if descent.strip == n2 => continue
+      none | some(:cleaned) => planned
+      _ if closed_at < descent.start => continue
+      else => min(planned, closed_at - descent.start)
     }
+
+    (start, move) = (descent.start - midnight_of(world.date), world.tower.minutes_to_move)
+    for time in start - move..start + length + move { busy.add(time) }
   }
 
   busy
@@ -201,6 +208,7 @@ fn any_ride(edit rng: random.Rng, strip: Strip, day: Date) -> Ride {
       minutes_per_floor: 1 + rng.below(10),
     },
     outcome: outcomes[rng.below(5)],
+    closed_at: start + [-1440, -1, 0, rng.below(120)][rng.below(4)],
   }
 }
 

@@ -51,7 +51,7 @@ fn uses_of_cradle(db: State, tower: Tower, strip: Strip, now: Minute) -> List<De
   claim if rules.is_filed(db) {
     every descent: Descent {
       if descent.strip == strip and descent.start > now {
-        (every other in result { leave_time_to_move(tower, descent, other) })
+        (every other in result { leave_time_to_move(tower, descent.span(), other.span()) })
           == has_the_cradle(db, tower, descent)
       }
     }
@@ -97,7 +97,7 @@ pub spec fn Planner.is_free(self, start: Minute) -> Bool {
   descent = @descent_at(start)
   @now < start <= @now + furthest_ahead
     and is_in_working_time(@tower, descent)
-    and (every other in @in_the_way { leave_time_to_move(@tower, descent, other) })
+    and (every other in @in_the_way { leave_time_to_move(@tower, descent.span(), other.span()) })
     and not @reserved.clash_with(descent, @now)
 }
 

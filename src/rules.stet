@@ -83,11 +83,17 @@ pub spec fn books_only_free_times(before: State, after: State, now: Int) -> Bool
   }
 }
 
-// Residents are told of a change from the history, so no descent may just vanish.
-pub spec fn records_each_ending(before: State, after: State) -> Bool {
+// The history tells residents of a change, and the planner where the cradle has been. So no descent
+// may just vanish, even if it's there already from an earlier booking.
+pub spec fn records_each_ending(before: State, after: State, now: Int) -> Bool {
   every name: Text {
     if before.booked.row(name) is some(descent) and after.booked.row(name) != descent {
-      any key: (Int, Text) { after.history.row(key)?.descent == descent }
+      any key: (Int, Text) {
+        before.history.row(key) is none
+          and after.history.row(key) is some(ended)
+          and ended.descent == descent
+          and ended.closed_at == now
+      }
     }
   }
 }

@@ -7,6 +7,7 @@ import server/saved_state
 import server/store
 import ../share/apartment { Apartment, ApartmentNumber }
 import ../share/clock
+import ../share/clock { Minute }
 import ../share/descent { Descent, Outcome }
 import ../share/private_hours { PrivateHours }
 import ../share/tower { Tower }
@@ -32,7 +33,8 @@ pub ResidentIndexes is store.Indexes<Text, Text> {
   fn add_keys(edit self, _person_id: Text, apartment_id: Text) { @apartment.add(apartment_id) }
 }
 
-pub data Ended { descent: Descent, outcome: Outcome }
+// `closed_at` is the minute when it stopped being booked. The first release didn't save that.
+pub data Ended { descent: Descent, outcome: Outcome, closed_at: Minute? = none }
 
 pub type State {
   // By user id. Show these to others, and not email addresses.
@@ -87,7 +89,7 @@ pub State is saved_state.Stored {
       proved require if privacy.is_kept(before, now) { privacy.is_kept(after, now) }
       proved require if rules.is_filed(before) { rules.is_filed(after) }
       proved require if rules.is_filed(before) { rules.books_only_free_times(before, after, now) }
-      proved require if rules.is_filed(before) { rules.records_each_ending(before, after) }
+      proved require if rules.is_filed(before) { rules.records_each_ending(before, after, now) }
     }
 
     tx.guard_rule(
