@@ -38,7 +38,7 @@
 - The schedule's history shows the latest 500 descents.
 - People who share a home each have their own private hours, up to 50, and don't see each other's.
 - Strips that have never been cleaned come first, and then the rest by the day of their last cleaning. Ties go north, east, south, west, and then by number.
-- Starting times are offered on the quarter hour, up to a year ahead. A descent has to fit in a working day, and leave time to move the cradle before and after any other. The server also accepts a free minute between quarter hours, if a call asks for one.
+- Starting times are offered on the quarter hour, up to a year ahead. A descent has to fit in a working day, and leave time to move the cradle before and after any other. One that's called off after its start counts as having had the cradle until then. The server also accepts a free minute between quarter hours, if a call asks for one.
 - From 15 June to 15 September, no descent runs between 12:30 and 15:00, which is the UAE's midday break. A supervisor can turn that off.
 - A strip has one booked descent at a time. It can be moved until it starts, called off at any time, and signed off as cleaned once it has ended.
 - A booked descent keeps its times if the pace or the working hours change. The number of floors can't change while any is booked.

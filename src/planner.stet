@@ -10,7 +10,7 @@ import ./free_times { has_the_cradle, is_in_working_time, is_working_minute, lea
 import ./free_times
 import ./privacy
 import ./rules
-import ./state { State }
+import ./state { Ended, State }
 
 const minutes_between_offers = 15
 const furthest_ahead = 366 * minutes_per_day
@@ -22,7 +22,7 @@ pub type Planner {
   pub readonly tower: Tower,
   pub readonly strip: Strip,
   pub readonly now: Minute,
-  in_the_way: List<Descent>,  // the others that need the cradle
+  in_the_way: List<Span>,  // when other descents have the cradle
   reserved: privacy.Reserved,
 }
 
@@ -43,15 +43,15 @@ pub fn Planner.new(db: State, tower: Tower, strip: Strip, now: Minute) -> Planne
   }
 }
 
-fn uses_of_cradle(db: State, tower: Tower, strip: Strip, now: Minute) -> List<Descent> {
+fn uses_of_cradle(db: State, tower: Tower, strip: Strip, now: Minute) -> List<Span> {
   claim every name: Text {
-    if db.booked.row(name) is some(other) and name != strip.name() { result.has(other) }
+    if db.booked.row(name) is some(other) and name != strip.name() { result.has(other.span()) }
   }
 
   claim if rules.is_filed(db) {
     every descent: Descent {
       if descent.strip == strip and descent.start > now {
-        (every other in result { leave_time_to_move(tower, descent.span(), other.span()) })
+        (every other in result { leave_time_to_move(tower, descent.span(), other) })
           == has_the_cradle(db, tower, descent)
       }
     }
@@ -62,7 +62,7 @@ fn uses_of_cradle(db: State, tower: Tower, strip: Strip, now: Minute) -> List<De
     names_differ(other, strip)
   }
 
-  booked_apart_from(db, own_name) + still_moving_from(db, tower, now)
+  booked_apart_from(db, own_name).map(other => other.span()) + still_moving_from(db, tower, now)
 }
 
 // The strip's own descent is no obstacle, since a new one would replace it.
@@ -74,22 +74,31 @@ fn booked_apart_from(db: State, own_name: Text) -> List<Descent> {
   db.booked.all().to_list().filter(row => row.0 != own_name).map(row => row.1)
 }
 
-// The descents that have been signed off, but that the cradle may still be on its way from.
-fn still_moving_from(db: State, tower: Tower, now: Minute) -> List<Descent> {
+// The rides that are over, but that the cradle may still be on its way from.
+fn still_moving_from(db: State, tower: Tower, now: Minute) -> List<Span> {
   claim if rules.is_filed(db) {
-    every descent: Descent {
-      result.has(descent)
-        == (descent.end() + tower.minutes_to_move > now and any key: (Int, Text) {
-          db.history.row(key) is some(ended)
-            and ended.outcome is :cleaned
-            and ended.descent == descent
+    every ride: Span {
+      result.has(ride)
+        == (ride.end + tower.minutes_to_move > now and any key: (Int, Text) {
+          db.history.row(key) is some(ended) and free_times.time_on_the_ropes(ended) == ride
         })
     }
   }
 
   recent = db.history.all().from(now - longest_use_of_cradle).values()
-  cleaned = recent.filter(it => it.outcome is :cleaned).map(it => it.descent)
-  cleaned.filter(descent => descent.end() + tower.minutes_to_move > now)
+  recent.filter_map(ride_of).filter(ride => ride.end + tower.minutes_to_move > now)
+}
+
+// A descent that's called off once it has started has had the cradle until then.
+fn ride_of(ended: Ended) -> Span? {
+  claim result == free_times.time_on_the_ropes(ended)
+
+  planned = ended.descent.span()
+  match ended.closed_at {
+    _ if ended.outcome is :cleaned => planned
+    some(stop) if stop >= planned.start => Span { ..planned, end: min(stop, planned.end) }
+    else => none
+  }
 }
 
 // `free_times.is_free`, of the rows that the planner has gathered.
@@ -97,7 +106,7 @@ pub spec fn Planner.is_free(self, start: Minute) -> Bool {
   descent = @descent_at(start)
   @now < start <= @now + furthest_ahead
     and is_in_working_time(@tower, descent)
-    and (every other in @in_the_way { leave_time_to_move(@tower, descent.span(), other.span()) })
+    and (every other in @in_the_way { leave_time_to_move(@tower, descent.span(), other) })
     and not @reserved.clash_with(descent, @now)
 }
 
@@ -159,7 +168,7 @@ pub fn Planner.obstacle(self, start: Minute) -> Obstacle? {
   if start > @now + furthest_ahead { return :too_far_ahead }
   descent = @descent_at(start)
   if working_day_obstacle(@tower, descent) is some(obstacle) { return obstacle }
-  if @in_the_way.any(other => are_too_close(descent, other, @tower.minutes_to_move)) {
+  if @in_the_way.any(other => are_too_close(descent.span(), other, @tower.minutes_to_move)) {
     return :cradle_busy
   }
 
@@ -197,6 +206,6 @@ fn midday_break(date: Date) -> Span? {
   }
 }
 
-fn are_too_close(a: Descent, b: Descent, minutes_to_move: Int) -> Bool {
-  a.start < b.end() + minutes_to_move and b.start < a.end() + minutes_to_move
+fn are_too_close(a: Span, b: Span, minutes_to_move: Int) -> Bool {
+  a.start < b.end + minutes_to_move and b.start < a.end + minutes_to_move
 }
