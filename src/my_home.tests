@@ -1,6 +1,6 @@
 import calls { Seen }
 import test_tabs { css }
-import server/scenarios { TestClient, becomes_true, wait }
+import server/scenarios { TestClient, becomes_true, host, wait }
 import ./apartments
 import ./descents
 import ./main { play }
@@ -41,6 +41,18 @@ test "a visit shows while it's due, and goes when it's over" with scenarios, tes
     expect tab.is_visible("The cradle is due outside now") and tab.is_visible("Today, 13:17–13:23")
     wait(80s)
     expect tab.is_visible("No visit is planned")
+  })
+}
+
+test "a visit still shows on a phone whose clock is fast" with scenarios, test_tabs {
+  play(() => {
+    sam = set_up_tower()
+    (ann, phone) = (moved_in(sam, "ann", "501"), host("phone"))
+    book(sam, n2, 1, 14, 0)
+    phone.move_clock(2h)
+    phone.run_function(() => {
+      expect ann.open_tab("/").texts(css(".visits h2")) == ["Today, 14:30–14:36"]
+    })
   })
 }
 
