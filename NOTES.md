@@ -26,7 +26,7 @@
 | An admin | What a supervisor sees | What a supervisor does, and gives out roles |
 
 ## Other rules
-- Every date and time is Dubai's, wherever the reader is.
+- Every date and time is Dubai's, wherever the reader is. The page goes by the server's clock, which it asks when it opens and then each minute.
 - Floors count from 1. A strip is named by its side and its place on that side, counting clockwise as seen from above, such as N1.
 - Times include their start and not their end, so hours that end at 09:00 don't clash with a cradle that arrives at 09:00.
 - Private hours are for one day, or repeat on chosen weekdays. If they end at or before the time that they start, they run into the next day.

@@ -10,6 +10,7 @@ import ./my_hours
 import ./people
 import ./reset
 import ./residents
+import ./server_clock
 import ./setup
 import ./state { database }
 import ./strips
@@ -31,6 +32,7 @@ pub fn add(edit router: backend.Router) {
   people.add_routes(edit router)
   reset.add_routes(edit router)
   residents.add_routes(edit router)
+  server_clock.add_routes(edit router)
   setup.add_routes(edit router)
   strips.add_routes(edit router)
   backend.add_sign_out(edit router, database)

@@ -34,7 +34,23 @@ test "every screen says the same, however wrong the device's clock is" with scen
 
     expected = screens(sam, ann, "right")
     device = host("device")
-    device.move_clock(each(-9000h, -4h, 20m, 12h, 9000h))
+
+    // A simulated browser that's over 30 days slow drops the session's cookie.
+    device.move_clock(each(-700h, -4h, 20m, 12h, 9000h))
     device.run_function(() => { expect screens(sam, ann, "wrong") == expected })
+  })
+}
+
+test "a page that's open recovers when the device's clock is set wrong" with scenarios, test_tabs {
+  play(() => {
+    sam = set_up_tower()
+    (ann, phone) = (moved_in(sam, "ann", "501"), host("phone"))
+    book(sam, n2, 1, 14, 0)
+    phone.run_function(() => {
+      tab = ann.open_tab("/")
+      phone.move_clock(2h)
+      wait(65s)
+      expect tab.texts(css(".visits h2")) == ["Today, 14:30–14:36"]
+    })
   })
 }
