@@ -1,5 +1,5 @@
 import test_tabs { css }
-import server/scenarios { becomes_true }
+import server/scenarios { becomes_true, wait }
 import ./account { joined }
 import ./main { play }
 import ./people { id_of, invited }
@@ -80,5 +80,18 @@ test "a supervisor answers requests, and moves people in and out" with scenarios
     tab.click("Move out")
     tab.click("Move them out")
     expect tab.texts(css("tbody td:nth-child(2)")) == ["", "", "501"]
+  })
+}
+
+test "a newcomer isn't moved into a number that they've just corrected" with scenarios, test_tabs {
+  play(() => {
+    (sam, ann) = (set_up_tower(), joined("ann"))
+    ann.send(Server.residents.ask_to_move_in("802"))
+    tab = sam.open_tab("/people")
+    tab.set_network(:late_request(1s))
+    tab.click("Confirm ann@example.com")
+    ann.send(Server.residents.ask_to_move_in("501"))
+    wait(10s)
+    expect ann.send(Server.my_home.standing()) is :newcomer(some("501"))
   })
 }
