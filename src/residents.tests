@@ -1,9 +1,11 @@
+import calls { Edit }
 import test_tabs { css }
 import server/scenarios { becomes_true, wait }
+import ../share/apartment { Apartment }
 import ./account { joined }
 import ./main { play }
 import ./people { id_of, invited }
-import ./samples { apartment_id, corner_501, move_out, moved_in, set_up_tower }
+import ./samples { apartment_id, corner_501, flat_802, move_out, moved_in, set_up_tower }
 import ./apartments
 import ./my_home
 
@@ -93,5 +95,49 @@ test "a newcomer isn't moved into a number that they've just corrected" with sce
     ann.send(Server.residents.ask_to_move_in("501"))
     wait(10s)
     expect ann.send(Server.my_home.standing()) is :newcomer(some("501"))
+  })
+}
+
+type Meanwhile = corrected | declined | renumbered
+
+test "no answer is saved for a request that has changed since it was shown"
+    with scenarios, test_tabs {
+  set_time_limit(2m)
+  play(() => {
+    (sam, ann) = (set_up_tower(), joined("ann"))
+    ann.send(Server.residents.ask_to_move_in("802"))
+    (tab, colleague) = (sam.open_tab("/people"), sam.open_tab("/people", browser: "office"))
+    button = "{each("Confirm", "Decline")} ann@example.com"
+
+    // The press is either on its way, or comes just after the screen has changed.
+    (change, is_on_its_way) = each(
+      (Meanwhile.corrected, false),
+      (Meanwhile.corrected, true),
+      (Meanwhile.declined, true),
+      (Meanwhile.renumbered, true),
+    )
+
+    if is_on_its_way {
+      tab.set_network(:late_request(1500ms))
+      tab.click(button)
+    }
+
+    match change {
+      :corrected => ann.send(Server.residents.ask_to_move_in("501"))
+      :declined => colleague.click("Decline ann@example.com")
+      :renumbered => {
+        renumbering = Edit.of(flat_802, Apartment { ..flat_802, number: "803" })
+        _ = sam.send(Server.apartments.update(apartment_id(sam, "802"), renumbering))
+      }
+    }
+
+    standing = ann.send(Server.my_home.standing())
+    if not is_on_its_way {
+      expect becomes_true(15s, () => tab.has_text(css(".requests"), "they live in 501"))
+      tab.click(button)
+    }
+
+    wait(10s)
+    expect standing is :newcomer(_) and ann.send(Server.my_home.standing()) == standing
   })
 }
