@@ -109,6 +109,7 @@ const only_for_supervisors: List<Text> = [
   "/_calls/strips/*",
   "/_calls/residents/requests",
   "/_calls/residents/waiting_count",
+  "/_calls/residents/confirm",
   "/_calls/residents/decline",
   "/_calls/residents/move_in",
   "/_calls/residents/move_out",

@@ -1,6 +1,7 @@
 // Who lives where. A newcomer says which apartment is theirs, and a supervisor moves them in.
 import calls { Seen }
 import server/backend { Staff, Tx, User }
+import server/members { Members }
 import ../share/apartment { ApartmentNumber, number_key }
 import ./access
 import ./account
@@ -16,22 +17,47 @@ export mutation ask_to_move_in(user: User, edit db: State, number: ApartmentNumb
 // `apartment_id` is none if no apartment has that number.
 pub data Request { key person_id: Text, name: Text, email: Text, number: Text, apartment_id: Text? }
 
-// Anyone can give any name, so this has the address that they've shown is theirs.
 export query requests(_: Staff) -> List<Request> {
-  db = database.state()
-  db.requests.all().to_list().map(((person_id, number)) => Request {
+  (db, people) = (database.state(), database.members())
+  db.requests.all().keys().filter_map(person_id => request_of(db, people, person_id))
+}
+
+// Anyone can give any name, so this has the address that they've shown is theirs.
+fn request_of(db: State, people: Members, person_id: Str) -> Request? {
+  number = try db.requests.get(person_id)
+  Request {
     person_id,
     name: account.name_of(db, person_id),
-    email: database.members().get(person_id)?.name else "",
+    email: people.get(person_id)?.name else "",
     number,
     apartment_id: db.apartments.find(it => it.number, number_key(number)).map(found => found.0),
-  })
+  }
 }
 
 export query waiting_count(_: Staff, db: State) -> Int { db.requests.size() }
 
-export mutation decline(_: Staff, edit db: State, person_id: Text) { db.requests.remove(person_id) }
+// allow(mass-assignment): what was seen is only compared.
+export mutation confirm(staff: Staff, edit db: State, edit tx: Tx, seen: Seen<Request>) {
+  request = still_waiting(db, tx, seen)
+  apartment_id = request.apartment_id else fail calls.invalid("No apartment has that number.")
+  move_in(staff, edit db, edit tx, request.person_id, apartment_id)
+}
 
+// allow(mass-assignment): what was seen is only compared.
+export mutation decline(_: Staff, edit db: State, edit tx: Tx, seen: Seen<Request>) {
+  request = still_waiting(db, tx, seen)
+  db.requests.remove(request.person_id)
+}
+
+fn still_waiting(db: State, tx: Tx, seen: Seen<Request>) -> Request {
+  current = request_of(db, tx.members, seen.value.person_id)
+    else fail calls.not_found("That request has already been answered.")
+
+  seen.check_unchanged(current)
+  current
+}
+
+// The supervisor chooses the apartment, whatever the person may have asked for.
 export mutation move_in(
   staff: Staff,
   edit db: State,

@@ -18,7 +18,7 @@ test "a newcomer waits, and sees their home once a supervisor confirms it"
     expect tab.is_visible("Waiting for the supervisor to confirm that you live in 50 1.")
 
     [request] = sam.send(Server.residents.requests()) else never
-    sam.send(Server.residents.move_in(request.person_id, request.apartment_id else never))
+    sam.send(Server.residents.confirm(Seen.of(request)))
     expect becomes_true(15s, () => tab.is_visible("Apartment 501"))
     expect sam.send(Server.residents.requests()).is_empty()
   })

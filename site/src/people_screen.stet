@@ -1,4 +1,5 @@
 // The supervisor's list of accounts, and of the newcomers who are waiting to be moved in.
+import calls
 import icons { Icon }
 import extra/data_table { DataTable }
 import ../../src/account
@@ -40,6 +41,8 @@ view PeopleScreen() at "/people" in Shell {
 }
 
 view RequestRow(request: Request) {
+  live decision = calls.deciding_on(request)
+
   <li>
     <div>
       "{request.name} says they live in {request.number}"
@@ -51,14 +54,14 @@ view RequestRow(request: Request) {
     <button
       class="ghost"
       aria-label="Decline {request.email}"
-      on.click={await Server.residents.decline(request.person_id)}
+      on.click={await Server.residents.decline(@decision.seen)}
     >
       "Decline"
     </button>
-    if request.apartment_id is some(apartment_id) {
+    if request.apartment_id is not none {
       <button
         aria-label="Confirm {request.email}"
-        on.click={await Server.residents.move_in(request.person_id, apartment_id)}
+        on.click={await Server.residents.confirm(@decision.seen)}
       >
         "Confirm"
       </button>
