@@ -11,6 +11,7 @@ import re
 import subprocess
 import time
 import urllib.request
+from concurrent.futures import ThreadPoolExecutor
 from datetime import date, timedelta
 from pathlib import Path
 
@@ -71,22 +72,47 @@ def build_tower(admin):
         admin.call("apartments/add", apartment=apartment, up_to_floor=200)
 
 
-def move_residents_in(admin):
-    for i in range(RESIDENTS):
-        admin.call("people/invite", name=f"{i}", email=f"{i}@example.com", role="resident")
-    for code in wait_for_log(r"/reset#([\w.-]+)", RESIDENTS):
+def move_residents_in(admin, homes):
+    """Gives each home a resident, and returns them in the same order."""
+    invited = len(admin.call("people/list")) - 1
+    emails = [f"{invited + i}@example.com" for i in range(len(homes))]
+    for email in emails:
+        admin.call("people/invite", name=email, email=email, role="resident")
+    for code in wait_for_log(r"/reset#([\w.-]+)", invited + len(homes))[invited:]:
         Client().call("reset/set_password", code=code, password="a-password")
-    people = [person for person in admin.call("people/list") if person["role"] == "resident"]
-    for person, home in zip(people, admin.call("apartments/list")):
-        admin.call("residents/move_in", person_id=person["id"], apartment_id=home["id"])
-    return [signed_in(person["email"]) for person in people]
+    ids = {person["email"]: person["id"] for person in admin.call("people/list")}
+    for email, home in zip(emails, homes):
+        admin.call("residents/move_in", person_id=ids[email], apartment_id=home["id"])
+    return [signed_in(email) for email in emails]
 
 
-def reserve(resident, number):
-    """Reserves every morning, in hours that differ a little with `number`."""
+def every_day(start, end):
     first_day = str(date.today() - timedelta(days=1))
-    hours = {"first_day": first_day, "weekdays": WEEKDAYS, "from": f"04:{number:02}", "to": "12:00"}
-    resident.call("my_hours/reserve", hours=hours)
+    return {"first_day": first_day, "weekdays": WEEKDAYS, "from": start, "to": end}
+
+
+def reserve(resident, number, until="12:00"):
+    """Reserves every morning, in hours that differ a little with `number`."""
+    resident.call("my_hours/reserve", hours=every_day(f"04:{number:02}", until))
+
+
+def fill_every_floor(admin):
+    """Puts as many hours behind each strip as a full tower would, with one resident to a floor."""
+    apartment = {"number": "1 whole", "floor": 1, "strips": STRIPS}
+    admin.call("apartments/add", apartment=apartment, up_to_floor=200)
+    homes = [it for it in admin.call("apartments/list") if it["apartment"]["strips"] == STRIPS]
+    residents = move_residents_in(admin, homes)
+    with ThreadPoolExecutor(8) as pool:
+        list(pool.map(lambda it: [reserve(it, n, until="05:05") for n in range(49)], residents))
+    return residents
+
+
+def list_strips_with_no_free_time(admin, last_resident):
+    """The planner's worst case, since only the last hours that it looks at rule each time out."""
+    always = every_day("00:00", "00:00")
+    last_resident.call("my_hours/reserve", hours=always)
+    assert all(it.get("first_offer") is None for it in admin.call("strips/overview")["strips"])
+    last_resident.call("my_hours/release", hours=always)
 
 
 def book_every_strip(admin):
@@ -102,7 +128,13 @@ def run():
     wait_for_log("listening on", 1)
     admin = signed_in("admin@example.com")
     build_tower(admin)
-    residents = move_residents_in(admin)
+    crowd = fill_every_floor(admin)
+    list_strips_with_no_free_time(admin, crowd[-1])
+    for person in admin.call("people/list")[1:]:
+        admin.call("residents/move_out", person_id=person["id"], number=person["apartment"])
+
+    homes = [it for it in admin.call("apartments/list") if it["apartment"]["strips"] != STRIPS]
+    residents = move_residents_in(admin, homes[:RESIDENTS])
     for resident in residents:
         for number in range(49):
             reserve(resident, number)
