@@ -2,7 +2,8 @@
 """Runs the built server with the largest tower that it allows, and times its heaviest calls.
 
 That's 200 floors and 96 strips, here with 2,400 apartments, a descent booked for every strip, and
-residents who each have as many reservations as they may.
+residents who each have as many reservations as they may. So as not to need an account for every
+apartment, 200 more apartments each take up a whole floor.
 """
 
 import json
@@ -107,11 +108,13 @@ def fill_every_floor(admin):
     return residents
 
 
-def list_strips_with_no_free_time(admin, last_resident):
+def plan_with_no_free_time(admin, last_resident):
     """The planner's worst case, since only the last hours that it looks at rule each time out."""
     always = every_day("00:00", "00:00")
     last_resident.call("my_hours/reserve", hours=always)
     assert all(it.get("first_offer") is None for it in admin.call("strips/overview")["strips"])
+    week = admin.call("strips/week", strip="N1")
+    assert all(slot.get("obstacle") for day in week for slot in day["slots"])
     last_resident.call("my_hours/release", hours=always)
 
 
@@ -128,20 +131,19 @@ def run():
     wait_for_log("listening on", 1)
     admin = signed_in("admin@example.com")
     build_tower(admin)
-    crowd = fill_every_floor(admin)
-    list_strips_with_no_free_time(admin, crowd[-1])
-    for person in admin.call("people/list")[1:]:
-        admin.call("residents/move_out", person_id=person["id"], number=person["apartment"])
-
-    homes = [it for it in admin.call("apartments/list") if it["apartment"]["strips"] != STRIPS]
-    residents = move_residents_in(admin, homes[:RESIDENTS])
+    residents = move_residents_in(admin, admin.call("apartments/list")[:RESIDENTS])
     for resident in residents:
         for number in range(49):
             reserve(resident, number)
+    crowd = fill_every_floor(admin)
+    plan_with_no_free_time(admin, crowd[-1])
     assert len(admin.call("strips/overview")["strips"]) == 96
 
     book_every_strip(admin)
     reserve(residents[0], 49)
+    home = admin.call("apartments/list")[0]
+    change = {"was": home["apartment"], "now": home["apartment"] | {"number": "Lobby"}}
+    admin.call("apartments/update", id=home["id"], change=change)
     visits = residents[0].call("my_home/standing")["resident"]["visits"]
     assert len(visits) == 8 and all(visit["span"]["start"] % 1440 >= 720 for visit in visits)
 
