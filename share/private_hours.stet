@@ -53,11 +53,35 @@ pub spec fn PrivateHours.cover(self, minute: Int) -> Bool {
 }
 
 // The stretch that begins on this day. It's empty if none does.
-pub fn PrivateHours.span_on(self, day: Int) -> Span {
+fn PrivateHours.span_on(self, day: Int) -> Span {
   midnight = day * minutes_per_day
   if not @begin_on(day) { return Span { start: midnight, end: midnight } }
   (from, to) = (clock.since_midnight(@from), clock.since_midnight(@to))
   Span { start: midnight + from, end: midnight + if from < to { to } else { to + minutes_per_day } }
+}
+
+// The stretches of these hours that fall on this day, including any from the night before.
+pub fn spans_touching(reserved: [PrivateHours], day: Int) -> List<Span> {
+  claim every minute: Int {
+    if clock.day_of(minute) == day {
+      (any span in result { span.has(minute) }) == any hours in reserved { hours.cover(minute) }
+    }
+  }
+
+  var spans = List<Span>()
+  for done, hours in reserved {
+    invariant every minute: Int {
+      if clock.day_of(minute) == day {
+        (any span in spans { span.has(minute) }) == any it in reserved[..done] { it.cover(minute) }
+      }
+    }
+
+    (night_before, own) = (hours.span_on(day - 1), hours.span_on(day))
+    if night_before.end > day * minutes_per_day { spans.push(night_before) }
+    if own.end > own.start { spans.push(own) }
+  }
+
+  spans
 }
 
 // Whether they cover no minute from `now` on.

@@ -1,5 +1,5 @@
 // When a descent of one strip can start. The times that are offered and the check on a booking both
-// come from `Planner.obstacle`, so they agree.
+// come from `Planner.obstacle_given`, so they agree.
 import time { Date }
 import ../share/clock
 import ../share/clock { Minute, Span, minutes_per_day }
@@ -25,6 +25,7 @@ pub type Planner {
   in_the_way: List<Span>,  // when other descents have the cradle
   reserved: privacy.Reserved,
 }
+  claim @reserved.strip == @strip
 
 pub fn Planner.new(db: State, tower: Tower, strip: Strip, now: Minute) -> Planner {
   claim result.tower == tower and result.strip == strip and result.now == now
@@ -124,6 +125,7 @@ pub fn Planner.slots_on(self, date: Date) -> List<Slot> {
   first =
     clock.at(date, @tower.work_starts).ceil_div(minutes_between_offers) * minutes_between_offers
   last = clock.at(date, @tower.work_ends) - @tower.descent_minutes()
+  private = @reserved.on(date.day_number())
   var slots = List<Slot>()
   for start in first..=last by minutes_between_offers {
     invariant every earlier: Minute {
@@ -131,7 +133,7 @@ pub fn Planner.slots_on(self, date: Date) -> List<Slot> {
         == (first <= earlier < start and earlier % 15 == 0 and @is_free(earlier))
     }
 
-    slots.push(Slot { start, obstacle: @obstacle(start) })
+    slots.push(Slot { start, obstacle: @obstacle_given(private, start) })
   }
 
   slots
@@ -159,9 +161,20 @@ pub fn Planner.first_offer(self, days: Int) -> Minute? {
   none
 }
 
-// Why a descent can't start then, or none if it can. Private hours come last, so that they're only
-// given away where they make a difference.
+// Why a descent can't start then, or none if it can.
 pub fn Planner.obstacle(self, start: Minute) -> Obstacle? {
+  claim (result is none) == @is_free(start)
+
+  @obstacle_given(@reserved.on(clock.day_of(start)), start)
+}
+
+// Private hours come last, so that they're only given away where they make a difference.
+fn Planner.obstacle_given(self, private: privacy.ReservedDay, start: Minute) -> Obstacle? {
+  spec day = clock.day_of(start)
+  proved require if privacy.is_ahead_on(@descent_at(start), day, @now) {
+    private.rules_out(@descent_at(start)) == @reserved.clash_with(@descent_at(start), @now)
+  }
+
   claim (result is none) == @is_free(start)
 
   if start <= @now { return :passed }
@@ -172,7 +185,7 @@ pub fn Planner.obstacle(self, start: Minute) -> Obstacle? {
     return :cradle_busy
   }
 
-  if @reserved.rule_out(descent, @now) { return :private_hours }
+  if private.rules_out(descent) { return :private_hours }
   none
 }
 

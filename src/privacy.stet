@@ -3,9 +3,11 @@
 import server/private_rows
 import server/private_rows { Private }
 import ../share/apartment { Apartment }
+import ../share/clock
+import ../share/clock { Span }
 import ../share/descent { Descent }
-import ../share/private_hours { PrivateHours, clash, intrudes }
-import ../share/tower { Strip }
+import ../share/private_hours { PrivateHours, clash, intrudes, spans_touching }
+import ../share/tower { Floor, Strip }
 import ./state { State }
 
 // The brief's main rule. From `now` on, there's no minute at which a booked descent is outside a
@@ -69,13 +71,15 @@ spec fn Reservation.clashes_with(self, descent: Descent, now: Int) -> Bool {
 }
 
 // The private hours behind one strip, gathered once so that many starting times can be tried.
-pub type Reserved { reservations: List<Reservation> }
+pub type Reserved { pub readonly strip: Strip, reservations: List<Reservation> }
+  claim every it in @reservations { it.home.strips.has(@strip) }
 
 pub spec fn Reserved.clash_with(self, descent: Descent, now: Int) -> Bool {
   any it in @reservations { it.clashes_with(descent, now) }
 }
 
 pub fn Reserved.new(db: State, strip: Strip) -> Reserved {
+  claim result.strip == strip
   claim every descent: Descent, now: Int {
     if descent.strip == strip {
       result.clash_with(descent, now) == disturbs(db, descent, now)
@@ -85,6 +89,7 @@ pub fn Reserved.new(db: State, strip: Strip) -> Reserved {
   var reservations = List<Reservation>()
   keys = db.private_hours.all().keys()
   for done, key in keys {
+    invariant every it in reservations { it.home.strips.has(strip) }
     invariant every descent: Descent, now: Int {
       if descent.strip == strip {
         (any it in reservations { it.clashes_with(descent, now) })
@@ -95,10 +100,11 @@ pub fn Reserved.new(db: State, strip: Strip) -> Reserved {
     if reservation_on(db, strip, key) is some(found) { reservations.push(found) }
   }
 
-  Reserved { reservations }
+  Reserved { strip, reservations }
 }
 
 fn reservation_on(db: State, strip: Strip, key: (Text, Text)) -> Reservation? {
+  claim if result is some(found) { found.home.strips.has(strip) }
   claim every descent: Descent, now: Int {
     if descent.strip == strip {
       (result is some(found) and found.clashes_with(descent, now))
@@ -111,7 +117,7 @@ fn reservation_on(db: State, strip: Strip, key: (Text, Text)) -> Reservation? {
   Reservation { home, hours: hours_in(try db.private_hours.get(key)) }
 }
 
-pub fn Reserved.rule_out(self, descent: Descent, now: Int) -> Bool {
+fn Reserved.rule_out(self, descent: Descent, now: Int) -> Bool {
   claim result == @clash_with(descent, now)
 
   @reservations.any(it => it.hours.any(hours => intrudes(descent, it.home, hours, now)))
@@ -121,6 +127,56 @@ pub fn would_intrude(db: State, descent: Descent, now: Int) -> Bool {
   claim result == disturbs(db, descent, now)
 
   Reserved(db, descent.strip).rule_out(descent, now)
+}
+
+// One resident's floor, and the stretches of their hours that fall on one day.
+data PrivateFloor { floor: Floor, spans: List<Span> }
+
+fn PrivateFloor.is_passed_by(self, descent: Descent) -> Bool {
+  claim result == any minute: Int {
+    descent.floor_at(minute) == @floor and any span in @spans { span.has(minute) }
+  }
+
+  if @floor > descent.floors { return false }
+  pass = descent.pass(@floor)
+  prove every span in @spans {
+    if span.overlaps(pass) { descent.floor_at(max(span.start, pass.start)) == @floor }
+  }
+
+  @spans.any(span => span.overlaps(pass))
+}
+
+// Whether all of it is on this day, and still to come.
+pub spec fn is_ahead_on(descent: Descent, day: Int, now: Int) -> Bool {
+  now <= descent.start and clock.day_of(descent.start) == day == clock.day_of(descent.end() - 1)
+}
+
+fn Reservation.on(self, day: Int) -> PrivateFloor {
+  claim every descent: Descent, now: Int {
+    if @home.strips.has(descent.strip) and is_ahead_on(descent, day, now) {
+      result.is_passed_by(descent) == @clashes_with(descent, now)
+    }
+  }
+
+  PrivateFloor { floor: @home.floor, spans: spans_touching(@hours, day) }
+}
+
+// One day of a strip's private hours. The calendar is slow to consult, so that's done once for the
+// day, and not for each starting time.
+pub type ReservedDay { floors: List<PrivateFloor> }
+
+pub fn Reserved.on(self, day: Int) -> ReservedDay {
+  claim every descent: Descent, now: Int {
+    if descent.strip == @strip and is_ahead_on(descent, day, now) {
+      result.rules_out(descent) == @clash_with(descent, now)
+    }
+  }
+
+  ReservedDay { floors: @reservations.map(it => it.on(day)) }
+}
+
+pub fn ReservedDay.rules_out(self, descent: Descent) -> Bool {
+  @floors.any(it => it.is_passed_by(descent))
 }
 
 // A booked descent that breaks the rule, if there is one.

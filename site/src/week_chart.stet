@@ -1,7 +1,7 @@
 // A resident's next seven days, with their private hours and the cradle's visits on one scale.
 import ../../share/clock
 import ../../share/clock { Span, minutes_per_day }
-import ../../share/private_hours { PrivateHours }
+import ../../share/private_hours { PrivateHours, spans_touching }
 import ../../share/wording
 import ../../src/my_home { Visit }
 import ./tower_clock
@@ -40,13 +40,10 @@ pub view WeekChart(visits: List<Visit>, reserved: List<PrivateHours>) {
 // The parts of the hours that fall on this day, including the end of the night before.
 fn private_spans(reserved: [PrivateHours], day: Int) -> List<Span> {
   whole_day = Span { start: day * minutes_per_day, end: (day + 1) * minutes_per_day }
-  reserved
-    .flat_map(hours => [hours.span_on(day - 1), hours.span_on(day)])
-    .filter(span => span.overlaps(whole_day))
-    .map(span => Span {
-      start: max(span.start, whole_day.start),
-      end: min(span.end, whole_day.end),
-    })
+  spans_touching(reserved, day).map(span => Span {
+    start: max(span.start, whole_day.start),
+    end: min(span.end, whole_day.end),
+  })
 }
 
 view Bar(span: Span, day: Int, label: Str, ...span) {
