@@ -81,6 +81,15 @@ test "a supervisor sees which times are free, and when one would pass each floor
   })
 }
 
+test "the midday break is named on the screen, and not only under the mouse"
+    with scenarios, test_tabs {
+  play(() => {
+    tab = set_up_tower().open_tab("/strips/N1?from=2027-07-01")
+    expect tab.is_disabled("12:00")
+    expect tab.is_visible("11:45 to 14:45: That descent would run into the summer's midday break.")
+  })
+}
+
 test "a booking that's overtaken by private hours is refused, and says why"
     with scenarios, test_tabs {
   play(() => {
