@@ -90,6 +90,23 @@ test "the midday break is named on the screen, and not only under the mouse"
   })
 }
 
+test "every reason that a crossed-out time gives the mouse is written out too"
+    with scenarios, test_tabs {
+  play(() => {
+    sam = set_up_tower()
+
+    // Today, a Saturday, a summer's day, and the last day that can be booked.
+    day = Date.parse(each("2027-03-01", "2027-03-06", "2027-07-01", "2028-03-01")) else never
+    tab = sam.open_tab("/strips/N1?from={day}")
+    tab.click(css(".day strong", text: wording.day_of_month(day)))
+    crossed_out = tab.texts(css(".slot.closed"))
+    expect not crossed_out.is_empty()
+    for time in crossed_out {
+      expect tab.has_text(css(".picker"), tab.attribute(time, "title") else never)
+    }
+  })
+}
+
 test "a booking that's overtaken by private hours is refused, and says why"
     with scenarios, test_tabs {
   play(() => {
