@@ -4,13 +4,17 @@ import time { Date }
 import widgets/tabs
 import ../../share/clock
 import ../../share/clock { Minute }
-import ../../share/slot { Slot }
+import ../../share/slot { Obstacle, Slot }
 import ../../share/wording
 import ../../src/strips { Day }
 import ./tower_clock
 
 // A time may have passed since the server offered it.
-fn is_offered(slot: Slot, now: Int) -> Bool { slot.obstacle is none and slot.start > now }
+fn obstacle_of(slot: Slot, now: Int) -> Obstacle? {
+  if slot.start <= now { :passed } else { slot.obstacle }
+}
+
+fn is_offered(slot: Slot, now: Int) -> Bool { obstacle_of(slot, now) is none }
 
 pub fn is_on_offer(week: [Day], start: Int, now: Int) -> Bool {
   week.any(day => day.slots.any(slot => slot.start == start and is_offered(slot, now)))
@@ -24,8 +28,7 @@ table Look      | label: Str {
 }
 
 fn look_of(slot: Slot, now: Int) -> Look {
-  match slot.obstacle {
-    _ if slot.start <= now => :closed
+  match obstacle_of(slot, now) {
     none => :free
     some(:private_hours) => :private_hours
     some(:cradle_busy) => :cradle_busy
@@ -88,12 +91,28 @@ pub view StartPicker(week: List<Day>, edit from: Date?, edit start: Minute?) {
         />
       }
     </tabs.Panel>
+    <ClosedTimes slots={@shown.slots}/>
     <ul class="legend">
       for look in Look.all {
         <li><span class="swatch {look.name}"></span>{look.label}</li>
       }
     </ul>
   </div>
+}
+
+// Why times are crossed out. The legend explains the others.
+view ClosedTimes(slots: List<Slot>) {
+  live closed = slots.filter(slot => look_of(slot, tower_clock.now) is :closed)
+
+  for obstacle in Obstacle.all {
+    starts = @closed.filter(it => obstacle_of(it, tower_clock.now) == obstacle).map(it => it.start)
+    first = starts.first() else continue
+    last = starts.last() else continue
+    <p class="muted">
+      if first < last { "{wording.time_at(first)} to " }
+      "{wording.time_at(last)}: {obstacle.explanation()}"
+    </p>
+  }
 }
 
 view DaySummary(day: Day) {
@@ -124,7 +143,7 @@ view SlotButton(slot: Slot, is_chosen: Bool, on.choose) {
     class="plain slot {@look.name}"
     aria-pressed={is_chosen}
     disabled={@look is not :free}
-    title={slot.obstacle?.explanation()}
+    title={obstacle_of(slot, tower_clock.now)?.explanation()}
     on.click={on.choose()}
   >
     match @look {
