@@ -31,6 +31,7 @@ test "an apartment that can't be right is refused, with the reason" with scenari
     _ = sam.send(Server.apartments.add(home, none))
     mistakes: List<(Apartment, Floor?, Text)> = [
       (Apartment { ..home, number: "phA" }, none, "There's already an apartment phA."),
+      (Apartment { ..home, number: "PH\u{a0}a" }, none, "There's already an apartment PH\u{a0}a."),
       (Apartment { ..home, number: "901" }, 11, "The tower has only 10 floors."),
       (Apartment { ..home, number: "901" }, 8, "Enter a floor above the apartment's own."),
       (
