@@ -20,4 +20,4 @@ pub fn Apartment.is_on(self, tower: Tower) -> Bool {
 pub fn Apartment.is_corner(self) -> Bool { @strips.any(strip => strip.side != @strips[0].side) }
 
 // Numbers that have the same key name the same apartment, as "12 a" and "12A" do.
-pub fn number_key(number: Str) -> Text { unicode.name_key(number).replace(" ", "") }
+pub fn number_key(number: Str) -> Text { unicode.words(unicode.name_key(number)).join("") }
