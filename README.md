@@ -19,8 +19,8 @@ To check a change, run `stet prove --thorough` and `stet test --thorough --scrip
 
 These hold for every mutation, including any that's added later (src/state.stet):
 - No booked descent has the cradle outside a home, on any of its strips, at a minute that its private hours cover, from the present on. An edit to an apartment keeps this by testing its own result, so there the rule is checked on every call.
-- A descent is only booked when nothing is in its way (src/free_times.stet). It starts within the next year, passes every floor at the tower's pace, fits a working day, keeps the midday break, and leaves time to move the cradle. The cradle is never booked for two strips at once.
-- A booked descent is kept under its own strip's name, and no two strips share a name, so a strip has at most one. It can't stop being booked without going into the history.
+- A descent is only booked when nothing is in its way (src/free_times.stet). It starts within the next year, passes every floor at the tower's pace, fits a working day, keeps the midday break, and leaves time to move the cradle, even from a descent that was called off under way. A later change to the tower's figures doesn't move it. The cradle is never booked for two strips at once.
+- A booked descent is kept under its own strip's name, and no two strips share a name, so a strip has at most one. It can't stop being booked without a new row in the history, which says when that was.
 - Only supervisors and admins change the tower, apartments, who lives in them, descents and cleanings.
 - Your private hours only change when you reserve or release some, or are moved out.
 - Every apartment's windows are on the tower, and every resident's apartment exists.
@@ -36,11 +36,11 @@ These hold for a supervisor's calls:
 - A descent can be called off whenever it's booked, and signed off exactly when it has ended. Signing off makes its day the strip's last cleaning, unless a later one is recorded.
 - The list of strips has every strip of the tower with its saved date, longest-neglected first.
 
-The compiler also checks that only two functions can look inside saved hours. One reads your own. A call can only reach the other, which is behind every planner and every answer about whether a descent would intrude, through two functions that are proved to refuse anyone who lives in the tower. The rules that check each change use it too (src/main.stet).
+The compiler also checks that only two functions can look inside saved hours. One reads your own. A call can only reach the other, which is behind every planner and every answer about whether a descent would intrude, through two functions that are proved to refuse any account that lives in the tower. Supervisors can still work out a home's hours from those answers. The rules that check each change use it too (src/main.stet).
 
 ### Where the proofs stop
 - They're about calls that return or are refused, and not ones that panic. They rely on sign-in naming the right caller, and on Stet's store saving each change whole, one at a time.
-- They take it that the server's clock doesn't go back. If it runs fast, hours may be deleted before they're really over.
+- They take it that the server's clock doesn't go back. If it runs fast, hours may be deleted before they're really over, or accepted though a descent will pass in them.
 - They start from a new server. Rows that another release saved are tested at a start, by `State.invariants`, which doesn't include the main rule.
 - They end at the server's reply, so nothing on the page is proved.
 
@@ -57,6 +57,9 @@ The compiler also checks that only two functions can look inside saved hours. On
 - Telling residents of a visit that was moved or called off, and the order of their hours.
 - That when calls arrive together, they're answered as if one came first. The simulated races try a dozen or so orders each.
 - That no other route tells a neighbor about private hours, and that a supervisor can't also be a resident.
+- That a newcomer's request is only answered as the supervisor saw it.
+- That the screens go by the server's clock. Until it first answers, they use the device's.
+- Speed. With 10,000 reservations behind every strip and no free time, the list of strips takes under a second.
 - Accounts, lost replies, crashes, and everything on the page.
 
 A search also sends generated calls to each route, looking for a panic or a broken rule. It can't follow a mailed code, so only scenes test choosing a password by a link.
