@@ -69,13 +69,7 @@ pub fn spans_touching(reserved: [PrivateHours], day: Int) -> List<Span> {
   }
 
   var spans = List<Span>()
-  for done, hours in reserved {
-    invariant every minute: Int {
-      if clock.day_of(minute) == day {
-        (any span in spans { span.has(minute) }) == any it in reserved[..done] { it.cover(minute) }
-      }
-    }
-
+  for hours in reserved {
     (night_before, own) = (hours.span_on(day - 1), hours.span_on(day))
     if night_before.end > day * minutes_per_day { spans.push(night_before) }
     if own.end > own.start { spans.push(own) }

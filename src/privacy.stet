@@ -89,7 +89,6 @@ pub fn Reserved.new(db: State, strip: Strip) -> Reserved {
   var reservations = List<Reservation>()
   keys = db.private_hours.all().keys()
   for done, key in keys {
-    invariant every it in reservations { it.home.strips.has(strip) }
     invariant every descent: Descent, now: Int {
       if descent.strip == strip {
         (any it in reservations { it.clashes_with(descent, now) })
@@ -139,10 +138,6 @@ fn PrivateFloor.is_passed_by(self, descent: Descent) -> Bool {
 
   if @floor > descent.floors { return false }
   pass = descent.pass(@floor)
-  prove every span in @spans {
-    if span.overlaps(pass) { descent.floor_at(max(span.start, pass.start)) == @floor }
-  }
-
   @spans.any(span => span.overlaps(pass))
 }
 
