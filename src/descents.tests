@@ -222,7 +222,7 @@ test "the cradle needs time to move from a descent that's called off under way" 
   play(() => {
     sam = set_up_tower()
     book(sam, n1, 1, 13, 15)
-    wait(45m)
+    wait(44m + 50s)
     sam.send(Server.descents.call_off(Seen.of(descent_on(n1, 1, 13, 15)), "The winch jammed"))
     expect book(sam, s1, 1, 13, 59) fails e and e.message.starts_with("The cradle is needed")
     expect book(sam, s1, 1, 14, 14) fails e and e.message.starts_with("The cradle is needed")
@@ -231,6 +231,18 @@ test "the cradle needs time to move from a descent that's called off under way" 
     book(sam, s1, 1, 14, 15)
     sam.send(Server.descents.call_off(Seen.of(descent_on(s1, 1, 14, 15)), "Wrong strip"))
     book(sam, e1, 1, 14, 15)
+  })
+}
+
+test "a descent that's called off in its first minute has had the cradle for that minute"
+    with scenarios {
+  play(() => {
+    sam = set_up_tower()
+    book(sam, n1, 1, 13, 15)
+    wait(15m + 50s)
+    sam.send(Server.descents.call_off(Seen.of(descent_on(n1, 1, 13, 15)), "High wind"))
+    expect book(sam, s1, 1, 13, 45) fails e and e.message.starts_with("The cradle is needed")
+    book(sam, s1, 1, 13, 46)
   })
 }
 

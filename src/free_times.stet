@@ -62,11 +62,12 @@ pub spec fn has_the_cradle(db: State, tower: Tower, descent: Descent) -> Bool {
 }
 
 // Whatever became of a descent, the cradle was out for as much of it as passed while it was booked.
+// That includes the minute in which it was closed.
 pub spec fn time_on_the_ropes(ended: Ended) -> Span? {
   (start, end) = (ended.descent.start, ended.descent.end())
   if ended.outcome is :cleaned { return Span { start, end } }
   closed_at = ended.closed_at else return none
-  if closed_at < start { none } else { Span { start, end: min(closed_at, end) } }
+  if closed_at < start { none } else { Span { start, end: min(closed_at + 1, end) } }
 }
 
 pub spec fn leave_time_to_move(tower: Tower, one: Span, other: Span) -> Bool {

@@ -125,7 +125,7 @@ fn busy_minutes(world: World) -> Set<Int> {
       none if descent.strip == n2 => continue
       none | some(:cleaned) => planned
       _ if closed_at < descent.start => continue
-      else => min(planned, closed_at - descent.start)
+      else => min(planned, closed_at - descent.start + 1)
     }
 
     (start, move) = (descent.start - midnight_of(world.date), world.tower.minutes_to_move)

@@ -90,14 +90,14 @@ fn still_moving_from(db: State, tower: Tower, now: Minute) -> List<Span> {
   recent.filter_map(ride_of).filter(ride => ride.end + tower.minutes_to_move > now)
 }
 
-// A descent that's called off once it has started has had the cradle until then.
+// A descent that's called off once it has started has had the cradle through that minute.
 fn ride_of(ended: Ended) -> Span? {
   claim result == free_times.time_on_the_ropes(ended)
 
   planned = ended.descent.span()
   match ended.closed_at {
     _ if ended.outcome is :cleaned => planned
-    some(stop) if stop >= planned.start => Span { ..planned, end: min(stop, planned.end) }
+    some(stop) if stop >= planned.start => Span { ..planned, end: min(stop + 1, planned.end) }
     else => none
   }
 }
