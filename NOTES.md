@@ -1,12 +1,8 @@
 # Notes
 
 ## Open questions
-- **May a resident keep the cradle away for good?** The brief sets no limit on private hours, so there's none on their length. Someone who reserves every working hour stops their whole strip from being cleaned, and the supervisor only sees that there's no time to start. Disabling their account doesn't end their hours.
-- **May supervisors see private hours?** The brief only hides them from neighbors. Here supervisors aren't shown them either. They do see which starting times are ruled out. By recording an apartment on a strip of its own for a moment, they can read off any home's hours, and nobody is told. A supervisor's account can't also be a resident's, but nothing stops a neighbor from having one of each. The alternative is to limit or record edits to a home that's lived in.
 - **Should a booked descent follow a change to the tower?** It keeps its times, and the Tower screen only says so beside the pace. If a floor turns out to take twice as long, the real cradle passes homes at times that were never checked against their private hours. A descent also stays in the midday break if that's turned on later, and stays close to the next if the move gets longer. The alternative is to refuse the change until those descents are called off, as for the number of floors.
 - **Should a resident be told when a supervisor ends their hours?** Moving someone out and in again, as to correct their apartment, deletes all their hours. They only find out by looking at their list.
-- **May a descent pause for the midday break?** It can't now. So if it's longer than both the morning and the afternoon, as 80 floors at 5 minutes is from 06:00, no time is offered from 15 June to 15 September.
-- **Does the cradle pass the windows on its way back up?** Only the way down is planned round private hours. If it's hoisted up the same strip, that should be too.
 - **What should happen after the server's clock has run fast?** Hours that are reserved meanwhile can clash with a descent that only seemed to be past. Once the clock is right, everyone's reservations and bookings fail until that descent is called off or has passed, and nothing says which it is. The alternative is to refuse only new clashes, and show the supervisor the old ones.
 
 ## Rules that must always hold
@@ -33,8 +29,11 @@
 ## Other rules
 - Every date and time is Dubai's, wherever the reader is. The page goes by the server's clock, which it asks when it opens and then each minute.
 - Floors count from 1. A strip is named by its side and its place on that side, counting clockwise as seen from above, such as N1.
+- Only the way down is planned, since the cradle goes back up empty.
 - Times include their start and not their end, so hours that end at 09:00 don't clash with a cradle that arrives at 09:00.
 - Private hours are for one day, or repeat on chosen weekdays. If they end at or before the time that they start, they run into the next day.
+- Private hours have no limit on their length, so one resident can keep the cradle off a strip. A disabled account's hours last until it's moved out.
+- Supervisors aren't shown private hours, but are trusted. They see which starting times aren't free and their edits to a home aren't limited, so they could work its hours out. The resident's screen says so.
 - Reserving the same hours twice changes nothing, and hours that are wholly past are refused.
 - Private hours that clash with a booked descent are refused whole, even if they repeat and only one day clashes. The refusal says when the cradle comes.
 - Only what's still to come can clash. A cradle that has already gone by stops nothing.
@@ -44,7 +43,7 @@
 - People who share a home each have their own private hours, up to 50, and don't see each other's.
 - Strips that have never been cleaned come first, and then the rest by the day of their last cleaning. Ties go north, east, south, west, and then by number.
 - Starting times are offered on the quarter hour, up to a year ahead. A descent has to fit in a working day, and leave time to move the cradle before and after any other. One that's called off after its start counts as having had the cradle until then. The server also accepts a free minute between quarter hours, if a call asks for one.
-- From 15 June to 15 September, no descent runs between 12:30 and 15:00, which is the UAE's midday break. A supervisor can turn that off.
+- From 15 June to 15 September, no descent runs between 12:30 and 15:00, which is the UAE's midday break. A supervisor can turn that off. A descent doesn't pause for the break, so one that's too long for either side of it gets no time all summer.
 - A strip has one booked descent at a time. It can be moved until it starts, called off at any time, and signed off as cleaned once it has ended.
 - A booked descent keeps its times if the pace, the time to move, the working hours or the midday break change. The number of floors can't change while any is booked.
 - An apartment can't be given other windows if a booked descent would pass those in its private hours, and can't be removed while anyone lives in it.
