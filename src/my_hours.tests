@@ -2,7 +2,7 @@ import tasks
 import test_tabs { BrowserTab, css }
 import time { Date }
 import server/scenarios { becomes_true, kill, power_loss, start, wait }
-import ../share/clock { clock_time }
+import ../share/clock { Weekday, clock_time }
 import ./account { joined }
 import ./main { play }
 import ./people { id_of }
@@ -84,6 +84,17 @@ test "hours last through a restart, and end when their resident moves out" with 
   })
 }
 
+test "a disabled account's hours last until it's moved out, however long they are" with scenarios {
+  play(() => {
+    sam = set_up_tower()
+    moved_in(sam, "ann", "501").send(Server.my_hours.reserve(every_week(Weekday.all, 0, 0)))
+    sam.send(Server.people.set_disabled(id_of(sam, "ann"), true))
+    expect book(sam, e1, 3, 9, 0) fails e and e.message.contains("during its private hours")
+    move_out(sam, "ann", "501")
+    book(sam, e1, 3, 9, 0)
+  })
+}
+
 test "hours that are reserved and released at the same time don't undo each other" with scenarios {
   play(() => {
     sam = set_up_tower()
@@ -119,6 +130,16 @@ test "hours that were accepted outlast any fault, and so do the earlier ones" wi
 
 fn fill_in(tab: BrowserTab, fields: [(Str, Str)]) {
   for (label, text) in fields { tab.type(label, text) }
+}
+
+test "a resident is told that supervisors could work their hours out" with scenarios, test_tabs {
+  play(() => {
+    expect moved_in(set_up_tower(), "ann", "501")
+      .open_tab("/")
+      .is_visible(
+        "Only you are shown these. Supervisors see which starting times aren't free, and could work your hours out from that."
+      )
+  })
 }
 
 test "a resident reserves a night and a weekly morning, and releases one"

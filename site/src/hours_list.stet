@@ -11,7 +11,7 @@ pub view HoursList(reserved: List<PrivateHours>) {
   <div class="card stack">
     <h2>"Your private hours"</h2>
     <p class="muted">
-      "Only you are shown these. The supervisor just sees which starting times aren't free."
+      "Only you are shown these. Supervisors see which starting times aren't free, and could work your hours out from that."
     </p>
     if reserved.is_empty() { <p class="empty">"You haven't reserved any."</p> }
     <ul class="list hours">
