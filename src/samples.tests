@@ -3,7 +3,7 @@ import calls { Edit, Seen }
 import time { Date }
 import server/scenarios { TestClient }
 import ../share/apartment { Apartment }
-import ../share/descent { Descent }
+import ../share/descent { Descent, Reason }
 import ../share/clock
 import ../share/clock { Weekdays, clock_time }
 import ../share/private_hours { PrivateHours }
@@ -54,6 +54,10 @@ pub fn descent_on(strip: Strip, day: Int, hour: Int, minute: Int) -> Descent {
 
 pub fn book(supervisor: TestClient, strip: Strip, day: Int, hour: Int, minute: Int) {
   supervisor.send(Server.descents.book(descent_on(strip, day, hour, minute)))
+}
+
+pub fn call_off(supervisor: TestClient, descent: Descent, reason: Reason) {
+  supervisor.send(Server.descents.call_off(Seen.of(descent), reason))
 }
 
 pub fn save_tower(supervisor: TestClient, tower: Tower) {

@@ -1,9 +1,18 @@
+import calls { Seen }
+import tasks
 import test_tabs { css }
-import server/scenarios
+import time { Date }
+import server/scenarios { TestClient, wait }
+import ../share/clock
+import ../share/clock { clock_time }
+import ../share/descent { Descent }
 import ../share/tower { StripCounts }
 import ./account { joined, signed_in }
+import ./descents
 import ./main { play }
-import ./samples { save_tower, set_up_tower, small_tower }
+import ./samples {
+  book, call_off, descent_on, moved_in, n1, n2, s1, save_tower, set_up_tower, small_tower,
+}
 
 test "a supervisor sets up the tower, and sees how long a descent takes" with scenarios, test_tabs {
   play(() => {
@@ -45,5 +54,124 @@ test "a change to the tower doesn't undo one that it hadn't seen" with scenarios
     late = Edit.of(some(small_tower), some(Tower { ..small_tower, name: "Opal Tower" }))
     expect sam.send(Server.setup.save(late)) fails e and e.code == "changed_elsewhere"
     expect joined("ann").send(Server.setup.save(late)) fails e and e.kind is :forbidden
+  })
+}
+
+// ## Changes while descents are booked
+
+const slower = Tower { ..small_tower, minutes_per_floor: 12 }
+
+fn refusal_naming(strips: Str) -> Text {
+  "The crew couldn't then keep to what's booked for {strips}. Call that off first."
+}
+
+fn expect_refused(sam: TestClient, tower: Tower, strips: Str) {
+  saved = sam.send(Server.setup.current())
+  expect save_tower(sam, tower) fails e and e.message == refusal_naming(strips)
+  expect sam.send(Server.setup.current()) == saved
+}
+
+test "the pace can't change until the descents that are still to start are called off"
+    with scenarios {
+  play(() => {
+    sam = set_up_tower()
+    book(sam, n2, 3, 9, 0)
+    book(sam, s1, 2, 13, 0)
+    for minutes_per_floor in [12, 5] {
+      expect_refused(sam, Tower { ..small_tower, name: "Opal", minutes_per_floor }, "S1 and N2")
+    }
+
+    save_tower(sam, Tower { ..small_tower, name: "Opal" })
+    for booked in sam.send(Server.descents.schedule()).booked { call_off(sam, booked, "New pace") }
+    save_tower(sam, slower)
+  })
+}
+
+test "the time to move, the hours and the days can only change as far as descents still fit"
+    with scenarios {
+  play(() => {
+    sam = set_up_tower()
+    book(sam, n2, 3, 9, 0)
+    book(sam, s1, 3, 10, 45)
+    expect_refused(sam, Tower { ..small_tower, minutes_to_move: 46 }, "N2 and S1")
+    save_tower(sam, Tower { ..small_tower, minutes_to_move: 45 })
+    expect_refused(sam, Tower { ..small_tower, work_ends: clock_time(11, 44) }, "S1")
+    save_tower(sam, Tower { ..small_tower, work_ends: clock_time(11, 45) })
+    expect_refused(sam, Tower { ..small_tower, work_starts: clock_time(9, 1) }, "N2")
+    no_wednesdays = Tower { ..small_tower, workdays: [:monday, :tuesday, :thursday, :friday] }
+    expect_refused(sam, no_wednesdays, "N2 and S1")
+  })
+}
+
+test "the midday break can't be turned on over a descent" with scenarios {
+  play(() => {
+    sam = set_up_tower()
+    save_tower(sam, Tower { ..small_tower, keeps_midday_break: false })
+    noon = clock.at(Date.of(2027, 6, 15) else never, clock_time(12))
+    at_noon = Descent(small_tower, n1, noon)
+    sam.send(Server.descents.book(at_noon))
+    expect_refused(sam, small_tower, "N1")
+    sam.send(Server.descents.move(Seen.of(at_noon), Descent(small_tower, n1, noon - 30)))
+    save_tower(sam, small_tower)
+  })
+}
+
+test "a descent that has started keeps its times, and doesn't stop a change"
+    with scenarios, test_tabs {
+  play(() => {
+    sam = set_up_tower()
+    bo = moved_in(sam, "bo", "802")
+    book(sam, n1, 1, 13, 15)
+    wait(each(15m, 20m))
+    save_tower(sam, slower)
+    expect bo.open_tab("/").texts(css(".visits h2")) == ["Today, 13:27–13:33"]
+  })
+}
+
+test "the cradle keeps its time to move from a descent that has started, whatever became of it"
+    with scenarios {
+  play(() => {
+    sam = set_up_tower()
+    book(sam, n1, 1, 13, 15)
+    book(sam, s1, 1, 15, 0)
+    wait(74m)
+    first = descent_on(n1, 1, 13, 15)
+    match each("under way", "called off", "signed off") {
+      "called off" => call_off(sam, first, "Wind")
+      "signed off" => {
+        wait(1m)
+        sam.send(Server.descents.sign_off(Seen.of(first)))
+      }
+      else => {}
+    }
+
+    expect_refused(sam, Tower { ..small_tower, minutes_to_move: 46 }, "S1")
+    save_tower(sam, Tower { ..small_tower, minutes_to_move: 45 })
+  })
+}
+
+test "of a new pace and a booking that arrive together, exactly one is accepted" with scenarios {
+  play(() => {
+    (sam, first) = (set_up_tower(), each(0, 1))
+    simulate(only: [], () => {
+      replies = tasks.map_index(2, i => if i == first {
+        sam.post_call(Server.setup.save(Edit.of(some(small_tower), some(slower))))
+      } else {
+        sam.post_call(Server.descents.book(descent_on(n2, 3, 9, 0)))
+      })
+
+      expect replies.map(reply => reply.status()).sorted() == [200, 400]
+    })
+  })
+}
+
+test "the Tower screen names the strips that stop a change" with scenarios, test_tabs {
+  play(() => {
+    sam = set_up_tower()
+    for (strip, day) in [(n1, 4), (n2, 2), (s1, 3)] { book(sam, strip, day, 9, 0) }
+    tab = sam.open_tab("/tower")
+    tab.type("Minutes per floor", "12")
+    tab.click("Save tower")
+    expect tab.is_visible(refusal_naming("N2, S1 and N1"))
   })
 }
