@@ -89,6 +89,7 @@ pub State is saved_state.Stored {
       proved require if privacy.is_kept(before, now) { privacy.is_kept(after, now) }
       proved require if rules.is_filed(before) { rules.is_filed(after) }
       proved require if rules.is_filed(before) { rules.books_only_free_times(before, after, now) }
+      proved require if rules.is_filed(before) { rules.leaves_plans_workable(before, after, now) }
       proved require if rules.is_filed(before) { rules.records_each_ending(before, after, now) }
     }
 
