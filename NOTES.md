@@ -1,7 +1,7 @@
 # Notes
 
 ## Open questions
-- **Should a booked descent follow a change to the tower?** It keeps its times, and the Tower screen only says so beside the pace. If a floor turns out to take twice as long, the real cradle passes homes at times that were never checked against their private hours. A descent also stays in the midday break if that's turned on later, and stays close to the next if the move gets longer. The alternative is to refuse the change until those descents are called off, as for the number of floors.
+- **May a change to the tower make a saved misfit worse?** The ticket says that a misfit that's already saved stops no other change. Here that lets through any change that leaves it as it is, or eases it. One that adds to it is still refused, as it would be if the descent had fitted: a third pace, a day off, shorter hours, the break or a longer move. The alternative is to ignore such a descent altogether.
 - **Should a resident be told when a supervisor ends their hours?** Moving someone out and in again, as to correct their apartment, deletes all their hours. They only find out by looking at their list.
 - **What should happen after the server's clock has run fast?** Hours that are reserved meanwhile can clash with a descent that only seemed to be past. Once the clock is right, everyone's reservations and bookings fail until that descent is called off or has passed, and nothing says which it is. The alternative is to refuse only new clashes, and show the supervisor the old ones.
 
@@ -17,6 +17,7 @@
 9. A resident is shown exactly when each booked descent will be outside their home, and no other visit.
 10. A quarter hour is offered exactly when nothing is in its way, and a time that's offered can be booked.
 11. Nobody who lives in the tower can ask which times private hours rule out.
+12. No change to the tower gives a descent that's still to start a plan that the crew can't keep.
 
 | Who | Sees | Does |
 |-|-|-|
@@ -45,7 +46,8 @@
 - Starting times are offered on the quarter hour, up to a year ahead. A descent has to fit in a working day, and leave time to move the cradle before and after any other. One that's called off after its start counts as having had the cradle until then. The server also accepts a free minute between quarter hours, if a call asks for one.
 - From 15 June to 15 September, no descent runs between 12:30 and 15:00, which is the UAE's midday break. A supervisor can turn that off. A descent doesn't pause for the break, so one that's too long for either side of it gets no time all summer.
 - A strip has one booked descent at a time. It can be moved until it starts, called off at any time, and signed off as cleaned once it has ended.
-- A booked descent keeps its times if the pace, the time to move, the working hours or the midday break change. The number of floors can't change while any is booked.
+- A change to the tower is refused whole if a booked descent that hasn't started would then have another pace than the tower's, fall on a day off, outside working hours or in the midday break, or have too little time to move the cradle before or after it, judged as for a new booking. The refusal names every such strip, soonest first. A descent that has started keeps its times, and a misfit that's already saved stops no other change.
+- The number of floors can't change while any descent is booked.
 - An apartment can't be given other windows if a booked descent would pass those in its private hours, and can't be removed while anyone lives in it.
 - No two apartments have the same number, whatever its capitals or spaces. One can be repeated up the tower if its number starts with its floor, so that 504 gives 604 and 704. If any of those is taken, none is added.
 - Two apartments may share a strip on one floor, since a cradle can span a wall.

@@ -43,3 +43,9 @@ pub fn last_cleaned(days_ago: Int?) -> Text {
     some(days) => "Cleaned {days} days ago"
   }
 }
+
+// As in "N2, S1 and N1".
+pub fn all_of(names: [Text]) -> Text {
+  if names.size < 2 { return names.join("") }
+  "{names[..names.size - 1].join(", ")} and {names[names.size - 1]}"
+}

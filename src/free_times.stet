@@ -27,6 +27,30 @@ pub spec fn is_free(db: State, tower: Tower, strip: Strip, start: Minute, now: I
     and not privacy.disturbs(db, descent, now)
 }
 
+// Whether the crew of this tower could keep to a descent that's booked.
+pub spec fn can_be_kept(db: State, tower: Tower, descent: Descent) -> Bool {
+  is_at_pace(tower, descent)
+    and is_in_working_time(tower, descent)
+    and has_the_cradle(db, tower, descent)
+}
+
+// Each part stands alone, so a descent that's a misfit in one way can't be made one in another.
+pub spec fn still_fits(
+  before: State,
+  was: Tower,
+  after: State,
+  tower: Tower,
+  descent: Descent,
+) -> Bool {
+  (if is_at_pace(was, descent) { is_at_pace(tower, descent) })
+    and (if is_in_working_time(was, descent) { is_in_working_time(tower, descent) })
+    and (if has_the_cradle(before, was, descent) { has_the_cradle(after, tower, descent) })
+}
+
+spec fn is_at_pace(tower: Tower, descent: Descent) -> Bool {
+  descent.minutes_per_floor == tower.minutes_per_floor
+}
+
 pub spec fn is_in_working_time(tower: Tower, descent: Descent) -> Bool {
   date = clock.date_of(descent.start)
   is_workday = any weekday in tower.workdays { Int(weekday) + 1 == date.weekday() }

@@ -7,7 +7,7 @@ import ../share/clock { ClockTime, Weekday, Weekdays, clock_time }
 import ../share/descent { Outcome }
 import ../share/private_hours { PrivateHours }
 import ../share/slot { Obstacle, Slot }
-import ./planner { Planner }
+import ./planner { Planner, is_upset_by_change }
 import ./samples { e1, e2, n1, n2, s1, small_tower }
 import ./state { Ended }
 
@@ -27,6 +27,22 @@ test "each quarter hour is offered or refused as a slow model says, and for its 
     world = any_world(edit rng)
     planner = Planner(saved(world), world.tower, n2, world.now)
     expect planner.slots_on(world.date) == model_slots(world)
+  }
+}
+
+test "a change to the tower upsets the descents that a slow model says, and no others" (seed: u64) {
+  var rng = random.new(seed)
+  for _ in 0..20 {
+    var world = any_world(edit rng)
+    tower = any_change(edit rng, world)
+    descent = any_booking(edit rng, world, tower)
+    world.rides.retain(ride => ride.outcome is not none or ride.descent.strip != n2)
+    world.rides.push(Ride { descent, outcome: none, closed_at: 0 })
+
+    was_wrong = misfits(world, descent)
+    is_worse = misfits(World { ..world, tower }, descent).any(it => not was_wrong.has(it))
+    expect is_upset_by_change(saved(world), world.tower, tower, descent, world.now)
+      == (descent.start > world.now and is_worse)
   }
 }
 
@@ -84,6 +100,36 @@ fn model_slots(world: World) -> List<Slot> {
   }
 
   slots
+}
+
+// `early`, `late` and `crowded` have how many minutes the descent is out by.
+type Misfit = other_pace(Int) | day_off | early(Int) | late(Int) | in_break | crowded(Int)
+
+// Every way in which a descent of N2 doesn't fit. One that's two minutes out is also one minute
+// out, so a misfit that gets worse adds to the list, and one that's eased doesn't.
+fn misfits(world: World, descent: Descent) -> List<Misfit> {
+  (tower, start) = (world.tower, descent.start - midnight_of(world.date))
+  end = start + descent.floors * descent.minutes_per_floor
+  var found = List<Misfit>()
+  if tower.minutes_per_floor != descent.minutes_per_floor {
+    found.push(:other_pace(tower.minutes_per_floor))
+  }
+
+  if not falls_on(world.date, tower.workdays) { found.push(:day_off) }
+  for out in 0..minutes(tower.work_starts) - start { found.push(:early(out)) }
+  for out in 0..end - minutes(tower.work_ends) { found.push(:late(out)) }
+  for time in start..end {
+    if is_midday_break(world, time) { found.push(:in_break) }
+  }
+
+  for out in 0..tower.minutes_to_move {
+    shorter = Tower { ..tower, minutes_to_move: tower.minutes_to_move - out }
+    busy = busy_minutes(World { ..world, tower: shorter })
+    if not List.filled_by(end - start, i => start + i).any(time => busy.has(time)) { break }
+    found.push(:crowded(out))
+  }
+
+  found
 }
 
 // The floor that the cradle is at, for each minute.
@@ -174,6 +220,52 @@ fn any_world(edit rng: random.Rng) -> World {
     wishes: List.filled_by(rng.below(6), _ => any_wish(edit rng, tower, day)),
     rides: [n1, e1, n2, e2, s1].map(strip => any_ride(edit rng, strip, day))[rng.below(6)..],
   }
+}
+
+// Most figures are left as they were, so that each often decides the answer alone.
+fn any_change(edit rng: random.Rng, world: World) -> Tower {
+  var tower = copy world.tower
+  other = any_world(edit rng).tower
+  for _ in 0..1 + rng.below(2) {
+    match rng.below(7) {
+      0 => tower.minutes_per_floor = other.minutes_per_floor
+      1 => tower.minutes_to_move = other.minutes_to_move
+      2 => tower.workdays = other.workdays
+      3 => tower.work_starts = other.work_starts
+      4 => tower.work_ends = other.work_ends
+      5 => tower.keeps_midday_break = not tower.keeps_midday_break
+      else => tower.name = "Opal Tower"
+    }
+  }
+
+  tower
+}
+
+// It's often within a minute of one of the new tower's limits, and needn't fit the old one.
+fn any_booking(edit rng: random.Rng, world: World, tower: Tower) -> Descent {
+  paces = [world.tower.minutes_per_floor, world.tower.minutes_per_floor, tower.minutes_per_floor]
+  var descent = Descent {
+    strip: n2,
+    start: 0,
+    floors: tower.floors,
+    minutes_per_floor: paces[rng.below(3)],
+  }
+
+  (length, midnight) = (descent.end(), midnight_of(world.date))
+  var edges: List<Int> = [
+    minutes(tower.work_starts),
+    minutes(tower.work_ends) - length,
+    750 - length,
+    900,
+    rng.below(1440),
+  ]
+  for ride in world.rides {
+    edges.push(ride.descent.end() + tower.minutes_to_move - midnight)
+    edges.push(ride.descent.start - tower.minutes_to_move - length - midnight)
+  }
+
+  descent.start = midnight + (edges[rng.below(edges.size)] + rng.below(3) - 1).clamp(0, 1439)
+  descent
 }
 
 fn any_wish(edit rng: random.Rng, tower: Tower, day: Date) -> Wish {

@@ -222,3 +222,47 @@ fn midday_break(date: Date) -> Span? {
 fn are_too_close(a: Span, b: Span, minutes_to_move: Int) -> Bool {
   a.start < b.end + minutes_to_move and b.start < a.end + minutes_to_move
 }
+
+// ## A change to the tower
+
+// Whether going from `was` to `tower` would give a booked descent a plan that the crew can't keep.
+// A limit only counts if it's been tightened, so that a misfit that's already saved stops nothing.
+pub fn is_upset_by_change(
+  db: State,
+  was: Tower,
+  tower: Tower,
+  descent: Descent,
+  now: Minute,
+) -> Bool {
+  claim if rules.is_filed(db) {
+    if result {
+      descent.start > now and not free_times.can_be_kept(db, tower, descent)
+    } else {
+      descent.start <= now or free_times.still_fits(db, was, db, tower, descent)
+    }
+  }
+
+  if descent.start <= now { return false }
+  (span, pace, move) = (descent.span(), tower.minutes_per_floor, tower.minutes_to_move)
+  is_off_pace = pace != was.minutes_per_floor and pace != descent.minutes_per_floor
+  is_too_close = move > was.minutes_to_move
+    and uses_of_cradle(db, tower, descent.strip, now).any(other => are_too_close(span, other, move))
+
+  is_off_pace or is_too_close or loses_working_time(was, tower, descent)
+}
+
+fn loses_working_time(was: Tower, tower: Tower, descent: Descent) -> Bool {
+  claim if result { working_day_obstacle(tower, descent) is not none }
+  claim if working_day_obstacle(was, descent) is none {
+    result == (working_day_obstacle(tower, descent) is not none)
+  }
+
+  (span, date) = (descent.span(), clock.date_of(descent.start))
+  weekday = clock.weekday_of(date.day_number())
+  (opens, closes) = (clock.at(date, tower.work_starts), clock.at(date, tower.work_ends))
+  has_new_break = tower.keeps_midday_break and not was.keeps_midday_break
+  (was.workdays.has(weekday) and not tower.workdays.has(weekday))
+    or opens > max(span.start, clock.at(date, was.work_starts))
+    or closes < min(span.end, clock.at(date, was.work_ends))
+    or (has_new_break and midday_break(date)?.overlaps(span) == true)
+}

@@ -3,7 +3,7 @@
 import server/store
 import ../share/apartment { Apartment }
 import ../share/descent { Descent }
-import ./free_times { can_be_booked, has_the_cradle, is_in_working_time }
+import ./free_times
 import ./privacy
 import ./state { State }
 
@@ -76,15 +76,14 @@ pub spec fn books_only_free_times(before: State, after: State, now: Int) -> Bool
   every name: Text {
     if after.booked.row(name) is some(descent) and before.booked.row(name) != descent {
       // The second test is for a change that books several at once.
-      can_be_booked(before, descent, now)
+      free_times.can_be_booked(before, descent, now)
         and after.tower is some(tower)
-        and has_the_cradle(after, tower, descent)
+        and free_times.has_the_cradle(after, tower, descent)
     }
   }
 }
 
-// What the crew could keep to before a change, they can keep to after it. Each part stands alone,
-// so a descent that's already a misfit in one way can't be made one in another.
+// What the crew could keep to before a change, they can keep to after it.
 pub spec fn leaves_plans_workable(before: State, after: State, now: Int) -> Bool {
   was = before.tower else return true
   tower = after.tower else return false
@@ -92,16 +91,7 @@ pub spec fn leaves_plans_workable(before: State, after: State, now: Int) -> Bool
     if before.booked.row(name) is some(descent)
         and after.booked.row(name) == descent
         and descent.start > now {
-      keeps_pace = if descent.minutes_per_floor == was.minutes_per_floor {
-        descent.minutes_per_floor == tower.minutes_per_floor
-      }
-
-      keeps_hours = if is_in_working_time(was, descent) { is_in_working_time(tower, descent) }
-      keeps_cradle = if has_the_cradle(before, was, descent) {
-        has_the_cradle(after, tower, descent)
-      }
-
-      keeps_pace and keeps_hours and keeps_cradle
+      free_times.still_fits(before, was, after, tower, descent)
     }
   }
 }

@@ -1,18 +1,22 @@
 // Describing the tower, and how its cleaners work.
 import calls { Edit }
-import server/backend { Staff }
+import server/backend { Now, Staff }
+import ../share/clock
+import ../share/clock { Minute }
 import ../share/tower { Tower }
 import ../share/wording
+import ./planner
 import ./state { State }
 
 export query current(_: Staff, db: State) -> Tower? { db.tower }
 
 // allow(mass-assignment): a supervisor sets every field of the tower.
-export mutation save(_: Staff, edit db: State, change: Edit<Tower?>) -> Tower? {
+export mutation save(_: Staff, edit db: State, now: Now, change: Edit<Tower?>) -> Tower? {
   tower = change.over(db.tower) else fail calls.invalid("Describe the tower first.")
   check_can_be_cleaned(tower)
   check_keeps_windows(db, tower)
   check_keeps_descents(db, tower)
+  check_keeps_plans(db, tower, clock.minute_of(now))
   db.tower = tower
   tower
 }
@@ -40,4 +44,14 @@ fn check_keeps_descents(db: State, tower: Tower) {
       "The descent of {descent.strip} wouldn't fit that tower. Sign it off or call it off first."
     )
   }
+}
+
+fn check_keeps_plans(db: State, tower: Tower, now: Minute) {
+  was = db.tower else return
+  upset = db.booked.all().values().filter(it => planner.is_upset_by_change(db, was, tower, it, now))
+  if upset.is_empty() { return }
+  strips = wording.all_of(upset.sorted_by(it => it.start).map(it => it.strip.name()))
+  fail calls.invalid(
+    "The crew couldn't then keep to what's booked for {strips}. Call that off first."
+  )
 }

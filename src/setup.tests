@@ -2,7 +2,7 @@ import calls { Seen }
 import tasks
 import test_tabs { css }
 import time { Date }
-import server/scenarios { TestClient, wait }
+import server/scenarios { TestClient, move_clock, wait }
 import ../share/clock
 import ../share/clock { clock_time }
 import ../share/descent { Descent }
@@ -147,6 +147,24 @@ test "the cradle keeps its time to move from a descent that has started, whateve
 
     expect_refused(sam, Tower { ..small_tower, minutes_to_move: 46 }, "S1")
     save_tower(sam, Tower { ..small_tower, minutes_to_move: 45 })
+  })
+}
+
+test "a misfit that's already saved stops no other change, but can't be made worse" with scenarios {
+  play(() => {
+    sam = set_up_tower()
+    book(sam, n2, 3, 9, 0)
+    move_clock(72h)  // The descent seems to be past.
+    var tower = Tower { ..slower, work_starts: clock_time(10) }
+    save_tower(sam, tower)
+    move_clock(-72h)
+
+    tower = Tower { ..tower, name: "Opal", minutes_to_move: 60, work_starts: clock_time(9, 30) }
+    save_tower(sam, tower)
+    expect_refused(sam, Tower { ..tower, minutes_per_floor: 13 }, "N2")
+    expect_refused(sam, Tower { ..tower, work_starts: clock_time(9, 31) }, "N2")
+    expect_refused(sam, Tower { ..tower, workdays: [:monday] }, "N2")
+    save_tower(sam, small_tower)
   })
 }
 

@@ -82,7 +82,7 @@ view CrewFields(edit draft: Draft<Tower?>) {
     </div>
     if @draft.floors.value() is some(floors) and @draft.minutes_per_floor.value() is some(pace) {
       <p class="muted" role="status">
-        "A descent takes {wording.duration(floors * pace)}. Any that's already booked keeps its times."
+        "A descent takes {wording.duration(floors * pace)}. The pace can't change while a booked descent is still to start."
       </p>
     }
     <div class="fields">
