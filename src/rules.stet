@@ -40,6 +40,7 @@ pub fn leaves_plans_alone(before: State, after: State) -> Bool {
     last_cleaned,
     names: _,
     requests: _,
+    move_outs: _,
     private_hours: _,
   } = after
 
@@ -56,6 +57,27 @@ fn is_same<K: store.SavedKey, V: Equal + Copy + Owned, By: store.Indexes<K, V>>(
   after: store.Table<K, V, store.InMemory, By>,
 ) -> Bool {
   after.all_changes(before, (_, _, _) => false)
+}
+
+// ## Moving out
+// Someone who has no name has no account, since their invitation was withdrawn.
+
+pub fn tells_of_each_move_out(before: State, after: State, now: Moment) -> Bool {
+  after.residents.all_changes(before.residents, (id, old_home, _) => {
+    home_id = old_home else return true
+    is_told = after.move_outs.get(id) is some(notice)
+      and notice.number == before.apartments.get(home_id)?.number
+      and notice.at == now
+
+    is_told or not after.names.has(id)
+  })
+}
+
+pub fn keeps_notices(before: State, after: State, user_id: Str) -> Bool {
+  after.move_outs.all_changes(before.move_outs, (id, _, notice) => {
+    if notice is none { return id == user_id or not after.names.has(id) }
+    before.residents.get(id) is some(home_id) and after.residents.get(id) != home_id
+  })
 }
 
 // ## Descents

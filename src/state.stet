@@ -36,6 +36,9 @@ pub ResidentIndexes is store.Indexes<Text, Text> {
 // `closed_at` is the minute when it stopped being booked. The first release didn't save that.
 pub data Ended { descent: Descent, outcome: Outcome, closed_at: Minute? = none }
 
+// It has its own copy of the number, since the apartment may be renamed or removed.
+pub data MoveOut { number: ApartmentNumber, at: Moment }
+
 pub type State {
   // By user id. Show these to others, and not email addresses.
   pub names: store.Table<Text, UserName> = store.Table(),
@@ -45,6 +48,9 @@ pub type State {
   // By user id, the number that each newcomer gave, and the id of each resident's apartment.
   pub requests: store.Table<Text, ApartmentNumber> = store.Table(),
   pub residents: store.Table<Text, Text, store.InMemory, ResidentIndexes> = store.Table(),
+
+  // By user id, each person's latest move out, until they dismiss it.
+  pub move_outs: store.Table<Text, MoveOut> = store.Table(),
 
   // By apartment id and user id. Each row's owner is that user.
   pub private_hours: store.Table<(Text, Text), Private<List<PrivateHours>>> = store.Table(),
@@ -109,6 +115,18 @@ pub State is saved_state.Stored {
       rules.changes_only_own_hours(before, after, tx.user_id),
     )
     proved require kept_own_hours
+
+    kept_told = tx.keeps_rule(
+      "whoever is moved out is told",
+      rules.tells_of_each_move_out(before, after, tx.now),
+    )
+    proved require kept_told
+
+    kept_notices = tx.keeps_rule(
+      "the notice of a move out stays until you dismiss it, or are moved out again",
+      rules.keeps_notices(before, after, tx.user_id),
+    )
+    proved require kept_notices
 
     kept_ahead = tx.keeps_rule(
       "a descent is booked for the future, at the tower's pace",

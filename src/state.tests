@@ -6,7 +6,9 @@ import ./samples { corner_501, descent_on, e1, hours_on, n1, n2, small_tower }
 fn sample_state() -> State {
   var db = State { tower: small_tower }
   db.apartments.insert("501", corner_501)
+  for id in ["ann", "bo"] { db.names.insert(id, "Someone") }
   db.residents.insert("ann", "501")
+  db.move_outs.insert("bo", MoveOut { number: "802", at: Moment.epoch() })
   db.private_hours.insert(("501", "ann"), Private("ann", [hours_on(2, 9, 10)]))
   db.booked.insert("N1", descent_on(n1, 2, 9, 0))
   db.booked.insert("N2", descent_on(n2, 3, 9, 0))
@@ -72,7 +74,35 @@ test "private hours are for their owner's home" {
   rule = "private hours are for their owner's home"
   expect broken_rule("bo", db => db.private_hours.put(("501", "bo"), Private("bo", []))) == rule
   expect broken_rule("ann", db => db.private_hours.put(("501", "ann"), Private("bo", []))) == rule
-  expect broken_rule("sam", db => db.residents.remove("ann")) == rule
+  expect broken_rule("sam", db => {
+    db.residents.remove("ann")
+    db.move_outs.put("ann", out_of_501)
+  }) == rule
+}
+
+const out_of_501 = MoveOut { number: "501", at: Moment.epoch() }
+
+fn move_ann_out(edit db: State, notice: MoveOut?) {
+  db.private_hours.remove(("501", "ann"))
+  db.residents.remove("ann")
+  if notice is some(told) { db.move_outs.put("ann", told) }
+}
+
+test "whoever is moved out is told" {
+  expect broken_rule("sam", db => move_ann_out(edit db, out_of_501)) is none
+  wrong: MoveOut? = each(
+    none,
+    MoveOut { ..out_of_501, number: "802" },
+    MoveOut { ..out_of_501, at: Moment.epoch() + 24h },
+  )
+  expect broken_rule("sam", db => move_ann_out(edit db, wrong)) == "whoever is moved out is told"
+}
+
+test "the notice of a move out stays until you dismiss it" {
+  rule = "the notice of a move out stays until you dismiss it, or are moved out again"
+  expect broken_rule("bo", db => db.move_outs.remove("bo")) is none
+  expect broken_rule(each("sam", "ann"), db => db.move_outs.remove("bo")) == rule
+  expect broken_rule("sam", db => db.move_outs.put(each("ann", "bo"), out_of_501)) == rule
 }
 
 test "no change puts the cradle outside a home during its private hours" {
