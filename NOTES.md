@@ -2,14 +2,13 @@
 
 ## Open questions
 - **May a change to the tower make a saved misfit worse?** The ticket says that a misfit that's already saved stops no other change. Here that lets through any change that leaves it as it is, or eases it. One that adds to it is still refused, as it would be if the descent had fitted: a third pace, a day off, shorter hours, the break or a longer move. The alternative is to ignore such a descent altogether.
-- **Should a resident be told when a supervisor ends their hours?** Moving someone out and in again, as to correct their apartment, deletes all their hours. They only find out by looking at their list.
 - **What should happen after the server's clock has run fast?** Hours that are reserved meanwhile can clash with a descent that only seemed to be past. Once the clock is right, everyone's reservations and bookings fail until that descent is called off or has passed, and nothing says which it is. The alternative is to refuse only new clashes, and show the supervisor the old ones.
 
 ## Rules that must always hold
 1. The cradle is never planned outside a home during its private hours. That goes for every strip that the home has windows on, so for both sides of a corner apartment.
 2. If a descent and private hours clash, whichever reached the server first stands, and the other is refused.
 3. Nobody is shown private hours but the person who reserved them.
-4. Nobody else can reserve or release your private hours. Once accepted, they last until they're over, you release them, or you're moved out.
+4. Nobody else can reserve or release your private hours. Once accepted, they last until they're over, you release them, or you're moved out, which you're always told.
 5. There's one cradle, so it's never booked for two strips at once.
 6. A descent is booked for the future, from the top floor, at the tower's pace.
 7. Only supervisors change the tower, its apartments, who lives in them, and the descents.
@@ -39,6 +38,7 @@
 - Private hours that clash with a booked descent are refused whole, even if they repeat and only one day clashes. The refusal says when the cradle comes.
 - Only what's still to come can clash. A cradle that has already gone by stops nothing.
 - A person lives in one apartment, and has to be moved out of it before they're moved into another or made a supervisor.
+- Whoever is moved out, with private hours or without, is told on their first screen from which apartment and on what day, and that any hours ended then. Nobody else sees that. It stays until they dismiss it, even if they're moved in again or made a supervisor. A later move out replaces it, and dismissing the earlier one doesn't hide that.
 - A newcomer whose request is declined is shown the question again. Confirming or declining is refused if the request has changed or been answered since the supervisor saw it.
 - The schedule's history shows the latest 500 descents.
 - People who share a home each have their own private hours, up to 50, and don't see each other's.

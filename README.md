@@ -24,12 +24,14 @@ These hold for every mutation, including any that's added later (src/state.stet)
 - A booked descent is kept under its own strip's name, and no two strips share a name, so a strip has at most one. It can't stop being booked without a new row in the history, which says when that was.
 - Only supervisors and admins change the tower, apartments, who lives in them, descents and cleanings.
 - Your private hours only change when you reserve or release some, or are moved out.
+- Whoever is moved out has a notice saved, with that apartment's number and the time. Only they can dismiss it, and only a later move out replaces it. It also goes with a withdrawn invitation.
 - Every apartment's windows are on the tower, and every resident's apartment exists.
 
 These hold for a resident's calls:
 - Hours are accepted exactly when they aren't over, clash with no booked descent and are within the limit of 50, or when you have them already. They're then saved where the main rule looks for them.
 - Reserving keeps all your other hours that aren't over, and releasing removes just the ones that you name. Hours count as over only when they cover no minute from the present on. Your list has all those that aren't, and no others.
 - You're sent one visit for each booked descent that passes your home, and no other, soonest first. Each has that descent's strip, and just the minutes that it's outside.
+- The notice of a move out that you're sent is your own, and dismissing it is refused exactly when it has been replaced.
 - Your home, your list of hours, reserving and releasing each give the same reply or refusal, whatever anyone else's private hours are (src/secrecy.stet).
 
 These hold for a supervisor's calls:
@@ -58,7 +60,7 @@ The compiler also checks that only two functions can look inside saved hours. On
 - The first free time that's shown beside each strip, and the order of strips that tie. The planner is proved to find the earliest time, but not that the list shows it.
 - Telling residents of a visit that was moved or called off, and the order of their hours.
 - That when calls arrive together, they're answered as if one came first. The simulated races try a dozen or so orders each.
-- That no other route tells a neighbor about private hours, and that a supervisor can't also be a resident.
+- That no other route tells a neighbor about private hours or a move out, and that a supervisor can't also be a resident.
 - That a newcomer's request is only answered as the supervisor saw it.
 - That the screens go by the server's clock. Until it first answers, they use the device's.
 - Speed. With 10,000 reservations behind every strip and no free time, the list of strips takes under a second.

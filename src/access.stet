@@ -11,7 +11,7 @@ import ../share/tower { Strip, Tower }
 import ./planner { Planner }
 import ./privacy
 import ./roles { Role }
-import ./state { State }
+import ./state { MoveOut, State }
 
 // ## Supervisors
 
@@ -62,6 +62,10 @@ pub fn check_is_newcomer(db: State, user: User) {
 }
 
 pub fn own_request(db: State, user: User) -> Text? { db.requests.get(user.id) }
+
+// ## Anyone who has been moved out, whatever they are now
+
+pub fn own_move_out(db: State, user: User) -> MoveOut? { db.move_outs.get(user.id) }
 
 // ## Residents
 

@@ -11,7 +11,7 @@ import ./people { id_of, invited }
 import ./roles { Role }
 import ./samples {
   apartment_id, book, corner_501, descent_on, e1, e2, every_week, flat_802, hours_on, march,
-  moved_in, n1, n2, s1, save_tower, set_up_tower, small_tower,
+  move_out, moved_in, n1, n2, s1, save_tower, set_up_tower, small_tower,
 }
 import ./apartments
 import ./residents
@@ -69,6 +69,18 @@ test "only a supervisor can tell what a resident's email address is" with scenar
       () => sam.post_call(Server.people.invite("Ann", "ann@example.com", :resident)),
       () => sam.post_call(Server.people.invite("Ann", "amy@example.com", :resident)),
     )
+    for outsider in outsiders { try_writes(sam, outsider) }
+  })
+}
+
+test "no neighbor, housemate or stranger can tell that Ann was moved out" with scenarios {
+  set_time_limit(5m)
+  two_worlds.run(play, worlds => {
+    sam = set_up_tower()
+    ann = moved_in(sam, "ann", "501")
+    outsiders = [moved_in(sam, "bo", "802"), moved_in(sam, "cy", "501"), joined("di"), anonymous()]
+    moving_out = Server.residents.move_out(id_of(sam, "ann"), Seen.of(some(Text("501"))))
+    _ = worlds.secretly(owner: ann, outsiders: outsiders, () => sam.post_call(moving_out))
     for outsider in outsiders { try_writes(sam, outsider) }
   })
 }
@@ -140,7 +152,8 @@ fn set_up_users(name: Str) -> Customer {
   // They share no strip, since those who do are rightly shown the same descents.
   (strip, day) = if name == access_test.names[0] { (n2, 3) } else { (e1, 4) }
   _ = admin.send(Server.apartments.add(Apartment { number: name, floor: 5, strips: [strip] }, none))
-  newcomer = joined("new-{name}")
+  newcomer = moved_in(admin, "new-{name}", "0{name}")
+  move_out(admin, "new-{name}", "0{name}")  // This leaves them a notice to dismiss.
   newcomer.send(Server.residents.ask_to_move_in(name))
   resident = moved_in(admin, name, name)
   resident.send(Server.my_hours.reserve(every_week([:tuesday], 14, 15)))

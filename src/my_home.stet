@@ -1,4 +1,5 @@
 // What a resident sees of their own home.
+import calls { Seen }
 import time { Date }
 import server/backend { Now, User }
 import ../share/apartment { Apartment }
@@ -8,7 +9,7 @@ import ../share/descent { Descent, Outcome }
 import ../share/tower { Strip, Tower }
 import ./access
 import ./privacy
-import ./state { State }
+import ./state { MoveOut, State }
 
 // When the cradle is, or was going to be, at one of the home's windows.
 pub data Visit { strip: Strip, span: Span }
@@ -110,4 +111,23 @@ fn visit_of(descent: Descent, home: Apartment) -> Visit {
   claim if descent.passes(home) { result.is_made_by(descent, home) }
 
   Visit { strip: descent.strip, span: descent.pass(home.floor) }
+}
+
+// ## Having been moved out
+
+export query move_out_notice(user: User, db: State) -> MoveOut? {
+  claim succeeds and result == db.move_outs.row(user.id)
+
+  access.own_move_out(db, user)
+}
+
+// allow(mass-assignment): what was seen is only compared.
+export mutation dismiss_notice(user: User, edit db: State, seen: Seen<MoveOut>) {
+  // A later move out is never dismissed unseen.
+  claim succeeds == ((old db).move_outs.row(user.id) is not some(saved) or saved == seen.value)
+  claim if succeeds { db.move_outs.row(user.id) is none }
+
+  notice = access.own_move_out(db, user) else return
+  seen.check_unchanged(notice)
+  db.move_outs.remove(user.id)
 }

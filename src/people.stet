@@ -79,6 +79,7 @@ Invitation is backend.Change {
 export mutation withdraw(staff: Staff, edit db: State, edit tx: Tx, id: Text) {
   members.withdraw_invitation(edit tx, id, members.as_staff(staff), database)
   residents.forget_home(edit db, id)
+  db.move_outs.remove(id)
   db.names.remove(id)
 }
 

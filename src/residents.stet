@@ -1,12 +1,12 @@
 // Who lives where. A newcomer says which apartment is theirs, and a supervisor moves them in.
 import calls { Seen }
-import server/backend { Staff, Tx, User }
+import server/backend { Now, Staff, Tx, User }
 import server/members { Members }
 import ../share/apartment { ApartmentNumber, number_key }
 import ./access
 import ./account
 import ./roles { Role }
-import ./state { database, State }
+import ./state { database, MoveOut, State }
 
 // It takes any number, so that a stranger can't find out which exist.
 export mutation ask_to_move_in(user: User, edit db: State, number: ApartmentNumber) {
@@ -76,8 +76,14 @@ export mutation move_in(
   db.residents.insert(person_id, apartment_id)
 }
 
-export mutation move_out(_: Staff, edit db: State, person_id: Text, number: Seen<Text?>) {
+// Everyone is told alike, so that nothing here depends on whether they had private hours.
+export mutation move_out(_: Staff, edit db: State, now: Now, person_id: Text, number: Seen<Text?>) {
   number.check_unchanged(apartment_number(db, person_id))
+  if db.residents.get(person_id) is some(apartment_id) {
+    home = db.apartments.get(apartment_id) else panic("every resident's apartment exists")
+    db.move_outs.put(person_id, MoveOut { number: home.number, at: now })
+  }
+
   forget_home(edit db, person_id)
 }
 

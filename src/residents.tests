@@ -4,6 +4,7 @@ import server/scenarios { TestClient, becomes_true, kill, start, wait }
 import ../share/apartment { Apartment }
 import ./account { joined }
 import ./main { play }
+import ./people
 import ./people { id_of, invited }
 import ./samples { apartment_id, corner_501, flat_802, hours_on, move_out, moved_in, set_up_tower }
 import ./apartments
@@ -151,7 +152,7 @@ fn notice_of(number: Str, day: Str) -> Text {
 
 fn notices(tab: BrowserTab) -> List<Text> { tab.texts(css(".moved-out span")) }
 
-fn move_in_again(sam: TestClient, name: Str, number: Str) {
+fn give_home(sam: TestClient, name: Str, number: Str) {
   sam.send(Server.residents.move_in(id_of(sam, name), apartment_id(sam, number)))
 }
 
@@ -165,7 +166,7 @@ test "whoever is moved out is told, until they dismiss it" with scenarios, test_
     tab = ann.open_tab("/")
     expect tab.is_visible("Where do you live?") and notices(tab) == told
 
-    move_in_again(sam, "ann", "501")
+    give_home(sam, "ann", "501")
     kill()
     start([])
     tab.reload()
@@ -183,7 +184,7 @@ test "a later move out replaces the notice, which outlasts the apartment and a n
     sam = set_up_tower()
     ann = moved_in(sam, "ann", "802")
     move_out(sam, "ann", "802")
-    move_in_again(sam, "ann", "501")
+    give_home(sam, "ann", "501")
     wait(11h)  // It's Tuesday in Dubai, and still Monday in UTC.
     move_out(sam, "ann", "501")
     sam.send(Server.apartments.remove(apartment_id(sam, "501"), Seen.of(corner_501)))
@@ -199,12 +200,24 @@ test "dismissing one move out doesn't hide a later one" with scenarios, test_tab
     ann = moved_in(sam, "ann", "802")
     move_out(sam, "ann", "802")
     number = each("501", "802")
-    move_in_again(sam, "ann", number)
+    give_home(sam, "ann", number)
     tab = ann.open_tab("/")
     tab.set_network(:late_request(2s))
     tab.click("Dismiss")
     move_out(sam, "ann", number)
     wait(10s)
     expect notices(ann.open_tab("/", browser: "phone")) == [notice_of(number, "Mon 1 Mar")]
+  })
+}
+
+test "an invitation can be withdrawn, whether its guest lives in the tower or was moved out"
+    with scenarios {
+  play(() => {
+    sam = set_up_tower()
+    sam.send(Server.people.invite("ann", "ann@example.com", :resident))
+    give_home(sam, "ann", "802")
+    if each(true, false) { move_out(sam, "ann", "802") }
+    sam.send(Server.people.withdraw(id_of(sam, "ann")))
+    expect sam.send(Server.people.list()).size == 1
   })
 }

@@ -1,4 +1,4 @@
-// Proofs that the four calls behind a resident's screen don't depend on anyone else's private
+// Proofs that the four calls for a resident's home and hours don't depend on anyone else's private
 // hours. Nothing calls these. Each makes a call twice, once with someone else's row replaced or
 // removed.
 import server/backend { Now, User }

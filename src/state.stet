@@ -1,5 +1,6 @@
 // What the server saves, and the rules that it follows. Rows are held in memory, and each change is
 // synced to a log on disk before the reply is sent.
+import json { Json }
 import time { Date }
 import server/members
 import server/private_rows { Private }
@@ -38,6 +39,9 @@ pub data Ended { descent: Descent, outcome: Outcome, closed_at: Minute? = none }
 
 // It has its own copy of the number, since the apartment may be renamed or removed.
 pub data MoveOut { number: ApartmentNumber, at: Moment }
+
+// The person who was moved out sees all of it.
+pub MoveOut is Json
 
 pub type State {
   // By user id. Show these to others, and not email addresses.

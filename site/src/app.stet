@@ -7,6 +7,7 @@ import ./layout { Layout, Shell }
 import ./account_screen
 import ./apartments_screen
 import ./home_screen { HomeScreen }
+import ./move_out_notice { MoveOutNotice }
 import ./newcomer { Newcomer }
 import ./people_screen
 import ./reset_screens
@@ -20,7 +21,9 @@ const config = site.Config {}
 
 view FirstScreen() at "/" in Shell {
   live standing = await Server.my_home.standing()
+  live moved_out = await Server.my_home.move_out_notice()
 
+  if @moved_out is some(notice) { <MoveOutNotice notice={notice}/> }
   match @standing {
     :supervisor => <StripsScreen/>
     :newcomer(asked_for) => <Newcomer asked_for={asked_for}/>
