@@ -91,10 +91,13 @@ pub State is saved_state.Stored {
     now = clock.minute_of(tx.now)
     is_supervisor = tx.role >= Role.supervisor.rank()
 
-    tx.guard_rule(
+    // This is proved from any saved rows at all, so an old clash can't make a call fail here.
+    kept_privacy = tx.keeps_rule(
       "the cradle is never planned outside a home during its private hours",
       rules.keeps_privacy(before, after, now),
     )
+    proved require kept_privacy
+
     if not tx.skips_proof {
       proved require if privacy.is_kept(before, now) { privacy.is_kept(after, now) }
       proved require if rules.is_filed(before) { rules.is_filed(after) }
