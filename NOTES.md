@@ -2,10 +2,9 @@
 
 ## Open questions
 - **May a change to the tower make a saved misfit worse?** The ticket says that a misfit that's already saved stops no other change. Here that lets through any change that leaves it as it is, or eases it. One that adds to it is still refused, as it would be if the descent had fitted: a third pace, a day off, shorter hours, the break or a longer move. The alternative is to ignore such a descent altogether.
-- **What should happen after the server's clock has run fast?** Hours that are reserved meanwhile can clash with a descent that only seemed to be past. Once the clock is right, everyone's reservations and bookings fail until that descent is called off or has passed, and nothing says which it is. The alternative is to refuse only new clashes, and show the supervisor the old ones.
 
 ## Rules that must always hold
-1. The cradle is never planned outside a home during its private hours. That goes for every strip that the home has windows on, so for both sides of a corner apartment.
+1. The cradle is never planned outside a home during its private hours: nothing is accepted that newly puts it there. That goes for every strip that the home has windows on, so for both sides of a corner apartment.
 2. If a descent and private hours clash, whichever reached the server first stands, and the other is refused.
 3. Nobody is shown private hours but the person who reserved them.
 4. Nobody else can reserve or release your private hours. Once accepted, they last until they're over, you release them, or you're moved out, which you're always told.
@@ -37,6 +36,8 @@
 - Reserving the same hours twice changes nothing, and hours that are wholly past are refused.
 - Private hours that clash with a booked descent are refused whole, even if they repeat and only one day clashes. The refusal says when the cradle comes.
 - Only what's still to come can clash. A cradle that has already gone by stops nothing.
+- Hours that are reserved while the server's clock is fast can clash with a descent that only seemed to be past. Such a clash stops nothing else. The schedule and the strip's screen mark that descent "Clashes with private hours", with no name, floor or time, for as long as it does.
+- A clash is only old if it's between the same descent and the same person's same hours, on the same floor. So more hours over it are refused, and so is giving that home another floor that still clashes.
 - A person lives in one apartment, and has to be moved out of it before they're moved into another or made a supervisor.
 - Whoever is moved out, with private hours or without, is told on their first screen from which apartment and on what day, and that any hours ended then. Nobody else sees that. It stays until they dismiss it, even if they're moved in again or made a supervisor. A later move out replaces it, and dismissing the earlier one doesn't hide that.
 - A newcomer whose request is declined is shown the question again. Confirming or declining is refused if the request has changed or been answered since the supervisor saw it.
@@ -48,7 +49,7 @@
 - A strip has one booked descent at a time. It can be moved until it starts, called off at any time, and signed off as cleaned once it has ended.
 - A change to the tower is refused whole if a booked descent that hasn't started would then have another pace than the tower's, fall on a day off, outside working hours or in the midday break, or have too little time to move the cradle before or after it, judged as for a new booking. The refusal names every such strip, soonest first. A descent that has started keeps its times, and a misfit that's already saved stops no other change.
 - The number of floors can't change while any descent is booked.
-- An apartment can't be given other windows if a booked descent would pass those in its private hours, and can't be removed while anyone lives in it.
+- An apartment can't be given other windows if a booked descent would newly pass those in its private hours, and can't be removed while anyone lives in it.
 - No two apartments have the same number, whatever its capitals or spaces. One can be repeated up the tower if its number starts with its floor, so that 504 gives 604 and 704. If any of those is taken, none is added.
 - Two apartments may share a strip on one floor, since a cradle can span a wall.
 - Residents are told on their page, and not by mail. They see that a descent was moved or called off until the day that it was planned for is over, unless it's booked again for the same time. Then they only see what last became of it.

@@ -19,6 +19,7 @@ To check a change, run `stet prove --thorough` and `stet test --thorough --scrip
 
 These hold for every mutation, including any that's added later (src/state.stet):
 - No booked descent has the cradle outside a home, on any of its strips, at a minute that its private hours cover, from the present on. An edit to an apartment keeps this by testing its own result, so there the rule is checked on every call.
+- If a fast clock has left such a clash, no change adds another, and the rule's own check never makes a call fail.
 - A descent is only booked when nothing is in its way (src/free_times.stet). It starts within the next year, passes every floor at the tower's pace, fits a working day, keeps the midday break, and leaves time to move the cradle, even from a descent that was called off under way. The cradle is never booked for two strips at once.
 - A descent that's still to start stays at the tower's pace, in working time and with time to move the cradle, whatever is changed. If it was already a misfit in one of those three ways, that holds for the other two.
 - A booked descent is kept under its own strip's name, and no two strips share a name, so a strip has at most one. It can't stop being booked without a new row in the history, which says when that was.
@@ -37,13 +38,14 @@ These hold for a resident's calls:
 These hold for a supervisor's calls:
 - A strip's week offers a quarter hour exactly when nothing is in its way. Unless something has changed meanwhile, that time can be booked, or the strip's descent moved to it if that's at another time and hasn't started.
 - A descent can be called off whenever it's booked, and signed off exactly when it has ended. Signing off makes its day the strip's last cleaning, unless a later one is recorded.
+- The descents that are sent as clashing are just the booked ones that still clash with anyone's private hours.
 - The list of strips has every strip of the tower with its saved date, longest-neglected first.
 
-The compiler also checks that only two functions can look inside saved hours. One reads your own. A call can only reach the other, which is behind every planner and every answer about whether a descent would intrude, through two functions that are proved to refuse any account that lives in the tower. Supervisors can still work out a home's hours from those answers. The rules that check each change use it too (src/main.stet).
+The compiler also checks that only two functions can look inside saved hours. One reads your own. A call can only reach the other, which is behind every planner and every answer about whether a descent would intrude, through three functions that are proved to refuse any account that lives in the tower. Supervisors can still work out a home's hours from those answers. The rules that check each change use it too (src/main.stet).
 
 ### Where the proofs stop
 - They're about calls that return or are refused, and not ones that panic. They rely on sign-in naming the right caller, and on Stet's store saving each change whole, one at a time.
-- They take it that the server's clock doesn't go back. If it runs fast, hours may be deleted before they're really over, or accepted though a descent will pass in them.
+- They go by the server's clock. If it runs fast, hours may be deleted before they're really over, or accepted though a descent will pass in them, which is then marked on the schedule. The tower can also be changed from under a descent that only seems to have started.
 - They start from a new server. Rows that another release saved are tested at a start, by `State.invariants`, which doesn't include the main rule.
 - They end at the server's reply, so nothing on the page is proved.
 
@@ -61,6 +63,7 @@ The compiler also checks that only two functions can look inside saved hours. On
 - Telling residents of a visit that was moved or called off, and the order of their hours.
 - That when calls arrive together, they're answered as if one came first. The simulated races try a dozen or so orders each.
 - That no other route tells a neighbor about private hours or a move out, and that a supervisor can't also be a resident.
+- That an old clash doesn't stop an apartment from being added or edited.
 - That a newcomer's request is only answered as the supervisor saw it.
 - That the screens go by the server's clock. Until it first answers, they use the device's.
 - Speed. With 10,000 reservations behind every strip and no free time, the list of strips takes under a second.

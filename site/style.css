@@ -5,6 +5,7 @@
 
 td .badge { margin-inline-start: .5rem }
 .requests small { white-space: normal }
+.booked .clash { justify-self: start; align-self: start; margin-top: .25rem }
 a.account { text-decoration: none }
 .narrow-form { max-width: 28rem }
 .newcomer { width: 100%; max-width: 30rem; margin: 2rem auto }

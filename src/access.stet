@@ -31,7 +31,7 @@ pub fn apartment(db: State, _: Staff, id: Str) -> Apartment {
   db.apartments.get(id) else fail calls.not_found("That apartment has been removed.")
 }
 
-// These two tell which times private hours rule out, so no resident may use them. A claim in
+// These three tell which times private hours rule out, so no resident may use them. A claim in
 // main.stet leaves a call no other way to find that out.
 pub fn planner(db: State, staff: Staff, strip: Strip, now: Minute) -> Planner {
   claim if succeeds { db.residents.row(staff.id) is none }
@@ -40,11 +40,18 @@ pub fn planner(db: State, staff: Staff, strip: Strip, now: Minute) -> Planner {
   Planner(db, tower_with(db, staff, strip), strip, now)
 }
 
-pub fn first_intrusion(db: State, staff: Staff, now: Minute) -> Descent? {
+pub fn first_new_intrusion(before: State, db: State, staff: Staff, now: Minute) -> Descent? {
   claim if succeeds { db.residents.row(staff.id) is none }
 
   check_lives_elsewhere(db, staff)
-  privacy.first_intrusion(db, now)
+  privacy.first_new_intrusion(before, db, now)
+}
+
+pub fn intrusions(db: State, staff: Staff, now: Minute) -> List<Descent> {
+  claim if succeeds { db.residents.row(staff.id) is none }
+
+  check_lives_elsewhere(db, staff)
+  db.booked.all().to_list().filter(row => privacy.would_intrude(db, row.1, now)).map(row => row.1)
 }
 
 fn check_lives_elsewhere(db: State, staff: Staff) {

@@ -32,6 +32,7 @@ export mutation add(
     fail calls.invalid("Enter a floor above the apartment's own.", field: "up_to_floor")
   }
 
+  before = copy db
   for floor in apartment.floor..=top {
     // The proof that every resident's apartment exists needs to know that none is removed.
     invariant every id: Text {
@@ -44,7 +45,7 @@ export mutation add(
     db.apartments.insert(id, home)
   }
 
-  check_privacy(db, staff, tx.now)
+  check_privacy(before, db, staff, tx.now)
   top - apartment.floor + 1
 }
 
@@ -58,8 +59,9 @@ export mutation update(
 ) -> Apartment {
   home = tidied(change.over(access.apartment(db, staff, id)))
   check_fits(db, access.tower(db, staff), id, home)
+  before = copy db
   db.apartments.put(id, home)
-  check_privacy(db, staff, now)
+  check_privacy(before, db, staff, now)
   home
 }
 
@@ -109,8 +111,8 @@ fn check_fits(db: State, tower: Tower, id: Str, home: Apartment) {
   }
 }
 
-fn check_privacy(db: State, staff: Staff, now: Moment) {
-  if access.first_intrusion(db, staff, clock.minute_of(now)) is some(descent) {
+fn check_privacy(before: State, db: State, staff: Staff, now: Moment) {
+  if access.first_new_intrusion(before, db, staff, clock.minute_of(now)) is some(descent) {
     fail calls.invalid(
       "The descent of {descent.strip} would then pass this home during its private hours. Call it off first."
     )

@@ -1,10 +1,11 @@
 // Booking a descent, and what becomes of it.
 import calls { Seen }
-import server/backend { Staff, Tx }
+import server/backend { Now, Staff, Tx }
 import ../share/clock
 import ../share/descent { Descent, Outcome, Reason }
 import ./access
 import ./free_times { can_be_booked }
+import ./privacy
 import ./rules
 import ./state { Ended, State }
 
@@ -137,6 +138,9 @@ spec fn is_in_history(db: State, descent: Descent, outcome: Outcome) -> Bool {
 fn place(staff: Staff, edit db: State, tx: Tx, offered: Descent) {
   claim if rules.is_filed(old db) { succeeds == may_place(old db, staff, offered, tx.now) }
   claim if succeeds { is_placed(old db, db, offered) }
+  claim if succeeds {
+    not privacy.disturbs(old db, offered, clock.minute_of(tx.now))
+  }
 
   planner = access.planner(db, staff, offered.strip, clock.minute_of(tx.now))
   if offered != planner.descent_at(offered.start) {
@@ -187,4 +191,19 @@ export query schedule(_: Staff, db: State) -> Schedule {
       outcome: ended.outcome,
     }),
   }
+}
+
+// The booked descents that still clash with anyone's private hours, as they can once the server's
+// clock has run fast. The page passes each new minute, so that it asks again as the cradle goes by.
+export query clashing(staff: Staff, db: State, now: Now, _minute: Int = 0) -> List<Descent> {
+  claim if db.residents.row(staff.id) is none { succeeds }
+  claim if succeeds {
+    every descent: Descent {
+      result.has(descent)
+        == (privacy.disturbs(db, descent, clock.minute_of(now))
+          and any (_, booked) in db.booked.entries() { booked == descent })
+    }
+  }
+
+  access.intrusions(db, staff, clock.minute_of(now))
 }

@@ -25,8 +25,13 @@ claim never uses private_rows.read_as except [access.own_hours, privacy.hours_in
 claim never uses private_rows.Private.read_for_index
 
 // Every planner, and every answer to whether a descent would intrude, comes from `hours_in`. The
-// first two here refuse anyone who lives in the tower, and the third checks each change.
-claim never uses privacy.hours_in except [access.planner, access.first_intrusion, state.State.rules]
+// first three here refuse anyone who lives in the tower, and the last checks each change.
+claim never uses privacy.hours_in except [
+  access.planner,
+  access.first_new_intrusion,
+  access.intrusions,
+  state.State.rules,
+]
 
 // Only these can save private hours, and their claims say that they lose none.
 claim never uses private_rows.Private.new except [my_hours.reserve, my_hours.release]

@@ -28,11 +28,54 @@ spec fn disturbs_row(db: State, key: (Text, Text), descent: Descent, now: Int) -
     and any hours in hours_in(stored) { clash(descent, home, hours, now) }
 }
 
-// `State.rules` proves that each change keeps the rule. With these two, it always holds.
+// `State.rules` proves that each change keeps the rule. With these two, it always holds, so long as
+// the server's clock never goes back.
 pub proof fn holds_on_a_new_server(now: Int) { claim is_kept(State {}, now) }
 
 pub proof fn holds_as_time_passes(db: State, now: Int, later: Int) {
   claim if is_kept(db, now) and now <= later { is_kept(db, later) }
+}
+
+// A clock that ran fast can leave a clash. So this says that any clash after a change was there
+// before it, between the same descent and the same person's hours, at the same minute.
+pub spec fn adds_no_clash(before: State, after: State, now: Int) -> Bool {
+  every name: Text, key: (Text, Text) {
+    if after.booked.row(name) is some(descent) {
+      not adds_clash_to_row(before, after, name, descent, key, now)
+    }
+  }
+}
+
+spec fn adds_clash_to_row(
+  before: State,
+  after: State,
+  name: Text,
+  descent: Descent,
+  key: (Text, Text),
+  now: Int,
+) -> Bool {
+  claim if result { disturbs_row(after, key, descent, now) }
+
+  was_booked = before.booked.row(name) == descent
+  any hours: PrivateHours, minute: Int {
+    minute >= now
+      and clashes_at(after, key, descent, hours, minute)
+      and not (was_booked and clashes_at(before, key, descent, hours, minute))
+  }
+}
+
+spec fn clashes_at(
+  db: State,
+  key: (Text, Text),
+  descent: Descent,
+  hours: PrivateHours,
+  minute: Int,
+) -> Bool {
+  db.private_hours.row(key) is some(stored)
+    and db.apartments.row(key.0) is some(home)
+    and hours_in(stored).has(hours)
+    and hours.cover(minute)
+    and descent.is_outside(home, minute)
 }
 
 // Whether these hours are saved for this person, where `is_kept` looks for them.
@@ -174,11 +217,36 @@ pub fn ReservedDay.rules_out(self, descent: Descent) -> Bool {
   @floors.any(it => it.is_passed_by(descent))
 }
 
-// A booked descent that breaks the rule, if there is one.
-pub fn first_intrusion(db: State, now: Int) -> Descent? {
-  claim (result is none) == is_kept(db, now)
+// A booked descent that this change has given a new clash, if there is one.
+pub fn first_new_intrusion(before: State, after: State, now: Int) -> Descent? {
+  claim (result is none) == adds_no_clash(before, after, now)
 
-  db.booked.all().values().first_where(descent => would_intrude(db, descent, now))
+  keys = after.private_hours.all().keys()
+  (_, descent) = try after.booked.all().to_list().first_where(row => {
+    keys.any(key => newly_intrudes(before, after, row.0, row.1, key, now))
+  })
+
+  descent
+}
+
+fn newly_intrudes(
+  before: State,
+  after: State,
+  name: Text,
+  descent: Descent,
+  key: (Text, Text),
+  now: Int,
+) -> Bool {
+  claim result == adds_clash_to_row(before, after, name, descent, key, now)
+
+  found = reservation_on(after, descent.strip, key) else return false
+  found.hours.any(hours => {
+    if not intrudes(descent, found.home, hours, now) { return false }
+    earlier = reservation_on(before, descent.strip, key) else return true
+    before.booked.get(name) != descent
+      or earlier.home.floor != found.home.floor
+      or not earlier.hours.has(hours)
+  })
 }
 
 fn hours_in(stored: Private<List<PrivateHours>>) -> List<PrivateHours> {

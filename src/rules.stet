@@ -12,7 +12,7 @@ pub fn keeps_privacy(before: State, after: State, now: Int) -> Bool {
     and is_same(before.private_hours, after.private_hours)
     and is_same(before.apartments, after.apartments)
 
-  is_unaffected or privacy.first_intrusion(after, now) is none
+  is_unaffected or privacy.first_new_intrusion(before, after, now) is none
 }
 
 // ## Who may change what

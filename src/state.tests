@@ -17,7 +17,10 @@ fn sample_state() -> State {
 
 // Returns the rule that `user_id` would break by this edit. Sam is the supervisor.
 fn broken_rule(user_id: Str, make_edit: fn(edit State)) -> Text? {
-  before = sample_state()
+  broken_from(sample_state(), user_id, make_edit)
+}
+
+fn broken_from(before: State, user_id: Str, make_edit: fn(edit State)) -> Text? {
   role = if user_id == "sam" { Role.supervisor } else { Role.resident }
   var after = copy before, tx = saved_state.fake_tx(user_id, Moment.epoch(), role.rank())
   make_edit(edit after)
@@ -112,6 +115,27 @@ test "no change puts the cradle outside a home during its private hours" {
   expect broken_rule("sam", db => db.booked.put("N1", descent_on(e1, 2, 9, 0))) == rule
   expect broken_rule("ann", db => db.private_hours.put(("501", "ann"), wednesday)) == rule
   expect broken_rule("sam", db => db.apartments.put("501", wider)) == rule
+}
+
+fn set_hours(edit db: State, hours: List<PrivateHours>) {
+  db.private_hours.put(("501", "ann"), Private("ann", hours))
+}
+
+test "a clash that's already saved may stay, but nothing may be added to it" {
+  rule = "the cradle is never planned outside a home during its private hours"
+  var clashing = sample_state()
+  clashing.booked.put("E1", descent_on(e1, 2, 8, 0))
+  clashing.booked.remove("N1")
+  saved = hours_on(2, 8, 10)
+  set_hours(edit clashing, [saved])
+  expect broken_from(clashing, "ann", db => set_hours(edit db, [saved, hours_on(5, 8, 9)])) is none
+  expect broken_from(clashing, "ann", db => set_hours(edit db, [saved, hours_on(2, 8, 9)])) == rule
+
+  (renamed, lower) =
+    (Apartment { ..corner_501, number: "5A" }, Apartment { ..corner_501, floor: 4 })
+  expect broken_from(clashing, "sam", db => db.apartments.put("501", renamed)) is none
+  expect broken_from(clashing, "sam", db => db.apartments.put("501", lower)) == rule
+  expect broken_from(clashing, "sam", db => db.booked.put("E1", descent_on(e1, 2, 8, 1))) == rule
 }
 
 test "a descent is booked by a supervisor, ahead, at the tower's pace and for every floor" {

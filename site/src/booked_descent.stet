@@ -16,6 +16,15 @@ pub view Progress(descent: Descent) {
   }
 }
 
+pub view ClashMark(descent: Descent) {
+  live latest = Server.descents.clashing(tower_clock.now)
+  live clashing = calls.keep_previous(@latest)
+
+  if @clashing.value?.has(descent) == true {
+    <span class="badge danger clash">"Clashes with private hours"</span>
+  }
+}
+
 pub view ClosingButtons(descent: Descent) {
   live decision = calls.deciding_on(descent)
   var is_calling_off = false

@@ -6,7 +6,7 @@ import ../../share/clock
 import ../../share/descent { Descent }
 import ../../share/wording
 import ../../src/descents { Past }
-import ./booked_descent { ClosingButtons, Progress }
+import ./booked_descent { ClashMark, ClosingButtons, Progress }
 import ./layout { Shell }
 
 view ScheduleScreen() at "/schedule" in Shell {
@@ -33,6 +33,7 @@ view BookedRow(descent: Descent) {
     <div>
       <a href="/strips/{descent.strip}">"Strip {descent.strip}"</a>
       <small>{wording.day_and_times(descent.span())}</small>
+      <ClashMark descent={descent}/>
     </div>
     <Progress descent={descent}/>
     <ClosingButtons descent={descent}/>

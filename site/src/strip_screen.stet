@@ -8,7 +8,7 @@ import ../../share/tower { Strip }
 import ../../share/wording
 import ../../src/descents
 import ../../src/strips { Day, StripDetails }
-import ./booked_descent { ClosingButtons, Progress }
+import ./booked_descent { ClashMark, ClosingButtons, Progress }
 import ./last_cleaned { LastCleaned }
 import ./layout { Shell }
 import ./run_sheet { RunSheet }
@@ -107,6 +107,7 @@ view Planning(
 view BookedCard(descent: Descent, is_moving: Bool, on.toggle) {
   <div class="card row">
     <h2>{wording.day_and_times(descent.span())}</h2>
+    <ClashMark descent={descent}/>
     <Progress descent={descent}/>
     <div class="row end no-print">
       if is_moving {
