@@ -11,6 +11,7 @@ import os
 import re
 import subprocess
 import time
+import urllib.error
 import urllib.request
 from concurrent.futures import ThreadPoolExecutor
 from datetime import date, timedelta
@@ -127,6 +128,26 @@ def book_every_strip(admin):
         admin.call("descents/book", offered=descent)
 
 
+def change_tower(admin):
+    """A slower pace upsets every descent, and a longer move has to be tried between all of them."""
+    tower = admin.call("setup/current")
+    try:
+        admin.call("setup/save", change={"was": tower, "now": tower | {"minutes_per_floor": 2}})
+        raise SystemExit("the pace was changed")
+    except urllib.error.HTTPError as refusal:
+        assert re.findall(r"\b[NESW]\d+", json.load(refusal)["message"]) == STRIPS
+    admin.call("setup/save", change={"was": tower, "now": tower | {"minutes_to_move": 10}})
+
+
+def move_someone_out(admin, first_resident):
+    person = next(it for it in admin.call("people/list") if it["email"] == "0@example.com")
+    admin.call("residents/move_out", person_id=person["id"], number=person["apartment"])
+    notice = first_resident.call("my_home/move_out_notice")
+    assert notice["number"] == "100"
+    first_resident.call("my_home/dismiss_notice", seen=notice)
+    assert first_resident.call("my_home/move_out_notice") is None
+
+
 def run():
     wait_for_log("listening on", 1)
     admin = signed_in("admin@example.com")
@@ -146,6 +167,10 @@ def run():
     admin.call("apartments/update", id=home["id"], change=change)
     visits = residents[0].call("my_home/standing")["resident"]["visits"]
     assert len(visits) == 8 and all(visit["span"]["start"] % 1440 >= 720 for visit in visits)
+
+    assert admin.call("descents/clashing") == []
+    change_tower(admin)
+    move_someone_out(admin, residents[0])
 
     for route, seconds in slowest.items():
         print(f"{seconds * 1000:6.0f} ms  {route}")
