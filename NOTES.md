@@ -16,6 +16,7 @@
 10. A quarter hour is offered exactly when nothing is in its way, and a time that's offered can be booked.
 11. Nobody who lives in the tower can ask which times private hours rule out.
 12. No change to the tower gives a descent that's still to start a plan that the crew can't keep.
+13. A home is saved with exactly the floor and strips that the supervisor gave.
 
 | Who | Sees | Does |
 |-|-|-|

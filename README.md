@@ -26,6 +26,7 @@ These hold for every mutation, including any that's added later (src/state.stet)
 - Only supervisors and admins change the tower, apartments, who lives in them, descents and cleanings.
 - Your private hours only change when you reserve or release some, or are moved out.
 - Whoever is moved out has a notice saved, with that apartment's number and the time. Only they can dismiss it, and only a later move out replaces it. It also goes with a withdrawn invitation.
+- No change to any of the app's other data also alters an apartment.
 - Every apartment's windows are on the tower, and every resident's apartment exists.
 
 These hold for a resident's calls:
@@ -36,6 +37,7 @@ These hold for a resident's calls:
 - Your home, your list of hours, reserving and releasing each give the same reply or refusal, whatever anyone else's private hours are (src/secrecy.stet).
 
 These hold for a supervisor's calls:
+- A home that's added, repeated up the tower or edited is saved with exactly the floor and strips that were given, and no other home changes. The list of apartments has each as it's saved. The tower is saved as it was given, too.
 - A strip's week offers a quarter hour exactly when nothing is in its way. Unless something has changed meanwhile, that time can be booked, or the strip's descent moved to it if that's at another time and hasn't started.
 - A descent can be called off whenever it's booked, and signed off exactly when it has ended. Signing off makes its day the strip's last cleaning, unless a later one is recorded.
 - The descents that are sent as clashing are just the booked ones that still clash with anyone's private hours.

@@ -4,7 +4,7 @@ import unicode
 import server/backend { Now, Staff, Tx }
 import ../share/apartment { Apartment, ApartmentNumber, number_key }
 import ../share/clock
-import ../share/tower { Floor, Tower }
+import ../share/tower { Floor, Strip, Tower }
 import ./access
 import ./state { State }
 
@@ -12,6 +12,10 @@ pub data Listed { key id: Text, apartment: Apartment }
 
 // From the lowest floor up.
 export query list(_: Staff, db: State) -> List<Listed> {
+  claim succeeds and every id: Text, home: Apartment {
+    result.has(Listed { id, apartment: home }) == (db.apartments.row(id) == home)
+  }
+
   homes = db.apartments.all().map(row => Listed { id: row.key(), apartment: row.value() })
   homes.sorted_by(it => (it.apartment.floor, it.apartment.number[..]))
 }
@@ -26,6 +30,21 @@ export mutation add(
   apartment: Apartment,
   up_to_floor: Floor?,
 ) -> Int {
+  spec last_floor = up_to_floor else apartment.floor
+
+  // Each of those floors gets a home with the strips that were given.
+  claim if succeeds {
+    every floor in apartment.floor..=last_floor {
+      any id: Text {
+        (old db).apartments.row(id) is none
+          and db.apartments.row(id) is some(home)
+          and is_at(home, floor, apartment.strips)
+      }
+    }
+  }
+
+  claim if succeeds { only_adds(old db, db, apartment, last_floor) }
+
   tower = access.tower(db, staff)
   top = up_to_floor else apartment.floor
   if top < apartment.floor {
@@ -34,10 +53,7 @@ export mutation add(
 
   before = copy db
   for floor in apartment.floor..=top {
-    // The proof that every resident's apartment exists needs to know that none is removed.
-    invariant every id: Text {
-      if (old db).apartments.row(id) is not none { db.apartments.row(id) is not none }
-    }
+    invariant only_adds(old db, db, apartment, top)
 
     home = repeated_on(tidied(apartment), floor)
     id = tx.new_id()
@@ -57,6 +73,16 @@ export mutation update(
   id: Text,
   change: Edit<Apartment>,
 ) -> Apartment {
+  claim every was: Apartment, given: Apartment {
+    if succeeds and identical(change, Edit.of(was, given)) {
+      is_at(result, given.floor, given.strips)
+    }
+  }
+
+  claim if succeeds {
+    db.apartments.row(id) == result and db.apartments.differs_only_at((old db).apartments, id)
+  }
+
   home = tidied(change.over(access.apartment(db, staff, id)))
   check_fits(db, access.tower(db, staff), id, home)
   before = copy db
@@ -67,13 +93,33 @@ export mutation update(
 
 // allow(mass-assignment): what was seen is only compared.
 export mutation remove(staff: Staff, edit db: State, id: Text, seen: Seen<Apartment>) {
+  claim db.apartments.differs_only_at((old db).apartments, id)
+
   seen.check_unchanged(access.apartment(db, staff, id))
   if db.resident_count(id) > 0 { fail calls.invalid("Move its residents out first.") }
   db.apartments.remove(id)
 }
 
+// Whether it's on this floor, and has just these strips.
+spec fn is_at(home: Apartment, floor: Int, strips: [Strip]) -> Bool {
+  home.floor == floor and every strip: Strip { home.strips.has(strip) == strips.has(strip) }
+}
+
+// The homes that were there are as they were, and any other is `given` on a floor up to `top`.
+spec fn only_adds(before: State, after: State, given: Apartment, top: Int) -> Bool {
+  every id: Text {
+    if before.apartments.row(id) is not none {
+      after.apartments.row(id) == before.apartments.row(id)
+    } else if after.apartments.row(id) is some(home) {
+      given.floor <= home.floor <= top and is_at(home, home.floor, given.strips)
+    }
+  }
+}
+
 // Trims the number, and lists each strip once, in order round the tower.
 fn tidied(home: Apartment) -> Apartment {
+  claim if succeeds { is_at(result, home.floor, home.strips) }
+
   number = ApartmentNumber.of(unicode.trim(home.number))
     else fail calls.invalid("Enter the apartment's number.", field: "number")
 

@@ -2,7 +2,11 @@ import test_tabs { css }
 import server/scenarios { TestClient }
 import ../share/tower { Strip }
 import ./main { play }
-import ./samples { apartment_id, corner_501, e1, e2, n1, s1, save_tower, set_up_tower, small_tower }
+import ./my_hours
+import ./samples {
+  apartment_id, book, corner_501, e1, e2, flat_802, hours_on, moved_in, n1, n2, s1, save_tower,
+  set_up_tower, small_tower,
+}
 
 fn numbers(sam: TestClient) -> List<Text> {
   sam.send(Server.apartments.list()).map(it => Text(it.apartment.number))
@@ -20,6 +24,23 @@ test "an apartment is repeated up the tower, or not added at all" with scenarios
     expect sam.send(Server.apartments.add(reaches_802, 9)) fails e
       and e.message == "There's already an apartment 802."
     expect numbers(sam) == ["501", "802", "803", "903", "1003"]
+  })
+}
+
+test "a home that's given three strips is listed with all three, and private on each"
+    with scenarios {
+  play(() => {
+    sam = set_up_tower()
+    wider = Apartment { ..corner_501, strips: [n1, n2, e1] }
+    _ = sam.send(Server.apartments.update(apartment_id(sam, "501"), Edit.of(corner_501, wider)))
+    expect sam.send(Server.apartments.list()).map(it => copy it.apartment) == [wider, flat_802]
+
+    moved_in(sam, "ann", "501").send(Server.my_hours.reserve(hours_on(3, 9, 11)))
+    for strip in wider.strips {
+      expect book(sam, strip, 3, 9, 0) fails e and e.message.contains("during its private hours")
+    }
+
+    book(sam, e2, 3, 9, 0)
   })
 }
 
@@ -95,5 +116,31 @@ test "a supervisor adds a column of corner apartments, edits one and removes one
     tab.click("Remove it")
     expect tab.texts(css("tbody td:nth-child(-n+3)"))
       == ["501", "5", "N2, E1 Corner", "903", "9", "E2", "1003", "10", "E2, S1 Corner"]
+  })
+}
+
+test "the forms send every strip that's ticked" with scenarios, test_tabs {
+  play(() => {
+    tab = set_up_tower().open_tab("/apartments")
+    tab.click("Add apartments")
+    tab.type("Number", "PH")
+    tab.type("Floor", "10")
+    for strip in ["S1", "E2", "E1", "N2", "N1"] { tab.click(strip) }
+    tab.click("Add")
+    tab.click("Edit 501")
+    tab.type("Floor", "4")
+    for strip in ["N1", "S1"] { tab.click(strip) }
+    tab.click("Save")
+    expect tab.texts(css("tbody td:nth-child(-n+3)")) == [
+      "501",
+      "4",
+      "N1, N2, E1, S1 Corner",
+      "802",
+      "8",
+      "N1, N2",
+      "PH",
+      "10",
+      "N1, N2, E1, E2, S1 Corner",
+    ]
   })
 }

@@ -193,6 +193,12 @@ fn is_whole(db: State, descent: Descent) -> Bool {
 
 // ## Homes
 
+// So no home is altered as a side effect, out of sight of the claims in src/apartments.stet.
+pub spec fn changes_homes_alone(before: State, after: State) -> Bool {
+  (every id: Text { after.apartments.row(id) == before.apartments.row(id) })
+    or identical(after, State { ..before, apartments: after.apartments })
+}
+
 pub fn homes_fit(before: State, after: State) -> Bool {
   homes = after.apartments
   homes.all_new_values(before.apartments, it => copy it, home => fits(after, home))

@@ -12,6 +12,10 @@ export query current(_: Staff, db: State) -> Tower? { db.tower }
 
 // allow(mass-assignment): a supervisor sets every field of the tower.
 export mutation save(_: Staff, edit db: State, now: Now, change: Edit<Tower?>) -> Tower? {
+  claim every was: Tower?, given: Tower? {
+    if succeeds and identical(change, Edit.of(was, given)) { db.tower == given and result == given }
+  }
+
   tower = change.over(db.tower) else fail calls.invalid("Describe the tower first.")
   check_can_be_cleaned(tower)
   check_keeps_windows(db, tower)

@@ -105,6 +105,7 @@ pub State is saved_state.Stored {
       proved require if rules.is_filed(before) { rules.books_only_free_times(before, after, now) }
       proved require if rules.is_filed(before) { rules.leaves_plans_workable(before, after, now) }
       proved require if rules.is_filed(before) { rules.records_each_ending(before, after, now) }
+      proved require rules.changes_homes_alone(before, after)
     }
 
     tx.guard_rule(
