@@ -17,6 +17,7 @@
 11. Nobody who lives in the tower can ask which times private hours rule out.
 12. No change to the tower gives a descent that's still to start a plan that the crew can't keep.
 13. A home is saved with exactly the floor and strips that the supervisor gave.
+14. What became of a descent stays in the history, unchanged.
 
 | Who | Sees | Does |
 |-|-|-|

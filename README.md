@@ -23,6 +23,7 @@ These hold for every mutation, including any that's added later (src/state.stet)
 - A descent is only booked when nothing is in its way (src/free_times.stet). It starts within the next year, passes every floor at the tower's pace, fits a working day, keeps the midday break, and leaves time to move the cradle, even from a descent that was called off under way. The cradle is never booked for two strips at once.
 - A descent that's still to start stays at the tower's pace, in working time and with time to move the cradle, whatever is changed. If it was already a misfit in one of those three ways, that holds for the other two.
 - A booked descent is kept under its own strip's name, and no two strips share a name, so a strip has at most one. It can't stop being booked without a new row in the history, which says when that was.
+- No row of the history is ever changed or removed, and one is only added for a descent that has just stopped being booked.
 - Only supervisors and admins change the tower, apartments, who lives in them, descents and cleanings.
 - Your private hours only change when you reserve or release some, or are moved out.
 - Whoever is moved out has a notice saved, with that apartment's number and the time. Only they can dismiss it, and only a later move out replaces it. It also goes with a withdrawn invitation.
@@ -62,6 +63,7 @@ The compiler also checks that only two functions can look inside saved hours. On
 - The reason that's given for a time that isn't offered. A slow model checks it, with weekly and overnight hours, other descents, days off and the midday break.
 - That a change to the tower is accepted unless it upsets a descent, which strips a refusal names, and that a saved misfit can't be made worse. A slow model checks which descents are upset.
 - The first free time that's shown beside each strip, and the order of strips that tie. The planner is proved to find the earliest time, but not that the list shows it.
+- Showing the history on the schedule.
 - Telling residents of a visit that was moved or called off, and the order of their hours.
 - That when calls arrive together, they're answered as if one came first. The simulated races try a dozen or so orders each.
 - That no other route tells a neighbor about private hours or a move out, and that a supervisor can't also be a resident.

@@ -45,7 +45,7 @@ export mutation move(
   }
 
   claim if succeeds { is_placed(old db, db, offered) }
-  claim if succeeds { is_in_history(db, seen.value, :moved) }
+  claim if succeeds { is_recorded(old db, db, seen.value, :moved) }
 
   current = still_booked(db, seen)
   if current.start <= clock.minute_of(tx.now) {
@@ -125,12 +125,17 @@ spec fn is_placed(before: State, after: State, descent: Descent) -> Bool {
 spec fn is_closed(before: State, after: State, descent: Descent, outcome: Outcome) -> Bool {
   after.booked.row(descent.strip.name()) is none
     and after.booked.differs_only_at(before.booked, descent.strip.name())
-    and is_in_history(after, descent, outcome)
+    and is_recorded(before, after, descent, outcome)
 }
 
-spec fn is_in_history(db: State, descent: Descent, outcome: Outcome) -> Bool {
+// The history has one new row, which says this, and is otherwise as it was.
+spec fn is_recorded(before: State, after: State, descent: Descent, outcome: Outcome) -> Bool {
   any key: (Int, Text) {
-    db.history.row(key) is some(ended) and ended.descent == descent and ended.outcome == outcome
+    before.history.row(key) is none
+      and after.history.row(key) is some(ended)
+      and ended.descent == descent
+      and ended.outcome == outcome
+      and after.history.differs_only_at(before.history, key)
   }
 }
 

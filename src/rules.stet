@@ -133,6 +133,18 @@ pub spec fn records_each_ending(before: State, after: State, now: Int) -> Bool {
   }
 }
 
+// Residents are told what last became of a descent, so an extra row would be as bad as an edit.
+pub spec fn records_only_endings(before: State, after: State, now: Int) -> Bool {
+  every key: (Int, Text) {
+    if before.history.row(key) is none and after.history.row(key) is some(ended) {
+      name = ended.descent.strip.name()
+      before.booked.row(name) == ended.descent
+        and after.booked.row(name) != ended.descent
+        and ended.closed_at == now
+    }
+  }
+}
+
 // Booking finds a strip's descent by its name, and the planner finds recent ones by their start.
 pub spec fn is_filed(db: State) -> Bool {
   (every name: Text {

@@ -11,7 +11,7 @@ import ./account { joined, signed_in }
 import ./descents
 import ./main { play }
 import ./samples {
-  book, call_off, descent_on, moved_in, n1, n2, s1, save_tower, set_up_tower, small_tower,
+  book, call_off, descent_on, e1, moved_in, n1, n2, s1, save_tower, set_up_tower, small_tower,
 }
 
 test "a supervisor sets up the tower, and sees how long a descent takes" with scenarios, test_tabs {
@@ -54,6 +54,19 @@ test "a change to the tower doesn't undo one that it hadn't seen" with scenarios
     late = Edit.of(some(small_tower), some(Tower { ..small_tower, name: "Opal Tower" }))
     expect sam.send(Server.setup.save(late)) fails e and e.code == "changed_elsewhere"
     expect joined("ann").send(Server.setup.save(late)) fails e and e.kind is :forbidden
+  })
+}
+
+test "what became of a descent outlasts a change to the tower" with scenarios, test_tabs {
+  play(() => {
+    sam = set_up_tower()
+    ann = moved_in(sam, "ann", "501")
+    book(sam, e1, 3, 9, 0)
+    call_off(sam, descent_on(e1, 3, 9, 0), "wind")
+    save_tower(sam, Tower { ..small_tower, name: "Opal Tower" })
+    expect sam.open_tab("/schedule").texts(css("tbody td")) == ["E1", "3 Mar 2027", "09:00–10:00", "Called off: wind"]
+    expect ann.open_tab("/").texts(css(".change"))
+      == ["The visit to your east window (E1) on Wed 3 Mar, 09:30–09:36 was called off: wind"]
   })
 }
 

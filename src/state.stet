@@ -105,6 +105,7 @@ pub State is saved_state.Stored {
       proved require if rules.is_filed(before) { rules.books_only_free_times(before, after, now) }
       proved require if rules.is_filed(before) { rules.leaves_plans_workable(before, after, now) }
       proved require if rules.is_filed(before) { rules.records_each_ending(before, after, now) }
+      proved require rules.records_only_endings(before, after, now)
       proved require rules.changes_homes_alone(before, after)
     }
 
@@ -136,6 +137,12 @@ pub State is saved_state.Stored {
       rules.keeps_notices(before, after, tx.user_id),
     )
     proved require kept_notices
+
+    kept_history = tx.keeps_rule(
+      "what became of a descent is never changed or lost",
+      after.history.all_old_rows(before.history, _ => false),
+    )
+    proved require kept_history
 
     kept_ahead = tx.keeps_rule(
       "a descent is booked for the future, at the tower's pace",

@@ -166,7 +166,25 @@ test "a descent is kept under its own strip's name, and then under its start" {
   expect broken_rule("sam", db => db.history.put((second.end(), "1"), ended)) == rule
 }
 
-test "only a supervisor rewrites the history" {
+test "what became of a descent is never changed or lost" {
+  rule = "what became of a descent is never changed or lost"
+  ended = Ended { descent: descent_on(e1, 2, 9, 0), outcome: :called_off("Wind"), closed_at: 0 }
+  key = (Int(ended.descent.start), Text("1"))
+  var before = sample_state()
+  before.history.put(key, ended)
+  rewritten = each(
+    Ended { ..ended, outcome: :called_off("Sand") },
+    Ended { ..ended, outcome: :cleaned },
+    Ended { ..ended, closed_at: none },
+    Ended { ..ended, descent: descent_on(n1, 2, 9, 0) },
+  )
+
+  expect broken_from(before, "sam", db => db.history.put(key, rewritten)) == rule
+  expect broken_from(before, "sam", db => db.history.remove(key)) == rule
+  expect broken_from(before, "sam", db => db.history.clear()) == rule
+}
+
+test "only a supervisor adds to the history" {
   ended = Ended { descent: descent_on(n1, 2, 9, 0), outcome: :cleaned }
   expect broken_rule("ann", db => db.history.put((ended.descent.start, "1"), ended)) == plans
   expect broken_rule("ann", db => db.last_cleaned.put("N1", samples.march(1))) == plans
