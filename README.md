@@ -18,15 +18,15 @@ To check a change, run `stet prove --thorough` and `stet test --thorough --scrip
 ## What's proved
 
 These hold for every mutation, including any that's added later (src/state.stet):
-- No booked descent has the cradle outside a home, on any of its strips, at a minute that its private hours cover, from the present on. An edit to an apartment keeps this by testing its own result, so there the rule is checked on every call.
-- If a fast clock has left such a clash, no change adds another, and the rule's own check never makes a call fail.
+- Unless the server's clock has gone back, no booked descent has the cradle outside a home, on any of its strips, at a minute that its private hours cover, from the present on. An edit to an apartment keeps this by testing its own result, so there the rule is checked on every call.
+- If a fast clock has left such a clash, no change adds another, and no call gets a 500 because of it.
 - A descent is only booked when nothing is in its way (src/free_times.stet). It starts within the next year, passes every floor at the tower's pace, fits a working day, keeps the midday break, and leaves time to move the cradle, even from a descent that was called off under way. The cradle is never booked for two strips at once.
 - A descent that's still to start stays at the tower's pace, in working time and with time to move the cradle, whatever is changed. If it was already a misfit in one of those three ways, that holds for the other two.
 - A booked descent is kept under its own strip's name, and no two strips share a name, so a strip has at most one. It can't stop being booked without a new row in the history, which says when that was.
 - No row of the history is ever changed or removed, and one is only added for a descent that has just stopped being booked.
 - Only supervisors and admins change the tower, apartments, who lives in them, descents and cleanings.
 - Your private hours only change when you reserve or release some, or are moved out.
-- Whoever is moved out has a notice saved, with that apartment's number and the time. Only they can dismiss it, and only a later move out replaces it. It also goes with a withdrawn invitation.
+- Whoever is moved out has a notice saved, with that apartment's number and the time. Only they can dismiss it, and only a later move out replaces it. The exception is an invitation that's withdrawn, which leaves no account to tell.
 - No change to any of the app's other data also alters an apartment.
 - Every apartment's windows are on the tower, and every resident's apartment exists.
 

@@ -64,7 +64,8 @@ test "what became of a descent outlasts a change to the tower" with scenarios, t
     book(sam, e1, 3, 9, 0)
     call_off(sam, descent_on(e1, 3, 9, 0), "wind")
     save_tower(sam, Tower { ..small_tower, name: "Opal Tower" })
-    expect sam.open_tab("/schedule").texts(css("tbody td")) == ["E1", "3 Mar 2027", "09:00–10:00", "Called off: wind"]
+    expect sam.open_tab("/schedule").texts(css("tbody td"))
+      == ["E1", "3 Mar 2027", "09:00–10:00", "Called off: wind"]
     expect ann.open_tab("/").texts(css(".change"))
       == ["The visit to your east window (E1) on Wed 3 Mar, 09:30–09:36 was called off: wind"]
   })
