@@ -1,53 +1,122 @@
-// One ride down one strip, and when it passes each floor.
+// The way down one strip, and when it passes each floor.
+import bytes { Bytes, InStore }
 import json { Json }
 import ./apartment { Apartment }
 import ./clock { Minute, Span }
 import ./tower { Floor, Pace, Strip, Tower }
 
-// It has its own copy of the tower's figures, so the times that residents were given don't shift.
-pub data Descent { strip: Strip, start: Minute, floors: Floor, minutes_per_floor: Pace }
+// One unbroken ride, which cleans the floors from `top` to `bottom`. It has its own copy of the
+// tower's figures, so the times that residents were given don't shift.
+pub data Stage { strip: Strip, top: Floor, bottom: Floor, start: Minute, minutes_per_floor: Pace }
+  where bottom <= top
 
-// There's nothing in it to hide from anyone whose windows it passes.
-pub Descent is Json
-
-pub fn Descent.new(tower: Tower, strip: Strip, start: Minute) -> Descent {
-  Descent { strip, start, floors: tower.floors, minutes_per_floor: tower.minutes_per_floor }
+// The stage that the tower has from this floor down.
+pub fn Stage.new(tower: Tower, strip: Strip, top: Floor, start: Minute) -> Stage {
+  Stage { strip, top, bottom: 1, start, minutes_per_floor: tower.minutes_per_floor }
 }
 
-// Whether it's on one of the tower's strips, and passes every floor.
-pub fn Descent.covers(self, tower: Tower) -> Bool {
-  tower.has_strip(@strip) and @floors == tower.floors
-}
+pub fn Stage.has(self, floor: Int) -> Bool { @bottom <= floor <= @top }
 
-pub fn Descent.end(self) -> Int { @start + @floors * @minutes_per_floor }
+pub fn Stage.end(self) -> Int { @start + (@top - @bottom + 1) * @minutes_per_floor }
 
-pub fn Descent.span(self) -> Span { Span { start: @start, end: @end() } }
+pub fn Stage.span(self) -> Span { Span { start: @start, end: @end() } }
 
 // When the cradle is at this floor.
-pub fn Descent.pass(self, floor: Floor) -> Span {
-  claim if floor <= @floors {
+pub fn Stage.pass(self, floor: Floor) -> Span {
+  claim if @has(floor) {
     every minute: Int { result.has(minute) == (@floor_at(minute) == floor) }
   }
 
-  arrives = @start + (@floors - floor) * @minutes_per_floor
+  arrives = @start + (@top - floor) * @minutes_per_floor
   Span { start: arrives, end: arrives + @minutes_per_floor }
 }
 
 // Where the cradle is at this minute, or none before it starts and after it ends.
+pub fn Stage.floor_at(self, minute: Int) -> Int? {
+  claim if result is some(floor) { @has(floor) }
+
+  if @span().has(minute) { @top - (minute - @start) / @minutes_per_floor } else { none }
+}
+
+pub spec fn Stage.is_outside(self, home: Apartment, minute: Int) -> Bool {
+  home.strips.has(@strip) and @floor_at(minute) == home.floor
+}
+
+// Each stage takes up below the one before, once that has ended, and the last ends at floor 1.
+pub data Descent { strip: Strip, stages: List<Stage> }
+  where 1 <= stages.size <= 10
+    and stages[stages.size - 1].bottom == 1
+    and (every stage in stages { stage.strip == strip })
+    and every i in 1..stages.size {
+      stages[i].top == stages[i - 1].bottom - 1 and stages[i - 1].end() <= stages[i].start
+    }
+
+// A supervisor sees all of it. A resident is only sent their own visit.
+pub Descent is Json
+
+pub Descent is Bytes<InStore> {
+  version = 2
+
+  fn upgrade(take old: DescentV1) -> Descent {
+    DescentV1 { strip, start, floors, minutes_per_floor } = old
+    Descent { strip, stages: [Stage { strip, top: floors, bottom: 1, start, minutes_per_floor }] }
+  }
+}
+
+// As it was saved when every descent was one ride.
+data DescentV1 { strip: Strip, start: Minute, floors: Floor, minutes_per_floor: Pace }
+
+pub DescentV1 is Bytes<InStore>
+
+pub fn Descent.new(tower: Tower, strip: Strip, start: Minute) -> Descent {
+  Descent { strip, stages: [Stage(tower, strip, tower.floors, start)] }
+}
+
+pub fn Descent.floors(self) -> Floor { @stages[0].top }
+
+// Whether it's on one of the tower's strips, and passes every floor.
+pub fn Descent.covers(self, tower: Tower) -> Bool {
+  tower.has_strip(@strip) and @floors() == tower.floors
+}
+
+pub fn Descent.last_stage(self) -> Stage { @stages[@stages.size - 1] }
+
+pub fn Descent.start(self) -> Minute { @stages[0].start }
+
+pub fn Descent.end(self) -> Int { @last_stage().end() }
+
+// It includes any stops.
+pub fn Descent.span(self) -> Span { Span { start: @start(), end: @end() } }
+
+// Whether the two need the cradle in the same minute.
+pub fn Descent.overlaps(self, other: Descent) -> Bool {
+  @stages.any(own => other.stages.any(theirs => own.span().overlaps(theirs.span())))
+}
+
+// Where the cradle is at this minute, or none before it starts, in a stop and after it ends.
 pub fn Descent.floor_at(self, minute: Int) -> Int? {
-  if @span().has(minute) { @floors - (minute - @start) / @minutes_per_floor } else { none }
+  (try @stages.first_where(stage => stage.span().has(minute))).floor_at(minute)
 }
 
 pub spec fn Descent.is_outside(self, home: Apartment, minute: Int) -> Bool {
-  home.strips.has(@strip) and @floor_at(minute) == home.floor
+  any stage in @stages { stage.is_outside(home, minute) }
+}
+
+// When the cradle is at this floor.
+pub fn Descent.pass(self, floor: Floor) -> Span {
+  require floor <= @floors()
+  claim every minute: Int {
+    result.has(minute) == any stage in @stages { stage.floor_at(minute) == floor }
+  }
+
+  stage = @stages.first_where(it => it.has(floor)) else panic("the stages leave out no floor")
+  stage.pass(floor)
 }
 
 pub fn Descent.passes(self, home: Apartment) -> Bool {
   claim result == any minute: Int { @is_outside(home, minute) }
 
-  is_passed = home.strips.has(@strip) and home.floor <= @floors
-  prove if is_passed { @is_outside(home, @pass(home.floor).start) }
-  is_passed
+  home.strips.has(@strip) and home.floor <= @floors()
 }
 
 pub type Reason = Text

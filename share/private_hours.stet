@@ -1,10 +1,10 @@
-// Hours when a resident doesn't want the cradle outside, and whether a descent intrudes on them.
+// Hours when a resident doesn't want the cradle outside, and whether a stage intrudes on them.
 import json { Json }
 import time { Date }
 import ./apartment { Apartment }
 import ./clock
 import ./clock { ClockTime, Minute, Span, Weekdays, minutes_per_day }
-import ./descent { Descent }
+import ./descent { Stage }
 
 // They begin at `from` on each of `weekdays`, from the first day to the last, if there is one. If
 // `to` isn't later than `from`, they end on the next day.
@@ -147,18 +147,18 @@ fn PrivateHours.touch_from(self, day: Int, span: Span) -> Bool {
 }
 
 // Whether there's a minute, at `now` or later, when the cradle is outside this home in these hours.
-pub spec fn clash(descent: Descent, home: Apartment, hours: PrivateHours, now: Int) -> Bool {
-  claim if result { home.strips.has(descent.strip) }
+pub spec fn clash(stage: Stage, home: Apartment, hours: PrivateHours, now: Int) -> Bool {
+  claim if result { home.strips.has(stage.strip) }
 
   any minute: Int {
-    minute >= now and descent.is_outside(home, minute) and hours.cover(minute)
+    minute >= now and stage.is_outside(home, minute) and hours.cover(minute)
   }
 }
 
-pub fn intrudes(descent: Descent, home: Apartment, hours: PrivateHours, now: Int) -> Bool {
-  claim result == clash(descent, home, hours, now)
+pub fn intrudes(stage: Stage, home: Apartment, hours: PrivateHours, now: Int) -> Bool {
+  claim result == clash(stage, home, hours, now)
 
-  if not home.strips.has(descent.strip) or home.floor > descent.floors { return false }
-  pass = descent.pass(home.floor)
+  if not stage.has(home.floor) or not home.strips.has(stage.strip) { return false }
+  pass = stage.pass(home.floor)
   hours.touch(Span { start: max(pass.start, now), end: pass.end })
 }

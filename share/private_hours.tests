@@ -11,7 +11,7 @@ fn march(day: Int) -> Date { Date.of(2027, 3, day) else never }
 // Whether the hours stop a cradle that would be at the corner's floor for six minutes from then.
 fn stop(hours: PrivateHours, day: Int, hour: Int, minute: Int, strip: Strip = n2) -> Bool {
   start = clock.at(march(day), clock_time(hour, minute)) - 30
-  intrudes(Descent { strip, start, floors: 10, minutes_per_floor: 6 }, corner, hours, 0)
+  intrudes(Stage { strip, top: 10, bottom: 1, start, minutes_per_floor: 6 }, corner, hours, 0)
 }
 
 test "hours stop a cradle that overlaps them by a minute, but not one that only touches them" {
@@ -51,9 +51,9 @@ test "a night's hours run into the next morning, and midnight to midnight is a w
 test "a cradle that has gone by intrudes on nothing" {
   hours = PrivateHours.once(march(2), clock_time(9), clock_time(10))
   start = clock.at(march(2), clock_time(9))
-  descent = Descent { strip: n2, start, floors: 10, minutes_per_floor: 6 }
-  expect intrudes(descent, corner, hours, start + 35)
-  expect not intrudes(descent, corner, hours, start + 36)
+  stage = Stage { strip: n2, top: 10, bottom: 1, start, minutes_per_floor: 6 }
+  expect intrudes(stage, corner, hours, start + 35)
+  expect not intrudes(stage, corner, hours, start + 36)
 }
 
 test "weekly hours that have just ended are next in a week" {

@@ -39,7 +39,7 @@ export mutation move(
 ) {
   spec is_a_move =
     is_booked(old db, seen.value) and offered.strip == seen.value.strip and offered != seen.value
-  spec is_in_time = clock.minute_of(old tx.now) < seen.value.start
+  spec is_in_time = clock.minute_of(old tx.now) < seen.value.start()
   claim if rules.is_filed(old db) {
     succeeds == (is_a_move and is_in_time and may_place(old db, staff, offered, old tx.now))
   }
@@ -48,7 +48,7 @@ export mutation move(
   claim if succeeds { is_recorded(old db, db, seen.value, :moved) }
 
   current = still_booked(db, seen)
-  if current.start <= clock.minute_of(tx.now) {
+  if current.start() <= clock.minute_of(tx.now) {
     fail calls.invalid("That descent has started, so it can only be called off.")
   }
 
@@ -84,10 +84,10 @@ export mutation sign_off(_: Staff, edit db: State, edit tx: Tx, seen: Seen<Desce
     == (is_booked(old db, seen.value) and seen.value.end() <= clock.minute_of(old tx.now))
   claim if succeeds { is_closed(old db, db, seen.value, :cleaned) }
 
-  // The strip's last cleaning is the descent's day, unless a later one has been recorded.
+  // The strip's last cleaning is its last stage's day, unless a later one has been recorded.
   claim if succeeds {
     db.last_cleaned.row(strip_name)?.day_number()
-        == max(earlier_day, clock.day_of(seen.value.start))
+        == max(earlier_day, clock.day_of(seen.value.last_stage().start))
       and db.last_cleaned.differs_only_at((old db).last_cleaned, strip_name)
   }
 
@@ -96,7 +96,7 @@ export mutation sign_off(_: Staff, edit db: State, edit tx: Tx, seen: Seen<Desce
     fail calls.invalid("That descent hasn't ended yet.")
   }
 
-  (name, day) = (descent.strip.name(), clock.date_of(descent.start))
+  (name, day) = (descent.strip.name(), clock.date_of(descent.last_stage().start))
   is_latest = db.last_cleaned.get(name) is not some(recorded) or recorded < day
   if is_latest { db.last_cleaned.put(name, day) }
   close(edit db, edit tx, descent, :cleaned)
@@ -117,7 +117,7 @@ spec fn is_placed(before: State, after: State, descent: Descent) -> Bool {
     and after.booked.differs_only_at(before.booked, name)
     and every other_name: Text {
       if other_name != name and after.booked.row(other_name) is some(other) {
-        not other.span().overlaps(descent.span())
+        not other.overlaps(descent)
       }
     }
 }
@@ -144,16 +144,16 @@ fn place(staff: Staff, edit db: State, tx: Tx, offered: Descent) {
   claim if rules.is_filed(old db) { succeeds == may_place(old db, staff, offered, tx.now) }
   claim if succeeds { is_placed(old db, db, offered) }
   claim if succeeds {
-    not privacy.disturbs(old db, offered, clock.minute_of(tx.now))
+    not privacy.is_clashing(old db, offered, clock.minute_of(tx.now))
   }
 
   planner = access.planner(db, staff, offered.strip, clock.minute_of(tx.now))
-  if offered != planner.descent_at(offered.start) {
+  if offered != planner.descent_at(offered.start()) {
     fail calls.invalid("The tower's floors or pace have changed. Check the new times.")
   }
 
-  if planner.obstacle(offered.start) is some(obstacle) {
-    fail calls.invalid(obstacle.explanation())
+  for stage in offered.stages {
+    if planner.obstacle(stage) is some(obstacle) { fail calls.invalid(obstacle.explanation()) }
   }
 
   db.booked.put(offered.strip.name(), offered)
@@ -174,7 +174,7 @@ fn close(edit db: State, edit tx: Tx, descent: Descent, outcome: Outcome) {
 
 fn record(edit db: State, edit tx: Tx, descent: Descent, outcome: Outcome) {
   ended = Ended { descent, outcome, closed_at: clock.minute_of(tx.now) }
-  db.history.insert((descent.start, tx.new_id()), ended)
+  db.history.insert((descent.last_stage().start, tx.new_id()), ended)
 }
 
 // ## The schedule
@@ -189,7 +189,7 @@ const history_shown = 500
 export query schedule(_: Staff, db: State) -> Schedule {
   latest = db.history.all().reversed().limit(history_shown).to_list()
   Schedule {
-    booked: db.booked.all().values().sorted_by(descent => descent.start),
+    booked: db.booked.all().values().sorted_by(descent => descent.start()),
     past: latest.map(((key, ended)) => Past {
       id: key.1,
       descent: ended.descent,
@@ -205,7 +205,7 @@ export query clashing(staff: Staff, db: State, now: Now, _minute: Int = 0) -> Li
   claim if succeeds {
     every descent: Descent {
       result.has(descent)
-        == (privacy.disturbs(db, descent, clock.minute_of(now))
+        == (privacy.is_clashing(db, descent, clock.minute_of(now))
           and any (_, booked) in db.booked.entries() { booked == descent })
     }
   }

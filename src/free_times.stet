@@ -2,9 +2,9 @@
 // that book are proved to agree with it, so it mustn't call their helpers.
 import time { Date }
 import ../share/clock
-import ../share/clock { Minute, Span, minutes_per_day }
-import ../share/descent { Descent }
-import ../share/tower { Strip, Tower }
+import ../share/clock { Span, minutes_per_day }
+import ../share/descent { Descent, Stage }
+import ../share/tower { Tower }
 import ./privacy
 import ./state { Ended, State }
 
@@ -12,50 +12,46 @@ import ./state { Ended, State }
 pub spec fn can_be_booked(db: State, descent: Descent, now: Int) -> Bool {
   db.tower is some(tower)
     and tower.has_strip(descent.strip)
-    and descent == Descent(tower, descent.strip, descent.start)
-    and is_free(db, tower, descent.strip, descent.start, now)
+    and descent == Descent(tower, descent.strip, descent.start())
+    and every stage in descent.stages { is_free(db, tower, stage, now) }
 }
 
-// Whether nothing is in the way of a descent of this strip from `start`.
-pub spec fn is_free(db: State, tower: Tower, strip: Strip, start: Minute, now: Int) -> Bool {
+// Whether nothing is in this stage's way.
+pub spec fn is_free(db: State, tower: Tower, stage: Stage, now: Int) -> Bool {
   opaque
 
-  descent = Descent(tower, strip, start)
-  now < start <= now + 366 * minutes_per_day
-    and is_in_working_time(tower, descent)
-    and has_the_cradle(db, tower, descent)
-    and not privacy.disturbs(db, descent, now)
+  now < stage.start <= now + 366 * minutes_per_day
+    and is_in_working_time(tower, stage)
+    and has_the_cradle(db, tower, stage)
+    and not privacy.disturbs(db, stage, now)
 }
 
-// Whether the crew of this tower could keep to a descent that's booked.
-pub spec fn can_be_kept(db: State, tower: Tower, descent: Descent) -> Bool {
-  is_at_pace(tower, descent)
-    and is_in_working_time(tower, descent)
-    and has_the_cradle(db, tower, descent)
+// Whether the crew of this tower could keep to a stage that's booked.
+pub spec fn can_be_kept(db: State, tower: Tower, stage: Stage) -> Bool {
+  is_at_pace(tower, stage) and is_in_working_time(tower, stage) and has_the_cradle(db, tower, stage)
 }
 
-// Each part stands alone, so a descent that's a misfit in one way can't be made one in another.
+// Each part stands alone, so a stage that's a misfit in one way can't be made one in another.
 pub spec fn still_fits(
   before: State,
   was: Tower,
   after: State,
   tower: Tower,
-  descent: Descent,
+  stage: Stage,
 ) -> Bool {
-  (if is_at_pace(was, descent) { is_at_pace(tower, descent) })
-    and (if is_in_working_time(was, descent) { is_in_working_time(tower, descent) })
-    and (if has_the_cradle(before, was, descent) { has_the_cradle(after, tower, descent) })
+  (if is_at_pace(was, stage) { is_at_pace(tower, stage) })
+    and (if is_in_working_time(was, stage) { is_in_working_time(tower, stage) })
+    and (if has_the_cradle(before, was, stage) { has_the_cradle(after, tower, stage) })
 }
 
-spec fn is_at_pace(tower: Tower, descent: Descent) -> Bool {
-  descent.minutes_per_floor == tower.minutes_per_floor
+spec fn is_at_pace(tower: Tower, stage: Stage) -> Bool {
+  stage.minutes_per_floor == tower.minutes_per_floor
 }
 
-pub spec fn is_in_working_time(tower: Tower, descent: Descent) -> Bool {
-  date = clock.date_of(descent.start)
+pub spec fn is_in_working_time(tower: Tower, stage: Stage) -> Bool {
+  date = clock.date_of(stage.start)
   is_workday = any weekday in tower.workdays { Int(weekday) + 1 == date.weekday() }
-  is_workday
-    and every minute in descent.start..descent.end() { is_working_minute(tower, date, minute) }
+  is_workday and every minute in stage.start..stage.end() { is_working_minute(tower, date, minute) }
 }
 
 pub spec fn is_working_minute(tower: Tower, date: Date, minute: Int) -> Bool {
@@ -69,26 +65,30 @@ pub spec fn is_working_minute(tower: Tower, date: Date, minute: Int) -> Bool {
 }
 
 // The strip's own booked descent is left out, since this one would replace it.
-pub spec fn has_the_cradle(db: State, tower: Tower, descent: Descent) -> Bool {
+pub spec fn has_the_cradle(db: State, tower: Tower, stage: Stage) -> Bool {
   clear_of_booked = every name: Text {
-    if db.booked.row(name) is some(other) and other.strip != descent.strip {
-      leave_time_to_move(tower, descent.span(), other.span())
+    if db.booked.row(name) is some(other) and other.strip != stage.strip {
+      every theirs in other.stages { leave_time_to_move(tower, stage.span(), theirs.span()) }
     }
   }
 
   clear_of_ridden = every key: (Int, Text) {
-    if db.history.row(key) is some(ended) and time_on_the_ropes(ended) is some(ride) {
-      leave_time_to_move(tower, descent.span(), ride)
+    if db.history.row(key) is some(ended) {
+      every theirs in ended.descent.stages {
+        if time_on_the_ropes(ended, theirs) is some(ride) {
+          leave_time_to_move(tower, stage.span(), ride)
+        }
+      }
     }
   }
 
   clear_of_booked and clear_of_ridden
 }
 
-// Whatever became of a descent, the cradle was out for as much of it as passed while it was booked.
-// That includes the minute in which it was closed.
-pub spec fn time_on_the_ropes(ended: Ended) -> Span? {
-  (start, end) = (ended.descent.start, ended.descent.end())
+// Whatever became of a descent, the cradle was out for as much of each stage as passed while it was
+// booked. That includes the minute in which it was closed.
+pub spec fn time_on_the_ropes(ended: Ended, stage: Stage) -> Span? {
+  (start, end) = (stage.start, stage.end())
   if ended.outcome is :cleaned { return Span { start, end } }
   closed_at = ended.closed_at else return none
   if closed_at < start { none } else { Span { start, end: min(closed_at + 1, end) } }

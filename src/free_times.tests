@@ -3,10 +3,11 @@
 import random
 import server/private_rows { Private }
 import ../share/apartment { Apartment }
-import ../share/clock { ClockTime, Weekday, Weekdays, clock_time }
+import ../share/clock { ClockTime, Minute, Weekday, Weekdays, clock_time }
 import ../share/descent { Outcome }
 import ../share/private_hours { PrivateHours }
 import ../share/slot { Obstacle, Slot }
+import ../share/tower { Strip }
 import ./planner { Planner, is_upset_by_change }
 import ./samples { e1, e2, n1, n2, s1, small_tower }
 import ./state { Ended }
@@ -35,14 +36,15 @@ test "a change to the tower upsets the descents that a slow model says, and no o
   for _ in 0..20 {
     var world = any_world(edit rng)
     tower = any_change(edit rng, world)
-    descent = any_booking(edit rng, world, tower)
+    stage = any_booking(edit rng, world, tower)
+    descent = Descent { strip: n2, stages: [stage] }
     world.rides.retain(ride => ride.outcome is not none or ride.descent.strip != n2)
     world.rides.push(Ride { descent, outcome: none, closed_at: 0 })
 
-    was_wrong = misfits(world, descent)
-    is_worse = misfits(World { ..world, tower }, descent).any(it => not was_wrong.has(it))
-    expect is_upset_by_change(saved(world), world.tower, tower, descent, world.now)
-      == (descent.start > world.now and is_worse)
+    was_wrong = misfits(world, stage)
+    is_worse = misfits(World { ..world, tower }, stage).any(it => not was_wrong.has(it))
+    expect is_upset_by_change(saved(world), world.tower, tower, stage, world.now)
+      == (stage.start > world.now and is_worse)
   }
 }
 
@@ -58,7 +60,7 @@ fn saved(world: World) -> State {
       none => db.booked.insert(ride.descent.strip.name(), ride.descent)
       some(outcome) => {
         ended = Ended { descent: ride.descent, outcome, closed_at: ride.closed_at }
-        db.history.insert((ride.descent.start, "{i}"), ended)
+        db.history.insert((ride.descent.last_stage().start, "{i}"), ended)
       }
     }
   }
@@ -102,16 +104,16 @@ fn model_slots(world: World) -> List<Slot> {
   slots
 }
 
-// `early`, `late` and `crowded` have how many minutes the descent is out by.
+// `early`, `late` and `crowded` have how many minutes the stage is out by.
 type Misfit = other_pace(Int) | day_off | early(Int) | late(Int) | in_break | crowded(Int)
 
-// Every way in which a descent of N2 doesn't fit. One that's two minutes out is also one minute
+// Every way in which a stage of N2 doesn't fit. One that's two minutes out is also one minute
 // out, so a misfit that gets worse adds to the list, and one that's eased doesn't.
-fn misfits(world: World, descent: Descent) -> List<Misfit> {
-  (tower, start) = (world.tower, descent.start - midnight_of(world.date))
-  end = start + descent.floors * descent.minutes_per_floor
+fn misfits(world: World, stage: Stage) -> List<Misfit> {
+  (tower, start) = (world.tower, stage.start - midnight_of(world.date))
+  end = start + length_of(stage)
   var found = List<Misfit>()
-  if tower.minutes_per_floor != descent.minutes_per_floor {
+  if tower.minutes_per_floor != stage.minutes_per_floor {
     found.push(:other_pace(tower.minutes_per_floor))
   }
 
@@ -166,16 +168,17 @@ fn private_minutes(world: World) -> Set<(Int, Int)> {
 fn busy_minutes(world: World) -> Set<Int> {
   var busy = Set<Int>()
   for Ride { descent, outcome, closed_at } in world.rides {
-    planned = descent.floors * descent.minutes_per_floor
-    length = match outcome {
-      none if descent.strip == n2 => continue
-      none | some(:cleaned) => planned
-      _ if closed_at < descent.start => continue
-      else => min(planned, closed_at - descent.start + 1)
-    }
+    for stage in descent.stages {
+      length = match outcome {
+        none if descent.strip == n2 => continue
+        none | some(:cleaned) => length_of(stage)
+        _ if closed_at < stage.start => continue
+        else => min(length_of(stage), closed_at - stage.start + 1)
+      }
 
-    (start, move) = (descent.start - midnight_of(world.date), world.tower.minutes_to_move)
-    for time in start - move..start + length + move { busy.add(time) }
+      (start, move) = (stage.start - midnight_of(world.date), world.tower.minutes_to_move)
+      for time in start - move..start + length + move { busy.add(time) }
+    }
   }
 
   busy
@@ -187,6 +190,8 @@ fn is_midday_break(world: World, time: Int) -> Bool {
 }
 
 fn falls_on(day: Date, weekdays: Weekdays) -> Bool { weekdays.has(Weekday.all[day.weekday() - 1]) }
+
+fn length_of(stage: Stage) -> Int { (stage.top - stage.bottom + 1) * stage.minutes_per_floor }
 
 fn midnight_of(day: Date) -> Int { day.day_number() * 1440 }
 
@@ -242,16 +247,17 @@ fn any_change(edit rng: random.Rng, world: World) -> Tower {
 }
 
 // It's often within a minute of one of the new tower's limits, and needn't fit the old one.
-fn any_booking(edit rng: random.Rng, world: World, tower: Tower) -> Descent {
+fn any_booking(edit rng: random.Rng, world: World, tower: Tower) -> Stage {
   paces = [world.tower.minutes_per_floor, world.tower.minutes_per_floor, tower.minutes_per_floor]
-  var descent = Descent {
+  var stage = Stage {
     strip: n2,
+    top: tower.floors,
+    bottom: 1,
     start: 0,
-    floors: tower.floors,
     minutes_per_floor: paces[rng.below(3)],
   }
 
-  (length, midnight) = (descent.end(), midnight_of(world.date))
+  (length, midnight) = (stage.end(), midnight_of(world.date))
   var edges: List<Int> = [
     minutes(tower.work_starts),
     minutes(tower.work_ends) - length,
@@ -259,13 +265,13 @@ fn any_booking(edit rng: random.Rng, world: World, tower: Tower) -> Descent {
     900,
     rng.below(1440),
   ]
-  for ride in world.rides {
-    edges.push(ride.descent.end() + tower.minutes_to_move - midnight)
-    edges.push(ride.descent.start - tower.minutes_to_move - length - midnight)
+  for other in world.rides.flat_map(ride => copy ride.descent.stages) {
+    edges.push(other.end() + tower.minutes_to_move - midnight)
+    edges.push(other.start - tower.minutes_to_move - length - midnight)
   }
 
-  descent.start = midnight + (edges[rng.below(edges.size)] + rng.below(3) - 1).clamp(0, 1439)
-  descent
+  stage.start = midnight + (edges[rng.below(edges.size)] + rng.below(3) - 1).clamp(0, 1439)
+  stage
 }
 
 fn any_wish(edit rng: random.Rng, tower: Tower, day: Date) -> Wish {
@@ -292,15 +298,19 @@ fn any_ride(edit rng: random.Rng, strip: Strip, day: Date) -> Ride {
   start = midnight_of(day)
     + minutes(any_time(edit rng, 0, 24))
     - if rng.below(5) == 0 { 1440 } else { 0 }
+  var stages = List<Stage>(), top = 1 + rng.below(10), next = start
+  while top > 0 {
+    bottom = if rng.below(2) == 0 { 1 } else { 1 + rng.below(top) }
+    stage = Stage { strip, top, bottom, start: next, minutes_per_floor: 1 + rng.below(10) }
+    stages.push(stage)
+    top = bottom - 1
+    next = stage.end() + [0, rng.below(240), 1440][rng.below(3)]
+  }
+
   Ride {
-    descent: Descent {
-      strip,
-      start,
-      floors: 1 + rng.below(10),
-      minutes_per_floor: 1 + rng.below(10),
-    },
+    descent: Descent { strip, stages: copy stages },
     outcome: outcomes[rng.below(5)],
-    closed_at: start + [-1440, -1, 0, rng.below(120)][rng.below(4)],
+    closed_at: stages[rng.below(stages.size)].start + [-1440, -1, 0, rng.below(120)][rng.below(4)],
   }
 }
 

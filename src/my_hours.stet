@@ -118,7 +118,9 @@ fn check_can_add(reserved: [PrivateHours], hours: PrivateHours, now: Minute) {
 
 spec fn is_clear(db: State, home: Apartment, hours: PrivateHours, now: Int) -> Bool {
   every name: Text {
-    if db.booked.row(name) is some(descent) { not clash(descent, home, hours, now) }
+    if db.booked.row(name) is some(descent) {
+      every stage in descent.stages { not clash(stage, home, hours, now) }
+    }
   }
 }
 
@@ -126,9 +128,12 @@ fn check_cradle_is_away(db: State, resident: Resident, hours: PrivateHours, now:
   claim succeeds == is_clear(db, resident.apartment, hours, now)
 
   home = resident.apartment
-  clashes = db.booked.all().to_list().filter(row => intrudes(row.1, home, hours, now))
-  (name, first) = clashes.min_by(row => row.1.start) else return
-  prove db.booked.row(name) == first and clash(first, home, hours, now)
+  clashes = db.booked.all()
+    .to_list()
+    .filter(row => { row.1.stages.any(stage => intrudes(stage, home, hours, now)) })
+
+  (name, first) = clashes.min_by(row => row.1.pass(home.floor).start) else return
+  prove db.booked.row(name) == first
   when = wording.day_and_times(first.pass(home.floor))
   fail calls.invalid(
     "The cradle is already booked to pass your {name} window on {when}. Choose hours that leave that out, or ask the supervisor to move it."

@@ -3,7 +3,7 @@
 import time { Date }
 import ../share/clock
 import ../share/clock { Minute, Span, minutes_per_day }
-import ../share/descent { Descent }
+import ../share/descent { Descent, Stage }
 import ../share/slot { Obstacle, Slot }
 import ../share/tower { Strip, Tower, names_differ }
 import ./free_times { has_the_cradle, is_in_working_time, is_working_minute, leave_time_to_move }
@@ -30,8 +30,10 @@ pub type Planner {
 pub fn Planner.new(db: State, tower: Tower, strip: Strip, now: Minute) -> Planner {
   claim result.tower == tower and result.strip == strip and result.now == now
   claim if rules.is_filed(db) {
-    every start: Minute {
-      result.is_free(start) == free_times.is_free(db, tower, strip, start, now)
+    every stage: Stage {
+      if stage.strip == strip {
+        result.is_free(stage) == free_times.is_free(db, tower, stage, now)
+      }
     }
   }
 
@@ -46,14 +48,16 @@ pub fn Planner.new(db: State, tower: Tower, strip: Strip, now: Minute) -> Planne
 
 fn uses_of_cradle(db: State, tower: Tower, strip: Strip, now: Minute) -> List<Span> {
   claim every name: Text {
-    if db.booked.row(name) is some(other) and name != strip.name() { result.has(other.span()) }
+    if db.booked.row(name) is some(other) and name != strip.name() {
+      every stage in other.stages { result.has(stage.span()) }
+    }
   }
 
   claim if rules.is_filed(db) {
-    every descent: Descent {
-      if descent.strip == strip and descent.start > now {
-        (every other in result { leave_time_to_move(tower, descent.span(), other) })
-          == has_the_cradle(db, tower, descent)
+    every stage: Stage {
+      if stage.strip == strip and stage.start > now {
+        (every other in result { leave_time_to_move(tower, stage.span(), other) })
+          == has_the_cradle(db, tower, stage)
       }
     }
   }
@@ -63,7 +67,8 @@ fn uses_of_cradle(db: State, tower: Tower, strip: Strip, now: Minute) -> List<Sp
     names_differ(other, strip)
   }
 
-  booked_apart_from(db, own_name).map(other => other.span()) + still_moving_from(db, tower, now)
+  booked = booked_apart_from(db, own_name).flat_map(other => other.stages.map(it => it.span()))
+  booked + still_moving_from(db, tower, now)
 }
 
 // The strip's own descent is no obstacle, since a new one would replace it.
@@ -81,20 +86,23 @@ fn still_moving_from(db: State, tower: Tower, now: Minute) -> List<Span> {
     every ride: Span {
       result.has(ride)
         == (ride.end + tower.minutes_to_move > now and any key: (Int, Text) {
-          db.history.row(key) is some(ended) and free_times.time_on_the_ropes(ended) == ride
+          db.history.row(key) is some(ended) and any stage in ended.descent.stages {
+            free_times.time_on_the_ropes(ended, stage) == ride
+          }
         })
     }
   }
 
   recent = db.history.all().from(now - longest_use_of_cradle).values()
-  recent.filter_map(ride_of).filter(ride => ride.end + tower.minutes_to_move > now)
+  rides = recent.flat_map(ended => ended.descent.stages.filter_map(it => ride_of(ended, it)))
+  rides.filter(ride => ride.end + tower.minutes_to_move > now)
 }
 
-// A descent that's called off once it has started has had the cradle through that minute.
-fn ride_of(ended: Ended) -> Span? {
-  claim result == free_times.time_on_the_ropes(ended)
+// A stage that's called off once it has started has had the cradle through that minute.
+fn ride_of(ended: Ended, stage: Stage) -> Span? {
+  claim result == free_times.time_on_the_ropes(ended, stage)
 
-  planned = ended.descent.span()
+  planned = stage.span()
   match ended.closed_at {
     _ if ended.outcome is :cleaned => planned
     some(stop) if stop >= planned.start => Span { ..planned, end: min(stop + 1, planned.end) }
@@ -103,21 +111,24 @@ fn ride_of(ended: Ended) -> Span? {
 }
 
 // `free_times.is_free`, of the rows that the planner has gathered.
-pub spec fn Planner.is_free(self, start: Minute) -> Bool {
-  descent = @descent_at(start)
-  @now < start <= @now + furthest_ahead
-    and is_in_working_time(@tower, descent)
-    and (every other in @in_the_way { leave_time_to_move(@tower, descent.span(), other) })
-    and not @reserved.clash_with(descent, @now)
+pub spec fn Planner.is_free(self, stage: Stage) -> Bool {
+  @now < stage.start <= @now + furthest_ahead
+    and is_in_working_time(@tower, stage)
+    and (every other in @in_the_way { leave_time_to_move(@tower, stage.span(), other) })
+    and not @reserved.clash_with(stage, @now)
 }
 
 pub fn Planner.descent_at(self, start: Minute) -> Descent { Descent(@tower, @strip, start) }
+
+fn Planner.first_stage(self, start: Minute) -> Stage { Stage(@tower, @strip, @tower.floors, start) }
 
 // Each quarter hour from which a descent would fit in the day's working hours.
 pub fn Planner.slots_on(self, date: Date) -> List<Slot> {
   claim every start: Minute {
     result.has(Slot { start, obstacle: none })
-      == (start % 15 == 0 and clock.day_of(start) == date.day_number() and @is_free(start))
+      == (start % 15 == 0
+        and clock.day_of(start) == date.day_number()
+        and @is_free(@first_stage(start)))
   }
 
   claim result.is_sorted_by(slot => slot.start)
@@ -130,28 +141,32 @@ pub fn Planner.slots_on(self, date: Date) -> List<Slot> {
   for start in first..=last by minutes_between_offers {
     invariant every earlier: Minute {
       slots.has(Slot { start: earlier, obstacle: none })
-        == (first <= earlier < start and earlier % 15 == 0 and @is_free(earlier))
+        == (first <= earlier < start and earlier % 15 == 0 and @is_free(@first_stage(earlier)))
     }
 
-    slots.push(Slot { start, obstacle: @obstacle_given(private, start) })
+    slots.push(Slot { start, obstacle: @obstacle_given(private, @first_stage(start)) })
   }
 
   slots
 }
 
 pub fn Planner.first_offer(self, days: Int) -> Minute? {
-  claim if result is some(first) { first % 15 == 0 and @is_free(first) }
+  claim if result is some(first) { first % 15 == 0 and @is_free(@first_stage(first)) }
 
   // None on those days is earlier, or if it finds none, there are none.
   claim every start: Minute {
-    if start % 15 == 0 and @is_free(start) and clock.day_of(start) < clock.day_of(@now) + days {
+    if start % 15 == 0
+        and @is_free(@first_stage(start))
+        and clock.day_of(start) < clock.day_of(@now) + days {
       result is some(first) and first <= start
     }
   }
 
   for ahead in 0..days {
     invariant every start: Minute {
-      if start % 15 == 0 and @is_free(start) { clock.day_of(start) >= clock.day_of(@now) + ahead }
+      if start % 15 == 0 and @is_free(@first_stage(start)) {
+        clock.day_of(start) >= clock.day_of(@now) + ahead
+      }
     }
 
     slots = @slots_on(clock.date_of(@now + ahead * minutes_per_day))
@@ -161,38 +176,37 @@ pub fn Planner.first_offer(self, days: Int) -> Minute? {
   none
 }
 
-// Why a descent can't start then, or none if it can.
-pub fn Planner.obstacle(self, start: Minute) -> Obstacle? {
-  claim (result is none) == @is_free(start)
+// What's in this stage's way, if anything.
+pub fn Planner.obstacle(self, stage: Stage) -> Obstacle? {
+  proved require stage.strip == @strip
+  claim (result is none) == @is_free(stage)
 
-  @obstacle_given(@reserved.on(clock.day_of(start)), start)
+  @obstacle_given(@reserved.on(clock.day_of(stage.start)), stage)
 }
 
 // Private hours come last, so that they're only given away where they make a difference.
-fn Planner.obstacle_given(self, private: privacy.ReservedDay, start: Minute) -> Obstacle? {
-  spec day = clock.day_of(start)
-  proved require if privacy.is_ahead_on(@descent_at(start), day, @now) {
-    private.rules_out(@descent_at(start)) == @reserved.clash_with(@descent_at(start), @now)
+fn Planner.obstacle_given(self, private: privacy.ReservedDay, stage: Stage) -> Obstacle? {
+  proved require if privacy.is_ahead_on(stage, clock.day_of(stage.start), @now) {
+    private.rules_out(stage) == @reserved.clash_with(stage, @now)
   }
 
-  claim (result is none) == @is_free(start)
+  claim (result is none) == @is_free(stage)
 
-  if start <= @now { return :passed }
-  if start > @now + furthest_ahead { return :too_far_ahead }
-  descent = @descent_at(start)
-  if working_day_obstacle(@tower, descent) is some(obstacle) { return obstacle }
-  if @in_the_way.any(other => are_too_close(descent.span(), other, @tower.minutes_to_move)) {
+  if stage.start <= @now { return :passed }
+  if stage.start > @now + furthest_ahead { return :too_far_ahead }
+  if working_day_obstacle(@tower, stage) is some(obstacle) { return obstacle }
+  if @in_the_way.any(other => are_too_close(stage.span(), other, @tower.minutes_to_move)) {
     return :cradle_busy
   }
 
-  if private.rules_out(descent) { return :private_hours }
+  if private.rules_out(stage) { return :private_hours }
   none
 }
 
-fn working_day_obstacle(tower: Tower, descent: Descent) -> Obstacle? {
-  claim (result is none) == is_in_working_time(tower, descent)
+fn working_day_obstacle(tower: Tower, stage: Stage) -> Obstacle? {
+  claim (result is none) == is_in_working_time(tower, stage)
 
-  span = descent.span()
+  span = stage.span()
   date = clock.date_of(span.start)
   if not tower.workdays.has(clock.weekday_of(date.day_number())) { return :day_off }
   if span.start < clock.at(date, tower.work_starts) or span.end > clock.at(date, tower.work_ends) {
@@ -225,39 +239,33 @@ fn are_too_close(a: Span, b: Span, minutes_to_move: Int) -> Bool {
 
 // ## A change to the tower
 
-// Whether going from `was` to `tower` would give a booked descent a plan that the crew can't keep.
+// Whether going from `was` to `tower` would give a booked stage a plan that the crew can't keep.
 // A limit only counts if it's been tightened, so that a misfit that's already saved stops nothing.
-pub fn is_upset_by_change(
-  db: State,
-  was: Tower,
-  tower: Tower,
-  descent: Descent,
-  now: Minute,
-) -> Bool {
+pub fn is_upset_by_change(db: State, was: Tower, tower: Tower, stage: Stage, now: Minute) -> Bool {
   claim if rules.is_filed(db) {
     if result {
-      descent.start > now and not free_times.can_be_kept(db, tower, descent)
+      stage.start > now and not free_times.can_be_kept(db, tower, stage)
     } else {
-      descent.start <= now or free_times.still_fits(db, was, db, tower, descent)
+      stage.start <= now or free_times.still_fits(db, was, db, tower, stage)
     }
   }
 
-  if descent.start <= now { return false }
-  (span, pace, move) = (descent.span(), tower.minutes_per_floor, tower.minutes_to_move)
-  is_off_pace = pace != was.minutes_per_floor and pace != descent.minutes_per_floor
+  if stage.start <= now { return false }
+  (span, pace, move) = (stage.span(), tower.minutes_per_floor, tower.minutes_to_move)
+  is_off_pace = pace != was.minutes_per_floor and pace != stage.minutes_per_floor
   is_too_close = move > was.minutes_to_move
-    and uses_of_cradle(db, tower, descent.strip, now).any(other => are_too_close(span, other, move))
+    and uses_of_cradle(db, tower, stage.strip, now).any(other => are_too_close(span, other, move))
 
-  is_off_pace or is_too_close or loses_working_time(was, tower, descent)
+  is_off_pace or is_too_close or loses_working_time(was, tower, stage)
 }
 
-fn loses_working_time(was: Tower, tower: Tower, descent: Descent) -> Bool {
-  claim if result { working_day_obstacle(tower, descent) is not none }
-  claim if working_day_obstacle(was, descent) is none {
-    result == (working_day_obstacle(tower, descent) is not none)
+fn loses_working_time(was: Tower, tower: Tower, stage: Stage) -> Bool {
+  claim if result { working_day_obstacle(tower, stage) is not none }
+  claim if working_day_obstacle(was, stage) is none {
+    result == (working_day_obstacle(tower, stage) is not none)
   }
 
-  (span, date) = (descent.span(), clock.date_of(descent.start))
+  (span, date) = (stage.span(), clock.date_of(stage.start))
   weekday = clock.weekday_of(date.day_number())
   (opens, closes) = (clock.at(date, tower.work_starts), clock.at(date, tower.work_ends))
   has_new_break = tower.keeps_midday_break and not was.keeps_midday_break

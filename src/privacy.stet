@@ -5,7 +5,7 @@ import server/private_rows { Private }
 import ../share/apartment { Apartment }
 import ../share/clock
 import ../share/clock { Span }
-import ../share/descent { Descent }
+import ../share/descent { Descent, Stage }
 import ../share/private_hours { PrivateHours, clash, intrudes, spans_touching }
 import ../share/tower { Floor, Strip }
 import ./state { State }
@@ -14,18 +14,22 @@ import ./state { State }
 // home whose private hours cover that minute.
 pub spec fn is_kept(db: State, now: Int) -> Bool {
   every name: Text {
-    if db.booked.row(name) is some(descent) { not disturbs(db, descent, now) }
+    if db.booked.row(name) is some(descent) { not is_clashing(db, descent, now) }
   }
 }
 
-pub spec fn disturbs(db: State, descent: Descent, now: Int) -> Bool {
-  any key: (Text, Text) { disturbs_row(db, key, descent, now) }
+pub spec fn is_clashing(db: State, descent: Descent, now: Int) -> Bool {
+  any stage in descent.stages { disturbs(db, stage, now) }
 }
 
-spec fn disturbs_row(db: State, key: (Text, Text), descent: Descent, now: Int) -> Bool {
+pub spec fn disturbs(db: State, stage: Stage, now: Int) -> Bool {
+  any key: (Text, Text) { disturbs_row(db, key, stage, now) }
+}
+
+spec fn disturbs_row(db: State, key: (Text, Text), stage: Stage, now: Int) -> Bool {
   db.private_hours.row(key) is some(stored)
     and db.apartments.row(key.0) is some(home)
-    and any hours in hours_in(stored) { clash(descent, home, hours, now) }
+    and any hours in hours_in(stored) { clash(stage, home, hours, now) }
 }
 
 // `State.rules` proves that each change keeps the rule. With these two, it always holds, so long as
@@ -37,11 +41,11 @@ pub proof fn holds_as_time_passes(db: State, now: Int, later: Int) {
 }
 
 // A clock that ran fast can leave a clash. So this says that any clash after a change was there
-// before it, between the same descent and the same person's hours, at the same minute.
+// before it, between the same stage and the same person's hours, at the same minute.
 pub spec fn adds_no_clash(before: State, after: State, now: Int) -> Bool {
   every name: Text, key: (Text, Text) {
     if after.booked.row(name) is some(descent) {
-      not adds_clash_to_row(before, after, name, descent, key, now)
+      every stage in descent.stages { not adds_clash_to_row(before, after, name, stage, key, now) }
     }
   }
 }
@@ -50,24 +54,24 @@ spec fn adds_clash_to_row(
   before: State,
   after: State,
   name: Text,
-  descent: Descent,
+  stage: Stage,
   key: (Text, Text),
   now: Int,
 ) -> Bool {
-  claim if result { disturbs_row(after, key, descent, now) }
+  claim if result { disturbs_row(after, key, stage, now) }
 
-  was_booked = before.booked.row(name) == descent
+  was_booked = before.booked.row(name) is some(descent) and descent.stages.has(stage)
   any hours: PrivateHours, minute: Int {
     minute >= now
-      and clashes_at(after, key, descent, hours, minute)
-      and not (was_booked and clashes_at(before, key, descent, hours, minute))
+      and clashes_at(after, key, stage, hours, minute)
+      and not (was_booked and clashes_at(before, key, stage, hours, minute))
   }
 }
 
 spec fn clashes_at(
   db: State,
   key: (Text, Text),
-  descent: Descent,
+  stage: Stage,
   hours: PrivateHours,
   minute: Int,
 ) -> Bool {
@@ -75,7 +79,7 @@ spec fn clashes_at(
     and db.apartments.row(key.0) is some(home)
     and hours_in(stored).has(hours)
     and hours.cover(minute)
-    and descent.is_outside(home, minute)
+    and stage.is_outside(home, minute)
 }
 
 // Whether these hours are saved for this person, where `is_kept` looks for them.
@@ -109,33 +113,31 @@ pub proof fn protects(db: State, now: Int, person_id: Text, hours: PrivateHours,
 // One resident's hours, and the home that they're for.
 data Reservation { home: Apartment, hours: List<PrivateHours> }
 
-spec fn Reservation.clashes_with(self, descent: Descent, now: Int) -> Bool {
-  any hours in @hours { clash(descent, @home, hours, now) }
+spec fn Reservation.clashes_with(self, stage: Stage, now: Int) -> Bool {
+  any hours in @hours { clash(stage, @home, hours, now) }
 }
 
 // The private hours behind one strip, gathered once so that many starting times can be tried.
 pub type Reserved { pub readonly strip: Strip, reservations: List<Reservation> }
   claim every it in @reservations { it.home.strips.has(@strip) }
 
-pub spec fn Reserved.clash_with(self, descent: Descent, now: Int) -> Bool {
-  any it in @reservations { it.clashes_with(descent, now) }
+pub spec fn Reserved.clash_with(self, stage: Stage, now: Int) -> Bool {
+  any it in @reservations { it.clashes_with(stage, now) }
 }
 
 pub fn Reserved.new(db: State, strip: Strip) -> Reserved {
   claim result.strip == strip
-  claim every descent: Descent, now: Int {
-    if descent.strip == strip {
-      result.clash_with(descent, now) == disturbs(db, descent, now)
-    }
+  claim every stage: Stage, now: Int {
+    if stage.strip == strip { result.clash_with(stage, now) == disturbs(db, stage, now) }
   }
 
   var reservations = List<Reservation>()
   keys = db.private_hours.all().keys()
   for done, key in keys {
-    invariant every descent: Descent, now: Int {
-      if descent.strip == strip {
-        (any it in reservations { it.clashes_with(descent, now) })
-          == any earlier in keys[..done] { disturbs_row(db, earlier, descent, now) }
+    invariant every stage: Stage, now: Int {
+      if stage.strip == strip {
+        (any it in reservations { it.clashes_with(stage, now) })
+          == any earlier in keys[..done] { disturbs_row(db, earlier, stage, now) }
       }
     }
 
@@ -147,10 +149,10 @@ pub fn Reserved.new(db: State, strip: Strip) -> Reserved {
 
 fn reservation_on(db: State, strip: Strip, key: (Text, Text)) -> Reservation? {
   claim if result is some(found) { found.home.strips.has(strip) }
-  claim every descent: Descent, now: Int {
-    if descent.strip == strip {
-      (result is some(found) and found.clashes_with(descent, now))
-        == disturbs_row(db, key, descent, now)
+  claim every stage: Stage, now: Int {
+    if stage.strip == strip {
+      (result is some(found) and found.clashes_with(stage, now))
+        == disturbs_row(db, key, stage, now)
     }
   }
 
@@ -159,40 +161,41 @@ fn reservation_on(db: State, strip: Strip, key: (Text, Text)) -> Reservation? {
   Reservation { home, hours: hours_in(try db.private_hours.get(key)) }
 }
 
-fn Reserved.rule_out(self, descent: Descent, now: Int) -> Bool {
-  claim result == @clash_with(descent, now)
+fn Reserved.rule_out(self, stage: Stage, now: Int) -> Bool {
+  claim result == @clash_with(stage, now)
 
-  @reservations.any(it => it.hours.any(hours => intrudes(descent, it.home, hours, now)))
+  @reservations.any(it => it.hours.any(hours => intrudes(stage, it.home, hours, now)))
 }
 
 pub fn would_intrude(db: State, descent: Descent, now: Int) -> Bool {
-  claim result == disturbs(db, descent, now)
+  claim result == is_clashing(db, descent, now)
 
-  Reserved(db, descent.strip).rule_out(descent, now)
+  reserved = Reserved(db, descent.strip)
+  descent.stages.any(stage => reserved.rule_out(stage, now))
 }
 
 // One resident's floor, and the stretches of their hours that fall on one day.
 data PrivateFloor { floor: Floor, spans: List<Span> }
 
-fn PrivateFloor.is_passed_by(self, descent: Descent) -> Bool {
+fn PrivateFloor.is_passed_by(self, stage: Stage) -> Bool {
   claim result == any minute: Int {
-    descent.floor_at(minute) == @floor and any span in @spans { span.has(minute) }
+    stage.floor_at(minute) == @floor and any span in @spans { span.has(minute) }
   }
 
-  if @floor > descent.floors { return false }
-  pass = descent.pass(@floor)
+  if not stage.has(@floor) { return false }
+  pass = stage.pass(@floor)
   @spans.any(span => span.overlaps(pass))
 }
 
 // Whether all of it is on this day, and still to come.
-pub spec fn is_ahead_on(descent: Descent, day: Int, now: Int) -> Bool {
-  now <= descent.start and clock.day_of(descent.start) == day == clock.day_of(descent.end() - 1)
+pub spec fn is_ahead_on(stage: Stage, day: Int, now: Int) -> Bool {
+  now <= stage.start and clock.day_of(stage.start) == day == clock.day_of(stage.end() - 1)
 }
 
 fn Reservation.on(self, day: Int) -> PrivateFloor {
-  claim every descent: Descent, now: Int {
-    if @home.strips.has(descent.strip) and is_ahead_on(descent, day, now) {
-      result.is_passed_by(descent) == @clashes_with(descent, now)
+  claim every stage: Stage, now: Int {
+    if @home.strips.has(stage.strip) and is_ahead_on(stage, day, now) {
+      result.is_passed_by(stage) == @clashes_with(stage, now)
     }
   }
 
@@ -204,17 +207,17 @@ fn Reservation.on(self, day: Int) -> PrivateFloor {
 pub type ReservedDay { floors: List<PrivateFloor> }
 
 pub fn Reserved.on(self, day: Int) -> ReservedDay {
-  claim every descent: Descent, now: Int {
-    if descent.strip == @strip and is_ahead_on(descent, day, now) {
-      result.rules_out(descent) == @clash_with(descent, now)
+  claim every stage: Stage, now: Int {
+    if stage.strip == @strip and is_ahead_on(stage, day, now) {
+      result.rules_out(stage) == @clash_with(stage, now)
     }
   }
 
   ReservedDay { floors: @reservations.map(it => it.on(day)) }
 }
 
-pub fn ReservedDay.rules_out(self, descent: Descent) -> Bool {
-  @floors.any(it => it.is_passed_by(descent))
+pub fn ReservedDay.rules_out(self, stage: Stage) -> Bool {
+  @floors.any(it => it.is_passed_by(stage))
 }
 
 // A booked descent that this change has given a new clash, if there is one.
@@ -237,16 +240,19 @@ fn newly_intrudes(
   key: (Text, Text),
   now: Int,
 ) -> Bool {
-  claim result == adds_clash_to_row(before, after, name, descent, key, now)
+  claim result
+    == any stage in descent.stages { adds_clash_to_row(before, after, name, stage, key, now) }
 
   found = reservation_on(after, descent.strip, key) else return false
-  found.hours.any(hours => {
-    if not intrudes(descent, found.home, hours, now) { return false }
-    earlier = reservation_on(before, descent.strip, key) else return true
-    before.booked.get(name) != descent
-      or earlier.home.floor != found.home.floor
-      or not earlier.hours.has(hours)
-  })
+  descent.stages.any(
+    stage => stage.has(found.home.floor) and found.hours.any(hours => {
+      if not intrudes(stage, found.home, hours, now) { return false }
+      earlier = reservation_on(before, descent.strip, key) else return true
+      before.booked.get(name)?.stages.has(stage) != true
+        or earlier.home.floor != found.home.floor
+        or not earlier.hours.has(hours)
+    })
+  )
 }
 
 fn hours_in(stored: Private<List<PrivateHours>>) -> List<PrivateHours> {

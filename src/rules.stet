@@ -87,7 +87,9 @@ pub fn books_ahead_at_pace(before: State, after: State, now: Int) -> Bool {
     before.booked,
     it => it,
     descent => {
-      descent.start > now and descent.minutes_per_floor == after.tower?.minutes_per_floor
+      descent.stages.all(
+        it => it.start > now and it.minutes_per_floor == after.tower?.minutes_per_floor
+      )
     },
   )
 }
@@ -100,7 +102,7 @@ pub spec fn books_only_free_times(before: State, after: State, now: Int) -> Bool
       // The second test is for a change that books several at once.
       free_times.can_be_booked(before, descent, now)
         and after.tower is some(tower)
-        and free_times.has_the_cradle(after, tower, descent)
+        and every stage in descent.stages { free_times.has_the_cradle(after, tower, stage) }
     }
   }
 }
@@ -110,10 +112,12 @@ pub spec fn leaves_plans_workable(before: State, after: State, now: Int) -> Bool
   was = before.tower else return true
   tower = after.tower else return false
   every name: Text {
-    if before.booked.row(name) is some(descent)
-        and after.booked.row(name) == descent
-        and descent.start > now {
-      free_times.still_fits(before, was, after, tower, descent)
+    if before.booked.row(name) is some(earlier) and after.booked.row(name) is some(descent) {
+      every stage in descent.stages {
+        if earlier.stages.has(stage) and stage.start > now {
+          free_times.still_fits(before, was, after, tower, stage)
+        }
+      }
     }
   }
 }
@@ -145,13 +149,14 @@ pub spec fn records_only_endings(before: State, after: State, now: Int) -> Bool 
   }
 }
 
-// Booking finds a strip's descent by its name, and the planner finds recent ones by their start.
+// Booking finds a strip's descent by its name, and the planner finds recent ones by their last
+// stage's start.
 pub spec fn is_filed(db: State) -> Bool {
   (every name: Text {
     if db.booked.row(name) is some(descent) { name == descent.strip.name() }
   })
     and every key: (Int, Text) {
-      if db.history.row(key) is some(ended) { key.0 == ended.descent.start }
+      if db.history.row(key) is some(ended) { key.0 == ended.descent.last_stage().start }
     }
 }
 
@@ -172,7 +177,7 @@ pub fn descents_are_filed(before: State, after: State) -> Bool {
   })
 
   are_dated = after.history.all_changes(before.history, (key, _, changed) => {
-    changed is not some(ended) or key.0 == ended.descent.start
+    changed is not some(ended) or key.0 == ended.descent.last_stage().start
   })
 
   are_named and are_dated
@@ -187,11 +192,11 @@ pub fn descents_are_apart(before: State, after: State) -> Bool {
 fn has_cradle_to_itself(db: State, name: Text, descent: Descent) -> Bool {
   claim result == every other_name: Text {
     if other_name != name and db.booked.row(other_name) is some(other) {
-      not other.span().overlaps(descent.span())
+      not other.overlaps(descent)
     }
   }
 
-  db.booked.all().to_list().all(row => row.0 == name or not row.1.span().overlaps(descent.span()))
+  db.booked.all().to_list().all(row => row.0 == name or not row.1.overlaps(descent))
 }
 
 pub fn descents_are_whole(before: State, after: State) -> Bool {

@@ -52,7 +52,10 @@ fn check_keeps_descents(db: State, tower: Tower) {
 
 fn check_keeps_plans(db: State, tower: Tower, now: Minute) {
   was = db.tower else return
-  upset = db.booked.all().values().filter(it => planner.is_upset_by_change(db, was, tower, it, now))
+  upset = db.booked.all().values().filter_map(descent => {
+    descent.stages.first_where(stage => planner.is_upset_by_change(db, was, tower, stage, now))
+  })
+
   if upset.is_empty() { return }
   strips = wording.all_of(upset.sorted_by(it => it.start).map(it => it.strip.name()))
   fail calls.invalid(

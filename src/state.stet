@@ -61,8 +61,10 @@ pub type State {
 
   // By the name of their strip, until they're signed off or called off.
   pub booked: store.Table<Text, Descent> = store.Table(),
-  pub history: store.Table<(Int, Text), Ended> = store.Table(),  // by starting minute and id
-  pub last_cleaned: store.Table<Text, Date> = store.Table(),     // by the name of the strip
+
+  // By the start of their last stage, and then by id.
+  pub history: store.Table<(Int, Text), Ended> = store.Table(),
+  pub last_cleaned: store.Table<Text, Date> = store.Table(),  // by the name of the strip
 }
 
 pub State is store.Tables
@@ -182,7 +184,7 @@ pub State is saved_state.Stored {
     proved require kept_at_home
 
     kept_filed = checks.keeps_rule(
-      "a descent is kept under its own strip's name, and then under its start",
+      "a descent is kept under its own strip's name, and then under its last stage's start",
       rules.descents_are_filed(before, after),
     )
     proved require kept_filed

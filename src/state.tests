@@ -142,12 +142,16 @@ test "a descent is booked by a supervisor, ahead, at the tower's pace and for ev
   thursday = descent_on(e1, 4, 9, 0)
   expect broken_rule("sam", db => db.booked.put("E1", thursday)) is none
   expect broken_rule("ann", db => db.booked.put("E1", thursday)) == plans
-  wrong = each(Descent { ..thursday, start: 0 }, Descent { ..thursday, minutes_per_floor: 1 })
+  wrong = each(
+    Descent(small_tower, e1, 0),
+    Descent(Tower { ..small_tower, minutes_per_floor: 1 }, e1, thursday.start()),
+  )
   expect broken_rule("sam", db => db.booked.put("E1", wrong))
     == "a descent is booked for the future, at the tower's pace"
 
   whole = "a descent passes every floor of the tower"
-  expect broken_rule("sam", db => db.booked.put("E1", Descent { ..thursday, floors: 4 })) == whole
+  short = Descent(Tower { ..small_tower, floors: 4 }, e1, thursday.start())
+  expect broken_rule("sam", db => db.booked.put("E1", short)) == whole
   expect broken_rule("sam", db => { db.tower = Tower { ..small_tower, floors: 11 } }) == whole
 }
 
@@ -156,20 +160,20 @@ test "the cradle is never booked for two strips at once" {
     == "the cradle is never booked for two strips at once"
 }
 
-test "a descent is kept under its own strip's name, and then under its start" {
-  rule = "a descent is kept under its own strip's name, and then under its start"
+test "a descent is kept under its own strip's name, and then under its last stage's start" {
+  rule = "a descent is kept under its own strip's name, and then under its last stage's start"
   second = descent_on(n1, 4, 9, 0)
   expect broken_rule("sam", db => db.booked.put(each("E1", "N2", "n1"), second)) == rule
 
   ended = Ended { descent: second, outcome: :cleaned }
-  expect broken_rule("sam", db => db.history.put((second.start, "1"), ended)) is none
+  expect broken_rule("sam", db => db.history.put((second.start(), "1"), ended)) is none
   expect broken_rule("sam", db => db.history.put((second.end(), "1"), ended)) == rule
 }
 
 test "what became of a descent is never changed or lost" {
   rule = "what became of a descent is never changed or lost"
   ended = Ended { descent: descent_on(e1, 2, 9, 0), outcome: :called_off("Wind"), closed_at: 0 }
-  key = (Int(ended.descent.start), Text("1"))
+  key = (Int(ended.descent.start()), Text("1"))
   var before = sample_state()
   before.history.put(key, ended)
   rewritten = each(
@@ -186,6 +190,6 @@ test "what became of a descent is never changed or lost" {
 
 test "only a supervisor adds to the history" {
   ended = Ended { descent: descent_on(n1, 2, 9, 0), outcome: :cleaned }
-  expect broken_rule("ann", db => db.history.put((ended.descent.start, "1"), ended)) == plans
+  expect broken_rule("ann", db => db.history.put((ended.descent.start(), "1"), ended)) == plans
   expect broken_rule("ann", db => db.last_cleaned.put("N1", samples.march(1))) == plans
 }

@@ -124,8 +124,8 @@ def book_every_strip(admin):
         day = str(date.today() + timedelta(days=2 + i // 2))
         slots = admin.call("strips/week", strip=strip, **{"from": day})[0]["slots"]
         start = next(slot["start"] for slot in slots if slot.get("obstacle") is None)
-        descent = {"strip": strip, "start": start, "floors": 200, "minutes_per_floor": 1}
-        admin.call("descents/book", offered=descent)
+        stage = {"strip": strip, "top": 200, "bottom": 1, "start": start, "minutes_per_floor": 1}
+        admin.call("descents/book", offered={"strip": strip, "stages": [stage]})
 
 
 def change_tower(admin):

@@ -9,7 +9,7 @@ import ./tower_clock
 pub view Progress(descent: Descent) {
   if descent.floor_at(tower_clock.now) is some(floor) {
     <span class="badge warning">"Due at floor {floor} now"</span>
-  } else if descent.start < tower_clock.now {
+  } else if descent.start() < tower_clock.now {
     <span class="badge danger">"To sign off"</span>
   } else {
     <span class="badge primary">"Booked"</span>

@@ -11,7 +11,7 @@ Row is fields.Fields
 
 fn rows_of(descent: Descent, homes: [Apartment]) -> List<Row> {
   var rows = List<Row>()
-  for floor in reverse 1..=descent.floors {
+  for floor in reverse 1..=descent.floors() {
     numbers = homes.filter(home => home.floor == floor).map(home => Text(home.number))
     rows.push(Row {
       floor: "{floor}",

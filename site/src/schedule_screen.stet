@@ -47,7 +47,7 @@ Row is fields.Fields
 fn row_of(past: Past) -> Row {
   Row {
     id: past.id,
-    day: clock.date_of(past.descent.start),
+    day: clock.date_of(past.descent.start()),
     times: wording.times(past.descent.span()),
     strip: past.descent.strip.name(),
     outcome: match past.outcome {

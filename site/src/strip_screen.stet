@@ -114,7 +114,7 @@ view BookedCard(descent: Descent, is_moving: Bool, on.toggle) {
         <button on.click={on.toggle()}>"Keep this time"</button>
       } else {
         <button class="ghost" on.click={Window.print()}>"Print for the crew"</button>
-        if descent.start > tower_clock.now { <button on.click={on.toggle()}>"Move"</button> }
+        if descent.start() > tower_clock.now { <button on.click={on.toggle()}>"Move"</button> }
         <ClosingButtons descent={descent}/>
       }
     </div>
@@ -151,7 +151,7 @@ view Proposal(
         <p class="alert warning" role="status">"That time is no longer free. Choose another."</p>
       }
       <button class="primary" disabled={not is_free} on.click={await on.accept(proposed)}>
-        "{verb} {wording.time_at(proposed.start)}"
+        "{verb} {wording.time_at(proposed.start())}"
       </button>
       <RunSheet descent={proposed} homes={details.homes}/>
     } else {
