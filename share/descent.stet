@@ -12,7 +12,8 @@ pub data Stage { strip: Strip, top: Floor, bottom: Floor, start: Minute, minutes
 
 // The stage that the tower has from this floor down.
 pub fn Stage.new(tower: Tower, strip: Strip, top: Floor, start: Minute) -> Stage {
-  Stage { strip, top, bottom: 1, start, minutes_per_floor: tower.minutes_per_floor }
+  bottom = tower.stage_bottom(top)
+  Stage { strip, top, bottom, start, minutes_per_floor: tower.minutes_per_floor }
 }
 
 pub fn Stage.has(self, floor: Int) -> Bool { @bottom <= floor <= @top }
@@ -68,15 +69,13 @@ data DescentV1 { strip: Strip, start: Minute, floors: Floor, minutes_per_floor: 
 
 pub DescentV1 is Bytes<InStore>
 
-pub fn Descent.new(tower: Tower, strip: Strip, start: Minute) -> Descent {
-  Descent { strip, stages: [Stage(tower, strip, tower.floors, start)] }
-}
-
 pub fn Descent.floors(self) -> Floor { @stages[0].top }
 
-// Whether it's on one of the tower's strips, and passes every floor.
+// Whether it's on one of the tower's strips, passes every floor, and is divided at the landings.
 pub fn Descent.covers(self, tower: Tower) -> Bool {
-  tower.has_strip(@strip) and @floors() == tower.floors
+  tower.has_strip(@strip)
+    and @floors() == tower.floors
+    and @stages.all(stage => stage.bottom == tower.stage_bottom(stage.top))
 }
 
 pub fn Descent.last_stage(self) -> Stage { @stages[@stages.size - 1] }

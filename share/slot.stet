@@ -1,5 +1,6 @@
 // Starting times, and what can be in their way.
 import ./clock { Minute }
+import ./descent { Descent }
 
 pub type Obstacle =
   | passed
@@ -9,6 +10,7 @@ pub type Obstacle =
   | midday_break
   | cradle_busy
   | private_hours
+  | unfinished
 
 pub table Obstacle.explanation(self) -> Str {
   :passed                => "That time has passed."
@@ -18,7 +20,9 @@ pub table Obstacle.explanation(self) -> Str {
   :midday_break          => "That descent would run into the summer's midday break."
   :cradle_busy           => "The cradle is needed on another strip then."
   :private_hours         => "That descent would pass a home during its private hours."
+  :unfinished            => "That descent couldn't be finished within a week."
 }
 
-// A starting time, which is offered if nothing is in its way.
-pub data Slot { start: Minute, obstacle: Obstacle? }
+// A starting time, which is offered, with the plan that it gives, if nothing is in its way.
+pub data Slot { start: Minute, obstacle: Obstacle?, plan: Descent? }
+  where (obstacle is none) != (plan is none)

@@ -50,6 +50,8 @@ pub type StripCount = Int where 0 <= it <= most_strips, "Enter a number from 0 t
 pub type Pace = Int where 1 <= it <= 60, "Enter from 1 to 60 minutes."
 pub type Changeover = Int where 0 <= it <= 240, "Enter from 0 to 240 minutes."
 
+pub type Landings = List<Floor> where it.size <= 9, "Choose up to nine landings."
+
 pub data StripCounts { north: StripCount, east: StripCount, south: StripCount, west: StripCount }
 
 pub data Tower {
@@ -62,6 +64,7 @@ pub data Tower {
   work_starts: ClockTime,
   work_ends: ClockTime,
   keeps_midday_break: Bool,
+  landings: Landings = [],  // where the crew can step off after cleaning that floor, in any order
 }
 
 // A supervisor sees and sets all of it.
@@ -95,6 +98,33 @@ pub fn Tower.strips(self) -> List<Strip> {
 }
 
 pub fn Tower.descent_minutes(self) -> Int { @floors * @minutes_per_floor }
+
+// The last floor of the stage that begins at `top`.
+pub fn Tower.stage_bottom(self, top: Floor) -> Floor {
+  claim result <= top and (result == 1 or @landings.has(result))
+  claim every landing in @landings { landing <= result or landing > top }
+
+  var bottom: Floor = 1
+  for landing in @landings {
+    if bottom < landing <= top { bottom = landing }
+  }
+
+  bottom
+}
+
+// The top floor of each stage, from the roof down.
+pub fn Tower.stage_tops(self) -> List<Floor> {
+  var tops: List<Floor> = [@floors]
+  for landing in @landings.sorted().reversed() {
+    if 2 <= landing <= @floors { tops.push(landing - 1) }
+  }
+
+  tops
+}
+
+pub fn Tower.stage_minutes(self, top: Floor) -> Int {
+  (top - @stage_bottom(top) + 1) * @minutes_per_floor
+}
 
 pub fn Tower.workday_minutes(self) -> Int {
   clock.since_midnight(@work_ends) - clock.since_midnight(@work_starts)

@@ -35,6 +35,11 @@ pub fn day(date: Date) -> Text { "{weekday(date)} {day_of_month(date)}" }
 // As in "Tue 2 Mar, 09:05–09:11".
 pub fn day_and_times(span: Span) -> Text { "{day(clock.date_of(span.start))}, {times(span)}" }
 
+// As in "Floors 10–8".
+pub fn floors(top: Int, bottom: Int) -> Text {
+  if top == bottom { "Floor {top}" } else { "Floors {top}–{bottom}" }
+}
+
 pub fn last_cleaned(days_ago: Int?) -> Text {
   match days_ago {
     none => "No cleaning recorded"

@@ -5,13 +5,14 @@ import ../share/clock
 import ../share/descent { Descent, Outcome, Reason }
 import ./access
 import ./free_times { can_be_booked }
+import ./planner { has_regular_times }
 import ./privacy
 import ./rules
 import ./state { Ended, State }
 
 // `offered` is the descent that the supervisor was shown. Whatever has been saved since counts,
 // since a mutation's checks and its edits are one transaction.
-// allow(mass-assignment): it's only saved if it's what the planner would offer now.
+// allow(mass-assignment): it's only saved if the planner finds nothing wrong with it.
 export mutation book(staff: Staff, edit db: State, edit tx: Tx, offered: Descent) {
   spec name = offered.strip.name()
   claim if rules.is_filed(old db) {
@@ -148,14 +149,15 @@ fn place(staff: Staff, edit db: State, tx: Tx, offered: Descent) {
   }
 
   planner = access.planner(db, staff, offered.strip, clock.minute_of(tx.now))
-  if offered != planner.descent_at(offered.start()) {
-    fail calls.invalid("The tower's floors or pace have changed. Check the new times.")
+  if not planner.has_figures_of(offered) {
+    fail calls.invalid("The tower's floors, landings or pace have changed. Check the new times.")
   }
 
-  for stage in offered.stages {
-    if planner.obstacle(stage) is some(obstacle) { fail calls.invalid(obstacle.explanation()) }
+  if not has_regular_times(offered) {
+    fail calls.invalid("After a stop, a stage starts on a quarter hour.")
   }
 
+  if planner.obstacle_to(offered) is some(obstacle) { fail calls.invalid(obstacle.explanation()) }
   db.booked.put(offered.strip.name(), offered)
 }
 

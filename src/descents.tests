@@ -10,7 +10,7 @@ import ./main { play }
 import ./my_hours
 import ./samples {
   apartment_id, book, corner_501, descent_on, e1, e2, every_week, hours_on, moved_in, n1, n2, s1,
-  save_tower, set_up_tower, small_tower,
+  save_tower, set_up_tower, small_tower, unbroken,
 }
 
 const is_private = "That descent would pass a home during its private hours."
@@ -124,7 +124,7 @@ test "a descent that can't be worked is refused, with the reason" with scenarios
       (descent_on(n2, 2, 11, 29), "The cradle is needed on another strip then."),
       (descent_on(n1, 3, 9, 0), "N1 already has a descent booked."),
       (descent_on(Strip { side: :west, number: 1 }, 3, 9, 0), "The tower has no strip W1."),
-      (Descent(small_tower, n2, clock.last_minute), "Descents can be booked up to a year ahead."),
+      (unbroken(small_tower, n2, clock.last_minute), "Descents can be booked up to a year ahead."),
     ]
 
     for (mistake, message) in mistakes {

@@ -8,12 +8,44 @@ import ../share/tower { Tower }
 import ./privacy
 import ./state { Ended, State }
 
-// Whether this is a descent of the tower as it is now, with nothing in its way.
+// Whether this is a descent of the tower as it is now, with nothing in the way of any stage.
 pub spec fn can_be_booked(db: State, descent: Descent, now: Int) -> Bool {
   db.tower is some(tower)
-    and tower.has_strip(descent.strip)
-    and descent == Descent(tower, descent.strip, descent.start())
+    and is_laid_out(tower, descent)
     and every stage in descent.stages { is_free(db, tower, stage, now) }
+}
+
+// Whether it's the plan that its starting time gives, in which no later stage could start sooner.
+pub spec fn is_the_plan(db: State, descent: Descent, now: Int) -> Bool {
+  can_be_booked(db, descent, now)
+    and db.tower is some(tower)
+    and every i in 1..descent.stages.size {
+      every sooner: Stage {
+        if is_sooner(descent.stages[i - 1], descent.stages[i], sooner) {
+          not is_free(db, tower, sooner, now)
+        }
+      }
+    }
+}
+
+// What's true of any plan for this tower, whatever else is booked or reserved.
+pub spec fn is_laid_out(tower: Tower, descent: Descent) -> Bool {
+  descent.covers(tower) and every i, stage in descent.stages {
+    is_at_pace(tower, stage)
+      and stage.start <= descent.start() + 168 * 60
+      and (i == 0 or may_follow(descent.stages[i - 1], stage.start))
+  }
+}
+
+pub spec fn may_follow(before: Stage, start: Int) -> Bool {
+  start == before.end() or (start > before.end() and start % 15 == 0)
+}
+
+// Whether `sooner` is `stage` at an earlier time at which it might have followed `before`.
+pub spec fn is_sooner(before: Stage, stage: Stage, sooner: Stage) -> Bool {
+  sooner == Stage { ..stage, start: sooner.start }
+    and sooner.start < stage.start
+    and may_follow(before, sooner.start)
 }
 
 // Whether nothing is in this stage's way.

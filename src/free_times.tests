@@ -7,7 +7,7 @@ import ../share/clock { ClockTime, Minute, Weekday, Weekdays, clock_time }
 import ../share/descent { Outcome }
 import ../share/private_hours { PrivateHours }
 import ../share/slot { Obstacle, Slot }
-import ../share/tower { Strip }
+import ../share/tower { Floor, Strip }
 import ./planner { Planner, is_upset_by_change }
 import ./samples { e1, e2, n1, n2, s1, small_tower }
 import ./state { Ended }
@@ -17,10 +17,10 @@ data Wish { home: Apartment, hours: PrivateHours }
 // It's still booked if it has no outcome, and otherwise it was until `closed_at`.
 data Ride { descent: Descent, outcome: Outcome?, closed_at: Minute }
 
-// What bears on the starting times of N2 on `date`.
+// What bears on the plans for N2 that start on `date`.
 data World { tower: Tower, date: Date, now: Minute, wishes: List<Wish>, rides: List<Ride> }
 
-test "each quarter hour is offered or refused as a slow model says, and for its reason" (
+test "each quarter hour has the plan that a slow model gives it, or is refused for its reason" (
   seed: u64,
 ) {
   var rng = random.new(seed)
@@ -70,38 +70,64 @@ fn saved(world: World) -> State {
 
 // ## The model. Its times are minutes since midnight on the world's date.
 
+// Each floor of N2 and minute that's private, and each minute when the cradle is needed elsewhere.
+data Calendar { private: Set<(Int, Int)>, busy: Set<Int> }
+
 fn model_slots(world: World) -> List<Slot> {
-  (tower, private, busy) = (world.tower, private_minutes(world), busy_minutes(world))
+  calendar = Calendar { private: private_minutes(world), busy: busy_minutes(world) }
   var slots = List<Slot>()
-  for start in 0..1440 by 15 {
-    ride = ride_down(tower, start)
-    if ride.any(
-      ((_, time)) => time < minutes(tower.work_starts) or time >= minutes(tower.work_ends)
-    ) {
-      continue
-    }
-
-    minute = midnight_of(world.date) + start
-    obstacle: Obstacle? = if minute <= world.now {
-      :passed
-    } else if minute - world.now > 366 * 1440 {
-      :too_far_ahead
-    } else if not falls_on(world.date, tower.workdays) {
-      :day_off
-    } else if ride.any(((_, time)) => is_midday_break(world, time)) {
-      :midday_break
-    } else if ride.any(((_, time)) => busy.has(time)) {
-      :cradle_busy
-    } else if ride.any(place => private.has(place)) {
-      :private_hours
-    } else {
-      none
-    }
-
-    slots.push(Slot { start: minute, obstacle })
+  for time in 0..1440 by 15 {
+    start = midnight_of(world.date) + time
+    first = stage_from(world.tower, world.tower.floors, start)
+    if not is_in_hours(world, first) { continue }
+    obstacle = in_the_way(world, calendar, first)
+    plan = if obstacle is none { model_plan(world, calendar, first) } else { none }
+    is_unfinished = obstacle is none and plan is none
+    slots.push(Slot { start, plan, obstacle: if is_unfinished { :unfinished } else { obstacle } })
   }
 
   slots
+}
+
+fn model_plan(world: World, calendar: Calendar, first: Stage) -> Descent? {
+  var stages: List<Stage> = [first]
+  while stages.last() is some(before) and before.bottom > 1 {
+    var next = stage_from(world.tower, before.bottom - 1, before.start + length_of(before))
+    loop {
+      if next.start - first.start > 7 * 1440 { return none }
+      if in_the_way(world, calendar, next) is none { break }
+      next.start += 15 - next.start % 15
+    }
+
+    stages.push(next)
+  }
+
+  Descent { strip: n2, stages }
+}
+
+fn stage_from(tower: Tower, top: Floor, start: Minute) -> Stage {
+  var bottom = top
+  while bottom > 1 and not tower.landings.has(bottom) { bottom -= 1 }
+  Stage { strip: n2, top, bottom, start, minutes_per_floor: tower.minutes_per_floor }
+}
+
+fn is_in_hours(world: World, stage: Stage) -> Bool {
+  time = stage.start % 1440
+  minutes(world.tower.work_starts) <= time
+    and time + length_of(stage) <= minutes(world.tower.work_ends)
+}
+
+fn in_the_way(world: World, calendar: Calendar, stage: Stage) -> Obstacle? {
+  if not is_in_hours(world, stage) { return :outside_working_hours }
+  if stage.start <= world.now { return :passed }
+  if stage.start - world.now > 366 * 1440 { return :too_far_ahead }
+  start = stage.start - midnight_of(world.date)
+  if not falls_on(later(world.date, start / 1440), world.tower.workdays) { return :day_off }
+  ride = ride_down(stage, start)
+  if ride.any(((_, time)) => is_midday_break(world, time)) { return :midday_break }
+  if ride.any(((_, time)) => calendar.busy.has(time)) { return :cradle_busy }
+  if ride.any(place => calendar.private.has(place)) { return :private_hours }
+  none
 }
 
 // `early`, `late` and `crowded` have how many minutes the stage is out by.
@@ -135,10 +161,10 @@ fn misfits(world: World, stage: Stage) -> List<Misfit> {
 }
 
 // The floor that the cradle is at, for each minute.
-fn ride_down(tower: Tower, start: Int) -> List<(Int, Int)> {
+fn ride_down(stage: Stage, start: Int) -> List<(Int, Int)> {
   var places = List<(Int, Int)>()
-  for floor in reverse 1..=tower.floors {
-    for _ in 0..tower.minutes_per_floor { places.push((floor, start + places.size)) }
+  for floor in reverse stage.bottom..=stage.top {
+    for _ in 0..stage.minutes_per_floor { places.push((floor, start + places.size)) }
   }
 
   places
@@ -148,7 +174,7 @@ fn ride_down(tower: Tower, start: Int) -> List<(Int, Int)> {
 fn private_minutes(world: World) -> Set<(Int, Int)> {
   var private = Set<(Int, Int)>()
   for Wish { home, hours } in world.wishes {
-    for offset in [-1, 0] {
+    for offset in -1..=8 {
       day = later(world.date, offset)
       is_in_dates = hours.first_day <= day and day <= (hours.last_day else day)
       if not (home.strips.has(n2) and is_in_dates and falls_on(day, hours.weekdays)) { continue }
@@ -185,8 +211,9 @@ fn busy_minutes(world: World) -> Set<Int> {
 }
 
 fn is_midday_break(world: World, time: Int) -> Bool {
-  is_summer = date(world.date.year, 6, 15) <= world.date <= date(world.date.year, 9, 15)
-  world.tower.keeps_midday_break and is_summer and 750 <= time < 900
+  if not (world.tower.keeps_midday_break and 750 <= time % 1440 < 900) { return false }
+  day = later(world.date, time / 1440)
+  date(day.year, 6, 15) <= day <= date(day.year, 9, 15)
 }
 
 fn falls_on(day: Date, weekdays: Weekdays) -> Bool { weekdays.has(Weekday.all[day.weekday() - 1]) }
@@ -206,9 +233,14 @@ fn date(year: Int, month: Int, day: Int) -> Date { Date.of(year, month, day) els
 fn any_world(edit rng: random.Rng) -> World {
   turning_points = [date(2027, 6, 15), date(2027, 9, 15), date(2028, 1, 1), date(2028, 2, 29)]
   day = later(turning_points[rng.below(4)], rng.below(5) - 2)
+  (floors, sparseness) = (1 + rng.below(10), [1, 3, 3, 100][rng.below(4)])
+  var landings =
+    List.filled_by(floors - 1, i => Floor(i + 2)).filter(_ => rng.below(sparseness) == 0)
+  rng.shuffle(edit landings)
   tower = Tower {
     ..small_tower,
-    floors: 1 + rng.below(10),
+    floors,
+    landings,
     minutes_per_floor: 1 + rng.below(10),
     minutes_to_move: rng.below(61),
     workdays: any_weekdays(edit rng),
@@ -285,7 +317,11 @@ fn any_wish(edit rng: random.Rng, tower: Tower, day: Date) -> Wish {
     },
     hours: PrivateHours {
       first_day: later(day, [-30, -7, -1, 0, 1][rng.below(5)]),
-      last_day: if rng.below(2) == 0 { none } else { later(day, rng.below(4) - 2) },
+      last_day: if rng.below(2) == 0 {
+        none
+      } else {
+        later(day, [-2, -1, 0, 1, 5, 6][rng.below(6)])
+      },
       weekdays: any_weekdays(edit rng),
       from,
       to: if rng.below(10) == 0 { from } else { any_time(edit rng, 0, 24) },

@@ -1,11 +1,11 @@
-// When a descent of one strip can start. The times that are offered and the check on a booking both
-// come from `Planner.obstacle_given`, so they agree.
+// When a descent of one strip can start, and how it then goes on. The times that are offered and
+// the check on a booking both come from `Planner.obstacle_given`, so they agree.
 import time { Date }
 import ../share/clock
 import ../share/clock { Minute, Span, minutes_per_day }
 import ../share/descent { Descent, Stage }
 import ../share/slot { Obstacle, Slot }
-import ../share/tower { Strip, Tower, names_differ }
+import ../share/tower { Floor, Strip, Tower, names_differ }
 import ./free_times { has_the_cradle, is_in_working_time, is_working_minute, leave_time_to_move }
 import ./free_times
 import ./privacy
@@ -13,6 +13,7 @@ import ./rules
 import ./state { Ended, State }
 
 const minutes_between_offers = 15
+const longest_wait = 168 * 60  // from the chosen time until any later stage starts
 const furthest_ahead = 366 * minutes_per_day
 
 // The tallest tower at the slowest pace, and then the longest move.
@@ -33,6 +34,15 @@ pub fn Planner.new(db: State, tower: Tower, strip: Strip, now: Minute) -> Planne
     every stage: Stage {
       if stage.strip == strip {
         result.is_free(stage) == free_times.is_free(db, tower, stage, now)
+      }
+    }
+  }
+
+  claim if rules.is_filed(db) and db.tower == tower {
+    every descent: Descent {
+      if descent.strip == strip {
+        result.can_book(descent) == free_times.can_be_booked(db, descent, now)
+          and result.is_the_plan(descent) == free_times.is_the_plan(db, descent, now)
       }
     }
   }
@@ -110,7 +120,7 @@ fn ride_of(ended: Ended, stage: Stage) -> Span? {
   }
 }
 
-// `free_times.is_free`, of the rows that the planner has gathered.
+// This and the next two are those of `free_times`, of the rows that the planner has gathered.
 pub spec fn Planner.is_free(self, stage: Stage) -> Bool {
   @now < stage.start <= @now + furthest_ahead
     and is_in_working_time(@tower, stage)
@@ -118,57 +128,100 @@ pub spec fn Planner.is_free(self, stage: Stage) -> Bool {
     and not @reserved.clash_with(stage, @now)
 }
 
-pub fn Planner.descent_at(self, start: Minute) -> Descent { Descent(@tower, @strip, start) }
+pub spec fn Planner.can_book(self, descent: Descent) -> Bool {
+  descent.strip == @strip
+    and free_times.is_laid_out(@tower, descent)
+    and every stage in descent.stages { @is_free(stage) }
+}
 
-fn Planner.first_stage(self, start: Minute) -> Stage { Stage(@tower, @strip, @tower.floors, start) }
+pub spec fn Planner.is_the_plan(self, descent: Descent) -> Bool {
+  @can_book(descent)
+    and every i in 1..descent.stages.size { @is_soonest(descent.stages[i - 1], descent.stages[i]) }
+}
 
-// Each quarter hour from which a descent would fit in the day's working hours.
-pub fn Planner.slots_on(self, date: Date) -> List<Slot> {
-  claim every start: Minute {
-    result.has(Slot { start, obstacle: none })
-      == (start % 15 == 0
-        and clock.day_of(start) == date.day_number()
-        and @is_free(@first_stage(start)))
+spec fn Planner.is_soonest(self, before: Stage, stage: Stage) -> Bool {
+  every sooner: Stage {
+    if free_times.is_sooner(before, stage, sooner) { not @is_free(sooner) }
   }
+}
 
+fn Planner.stage(self, top: Floor, start: Minute) -> Stage { Stage(@tower, @strip, top, start) }
+
+// ## Offers
+
+// Each quarter hour from which the first stage would fit in the day's working hours.
+pub fn Planner.slots_on(self, date: Date) -> List<Slot> {
   claim result.is_sorted_by(slot => slot.start)
 
+  private = @reserved.on(date.day_number())
+  @quarter_hours(@tower.floors, date).map(start => @slot_at(private, start))
+}
+
+fn Planner.quarter_hours(self, top: Floor, date: Date) -> List<Minute> {
   first =
     clock.at(date, @tower.work_starts).ceil_div(minutes_between_offers) * minutes_between_offers
-  last = clock.at(date, @tower.work_ends) - @tower.descent_minutes()
-  private = @reserved.on(date.day_number())
-  var slots = List<Slot>()
-  for start in first..=last by minutes_between_offers {
-    invariant every earlier: Minute {
-      slots.has(Slot { start: earlier, obstacle: none })
-        == (first <= earlier < start and earlier % 15 == 0 and @is_free(@first_stage(earlier)))
-    }
+  last = clock.at(date, @tower.work_ends) - @tower.stage_minutes(top)
+  var starts = List<Minute>()
+  for start in first..=last by minutes_between_offers { starts.push(start) }
+  starts
+}
 
-    slots.push(Slot { start, obstacle: @obstacle_given(private, @first_stage(start)) })
+fn Planner.slot_at(self, private: privacy.ReservedDay, start: Minute) -> Slot {
+  first = @stage(@tower.floors, start)
+  if @obstacle_given(private, first) is some(obstacle) {
+    return Slot { start, obstacle, plan: none }
   }
 
-  slots
+  plan = @plan_from(first) else return Slot { start, obstacle: :unfinished, plan: none }
+  Slot { start, obstacle: none, plan }
+}
+
+// It's none if a later stage finds no time within the week.
+fn Planner.plan_from(self, first: Stage) -> Descent? {
+  var stages: List<Stage> = [first], last = first
+  while last.bottom > 1 {
+    last = try @stage_after(last, first.start + longest_wait)
+    stages.push(last)
+  }
+
+  Descent { strip: @strip, stages }
+}
+
+// The next stage at its soonest, unless that's after `deadline`.
+fn Planner.stage_after(self, before: Stage, deadline: Int) -> Stage? {
+  (top, end) = (before.bottom - 1, before.end())
+  if end > deadline { return none }
+  if @obstacle(@stage(top, end)) is none { return @stage(top, end) }
+  for day in clock.day_of(end)..clock.day_of(deadline) + 1 {
+    opening = @openings(top, day).first_where(start => end < start <= deadline) else continue
+    return @stage(top, opening)
+  }
+
+  none
+}
+
+// The day's quarter hours at which the stage from this floor is free.
+fn Planner.openings(self, top: Floor, day: Int) -> List<Minute> {
+  private = @reserved.on(day)
+  starts = @quarter_hours(top, Date.from_day_number(day))
+  starts.filter(start => @obstacle_given(private, @stage(top, start)) is none)
 }
 
 pub fn Planner.first_offer(self, days: Int) -> Minute? {
-  claim if result is some(first) { first % 15 == 0 and @is_free(@first_stage(first)) }
+  claim if result is some(first) {
+    first % 15 == 0 and any plan: Descent { @is_the_plan(plan) and plan.start() == first }
+  }
 
   // None on those days is earlier, or if it finds none, there are none.
-  claim every start: Minute {
-    if start % 15 == 0
-        and @is_free(@first_stage(start))
-        and clock.day_of(start) < clock.day_of(@now) + days {
-      result is some(first) and first <= start
+  claim every plan: Descent {
+    if plan.start() % 15 == 0
+        and @is_the_plan(plan)
+        and clock.day_of(plan.start()) < clock.day_of(@now) + days {
+      result is some(first) and first <= plan.start()
     }
   }
 
   for ahead in 0..days {
-    invariant every start: Minute {
-      if start % 15 == 0 and @is_free(@first_stage(start)) {
-        clock.day_of(start) >= clock.day_of(@now) + ahead
-      }
-    }
-
     slots = @slots_on(clock.date_of(@now + ahead * minutes_per_day))
     if slots.first_where(slot => slot.obstacle is none) is some(offer) { return offer.start }
   }
@@ -176,8 +229,39 @@ pub fn Planner.first_offer(self, days: Int) -> Minute? {
   none
 }
 
+// ## The check on a booking
+
+// Whether it has this tower's stages, at its pace.
+pub fn Planner.has_figures_of(self, descent: Descent) -> Bool {
+  descent.covers(@tower)
+    and descent.stages.all(it => it.minutes_per_floor == @tower.minutes_per_floor)
+}
+
+// Whether each later stage starts as the one before it ends, or else on a quarter hour.
+pub fn has_regular_times(descent: Descent) -> Bool {
+  for i in 1..descent.stages.size {
+    start = descent.stages[i].start
+    if start != descent.stages[i - 1].end() and start % minutes_between_offers != 0 { return false }
+  }
+
+  true
+}
+
+// Why a plan can't be booked any longer, if it can't. A stage may have come free sooner since it
+// was shown, which doesn't matter.
+pub fn Planner.obstacle_to(self, descent: Descent) -> Obstacle? {
+  for stage in descent.stages {
+    if stage.start > descent.start() + longest_wait { return :unfinished }
+    if @obstacle(stage) is some(obstacle) { return obstacle }
+  }
+
+  none
+}
+
+// ## One stage
+
 // What's in this stage's way, if anything.
-pub fn Planner.obstacle(self, stage: Stage) -> Obstacle? {
+fn Planner.obstacle(self, stage: Stage) -> Obstacle? {
   proved require stage.strip == @strip
   claim (result is none) == @is_free(stage)
 

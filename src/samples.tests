@@ -3,10 +3,12 @@ import calls { Edit, Seen }
 import time { Date }
 import server/scenarios { TestClient }
 import ../share/apartment { Apartment }
-import ../share/descent { Descent, Reason }
+import ../share/descent { Descent, Reason, Stage }
 import ../share/clock
-import ../share/clock { Weekdays, clock_time }
+import ../share/clock { Minute, Weekdays, clock_time }
 import ../share/private_hours { PrivateHours }
+import ../share/slot { Slot }
+import ../share/wording
 import ../share/tower { Strip, StripCounts, Tower }
 import ./account { joined, signed_in }
 import ./apartments
@@ -14,6 +16,7 @@ import ./descents
 import ./people { id_of }
 import ./residents
 import ./setup
+import ./strips
 
 // A descent takes an hour, so it can start from 08:00 to 15:00.
 pub const small_tower = Tower {
@@ -27,6 +30,9 @@ pub const small_tower = Tower {
   work_ends: clock_time(16),
   keeps_midday_break: true,
 }
+
+// Its stages take 18, 24 and 18 minutes.
+pub const landed_tower = Tower { ..small_tower, landings: [8, 4] }
 
 pub const n1 = Strip { side: :north, number: 1 }
 pub const n2 = Strip { side: :north, number: 2 }
@@ -48,8 +54,45 @@ pub fn every_week(weekdays: Weekdays, from: Int, to: Int) -> PrivateHours {
   PrivateHours { ..hours_on(1, from, to), last_day: none, weekdays }
 }
 
+// A descent with no stop.
+pub fn unbroken(tower: Tower, strip: Strip, start: Minute) -> Descent {
+  var stages = List<Stage>()
+  for top in tower.stage_tops() {
+    stages.push(Stage(tower, strip, top, stages.last()?.end() else start))
+  }
+
+  Descent { strip, stages }
+}
+
 pub fn descent_on(strip: Strip, day: Int, hour: Int, minute: Int) -> Descent {
-  Descent(small_tower, strip, clock.at(march(day), clock_time(hour, minute)))
+  unbroken(small_tower, strip, clock.at(march(day), clock_time(hour, minute)))
+}
+
+// What the strip's week has for this starting time.
+pub fn slot_at(supervisor: TestClient, strip: Strip, date: Date, hour: Int, minute: Int) -> Slot {
+  slots = copy supervisor.send(Server.strips.week(strip, date))[0].slots
+  start = clock.at(date, clock_time(hour, minute))
+  copy (slots.first_where(slot => slot.start == start) else panic("not listed"))
+}
+
+pub fn offer(supervisor: TestClient, strip: Strip, day: Int, hour: Int, minute: Int) -> Descent {
+  slot_at(supervisor, strip, march(day), hour, minute).plan else panic("not offered")
+}
+
+pub fn book_offer(
+  supervisor: TestClient,
+  strip: Strip,
+  day: Int,
+  hour: Int,
+  minute: Int,
+) -> Descent {
+  plan = offer(supervisor, strip, day, hour, minute)
+  supervisor.send(Server.descents.book(plan))
+  plan
+}
+
+pub fn times_of(descent: Descent) -> List<Text> {
+  descent.stages.map(stage => wording.day_and_times(stage.span()))
 }
 
 pub fn book(supervisor: TestClient, strip: Strip, day: Int, hour: Int, minute: Int) {
@@ -70,6 +113,12 @@ pub fn set_up_tower() -> TestClient {
   sam = signed_in("admin")
   save_tower(sam, small_tower)
   for home in [corner_501, flat_802] { _ = sam.send(Server.apartments.add(home, none)) }
+  sam
+}
+
+pub fn set_up_landings() -> TestClient {
+  sam = set_up_tower()
+  save_tower(sam, landed_tower)
   sam
 }
 

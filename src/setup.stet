@@ -17,6 +17,7 @@ export mutation save(_: Staff, edit db: State, now: Now, change: Edit<Tower?>) -
   }
 
   tower = change.over(db.tower) else fail calls.invalid("Describe the tower first.")
+  check_landings(tower)
   check_can_be_cleaned(tower)
   check_keeps_windows(db, tower)
   check_keeps_descents(db, tower)
@@ -25,14 +26,28 @@ export mutation save(_: Staff, edit db: State, now: Now, change: Edit<Tower?>) -
   tower
 }
 
+fn check_landings(tower: Tower) {
+  for i, landing in tower.landings {
+    if landing < 2 or landing > tower.floors {
+      fail calls.invalid("A landing has to be from floor 2 to the top.", field: "landings")
+    }
+
+    if tower.landings[..i].has(landing) {
+      fail calls.invalid("Floor {landing} is given as a landing twice.", field: "landings")
+    }
+  }
+}
+
 fn check_can_be_cleaned(tower: Tower) {
   if tower.strips().is_empty() {
     fail calls.invalid("Give at least one side a strip of windows.", field: "strip_counts.north")
   }
 
-  if tower.descent_minutes() > tower.workday_minutes() {
-    needed = wording.duration(tower.descent_minutes())
-    fail calls.invalid("A descent takes {needed}, so the day has to be longer.", field: "work_ends")
+  longest = tower.stage_tops().max_by(top => tower.stage_minutes(top)) else never
+  if tower.stage_minutes(longest) > tower.workday_minutes() {
+    what = if tower.landings.is_empty() { "A descent" } else { "The stage from floor {longest}" }
+    needed = wording.duration(tower.stage_minutes(longest))
+    fail calls.invalid("{what} takes {needed}, so the day has to be longer.", field: "work_ends")
   }
 }
 

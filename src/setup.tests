@@ -5,13 +5,13 @@ import time { Date }
 import server/scenarios { TestClient, move_clock, wait }
 import ../share/clock
 import ../share/clock { clock_time }
-import ../share/descent { Descent }
 import ../share/tower { StripCounts }
 import ./account { joined, signed_in }
 import ./descents
 import ./main { play }
 import ./samples {
   book, call_off, descent_on, e1, moved_in, n1, n2, s1, save_tower, set_up_tower, small_tower,
+  unbroken,
 }
 
 test "a supervisor sets up the tower, and sees how long a descent takes" with scenarios, test_tabs {
@@ -122,10 +122,10 @@ test "the midday break can't be turned on over a descent" with scenarios {
     sam = set_up_tower()
     save_tower(sam, Tower { ..small_tower, keeps_midday_break: false })
     noon = clock.at(Date.of(2027, 6, 15) else never, clock_time(12))
-    at_noon = Descent(small_tower, n1, noon)
+    at_noon = unbroken(small_tower, n1, noon)
     sam.send(Server.descents.book(at_noon))
     expect_refused(sam, small_tower, "N1")
-    sam.send(Server.descents.move(Seen.of(at_noon), Descent(small_tower, n1, noon - 30)))
+    sam.send(Server.descents.move(Seen.of(at_noon), unbroken(small_tower, n1, noon - 30)))
     save_tower(sam, small_tower)
   })
 }

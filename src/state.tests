@@ -1,7 +1,7 @@
 // These tests break each rule in `State.rules` on purpose. The mutations never do, so nothing else
 // would notice if a rule were weakened or removed.
 import ../share/tower { StripCounts }
-import ./samples { corner_501, descent_on, e1, hours_on, n1, n2, small_tower }
+import ./samples { corner_501, descent_on, e1, hours_on, n1, n2, small_tower, unbroken }
 
 fn sample_state() -> State {
   var db = State { tower: small_tower }
@@ -143,14 +143,14 @@ test "a descent is booked by a supervisor, ahead, at the tower's pace and for ev
   expect broken_rule("sam", db => db.booked.put("E1", thursday)) is none
   expect broken_rule("ann", db => db.booked.put("E1", thursday)) == plans
   wrong = each(
-    Descent(small_tower, e1, 0),
-    Descent(Tower { ..small_tower, minutes_per_floor: 1 }, e1, thursday.start()),
+    unbroken(small_tower, e1, 0),
+    unbroken(Tower { ..small_tower, minutes_per_floor: 1 }, e1, thursday.start()),
   )
   expect broken_rule("sam", db => db.booked.put("E1", wrong))
     == "a descent is booked for the future, at the tower's pace"
 
   whole = "a descent passes every floor of the tower"
-  short = Descent(Tower { ..small_tower, floors: 4 }, e1, thursday.start())
+  short = unbroken(Tower { ..small_tower, floors: 4 }, e1, thursday.start())
   expect broken_rule("sam", db => db.booked.put("E1", short)) == whole
   expect broken_rule("sam", db => { db.tower = Tower { ..small_tower, floors: 11 } }) == whole
 }

@@ -9,7 +9,7 @@ import ../share/descent { Descent }
 import ../share/slot { Slot }
 import ../share/tower { Strip, Tower }
 import ./access
-import ./free_times { can_be_booked }
+import ./free_times { is_the_plan }
 import ./rules
 import ./state { State }
 
@@ -103,14 +103,16 @@ export query week(staff: Staff, db: State, now: Now, strip: Strip, from: Date?) 
     result.size == 7 and every i, day in result { day.date.day_number() == first_day + i }
   }
 
-  // A quarter hour is offered exactly when `descents.book` would find nothing in its way.
-  claim if succeeds and rules.is_filed(db) and db.tower is some(tower) {
+  // A quarter hour is offered exactly when it gives a plan, which `descents.book` would accept.
+  claim if succeeds and rules.is_filed(db) {
     every day in result {
-      every start: Minute {
-        day.slots.has(Slot { start, obstacle: none })
+      every start: Minute, plan: Descent {
+        (any slot in day.slots { slot.start == start and slot.plan == plan })
           == (start % 15 == 0
             and clock.day_of(start) == day.date.day_number()
-            and can_be_booked(db, Descent(tower, strip, start), clock.minute_of(now)))
+            and plan.strip == strip
+            and plan.start() == start
+            and is_the_plan(db, plan, clock.minute_of(now)))
       }
     }
   }

@@ -2,20 +2,20 @@
 import fields
 import extra/data_table
 import ../../share/apartment { Apartment }
-import ../../share/descent { Descent }
+import ../../share/descent { Stage }
 import ../../share/wording
 
 data Row { floor: Text, times: Text, homes: Text }
 
 Row is fields.Fields
 
-fn rows_of(descent: Descent, homes: [Apartment]) -> List<Row> {
+fn rows_of(stage: Stage, homes: [Apartment]) -> List<Row> {
   var rows = List<Row>()
-  for floor in reverse 1..=descent.floors() {
+  for floor in reverse stage.bottom..=stage.top {
     numbers = homes.filter(home => home.floor == floor).map(home => Text(home.number))
     rows.push(Row {
       floor: "{floor}",
-      times: wording.times(descent.pass(floor)),
+      times: wording.times(stage.pass(floor)),
       homes: numbers.join(", "),
     })
   }
@@ -23,15 +23,18 @@ fn rows_of(descent: Descent, homes: [Apartment]) -> List<Row> {
   rows
 }
 
-pub view RunSheet(descent: Descent, homes: List<Apartment>) {
+pub view RunSheet(stages: List<Stage>, homes: List<Apartment>) {
+  for stage in stages key stage.top { <StageSheet stage={stage} homes={homes}/> }
+}
+
+view StageSheet(stage: Stage, homes: List<Apartment>) {
   live columns = [
     data_table.column("floor", "Floor", sortable: false, width: 64),
     data_table.column("times", "Cradle outside", sortable: false, width: 136),
     data_table.column("homes", "Apartment", sortable: false),
   ]
 
-  live table =
-    data_table.table(rows_of(descent, homes), row => row.floor, @columns, is_paged: false)
+  live table = data_table.table(rows_of(stage, homes), row => row.floor, @columns, is_paged: false)
 
   <data_table.Table table={@table} label="Floor by floor" class="run-sheet" cards={false}/>
 }

@@ -4,6 +4,7 @@ import time { Date }
 import widgets/tabs
 import ../../share/clock
 import ../../share/clock { Minute }
+import ../../share/descent { Descent }
 import ../../share/slot { Obstacle, Slot }
 import ../../share/wording
 import ../../src/strips { Day }
@@ -16,8 +17,9 @@ fn obstacle_of(slot: Slot, now: Int) -> Obstacle? {
 
 fn is_offered(slot: Slot, now: Int) -> Bool { obstacle_of(slot, now) is none }
 
-pub fn is_on_offer(week: [Day], start: Int, now: Int) -> Bool {
-  week.any(day => day.slots.any(slot => slot.start == start and is_offered(slot, now)))
+pub fn plan_on_offer(week: [Day], start: Int, now: Int) -> Descent? {
+  day = try week.first_where(day => day.date.day_number() == clock.day_of(start))
+  (try day.slots.first_where(slot => slot.start == start and is_offered(slot, now))).plan
 }
 
 table Look      | label: Str {

@@ -3,7 +3,7 @@ import calls
 import time { Date }
 import widgets/toasts
 import ../../share/clock { Minute }
-import ../../share/descent { Descent }
+import ../../share/descent { Descent, Stage }
 import ../../share/tower { Strip }
 import ../../share/wording
 import ../../src/descents
@@ -12,8 +12,9 @@ import ./booked_descent { ClashMark, ClosingButtons, Progress }
 import ./last_cleaned { LastCleaned }
 import ./layout { Shell }
 import ./run_sheet { RunSheet }
-import ./start_picker { StartPicker, is_on_offer }
+import ./start_picker { StartPicker, plan_on_offer }
 import ./tower_clock
+import ../../share/apartment { Apartment }
 
 view StripScreen(
   strip: Strip,
@@ -80,7 +81,7 @@ view BookedStrip(
       }
     />
   } else {
-    <RunSheet descent={descent} homes={details.homes}/>
+    <RunSheet stages={descent.stages} homes={details.homes}/>
   }
 }
 
@@ -94,13 +95,20 @@ view Planning(
 ) {
   <div class="two-columns">
     <StartPicker week={week} from={edit @from} start={edit @start}/>
-    <Proposal
-      descent={@start.map(minute => Descent(details.tower, strip, minute))}
-      details={details}
-      is_free={is_on_offer(week, @start else 0, tower_clock.now)}
-      verb={if details.booked is none { "Book" } else { "Move to" }}
-      on.accept={await on.accept(value)}
-    />
+    <div class="card stack proposal">
+      if @start is some(minute) {
+        <Proposal
+          key={minute}
+          first={Stage(details.tower, strip, details.tower.floors, minute)}
+          offered={plan_on_offer(week, minute, tower_clock.now)}
+          homes={details.homes}
+          verb={if details.booked is none { "Book" } else { "Move to" }}
+          on.accept={await on.accept(value)}
+        />
+      } else {
+        <p class="empty">"Choose a time to see when the cradle would pass each floor."</p>
+      }
+    </div>
   </div>
 }
 
@@ -136,26 +144,24 @@ view StripHeader(strip: Strip, details: StripDetails) {
 
 // The descent that the chosen time would make. If that time goes, no other is chosen in its place.
 view Proposal(
-  descent: Descent?,
-  details: StripDetails,
-  is_free: Bool,
+  first: Stage,
+  offered: Descent?,
+  homes: List<Apartment>,
   verb: Str,
   on.accept: Descent,
 ) {
-  <div class="card stack proposal">
-    if descent is some(proposed) {
-      <h2>{wording.day_and_times(proposed.span())}</h2>
-      if is_free {
-        <p class="muted">"This keeps clear of every home's private hours."</p>
-      } else {
-        <p class="alert warning" role="status">"That time is no longer free. Choose another."</p>
-      }
-      <button class="primary" disabled={not is_free} on.click={await on.accept(proposed)}>
-        "{verb} {wording.time_at(proposed.start())}"
-      </button>
-      <RunSheet descent={proposed} homes={details.homes}/>
-    } else {
-      <p class="empty">"Choose a time to see when the cradle would pass each floor."</p>
-    }
-  </div>
+  <h2>{wording.day_and_times(offered?.span() else first.span())}</h2>
+  if offered is none {
+    <p class="alert warning" role="status">"That time is no longer free. Choose another."</p>
+  } else {
+    <p class="muted">"This keeps clear of every home's private hours."</p>
+  }
+  <button
+    class="primary"
+    disabled={offered is none}
+    on.click={if offered is some(plan) { await on.accept(plan) }}
+  >
+    "{verb} {wording.time_at(first.start)}"
+  </button>
+  <RunSheet stages={offered?.stages else [first]} homes={homes}/>
 }
