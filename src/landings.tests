@@ -5,7 +5,7 @@ import time { Date }
 import server/scenarios { TestClient, kill, move_clock, start }
 import ../share/clock
 import ../share/clock { Weekday, clock_time }
-import ../share/descent { Descent, Stage }
+import ../share/descent { Descent, Outcome }
 import ../share/private_hours { PrivateHours }
 import ../share/tower { Tower }
 import ../share/wording
@@ -236,5 +236,40 @@ test "a descent that's stopped for the weekend is still to be worked, until Mond
     // It began days ago, and the cradle has only just come off it.
     expect slot_at(sam, s1, march(8), 12, 30).obstacle is some(:cradle_busy)
     expect slot_at(sam, s1, march(8), 12, 45).obstacle is none
+  })
+}
+
+// ## What residents are told
+
+fn changes_told_to(resident: TestClient) -> List<(Text, Outcome)> {
+  :resident(home) = resident.send(Server.my_home.standing()) else never
+  home.changes.map(it => (wording.day_and_times(it.visit.span), copy it.outcome))
+}
+
+test "a resident is told of a calling off until their own visit's day is over" with scenarios {
+  play(() => {
+    sam = set_up_landings()
+    (ann, bo) = (moved_in(sam, "ann", "501"), moved_in(sam, "bo", "802"))
+    plan = book_offer(sam, n2, 5, 15, 30)
+    move_clock(144h)
+    call_off(sam, plan, "Wind")
+    expect changes_told_to(ann) == [("Mon 8 Mar, 08:12–08:18", :called_off("Wind"))]
+    expect changes_told_to(bo).is_empty()
+    move_clock(34h + 59m)
+    expect changes_told_to(ann).size == 1
+    move_clock(1m)
+    expect changes_told_to(ann).is_empty()
+  })
+}
+
+test "a resident whose time stays the same isn't told that the descent was moved" with scenarios {
+  play(() => {
+    sam = set_up_landings()
+    (ann, bo) = (moved_in(sam, "ann", "501"), moved_in(sam, "bo", "802"))
+    reserve_on_wednesday(ann, (9, 0), (11, 0))
+    plan = book_offer(sam, n2, 3, 9, 0)
+    sam.send(Server.descents.move(Seen.of(plan), offer(sam, n2, 3, 9, 15)))
+    expect changes_told_to(ann).is_empty()
+    expect changes_told_to(bo) == [("Wed 3 Mar, 09:12–09:18", :moved)]
   })
 }

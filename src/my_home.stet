@@ -90,21 +90,26 @@ fn visits_to(db: State, home: Apartment) -> List<Visit> {
   passing.map(row => visit_of(row.1, home)).sorted_by(visit => visit.span.start)
 }
 
-// The visits that were planned for today or later, and then moved or called off. If one was booked
-// again for the same time, only what last became of it counts.
+// The visits that were planned for today or later, and then moved or called off. If one kept its
+// time, or was booked again for the same time, only what last became of it counts.
 fn changes_since(db: State, home: Apartment, today: Date) -> List<Change> {
-  ended =
-    db.history.all().from(clock.midnight(today)).values().filter(it => it.descent.passes(home))
-  var changes = List<Change>()
-  for i, it in ended {
-    was_booked_again = db.booked.get(it.descent.strip.name()) == it.descent
-      or ended[i + 1..].any(later => later.descent == it.descent)
+  midnight = clock.midnight(today)
+  rows = db.history.all().from(midnight).to_list().filter(row => row.1.descent.passes(home))
+  oldest_first = rows
+    .sorted_by(row => row.0.1[..])
+    .map(((_, ended)) => Change { visit: visit_of(ended.descent, home), outcome: ended.outcome })
 
-    if it.outcome is :cleaned or was_booked_again { continue }
-    changes.push(Change { visit: visit_of(it.descent, home), outcome: it.outcome })
+  planned = visits_to(db, home)
+  var changes = List<Change>()
+  for i, it in oldest_first {
+    if it.outcome is :cleaned or it.visit.span.start < midnight { continue }
+    was_booked_again =
+      planned.has(it.visit) or oldest_first[i + 1..].any(later => later.visit == it.visit)
+
+    if not was_booked_again { changes.push(it) }
   }
 
-  changes
+  changes.sorted_by(change => change.visit.span.start)
 }
 
 fn visit_of(descent: Descent, home: Apartment) -> Visit {
