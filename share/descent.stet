@@ -69,6 +69,9 @@ data DescentV1 { strip: Strip, start: Minute, floors: Floor, minutes_per_floor: 
 
 pub DescentV1 is Bytes<InStore>
 
+// How many stages of a strip's booked descent keep their times, while the rest is planned again.
+pub type KeptCount = Int where 0 <= it <= 9
+
 pub fn Descent.floors(self) -> Floor { @stages[0].top }
 
 // Whether it's on one of the tower's strips, passes every floor, and is divided at the landings.
@@ -87,9 +90,8 @@ pub fn Descent.end(self) -> Int { @last_stage().end() }
 // It includes any stops.
 pub fn Descent.span(self) -> Span { Span { start: @start(), end: @end() } }
 
-// Whether the two need the cradle in the same minute.
-pub fn Descent.overlaps(self, other: Descent) -> Bool {
-  @stages.any(own => other.stages.any(theirs => own.span().overlaps(theirs.span())))
+pub fn Descent.needs_cradle_in(self, span: Span) -> Bool {
+  @stages.any(stage => stage.span().overlaps(span))
 }
 
 // Where the cradle is at this minute, or none before it starts, in a stop and after it ends.

@@ -4,6 +4,7 @@ import ./descent { Descent }
 
 pub type Obstacle =
   | passed
+  | before_kept_stages
   | too_far_ahead
   | day_off
   | outside_working_hours
@@ -14,6 +15,7 @@ pub type Obstacle =
 
 pub table Obstacle.explanation(self) -> Str {
   :passed                => "That time has passed."
+  :before_kept_stages    => "The earlier stages won't have ended by then."
   :too_far_ahead         => "Descents can be booked up to a year ahead."
   :day_off               => "The cleaners don't work on that day."
   :outside_working_hours => "That descent doesn't fit in the working day."

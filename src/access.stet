@@ -5,7 +5,7 @@ import server/backend { Staff, User }
 import server/private_rows
 import ../share/apartment { Apartment }
 import ../share/clock { Minute }
-import ../share/descent { Descent }
+import ../share/descent { Descent, KeptCount }
 import ../share/private_hours { PrivateHours }
 import ../share/tower { Strip, Tower }
 import ./planner { Planner }
@@ -33,11 +33,17 @@ pub fn apartment(db: State, _: Staff, id: Str) -> Apartment {
 
 // These three tell which times private hours rule out, so no resident may use them. A claim in
 // main.stet leaves a call no other way to find that out.
-pub fn planner(db: State, staff: Staff, strip: Strip, now: Minute) -> Planner {
+pub fn planner(db: State, staff: Staff, strip: Strip, now: Minute, kept: KeptCount = 0) -> Planner {
   claim if succeeds { db.residents.row(staff.id) is none }
 
   check_lives_elsewhere(db, staff)
-  Planner(db, tower_with(db, staff, strip), strip, now)
+  saved = tower_with(db, staff, strip)
+  has_more = db.booked.get(strip.name()) is some(booked) and kept < booked.stages.size
+  if kept > 0 and not has_more {
+    fail calls.not_found("That descent has no stage {kept + 1}.")
+  }
+
+  Planner(db, saved, strip, now, kept: kept)
 }
 
 pub fn first_new_intrusion(before: State, db: State, staff: Staff, now: Minute) -> Descent? {

@@ -2,10 +2,9 @@
 import calls { Seen }
 import server/backend { Now, Staff, Tx }
 import ../share/clock
-import ../share/descent { Descent, Outcome, Reason }
+import ../share/descent { Descent, KeptCount, Outcome, Reason }
 import ./access
 import ./free_times { can_be_booked }
-import ./planner { has_regular_times }
 import ./privacy
 import ./rules
 import ./state { Ended, State }
@@ -17,19 +16,19 @@ export mutation book(staff: Staff, edit db: State, edit tx: Tx, offered: Descent
   spec name = offered.strip.name()
   claim if rules.is_filed(old db) {
     succeeds
-      == (may_place(old db, staff, offered, old tx.now) and (old db).booked.row(name) is none)
+      == (may_place(old db, staff, offered, 0, old tx.now) and (old db).booked.row(name) is none)
   }
 
-  claim if succeeds { is_placed(old db, db, offered) }
+  claim if succeeds { is_placed(old db, db, offered, 0) }
 
   if db.booked.has(offered.strip.name()) {
     fail calls.invalid("{offered.strip} already has a descent booked.")
   }
 
-  place(staff, edit db, tx, offered)
+  place(staff, edit db, tx, offered, 0)
 }
 
-// If the new time is refused, the old one stands.
+// The first `kept` stages stay as they are. If the new time is refused, the old one stands.
 // allow(mass-assignment): as for `book`.
 export mutation move(
   staff: Staff,
@@ -37,19 +36,20 @@ export mutation move(
   edit tx: Tx,
   seen: Seen<Descent>,
   offered: Descent,
+  kept: KeptCount = 0,
 ) {
   spec is_a_move =
     is_booked(old db, seen.value) and offered.strip == seen.value.strip and offered != seen.value
-  spec is_in_time = clock.minute_of(old tx.now) < seen.value.start()
+  spec is_in_time = kept > 0 or clock.minute_of(old tx.now) < seen.value.start()
   claim if rules.is_filed(old db) {
-    succeeds == (is_a_move and is_in_time and may_place(old db, staff, offered, old tx.now))
+    succeeds == (is_a_move and is_in_time and may_place(old db, staff, offered, kept, old tx.now))
   }
 
-  claim if succeeds { is_placed(old db, db, offered) }
+  claim if succeeds { is_placed(old db, db, offered, kept) }
   claim if succeeds { is_recorded(old db, db, seen.value, :moved) }
 
   current = still_booked(db, seen)
-  if current.start() <= clock.minute_of(tx.now) {
+  if kept == 0 and current.start() <= clock.minute_of(tx.now) {
     fail calls.invalid("That descent has started, so it can only be called off.")
   }
 
@@ -57,7 +57,7 @@ export mutation move(
     fail calls.invalid("Choose another time for {current.strip}.")
   }
 
-  place(staff, edit db, tx, offered)
+  place(staff, edit db, tx, offered, kept)
   record(edit db, edit tx, current, :moved)
 }
 
@@ -103,22 +103,22 @@ export mutation sign_off(_: Staff, edit db: State, edit tx: Tx, seen: Seen<Desce
   close(edit db, edit tx, descent, :cleaned)
 }
 
-spec fn may_place(db: State, staff: Staff, offered: Descent, now: Moment) -> Bool {
-  db.residents.row(staff.id) is none and can_be_booked(db, offered, clock.minute_of(now))
+spec fn may_place(db: State, staff: Staff, offered: Descent, kept: Int, now: Moment) -> Bool {
+  db.residents.row(staff.id) is none and can_be_booked(db, offered, kept, clock.minute_of(now))
 }
 
 spec fn is_booked(db: State, descent: Descent) -> Bool {
   db.booked.row(descent.strip.name()) == descent
 }
 
-// It's booked, and the other strips' descents are as they were, and don't overlap it.
-spec fn is_placed(before: State, after: State, descent: Descent) -> Bool {
+// It's booked, and the other strips' descents are as they were, and overlap no new stage.
+spec fn is_placed(before: State, after: State, descent: Descent, kept: Int) -> Bool {
   name = descent.strip.name()
   after.booked.row(name) == descent
     and after.booked.differs_only_at(before.booked, name)
     and every other_name: Text {
       if other_name != name and after.booked.row(other_name) is some(other) {
-        not other.overlaps(descent)
+        every i, stage in descent.stages { i < kept or not other.needs_cradle_in(stage.span()) }
       }
     }
 }
@@ -141,19 +141,29 @@ spec fn is_recorded(before: State, after: State, descent: Descent, outcome: Outc
 }
 
 // Books the descent, in place of any other that its strip has.
-fn place(staff: Staff, edit db: State, tx: Tx, offered: Descent) {
-  claim if rules.is_filed(old db) { succeeds == may_place(old db, staff, offered, tx.now) }
-  claim if succeeds { is_placed(old db, db, offered) }
+fn place(staff: Staff, edit db: State, tx: Tx, offered: Descent, kept: KeptCount) {
+  claim if rules.is_filed(old db) { succeeds == may_place(old db, staff, offered, kept, tx.now) }
+  claim if succeeds { is_placed(old db, db, offered, kept) }
   claim if succeeds {
-    not privacy.is_clashing(old db, offered, clock.minute_of(tx.now))
+    every i, stage in offered.stages {
+      if i < kept {
+        (old db).booked.row(offered.strip.name()) is some(booked) and booked.stages.has(stage)
+      } else {
+        not privacy.disturbs(old db, stage, clock.minute_of(tx.now))
+      }
+    }
   }
 
-  planner = access.planner(db, staff, offered.strip, clock.minute_of(tx.now))
+  planner = access.planner(db, staff, offered.strip, clock.minute_of(tx.now), kept: kept)
+  if not planner.keeps_stages(offered) {
+    fail calls.invalid("The earlier stages have to keep their times.")
+  }
+
   if not planner.has_figures_of(offered) {
     fail calls.invalid("The tower's floors, landings or pace have changed. Check the new times.")
   }
 
-  if not has_regular_times(offered) {
+  if not planner.has_regular_times(offered) {
     fail calls.invalid("After a stop, a stage starts on a quarter hour.")
   }
 
@@ -183,7 +193,7 @@ fn record(edit db: State, edit tx: Tx, descent: Descent, outcome: Outcome) {
 
 pub data Past { key id: Text, descent: Descent, outcome: Outcome }
 
-// `booked` is soonest first, and `past` is latest first.
+// `booked` is soonest first, and `past` is latest first, by its last stage.
 pub data Schedule { booked: List<Descent>, past: List<Past> }
 
 const history_shown = 500

@@ -2,38 +2,50 @@
 // that book are proved to agree with it, so it mustn't call their helpers.
 import time { Date }
 import ../share/clock
-import ../share/clock { Span, minutes_per_day }
+import ../share/clock { Minute, Span, minutes_per_day }
 import ../share/descent { Descent, Stage }
-import ../share/tower { Tower }
+import ../share/tower { Strip, Tower }
 import ./privacy
 import ./state { Ended, State }
 
-// Whether this is a descent of the tower as it is now, with nothing in the way of any stage.
-pub spec fn can_be_booked(db: State, descent: Descent, now: Int) -> Bool {
+// Whether this is a descent of the tower as it is now, whose first `kept` stages are booked
+// already, and which has nothing in the way of the rest.
+pub spec fn can_be_booked(db: State, descent: Descent, kept: Int, now: Int) -> Bool {
   db.tower is some(tower)
-    and is_laid_out(tower, descent)
-    and every stage in descent.stages { is_free(db, tower, stage, now) }
+    and is_laid_out(tower, descent, kept)
+    and (kept == 0 or keeps_stages(db, descent, kept))
+    and every i in kept..descent.stages.size {
+      is_free(db, tower, descent.stages[i], if kept > 0 { descent.start() } else { none }, now)
+    }
 }
 
-// Whether it's the plan that its starting time gives, in which no later stage could start sooner.
-pub spec fn is_the_plan(db: State, descent: Descent, now: Int) -> Bool {
-  can_be_booked(db, descent, now)
+pub spec fn keeps_stages(db: State, descent: Descent, kept: Int) -> Bool {
+  db.booked.row(descent.strip.name()) is some(booked)
+    and kept < booked.stages.size
+    and kept < descent.stages.size
+    and every i in 0..kept { descent.stages[i] == booked.stages[i] }
+}
+
+// Whether it's the plan that the chosen time gives, in which no later stage could start sooner.
+pub spec fn is_the_plan(db: State, descent: Descent, kept: Int, now: Int) -> Bool {
+  can_be_booked(db, descent, kept, now)
     and db.tower is some(tower)
-    and every i in 1..descent.stages.size {
+    and every i in kept + 1..descent.stages.size {
       every sooner: Stage {
         if is_sooner(descent.stages[i - 1], descent.stages[i], sooner) {
-          not is_free(db, tower, sooner, now)
+          not is_free(db, tower, sooner, if kept > 0 { descent.start() } else { none }, now)
         }
       }
     }
 }
 
 // What's true of any plan for this tower, whatever else is booked or reserved.
-pub spec fn is_laid_out(tower: Tower, descent: Descent) -> Bool {
-  descent.covers(tower) and every i, stage in descent.stages {
-    is_at_pace(tower, stage)
-      and stage.start <= descent.start() + 168 * 60
-      and (i == 0 or may_follow(descent.stages[i - 1], stage.start))
+pub spec fn is_laid_out(tower: Tower, descent: Descent, kept: Int) -> Bool {
+  stages = descent.stages
+  descent.covers(tower) and 0 <= kept < stages.size and every i in kept..stages.size {
+    is_at_pace(tower, stages[i])
+      and stages[i].start <= stages[kept].start + 168 * 60
+      and (i == kept or may_follow(stages[i - 1], stages[i].start))
   }
 }
 
@@ -48,19 +60,22 @@ pub spec fn is_sooner(before: Stage, stage: Stage, sooner: Stage) -> Bool {
     and may_follow(before, sooner.start)
 }
 
-// Whether nothing is in this stage's way.
-pub spec fn is_free(db: State, tower: Tower, stage: Stage, now: Int) -> Bool {
+// Whether nothing is in this stage's way. Here and below, `began` is the start of the booked
+// descent that it's part of, or none in a new one.
+pub spec fn is_free(db: State, tower: Tower, stage: Stage, began: Minute?, now: Int) -> Bool {
   opaque
 
   now < stage.start <= now + 366 * minutes_per_day
     and is_in_working_time(tower, stage)
-    and has_the_cradle(db, tower, stage)
+    and has_the_cradle(db, tower, stage, began)
     and not privacy.disturbs(db, stage, now)
 }
 
 // Whether the crew of this tower could keep to a stage that's booked.
-pub spec fn can_be_kept(db: State, tower: Tower, stage: Stage) -> Bool {
-  is_at_pace(tower, stage) and is_in_working_time(tower, stage) and has_the_cradle(db, tower, stage)
+pub spec fn can_be_kept(db: State, tower: Tower, stage: Stage, began: Minute) -> Bool {
+  is_at_pace(tower, stage)
+    and is_in_working_time(tower, stage)
+    and has_the_cradle(db, tower, stage, began)
 }
 
 // Each part stands alone, so a stage that's a misfit in one way can't be made one in another.
@@ -70,10 +85,13 @@ pub spec fn still_fits(
   after: State,
   tower: Tower,
   stage: Stage,
+  began: Minute,
 ) -> Bool {
   (if is_at_pace(was, stage) { is_at_pace(tower, stage) })
     and (if is_in_working_time(was, stage) { is_in_working_time(tower, stage) })
-    and (if has_the_cradle(before, was, stage) { has_the_cradle(after, tower, stage) })
+    and (if has_the_cradle(before, was, stage, began) {
+      has_the_cradle(after, tower, stage, began)
+    })
 }
 
 spec fn is_at_pace(tower: Tower, stage: Stage) -> Bool {
@@ -96,8 +114,9 @@ pub spec fn is_working_minute(tower: Tower, date: Date, minute: Int) -> Bool {
       < clock.since_midnight(tower.work_ends)
 }
 
-// The strip's own booked descent is left out, since this one would replace it.
-pub spec fn has_the_cradle(db: State, tower: Tower, stage: Stage) -> Bool {
+// A descent needs no time to move between its own stages, even those that it has replaced. The
+// strip's booked descent is left out, since this stage is either part of it or would replace it.
+pub spec fn has_the_cradle(db: State, tower: Tower, stage: Stage, began: Minute?) -> Bool {
   clear_of_booked = every name: Text {
     if db.booked.row(name) is some(other) and other.strip != stage.strip {
       every theirs in other.stages { leave_time_to_move(tower, stage.span(), theirs.span()) }
@@ -105,7 +124,7 @@ pub spec fn has_the_cradle(db: State, tower: Tower, stage: Stage) -> Bool {
   }
 
   clear_of_ridden = every key: (Int, Text) {
-    if db.history.row(key) is some(ended) {
+    if db.history.row(key) is some(ended) and not is_earlier_plan(ended, stage.strip, began) {
       every theirs in ended.descent.stages {
         if time_on_the_ropes(ended, theirs) is some(ride) {
           leave_time_to_move(tower, stage.span(), ride)
@@ -115,6 +134,11 @@ pub spec fn has_the_cradle(db: State, tower: Tower, stage: Stage) -> Bool {
   }
 
   clear_of_booked and clear_of_ridden
+}
+
+// Moving the rest of a descent keeps its start, so that's what its plans have in common.
+pub spec fn is_earlier_plan(ended: Ended, strip: Strip, began: Minute?) -> Bool {
+  ended.outcome is :moved and ended.descent.strip == strip and began == ended.descent.start()
 }
 
 // Whatever became of a descent, the cradle was out for as much of each stage as passed while it was

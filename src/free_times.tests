@@ -9,7 +9,7 @@ import ../share/private_hours { PrivateHours }
 import ../share/slot { Obstacle, Slot }
 import ../share/tower { Floor, Strip }
 import ./planner { Planner, is_upset_by_change }
-import ./samples { e1, e2, n1, n2, s1, small_tower }
+import ./samples { e1, e2, n1, n2, s1, small_tower, unbroken }
 import ./state { Ended }
 
 data Wish { home: Apartment, hours: PrivateHours }
@@ -17,16 +17,24 @@ data Wish { home: Apartment, hours: PrivateHours }
 // It's still booked if it has no outcome, and otherwise it was until `closed_at`.
 data Ride { descent: Descent, outcome: Outcome?, closed_at: Minute }
 
-// What bears on the plans for N2 that start on `date`.
-data World { tower: Tower, date: Date, now: Minute, wishes: List<Wish>, rides: List<Ride> }
+// What bears on the plans for N2 whose chosen time is on `date`. They begin with the stages `kept`.
+data World {
+  tower: Tower,
+  date: Date,
+  now: Minute,
+  wishes: List<Wish>,
+  rides: List<Ride>,
+  kept: List<Stage> = [],
+}
 
 test "each quarter hour has the plan that a slow model gives it, or is refused for its reason" (
   seed: u64,
 ) {
   var rng = random.new(seed)
   for _ in 0..10 {
-    world = any_world(edit rng)
-    planner = Planner(saved(world), world.tower, n2, world.now)
+    var world = any_world(edit rng)
+    if rng.below(2) == 0 { begin_descent(edit rng, edit world) }
+    planner = Planner(saved(world), world.tower, n2, world.now, kept: world.kept.size)
     expect planner.slots_on(world.date) == model_slots(world)
   }
 }
@@ -40,10 +48,11 @@ test "a change to the tower upsets the descents that a slow model says, and no o
     descent = Descent { strip: n2, stages: [stage] }
     world.rides.retain(ride => ride.outcome is not none or ride.descent.strip != n2)
     world.rides.push(Ride { descent, outcome: none, closed_at: 0 })
+    world.kept = [stage]
 
     was_wrong = misfits(world, stage)
     is_worse = misfits(World { ..world, tower }, stage).any(it => not was_wrong.has(it))
-    expect is_upset_by_change(saved(world), world.tower, tower, stage, world.now)
+    expect is_upset_by_change(saved(world), world.tower, tower, stage, stage.start, world.now)
       == (stage.start > world.now and is_worse)
   }
 }
@@ -78,9 +87,16 @@ fn model_slots(world: World) -> List<Slot> {
   var slots = List<Slot>()
   for time in 0..1440 by 15 {
     start = midnight_of(world.date) + time
-    first = stage_from(world.tower, world.tower.floors, start)
+    top = if world.kept.last() is some(last) { last.bottom - 1 } else { world.tower.floors }
+    first = stage_from(world.tower, top, start)
     if not is_in_hours(world, first) { continue }
-    obstacle = in_the_way(world, calendar, first)
+    is_too_soon = start > world.now and world.kept.any(it => start < it.start + length_of(it))
+    obstacle: Obstacle? = if is_too_soon {
+      :before_kept_stages
+    } else {
+      in_the_way(world, calendar, first)
+    }
+
     plan = if obstacle is none { model_plan(world, calendar, first) } else { none }
     is_unfinished = obstacle is none and plan is none
     slots.push(Slot { start, plan, obstacle: if is_unfinished { :unfinished } else { obstacle } })
@@ -90,7 +106,7 @@ fn model_slots(world: World) -> List<Slot> {
 }
 
 fn model_plan(world: World, calendar: Calendar, first: Stage) -> Descent? {
-  var stages: List<Stage> = [first]
+  var stages = world.kept + [first]
   while stages.last() is some(before) and before.bottom > 1 {
     var next = stage_from(world.tower, before.bottom - 1, before.start + length_of(before))
     loop {
@@ -194,6 +210,9 @@ fn private_minutes(world: World) -> Set<(Int, Int)> {
 fn busy_minutes(world: World) -> Set<Int> {
   var busy = Set<Int>()
   for Ride { descent, outcome, closed_at } in world.rides {
+    is_the_same_descent =
+      descent.strip == n2 and world.kept.first()?.start == descent.stages[0].start
+    if is_the_same_descent and outcome is some(:moved) { continue }
     for stage in descent.stages {
       length = match outcome {
         none if descent.strip == n2 => continue
@@ -256,6 +275,19 @@ fn any_world(edit rng: random.Rng) -> World {
     now: midnight_of(day) - days_ago * 1440 + minutes(any_time(edit rng, 0, 24)),
     wishes: List.filled_by(rng.below(6), _ => any_wish(edit rng, tower, day)),
     rides: [n1, e1, n2, e2, s1].map(strip => any_ride(edit rng, strip, day))[rng.below(6)..],
+  }
+}
+
+// Books N2 at any pace, close to the world's date, and chooses how many of its stages to keep. Its
+// rest may have been moved before.
+fn begin_descent(edit rng: random.Rng, edit world: World) {
+  start = midnight_of(world.date) + rng.below(1440) - 1440 * rng.below(2)
+  descent = unbroken(Tower { ..world.tower, minutes_per_floor: 1 + rng.below(10) }, n2, start)
+  world.rides.retain(ride => ride.outcome is not none or ride.descent.strip != n2)
+  world.rides.push(Ride { descent, outcome: none, closed_at: 0 })
+  world.kept = descent.stages[..rng.below(descent.stages.size)]
+  if rng.below(2) == 0 {
+    world.rides.push(Ride { descent, outcome: :moved, closed_at: start + rng.below(60) })
   }
 }
 

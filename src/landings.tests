@@ -14,8 +14,8 @@ import ./main { play }
 import ./my_home
 import ./my_hours
 import ./samples {
-  book_offer, call_off, e1, every_week, hours_on, landed_tower, march, moved_in, n2, offer, s1,
-  save_tower, set_up_landings, slot_at, small_tower, times_of, unbroken,
+  book_offer, call_off, e1, every_week, hours_on, landed_tower, march, move_rest, moved_in, n1, n2,
+  offer, s1, save_tower, set_up_landings, slot_at, small_tower, times_of, unbroken,
 }
 import ./strips
 
@@ -271,5 +271,130 @@ test "a resident whose time stays the same isn't told that the descent was moved
     sam.send(Server.descents.move(Seen.of(plan), offer(sam, n2, 3, 9, 15)))
     expect changes_told_to(ann).is_empty()
     expect changes_told_to(bo) == [("Wed 3 Mar, 09:12–09:18", :moved)]
+  })
+}
+
+// ## Moving the rest
+
+// From the start of a scene until this time on Wednesday.
+fn skip_to_wednesday(hour: Int, minute: Int) { move_clock(35h + 1h * hour + 1m * minute) }
+
+test "the rest is moved from a stage that's under way, which is done again" with scenarios {
+  play(() => {
+    sam = set_up_landings()
+    (ann, bo) = (moved_in(sam, "ann", "501"), moved_in(sam, "bo", "802"))
+    first = book_offer(sam, n2, 3, 9, 0)
+    skip_to_wednesday(9, 35)
+    second = move_rest(sam, first, 1, 4, 8, 0)
+    expect times_of(second)
+      == ["Wed 3 Mar, 09:00–09:18", "Thu 4 Mar, 08:00–08:24", "Thu 4 Mar, 08:24–08:42"]
+    expect visits_to(ann) == ["Thu 4 Mar, 08:12–08:18"]
+    expect changes_told_to(ann) == [("Wed 3 Mar, 09:30–09:36", :moved)]
+    expect visits_to(bo) == ["Wed 3 Mar, 09:12–09:18"] and changes_told_to(bo).is_empty()
+
+    schedule = sam.send(Server.descents.schedule())
+    expect schedule.booked == [second]
+    expect schedule.past.map(it => (copy it.descent, copy it.outcome)) == [(first, :moved)]
+    expect slot_at(sam, s1, march(3), 10, 0).obstacle is some(:cradle_busy)
+    expect slot_at(sam, s1, march(3), 10, 15).obstacle is none
+  })
+}
+
+test "a descent needs no time to move from its own stages, but a new one of its strip does"
+    with scenarios {
+  play(() => {
+    sam = set_up_landings()
+    var plan = book_offer(sam, n2, 3, 9, 0)
+    skip_to_wednesday(9, 35)
+    plan = move_rest(sam, plan, 1, 4, 8, 0)
+    plan = move_rest(sam, plan, 1, 3, 9, 45)
+    save_tower(sam, Tower { ..landed_tower, minutes_to_move: 31 })
+    call_off(sam, plan, "Wind")
+    expect slot_at(sam, n2, march(3), 10, 0).obstacle is some(:cradle_busy)
+    expect slot_at(sam, n2, march(3), 10, 15).obstacle is none
+  })
+}
+
+test "the rest can be moved after it has ended, at the new pace, and has a week from then"
+    with scenarios {
+  play(() => {
+    sam = set_up_landings()
+    first = book_offer(sam, n2, 3, 9, 0)
+    skip_to_wednesday(10, 0)
+    save_tower(sam, Tower { ..landed_tower, minutes_per_floor: 10 })
+    second = move_rest(sam, first, 2, 19, 8, 0)
+    expect times_of(second)
+      == ["Wed 3 Mar, 09:00–09:18", "Wed 3 Mar, 09:18–09:42", "Fri 19 Mar, 08:00–08:30"]
+    expect sam.send(Server.descents.sign_off(Seen.of(second))) fails e
+      and e.message == "That descent hasn't ended yet."
+
+    // Weeks after the descent began, its last stage is stopped, and the cradle has to move.
+    move_clock(382h + 10m)
+    _ = move_rest(sam, second, 1, 22, 8, 0)
+    expect slot_at(sam, s1, march(19), 8, 30).obstacle is some(:cradle_busy)
+    expect slot_at(sam, s1, march(19), 8, 45).obstacle is none
+  })
+}
+
+test "the rest is moved to the future, after the earlier stages, which can't be altered"
+    with scenarios {
+  play(() => {
+    sam = set_up_landings()
+    plan = book_offer(sam, n2, 3, 9, 0)
+    expect slot_at(sam, n2, march(3), 9, 15, kept: 1).obstacle is some(:before_kept_stages)
+    later = slot_at(sam, n2, march(3), 9, 30, kept: 1).plan else never
+    expect sam.send(Server.descents.move(Seen.of(plan), shifted(later, 0, 1), kept: 1)) fails e
+      and e.message == "The earlier stages have to keep their times."
+    expect sam.send(Server.descents.move(Seen.of(plan), later, kept: 3)) fails e
+      and e.message == "That descent has no stage 4."
+
+    skip_to_wednesday(9, 30)
+    expect sam.send(Server.descents.move(Seen.of(plan), later, kept: 1)) fails e
+      and e.message == "That time has passed."
+    expect sam.send(Server.descents.move(Seen.of(plan), offer(sam, n2, 4, 9, 0))) fails e
+      and e.message == "That descent has started, so it can only be called off."
+    expect booked(sam) == [plan]
+  })
+}
+
+test "of two moves of the rest and a booking that want one hour, exactly one gets it"
+    with scenarios {
+  play(() => {
+    sam = set_up_landings()
+    plan = book_offer(sam, n2, 3, 9, 0)
+    other = offer(sam, n1, 4, 9, 0)
+    moves = [1, 2].map(kept => slot_at(sam, n2, march(4), 9, 0, kept: kept).plan else never)
+    simulate(only: [], () => {
+      replies = tasks.map_index(3, i => if i == 0 {
+        sam.post_call(Server.descents.book(other))
+      } else {
+        sam.post_call(Server.descents.move(Seen.of(plan), moves[i - 1], kept: i))
+      })
+
+      expect replies.count(reply => reply.status() == 200) == 1
+    })
+  })
+}
+
+test "a resident is told what last became of a visit that two plans shared" with scenarios {
+  play(() => {
+    sam = set_up_landings()
+    bo = moved_in(sam, "bo", "802")
+    late = move_rest(sam, book_offer(sam, n2, 3, 9, 0), 1, 5, 8, 0)
+    call_off(sam, move_rest(sam, late, 1, 4, 8, 0), "Wind")
+    expect changes_told_to(bo) == [("Wed 3 Mar, 09:12–09:18", :called_off("Wind"))]
+  })
+}
+
+test "an old clash in a stage that's kept doesn't stop the rest from being moved" with scenarios {
+  play(() => {
+    sam = set_up_landings()
+    bo = moved_in(sam, "bo", "802")
+    plan = book_offer(sam, n2, 3, 9, 0)
+    move_clock(72h)
+    bo.send(Server.my_hours.reserve(every_week([:wednesday], 9, 11)))
+    move_clock(-72h)
+    moved = move_rest(sam, plan, 1, 4, 8, 0)
+    expect sam.send(Server.descents.clashing()) == [moved]
   })
 }

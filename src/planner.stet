@@ -3,7 +3,7 @@
 import time { Date }
 import ../share/clock
 import ../share/clock { Minute, Span, minutes_per_day }
-import ../share/descent { Descent, Stage }
+import ../share/descent { Descent, KeptCount, Stage }
 import ../share/slot { Obstacle, Slot }
 import ../share/tower { Floor, Strip, Tower, names_differ }
 import ./free_times { has_the_cradle, is_in_working_time, is_working_minute, leave_time_to_move }
@@ -23,40 +23,54 @@ pub type Planner {
   pub readonly tower: Tower,
   pub readonly strip: Strip,
   pub readonly now: Minute,
-  in_the_way: List<Span>,  // when other descents have the cradle
+  pub readonly kept: List<Stage>,  // of the strip's booked descent, if only its rest is planned
+  in_the_way: List<Span>,          // when other descents have the cradle
   reserved: privacy.Reserved,
 }
   claim @reserved.strip == @strip
 
-pub fn Planner.new(db: State, tower: Tower, strip: Strip, now: Minute) -> Planner {
+pub fn Planner.new(
+  db: State,
+  tower: Tower,
+  strip: Strip,
+  now: Minute,
+  kept: KeptCount = 0,
+) -> Planner {
   claim result.tower == tower and result.strip == strip and result.now == now
-  claim if rules.is_filed(db) {
-    every stage: Stage {
-      if stage.strip == strip {
-        result.is_free(stage) == free_times.is_free(db, tower, stage, now)
-      }
-    }
-  }
-
+  claim result.kept.size == kept
   claim if rules.is_filed(db) and db.tower == tower {
     every descent: Descent {
       if descent.strip == strip {
-        result.can_book(descent) == free_times.can_be_booked(db, descent, now)
-          and result.is_the_plan(descent) == free_times.is_the_plan(db, descent, now)
+        result.can_book(descent) == free_times.can_be_booked(db, descent, kept, now)
+          and result.is_the_plan(descent) == free_times.is_the_plan(db, descent, kept, now)
       }
     }
   }
 
+  kept_stages = first_stages(db, strip, kept)
   Planner {
     tower,
     strip,
     now,
-    in_the_way: uses_of_cradle(db, tower, strip, now),
+    kept: kept_stages,
+    in_the_way: uses_of_cradle(db, tower, strip, kept_stages.first()?.start, now),
     reserved: privacy.Reserved(db, strip),
   }
 }
 
-fn uses_of_cradle(db: State, tower: Tower, strip: Strip, now: Minute) -> List<Span> {
+fn first_stages(db: State, strip: Strip, count: KeptCount) -> List<Stage> {
+  if count == 0 { return [] }
+  booked = db.booked.get(strip.name()) else panic("only a booked descent has stages to keep")
+  booked.stages[..count]
+}
+
+fn uses_of_cradle(
+  db: State,
+  tower: Tower,
+  strip: Strip,
+  began: Minute?,
+  now: Minute,
+) -> List<Span> {
   claim every name: Text {
     if db.booked.row(name) is some(other) and name != strip.name() {
       every stage in other.stages { result.has(stage.span()) }
@@ -67,7 +81,7 @@ fn uses_of_cradle(db: State, tower: Tower, strip: Strip, now: Minute) -> List<Sp
     every stage: Stage {
       if stage.strip == strip and stage.start > now {
         (every other in result { leave_time_to_move(tower, stage.span(), other) })
-          == has_the_cradle(db, tower, stage)
+          == has_the_cradle(db, tower, stage, began)
       }
     }
   }
@@ -78,7 +92,7 @@ fn uses_of_cradle(db: State, tower: Tower, strip: Strip, now: Minute) -> List<Sp
   }
 
   booked = booked_apart_from(db, own_name).flat_map(other => other.stages.map(it => it.span()))
-  booked + still_moving_from(db, tower, now)
+  booked + still_moving_from(db, tower, strip, began, now)
 }
 
 // The strip's own descent is no obstacle, since a new one would replace it.
@@ -91,24 +105,36 @@ fn booked_apart_from(db: State, own_name: Text) -> List<Descent> {
 }
 
 // The rides that are over, but that the cradle may still be on its way from.
-fn still_moving_from(db: State, tower: Tower, now: Minute) -> List<Span> {
+fn still_moving_from(
+  db: State,
+  tower: Tower,
+  strip: Strip,
+  began: Minute?,
+  now: Minute,
+) -> List<Span> {
   claim if rules.is_filed(db) {
     every ride: Span {
       result.has(ride)
         == (ride.end + tower.minutes_to_move > now and any key: (Int, Text) {
-          db.history.row(key) is some(ended) and any stage in ended.descent.stages {
-            free_times.time_on_the_ropes(ended, stage) == ride
-          }
+          db.history.row(key) is some(ended)
+            and not free_times.is_earlier_plan(ended, strip, began)
+            and any stage in ended.descent.stages {
+              free_times.time_on_the_ropes(ended, stage) == ride
+            }
         })
     }
   }
 
   recent = db.history.all().from(now - longest_use_of_cradle).values()
-  rides = recent.flat_map(ended => ended.descent.stages.filter_map(it => ride_of(ended, it)))
+  others = recent.filter(it => {
+    not (it.outcome is :moved and it.descent.strip == strip and began == it.descent.start())
+  })
+
+  rides = others.flat_map(ended => ended.descent.stages.filter_map(it => ride_of(ended, it)))
   rides.filter(ride => ride.end + tower.minutes_to_move > now)
 }
 
-// A stage that's called off once it has started has had the cradle through that minute.
+// A stage that's called off or replaced once it has started has had the cradle through that minute.
 fn ride_of(ended: Ended, stage: Stage) -> Span? {
   claim result == free_times.time_on_the_ropes(ended, stage)
 
@@ -130,13 +156,15 @@ pub spec fn Planner.is_free(self, stage: Stage) -> Bool {
 
 pub spec fn Planner.can_book(self, descent: Descent) -> Bool {
   descent.strip == @strip
-    and free_times.is_laid_out(@tower, descent)
-    and every stage in descent.stages { @is_free(stage) }
+    and free_times.is_laid_out(@tower, descent, @kept.size)
+    and descent.stages[..@kept.size] == @kept
+    and every i in @kept.size..descent.stages.size { @is_free(descent.stages[i]) }
 }
 
 pub spec fn Planner.is_the_plan(self, descent: Descent) -> Bool {
-  @can_book(descent)
-    and every i in 1..descent.stages.size { @is_soonest(descent.stages[i - 1], descent.stages[i]) }
+  @can_book(descent) and every i in @kept.size + 1..descent.stages.size {
+    @is_soonest(descent.stages[i - 1], descent.stages[i])
+  }
 }
 
 spec fn Planner.is_soonest(self, before: Stage, stage: Stage) -> Bool {
@@ -147,14 +175,19 @@ spec fn Planner.is_soonest(self, before: Stage, stage: Stage) -> Bool {
 
 fn Planner.stage(self, top: Floor, start: Minute) -> Stage { Stage(@tower, @strip, top, start) }
 
+// The floor that the chosen time is for.
+fn Planner.top(self) -> Floor {
+  if @kept.last() is some(last) { last.bottom - 1 } else { @tower.floors }
+}
+
 // ## Offers
 
-// Each quarter hour from which the first stage would fit in the day's working hours.
+// Each quarter hour from which the first stage to plan would fit in the day's working hours.
 pub fn Planner.slots_on(self, date: Date) -> List<Slot> {
   claim result.is_sorted_by(slot => slot.start)
 
   private = @reserved.on(date.day_number())
-  @quarter_hours(@tower.floors, date).map(start => @slot_at(private, start))
+  @quarter_hours(@top(), date).map(start => @slot_at(private, start))
 }
 
 fn Planner.quarter_hours(self, top: Floor, date: Date) -> List<Minute> {
@@ -167,7 +200,11 @@ fn Planner.quarter_hours(self, top: Floor, date: Date) -> List<Minute> {
 }
 
 fn Planner.slot_at(self, private: privacy.ReservedDay, start: Minute) -> Slot {
-  first = @stage(@tower.floors, start)
+  if @kept.last() is some(last) and @now < start < last.end() {
+    return Slot { start, obstacle: :before_kept_stages, plan: none }
+  }
+
+  first = @stage(@top(), start)
   if @obstacle_given(private, first) is some(obstacle) {
     return Slot { start, obstacle, plan: none }
   }
@@ -178,7 +215,7 @@ fn Planner.slot_at(self, private: privacy.ReservedDay, start: Minute) -> Slot {
 
 // It's none if a later stage finds no time within the week.
 fn Planner.plan_from(self, first: Stage) -> Descent? {
-  var stages: List<Stage> = [first], last = first
+  var stages = @kept + [first], last = first
   while last.bottom > 1 {
     last = try @stage_after(last, first.start + longest_wait)
     stages.push(last)
@@ -208,6 +245,7 @@ fn Planner.openings(self, top: Floor, day: Int) -> List<Minute> {
 }
 
 pub fn Planner.first_offer(self, days: Int) -> Minute? {
+  proved require @kept.is_empty()
   claim if result is some(first) {
     first % 15 == 0 and any plan: Descent { @is_the_plan(plan) and plan.start() == first }
   }
@@ -231,15 +269,20 @@ pub fn Planner.first_offer(self, days: Int) -> Minute? {
 
 // ## The check on a booking
 
-// Whether it has this tower's stages, at its pace.
-pub fn Planner.has_figures_of(self, descent: Descent) -> Bool {
-  descent.covers(@tower)
-    and descent.stages.all(it => it.minutes_per_floor == @tower.minutes_per_floor)
+// Whether it begins with the stages that are kept, and has more.
+pub fn Planner.keeps_stages(self, descent: Descent) -> Bool {
+  @kept.size < descent.stages.size and descent.stages[..@kept.size] == @kept
 }
 
-// Whether each later stage starts as the one before it ends, or else on a quarter hour.
-pub fn has_regular_times(descent: Descent) -> Bool {
-  for i in 1..descent.stages.size {
+// Whether it has this tower's stages, and the new ones are at its pace.
+pub fn Planner.has_figures_of(self, descent: Descent) -> Bool {
+  descent.covers(@tower)
+    and descent.stages[@kept.size..].all(it => it.minutes_per_floor == @tower.minutes_per_floor)
+}
+
+// Whether each stage after the chosen time starts as the one before ends, or on a quarter hour.
+pub fn Planner.has_regular_times(self, descent: Descent) -> Bool {
+  for i in @kept.size + 1..descent.stages.size {
     start = descent.stages[i].start
     if start != descent.stages[i - 1].end() and start % minutes_between_offers != 0 { return false }
   }
@@ -250,8 +293,9 @@ pub fn has_regular_times(descent: Descent) -> Bool {
 // Why a plan can't be booked any longer, if it can't. A stage may have come free sooner since it
 // was shown, which doesn't matter.
 pub fn Planner.obstacle_to(self, descent: Descent) -> Obstacle? {
-  for stage in descent.stages {
-    if stage.start > descent.start() + longest_wait { return :unfinished }
+  rest = descent.stages[@kept.size..]
+  for stage in rest {
+    if stage.start > rest[0].start + longest_wait { return :unfinished }
     if @obstacle(stage) is some(obstacle) { return obstacle }
   }
 
@@ -324,13 +368,21 @@ fn are_too_close(a: Span, b: Span, minutes_to_move: Int) -> Bool {
 // ## A change to the tower
 
 // Whether going from `was` to `tower` would give a booked stage a plan that the crew can't keep.
+// `began` is its descent's start.
 // A limit only counts if it's been tightened, so that a misfit that's already saved stops nothing.
-pub fn is_upset_by_change(db: State, was: Tower, tower: Tower, stage: Stage, now: Minute) -> Bool {
+pub fn is_upset_by_change(
+  db: State,
+  was: Tower,
+  tower: Tower,
+  stage: Stage,
+  began: Minute,
+  now: Minute,
+) -> Bool {
   claim if rules.is_filed(db) {
     if result {
-      stage.start > now and not free_times.can_be_kept(db, tower, stage)
+      stage.start > now and not free_times.can_be_kept(db, tower, stage, began)
     } else {
-      stage.start <= now or free_times.still_fits(db, was, db, tower, stage)
+      stage.start <= now or free_times.still_fits(db, was, db, tower, stage, began)
     }
   }
 
@@ -338,7 +390,8 @@ pub fn is_upset_by_change(db: State, was: Tower, tower: Tower, stage: Stage, now
   (span, pace, move) = (stage.span(), tower.minutes_per_floor, tower.minutes_to_move)
   is_off_pace = pace != was.minutes_per_floor and pace != stage.minutes_per_floor
   is_too_close = move > was.minutes_to_move
-    and uses_of_cradle(db, tower, stage.strip, now).any(other => are_too_close(span, other, move))
+    and uses_of_cradle(db, tower, stage.strip, began, now)
+      .any(other => are_too_close(span, other, move))
 
   is_off_pace or is_too_close or loses_working_time(was, tower, stage)
 }

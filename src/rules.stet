@@ -2,7 +2,7 @@
 // change, and skips the tables that it left alone.
 import server/store
 import ../share/apartment { Apartment }
-import ../share/descent { Descent }
+import ../share/descent { Descent, KeptCount, Stage }
 import ./free_times
 import ./privacy
 import ./state { State }
@@ -83,15 +83,17 @@ pub fn keeps_notices(before: State, after: State, user_id: Str) -> Bool {
 // ## Descents
 
 pub fn books_ahead_at_pace(before: State, after: State, now: Int) -> Bool {
-  after.booked.all_new_values(
-    before.booked,
-    it => it,
-    descent => {
-      descent.stages.all(
-        it => it.start > now and it.minutes_per_floor == after.tower?.minutes_per_floor
-      )
-    },
-  )
+  all_new_stages(before, after, (_, stage) => {
+    stage.start > now and stage.minutes_per_floor == after.tower?.minutes_per_floor
+  })
+}
+
+// This leaves out the stages that were kept when the rest of a descent was moved.
+fn all_new_stages(before: State, after: State, passes: fn(Text, Stage) -> Bool) -> Bool {
+  after.booked.all_changes(before.booked, (name, earlier, changed) => {
+    descent = changed else return true
+    descent.stages.all(stage => earlier?.stages.has(stage) == true or passes(name, stage))
+  })
 }
 
 // So a later mutation can't skip the working hours, the midday break or the time to move the
@@ -100,9 +102,13 @@ pub spec fn books_only_free_times(before: State, after: State, now: Int) -> Bool
   every name: Text {
     if after.booked.row(name) is some(descent) and before.booked.row(name) != descent {
       // The second test is for a change that books several at once.
-      free_times.can_be_booked(before, descent, now)
-        and after.tower is some(tower)
-        and every stage in descent.stages { free_times.has_the_cradle(after, tower, stage) }
+      any kept: KeptCount {
+        free_times.can_be_booked(before, descent, kept, now)
+          and after.tower is some(tower)
+          and every i in kept..descent.stages.size {
+            free_times.has_the_cradle(after, tower, descent.stages[i], descent.start())
+          }
+      }
     }
   }
 }
@@ -115,7 +121,7 @@ pub spec fn leaves_plans_workable(before: State, after: State, now: Int) -> Bool
     if before.booked.row(name) is some(earlier) and after.booked.row(name) is some(descent) {
       every stage in descent.stages {
         if earlier.stages.has(stage) and stage.start > now {
-          free_times.still_fits(before, was, after, tower, stage)
+          free_times.still_fits(before, was, after, tower, stage, descent.start())
         }
       }
     }
@@ -184,19 +190,17 @@ pub fn descents_are_filed(before: State, after: State) -> Bool {
 }
 
 pub fn descents_are_apart(before: State, after: State) -> Bool {
-  after.booked.all_changes(before.booked, (name, _, changed) => {
-    changed is not some(descent) or has_cradle_to_itself(after, name, descent)
-  })
+  all_new_stages(before, after, (name, stage) => has_cradle_to_itself(after, name, stage))
 }
 
-fn has_cradle_to_itself(db: State, name: Text, descent: Descent) -> Bool {
+fn has_cradle_to_itself(db: State, name: Text, stage: Stage) -> Bool {
   claim result == every other_name: Text {
     if other_name != name and db.booked.row(other_name) is some(other) {
-      not other.overlaps(descent)
+      not other.needs_cradle_in(stage.span())
     }
   }
 
-  db.booked.all().to_list().all(row => row.0 == name or not row.1.overlaps(descent))
+  db.booked.all().to_list().all(row => row.0 == name or not row.1.needs_cradle_in(stage.span()))
 }
 
 pub fn descents_are_whole(before: State, after: State) -> Bool {

@@ -3,7 +3,7 @@ import calls { Edit, Seen }
 import time { Date }
 import server/scenarios { TestClient }
 import ../share/apartment { Apartment }
-import ../share/descent { Descent, Reason, Stage }
+import ../share/descent { Descent, KeptCount, Reason, Stage }
 import ../share/clock
 import ../share/clock { Minute, Weekdays, clock_time }
 import ../share/private_hours { PrivateHours }
@@ -69,8 +69,15 @@ pub fn descent_on(strip: Strip, day: Int, hour: Int, minute: Int) -> Descent {
 }
 
 // What the strip's week has for this starting time.
-pub fn slot_at(supervisor: TestClient, strip: Strip, date: Date, hour: Int, minute: Int) -> Slot {
-  slots = copy supervisor.send(Server.strips.week(strip, date))[0].slots
+pub fn slot_at(
+  supervisor: TestClient,
+  strip: Strip,
+  date: Date,
+  hour: Int,
+  minute: Int,
+  kept: KeptCount = 0,
+) -> Slot {
+  slots = copy supervisor.send(Server.strips.week(strip, date, kept: kept))[0].slots
   start = clock.at(date, clock_time(hour, minute))
   copy (slots.first_where(slot => slot.start == start) else panic("not listed"))
 }
@@ -88,6 +95,21 @@ pub fn book_offer(
 ) -> Descent {
   plan = offer(supervisor, strip, day, hour, minute)
   supervisor.send(Server.descents.book(plan))
+  plan
+}
+
+// Moves the stages after the first `kept`, and returns the new plan.
+pub fn move_rest(
+  supervisor: TestClient,
+  booked: Descent,
+  kept: KeptCount,
+  day: Int,
+  hour: Int,
+  minute: Int,
+) -> Descent {
+  plan = slot_at(supervisor, booked.strip, march(day), hour, minute, kept: kept).plan
+    else panic("not offered")
+  supervisor.send(Server.descents.move(Seen.of(booked), plan, kept: kept))
   plan
 }
 

@@ -68,7 +68,9 @@ fn check_keeps_descents(db: State, tower: Tower) {
 fn check_keeps_plans(db: State, tower: Tower, now: Minute) {
   was = db.tower else return
   upset = db.booked.all().values().filter_map(descent => {
-    descent.stages.first_where(stage => planner.is_upset_by_change(db, was, tower, stage, now))
+    descent.stages.first_where(
+      stage => planner.is_upset_by_change(db, was, tower, stage, descent.start(), now)
+    )
   })
 
   if upset.is_empty() { return }

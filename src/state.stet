@@ -162,7 +162,7 @@ pub State is saved_state.Stored {
     proved require kept_apart
 
     kept_whole = checks.keeps_rule(
-      "a descent passes every floor of the tower",
+      "a descent passes every floor of the tower, in the stages that its landings make",
       rules.descents_are_whole(before, after),
     )
     proved require kept_whole

@@ -1,7 +1,9 @@
 // These tests break each rule in `State.rules` on purpose. The mutations never do, so nothing else
 // would notice if a rule were weakened or removed.
 import ../share/tower { StripCounts }
-import ./samples { corner_501, descent_on, e1, hours_on, n1, n2, small_tower, unbroken }
+import ./samples {
+  corner_501, descent_on, e1, hours_on, landed_tower, n1, n2, small_tower, unbroken,
+}
 
 fn sample_state() -> State {
   var db = State { tower: small_tower }
@@ -149,10 +151,29 @@ test "a descent is booked by a supervisor, ahead, at the tower's pace and for ev
   expect broken_rule("sam", db => db.booked.put("E1", wrong))
     == "a descent is booked for the future, at the tower's pace"
 
-  whole = "a descent passes every floor of the tower"
+  whole = "a descent passes every floor of the tower, in the stages that its landings make"
   short = unbroken(Tower { ..small_tower, floors: 4 }, e1, thursday.start())
   expect broken_rule("sam", db => db.booked.put("E1", short)) == whole
   expect broken_rule("sam", db => { db.tower = Tower { ..small_tower, floors: 11 } }) == whole
+}
+
+test "each stage is held to the rules, and a stop leaves the cradle free" {
+  var before = State { tower: landed_tower }
+  whole = unbroken(landed_tower, n1, descent_on(n1, 2, 9, 0).start())
+  var stages = copy whole.stages
+  stages[2].start += 1440
+  before.booked.put("N1", Descent { strip: n1, stages })
+  in_the_stop = unbroken(landed_tower, e1, stages[2].start - 60)
+  expect broken_from(before, "sam", db => db.booked.put("E1", in_the_stop)) is none
+  too_late = unbroken(landed_tower, e1, stages[2].start - 59)
+  expect broken_from(before, "sam", db => db.booked.put("E1", too_late))
+    == "the cradle is never booked for two strips at once"
+
+  stages[2].minutes_per_floor = 7
+  expect broken_from(before, "sam", db => db.booked.put("N1", Descent { strip: n1, stages }))
+    == "a descent is booked for the future, at the tower's pace"
+  expect broken_from(before, "sam", db => { db.tower = Tower { ..landed_tower, landings: [8] } })
+    == "a descent passes every floor of the tower, in the stages that its landings make"
 }
 
 test "the cradle is never booked for two strips at once" {

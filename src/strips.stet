@@ -5,7 +5,7 @@ import server/backend { Now, Staff }
 import ../share/apartment { Apartment }
 import ../share/clock
 import ../share/clock { Minute }
-import ../share/descent { Descent }
+import ../share/descent { Descent, KeptCount }
 import ../share/slot { Slot }
 import ../share/tower { Strip, Tower }
 import ./access
@@ -92,18 +92,29 @@ export query details(staff: Staff, db: State, strip: Strip) -> StripDetails {
 
 pub data Day { date: Date, slots: List<Slot> }
 
-// Seven days of starting times, from `from` or else from today.
-export query week(staff: Staff, db: State, now: Now, strip: Strip, from: Date?) -> List<Day> {
+// Seven days of starting times, from `from` or else from today. They're for the stage after the
+// first `kept`, or for a new descent if the booked one has gone since the screen asked to move it.
+export query week(
+  staff: Staff,
+  db: State,
+  now: Now,
+  strip: Strip,
+  from: Date?,
+  kept: KeptCount = 0,
+) -> List<Day> {
+  spec booked = db.booked.row(strip.name())
+  spec chosen = if booked is none { 0 } else { kept }
   spec first_day = max(from?.day_number() else Int.min_value(), clock.day_of(clock.minute_of(now)))
   claim succeeds
     == (db.residents.row(staff.id) is none
       and db.tower?.has_strip(strip) == true
+      and (booked is not some(descent) or kept < descent.stages.size)
       and first_day + 6 <= clock.day_of(clock.last_minute))
   claim if succeeds {
     result.size == 7 and every i, day in result { day.date.day_number() == first_day + i }
   }
 
-  // A quarter hour is offered exactly when it gives a plan, which `descents.book` would accept.
+  // A quarter hour is offered exactly when it gives a plan, which can then be booked.
   claim if succeeds and rules.is_filed(db) {
     every day in result {
       every start: Minute, plan: Descent {
@@ -111,14 +122,14 @@ export query week(staff: Staff, db: State, now: Now, strip: Strip, from: Date?) 
           == (start % 15 == 0
             and clock.day_of(start) == day.date.day_number()
             and plan.strip == strip
-            and plan.start() == start
-            and is_the_plan(db, plan, clock.minute_of(now)))
+            and is_the_plan(db, plan, chosen, clock.minute_of(now))
+            and plan.stages[chosen].start == start)
       }
     }
   }
 
-  minute = clock.minute_of(now)
-  planner = access.planner(db, staff, strip, minute)
+  (minute, is_booked) = (clock.minute_of(now), db.booked.has(strip.name()))
+  planner = access.planner(db, staff, strip, minute, kept: if is_booked { kept } else { 0 })
   today = clock.date_of(minute)
   first = max(from else today, today)
   last = first.plus_days(6) else fail calls.not_found("That's too far ahead.")
