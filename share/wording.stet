@@ -35,6 +35,15 @@ pub fn day(date: Date) -> Text { "{weekday(date)} {day_of_month(date)}" }
 // As in "Tue 2 Mar, 09:05–09:11".
 pub fn day_and_times(span: Span) -> Text { "{day(clock.date_of(span.start))}, {times(span)}" }
 
+// As in "Tue 2 Mar, 09:05".
+pub fn day_and_time(minute: Int) -> Text { "{day(clock.date_of(minute))}, {time_at(minute)}" }
+
+// As `day_and_times`, or if it ends on another day, as in "Fri 5 Mar, 15:30 to Mon 8 Mar, 08:42".
+pub fn days_and_times(span: Span) -> Text {
+  if clock.day_of(span.start) == clock.day_of(span.end) { return day_and_times(span) }
+  "{day_and_time(span.start)} to {day_and_time(span.end)}"
+}
+
 // As in "Floors 10–8".
 pub fn floors(top: Int, bottom: Int) -> Text {
   if top == bottom { "Floor {top}" } else { "Floors {top}–{bottom}" }

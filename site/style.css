@@ -95,7 +95,10 @@ fieldset[name=code] { display: contents }
 /* Choosing a starting time. */
 .two-columns { display: grid; gap: 1.25rem; align-items: start; grid-template-columns: minmax(0, 1fr) }
 @media screen and (min-width: 56rem) { .two-columns { grid-template-columns: minmax(0, 3fr) minmax(0, 2fr) } }
-@media screen { .proposal .run-sheet { max-height: 24.5rem } }
+@media screen {
+  .proposal .run-sheet:only-child { max-height: 24.5rem }
+  .proposal .sheets:has(.sheet-stage) { max-height: 24.5rem; overflow-y: auto }
+}
 /* On a phone the proposal is below the times, so its button stays in view above the nav. */
 @media screen and (max-width: 40rem) {
   .proposal > .primary { position: fixed; z-index: 5; inset: auto 1rem 4.5rem; width: auto; min-height: 2.75rem; box-shadow: 0 2px 12px #0005 }
@@ -130,6 +133,15 @@ fieldset[name=code] { display: contents }
 .slot:disabled { opacity: 1; background: color-mix(in srgb, var(--tone) 14%, transparent); color: var(--tone) }
 .slot.closed { color: var(--muted-foreground); text-decoration: line-through }
 @media print { .no-print { display: none } }
+
+/* A descent's stages. The line beside them is dashed during a stop. */
+.landings { --gap: .375rem }
+.stages { flex-basis: 100%; margin-block: .25rem; padding: 0; list-style: none; font-size: .9rem; font-variant-numeric: tabular-nums }
+.stages li, .sheet-stop { margin: 0; padding: .2rem 0 .2rem .75rem; border-inline-start: 3px solid var(--cradle) }
+.stages li { display: flex; flex-wrap: wrap; align-items: center; gap: .25rem .75rem }
+.stages .stop, .sheet-stop { border-inline-start-style: dashed; color: var(--muted-foreground) }
+.sheet-stop { margin-top: 1rem }
+.sheet-stage { margin-block: 1rem .5rem; font-size: 1rem; break-after: avoid }
 
 /* The tower, unfolded against the sky. */
 .dust-fresh { --tone: #3f9bd8 }

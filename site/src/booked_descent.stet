@@ -9,6 +9,8 @@ import ./tower_clock
 pub view Progress(descent: Descent) {
   if descent.floor_at(tower_clock.now) is some(floor) {
     <span class="badge warning">"Due at floor {floor} now"</span>
+  } else if descent.span().has(tower_clock.now) {
+    <span class="badge warning">"Between stages"</span>
   } else if descent.start() < tower_clock.now {
     <span class="badge danger">"To sign off"</span>
   } else {

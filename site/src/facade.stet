@@ -62,7 +62,7 @@ view StripColumn(status: StripStatus, floors: Int) {
       style.background-size="100% {100.0 / F64(floors)}%"
     >
       if status.booked is some(descent) and tower_clock.now < descent.end() {
-        // It waits at the roof until it starts.
+        // It waits at the roof until it starts, and during a stop.
         floors_above = floors - (descent.floor_at(tower_clock.now) else floors)
         <span class="cradle" style.height="{floors_above * 100 / floors}%"></span>
       }

@@ -4,6 +4,7 @@ import extra/data_table
 import ../../share/apartment { Apartment }
 import ../../share/descent { Stage }
 import ../../share/wording
+import ./stage_list
 
 data Row { floor: Text, times: Text, homes: Text }
 
@@ -24,7 +25,11 @@ fn rows_of(stage: Stage, homes: [Apartment]) -> List<Row> {
 }
 
 pub view RunSheet(stages: List<Stage>, homes: List<Apartment>) {
-  for stage in stages key stage.top { <StageSheet stage={stage} homes={homes}/> }
+  for i, stage in stages key stage.top {
+    if stage_list.stop_before(stages, i) is some(stop) { <p class="sheet-stop">{stop}</p> }
+    if stages.size > 1 { <h3 class="sheet-stage">{stage_list.describe(stage)}</h3> }
+    <StageSheet stage={stage} homes={homes}/>
+  }
 }
 
 view StageSheet(stage: Stage, homes: List<Apartment>) {

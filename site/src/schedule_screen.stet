@@ -8,6 +8,7 @@ import ../../share/wording
 import ../../src/descents { Past }
 import ./booked_descent { ClashMark, ClosingButtons, Progress }
 import ./layout { Shell }
+import ./stage_list { StageList }
 
 view ScheduleScreen() at "/schedule" in Shell {
   live schedule = await Server.descents.schedule()
@@ -32,7 +33,8 @@ view BookedRow(descent: Descent) {
   <li>
     <div>
       <a href="/strips/{descent.strip}">"Strip {descent.strip}"</a>
-      <small>{wording.day_and_times(descent.span())}</small>
+      <small>{wording.days_and_times(descent.span())}</small>
+      <StageList stages={descent.stages}/>
       <ClashMark descent={descent}/>
     </div>
     <Progress descent={descent}/>
@@ -70,7 +72,15 @@ view History(past: List<Past>) {
 
   <DataTable table={@table} label="History">
     view cell(row, field) {
-      if field == "day" { {wording.full_date(row.day)} } else { "{@table.cell_text(row, field)}" }
+      if field == "day" {
+        {wording.full_date(row.day)}
+      } else if field == "times"
+          and past.first_where(it => it.id == row.id) is some(it)
+          and it.descent.stages.size > 1 {
+        <StageList stages={it.descent.stages}/>
+      } else {
+        "{@table.cell_text(row, field)}"
+      }
     }
   </DataTable>
 }

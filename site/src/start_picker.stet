@@ -108,14 +108,25 @@ view ClosedTimes(slots: List<Slot>) {
 
   for obstacle in Obstacle.all {
     starts = @closed.filter(it => obstacle_of(it, tower_clock.now) == obstacle).map(it => it.start)
-    first = starts.first() else continue
-    last = starts.last() else continue
-    <p class="muted">
-      if first < last { "{wording.time_at(first)} to " }
-      "{wording.time_at(last)}: {obstacle.explanation()}"
-    </p>
+    if starts.is_empty() { continue }
+    <p class="muted">"{runs_of(starts)}: {obstacle.explanation()}"</p>
   }
 }
+
+// As in "08:00 to 08:30 and 10:15", since the quarter hours between may be free.
+fn runs_of(starts: [Minute]) -> Text {
+  var runs = List<Text>(), first = 0
+  for i, start in starts {
+    if starts.get(i + 1) == start + 15 { continue }
+    last = wording.time_at(start)
+    runs.push(if first == i { last } else { "{wording.time_at(starts[first])} to {last}" })
+    first = i + 1
+  }
+
+  wording.all_of(runs)
+}
+
+expect runs_of([480, 495, 510, 615]) == "08:00 to 08:30 and 10:15"
 
 view DaySummary(day: Day) {
   live free_count = day.slots.count(slot => is_offered(slot, tower_clock.now))

@@ -2,7 +2,7 @@
 import calls
 import time { Date }
 import widgets/toasts
-import ../../share/clock { Minute }
+import ../../share/clock { Minute, Span }
 import ../../share/descent { Descent, Stage }
 import ../../share/tower { Strip }
 import ../../share/wording
@@ -12,6 +12,7 @@ import ./booked_descent { ClashMark, ClosingButtons, Progress }
 import ./last_cleaned { LastCleaned }
 import ./layout { Shell }
 import ./run_sheet { RunSheet }
+import ./stage_list { StageList }
 import ./start_picker { StartPicker, plan_on_offer }
 import ./tower_clock
 import ../../share/apartment { Apartment }
@@ -114,7 +115,7 @@ view Planning(
 
 view BookedCard(descent: Descent, is_moving: Bool, on.toggle) {
   <div class="card row">
-    <h2>{wording.day_and_times(descent.span())}</h2>
+    <h2>{wording.days_and_times(descent.span())}</h2>
     <ClashMark descent={descent}/>
     <Progress descent={descent}/>
     <div class="row end no-print">
@@ -126,6 +127,7 @@ view BookedCard(descent: Descent, is_moving: Bool, on.toggle) {
         <ClosingButtons descent={descent}/>
       }
     </div>
+    <StageList stages={descent.stages}/>
   </div>
 }
 
@@ -150,18 +152,38 @@ view Proposal(
   verb: Str,
   on.accept: Descent,
 ) {
-  <h2>{wording.day_and_times(offered?.span() else first.span())}</h2>
+  // Later stages could shift by days just before the button is pressed, so they stay as shown.
+  var shown = offered
+  live is_held = @shown is some(it) and it.stages.size > 1
+  live plan = if @is_held { @shown } else { offered }
+  live stages = @plan?.stages else [first]
+
+  task hold_first_offer {
+    restart on offered
+
+    if not @is_held { @shown = offered }
+  }
+
+  if @plan is some(plan) {
+    <h2>{wording.days_and_times(Span { start: first.start, end: plan.end() })}</h2>
+  } else {
+    <h2>{wording.day_and_times(first.span())}</h2>
+  }
   if offered is none {
     <p class="alert warning" role="status">"That time is no longer free. Choose another."</p>
+  } else if offered != @plan {
+    <p class="alert warning" role="status">"That time now gives another plan."</p>
+    <button on.click={@shown = offered}>"Show the new plan"</button>
   } else {
     <p class="muted">"This keeps clear of every home's private hours."</p>
   }
+  <StageList stages={@stages}/>
   <button
     class="primary"
     disabled={offered is none}
-    on.click={if offered is some(plan) { await on.accept(plan) }}
+    on.click={if @plan is some(plan) { await on.accept(plan) }}
   >
     "{verb} {wording.time_at(first.start)}"
   </button>
-  <RunSheet stages={offered?.stages else [first]} homes={homes}/>
+  <div class="sheets"><RunSheet stages={@stages} homes={homes}/></div>
 }

@@ -100,10 +100,10 @@ view Queue(strips: List<StripStatus>) {
 
 view NextDescent(booked: Descent?, first_offer: Int?) {
   if booked is some(descent) {
-    <span>"{wording.day_and_times(descent.span())} " <Progress descent={descent}/></span>
+    <span>"{wording.days_and_times(descent.span())} " <Progress descent={descent}/></span>
   } else if first_offer is some(start) {
     <span class="muted">
-      "Could start {wording.day(clock.date_of(start))}, {wording.time_at(start)}"
+      "Could start {wording.day_and_time(start)}"
     </span>
   } else {
     <span class="warning">"No free time in the next two weeks"</span>
