@@ -4,7 +4,7 @@
 @palette { color: #14659b; gray: warm }
 
 td .badge { margin-inline-start: .5rem }
-.requests small { white-space: normal }
+.requests small, .booked small { white-space: normal }
 .booked .clash { justify-self: start; align-self: start; margin-top: .25rem }
 a.account { text-decoration: none }
 .narrow-form { max-width: 28rem }

@@ -12,13 +12,13 @@ pub fn stop_before(stages: [Stage], index: Int) -> Text? {
   "Stop at floor {stages[index - 1].bottom} until {wording.day_and_time(stages[index].start)}"
 }
 
-// A descent that's one stage needs no list.
-pub view StageList(stages: List<Stage>) {
+// A descent that's one stage needs no list. `beside` is given each stage's position.
+pub view StageList(stages: List<Stage>, beside: view(Int)) {
   if stages.size > 1 {
     <ol class="stages" aria-label="Stages">
       for i, stage in stages key stage.top {
         if stop_before(stages, i) is some(stop) { <li class="stop"><span>{stop}</span></li> }
-        <li><span>{describe(stage)}</span></li>
+        <li><span>{describe(stage)}</span>beside(i)</li>
       }
     </ol>
   }

@@ -3,8 +3,8 @@ import calls
 import time { Date }
 import widgets/toasts
 import ../../share/clock { Minute, Span }
-import ../../share/descent { Descent, Stage }
-import ../../share/tower { Strip }
+import ../../share/descent { Descent, KeptCount, Stage }
+import ../../share/tower { Floor, Strip }
 import ../../share/wording
 import ../../src/descents
 import ../../src/strips { Day, StripDetails }
@@ -21,9 +21,10 @@ view StripScreen(
   strip: Strip,
   edit from: Date? = none,
   edit start: Minute? = none,
+  edit kept: KeptCount = 0,
 ) at "/strips/{strip}" in Shell {
   live details = await Server.strips.details(strip)
-  live week = await Server.strips.week(strip, @from)
+  live week = await Server.strips.week(strip, @from, kept: @kept)
 
   <title>"Strip {strip}"</title>
   <StripHeader strip={strip} details={@details}/>
@@ -34,15 +35,18 @@ view StripScreen(
       week={@week}
       from={edit @from}
       start={edit @start}
+      kept={edit @kept}
     />
   } else {
     <Planning
       strip={strip}
+      top={@details.tower.floors}
       details={@details}
       week={@week}
       from={edit @from}
       start={edit @start}
       on.accept={
+        @kept = 0  // It may be left from a descent that has gone.
         await Server.descents.book(value)
         toasts.show("Booked. Residents can now see when to expect it.", kind: :success)
       }
@@ -56,29 +60,33 @@ view BookedStrip(
   week: List<Day>,
   edit from: Date?,
   edit start: Minute?,
+  edit kept: KeptCount,
 ) {
   live decision = calls.deciding_on(descent)
   var is_moving = false
 
   <BookedCard
     descent={descent}
-    is_moving={@is_moving}
-    on.toggle={
-      @is_moving = not @is_moving
+    moving_from={if @is_moving { @kept } else { none }}
+    on.choose={
+      @is_moving = value is not none
+      @kept = value else 0
       @start = none
     }
   />
-  if @is_moving {
+  if @is_moving and descent.stages.get(@kept) is some(replaced) {
     <Planning
       strip={descent.strip}
+      top={replaced.top}
       details={details}
       week={week}
       from={edit @from}
       start={edit @start}
       on.accept={
-        await Server.descents.move(@decision.seen, value)
+        await Server.descents.move(@decision.seen, value, kept: @kept)
         toasts.show("Moved. Residents can now see the new time.", kind: :success)
         @is_moving = false
+        @kept = 0
       }
     />
   } else {
@@ -86,8 +94,10 @@ view BookedStrip(
   }
 }
 
+// The chosen time is for the stage that begins at `top`.
 view Planning(
   strip: Strip,
+  top: Floor,
   details: StripDetails,
   week: List<Day>,
   edit from: Date?,
@@ -100,7 +110,7 @@ view Planning(
       if @start is some(minute) {
         <Proposal
           key={minute}
-          first={Stage(details.tower, strip, details.tower.floors, minute)}
+          first={Stage(details.tower, strip, top, minute)}
           offered={plan_on_offer(week, minute, tower_clock.now)}
           homes={details.homes}
           verb={if details.booked is none { "Book" } else { "Move to" }}
@@ -113,21 +123,36 @@ view Planning(
   </div>
 }
 
-view BookedCard(descent: Descent, is_moving: Bool, on.toggle) {
+// `moving_from` and `on.choose` have the position of the first stage to move, or none to keep them all.
+view BookedCard(descent: Descent, moving_from: KeptCount?, on.choose: KeptCount?) {
   <div class="card row">
     <h2>{wording.days_and_times(descent.span())}</h2>
     <ClashMark descent={descent}/>
     <Progress descent={descent}/>
     <div class="row end no-print">
-      if is_moving {
-        <button on.click={on.toggle()}>"Keep this time"</button>
+      if moving_from is not none {
+        <button on.click={on.choose(none)}>"Keep this time"</button>
       } else {
         <button class="ghost" on.click={Window.print()}>"Print for the crew"</button>
-        if descent.start() > tower_clock.now { <button on.click={on.toggle()}>"Move"</button> }
+        if descent.start() > tower_clock.now { <button on.click={on.choose(0)}>"Move"</button> }
         <ClosingButtons descent={descent}/>
       }
     </div>
-    <StageList stages={descent.stages}/>
+    <StageList stages={descent.stages}>
+      view beside(position) {
+        if position == moving_from {
+          <span class="badge primary">"Moving from here"</span>
+        } else if position > 0 {
+          <button
+            class="small no-print"
+            aria-label="Move from here, floor {descent.stages[position].top}"
+            on.click={on.choose(KeptCount.of(position))}
+          >
+            "Move from here"
+          </button>
+        }
+      }
+    </StageList>
   </div>
 }
 
