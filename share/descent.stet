@@ -16,6 +16,9 @@ pub fn Stage.new(tower: Tower, strip: Strip, top: Floor, start: Minute) -> Stage
   Stage { strip, top, bottom, start, minutes_per_floor: tower.minutes_per_floor }
 }
 
+// Whether they differ only in when they start.
+pub spec fn Stage.is_like(self, other: Stage) -> Bool { self == Stage { ..other, start: @start } }
+
 pub fn Stage.has(self, floor: Int) -> Bool { @bottom <= floor <= @top }
 
 pub fn Stage.end(self) -> Int { @start + (@top - @bottom + 1) * @minutes_per_floor }

@@ -55,9 +55,7 @@ pub spec fn may_follow(before: Stage, start: Int) -> Bool {
 
 // Whether `sooner` is `stage` at an earlier time at which it might have followed `before`.
 pub spec fn is_sooner(before: Stage, stage: Stage, sooner: Stage) -> Bool {
-  sooner == Stage { ..stage, start: sooner.start }
-    and sooner.start < stage.start
-    and may_follow(before, sooner.start)
+  sooner.is_like(stage) and sooner.start < stage.start and may_follow(before, sooner.start)
 }
 
 // Whether nothing is in this stage's way. Here and below, `began` is the start of the booked

@@ -181,25 +181,38 @@ fn Planner.top(self) -> Floor {
 }
 
 // ## Offers
+// Every starting time may search a week ahead for each of its stages, so what's found out about a
+// stage's day is kept for the next.
+
+// By the stage's top floor, and the day.
+type Memo = Map<(Floor, Int), StageDay>
+
+// `is_ruled_out` marks the quarter hours that have been tried in vain.
+data StageDay { private: privacy.ReservedDay, is_ruled_out: [Bool; 96] = [false; 96] }
 
 // Each quarter hour from which the first stage to plan would fit in the day's working hours.
 pub fn Planner.slots_on(self, date: Date) -> List<Slot> {
   claim result.is_sorted_by(slot => slot.start)
 
-  private = @reserved.on(date.day_number())
-  @quarter_hours(@top(), date).map(start => @slot_at(private, start))
+  private = @private_on(@top(), date.day_number())
+  var memo = Memo()
+  @quarter_hours(date).map(start => @slot_at(edit memo, private, start))
 }
 
-fn Planner.quarter_hours(self, top: Floor, date: Date) -> List<Minute> {
+fn Planner.private_on(self, top: Floor, day: Int) -> privacy.ReservedDay {
+  @reserved.on(day, @stage(top, 0))
+}
+
+fn Planner.quarter_hours(self, date: Date) -> List<Minute> {
   first =
     clock.at(date, @tower.work_starts).ceil_div(minutes_between_offers) * minutes_between_offers
-  last = clock.at(date, @tower.work_ends) - @tower.stage_minutes(top)
+  last = clock.at(date, @tower.work_ends) - @tower.stage_minutes(@top())
   var starts = List<Minute>()
   for start in first..=last by minutes_between_offers { starts.push(start) }
   starts
 }
 
-fn Planner.slot_at(self, private: privacy.ReservedDay, start: Minute) -> Slot {
+fn Planner.slot_at(self, edit memo: Memo, private: privacy.ReservedDay, start: Minute) -> Slot {
   if @kept.last() is some(last) and @now < start < last.end() {
     return Slot { start, obstacle: :before_kept_stages, plan: none }
   }
@@ -209,15 +222,15 @@ fn Planner.slot_at(self, private: privacy.ReservedDay, start: Minute) -> Slot {
     return Slot { start, obstacle, plan: none }
   }
 
-  plan = @plan_from(first) else return Slot { start, obstacle: :unfinished, plan: none }
+  plan = @plan_from(edit memo, first) else return Slot { start, obstacle: :unfinished, plan: none }
   Slot { start, obstacle: none, plan }
 }
 
 // It's none if a later stage finds no time within the week.
-fn Planner.plan_from(self, first: Stage) -> Descent? {
+fn Planner.plan_from(self, edit memo: Memo, first: Stage) -> Descent? {
   var stages = @kept + [first], last = first
   while last.bottom > 1 {
-    last = try @stage_after(last, first.start + longest_wait)
+    last = try @stage_after(edit memo, last, first.start + longest_wait)
     stages.push(last)
   }
 
@@ -225,23 +238,34 @@ fn Planner.plan_from(self, first: Stage) -> Descent? {
 }
 
 // The next stage at its soonest, unless that's after `deadline`.
-fn Planner.stage_after(self, before: Stage, deadline: Int) -> Stage? {
-  (top, end) = (before.bottom - 1, before.end())
-  if end > deadline { return none }
-  if @obstacle(@stage(top, end)) is none { return @stage(top, end) }
-  for day in clock.day_of(end)..clock.day_of(deadline) + 1 {
-    opening = @openings(top, day).first_where(start => end < start <= deadline) else continue
-    return @stage(top, opening)
+fn Planner.stage_after(self, edit memo: Memo, before: Stage, deadline: Int) -> Stage? {
+  top = Floor(before.bottom - 1)
+  for day in clock.day_of(before.end())..clock.day_of(deadline) + 1 {
+    if not memo.has((top, day)) {
+      memo[(top, day)] = StageDay { private: @private_on(top, day) }
+    }
+
+    stage = @soonest_on(edit memo[(top, day)], top, day, before.end()) else continue
+    return if stage.start <= deadline { stage } else { none }
   }
 
   none
 }
 
-// The day's quarter hours at which the stage from this floor is free.
-fn Planner.openings(self, top: Floor, day: Int) -> List<Minute> {
-  private = @reserved.on(day)
-  starts = @quarter_hours(top, Date.from_day_number(day))
-  starts.filter(start => @obstacle_given(private, @stage(top, start)) is none)
+// The stage from `top` at the first time on this day when it's free: `end` or a later quarter hour.
+fn Planner.soonest_on(self, edit known: StageDay, top: Floor, day: Int, end: Int) -> Stage? {
+  if clock.day_of(end) == day and @obstacle_given(known.private, @stage(top, end)) is none {
+    return @stage(top, end)
+  }
+
+  for quarter in 0..96 {
+    start = day * minutes_per_day + quarter * minutes_between_offers
+    if start <= end or known.is_ruled_out[quarter] { continue }
+    if @obstacle_given(known.private, @stage(top, start)) is none { return @stage(top, start) }
+    known.is_ruled_out[quarter] = true
+  }
+
+  none
 }
 
 pub fn Planner.first_offer(self, days: Int) -> Minute? {
@@ -259,9 +283,13 @@ pub fn Planner.first_offer(self, days: Int) -> Minute? {
     }
   }
 
+  var memo = Memo()
   for ahead in 0..days {
-    slots = @slots_on(clock.date_of(@now + ahead * minutes_per_day))
-    if slots.first_where(slot => slot.obstacle is none) is some(offer) { return offer.start }
+    date = clock.date_of(@now + ahead * minutes_per_day)
+    private = @private_on(@top(), date.day_number())
+    for start in @quarter_hours(date) {
+      if @slot_at(edit memo, private, start).obstacle is none { return start }
+    }
   }
 
   none
@@ -309,7 +337,7 @@ fn Planner.obstacle(self, stage: Stage) -> Obstacle? {
   proved require stage.strip == @strip
   claim (result is none) == @is_free(stage)
 
-  @obstacle_given(@reserved.on(clock.day_of(stage.start)), stage)
+  @obstacle_given(@reserved.on(clock.day_of(stage.start), stage), stage)
 }
 
 // Private hours come last, so that they're only given away where they make a difference.

@@ -4,7 +4,7 @@ import server/private_rows
 import server/private_rows { Private }
 import ../share/apartment { Apartment }
 import ../share/clock
-import ../share/clock { Span }
+import ../share/clock { Span, minutes_per_day }
 import ../share/descent { Descent, Stage }
 import ../share/private_hours { PrivateHours, clash, intrudes, spans_touching }
 import ../share/tower { Floor, Strip }
@@ -174,50 +174,58 @@ pub fn would_intrude(db: State, descent: Descent, now: Int) -> Bool {
   descent.stages.any(stage => reserved.rule_out(stage, now))
 }
 
-// One resident's floor, and the stretches of their hours that fall on one day.
-data PrivateFloor { floor: Floor, spans: List<Span> }
-
-fn PrivateFloor.is_passed_by(self, stage: Stage) -> Bool {
-  claim result == any minute: Int {
-    stage.floor_at(minute) == @floor and any span in @spans { span.has(minute) }
-  }
-
-  if not stage.has(@floor) { return false }
-  pass = stage.pass(@floor)
-  @spans.any(span => span.overlaps(pass))
-}
-
 // Whether all of it is on this day, and still to come.
 pub spec fn is_ahead_on(stage: Stage, day: Int, now: Int) -> Bool {
   now <= stage.start and clock.day_of(stage.start) == day == clock.day_of(stage.end() - 1)
 }
 
-fn Reservation.on(self, day: Int) -> PrivateFloor {
+// The times on this day at which a stage like `model` would reach the home in these hours.
+fn Reservation.barred_starts(self, model: Stage, day: Int) -> List<Span> {
   claim every stage: Stage, now: Int {
-    if @home.strips.has(stage.strip) and is_ahead_on(stage, day, now) {
-      result.is_passed_by(stage) == @clashes_with(stage, now)
+    if @home.strips.has(stage.strip) and stage.is_like(model) and is_ahead_on(stage, day, now) {
+      (any span in result { span.has(stage.start) }) == @clashes_with(stage, now)
     }
   }
 
-  PrivateFloor { floor: @home.floor, spans: spans_touching(@hours, day) }
+  if not model.has(@home.floor) { return [] }
+  pass = model.pass(@home.floor)
+  (arrives, leaves) = (pass.start - model.start, pass.end - model.start)
+  spans_touching(@hours, day)
+    .map(it => Span { start: it.start - leaves + 1, end: it.end - arrives })
 }
 
-// One day of a strip's private hours. The calendar is slow to consult, so that's done once for the
-// day, and not for each starting time.
-pub type ReservedDay { floors: List<PrivateFloor> }
+// The minutes of one day at which private hours keep one stage from starting. The calendar is slow
+// to consult, so that's done once for the day, and not for each starting time.
+pub type ReservedDay { is_barred: [Bool; minutes_per_day] }
 
-pub fn Reserved.on(self, day: Int) -> ReservedDay {
+// It's for `model` at any time of this day.
+pub fn Reserved.on(self, day: Int, model: Stage) -> ReservedDay {
   claim every stage: Stage, now: Int {
-    if stage.strip == @strip and is_ahead_on(stage, day, now) {
+    if stage.strip == @strip and stage.is_like(model) and is_ahead_on(stage, day, now) {
       result.rules_out(stage) == @clash_with(stage, now)
     }
   }
 
-  ReservedDay { floors: @reservations.map(it => it.on(day)) }
+  barred = @reservations.flat_map(it => it.barred_starts(model, day))
+  ReservedDay { is_barred: minutes_in(barred, day * minutes_per_day) }
+}
+
+fn minutes_in(spans: [Span], midnight: Int) -> [Bool; minutes_per_day] {
+  claim every time in 0..minutes_per_day {
+    result[time] == any span in spans { span.has(midnight + time) }
+  }
+
+  var minutes = [false; minutes_per_day]
+  for span in spans {
+    (from, to) = (max(span.start - midnight, 0), min(span.end - midnight, minutes_per_day))
+    if from < to { minutes[from..to].fill(true) }
+  }
+
+  minutes
 }
 
 pub fn ReservedDay.rules_out(self, stage: Stage) -> Bool {
-  @floors.any(it => it.is_passed_by(stage))
+  @is_barred[stage.start.floor_mod(minutes_per_day)]
 }
 
 // A booked descent that this change has given a new clash, if there is one.

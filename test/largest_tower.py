@@ -1,8 +1,8 @@
 #!/usr/bin/env python3
 """Runs the built server with the largest tower that it allows, and times its heaviest calls.
 
-That's 200 floors and 96 strips, here with 2,400 apartments, a descent booked for every strip, and
-residents who each have as many reservations as they may. So as not to need an account for every
+That's 200 floors, 96 strips and nine landings, here with 2,400 apartments, a descent booked for
+every strip, and residents who each have as many reservations as they may. So as not to need an account for every
 apartment, 200 more apartments each take up a whole floor.
 """
 
@@ -21,6 +21,7 @@ RESIDENTS = int(os.environ.get("RESIDENTS", 12))
 SLOWEST_ALLOWED = 5  # In seconds. It's loose, since other tests share the machine.
 STRIPS = [f"{side}{number}" for side in "NESW" for number in range(1, 25)]
 WEEKDAYS = "monday tuesday wednesday thursday friday saturday sunday".split()
+LANDINGS = list(range(21, 200, 20))
 LOG = Path("server.log")
 slowest = {}
 
@@ -109,23 +110,79 @@ def fill_every_floor(admin):
     return residents
 
 
-def plan_with_no_free_time(admin, last_resident):
-    """The planner's worst case, since only the last hours that it looks at rule each time out."""
+def set_landings(admin, landings):
+    tower = admin.call("setup/current")
+    admin.call("setup/save", change={"was": tower, "now": tower | {"landings": landings}})
+
+
+def time_overview(admin, label):
+    """Returns the first offers, and the quickest of three times."""
+    times = []
+    for _ in range(3):
+        started = time.monotonic()
+        strips = admin.call("strips/overview")["strips"]
+        times.append(time.monotonic() - started)
+    print(f"{min(times) * 1000:6.0f} ms  the list of strips, {label}")
+    assert len(strips) == 96
+    return [it.get("first_offer") for it in strips], min(times)
+
+
+def plan_with_no_free_time(admin, resident, label):
+    """One resident's hours rule out every time. Returns how long the list of strips then takes."""
     always = every_day("00:00", "00:00")
-    last_resident.call("my_hours/reserve", hours=always)
-    assert all(it.get("first_offer") is None for it in admin.call("strips/overview")["strips"])
+    resident.call("my_hours/reserve", hours=always)
+    offers, seconds = time_overview(admin, label)
+    assert not any(offers)
     week = admin.call("strips/week", strip="N1")
     assert all(slot.get("obstacle") for day in week for slot in day["slots"])
-    last_resident.call("my_hours/release", hours=always)
+    resident.call("my_hours/release", hours=always)
+    return seconds
 
 
-def book_every_strip(admin):
+def plan_with_and_without_landings(admin, crowd):
+    """The planner's worst case is when only the last hours that it looks at rule each time out.
+
+    With one stage those are the top floor's, and with ten they're in the lowest stage.
+    """
+    without = plan_with_no_free_time(admin, crowd[-1], "with no landings and no free time")
+    assert all(time_overview(admin, "with no landings")[0])
+    set_landings(admin, LANDINGS)
+    slowest_with = max(
+        plan_with_no_free_time(admin, crowd[floor - 1], f"with floor {floor} never free")
+        for floor in [20, 100, 200]
+    )
+    assert all(time_overview(admin, "with nine landings")[0])
+    assert slowest_with < 5 * without  # This is loose too, since other tests share the machine.
+
+
+def first_plan(admin, strip, days_ahead, kept=0):
+    day = str(date.today() + timedelta(days=days_ahead))
+    slots = admin.call("strips/week", strip=strip, kept=kept, **{"from": day})[0]["slots"]
+    return next(slot["plan"] for slot in slots if slot.get("obstacle") is None)
+
+
+def book_every_strip(admin, lowest_resident):
     for i, strip in enumerate(STRIPS):
-        day = str(date.today() + timedelta(days=2 + i // 2))
-        slots = admin.call("strips/week", strip=strip, **{"from": day})[0]["slots"]
-        start = next(slot["start"] for slot in slots if slot.get("obstacle") is None)
-        stage = {"strip": strip, "top": 200, "bottom": 1, "start": start, "minutes_per_floor": 1}
-        admin.call("descents/book", offered={"strip": strip, "stages": [stage]})
+        if i == len(STRIPS) // 2:
+            # These hours end before the first of the descents that are booked.
+            until = str(date.today() + timedelta(days=24))
+            always = every_day("00:00", "00:00") | {"last_day": until}
+            lowest_resident.call("my_hours/reserve", hours=always)
+            assert not any(time_overview(admin, "with half of them booked, and no free time")[0])
+            lowest_resident.call("my_hours/release", hours=always)
+        admin.call("descents/book", offered=first_plan(admin, strip, 26 + i))
+
+
+def move_the_rest(admin):
+    """Each move puts a plan of ten stages in the history."""
+    for kept in range(1, 10):
+        seen = admin.call("strips/details", strip="N1")["booked"]
+        offered = first_plan(admin, "N1", 130 + kept, kept)
+        admin.call("descents/move", seen=seen, offered=offered, kept=kept)
+    schedule = admin.call("descents/schedule")
+    assert len(schedule["past"]) == 9 and all(len(it["stages"]) == 10 for it in schedule["booked"])
+    admin.call("descents/call_off", seen=offered, reason="Wind")
+    admin.call("descents/book", offered=first_plan(admin, "N1", 26))
 
 
 def change_tower(admin):
@@ -157,10 +214,10 @@ def run():
         for number in range(49):
             reserve(resident, number)
     crowd = fill_every_floor(admin)
-    plan_with_no_free_time(admin, crowd[-1])
-    assert len(admin.call("strips/overview")["strips"]) == 96
+    plan_with_and_without_landings(admin, crowd)
 
-    book_every_strip(admin)
+    book_every_strip(admin, crowd[0])
+    move_the_rest(admin)
     reserve(residents[0], 49)
     home = admin.call("apartments/list")[0]
     change = {"was": home["apartment"], "now": home["apartment"] | {"number": "Lobby"}}

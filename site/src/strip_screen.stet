@@ -123,7 +123,8 @@ view Planning(
   </div>
 }
 
-// `moving_from` and `on.choose` have the position of the first stage to move, or none to keep them all.
+// `moving_from` and `on.choose` have the position of the first stage to move, or none to keep them
+// all.
 view BookedCard(descent: Descent, moving_from: KeptCount?, on.choose: KeptCount?) {
   <div class="card row">
     <h2>{wording.days_and_times(descent.span())}</h2>

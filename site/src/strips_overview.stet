@@ -102,9 +102,7 @@ view NextDescent(booked: Descent?, first_offer: Int?) {
   if booked is some(descent) {
     <span>"{wording.days_and_times(descent.span())} " <Progress descent={descent}/></span>
   } else if first_offer is some(start) {
-    <span class="muted">
-      "Could start {wording.day_and_time(start)}"
-    </span>
+    <span class="muted">"Could start {wording.day_and_time(start)}"</span>
   } else {
     <span class="warning">"No free time in the next two weeks"</span>
   }

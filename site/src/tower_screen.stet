@@ -69,7 +69,8 @@ view LandingsField(edit landings: Draft<Landings>, floors: Int) {
   var typed = ""
   live chosen = (@landings.value() else [])
   live is_full = @chosen.size == 9
-  live matches = List.filled_by(max(floors - 1, 0), i => floors - i)
+  live matches = List
+    .filled_by(max(floors - 1, 0), i => floors - i)
     .filter(floor => not @is_full and "{floor}".starts_with(@typed.trim()))
 
   fn choose(options: [combobox.Option]) {
@@ -83,7 +84,13 @@ view LandingsField(edit landings: Draft<Landings>, floors: Int) {
       id="landings"
       chosen={@chosen.map(floor => option_of(floor))}
       options={@matches.map(option_of)}
-      no_options={if @is_full { "A tower has up to nine landings." } else { "Choose a floor from 2 to the top." }}
+      no_options={
+        if @is_full {
+          "A tower has up to nine landings."
+        } else {
+          "Choose a floor from 2 to the top."
+        }
+      }
       on.search={@typed = value}
       on.change={choose(value)}
     />
