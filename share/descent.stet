@@ -113,6 +113,7 @@ pub fn Descent.pass(self, floor: Floor) -> Span {
     result.has(minute) == any stage in @stages { stage.floor_at(minute) == floor }
   }
 
+  proof each_floor_is_in_one_stage(self, floor)
   stage = @stages.first_where(it => it.has(floor)) else panic("the stages leave out no floor")
   stage.pass(floor)
 }
@@ -120,7 +121,41 @@ pub fn Descent.pass(self, floor: Floor) -> Span {
 pub fn Descent.passes(self, home: Apartment) -> Bool {
   claim result == any minute: Int { @is_outside(home, minute) }
 
+  proof each_floor_is_in_one_stage(self, home.floor)
+  prove every stage in @stages {
+    if stage.has(home.floor) { stage.floor_at(stage.pass(home.floor).start) == home.floor }
+  }
+
   home.strips.has(@strip) and home.floor <= @floors()
+}
+
+// ## What's true of every descent
+
+pub proof fn stages_go_down_in_turn(descent: Descent) {
+  spec stages = descent.stages
+  claim every j in 0..stages.size {
+    every i in 0..j {
+      stages[i].bottom > stages[j].top and stages[i].end() <= stages[j].start
+    }
+  }
+}
+
+pub proof fn each_floor_is_in_one_stage(descent: Descent, floor: Floor) {
+  spec stages = descent.stages
+  claim (floor <= descent.floors()) == any stage in stages { stage.has(floor) }
+  claim every j in 0..stages.size {
+    every i in 0..j { not (stages[i].has(floor) and stages[j].has(floor)) }
+  }
+
+  stages_go_down_in_turn(descent)
+}
+
+pub proof fn stages_end_just_at_landings(descent: Descent, tower: Tower, floor: Floor) {
+  claim if descent.covers(tower) and 2 <= floor <= tower.floors {
+    tower.landings.has(floor) == any stage in descent.stages { stage.bottom == floor }
+  }
+
+  each_floor_is_in_one_stage(descent, floor)
 }
 
 pub type Reason = Text

@@ -62,6 +62,7 @@ fn PrivateHours.span_on(self, day: Int) -> Span {
 
 // The stretches of these hours that fall on this day, including any from the night before.
 pub fn spans_touching(reserved: [PrivateHours], day: Int) -> List<Span> {
+  claim every span in result { span.start < span.end }
   claim every minute: Int {
     if clock.day_of(minute) == day {
       (any span in result { span.has(minute) }) == any hours in reserved { hours.cover(minute) }

@@ -5,6 +5,7 @@ import ../share/clock
 import ../share/descent { Descent, KeptCount, Outcome, Reason }
 import ./access
 import ./free_times { can_be_booked }
+import ./planner { Planner }
 import ./privacy
 import ./rules
 import ./state { Ended, State }
@@ -26,6 +27,10 @@ export mutation book(staff: Staff, edit db: State, edit tx: Tx, offered: Descent
   }
 
   place(staff, edit db, tx, offered, 0)
+  proof rules.booking_keeps_one_cradle(old db, db, offered)
+  proof if rules.is_filed(old db) {
+    rules.booking_keeps_the_rules(old db, db, offered, 0, clock.minute_of(tx.now))
+  }
 }
 
 // The first `kept` stages stay as they are. If the new time is refused, the old one stands.
@@ -59,6 +64,10 @@ export mutation move(
 
   place(staff, edit db, tx, offered, kept)
   record(edit db, edit tx, current, :moved)
+  proof rules.booking_keeps_one_cradle(old db, db, offered)
+  proof if rules.is_filed(old db) {
+    rules.booking_keeps_the_rules(old db, db, offered, kept, clock.minute_of(tx.now))
+  }
 }
 
 // allow(mass-assignment): what was seen is only compared.
@@ -116,11 +125,7 @@ spec fn is_placed(before: State, after: State, descent: Descent, kept: Int) -> B
   name = descent.strip.name()
   after.booked.row(name) == descent
     and after.booked.differs_only_at(before.booked, name)
-    and every other_name: Text {
-      if other_name != name and after.booked.row(other_name) is some(other) {
-        every i, stage in descent.stages { i < kept or not other.needs_cradle_in(stage.span()) }
-      }
-    }
+    and every i in kept..descent.stages.size { rules.is_apart(after, name, descent.stages[i]) }
 }
 
 spec fn is_closed(before: State, after: State, descent: Descent, outcome: Outcome) -> Bool {
@@ -144,17 +149,29 @@ spec fn is_recorded(before: State, after: State, descent: Descent, outcome: Outc
 fn place(staff: Staff, edit db: State, tx: Tx, offered: Descent, kept: KeptCount) {
   claim if rules.is_filed(old db) { succeeds == may_place(old db, staff, offered, kept, tx.now) }
   claim if succeeds { is_placed(old db, db, offered, kept) }
-  claim if succeeds {
-    every i, stage in offered.stages {
-      if i < kept {
-        (old db).booked.row(offered.strip.name()) is some(booked) and booked.stages.has(stage)
-      } else {
-        not privacy.disturbs(old db, stage, clock.minute_of(tx.now))
-      }
-    }
-  }
+  claim if succeeds { is_harmless(old db, offered, clock.minute_of(tx.now)) }
 
   planner = access.planner(db, staff, offered.strip, clock.minute_of(tx.now), kept: kept)
+  check_can_book(planner, offered)
+  db.booked.put(offered.strip.name(), offered)
+}
+
+// What the rules that run need of a booking, whatever rows are saved.
+spec fn is_harmless(db: State, offered: Descent, now: Int) -> Bool {
+  name = offered.strip.name()
+  db.tower is some(tower) and offered.covers(tower) and every stage in offered.stages {
+    (db.booked.row(name) is some(booked) and booked.stages.has(stage))
+      or (stage.start > now
+        and stage.minutes_per_floor == tower.minutes_per_floor
+        and rules.is_apart(db, name, stage)
+        and not privacy.disturbs(db, stage, now))
+  }
+}
+
+fn check_can_book(planner: Planner, offered: Descent) {
+  proved require offered.strip == planner.strip
+  claim succeeds == planner.can_book(offered)
+
   if not planner.keeps_stages(offered) {
     fail calls.invalid("The earlier stages have to keep their times.")
   }
@@ -168,7 +185,6 @@ fn place(staff: Staff, edit db: State, tx: Tx, offered: Descent, kept: KeptCount
   }
 
   if planner.obstacle_to(offered) is some(obstacle) { fail calls.invalid(obstacle.explanation()) }
-  db.booked.put(offered.strip.name(), offered)
 }
 
 fn still_booked(db: State, seen: Seen<Descent>) -> Descent {

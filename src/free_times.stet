@@ -45,17 +45,18 @@ pub spec fn is_laid_out(tower: Tower, descent: Descent, kept: Int) -> Bool {
   descent.covers(tower) and 0 <= kept < stages.size and every i in kept..stages.size {
     is_at_pace(tower, stages[i])
       and stages[i].start <= stages[kept].start + 168 * 60
-      and (i == kept or may_follow(stages[i - 1], stages[i].start))
+      and (i == kept or may_follow(stages[i - 1].end(), stages[i].start))
   }
 }
 
-pub spec fn may_follow(before: Stage, start: Int) -> Bool {
-  start == before.end() or (start > before.end() and start % 15 == 0)
+// When a stage may start, if the one before it ends at `end`.
+pub spec fn may_follow(end: Int, start: Int) -> Bool {
+  start == end or (start > end and start % 15 == 0)
 }
 
 // Whether `sooner` is `stage` at an earlier time at which it might have followed `before`.
 pub spec fn is_sooner(before: Stage, stage: Stage, sooner: Stage) -> Bool {
-  sooner.is_like(stage) and sooner.start < stage.start and may_follow(before, sooner.start)
+  sooner.is_like(stage) and sooner.start < stage.start and may_follow(before.end(), sooner.start)
 }
 
 // Whether nothing is in this stage's way. Here and below, `began` is the start of the booked

@@ -3,7 +3,7 @@
 import time { Date }
 import ../share/clock
 import ../share/clock { Minute, Span, minutes_per_day }
-import ../share/descent { Descent, KeptCount, Stage }
+import ../share/descent { Descent, KeptCount, Stage, stages_go_down_in_turn }
 import ../share/slot { Obstacle, Slot }
 import ../share/tower { Floor, Strip, Tower, names_differ }
 import ./free_times { has_the_cradle, is_in_working_time, is_working_minute, leave_time_to_move }
@@ -27,7 +27,9 @@ pub type Planner {
   in_the_way: List<Span>,          // when other descents have the cradle
   reserved: privacy.Reserved,
 }
-  claim @reserved.strip == @strip
+  claim @reserved.strip == @strip and @tower.has_strip(@strip)
+  claim every stage in @kept { stage.bottom == @tower.stage_bottom(stage.top) }
+  claim @kept.is_empty() or @kept[0].top == @tower.floors
 
 pub fn Planner.new(
   db: State,
@@ -36,8 +38,15 @@ pub fn Planner.new(
   now: Minute,
   kept: KeptCount = 0,
 ) -> Planner {
+  require tower.has_strip(strip)
   claim result.tower == tower and result.strip == strip and result.now == now
-  claim result.kept.size == kept
+  claim result.kept.size == kept and are_first_stages(db, strip, result.kept)
+  claim every stage: Stage {
+    if stage.strip == strip and result.is_free(stage) {
+      not privacy.disturbs(db, stage, now) and rules.is_apart(db, strip.name(), stage)
+    }
+  }
+
   claim if rules.is_filed(db) and db.tower == tower {
     every descent: Descent {
       if descent.strip == strip {
@@ -47,20 +56,68 @@ pub fn Planner.new(
     }
   }
 
-  kept_stages = first_stages(db, strip, kept)
-  Planner {
+  kept_stages = first_stages(db, tower, strip, kept)
+  began = kept_stages.first()?.start
+  planner = Planner {
     tower,
     strip,
     now,
     kept: kept_stages,
-    in_the_way: uses_of_cradle(db, tower, strip, kept_stages.first()?.start, now),
+    in_the_way: uses_of_cradle(db, tower, strip, began, now),
     reserved: privacy.Reserved(db, strip),
+  }
+
+  proof if rules.is_filed(db) and db.tower == tower {
+    prove planner.has_the_rows_of(db)
+    prove every descent: Descent {
+      if descent.strip == strip {
+        planner.can_book(descent) == free_times.can_be_booked(db, descent, kept, now)
+          and planner.is_the_plan(descent) == free_times.is_the_plan(db, descent, kept, now)
+      }
+    } by {
+      judges_plans_alike(planner, db, descent)
+    }
+  }
+
+  planner
+}
+
+pub spec fn are_first_stages(db: State, strip: Strip, stages: [Stage]) -> Bool {
+  stages.is_empty()
+    or (db.booked.row(strip.name()) is some(booked)
+      and stages.size < booked.stages.size
+      and every i in 0..stages.size { stages[i] == booked.stages[i] })
+}
+
+spec fn Planner.has_the_rows_of(self, db: State) -> Bool {
+  began: Minute? = if @kept.is_empty() { none } else { @kept[0].start }
+  every stage: Stage {
+    if stage.strip == @strip {
+      @is_free(stage) == free_times.is_free(db, @tower, stage, began, @now)
+    }
   }
 }
 
-fn first_stages(db: State, strip: Strip, count: KeptCount) -> List<Stage> {
+proof fn judges_plans_alike(planner: Planner, db: State, descent: Descent) {
+  require planner.has_the_rows_of(db), are_first_stages(db, planner.strip, planner.kept)
+  require db.tower == planner.tower, descent.strip == planner.strip
+
+  spec kept = planner.kept.size
+  claim planner.can_book(descent) == free_times.can_be_booked(db, descent, kept, planner.now)
+  claim planner.is_the_plan(descent) == free_times.is_the_plan(db, descent, kept, planner.now)
+}
+
+fn first_stages(db: State, tower: Tower, strip: Strip, count: KeptCount) -> List<Stage> {
+  claim result.size == count and are_first_stages(db, strip, result)
+  claim every stage in result { stage.bottom == tower.stage_bottom(stage.top) }
+  claim result.is_empty() or result[0].top == tower.floors
+
   if count == 0 { return [] }
   booked = db.booked.get(strip.name()) else panic("only a booked descent has stages to keep")
+  if count >= booked.stages.size or not booked.covers(tower) {
+    panic("a booked descent fits the tower, and has a stage left to move")
+  }
+
   booked.stages[..count]
 }
 
@@ -91,8 +148,17 @@ fn uses_of_cradle(
     names_differ(other, strip)
   }
 
-  booked = booked_apart_from(db, own_name).flat_map(other => other.stages.map(it => it.span()))
-  booked + still_moving_from(db, tower, strip, began, now)
+  spans_of(booked_apart_from(db, own_name)) + still_moving_from(db, tower, strip, began, now)
+}
+
+fn spans_of(descents: [Descent]) -> List<Span> {
+  claim every span: Span {
+    result.has(span) == any descent in descents {
+      any stage in descent.stages { stage.span() == span }
+    }
+  }
+
+  descents.flat_map(descent => descent.stages.map(stage => stage.span()))
 }
 
 // The strip's own descent is no obstacle, since a new one would replace it.
@@ -101,7 +167,9 @@ fn booked_apart_from(db: State, own_name: Text) -> List<Descent> {
     result.has(other) == any name: Text { name != own_name and db.booked.row(name) == other }
   }
 
-  db.booked.all().to_list().filter(row => row.0 != own_name).map(row => row.1)
+  rows = db.booked.all().to_list()
+  prove every row in rows { db.booked.row(row.0) == row.1 }
+  rows.filter(row => row.0 != own_name).map(row => row.1)
 }
 
 // The rides that are over, but that the cradle may still be on its way from.
@@ -116,22 +184,42 @@ fn still_moving_from(
     every ride: Span {
       result.has(ride)
         == (ride.end + tower.minutes_to_move > now and any key: (Int, Text) {
-          db.history.row(key) is some(ended)
-            and not free_times.is_earlier_plan(ended, strip, began)
-            and any stage in ended.descent.stages {
-              free_times.time_on_the_ropes(ended, stage) == ride
-            }
+          db.history.row(key) is some(ended) and is_ride_of(ended, strip, began, ride)
         })
     }
   }
 
-  recent = db.history.all().from(now - longest_use_of_cradle).values()
-  others = recent.filter(it => {
-    not (it.outcome is :moved and it.descent.strip == strip and began == it.descent.start())
-  })
-
-  rides = others.flat_map(ended => ended.descent.stages.filter_map(it => ride_of(ended, it)))
+  rides = ended_since(db, now - longest_use_of_cradle).flat_map(it => rides_of(it, strip, began))
   rides.filter(ride => ride.end + tower.minutes_to_move > now)
+}
+
+fn ended_since(db: State, earliest: Int) -> List<Ended> {
+  claim every ended in result {
+    any key: (Int, Text) { db.history.row(key) == ended }
+  }
+
+  claim every key: (Int, Text) {
+    if key.0 >= earliest and db.history.row(key) is some(ended) { result.has(ended) }
+  }
+
+  db.history.all().from(earliest).values()
+}
+
+spec fn is_ride_of(ended: Ended, strip: Strip, began: Minute?, ride: Span) -> Bool {
+  claim if result { ride.end <= ended.descent.last_stage().start + 200 * 60 } by {
+    stages_go_down_in_turn(ended.descent)
+  }
+
+  not free_times.is_earlier_plan(ended, strip, began)
+    and any stage in ended.descent.stages { free_times.time_on_the_ropes(ended, stage) == ride }
+}
+
+fn rides_of(ended: Ended, strip: Strip, began: Minute?) -> List<Span> {
+  claim every ride: Span { result.has(ride) == is_ride_of(ended, strip, began, ride) }
+
+  is_own = ended.descent.strip == strip and began == ended.descent.start()
+  if is_own and ended.outcome is :moved { return [] }
+  ended.descent.stages.filter_map(stage => ride_of(ended, stage))
 }
 
 // A stage that's called off or replaced once it has started has had the cradle through that minute.
@@ -157,7 +245,7 @@ pub spec fn Planner.is_free(self, stage: Stage) -> Bool {
 pub spec fn Planner.can_book(self, descent: Descent) -> Bool {
   descent.strip == @strip
     and free_times.is_laid_out(@tower, descent, @kept.size)
-    and descent.stages[..@kept.size] == @kept
+    and (every i in 0..@kept.size { descent.stages[i] == @kept[i] })
     and every i in @kept.size..descent.stages.size { @is_free(descent.stages[i]) }
 }
 
@@ -173,7 +261,33 @@ spec fn Planner.is_soonest(self, before: Stage, stage: Stage) -> Bool {
   }
 }
 
-fn Planner.stage(self, top: Floor, start: Minute) -> Stage { Stage(@tower, @strip, top, start) }
+// Whether it's this strip's stage from `top`, as the tower has it now.
+spec fn Planner.is_stage(self, stage: Stage, top: Int) -> Bool {
+  stage.strip == @strip
+    and stage.top == top
+    and stage.bottom == @tower.stage_bottom(stage.top)
+    and stage.minutes_per_floor == @tower.minutes_per_floor
+}
+
+// Whether it's the stage from `top`, and is free to follow one that ends at `end`.
+spec fn Planner.can_follow(self, stage: Stage, top: Int, end: Int) -> Bool {
+  @is_stage(stage, top) and free_times.may_follow(end, stage.start) and @is_free(stage)
+}
+
+spec fn Planner.is_next(self, before: Stage, stage: Stage) -> Bool {
+  @can_follow(stage, before.bottom - 1, before.end()) and @is_soonest(before, stage)
+}
+
+// Whether it's the plan that choosing `start` gives.
+pub spec fn Planner.gives(self, start: Int, plan: Descent) -> Bool {
+  @is_the_plan(plan) and plan.stages[@kept.size].start == start
+}
+
+fn Planner.stage(self, top: Floor, start: Minute) -> Stage {
+  claim @is_stage(result, top) and result.start == start
+
+  Stage(@tower, @strip, top, start)
+}
 
 // The floor that the chosen time is for.
 fn Planner.top(self) -> Floor {
@@ -190,20 +304,68 @@ type Memo = Map<(Floor, Int), StageDay>
 // `is_ruled_out` marks the quarter hours that have been tried in vain.
 data StageDay { private: privacy.ReservedDay, is_ruled_out: [Bool; 96] = [false; 96] }
 
+spec fn Planner.is_private_on(self, private: privacy.ReservedDay, top: Int, day: Int) -> Bool {
+  every stage: Stage {
+    if @is_stage(stage, top) and privacy.is_ahead_on(stage, day, @now) {
+      private.rules_out(stage) == @reserved.clash_with(stage, @now)
+    }
+  }
+}
+
+spec fn Planner.is_known(self, known: StageDay, top: Int, day: Int) -> Bool {
+  @is_private_on(known.private, top, day) and every stage: Stage {
+    if @is_stage(stage, top)
+        and stage.start % 15 == 0
+        and clock.day_of(stage.start) == day
+        and @is_free(stage) {
+      not known.is_ruled_out[(stage.start - day * minutes_per_day) / 15]
+    }
+  }
+}
+
+spec fn Planner.agrees_with(self, memo: Memo) -> Bool {
+  every key, known in memo { @is_known(known, key.0, key.1) }
+}
+
 // Each quarter hour from which the first stage to plan would fit in the day's working hours.
 pub fn Planner.slots_on(self, date: Date) -> List<Slot> {
+  claim every start: Minute, plan: Descent {
+    result.has(Slot { start, obstacle: none, plan })
+      == (start % 15 == 0 and clock.day_of(start) == date.day_number() and @gives(start, plan))
+  }
+
   claim result.is_sorted_by(slot => slot.start)
 
-  private = @private_on(@top(), date.day_number())
-  var memo = Memo()
-  @quarter_hours(date).map(start => @slot_at(edit memo, private, start))
+  (private, starts) = (@private_on(@top(), date.day_number()), @quarter_hours(date))
+  var slots = List<Slot>(), memo = Memo()
+  for done, start in starts {
+    invariant @agrees_with(memo) and slots.size == done
+    invariant every i in 0..done { slots[i].start == starts[i] and @is_right(slots[i]) }
+
+    slots.push(@slot_at(edit memo, private, start))
+  }
+
+  slots
 }
 
 fn Planner.private_on(self, top: Floor, day: Int) -> privacy.ReservedDay {
+  claim @is_private_on(result, top, day)
+
   @reserved.on(day, @stage(top, 0))
 }
 
 fn Planner.quarter_hours(self, date: Date) -> List<Minute> {
+  claim every start in result { start % 15 == 0 and clock.day_of(start) == date.day_number() }
+  claim every start: Minute, plan: Descent {
+    if start % 15 == 0 and clock.day_of(start) == date.day_number() and @gives(start, plan) {
+      result.has(start)
+    }
+  }
+
+  claim every j in 0..result.size {
+    every i in 0..j { result[i] < result[j] }
+  }
+
   first =
     clock.at(date, @tower.work_starts).ceil_div(minutes_between_offers) * minutes_between_offers
   last = clock.at(date, @tower.work_ends) - @tower.stage_minutes(@top())
@@ -212,7 +374,15 @@ fn Planner.quarter_hours(self, date: Date) -> List<Minute> {
   starts
 }
 
+spec fn Planner.is_right(self, slot: Slot) -> Bool {
+  every plan: Descent { (slot.plan == plan) == @gives(slot.start, plan) }
+}
+
 fn Planner.slot_at(self, edit memo: Memo, private: privacy.ReservedDay, start: Minute) -> Slot {
+  proved require @agrees_with(memo) and @is_private_on(private, @top(), clock.day_of(start))
+  claim @agrees_with(memo)
+  claim result.start == start and @is_right(result)
+
   if @kept.last() is some(last) and @now < start < last.end() {
     return Slot { start, obstacle: :before_kept_stages, plan: none }
   }
@@ -228,19 +398,73 @@ fn Planner.slot_at(self, edit memo: Memo, private: privacy.ReservedDay, start: M
 
 // It's none if a later stage finds no time within the week.
 fn Planner.plan_from(self, edit memo: Memo, first: Stage) -> Descent? {
+  proved require @agrees_with(memo) and @is_stage(first, @top()) and @is_free(first)
+  claim @agrees_with(memo)
+  claim every plan: Descent { (result == plan) == @gives(first.start, plan) }
+
   var stages = @kept + [first], last = first
   while last.bottom > 1 {
+    invariant @agrees_with(memo)
+    invariant stages.size > @kept.size and stages[stages.size - 1] == last
+    invariant stages[@kept.size] == first and every i in 0..@kept.size { stages[i] == @kept[i] }
+    invariant every i in @kept.size + 1..stages.size {
+      @is_next(stages[i - 1], stages[i]) and stages[i].start <= first.start + longest_wait
+    }
+
+    // No other plan begins then.
+    invariant every plan: Descent {
+      if @gives(first.start, plan) {
+        stages.size <= plan.stages.size
+          and every i in 0..stages.size { plan.stages[i] == stages[i] }
+      }
+    }
+
+    prove every plan: Descent {
+      if @gives(first.start, plan) {
+        stages.size < plan.stages.size
+          and @is_next(last, plan.stages[stages.size])
+          and plan.stages[stages.size].start <= first.start + longest_wait
+      }
+    }
+
     last = try @stage_after(edit memo, last, first.start + longest_wait)
     stages.push(last)
   }
 
-  Descent { strip: @strip, stages }
+  found = Descent { strip: @strip, stages }
+  prove every plan: Descent {
+    if @gives(first.start, plan) {
+      plan.stages.size == found.stages.size and plan.stages == found.stages
+    }
+  }
+
+  prove every i in 0..found.stages.size {
+    found.stages[i].bottom == @tower.stage_bottom(found.stages[i].top)
+  } by {
+    cases i < @kept.size, i == @kept.size
+  }
+
+  prove found.floors() == @tower.floors
+  prove found.covers(@tower)
+  prove @gives(first.start, found)
+  found
 }
 
 // The next stage at its soonest, unless that's after `deadline`.
 fn Planner.stage_after(self, edit memo: Memo, before: Stage, deadline: Int) -> Stage? {
+  proved require @agrees_with(memo)
+  claim @agrees_with(memo)
+  claim every stage: Stage {
+    (result == stage) == (@is_next(before, stage) and stage.start <= deadline)
+  }
+
   top = Floor(before.bottom - 1)
   for day in clock.day_of(before.end())..clock.day_of(deadline) + 1 {
+    invariant @agrees_with(memo)
+    invariant every stage: Stage {
+      if @can_follow(stage, top, before.end()) { clock.day_of(stage.start) >= day }
+    }
+
     if not memo.has((top, day)) {
       memo[(top, day)] = StageDay { private: @private_on(top, day) }
     }
@@ -254,11 +478,30 @@ fn Planner.stage_after(self, edit memo: Memo, before: Stage, deadline: Int) -> S
 
 // The stage from `top` at the first time on this day when it's free: `end` or a later quarter hour.
 fn Planner.soonest_on(self, edit known: StageDay, top: Floor, day: Int, end: Int) -> Stage? {
+  proved require @is_known(known, top, day)
+  claim @is_known(known, top, day)
+  claim if result is some(found) {
+    @can_follow(found, top, end) and clock.day_of(found.start) == day
+  }
+
+  claim every stage: Stage {
+    if @can_follow(stage, top, end) and clock.day_of(stage.start) == day {
+      result is some(found) and found.start <= stage.start
+    }
+  }
+
   if clock.day_of(end) == day and @obstacle_given(known.private, @stage(top, end)) is none {
     return @stage(top, end)
   }
 
   for quarter in 0..96 {
+    invariant @is_known(known, top, day)
+    invariant every stage: Stage {
+      if @can_follow(stage, top, end) and clock.day_of(stage.start) == day {
+        stage.start >= day * minutes_per_day + quarter * 15
+      }
+    }
+
     start = day * minutes_per_day + quarter * minutes_between_offers
     if start <= end or known.is_ruled_out[quarter] { continue }
     if @obstacle_given(known.private, @stage(top, start)) is none { return @stage(top, start) }
@@ -269,25 +512,34 @@ fn Planner.soonest_on(self, edit known: StageDay, top: Floor, day: Int, end: Int
 }
 
 pub fn Planner.first_offer(self, days: Int) -> Minute? {
-  proved require @kept.is_empty()
   claim if result is some(first) {
-    first % 15 == 0 and any plan: Descent { @is_the_plan(plan) and plan.start() == first }
+    first % 15 == 0 and any plan: Descent { @gives(first, plan) }
   }
 
   // None on those days is earlier, or if it finds none, there are none.
-  claim every plan: Descent {
-    if plan.start() % 15 == 0
-        and @is_the_plan(plan)
-        and clock.day_of(plan.start()) < clock.day_of(@now) + days {
-      result is some(first) and first <= plan.start()
+  claim every start: Minute, plan: Descent {
+    if start % 15 == 0 and @gives(start, plan) and clock.day_of(start) < clock.day_of(@now) + days {
+      result is some(first) and first <= start
     }
   }
 
   var memo = Memo()
   for ahead in 0..days {
+    invariant @agrees_with(memo)
+    invariant every start: Minute, plan: Descent {
+      if start % 15 == 0 and @gives(start, plan) {
+        clock.day_of(start) >= clock.day_of(@now) + ahead
+      }
+    }
+
     date = clock.date_of(@now + ahead * minutes_per_day)
-    private = @private_on(@top(), date.day_number())
-    for start in @quarter_hours(date) {
+    (private, starts) = (@private_on(@top(), date.day_number()), @quarter_hours(date))
+    for done, start in starts {
+      invariant @agrees_with(memo)
+      invariant every i in 0..done {
+        every plan: Descent { not @gives(starts[i], plan) }
+      }
+
       if @slot_at(edit memo, private, start).obstacle is none { return start }
     }
   }
@@ -310,6 +562,10 @@ pub fn Planner.has_figures_of(self, descent: Descent) -> Bool {
 
 // Whether each stage after the chosen time starts as the one before ends, or on a quarter hour.
 pub fn Planner.has_regular_times(self, descent: Descent) -> Bool {
+  claim result == every i in @kept.size + 1..descent.stages.size {
+    free_times.may_follow(descent.stages[i - 1].end(), descent.stages[i].start)
+  }
+
   for i in @kept.size + 1..descent.stages.size {
     start = descent.stages[i].start
     if start != descent.stages[i - 1].end() and start % minutes_between_offers != 0 { return false }
@@ -321,6 +577,12 @@ pub fn Planner.has_regular_times(self, descent: Descent) -> Bool {
 // Why a plan can't be booked any longer, if it can't. A stage may have come free sooner since it
 // was shown, which doesn't matter.
 pub fn Planner.obstacle_to(self, descent: Descent) -> Obstacle? {
+  proved require descent.strip == @strip and @kept.size < descent.stages.size
+  claim (result is none) == every i in @kept.size..descent.stages.size {
+    @is_free(descent.stages[i])
+      and descent.stages[i].start <= descent.stages[@kept.size].start + longest_wait
+  }
+
   rest = descent.stages[@kept.size..]
   for stage in rest {
     if stage.start > rest[0].start + longest_wait { return :unfinished }
@@ -396,8 +658,8 @@ fn are_too_close(a: Span, b: Span, minutes_to_move: Int) -> Bool {
 // ## A change to the tower
 
 // Whether going from `was` to `tower` would give a booked stage a plan that the crew can't keep.
-// `began` is its descent's start.
 // A limit only counts if it's been tightened, so that a misfit that's already saved stops nothing.
+// `began` is the start of the stage's descent.
 pub fn is_upset_by_change(
   db: State,
   was: Tower,

@@ -50,6 +50,11 @@ pub spec fn adds_no_clash(before: State, after: State, now: Int) -> Bool {
   }
 }
 
+pub proof fn is_kept_if_no_clash_is_added(before: State, after: State, now: Int) {
+  about adds_no_clash
+  claim if is_kept(before, now) and adds_no_clash(before, after, now) { is_kept(after, now) }
+}
+
 spec fn adds_clash_to_row(
   before: State,
   after: State,
@@ -59,12 +64,17 @@ spec fn adds_clash_to_row(
   now: Int,
 ) -> Bool {
   claim if result { disturbs_row(after, key, stage, now) }
+  claim if disturbs_row(after, key, stage, now) and not result {
+    disturbs_row(before, key, stage, now)
+      and before.booked.row(name) is some(descent)
+      and descent.stages.has(stage)
+  }
 
-  was_booked = before.booked.row(name) is some(descent) and descent.stages.has(stage)
+  is_kept_stage = before.booked.row(name) is some(descent) and descent.stages.has(stage)
   any hours: PrivateHours, minute: Int {
     minute >= now
       and clashes_at(after, key, stage, hours, minute)
-      and not (was_booked and clashes_at(before, key, stage, hours, minute))
+      and not (is_kept_stage and clashes_at(before, key, stage, hours, minute))
   }
 }
 
@@ -187,11 +197,46 @@ fn Reservation.barred_starts(self, model: Stage, day: Int) -> List<Span> {
     }
   }
 
-  if not model.has(@home.floor) { return [] }
-  pass = model.pass(@home.floor)
-  (arrives, leaves) = (pass.start - model.start, pass.end - model.start)
+  starts_that_pass(model, @home.floor, @spans_on(day))
+}
+
+spec fn passes_in(stage: Stage, floor: Floor, spans: [Span]) -> Bool {
+  claim result == any minute: Int {
+    stage.floor_at(minute) == floor and any span in spans { span.has(minute) }
+  } by {
+    prove every span in spans {
+      if stage.has(floor) and span.overlaps(stage.pass(floor)) {
+        stage.floor_at(max(span.start, stage.pass(floor).start)) == floor
+      }
+    }
+  }
+
+  stage.has(floor) and spans.any(span => span.overlaps(stage.pass(floor)))
+}
+
+fn Reservation.spans_on(self, day: Int) -> List<Span> {
+  claim every span in result { span.start < span.end }
+  claim every stage: Stage, now: Int {
+    if @home.strips.has(stage.strip) and is_ahead_on(stage, day, now) {
+      passes_in(stage, @home.floor, result) == @clashes_with(stage, now)
+    }
+  }
+
   spans_touching(@hours, day)
-    .map(it => Span { start: it.start - leaves + 1, end: it.end - arrives })
+}
+
+fn starts_that_pass(model: Stage, floor: Floor, spans: [Span]) -> List<Span> {
+  proved require every span in spans { span.start < span.end }
+  claim every stage: Stage {
+    if stage.is_like(model) {
+      (any span in result { span.has(stage.start) }) == passes_in(stage, floor, spans)
+    }
+  }
+
+  if not model.has(floor) { return [] }
+  pass = model.pass(floor)
+  (arrives, leaves) = (pass.start - model.start, pass.end - model.start)
+  spans.map(it => Span { start: it.start - leaves + 1, end: it.end - arrives })
 }
 
 // The minutes of one day at which private hours keep one stage from starting. The calendar is slow
@@ -212,7 +257,7 @@ pub fn Reserved.on(self, day: Int, model: Stage) -> ReservedDay {
 
 fn minutes_in(spans: [Span], midnight: Int) -> [Bool; minutes_per_day] {
   claim every time in 0..minutes_per_day {
-    result[time] == any span in spans { span.has(midnight + time) }
+    result[time] == any span in spans { span.start <= midnight + time < span.end }
   }
 
   var minutes = [false; minutes_per_day]
@@ -251,16 +296,36 @@ fn newly_intrudes(
   claim result
     == any stage in descent.stages { adds_clash_to_row(before, after, name, stage, key, now) }
 
-  found = reservation_on(after, descent.strip, key) else return false
+  floor = after.apartments.get(key.0)?.floor else return false
   descent.stages.any(
-    stage => stage.has(found.home.floor) and found.hours.any(hours => {
-      if not intrudes(stage, found.home, hours, now) { return false }
-      earlier = reservation_on(before, descent.strip, key) else return true
-      before.booked.get(name)?.stages.has(stage) != true
-        or earlier.home.floor != found.home.floor
-        or not earlier.hours.has(hours)
-    })
+    it => it.has(floor) and stage_newly_intrudes(before, after, name, it, key, now)
   )
+}
+
+fn stage_newly_intrudes(
+  before: State,
+  after: State,
+  name: Text,
+  stage: Stage,
+  key: (Text, Text),
+  now: Int,
+) -> Bool {
+  claim result == adds_clash_to_row(before, after, name, stage, key, now)
+
+  found = reservation_on(after, stage.strip, key) else return false
+  found.hours.any(hours => {
+    if not intrudes(stage, found.home, hours, now) { return false }
+    earlier = reservation_on(before, stage.strip, key) else return true
+    not was_booked(before, name, stage)
+      or earlier.home.floor != found.home.floor
+      or not earlier.hours.has(hours)
+  })
+}
+
+fn was_booked(db: State, name: Text, stage: Stage) -> Bool {
+  claim result == (db.booked.row(name) is some(descent) and descent.stages.has(stage))
+
+  db.booked.get(name) is some(descent) and descent.stages.has(stage)
 }
 
 fn hours_in(stored: Private<List<PrivateHours>>) -> List<PrivateHours> {

@@ -2,7 +2,8 @@
 // change, and skips the tables that it left alone.
 import server/store
 import ../share/apartment { Apartment }
-import ../share/descent { Descent, KeptCount, Stage }
+import ../share/descent { Descent, KeptCount, Stage, stages_go_down_in_turn }
+import ../share/tower { Tower }
 import ./free_times
 import ./privacy
 import ./state { State }
@@ -193,14 +194,32 @@ pub fn descents_are_apart(before: State, after: State) -> Bool {
   all_new_stages(before, after, (name, stage) => has_cradle_to_itself(after, name, stage))
 }
 
-fn has_cradle_to_itself(db: State, name: Text, stage: Stage) -> Bool {
-  claim result == every other_name: Text {
+// Whether no descent that's booked under another name needs the cradle during this stage.
+pub spec fn is_apart(db: State, name: Text, stage: Stage) -> Bool {
+  every other_name: Text {
     if other_name != name and db.booked.row(other_name) is some(other) {
       not other.needs_cradle_in(stage.span())
     }
   }
+}
 
-  db.booked.all().to_list().all(row => row.0 == name or not row.1.needs_cradle_in(stage.span()))
+// So the kept stages, which `descents_are_apart` skips, are apart too.
+pub spec fn has_one_cradle(db: State) -> Bool {
+  every name: Text {
+    if db.booked.row(name) is some(descent) {
+      every stage in descent.stages { is_apart(db, name, stage) }
+    }
+  }
+}
+
+pub proof fn a_new_server_has_one_cradle() { claim has_one_cradle(State {}) }
+
+fn has_cradle_to_itself(db: State, name: Text, stage: Stage) -> Bool {
+  claim result == is_apart(db, name, stage)
+
+  rows = db.booked.all().to_list()
+  prove every row in rows { db.booked.row(row.0) == row.1 }
+  rows.all(row => row.0 == name or not row.1.needs_cradle_in(stage.span()))
 }
 
 pub fn descents_are_whole(before: State, after: State) -> Bool {
@@ -210,6 +229,141 @@ pub fn descents_are_whole(before: State, after: State) -> Bool {
 
 fn is_whole(db: State, descent: Descent) -> Bool {
   db.tower is some(tower) and descent.covers(tower)
+}
+
+// ## Why a booking takes only free times, and leaves the other plans workable
+
+// Whether all that's changed is that `descent` is booked, and any that it replaces is in the
+// history as moved. That one either hadn't started, or has the same start.
+pub spec fn only_books(before: State, after: State, descent: Descent, now: Int) -> Bool {
+  name = descent.strip.name()
+  after.tower == before.tower
+    and after.booked.row(name) == descent
+    and after.booked.differs_only_at(before.booked, name)
+    and every key: (Int, Text) {
+      if after.history.row(key) is some(ended) and before.history.row(key) != ended {
+        before.booked.row(name) == ended.descent
+          and ended.descent.strip == descent.strip
+          and ended.outcome is :moved
+          and ended.closed_at == now
+          and (now < ended.descent.start() or ended.descent.start() == descent.start())
+      }
+    }
+}
+
+pub proof fn booking_keeps_the_rules(
+  before: State,
+  after: State,
+  descent: Descent,
+  kept: KeptCount,
+  now: Int,
+) {
+  require is_filed(before), only_books(before, after, descent, now)
+  require free_times.can_be_booked(before, descent, kept, now)
+  claim books_only_free_times(before, after, now)
+  claim leaves_plans_workable(before, after, now)
+
+  if before.tower is some(tower) {
+    prove every i in kept..descent.stages.size {
+      free_times.has_the_cradle(before, tower, descent.stages[i], descent.start())
+    }
+
+    prove every stage in descent.stages {
+      if free_times.has_the_cradle(before, tower, stage, descent.start()) {
+        free_times.has_the_cradle(after, tower, stage, descent.start())
+      }
+    } by {
+      own_stage_keeps_the_cradle(before, after, tower, descent, stage, now)
+    }
+
+    prove every stage in descent.stages {
+      (before.booked.row(descent.strip.name()) is some(earlier) and earlier.stages.has(stage))
+        or free_times.has_the_cradle(before, tower, stage, descent.start())
+    }
+
+    prove every name: Text {
+      if name != descent.strip.name() and before.booked.row(name) is some(other) {
+        every stage in other.stages {
+          if free_times.has_the_cradle(before, tower, stage, other.start()) {
+            free_times.has_the_cradle(after, tower, stage, other.start())
+          }
+        }
+      }
+    } by {
+      others_keep_the_cradle(before, after, tower, descent, name, now)
+    }
+  }
+}
+
+pub proof fn booking_keeps_one_cradle(before: State, after: State, descent: Descent) {
+  spec name = descent.strip.name()
+
+  require after.booked.row(name) == descent, after.booked.differs_only_at(before.booked, name)
+  require every stage in descent.stages {
+    (before.booked.row(name) is some(earlier) and earlier.stages.has(stage))
+      or is_apart(before, name, stage)
+  }
+
+  claim if has_one_cradle(before) { has_one_cradle(after) }
+
+  if has_one_cradle(before) {
+    prove every stage in descent.stages { is_apart(before, name, stage) }
+    prove every other_name: Text {
+      if other_name != name and before.booked.row(other_name) is some(other) {
+        every stage in other.stages { not descent.needs_cradle_in(stage.span()) }
+      }
+    }
+  }
+}
+
+proof fn own_stage_keeps_the_cradle(
+  before: State,
+  after: State,
+  tower: Tower,
+  descent: Descent,
+  stage: Stage,
+  now: Int,
+) {
+  require only_books(before, after, descent, now), stage.strip == descent.strip
+  claim if free_times.has_the_cradle(before, tower, stage, descent.start()) {
+    free_times.has_the_cradle(after, tower, stage, descent.start())
+  }
+
+  if before.booked.row(descent.strip.name()) is some(earlier) { stages_go_down_in_turn(earlier) }
+}
+
+proof fn others_keep_the_cradle(
+  before: State,
+  after: State,
+  tower: Tower,
+  descent: Descent,
+  name: Text,
+  now: Int,
+) {
+  require is_filed(before), only_books(before, after, descent, now)
+  require every stage in descent.stages {
+    (before.booked.row(descent.strip.name()) is some(earlier) and earlier.stages.has(stage))
+      or free_times.has_the_cradle(before, tower, stage, descent.start())
+  }
+
+  claim if name != descent.strip.name() and before.booked.row(name) is some(other) {
+    every stage in other.stages {
+      if free_times.has_the_cradle(before, tower, stage, other.start()) {
+        free_times.has_the_cradle(after, tower, stage, other.start())
+      }
+    }
+  }
+
+  if name != descent.strip.name() and before.booked.row(name) is some(other) {
+    prove other.strip != descent.strip
+    prove every stage in other.stages {
+      if free_times.has_the_cradle(before, tower, stage, other.start()) {
+        every theirs in descent.stages {
+          free_times.leave_time_to_move(tower, stage.span(), theirs.span())
+        }
+      }
+    }
+  }
 }
 
 // ## Homes

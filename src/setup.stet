@@ -5,7 +5,9 @@ import ../share/clock
 import ../share/clock { Minute }
 import ../share/tower { Tower }
 import ../share/wording
+import ./free_times
 import ./planner
+import ./rules
 import ./state { State }
 
 export query current(_: Staff, db: State) -> Tower? { db.tower }
@@ -14,6 +16,12 @@ export query current(_: Staff, db: State) -> Tower? { db.tower }
 export mutation save(_: Staff, edit db: State, now: Now, change: Edit<Tower?>) -> Tower? {
   claim every was: Tower?, given: Tower? {
     if succeeds and identical(change, Edit.of(was, given)) { db.tower == given and result == given }
+  }
+
+  claim if succeeds and db.tower is some(saved) {
+    every j, landing in saved.landings {
+      2 <= landing <= saved.floors and every i in 0..j { saved.landings[i] != landing }
+    }
   }
 
   tower = change.over(db.tower) else fail calls.invalid("Describe the tower first.")
@@ -66,6 +74,16 @@ fn check_keeps_descents(db: State, tower: Tower) {
 }
 
 fn check_keeps_plans(db: State, tower: Tower, now: Minute) {
+  claim if succeeds and rules.is_filed(db) and db.tower is some(was) {
+    every name: Text {
+      if db.booked.row(name) is some(descent) {
+        every stage in descent.stages {
+          stage.start <= now or free_times.still_fits(db, was, db, tower, stage, descent.start())
+        }
+      }
+    }
+  }
+
   was = db.tower else return
   upset = db.booked.all().values().filter_map(descent => {
     descent.stages.first_where(

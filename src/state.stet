@@ -103,6 +103,7 @@ pub State is saved_state.Stored {
     if not tx.skips_proof {
       proved require privacy.adds_no_clash(before, after, now)
       proved require if privacy.is_kept(before, now) { privacy.is_kept(after, now) }
+      proved require if rules.has_one_cradle(before) { rules.has_one_cradle(after) }
       proved require if rules.is_filed(before) { rules.is_filed(after) }
       proved require if rules.is_filed(before) { rules.books_only_free_times(before, after, now) }
       proved require if rules.is_filed(before) { rules.leaves_plans_workable(before, after, now) }

@@ -118,7 +118,7 @@ export query week(
   claim if succeeds and rules.is_filed(db) {
     every day in result {
       every start: Minute, plan: Descent {
-        (any slot in day.slots { slot.start == start and slot.plan == plan })
+        day.slots.has(Slot { start, obstacle: none, plan })
           == (start % 15 == 0
             and clock.day_of(start) == day.date.day_number()
             and plan.strip == strip
