@@ -61,16 +61,18 @@ pub Descent is Json
 pub Descent is Bytes<InStore> {
   version = 2
 
-  fn upgrade(take old: DescentV1) -> Descent {
-    DescentV1 { strip, start, floors, minutes_per_floor } = old
-    Descent { strip, stages: [Stage { strip, top: floors, bottom: 1, start, minutes_per_floor }] }
-  }
+  fn upgrade(take old: DescentV1) -> Descent { old.as_one_stage() }
 }
 
 // As it was saved when every descent was one ride.
 data DescentV1 { strip: Strip, start: Minute, floors: Floor, minutes_per_floor: Pace }
 
 pub DescentV1 is Bytes<InStore>
+
+fn DescentV1.as_one_stage(self) -> Descent {
+  DescentV1 { strip, start, floors, minutes_per_floor } = self
+  Descent { strip, stages: [Stage { strip, top: floors, bottom: 1, start, minutes_per_floor }] }
+}
 
 // How many stages of a strip's booked descent keep their times, while the rest is planned again.
 pub type KeptCount = Int where 0 <= it <= 9

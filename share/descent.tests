@@ -34,3 +34,8 @@ test "a descent can't be sent that skips or repeats a floor, overlaps itself or 
   lower = each(stage(6, 1, 498), stage(8, 1, 498), stage(7, 2, 498), stage(7, 1, 497), elsewhere)
   expect not is_read([upper, lower])
 }
+
+test "a descent that an earlier release saved is read as one stage" {
+  saved = DescentV1 { strip: n1, start: 480, floors: 10, minutes_per_floor: 6 }
+  expect saved.as_one_stage() == Descent { strip: n1, stages: [stage(10, 1, 480)] }
+}

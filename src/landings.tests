@@ -1,12 +1,13 @@
 // Descents that stop at landings, from planning them to signing them off.
-import calls { Seen }
+import calls { Edit, Seen }
+import random
 import tasks
 import time { Date }
 import server/scenarios { TestClient, kill, move_clock, start }
 import ../share/clock
 import ../share/clock { Weekday, clock_time }
 import ../share/descent { Descent, Outcome }
-import ../share/private_hours { PrivateHours }
+import ../share/private_hours { PrivateHours, spans_touching }
 import ../share/tower { Tower }
 import ../share/wording
 import ./descents
@@ -17,6 +18,8 @@ import ./samples {
   book_offer, call_off, e1, every_week, hours_on, landed_tower, march, move_rest, moved_in, n1, n2,
   offer, s1, save_tower, set_up_landings, slot_at, small_tower, times_of, unbroken,
 }
+import ./server_clock
+import ./setup
 import ./strips
 
 fn visits_to(resident: TestClient) -> List<Text> {
@@ -386,6 +389,21 @@ test "a resident is told what last became of a visit that two plans shared" with
   })
 }
 
+test "a resident is sent the same whether or not later stages stop or are moved" with scenarios {
+  play(() => {
+    sam = set_up_landings()
+    (ann, bo) = (moved_in(sam, "ann", "501"), moved_in(sam, "bo", "802"))
+    unbroken_plan = book_offer(sam, n2, 3, 9, 0)
+    sent = bo.send(Server.my_home.standing())
+    call_off(sam, unbroken_plan, "Wind")
+    reserve_on_wednesday(ann, (9, 0), (11, 0))
+    with_a_stop = book_offer(sam, n2, 3, 9, 0)
+    expect bo.send(Server.my_home.standing()) == sent
+    _ = move_rest(sam, with_a_stop, 1, 4, 9, 0)
+    expect bo.send(Server.my_home.standing()) == sent
+  })
+}
+
 test "an old clash in a stage that's kept doesn't stop the rest from being moved" with scenarios {
   play(() => {
     sam = set_up_landings()
@@ -397,4 +415,53 @@ test "an old clash in a stage that's kept doesn't stop the rest from being moved
     moved = move_rest(sam, plan, 1, 4, 8, 0)
     expect sam.send(Server.descents.clashing()) == [moved]
   })
+}
+
+// ## Many changes in turn
+
+test "whatever is booked, moved and reserved, the stages are apart and nobody is disturbed" (
+  seed: u64,
+) with scenarios {
+  set_time_limit(2m)
+  play(() => {
+    var rng = random.new(seed)
+    sam = set_up_landings()
+    ann = moved_in(sam, "ann", "501")
+    for _ in 0..25 {
+      move_clock(1m * rng.below(300))
+      change_something(edit rng, sam, ann)
+      var minutes = Set<Int>()
+      now = clock.minute_of(sam.send(Server.server_clock.now()))
+      reserved = ann.send(Server.my_hours.list())
+      for stage in booked(sam).flat_map(it => copy it.stages) {
+        for minute in stage.start..stage.end() {
+          expect not minutes.has(minute)
+          minutes.add(minute)
+          if minute < now or stage.floor_at(minute) != 5 or stage.strip == s1 { continue }
+          expect not spans_touching(reserved, clock.day_of(minute)).any(it => it.has(minute))
+        }
+      }
+    }
+  })
+}
+
+// Hours and a new pace may be refused, but a plan that's on offer may not.
+fn change_something(edit rng: random.Rng, sam: TestClient, ann: TestClient) {
+  (from, strip) = (8 + rng.below(8), [n2, e1, s1][rng.below(3)])
+  hours = hours_on(1 + rng.below(6), from, from + 1 + rng.below(3))
+  expect ann.post_call(Server.my_hours.reserve(hours)).status() is 200 | 400
+  tower = Tower { ..landed_tower, minutes_per_floor: 4 + rng.below(20) }
+  change = Edit.of(sam.send(Server.setup.current()), some(tower))
+  expect sam.post_call(Server.setup.save(change)).status() is 200 | 400
+
+  current = sam.send(Server.strips.details(strip)).booked
+  kept = if current is none { 0 } else { 1 + rng.below(2) }
+  week = sam.send(Server.strips.week(strip, none, kept: kept))
+  offers = week.flat_map(day => day.slots.filter_map(slot => copy slot.plan))
+  plan = offers.get(rng.below(12)) else return
+  match current {
+    none => sam.send(Server.descents.book(plan))
+    some(it) if it == plan or rng.below(4) == 0 => call_off(sam, it, "Wind")
+    some(it) => sam.send(Server.descents.move(Seen.of(it), plan, kept: kept))
+  }
 }
