@@ -45,7 +45,7 @@
 - A person lives in one apartment, and has to be moved out of it before they're moved into another or made a supervisor.
 - Whoever is moved out, with private hours or without, is told on their first screen from which apartment and on what day, and that any hours ended then. Nobody else sees that. It stays until they dismiss it, even if they're moved in again or made a supervisor. A later move out replaces it, and dismissing the earlier one doesn't hide that.
 - A newcomer whose request is declined is shown the question again. Confirming or declining is refused if the request has changed or been answered since the supervisor saw it.
-- The schedule's history shows the latest 500 descents.
+- The schedule's history shows the latest 500 descents, going by their last stages.
 - People who share a home each have their own private hours, up to 50, and don't see each other's.
 - Strips that have never been cleaned come first, and then the rest by the day of their last cleaning. Ties go north, east, south, west, and then by number.
 - Starting times are offered on the quarter hour, up to a year ahead. A stage is free if it starts within that year, is in working time, passes none of its own floors in their private hours, and leaves time to move the cradle before and after every stage of any other descent. A stage that's called off or replaced after its start counts as having had the cradle until then. The server also accepts a free minute between quarter hours as the chosen time, if a call asks for one.
@@ -54,7 +54,7 @@
 - The schedule, its history, the strip's screen and the crew's sheet show every stage and stop, but never why it stops.
 - From 15 June to 15 September, no stage runs between 12:30 and 15:00, which is the UAE's midday break. A supervisor can turn that off. A descent only pauses at landings, so a stage that's too long for either side of the break gets no time all summer.
 - A strip has one booked descent at a time. It can be moved whole until it starts, called off at any time, and signed off as cleaned once its last stage has ended. That stage's day becomes the strip's last cleaning.
-- While it's booked, a descent can be moved from any stage after the first, even one that has started or ended. The earlier stages keep their times and their pace. The rest is planned as above, at the tower's current pace, from a future time that's no earlier than their end. The history keeps the old plan as moved.
+- While it's booked, a descent can be moved from any stage after the first, even one that has started or ended. The earlier stages keep their times and their pace. The rest is planned as above, at the tower's current pace, from a future time that's no earlier than their end, and its 168 hours count from that time. The history keeps the old plan as moved.
 - A change to the tower is refused whole if a booked stage that hasn't started, even of a descent that has, would then have another pace than the tower's, fall on a day off, outside working hours or in the midday break, or have too little time to move the cradle before or after it, judged as for a new booking. The refusal names every such strip, in the order of those stages. A stage that has started keeps its times. A change may leave or ease a misfit that's already saved, but not worsen it.
 - The number of floors and the landings can't change while any descent is booked.
 - An apartment can't be given other windows if a booked descent would newly pass those in its private hours, and can't be removed while anyone lives in it.

@@ -2,7 +2,7 @@
 
 A window cleaning planner for a tower in Dubai. It works out when the cradle passes each floor, and fits descents round residents' private hours.
 
-- **Supervisors** record the tower and its apartments, see which strips have waited longest, and book one of the starting times that disturb nobody. They can print a descent's times for the crew, and move it, call it off or sign it off.
+- **Supervisors** record the tower and its apartments, see which strips have waited longest, and book one of the starting times that disturb nobody. If the tower has landings, a descent goes down in stages, and stops at a landing until the next is free. They can print a descent's times for the crew, and move it or the rest of it, call it off or sign it off.
 - **Residents** see when the cradle will be at their own windows, and reserve private hours for one day or every week.
 
 NOTES.md has the rules, and the questions that are still open.
@@ -18,10 +18,11 @@ To check a change, run `stet prove --thorough` and `stet test --thorough --scrip
 ## What's proved
 
 These hold for every mutation, including any that's added later (src/state.stet):
-- Unless the server's clock has gone back, no booked descent has the cradle outside a home, on any of its strips, at a minute that its private hours cover, from the present on. An edit to an apartment keeps this by testing its own result, so there the rule is checked on every call.
+- Unless the server's clock has gone back, no stage of a booked descent has the cradle outside a home, on any of its strips, at a minute that its private hours cover, from the present on. An edit to an apartment keeps this by testing its own result, so there the rule is checked on every call.
 - If a fast clock has left such a clash, no change adds another, and no call gets a 500 because of it.
-- A descent is only booked when nothing is in its way (src/free_times.stet). It starts within the next year, passes every floor at the tower's pace, fits a working day, keeps the midday break, and leaves time to move the cradle, even from a descent that was called off under way. The cradle is never booked for two strips at once.
-- A descent that's still to start stays at the tower's pace, in working time and with time to move the cradle, whatever is changed. If it was already a misfit in one of those three ways, that holds for the other two.
+- A stage is only booked when nothing is in its way (src/free_times.stet). It starts within the next year and within 168 hours of the chosen time, goes at the tower's pace, fits a working day, keeps the midday break, and leaves time to move the cradle from any other descent, even from a stage that was called off or replaced under way. The cradle is never booked for two strips at once.
+- A booked descent passes every floor exactly once, from the top down, in stages that never overlap and that end at the tower's landings and nowhere else but floor 1. So the landings can't change under it. The stages' order and times are part of its type (share/descent.stet), so that much is checked whenever one is made or read.
+- A stage that's still to start stays at the tower's pace, in working time and with time to move the cradle, whatever is changed. If it was already a misfit in one of those three ways, that holds for the other two.
 - A booked descent is kept under its own strip's name, and no two strips share a name, so a strip has at most one. It can't stop being booked without a new row in the history, which says when that was.
 - No row of the history is ever changed or removed, and one is only added for a descent that has just stopped being booked.
 - Only supervisors and admins change the tower, apartments, who lives in them, descents and cleanings.
@@ -38,9 +39,11 @@ These hold for a resident's calls:
 - Your home, your list of hours, reserving and releasing each give the same reply or refusal, whatever anyone else's private hours are (src/secrecy.stet).
 
 These hold for a supervisor's calls:
-- A home that's added, repeated up the tower or edited is saved with exactly the floor and strips that were given, and no other home changes. The list of apartments has each as it's saved. The tower is saved as it was given, too.
-- A strip's week offers a quarter hour exactly when nothing is in its way. Unless something has changed meanwhile, that time can be booked, or the strip's descent moved to it if that's at another time and hasn't started.
-- A descent can be called off whenever it's booked, and signed off exactly when it has ended. Signing off makes its day the strip's last cleaning, unless a later one is recorded.
+- A home that's added, repeated up the tower or edited is saved with exactly the floor and strips that were given, and no other home changes. The list of apartments has each as it's saved. The tower is saved as it was given, too, and only if its landings are different floors from 2 to the top.
+- A strip's week offers a quarter hour exactly when its stage is free and each later one finds a time within the week. The plan that comes with it has each of those at the end of the one before if it's free then, and otherwise at the first quarter hour when it is.
+- Unless something has changed meanwhile, that plan can be booked, or the strip's descent moved to it if that's another plan. A whole descent can only be moved until it starts, and the rest of one at any time. Exactly the plan that's sent is saved, or else it's refused.
+- Moving the rest leaves the earlier stages as they were, and puts the old plan in the history as moved.
+- A descent can be called off whenever it's booked, and signed off exactly when its last stage has ended. Signing off makes that stage's day the strip's last cleaning, unless a later one is recorded.
 - The descents that are sent as clashing are just the booked ones that still clash with anyone's private hours.
 - The list of strips has every strip of the tower with its saved date, longest-neglected first.
 
@@ -60,27 +63,29 @@ The compiler also checks that only two functions can look inside saved hours. On
 ## What's only tested
 
 - Turning the server's clock, and the times that people enter, into minutes in Dubai.
-- The reason that's given for a time that isn't offered. A slow model checks it, with weekly and overnight hours, other descents, days off and the midday break.
-- That a change to the tower is accepted unless it upsets a descent, which strips a refusal names, and that a saved misfit can't be made worse. A slow model checks which descents are upset.
+- The reason that's given for a time that isn't offered. A slow model checks it and each plan, with landings, kept stages, weekly and overnight hours, other descents, days off and the midday break.
+- That a change to the tower is accepted unless it upsets a descent, which strips a refusal names, and that a saved misfit can't be made worse. A slow model checks which stages are upset.
+- That a tower is refused if a stage wouldn't fit in its working day.
+- That a descent that an earlier release saved is read as one stage.
 - The first free time that's shown beside each strip, and the order of strips that tie. The planner is proved to find the earliest time, but not that the list shows it.
 - Showing the history on the schedule.
-- Telling residents of a visit that was moved or called off, and the order of their hours.
+- Telling residents of a visit that was moved or called off, that those notices give away no other stage, and the order of their hours.
 - That when calls arrive together, they're answered as if one came first. The simulated races try a dozen or so orders each.
 - That no other route tells a neighbor about private hours or a move out, and that a supervisor can't also be a resident.
 - That an old clash doesn't stop an apartment from being added or edited.
 - That a newcomer's request is only answered as the supervisor saw it.
 - That the screens go by the server's clock. Until it first answers, they use the device's.
-- Speed. With 10,000 reservations behind every strip and no free time, the list of strips takes under a second.
+- Speed. With nine landings, 10,000 reservations behind every strip and no free time, the list of strips takes under a second.
 - Accounts, lost replies, crashes, and everything on the page.
 
 A search also sends generated calls to each route, looking for a panic or a broken rule. It can't follow a mailed code, so only scenes test choosing a password by a link.
 
-Nothing knows where the cradle really is, so a crew that runs late should call the descent off. The data folder isn't encrypted, so whoever runs the server can read private hours.
+Nothing knows where the cradle really is, so a crew that runs late should have the rest moved, or the descent called off. The data folder isn't encrypted, so whoever runs the server can read private hours.
 
 ## The code
 
 - share/ has the times and types that both sides use. Start with descent.stet and private_hours.stet.
-- src/ is the server. state.stet has the data and its rules, access.stet says who may see what, privacy.stet holds the main rule, free_times.stet says when a descent may start, and planner.stet finds those times.
+- src/ is the server. state.stet has the data and its rules, access.stet says who may see what, privacy.stet holds the main rule, free_times.stet says when a stage may start, and planner.stet finds those times.
 - site/ is the page. It uses Stet's look, data tables, dialogs, tabs, menus, toasts, tooltips and combobox. It leaves the range slider, since private hours can run past midnight, and extra/zoomable, since the drawing of the tower wraps to fit and has no finer detail.
 
 ## Putting it online
