@@ -197,6 +197,7 @@ fn Reservation.barred_starts(self, model: Stage, day: Int) -> List<Span> {
     }
   }
 
+  if not model.has(@home.floor) { return [] }  // Most homes are in another stage.
   starts_that_pass(model, @home.floor, @spans_on(day))
 }
 
@@ -226,14 +227,13 @@ fn Reservation.spans_on(self, day: Int) -> List<Span> {
 }
 
 fn starts_that_pass(model: Stage, floor: Floor, spans: [Span]) -> List<Span> {
-  proved require every span in spans { span.start < span.end }
+  proved require model.has(floor) and every span in spans { span.start < span.end }
   claim every stage: Stage {
     if stage.is_like(model) {
       (any span in result { span.has(stage.start) }) == passes_in(stage, floor, spans)
     }
   }
 
-  if not model.has(floor) { return [] }
   pass = model.pass(floor)
   (arrives, leaves) = (pass.start - model.start, pass.end - model.start)
   spans.map(it => Span { start: it.start - leaves + 1, end: it.end - arrives })
