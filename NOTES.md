@@ -1,7 +1,8 @@
 # Notes
 
 ## Open questions
-- **Does a descent need moving time after its own replaced stage?** The ticket says that such a stage counts as having had the cradle, like a descent that's called off, and also that a descent's own stages need no moving time. Here it keeps every other descent away, but not the rest of its own: stopped at 09:35, the crew can start that stage again at 09:45. The alternative is to make them wait the time between strips.
+- **Should a late start be refused for private hours, or for another strip?** The ticket doesn't list those reasons. Here it's refused if a stage that it shifts would pass a home in its private hours (rule 1), or leave too little time to move the cradle to or from another descent (rule 5). The supervisor can then try other minutes, move the rest or call it off.
+- **What pace does a late stage take, if the tower's changed after it started?** The ticket doesn't say. Here it takes the tower's new pace (rule 6). If that's so much faster that the cradle would reach a floor earlier than planned, it's refused (rule 16).
 
 ## Rules that must always hold
 1. The cradle is never planned outside a home during its private hours, in any stage: nothing is accepted that newly puts it there. That goes for every strip that the home has windows on, so for both sides of a corner apartment.
@@ -19,13 +20,15 @@
 13. A home is saved with exactly the floor and strips that the supervisor gave.
 14. What became of a descent stays in the history, unchanged.
 15. A descent's stages pass every floor exactly once, from the top down, stop only at landings, and never overlap.
+16. A late start makes no visit earlier, and changes no other strip's descent.
+17. A late start is saved whole, or changes nothing.
 
 | Who | Sees | Does |
 |-|-|-|
 | A visitor | The sign-in form | Creates an account |
 | A newcomer | Nothing about the tower | Says which apartment is theirs, and waits for a supervisor |
 | A resident | The tower's description, their own home, when the cradle will pass it, and their own private hours | Reserves and releases private hours |
-| A supervisor | The tower, apartments, residents, strips, starting times and descents | Records the tower and its apartments, moves people in and out, and books, moves, calls off and signs off descents |
+| A supervisor | The tower, apartments, residents, strips, starting times and descents | Records the tower and its apartments, moves people in and out, and books, moves, calls off and signs off descents, and says when one is starting late |
 | An admin | What a supervisor sees | What a supervisor does, and gives out roles |
 
 ## Other rules
@@ -48,13 +51,16 @@
 - The schedule's history shows the latest 500 descents, going by their last stages.
 - People who share a home each have their own private hours, up to 50, and don't see each other's.
 - Strips that have never been cleaned come first, and then the rest by the day of their last cleaning. Ties go north, east, south, west, and then by number.
-- Starting times are offered on the quarter hour, up to a year ahead. A stage is free if it starts within that year, is in working time, passes none of its own floors in their private hours, and leaves time to move the cradle before and after every stage of any other descent. A stage that's called off or replaced after its start counts as having had the cradle until then. The server also accepts a free minute between quarter hours as the chosen time, if a call asks for one.
+- Starting times are offered on the quarter hour, up to a year ahead. A stage is free if it starts within that year, is in working time, passes none of its own floors in their private hours, and leaves time to move the cradle before and after every stage of any other descent. A stage that's called off or replaced after its start counts as having had the cradle until then. A descent needs no time to move after its own replaced stages, however it's moved or started late, but a new descent of that strip does. The server also accepts a free minute between quarter hours as the chosen time, if a call asks for one.
 - The supervisor chooses only the first stage's time. Each later stage starts the minute that the one before ends if it's free then, and otherwise at the first later quarter hour when it is. If any wouldn't start within 168 hours of the chosen time, inclusive, that time isn't offered: "That descent couldn't be finished within a week."
+- An offered time is marked if the stages that it plans have a stop between them. When the rest is moved, a stop before the chosen time doesn't count.
 - The plan that the supervisor was shown is booked if all its stages are still free, even if one could now start sooner, and is otherwise refused whole. If the plan for the chosen time changes while it's on the screen, the old one stays there until they ask for the new one.
 - The schedule, its history, the strip's screen and the crew's sheet show every stage and stop, but never why it stops.
 - From 15 June to 15 September, no stage runs between 12:30 and 15:00, which is the UAE's midday break. A supervisor can turn that off. A descent only pauses at landings, so a stage that's too long for either side of the break gets no time all summer.
 - A strip has one booked descent at a time. It can be moved whole until it starts, called off at any time, and signed off as cleaned once its last stage has ended. That stage's day becomes the strip's last cleaning.
 - While it's booked, a descent can be moved from any stage after the first, even one that has started or ended. The earlier stages keep their times and their pace. The rest is planned as above, at the tower's current pace, from a future time that's no earlier than their end, and its 168 hours count from that time. The history keeps the old plan as moved.
+- Any booked stage that hasn't ended can start late, by 1 to 60 whole minutes, as often as needed. Earlier stages stay as they are. Each later one keeps its time, unless the one before would now end after that, and then starts the minute that one ends. Neither quarter hours nor the 168 hours apply. The history keeps the old plan as moved.
+- A late start is refused if the descent has changed since the supervisor saw it, or if a stage that it shifts isn't free, for the reason that a booking would be. A stage that keeps its time isn't judged again. Once a late first stage is in the future again, the descent can be moved whole.
 - A change to the tower is refused whole if a booked stage that hasn't started, even of a descent that has, would then have another pace than the tower's, fall on a day off, outside working hours or in the midday break, or have too little time to move the cradle before or after it, judged as for a new booking. The refusal names every such strip, in the order of those stages. A stage that has started keeps its times. A change may leave or ease a misfit that's already saved, but not worsen it.
 - The number of floors and the landings can't change while any descent is booked.
 - An apartment can't be given other windows if a booked descent would newly pass those in its private hours, and can't be removed while anyone lives in it.
