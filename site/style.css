@@ -128,6 +128,9 @@ fieldset[name=code] { display: contents }
 }
 .slot svg { width: .85rem; height: .85rem }
 .slot.free { border-color: var(--tone); color: var(--primary-text); font-weight: 600 }
+.slot.with-stop { border-style: dashed }
+.swatch.with-stop { display: flex; width: auto; height: auto; padding: .1rem; border: 1px dashed var(--tone); background: none; color: var(--primary-text) }
+.swatch.with-stop svg { width: .75rem; height: .75rem }
 .slot.free:hover { background: color-mix(in srgb, var(--tone) 15%, transparent) }
 .slot.free[aria-pressed=true] { background: var(--primary); color: var(--primary-foreground) }
 .slot:disabled { opacity: 1; background: color-mix(in srgb, var(--tone) 14%, transparent); color: var(--tone) }

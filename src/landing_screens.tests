@@ -96,6 +96,32 @@ test "the screen says which times couldn't be finished within a week" with scena
   })
 }
 
+const marked = ".slot.with-stop:has(svg)"
+
+test "the offered times that have a stop are marked, and the legend explains the mark"
+    with scenarios, test_tabs {
+  play(() => {
+    tab = set_up_landings().open_tab("/strips/N2?from=2027-03-05")
+    meaning = "Free, with a stop between stages"
+    expect tab.texts(css(marked)) == ["15:15", "15:30"] and tab.count(css(".slot svg")) == 2
+    expect tab.attribute("15:15", "title") == meaning and tab.attribute("15:00", "title") is none
+    expect tab.texts(css(".legend li:has(.with-stop svg)")) == [meaning]
+  })
+}
+
+test "when the rest is moved, only a stop between its own stages is marked"
+    with scenarios, test_tabs {
+  play(() => {
+    sam = set_up_landings()
+    _ = book_offer(sam, n2, 3, 9, 0)
+    tab = sam.open_tab("/strips/N2?from=2027-03-05")
+    tab.click("Move from here, floor 7")
+    expect tab.texts(css(marked)) == ["15:30"]
+    tab.click("Move from here, floor 3")
+    expect tab.count(css(marked)) == 0 and not tab.is_disabled("15:30")
+  })
+}
+
 test "a descent that's stopped for the weekend isn't one to sign off" with scenarios, test_tabs {
   play(() => {
     sam = set_up_landings()

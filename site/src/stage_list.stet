@@ -12,6 +12,14 @@ pub fn stop_before(stages: [Stage], index: Int) -> Text? {
   "Stop at floor {stages[index - 1].bottom} until {wording.day_and_time(stages[index].start)}"
 }
 
+pub fn has_stop(stages: [Stage]) -> Bool {
+  for index in 1..stages.size {
+    if stop_before(stages, index) is not none { return true }
+  }
+
+  false
+}
+
 // A descent that's one stage needs no list. `beside` is given each stage's position.
 pub view StageList(stages: List<Stage>, beside: view(Int)) {
   if stages.size > 1 {

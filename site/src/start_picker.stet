@@ -8,6 +8,7 @@ import ../../share/descent { Descent }
 import ../../share/slot { Obstacle, Slot }
 import ../../share/wording
 import ../../src/strips { Day }
+import ./stage_list
 import ./tower_clock
 
 // A time may have passed since the server offered it.
@@ -20,6 +21,15 @@ fn is_offered(slot: Slot, now: Int) -> Bool { obstacle_of(slot, now) is none }
 pub fn plan_on_offer(week: [Day], start: Int, now: Int) -> Descent? {
   day = try week.first_where(day => day.date.day_number() == clock.day_of(start))
   (try day.slots.first_where(slot => slot.start == start and is_offered(slot, now))).plan
+}
+
+const stop_meaning = "Free, with a stop between stages"
+
+// Only the stages that the time plans count, and not those that are kept when the rest is moved.
+fn is_offered_with_stop(slot: Slot, now: Int) -> Bool {
+  plan = slot.plan else return false
+  planned = plan.stages.filter(stage => stage.start >= slot.start)
+  is_offered(slot, now) and stage_list.has_stop(planned)
 }
 
 table Look      | label: Str {
@@ -98,6 +108,7 @@ pub view StartPicker(week: List<Day>, edit from: Date?, edit start: Minute?) {
       for look in Look.all {
         <li><span class="swatch {look.name}"></span>{look.label}</li>
       }
+      <li><span class="swatch free with-stop"><Icon name={icons.pause}/></span>{stop_meaning}</li>
     </ul>
   </div>
 }
@@ -151,15 +162,18 @@ view DaySummary(day: Day) {
 
 view SlotButton(slot: Slot, is_chosen: Bool, on.choose) {
   live look = look_of(slot, tower_clock.now)
+  live has_stop = is_offered_with_stop(slot, tower_clock.now)
 
   <button
     class="plain slot {@look.name}"
+    class.with-stop={@has_stop}
     aria-pressed={is_chosen}
     disabled={@look is not :free}
-    title={obstacle_of(slot, tower_clock.now)?.explanation()}
+    title={if @has_stop { stop_meaning } else { obstacle_of(slot, tower_clock.now)?.explanation() }}
     on.click={on.choose()}
   >
     match @look {
+      :free if @has_stop => <Icon name={icons.pause}/>
       :private_hours => <Icon name={icons.eye_off}/>
       :cradle_busy => <Icon name={icons.arrow_down_to_line}/>
       else => {}
