@@ -47,7 +47,8 @@ pub spec fn Stage.is_outside(self, home: Apartment, minute: Int) -> Bool {
 }
 
 // Each stage takes up below the one before, once that has ended, and the last ends at floor 1.
-pub data Descent { strip: Strip, stages: List<Stage> }
+// `first_due` is the start that it first missed, if that time came and the crew then started late.
+pub data Descent { strip: Strip, stages: List<Stage>, first_due: Minute? = none }
   where 1 <= stages.size <= 10
     and stages[stages.size - 1].bottom == 1
     and (every stage in stages { stage.strip == strip })
@@ -89,6 +90,10 @@ pub fn Descent.covers(self, tower: Tower) -> Bool {
 pub fn Descent.last_stage(self) -> Stage { @stages[@stages.size - 1] }
 
 pub fn Descent.start(self) -> Minute { @stages[0].start }
+
+// Once this time has come, it's the same in all of a descent's plans. A new descent of the strip
+// can only begin later, so it tells which plans in the history are this one's.
+pub fn Descent.began(self) -> Minute { @first_due else @start() }
 
 pub fn Descent.end(self) -> Int { @last_stage().end() }
 

@@ -172,6 +172,10 @@ fn check_can_book(planner: Planner, offered: Descent) {
   proved require offered.strip == planner.strip
   claim succeeds == planner.can_book(offered)
 
+  if offered.first_due != planner.first_due {
+    fail calls.invalid("That descent has changed. Check the new times.")
+  }
+
   if not planner.keeps_stages(offered) {
     fail calls.invalid("The earlier stages have to keep their times.")
   }

@@ -14,8 +14,9 @@ pub spec fn can_be_booked(db: State, descent: Descent, kept: Int, now: Int) -> B
   db.tower is some(tower)
     and is_laid_out(tower, descent, kept)
     and (kept == 0 or keeps_stages(db, descent, kept))
+    and descent.first_due == db.booked.row(descent.strip.name())?.first_due
     and every i in kept..descent.stages.size {
-      is_free(db, tower, descent.stages[i], if kept > 0 { descent.start() } else { none }, now)
+      is_free(db, tower, descent.stages[i], began_of(db, descent.strip, kept, now), now)
     }
 }
 
@@ -26,6 +27,13 @@ pub spec fn keeps_stages(db: State, descent: Descent, kept: Int) -> Bool {
     and every i in 0..kept { descent.stages[i] == booked.stages[i] }
 }
 
+// When the descent that a new plan carries on began. One that's planned again from the top before
+// its time has come is as good as new.
+pub spec fn began_of(db: State, strip: Strip, kept: Int, now: Int) -> Minute? {
+  booked = db.booked.row(strip.name()) else return none
+  if kept > 0 or booked.began() <= now { booked.began() } else { none }
+}
+
 // Whether it's the plan that the chosen time gives, in which no later stage could start sooner.
 pub spec fn is_the_plan(db: State, descent: Descent, kept: Int, now: Int) -> Bool {
   can_be_booked(db, descent, kept, now)
@@ -33,7 +41,7 @@ pub spec fn is_the_plan(db: State, descent: Descent, kept: Int, now: Int) -> Boo
     and every i in kept + 1..descent.stages.size {
       every sooner: Stage {
         if is_sooner(descent.stages[i - 1], descent.stages[i], sooner) {
-          not is_free(db, tower, sooner, if kept > 0 { descent.start() } else { none }, now)
+          not is_free(db, tower, sooner, began_of(db, descent.strip, kept, now), now)
         }
       }
     }
@@ -59,8 +67,8 @@ pub spec fn is_sooner(before: Stage, stage: Stage, sooner: Stage) -> Bool {
   sooner.is_like(stage) and sooner.start < stage.start and may_follow(before.end(), sooner.start)
 }
 
-// Whether nothing is in this stage's way. Here and below, `began` is the start of the booked
-// descent that it's part of, or none in a new one.
+// Whether nothing is in this stage's way. Here and below, `began` is that of the booked descent
+// that it's part of, or none in a new one.
 pub spec fn is_free(db: State, tower: Tower, stage: Stage, began: Minute?, now: Int) -> Bool {
   opaque
 
@@ -135,9 +143,8 @@ pub spec fn has_the_cradle(db: State, tower: Tower, stage: Stage, began: Minute?
   clear_of_booked and clear_of_ridden
 }
 
-// Moving the rest of a descent keeps its start, so that's what its plans have in common.
 pub spec fn is_earlier_plan(ended: Ended, strip: Strip, began: Minute?) -> Bool {
-  ended.outcome is :moved and ended.descent.strip == strip and began == ended.descent.start()
+  ended.outcome is :moved and ended.descent.strip == strip and began == ended.descent.began()
 }
 
 // Whatever became of a descent, the cradle was out for as much of each stage as passed while it was

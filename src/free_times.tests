@@ -118,7 +118,19 @@ fn model_plan(world: World, calendar: Calendar, first: Stage) -> Descent? {
     stages.push(next)
   }
 
-  Descent { strip: n2, stages }
+  Descent { strip: n2, stages, first_due: booked_of(world)?.first_due }
+}
+
+fn booked_of(world: World) -> Descent? {
+  copy (try world.rides.first_where(it => it.outcome is none and it.descent.strip == n2)).descent
+}
+
+// Whether it's a plan of the descent that N2 is carrying on.
+fn is_the_same_descent(world: World, plan: Descent) -> Bool {
+  booked = booked_of(world) else return false
+  due = booked.first_due else booked.stages[0].start
+  is_carried_on = not world.kept.is_empty() or due <= world.now
+  is_carried_on and plan.strip == n2 and due == (plan.first_due else plan.stages[0].start)
 }
 
 fn stage_from(tower: Tower, top: Floor, start: Minute) -> Stage {
@@ -210,9 +222,7 @@ fn private_minutes(world: World) -> Set<(Int, Int)> {
 fn busy_minutes(world: World) -> Set<Int> {
   var busy = Set<Int>()
   for Ride { descent, outcome, closed_at } in world.rides {
-    is_the_same_descent =
-      descent.strip == n2 and world.kept.first()?.start == descent.stages[0].start
-    if is_the_same_descent and outcome is some(:moved) { continue }
+    if is_the_same_descent(world, descent) and outcome is some(:moved) { continue }
     for stage in descent.stages {
       length = match outcome {
         none if descent.strip == n2 => continue
@@ -279,13 +289,20 @@ fn any_world(edit rng: random.Rng) -> World {
 }
 
 // Books N2 at any pace, close to the world's date, and chooses how many of its stages to keep. Its
-// rest may have been moved before.
+// rest may have been moved before, and it may have started late since.
 fn begin_descent(edit rng: random.Rng, edit world: World) {
   start = midnight_of(world.date) + rng.below(1440) - 1440 * rng.below(2)
   descent = unbroken(Tower { ..world.tower, minutes_per_floor: 1 + rng.below(10) }, n2, start)
   world.rides.retain(ride => ride.outcome is not none or ride.descent.strip != n2)
-  world.rides.push(Ride { descent, outcome: none, closed_at: 0 })
-  world.kept = descent.stages[..rng.below(descent.stages.size)]
+  minutes_late = rng.below(2) * rng.below(120)
+  booked = Descent {
+    strip: n2,
+    stages: descent.stages.map(it => Stage { ..it, start: it.start + minutes_late }),
+    first_due: if minutes_late > 0 { start } else { none },
+  }
+
+  world.rides.push(Ride { descent: booked, outcome: none, closed_at: 0 })
+  world.kept = booked.stages[..rng.below(booked.stages.size)]
   if rng.below(2) == 0 {
     world.rides.push(Ride { descent, outcome: :moved, closed_at: start + rng.below(60) })
   }

@@ -211,6 +211,8 @@ test "a plan that the tower couldn't have given is refused" with scenarios {
 
     expect sam.send(Server.descents.book(shifted(plan, 2, 1))) fails e
       and e.message == "After a stop, a stage starts on a quarter hour."
+    expect sam.send(Server.descents.book(Descent { ..plan, first_due: plan.start() })) fails e
+      and e.message == "That descent has changed. Check the new times."
   })
 }
 

@@ -23,8 +23,9 @@ pub type Planner {
   pub readonly tower: Tower,
   pub readonly strip: Strip,
   pub readonly now: Minute,
-  pub readonly kept: List<Stage>,  // of the strip's booked descent, if only its rest is planned
-  in_the_way: List<Span>,          // when other descents have the cradle
+  pub readonly kept: List<Stage>,   // of the strip's booked descent, if only its rest is planned
+  pub readonly first_due: Minute?,  // of that descent, which each new plan carries on
+  in_the_way: List<Span>,           // when other descents have the cradle
   reserved: privacy.Reserved,
 }
   claim @reserved.strip == @strip and @tower.has_strip(@strip)
@@ -57,12 +58,19 @@ pub fn Planner.new(
   }
 
   kept_stages = first_stages(db, tower, strip, kept)
-  began = kept_stages.first()?.start
+  booked = db.booked.get(strip.name())
+  began: Minute? = if booked is some(it) and (kept > 0 or it.began() <= now) {
+    it.began()
+  } else {
+    none
+  }
+
   planner = Planner {
     tower,
     strip,
     now,
     kept: kept_stages,
+    first_due: booked?.first_due,
     in_the_way: uses_of_cradle(db, tower, strip, began, now),
     reserved: privacy.Reserved(db, strip),
   }
@@ -90,8 +98,8 @@ pub spec fn are_first_stages(db: State, strip: Strip, stages: [Stage]) -> Bool {
 }
 
 spec fn Planner.has_the_rows_of(self, db: State) -> Bool {
-  began: Minute? = if @kept.is_empty() { none } else { @kept[0].start }
-  every stage: Stage {
+  began = free_times.began_of(db, @strip, @kept.size, @now)
+  @first_due == db.booked.row(@strip.name())?.first_due and every stage: Stage {
     if stage.strip == @strip {
       @is_free(stage) == free_times.is_free(db, @tower, stage, began, @now)
     }
@@ -217,7 +225,7 @@ spec fn is_ride_of(ended: Ended, strip: Strip, began: Minute?, ride: Span) -> Bo
 fn rides_of(ended: Ended, strip: Strip, began: Minute?) -> List<Span> {
   claim every ride: Span { result.has(ride) == is_ride_of(ended, strip, began, ride) }
 
-  is_own = ended.descent.strip == strip and began == ended.descent.start()
+  is_own = ended.descent.strip == strip and began == ended.descent.began()
   if is_own and ended.outcome is :moved { return [] }
   ended.descent.stages.filter_map(stage => ride_of(ended, stage))
 }
@@ -244,6 +252,7 @@ pub spec fn Planner.is_free(self, stage: Stage) -> Bool {
 
 pub spec fn Planner.can_book(self, descent: Descent) -> Bool {
   descent.strip == @strip
+    and descent.first_due == @first_due
     and free_times.is_laid_out(@tower, descent, @kept.size)
     and (every i in 0..@kept.size { descent.stages[i] == @kept[i] })
     and every i in @kept.size..descent.stages.size { @is_free(descent.stages[i]) }
@@ -431,7 +440,7 @@ fn Planner.plan_from(self, edit memo: Memo, first: Stage) -> Descent? {
     stages.push(last)
   }
 
-  found = Descent { strip: @strip, stages }
+  found = Descent { strip: @strip, stages, first_due: @first_due }
   prove every plan: Descent {
     if @gives(first.start, plan) {
       plan.stages.size == found.stages.size and plan.stages == found.stages
@@ -659,7 +668,7 @@ fn are_too_close(a: Span, b: Span, minutes_to_move: Int) -> Bool {
 
 // Whether going from `was` to `tower` would give a booked stage a plan that the crew can't keep.
 // A limit only counts if it's been tightened, so that a misfit that's already saved stops nothing.
-// `began` is the start of the stage's descent.
+// `began` is that of the stage's descent.
 pub fn is_upset_by_change(
   db: State,
   was: Tower,

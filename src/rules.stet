@@ -107,7 +107,7 @@ pub spec fn books_only_free_times(before: State, after: State, now: Int) -> Bool
         free_times.can_be_booked(before, descent, kept, now)
           and after.tower is some(tower)
           and every i in kept..descent.stages.size {
-            free_times.has_the_cradle(after, tower, descent.stages[i], descent.start())
+            free_times.has_the_cradle(after, tower, descent.stages[i], descent.began())
           }
       }
     }
@@ -122,7 +122,7 @@ pub spec fn leaves_plans_workable(before: State, after: State, now: Int) -> Bool
     if before.booked.row(name) is some(earlier) and after.booked.row(name) is some(descent) {
       every stage in descent.stages {
         if earlier.stages.has(stage) and stage.start > now {
-          free_times.still_fits(before, was, after, tower, stage, descent.start())
+          free_times.still_fits(before, was, after, tower, stage, descent.began())
         }
       }
     }
@@ -234,7 +234,7 @@ fn is_whole(db: State, descent: Descent) -> Bool {
 // ## Why a booking takes only free times, and leaves the other plans workable
 
 // Whether all that's changed is that `descent` is booked, and any that it replaces is in the
-// history as moved. That one either hadn't started, or has the same start.
+// history as moved. That one either hadn't started, or began when it did.
 pub spec fn only_books(before: State, after: State, descent: Descent, now: Int) -> Bool {
   name = descent.strip.name()
   after.tower == before.tower
@@ -246,7 +246,7 @@ pub spec fn only_books(before: State, after: State, descent: Descent, now: Int) 
           and ended.descent.strip == descent.strip
           and ended.outcome is :moved
           and ended.closed_at == now
-          and (now < ended.descent.start() or ended.descent.start() == descent.start())
+          and (now < ended.descent.start() or ended.descent.began() == descent.began())
       }
     }
 }
@@ -265,12 +265,12 @@ pub proof fn booking_keeps_the_rules(
 
   if before.tower is some(tower) {
     prove every i in kept..descent.stages.size {
-      free_times.has_the_cradle(before, tower, descent.stages[i], descent.start())
+      free_times.has_the_cradle(before, tower, descent.stages[i], descent.began())
     }
 
     prove every stage in descent.stages {
-      if free_times.has_the_cradle(before, tower, stage, descent.start()) {
-        free_times.has_the_cradle(after, tower, stage, descent.start())
+      if free_times.has_the_cradle(before, tower, stage, descent.began()) {
+        free_times.has_the_cradle(after, tower, stage, descent.began())
       }
     } by {
       own_stage_keeps_the_cradle(before, after, tower, descent, stage, now)
@@ -278,14 +278,14 @@ pub proof fn booking_keeps_the_rules(
 
     prove every stage in descent.stages {
       (before.booked.row(descent.strip.name()) is some(earlier) and earlier.stages.has(stage))
-        or free_times.has_the_cradle(before, tower, stage, descent.start())
+        or free_times.has_the_cradle(before, tower, stage, descent.began())
     }
 
     prove every name: Text {
       if name != descent.strip.name() and before.booked.row(name) is some(other) {
         every stage in other.stages {
-          if free_times.has_the_cradle(before, tower, stage, other.start()) {
-            free_times.has_the_cradle(after, tower, stage, other.start())
+          if free_times.has_the_cradle(before, tower, stage, other.began()) {
+            free_times.has_the_cradle(after, tower, stage, other.began())
           }
         }
       }
@@ -325,8 +325,8 @@ proof fn own_stage_keeps_the_cradle(
   now: Int,
 ) {
   require only_books(before, after, descent, now), stage.strip == descent.strip
-  claim if free_times.has_the_cradle(before, tower, stage, descent.start()) {
-    free_times.has_the_cradle(after, tower, stage, descent.start())
+  claim if free_times.has_the_cradle(before, tower, stage, descent.began()) {
+    free_times.has_the_cradle(after, tower, stage, descent.began())
   }
 
   if before.booked.row(descent.strip.name()) is some(earlier) { stages_go_down_in_turn(earlier) }
@@ -343,13 +343,13 @@ proof fn others_keep_the_cradle(
   require is_filed(before), only_books(before, after, descent, now)
   require every stage in descent.stages {
     (before.booked.row(descent.strip.name()) is some(earlier) and earlier.stages.has(stage))
-      or free_times.has_the_cradle(before, tower, stage, descent.start())
+      or free_times.has_the_cradle(before, tower, stage, descent.began())
   }
 
   claim if name != descent.strip.name() and before.booked.row(name) is some(other) {
     every stage in other.stages {
-      if free_times.has_the_cradle(before, tower, stage, other.start()) {
-        free_times.has_the_cradle(after, tower, stage, other.start())
+      if free_times.has_the_cradle(before, tower, stage, other.began()) {
+        free_times.has_the_cradle(after, tower, stage, other.began())
       }
     }
   }
@@ -357,7 +357,7 @@ proof fn others_keep_the_cradle(
   if name != descent.strip.name() and before.booked.row(name) is some(other) {
     prove other.strip != descent.strip
     prove every stage in other.stages {
-      if free_times.has_the_cradle(before, tower, stage, other.start()) {
+      if free_times.has_the_cradle(before, tower, stage, other.began()) {
         every theirs in descent.stages {
           free_times.leave_time_to_move(tower, stage.span(), theirs.span())
         }

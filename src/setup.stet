@@ -78,7 +78,7 @@ fn check_keeps_plans(db: State, tower: Tower, now: Minute) {
     every name: Text {
       if db.booked.row(name) is some(descent) {
         every stage in descent.stages {
-          stage.start <= now or free_times.still_fits(db, was, db, tower, stage, descent.start())
+          stage.start <= now or free_times.still_fits(db, was, db, tower, stage, descent.began())
         }
       }
     }
@@ -87,7 +87,7 @@ fn check_keeps_plans(db: State, tower: Tower, now: Minute) {
   was = db.tower else return
   upset = db.booked.all().values().filter_map(descent => {
     descent.stages.first_where(
-      stage => planner.is_upset_by_change(db, was, tower, stage, descent.start(), now)
+      stage => planner.is_upset_by_change(db, was, tower, stage, descent.began(), now)
     )
   })
 
