@@ -78,6 +78,9 @@ fn DescentV1.as_one_stage(self) -> Descent {
 // How many stages of a strip's booked descent keep their times, while the rest is planned again.
 pub type KeptCount = Int where 0 <= it <= 9
 
+// How many minutes late a stage starts.
+pub type Delay = Int where 1 <= it <= 60, "Enter a whole number from 1 to 60."
+
 pub fn Descent.floors(self) -> Floor { @stages[0].top }
 
 // Whether it's on one of the tower's strips, passes every floor, and is divided at the landings.
@@ -134,6 +137,15 @@ pub fn Descent.passes(self, home: Apartment) -> Bool {
   }
 
   home.strips.has(@strip) and home.floor <= @floors()
+}
+
+// Whether it gets to any floor before `other` does.
+pub fn Descent.is_ever_ahead_of(self, other: Descent) -> Bool {
+  for floor in 1..=min(@floors(), other.floors()) {
+    if @pass(floor).start < other.pass(floor).start { return true }
+  }
+
+  false
 }
 
 // ## What's true of every descent

@@ -91,6 +91,7 @@ fn try_writes(sam: TestClient, outsider: TestClient) {
   replies = [
     outsider.post_call(Server.descents.book(descent_on(e1, 2, 9, 0))),
     outsider.post_call(Server.descents.move(booked, descent_on(n2, 2, 9, 0))),
+    outsider.post_call(Server.descents.start_late(booked, 0, 10)),
     outsider.post_call(Server.descents.call_off(booked, "Wind")),
     outsider.post_call(Server.descents.sign_off(booked)),
     outsider.post_call(Server.apartments.add(Apartment { ..corner_501, number: "502" }, none)),
@@ -161,7 +162,8 @@ fn set_up_users(name: Str) -> Customer {
   book(admin, strip, day, 9, 0)
   (first, later) = (descent_on(strip, day, 9, 0), descent_on(strip, day, 11, 0))
   admin.send(Server.descents.move(Seen.of(first), later))
-  admin.send(Server.descents.call_off(Seen.of(later), "Wind"))
+  admin.send(Server.descents.start_late(Seen.of(later), 0, 10))
+  admin.send(Server.descents.call_off(Seen.of(descent_on(strip, day, 11, 10)), "Wind"))
   book(admin, strip, day, 9, 0)
   _ = admin.send(Server.strips.set_last_cleaned(strip, Edit.of(none, some(march(1)))))
   for tower in [Tower { ..small_tower, minutes_to_move: 20 }, small_tower] {

@@ -2,7 +2,7 @@
 import calls { Seen }
 import server/backend { Now, Staff, Tx }
 import ../share/clock
-import ../share/descent { Descent, KeptCount, Outcome, Reason }
+import ../share/descent { Delay, Descent, KeptCount, Outcome, Reason }
 import ./access
 import ./free_times { can_be_booked }
 import ./planner { Planner }
@@ -68,6 +68,24 @@ export mutation move(
   proof if rules.is_filed(old db) {
     rules.booking_keeps_the_rules(old db, db, offered, kept, clock.minute_of(tx.now))
   }
+}
+
+// The stage after the first `kept` starts late, and pushes back any that it then runs into.
+// allow(mass-assignment): what was seen is only compared.
+export mutation start_late(
+  staff: Staff,
+  edit db: State,
+  edit tx: Tx,
+  seen: Seen<Descent>,
+  kept: KeptCount,
+  minutes: Delay,
+) {
+  current = still_booked(db, seen)
+  planner = access.planner(db, staff, current.strip, clock.minute_of(tx.now), kept: kept)
+  late = planner.late_plan(current, minutes)
+  check_can_start_late(planner, current, late)
+  db.booked.put(current.strip.name(), late)
+  record(edit db, edit tx, current, :moved)
 }
 
 // allow(mass-assignment): what was seen is only compared.
@@ -189,6 +207,22 @@ fn check_can_book(planner: Planner, offered: Descent) {
   }
 
   if planner.obstacle_to(offered) is some(obstacle) { fail calls.invalid(obstacle.explanation()) }
+}
+
+fn check_can_start_late(planner: Planner, booked: Descent, late: Descent) {
+  proved require late.strip == planner.strip
+
+  if booked.stages[planner.kept.size].end() <= planner.now {
+    fail calls.invalid("That stage has ended, so it can't start late.")
+  }
+
+  if planner.obstacle_to_late(booked, late) is some(obstacle) {
+    fail calls.invalid(obstacle.explanation())
+  }
+
+  if late.is_ever_ahead_of(booked) {
+    fail calls.invalid("The tower's pace is faster now, so that would make a visit earlier.")
+  }
 }
 
 fn still_booked(db: State, seen: Seen<Descent>) -> Descent {

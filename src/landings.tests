@@ -9,30 +9,18 @@ import ../share/clock { Weekday, clock_time }
 import ../share/descent { Descent, Outcome }
 import ../share/private_hours { PrivateHours, spans_touching }
 import ../share/tower { Tower }
-import ../share/wording
 import ./descents
 import ./main { play }
 import ./my_home
 import ./my_hours
 import ./samples {
-  book_offer, call_off, e1, every_week, hours_on, landed_tower, march, move_rest, moved_in, n1, n2,
-  offer, s1, save_tower, set_up_landings, slot_at, small_tower, times_of, unbroken,
+  book_offer, booked, call_off, changes_told_to, e1, every_week, hours_on, landed_tower, march,
+  move_rest, moved_in, n1, n2, offer, reserve_on_wednesday, s1, save_tower, set_up_landings,
+  skip_to_wednesday, slot_at, small_tower, times_of, unbroken, visits_to,
 }
 import ./server_clock
 import ./setup
 import ./strips
-
-fn visits_to(resident: TestClient) -> List<Text> {
-  :resident(home) = resident.send(Server.my_home.standing()) else never
-  home.visits.map(visit => wording.day_and_times(visit.span))
-}
-
-fn reserve_on_wednesday(resident: TestClient, from: (Int, Int), to: (Int, Int)) {
-  hours = PrivateHours.once(march(3), clock_time(from.0, from.1), clock_time(to.0, to.1))
-  resident.send(Server.my_hours.reserve(hours))
-}
-
-fn booked(sam: TestClient) -> List<Descent> { sam.send(Server.descents.schedule()).booked }
 
 test "landings are different floors above the first, and each stage has to fit in a day"
     with scenarios {
@@ -246,11 +234,6 @@ test "a descent that's stopped for the weekend is still to be worked, until Mond
 
 // ## What residents are told
 
-fn changes_told_to(resident: TestClient) -> List<(Text, Outcome)> {
-  :resident(home) = resident.send(Server.my_home.standing()) else never
-  home.changes.map(it => (wording.day_and_times(it.visit.span), copy it.outcome))
-}
-
 test "a resident is told of a calling off until their own visit's day is over" with scenarios {
   play(() => {
     sam = set_up_landings()
@@ -280,9 +263,6 @@ test "a resident whose time stays the same isn't told that the descent was moved
 }
 
 // ## Moving the rest
-
-// From the start of a scene until this time on Wednesday.
-fn skip_to_wednesday(hour: Int, minute: Int) { move_clock(35h + 1h * hour + 1m * minute) }
 
 test "the rest is moved from a stage that's under way, which is done again" with scenarios {
   play(() => {

@@ -3,7 +3,7 @@
 import time { Date }
 import ../share/clock
 import ../share/clock { Minute, Span, minutes_per_day }
-import ../share/descent { Descent, KeptCount, Stage, stages_go_down_in_turn }
+import ../share/descent { Delay, Descent, KeptCount, Stage, stages_go_down_in_turn }
 import ../share/slot { Obstacle, Slot }
 import ../share/tower { Floor, Strip, Tower, names_differ }
 import ./free_times { has_the_cradle, is_in_working_time, is_working_minute, leave_time_to_move }
@@ -596,6 +596,45 @@ pub fn Planner.obstacle_to(self, descent: Descent) -> Obstacle? {
   for stage in rest {
     if stage.start > rest[0].start + longest_wait { return :unfinished }
     if @obstacle(stage) is some(obstacle) { return obstacle }
+  }
+
+  none
+}
+
+// ## A late start
+
+// The plan if the first stage that isn't kept starts late. Like any new stage, one that shifts goes
+// at the tower's pace, which may have changed since it was due.
+pub fn Planner.late_plan(self, booked: Descent, minutes: Delay) -> Descent {
+  require @kept.size < booked.stages.size
+
+  var stages = copy booked.stages, earliest = booked.stages[@kept.size].start + minutes
+  for i in @kept.size..stages.size {
+    if stages[i].start < earliest {
+      stages[i] = Stage {
+        ..stages[i],
+        start: earliest,
+        minutes_per_floor: @tower.minutes_per_floor,
+      }
+    }
+
+    earliest = stages[i].end()
+  }
+
+  has_missed_start = @kept.is_empty() and booked.start() <= @now
+  Descent {
+    ..booked,
+    stages,
+    first_due: if has_missed_start { booked.began() } else { booked.first_due },
+  }
+}
+
+// What's in the way of the stages that have shifted. The others stand as they were booked.
+pub fn Planner.obstacle_to_late(self, booked: Descent, late: Descent) -> Obstacle? {
+  proved require late.strip == @strip
+
+  for stage in late.stages {
+    if not booked.stages.has(stage) and @obstacle(stage) is some(obstacle) { return obstacle }
   }
 
   none

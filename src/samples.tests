@@ -1,9 +1,9 @@
 // The tower that the tests share. A scene starts on Monday 1 March 2027, just after 13:00 in Dubai.
 import calls { Edit, Seen }
 import time { Date }
-import server/scenarios { TestClient }
+import server/scenarios { TestClient, move_clock }
 import ../share/apartment { Apartment }
-import ../share/descent { Descent, KeptCount, Reason, Stage }
+import ../share/descent { Delay, Descent, KeptCount, Outcome, Reason, Stage }
 import ../share/clock
 import ../share/clock { Minute, Weekdays, clock_time }
 import ../share/private_hours { PrivateHours }
@@ -13,6 +13,8 @@ import ../share/tower { Strip, StripCounts, Tower }
 import ./account { joined, signed_in }
 import ./apartments
 import ./descents
+import ./my_home
+import ./my_hours
 import ./people { id_of }
 import ./residents
 import ./setup
@@ -113,6 +115,17 @@ pub fn move_rest(
   plan
 }
 
+// Starts the stage after the first `kept` late, and returns the new plan.
+pub fn start_late(
+  supervisor: TestClient,
+  seen: Descent,
+  kept: KeptCount,
+  minutes: Delay,
+) -> Descent {
+  supervisor.send(Server.descents.start_late(Seen.of(seen), kept, minutes))
+  supervisor.send(Server.strips.details(seen.strip)).booked else never
+}
+
 pub fn times_of(descent: Descent) -> List<Text> {
   descent.stages.map(stage => wording.day_and_times(stage.span()))
 }
@@ -161,3 +174,23 @@ pub fn move_out(supervisor: TestClient, name: Str, number: Str) {
   seen = Seen.of(some(Text(number)))
   supervisor.send(Server.residents.move_out(id_of(supervisor, name), seen))
 }
+
+pub fn booked(sam: TestClient) -> List<Descent> { sam.send(Server.descents.schedule()).booked }
+
+pub fn visits_to(resident: TestClient) -> List<Text> {
+  :resident(home) = resident.send(Server.my_home.standing()) else never
+  home.visits.map(visit => wording.day_and_times(visit.span))
+}
+
+pub fn changes_told_to(resident: TestClient) -> List<(Text, Outcome)> {
+  :resident(home) = resident.send(Server.my_home.standing()) else never
+  home.changes.map(it => (wording.day_and_times(it.visit.span), copy it.outcome))
+}
+
+pub fn reserve_on_wednesday(resident: TestClient, from: (Int, Int), to: (Int, Int)) {
+  hours = PrivateHours.once(march(3), clock_time(from.0, from.1), clock_time(to.0, to.1))
+  resident.send(Server.my_hours.reserve(hours))
+}
+
+// From the start of a scene until this time on Wednesday.
+pub fn skip_to_wednesday(hour: Int, minute: Int) { move_clock(35h + 1h * hour + 1m * minute) }
