@@ -39,6 +39,29 @@ test "each quarter hour has the plan that a slow model gives it, or is refused f
   }
 }
 
+test "a late start has the plan that a slow model gives it, or is refused for its reason" (
+  seed: u64,
+) {
+  var rng = random.new(seed)
+  for _ in 0..10 {
+    var world = any_world(edit rng)
+    begin_descent(edit rng, edit world)
+    (booked, minutes) = (booked_of(world) else never, 1 + rng.below(60))
+    due = booked.stages[world.kept.size].start
+    world.date = Date.from_day_number(due / 1440)  // The model's calendar begins on that day.
+    if rng.below(2) == 0 { world.now = due + rng.below(30) }
+
+    planner = Planner(saved(world), world.tower, n2, world.now, kept: world.kept.size)
+    late = planner.late_plan(booked, minutes)
+    expect late.stages == model_late_stages(world, booked, minutes)
+
+    calendar = Calendar { private: private_minutes(world), busy: busy_minutes(world) }
+    shifted = late.stages.filter(it => not booked.stages.has(it))
+    obstacles = shifted.filter_map(it => in_the_way(world, calendar, it))
+    expect planner.obstacle_to_late(booked, late) == obstacles.first()
+  }
+}
+
 test "a change to the tower upsets the descents that a slow model says, and no others" (seed: u64) {
   var rng = random.new(seed)
   for _ in 0..20 {
@@ -121,6 +144,18 @@ fn model_plan(world: World, calendar: Calendar, first: Stage) -> Descent? {
   Descent { strip: n2, stages, first_due: booked_of(world)?.first_due }
 }
 
+// Each stage waits, a minute at a time, until the crew is ready for it.
+fn model_late_stages(world: World, booked: Descent, minutes: Int) -> List<Stage> {
+  var stages = copy world.kept
+  for was in booked.stages[world.kept.size..] {
+    var start = was.start + if stages.size == world.kept.size { minutes } else { 0 }
+    while stages.any(it => start < it.start + length_of(it)) { start += 1 }
+    stages.push(if start == was.start { was } else { stage_from(world.tower, was.top, start) })
+  }
+
+  stages
+}
+
 fn booked_of(world: World) -> Descent? {
   copy (try world.rides.first_where(it => it.outcome is none and it.descent.strip == n2)).descent
 }
@@ -146,11 +181,11 @@ fn is_in_hours(world: World, stage: Stage) -> Bool {
 }
 
 fn in_the_way(world: World, calendar: Calendar, stage: Stage) -> Obstacle? {
-  if not is_in_hours(world, stage) { return :outside_working_hours }
   if stage.start <= world.now { return :passed }
   if stage.start - world.now > 366 * 1440 { return :too_far_ahead }
   start = stage.start - midnight_of(world.date)
   if not falls_on(later(world.date, start / 1440), world.tower.workdays) { return :day_off }
+  if not is_in_hours(world, stage) { return :outside_working_hours }
   ride = ride_down(stage, start)
   if ride.any(((_, time)) => is_midday_break(world, time)) { return :midday_break }
   if ride.any(((_, time)) => calendar.busy.has(time)) { return :cradle_busy }
@@ -289,18 +324,19 @@ fn any_world(edit rng: random.Rng) -> World {
 }
 
 // Books N2 at any pace, close to the world's date, and chooses how many of its stages to keep. Its
-// rest may have been moved before, and it may have started late since.
+// rest may have been moved before, and it may have started late since, or have stops.
 fn begin_descent(edit rng: random.Rng, edit world: World) {
   start = midnight_of(world.date) + rng.below(1440) - 1440 * rng.below(2)
   descent = unbroken(Tower { ..world.tower, minutes_per_floor: 1 + rng.below(10) }, n2, start)
   world.rides.retain(ride => ride.outcome is not none or ride.descent.strip != n2)
   minutes_late = rng.below(2) * rng.below(120)
-  booked = Descent {
-    strip: n2,
-    stages: descent.stages.map(it => Stage { ..it, start: it.start + minutes_late }),
-    first_due: if minutes_late > 0 { start } else { none },
+  var stages = copy descent.stages, behind = minutes_late
+  for edit stage in stages {
+    stage.start += behind
+    behind += rng.below(2) * rng.below(60)
   }
 
+  booked = Descent { strip: n2, stages, first_due: if minutes_late > 0 { start } else { none } }
   world.rides.push(Ride { descent: booked, outcome: none, closed_at: 0 })
   world.kept = booked.stages[..rng.below(booked.stages.size)]
   if rng.below(2) == 0 {

@@ -401,9 +401,8 @@ test "an old clash in a stage that's kept doesn't stop the rest from being moved
 
 // ## Many changes in turn
 
-test "whatever is booked, moved and reserved, the stages are apart and nobody is disturbed" (
-  seed: u64,
-) with scenarios {
+test "whatever is booked, moved or late, the stages are apart and nobody is disturbed" (seed: u64)
+    with scenarios {
   set_time_limit(2m)
   play(() => {
     var rng = random.new(seed)
@@ -427,7 +426,7 @@ test "whatever is booked, moved and reserved, the stages are apart and nobody is
   })
 }
 
-// Hours and a new pace may be refused, but a plan that's on offer may not.
+// Hours, a new pace and a late start may be refused, but a plan that's on offer may not.
 fn change_something(edit rng: random.Rng, sam: TestClient, ann: TestClient) {
   (from, strip) = (8 + rng.below(8), [n2, e1, s1][rng.below(3)])
   hours = hours_on(1 + rng.below(6), from, from + 1 + rng.below(3))
@@ -435,6 +434,11 @@ fn change_something(edit rng: random.Rng, sam: TestClient, ann: TestClient) {
   tower = Tower { ..landed_tower, minutes_per_floor: 4 + rng.below(20) }
   change = Edit.of(sam.send(Server.setup.current()), some(tower))
   expect sam.post_call(Server.setup.save(change)).status() is 200 | 400
+
+  for seen in booked(sam) {
+    late = Server.descents.start_late(Seen.of(seen), rng.below(3), 1 + rng.below(60))
+    expect sam.post_call(late).status() is 200 | 400
+  }
 
   current = sam.send(Server.strips.details(strip)).booked
   kept = if current is none { 0 } else { 1 + rng.below(2) }

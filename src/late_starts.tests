@@ -1,14 +1,20 @@
 // A crew that starts a stage late.
 import calls { Seen }
 import json
+import tasks
 import time { Date }
 import server/scenarios { TestClient, kill, move_clock, start }
+import ../share/clock { Weekday, clock_time }
 import ../share/descent { Descent, Outcome }
+import ../share/private_hours { PrivateHours }
+import ../share/tower { Tower }
 import ./descents
 import ./main { play }
+import ./my_hours
 import ./samples {
-  book_offer, booked, changes_told_to, move_rest, moved_in, n2, set_up_landings, set_up_tower,
-  skip_to_wednesday, slot_at, start_late, times_of, visits_to,
+  book_offer, booked, call_off, changes_told_to, every_week, landed_tower, march, move_rest,
+  moved_in, n2, offer, reserve_on_wednesday, s1, save_tower, set_up_landings, set_up_tower,
+  skip_to_wednesday, slot_at, small_tower, start_late, times_of, visits_to,
 }
 
 fn history(sam: TestClient) -> List<(Descent, Outcome)> {
@@ -124,5 +130,134 @@ test "a descent of one stage starts late, and is signed off at its new end" with
     expect sam.send(signing_off) fails e and e.message == "That descent hasn't ended yet."
     move_clock(1m)
     sam.send(signing_off)
+  })
+}
+
+// ## Where it meets the other rules
+
+test "no stage is pushed into private hours, or too close to another strip's" with scenarios {
+  play(() => {
+    sam = set_up_landings()
+    ann = moved_in(sam, "ann", "501")
+    (north, south) = (book_offer(sam, n2, 3, 9, 0), book_offer(sam, s1, 3, 10, 45))
+    reserve_on_wednesday(ann, (9, 40), (9, 45))
+    expect start_late(sam, north, 0, each(5, 14)) fails e
+      and e.message == "That descent would pass a home during its private hours."
+    expect start_late(sam, north, 0, 16) fails e
+      and e.message == "The cradle is needed on another strip then."
+    expect booked(sam) == [north, south] and history(sam).is_empty()
+    late = start_late(sam, north, 0, 15)
+    expect booked(sam) == [late, south]
+    expect reserve_on_wednesday(ann, (9, 50), (10, 0)) fails e
+      and e.message.contains("N2 window on Wed 3 Mar, 09:45–09:51.")
+    reserve_on_wednesday(ann, (9, 30), (9, 36))
+  })
+}
+
+test "a stage may start late beyond the 168 hours" with scenarios {
+  play(() => {
+    sam = set_up_landings()
+    week = PrivateHours { ..every_week(Weekday.all, 0, 0), first_day: march(3), last_day: march(9) }
+    moved_in(sam, "ann", "501").send(Server.my_hours.reserve(week))
+    expect times_of(start_late(sam, book_offer(sam, n2, 3, 8, 30), 1, 31))
+      == ["Wed 3 Mar, 08:30–08:48", "Wed 10 Mar, 08:31–08:55", "Wed 10 Mar, 08:55–09:13"]
+  })
+}
+
+test "the start that a descent missed never keeps it waiting, but does keep a new one"
+    with scenarios {
+  play(() => {
+    sam = set_up_landings()
+    var plan = book_offer(sam, n2, 3, 9, 0)
+    skip_to_wednesday(9, 5)
+    plan = start_late(sam, plan, 0, 7)
+    move_clock(3m)
+    plan = start_late(sam, plan, 0, 3)
+    save_tower(sam, Tower { ..landed_tower, minutes_to_move: 45 })
+    plan = move_rest(sam, plan, 1, 3, 9, 30)
+    plan = move_rest(sam, plan, 0, 3, 9, 15)
+    plan = start_late(sam, plan, 1, 1)
+    plan = move_rest(sam, plan, 0, 4, 9, 0)
+    expect slot_at(sam, s1, march(3), 9, 45).obstacle is some(:cradle_busy)
+
+    call_off(sam, plan, "Wind")
+    expect slot_at(sam, n2, march(3), 9, 45).obstacle is some(:cradle_busy)
+    _ = book_offer(sam, n2, 3, 10, 0)
+    expect slot_at(sam, n2, march(3), 9, 45).obstacle is some(:cradle_busy)
+  })
+}
+
+test "a late stage takes the tower's new pace, unless a visit would then be earlier"
+    with scenarios {
+  play(() => {
+    sam = set_up_tower()
+    plan = book_offer(sam, n2, 3, 9, 0)
+    skip_to_wednesday(9, 2)
+    save_tower(sam, Tower { ..small_tower, minutes_per_floor: 4 })
+    expect start_late(sam, plan, 0, 17) fails e
+      and e.message == "The tower's pace is faster now, so that would make a visit earlier."
+
+    // Floor 1 is reached at 09:54, as it was before.
+    expect times_of(start_late(sam, plan, 0, 18)) == ["Wed 3 Mar, 09:18–09:58"]
+  })
+}
+
+test "an old clash only stops a late start if its own stage shifts" with scenarios {
+  play(() => {
+    sam = set_up_landings()
+    ann = moved_in(sam, "ann", "501")
+    plan = move_rest(sam, book_offer(sam, n2, 3, 9, 0), 1, 3, 9, 30)
+    move_clock(72h)
+    ann.send(Server.my_hours.reserve(every_week([:wednesday], 9, 11)))
+    move_clock(-72h)
+    expect start_late(sam, plan, 0, 13) fails e
+      and e.message == "That descent would pass a home during its private hours."
+    late = start_late(sam, plan, 0, 12)
+    expect sam.send(Server.descents.clashing()) == [late]
+  })
+}
+
+// ## Races and crashes
+
+test "of two late starts, and hours and a booking in their way, only one side is accepted"
+    with scenarios {
+  play(() => {
+    sam = set_up_landings()
+    (ann, plan) = (moved_in(sam, "ann", "501"), book_offer(sam, n2, 3, 9, 0))
+    (south, first) = (offer(sam, s1, 3, 10, 30), each(0..4))
+    hours = PrivateHours.once(march(3), clock_time(9, 40), clock_time(10))
+    simulate(only: [], () => {
+      replies = tasks.map_index(4, i => match (i + first) % 4 {
+        0 => ann.post_call(Server.my_hours.reserve(hours))
+        1 => sam.post_call(Server.descents.book(south))
+        else => sam.post_call(Server.descents.start_late(Seen.of(plan), 0, 10))
+      })
+
+      accepted = [0, 1, 2, 3].map(call => replies[(call + 4 - first) % 4].status() == 200)
+      if accepted[..2] == [true, true] {
+        expect accepted[2..] == [false, false] and booked(sam) == [plan, south]
+      } else {
+        expect accepted[..2] == [false, false] and accepted[2] != accepted[3]
+        expect booked(sam).map(it => it.start()) == [plan.start() + 10]
+        expect history(sam) == [(plan, :moved)]
+      }
+    })
+  })
+}
+
+test "a late start is saved whole or not at all, through crashes" with scenarios {
+  play(() => {
+    sam = set_up_landings()
+    plan = book_offer(sam, n2, 3, 9, 0)
+    reply = simulate(() => sam.post_call(Server.descents.start_late(Seen.of(plan), 0, 10)))
+    kill()
+    start([])
+    if booked(sam) == [plan] {
+      expect history(sam).is_empty() and reply.end is not :status(200)
+    } else {
+      expect history(sam) == [(plan, :moved)]
+      expect booked(sam).flat_map(times_of)
+        == ["Wed 3 Mar, 09:10–09:28", "Wed 3 Mar, 09:28–09:52", "Wed 3 Mar, 09:52–10:10"]
+    }
   })
 }
