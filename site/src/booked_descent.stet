@@ -1,9 +1,11 @@
 // How a booked descent is getting on, and what a supervisor can do with it.
-import calls
+import calls { Seen }
 import widgets/dialog
-import ../../share/descent { Descent }
+import widgets/toasts
+import ../../share/descent { Descent, KeptCount }
 import ../../src/descents
 import ./layout { Field }
+import ./stage_list
 import ./tower_clock
 
 pub view Progress(descent: Descent) {
@@ -24,6 +26,45 @@ pub view ClashMark(descent: Descent) {
 
   if @clashing.value?.has(descent) == true {
     <span class="badge danger clash">"Clashes with private hours"</span>
+  }
+}
+
+// It's for the stage at `position`. The stages share one decision, so that someone else's change
+// stops just one press.
+pub view LateButton(seen: Seen<Descent>, position: KeptCount) {
+  live has_others = seen.value.stages.size > 1
+  var is_asking = false
+
+  stage = seen.value.stages.get(position) else return
+  if tower_clock.now < stage.end() {
+    <button
+      class="no-print"
+      class.small={@has_others}
+      aria-label={if @has_others { "Starting late, floor {stage.top}" }}
+      on.click={@is_asking = true}
+    >
+      "Starting late"
+    </button>
+  }
+  if @is_asking {
+    <dialog.Dialog aria-label="Starting late" on.close={@is_asking = false}>
+      <h2>"How late is the crew starting?"</h2>
+      <p>{stage_list.describe(stage)}</p>
+      <form
+        on.submit={
+          await Server.descents.start_late(seen, position, form)
+          toasts.show("Saved. Residents can now see the new times.", kind: :success)
+          @is_asking = false
+        }
+      >
+        <Field label="Minutes late" name="minutes" inputmode="numeric" required autofocus/>
+        <p class="muted">"From 1 to 60, counted from the start that's shown above."</p>
+        <footer>
+          <button type="button" on.click={@is_asking = false}>"Cancel"</button>
+          <button class="primary">"Start late"</button>
+        </footer>
+      </form>
+    </dialog.Dialog>
   }
 }
 

@@ -8,7 +8,7 @@ import ../../share/tower { Floor, Strip }
 import ../../share/wording
 import ../../src/descents
 import ../../src/strips { Day, StripDetails }
-import ./booked_descent { ClashMark, ClosingButtons, Progress }
+import ./booked_descent { ClashMark, ClosingButtons, LateButton, Progress }
 import ./last_cleaned { LastCleaned }
 import ./layout { Shell }
 import ./run_sheet { RunSheet }
@@ -126,10 +126,13 @@ view Planning(
 // `moving_from` and `on.choose` have the position of the first stage to move, or none to keep them
 // all.
 view BookedCard(descent: Descent, moving_from: KeptCount?, on.choose: KeptCount?) {
+  live decision = calls.deciding_on(descent)
+
   <div class="card row">
     <h2>{wording.days_and_times(descent.span())}</h2>
     <ClashMark descent={descent}/>
     <Progress descent={descent}/>
+    if descent.stages.size == 1 { <LateButton seen={@decision.seen} position={0}/> }
     <div class="row end no-print">
       if moving_from is not none {
         <button on.click={on.choose(none)}>"Keep this time"</button>
@@ -141,6 +144,7 @@ view BookedCard(descent: Descent, moving_from: KeptCount?, on.choose: KeptCount?
     </div>
     <StageList stages={descent.stages}>
       view beside(position) {
+        <LateButton seen={@decision.seen} position={position}/>
         if position == moving_from {
           <span class="badge primary">"Moving from here"</span>
         } else if position > 0 {
