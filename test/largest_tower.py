@@ -185,6 +185,20 @@ def move_the_rest(admin):
     admin.call("descents/book", offered=first_plan(admin, "N1", 26))
 
 
+def start_late(admin):
+    """A descent at noon has no stop, so every later stage shifts, and has to be judged again."""
+    seen = admin.call("strips/details", strip="N1")["booked"]
+    day = str(date.today() + timedelta(days=26))
+    slots = admin.call("strips/week", strip="N1", **{"from": day})[0]["slots"]
+    late = planned = next(slot["plan"] for slot in slots if slot["start"] % 1440 == 720)
+    admin.call("descents/move", seen=seen, offered=planned)
+    for kept, minutes in enumerate([60] + [1] * 9):
+        admin.call("descents/start_late", seen=late, kept=kept, minutes=minutes)
+        late = admin.call("strips/details", strip="N1")["booked"]
+    delays = [now["start"] - was["start"] for was, now in zip(planned["stages"], late["stages"])]
+    assert delays == list(range(60, 70))
+
+
 def change_tower(admin):
     """A slower pace upsets every descent, and a longer move has to be tried between all of them."""
     tower = admin.call("setup/current")
@@ -218,6 +232,7 @@ def run():
 
     book_every_strip(admin, crowd[0])
     move_the_rest(admin)
+    start_late(admin)
     reserve(residents[0], 49)
     home = admin.call("apartments/list")[0]
     change = {"was": home["apartment"], "now": home["apartment"] | {"number": "Lobby"}}
