@@ -141,6 +141,10 @@ pub fn Descent.passes(self, home: Apartment) -> Bool {
 
 // Whether it gets to any floor before `other` does.
 pub fn Descent.is_ever_ahead_of(self, other: Descent) -> Bool {
+  claim result == any floor: Floor {
+    floor <= @floors() and floor <= other.floors() and @pass(floor).start < other.pass(floor).start
+  }
+
   for floor in 1..=min(@floors(), other.floors()) {
     if @pass(floor).start < other.pass(floor).start { return true }
   }
@@ -167,6 +171,42 @@ pub proof fn each_floor_is_in_one_stage(descent: Descent, floor: Floor) {
   }
 
   stages_go_down_in_turn(descent)
+}
+
+// Whether it has the same floors, starts no earlier and goes no faster.
+pub spec fn is_no_sooner(was: Stage, stage: Stage) -> Bool {
+  (stage.top, stage.bottom) == (was.top, was.bottom)
+    and stage.start >= was.start
+    and stage.minutes_per_floor >= was.minutes_per_floor
+}
+
+pub proof fn floor_is_no_sooner(booked: Descent, late: Descent, floor: Floor) {
+  require late.stages.size == booked.stages.size
+  require every i in 0..booked.stages.size { is_no_sooner(booked.stages[i], late.stages[i]) }
+  claim if floor <= booked.floors() { late.pass(floor).start >= booked.pass(floor).start }
+
+  each_floor_is_in_one_stage(booked, floor)
+  if booked.stages.find_where(stage => stage.has(floor)) is some(i) {
+    is_passed_by_its_stage(booked, i, floor)
+    is_passed_by_its_stage(late, i, floor)
+    stage_is_no_sooner(booked.stages[i], late.stages[i], floor)
+  }
+}
+
+proof fn stage_is_no_sooner(was: Stage, stage: Stage, floor: Floor) {
+  require is_no_sooner(was, stage), was.has(floor)
+  claim stage.pass(floor).start >= was.pass(floor).start
+
+  prove (was.top - floor) * stage.minutes_per_floor >= (was.top - floor) * was.minutes_per_floor
+}
+
+proof fn is_passed_by_its_stage(descent: Descent, i: Int, floor: Floor) {
+  require 0 <= i < descent.stages.size
+  claim if descent.stages[i].has(floor) {
+    floor <= descent.floors() and descent.pass(floor) == descent.stages[i].pass(floor)
+  }
+
+  each_floor_is_in_one_stage(descent, floor)
 }
 
 pub proof fn stages_end_just_at_landings(descent: Descent, tower: Tower, floor: Floor) {

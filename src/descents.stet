@@ -2,9 +2,10 @@
 import calls { Seen }
 import server/backend { Now, Staff, Tx }
 import ../share/clock
+import ../share/clock { Minute }
 import ../share/descent { Delay, Descent, KeptCount, Outcome, Reason }
 import ./access
-import ./free_times { can_be_booked }
+import ./free_times { can_be_booked, can_start_late }
 import ./planner { Planner }
 import ./privacy
 import ./rules
@@ -80,12 +81,43 @@ export mutation start_late(
   kept: KeptCount,
   minutes: Delay,
 ) {
+  spec name = seen.value.strip.name()
+  spec now = clock.minute_of(old tx.now)
+  claim if rules.is_filed(old db) {
+    succeeds
+      == (is_booked(old db, seen.value)
+        and may_start_late(old db, staff, seen.value, kept, minutes, now))
+  }
+
+  claim if succeeds and rules.is_filed(old db) {
+    db.booked.row(name) is some(late) and can_start_late(old db, late, kept, minutes, now)
+  }
+
+  // No visit is earlier, and no other strip's descent changes.
+  claim if succeeds {
+    db.booked.row(name) is some(late)
+      and late.floors() == seen.value.floors()
+      and free_times.makes_no_visit_earlier(seen.value, late)
+      and db.booked.differs_only_at((old db).booked, name)
+  }
+
+  // It's saved whole, or changes nothing. What was seen is no longer booked, so it counts once.
+  claim if succeeds {
+    is_recorded(old db, db, seen.value, :moved) and not is_booked(db, seen.value)
+  } else {
+    identical(db, old db)
+  }
+
   current = still_booked(db, seen)
-  planner = access.planner(db, staff, current.strip, clock.minute_of(tx.now), kept: kept)
-  late = planner.late_plan(current, minutes)
-  check_can_start_late(planner, current, late)
-  db.booked.put(current.strip.name(), late)
+  place_late(staff, edit db, clock.minute_of(tx.now), current, kept, minutes)
   record(edit db, edit tx, current, :moved)
+  prove privacy.adds_no_clash(old db, db, now)
+  proof if db.booked.row(name) is some(late) {
+    rules.booking_keeps_one_cradle(old db, db, late)
+    if rules.is_filed(old db) {
+      rules.late_start_keeps_the_rules(old db, db, late, kept, minutes, now)
+    }
+  }
 }
 
 // allow(mass-assignment): what was seen is only compared.
@@ -132,6 +164,19 @@ export mutation sign_off(_: Staff, edit db: State, edit tx: Tx, seen: Seen<Desce
 
 spec fn may_place(db: State, staff: Staff, offered: Descent, kept: Int, now: Moment) -> Bool {
   db.residents.row(staff.id) is none and can_be_booked(db, offered, kept, clock.minute_of(now))
+}
+
+spec fn may_start_late(
+  db: State,
+  staff: Staff,
+  booked: Descent,
+  kept: Int,
+  minutes: Int,
+  now: Int,
+) -> Bool {
+  db.residents.row(staff.id) is none and any late: Descent {
+    late.strip == booked.strip and can_start_late(db, late, kept, minutes, now)
+  }
 }
 
 spec fn is_booked(db: State, descent: Descent) -> Bool {
@@ -209,13 +254,45 @@ fn check_can_book(planner: Planner, offered: Descent) {
   if planner.obstacle_to(offered) is some(obstacle) { fail calls.invalid(obstacle.explanation()) }
 }
 
-fn check_can_start_late(planner: Planner, booked: Descent, late: Descent) {
-  proved require late.strip == planner.strip
+// Books the late plan, in place of the one that its strip has.
+fn place_late(
+  staff: Staff,
+  edit db: State,
+  now: Minute,
+  booked: Descent,
+  kept: KeptCount,
+  minutes: Delay,
+) {
+  proved require is_booked(db, booked)
+  claim if rules.is_filed(old db) {
+    succeeds == may_start_late(old db, staff, booked, kept, minutes, now)
+  }
+
+  claim if succeeds {
+    db.booked.row(booked.strip.name()) is some(late)
+      and (old db).tower is some(tower)
+      and free_times.is_put_back(tower, booked, late, kept, minutes, now)
+      and free_times.makes_no_visit_earlier(booked, late)
+      and is_harmless(old db, late, now)
+      and if rules.is_filed(old db) { can_start_late(old db, late, kept, minutes, now) }
+  }
+
+  planner = access.planner(db, staff, booked.strip, now, kept: kept)
+  db.booked.put(booked.strip.name(), checked_late_plan(planner, booked, minutes))
+}
+
+fn checked_late_plan(planner: Planner, booked: Descent, minutes: Delay) -> Descent {
+  proved require booked.strip == planner.strip and planner.kept.size < booked.stages.size
+  claim succeeds == any late: Descent { planner.can_start_late(booked, late, minutes) }
+  claim if succeeds {
+    planner.can_start_late(booked, result, minutes) and result.covers(planner.tower)
+  }
 
   if booked.stages[planner.kept.size].end() <= planner.now {
     fail calls.invalid("That stage has ended, so it can't start late.")
   }
 
+  late = planner.late_plan(booked, minutes)
   if planner.obstacle_to_late(booked, late) is some(obstacle) {
     fail calls.invalid(obstacle.explanation())
   }
@@ -223,6 +300,8 @@ fn check_can_start_late(planner: Planner, booked: Descent, late: Descent) {
   if late.is_ever_ahead_of(booked) {
     fail calls.invalid("The tower's pace is faster now, so that would make a visit earlier.")
   }
+
+  late
 }
 
 fn still_booked(db: State, seen: Seen<Descent>) -> Descent {

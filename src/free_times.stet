@@ -3,8 +3,8 @@
 import time { Date }
 import ../share/clock
 import ../share/clock { Minute, Span, minutes_per_day }
-import ../share/descent { Descent, Stage }
-import ../share/tower { Strip, Tower }
+import ../share/descent { Delay, Descent, Stage, floor_is_no_sooner, is_no_sooner }
+import ../share/tower { Floor, Strip, Tower }
 import ./privacy
 import ./state { Ended, State }
 
@@ -65,6 +65,84 @@ pub spec fn may_follow(end: Int, start: Int) -> Bool {
 // Whether `sooner` is `stage` at an earlier time at which it might have followed `before`.
 pub spec fn is_sooner(before: Stage, stage: Stage, sooner: Stage) -> Bool {
   sooner.is_like(stage) and sooner.start < stage.start and may_follow(before.end(), sooner.start)
+}
+
+// Whether the strip's booked descent may become `late`, by starting the stage after the first
+// `kept` this many minutes late.
+pub spec fn can_start_late(db: State, late: Descent, kept: Int, minutes: Int, now: Int) -> Bool {
+  db.tower is some(tower)
+    and tower.has_strip(late.strip)
+    and db.booked.row(late.strip.name()) is some(booked)
+    and is_put_back(tower, booked, late, kept, minutes, now)
+    and now < booked.stages[kept].end()
+    and makes_no_visit_earlier(booked, late)
+    and every stage in late.stages {
+      booked.stages.has(stage)
+        or is_free(db, tower, stage, began_of(db, late.strip, kept, now), now)
+    }
+}
+
+// Whether `late` has the times that such a late start gives.
+pub spec fn is_put_back(
+  tower: Tower,
+  booked: Descent,
+  late: Descent,
+  kept: Int,
+  minutes: Int,
+  now: Int,
+) -> Bool {
+  has_missed_start = kept == 0 and booked.start() <= now
+  0 <= kept < booked.stages.size
+    and late.strip == booked.strip
+    and late.first_due == (if has_missed_start { some(booked.began()) } else { booked.first_due })
+    and late.stages.size == booked.stages.size
+    and every i in 0..late.stages.size {
+      is_put_back_at(tower, booked.stages, late.stages, kept, minutes, i)
+    }
+}
+
+pub spec fn is_put_back_at(
+  tower: Tower,
+  booked: [Stage],
+  late: [Stage],
+  kept: Int,
+  minutes: Int,
+  i: Int,
+) -> Bool {
+  (was, stage) = (booked[i], late[i])
+  if i < kept or (i > kept and late[i - 1].end() <= was.start) { return stage == was }
+  stage.start == (if i == kept { was.start + minutes } else { late[i - 1].end() })
+    and stage.is_like(Stage { ..was, minutes_per_floor: tower.minutes_per_floor })
+}
+
+pub spec fn makes_no_visit_earlier(booked: Descent, late: Descent) -> Bool {
+  every floor: Floor {
+    if floor <= booked.floors() and floor <= late.floors() {
+      late.pass(floor).start >= booked.pass(floor).start
+    }
+  }
+}
+
+// A late start can only be refused for an earlier visit if the tower's pace has become faster.
+pub proof fn only_a_faster_pace_is_earlier(
+  tower: Tower,
+  booked: Descent,
+  late: Descent,
+  kept: Int,
+  minutes: Delay,
+  now: Int,
+) {
+  require is_put_back(tower, booked, late, kept, minutes, now)
+  require every stage in booked.stages { stage.minutes_per_floor <= tower.minutes_per_floor }
+  claim makes_no_visit_earlier(booked, late)
+
+  prove every i in 0..booked.stages.size { is_no_sooner(booked.stages[i], late.stages[i]) }
+
+  prove every floor: Floor {
+    if floor <= booked.floors() { late.pass(floor).start >= booked.pass(floor).start }
+  } by {
+    floor_is_no_sooner(booked, late, floor)
+  }
 }
 
 // Whether nothing is in this stage's way. Here and below, `began` is that of the booked descent

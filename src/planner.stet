@@ -57,6 +57,15 @@ pub fn Planner.new(
     }
   }
 
+  claim if rules.is_filed(db) and db.tower == tower and db.booked.row(strip.name()) is some(it) {
+    every late: Descent, minutes: Delay {
+      if late.strip == strip {
+        result.can_start_late(it, late, minutes)
+          == free_times.can_start_late(db, late, kept, minutes, now)
+      }
+    }
+  }
+
   kept_stages = first_stages(db, tower, strip, kept)
   booked = db.booked.get(strip.name())
   began: Minute? = if booked is some(it) and (kept > 0 or it.began() <= now) {
@@ -603,13 +612,40 @@ pub fn Planner.obstacle_to(self, descent: Descent) -> Obstacle? {
 
 // ## A late start
 
+// That of `free_times`, of the rows that the planner has gathered.
+pub spec fn Planner.can_start_late(self, booked: Descent, late: Descent, minutes: Int) -> Bool {
+  free_times.is_put_back(@tower, booked, late, @kept.size, minutes, @now)
+    and @now < booked.stages[@kept.size].end()
+    and free_times.makes_no_visit_earlier(booked, late)
+    and every stage in late.stages { booked.stages.has(stage) or @is_free(stage) }
+}
+
 // The plan if the first stage that isn't kept starts late. Like any new stage, one that shifts goes
 // at the tower's pace, which may have changed since it was due.
 pub fn Planner.late_plan(self, booked: Descent, minutes: Delay) -> Descent {
-  require @kept.size < booked.stages.size
+  require booked.covers(@tower), @kept.size < booked.stages.size
+  claim result.covers(@tower)
+  claim every late: Descent {
+    (result == late) == free_times.is_put_back(@tower, booked, late, @kept.size, minutes, @now)
+  }
 
   var stages = copy booked.stages, earliest = booked.stages[@kept.size].start + minutes
-  for i in @kept.size..stages.size {
+  for i in @kept.size..booked.stages.size {
+    invariant stages.size == booked.stages.size
+    invariant earliest
+      == if i == @kept.size { booked.stages[i].start + minutes } else { stages[i - 1].end() }
+    invariant every j in i..stages.size { stages[j] == booked.stages[j] }
+    invariant every j in 0..i {
+      free_times.is_put_back_at(@tower, booked.stages, stages, @kept.size, minutes, j)
+    }
+
+    // No other plan has those times.
+    invariant every late: Descent {
+      if free_times.is_put_back(@tower, booked, late, @kept.size, minutes, @now) {
+        every j in 0..i { late.stages[j] == stages[j] }
+      }
+    }
+
     if stages[i].start < earliest {
       stages[i] = Stage {
         ..stages[i],
@@ -632,6 +668,8 @@ pub fn Planner.late_plan(self, booked: Descent, minutes: Delay) -> Descent {
 // What's in the way of the stages that have shifted. The others stand as they were booked.
 pub fn Planner.obstacle_to_late(self, booked: Descent, late: Descent) -> Obstacle? {
   proved require late.strip == @strip
+  claim (result is none)
+    == every stage in late.stages { booked.stages.has(stage) or @is_free(stage) }
 
   for stage in late.stages {
     if not booked.stages.has(stage) and @obstacle(stage) is some(obstacle) { return obstacle }

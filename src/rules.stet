@@ -2,7 +2,7 @@
 // change, and skips the tables that it left alone.
 import server/store
 import ../share/apartment { Apartment }
-import ../share/descent { Descent, KeptCount, Stage, stages_go_down_in_turn }
+import ../share/descent { Delay, Descent, KeptCount, Stage, stages_go_down_in_turn }
 import ../share/tower { Tower }
 import ./free_times
 import ./privacy
@@ -102,16 +102,35 @@ fn all_new_stages(before: State, after: State, passes: fn(Text, Stage) -> Bool) 
 pub spec fn books_only_free_times(before: State, after: State, now: Int) -> Bool {
   every name: Text {
     if after.booked.row(name) is some(descent) and before.booked.row(name) != descent {
-      // The second test is for a change that books several at once.
-      any kept: KeptCount {
-        free_times.can_be_booked(before, descent, kept, now)
-          and after.tower is some(tower)
-          and every i in kept..descent.stages.size {
-            free_times.has_the_cradle(after, tower, descent.stages[i], descent.began())
-          }
-      }
+      is_booked_free(before, after, descent, now) or is_started_late(before, after, descent, now)
     }
   }
+}
+
+// In both of these, the test of `after` is for a change that books several at once.
+spec fn is_booked_free(before: State, after: State, descent: Descent, now: Int) -> Bool {
+  any kept: KeptCount {
+    free_times.can_be_booked(before, descent, kept, now)
+      and after.tower is some(tower)
+      and every i in kept..descent.stages.size {
+        free_times.has_the_cradle(after, tower, descent.stages[i], descent.began())
+      }
+  }
+}
+
+spec fn is_started_late(before: State, after: State, descent: Descent, now: Int) -> Bool {
+  (any kept: KeptCount, minutes: Delay {
+    free_times.can_start_late(before, descent, kept, minutes, now)
+  })
+    and after.tower is some(tower)
+    and every stage in descent.stages {
+      was_booked(before, descent, stage)
+        or free_times.has_the_cradle(after, tower, stage, descent.began())
+    }
+}
+
+spec fn was_booked(before: State, descent: Descent, stage: Stage) -> Bool {
+  before.booked.row(descent.strip.name()) is some(earlier) and earlier.stages.has(stage)
 }
 
 // What the crew could keep to before a change, they can keep to after it.
@@ -260,6 +279,9 @@ pub proof fn booking_keeps_the_rules(
 ) {
   require is_filed(before), only_books(before, after, descent, now)
   require free_times.can_be_booked(before, descent, kept, now)
+  require kept > 0
+    or before.booked.row(descent.strip.name()) is not some(earlier)
+    or now < earlier.start()
   claim books_only_free_times(before, after, now)
   claim leaves_plans_workable(before, after, now)
 
@@ -268,30 +290,68 @@ pub proof fn booking_keeps_the_rules(
       free_times.has_the_cradle(before, tower, descent.stages[i], descent.began())
     }
 
-    prove every stage in descent.stages {
-      if free_times.has_the_cradle(before, tower, stage, descent.began()) {
-        free_times.has_the_cradle(after, tower, stage, descent.began())
-      }
-    } by {
-      own_stage_keeps_the_cradle(before, after, tower, descent, stage, now)
-    }
+    plans_keep_the_cradle(before, after, tower, descent, now)
+    prove is_booked_free(before, after, descent, now)
+  }
+}
 
-    prove every stage in descent.stages {
-      (before.booked.row(descent.strip.name()) is some(earlier) and earlier.stages.has(stage))
-        or free_times.has_the_cradle(before, tower, stage, descent.began())
-    }
+pub proof fn late_start_keeps_the_rules(
+  before: State,
+  after: State,
+  descent: Descent,
+  kept: KeptCount,
+  minutes: Delay,
+  now: Int,
+) {
+  require is_filed(before), only_books(before, after, descent, now)
+  require free_times.can_start_late(before, descent, kept, minutes, now)
+  claim books_only_free_times(before, after, now)
+  claim leaves_plans_workable(before, after, now)
 
-    prove every name: Text {
-      if name != descent.strip.name() and before.booked.row(name) is some(other) {
-        every stage in other.stages {
-          if free_times.has_the_cradle(before, tower, stage, other.began()) {
-            free_times.has_the_cradle(after, tower, stage, other.began())
-          }
+  if before.tower is some(tower) {
+    plans_keep_the_cradle(before, after, tower, descent, now)
+    prove is_started_late(before, after, descent, now)
+  }
+}
+
+proof fn plans_keep_the_cradle(
+  before: State,
+  after: State,
+  tower: Tower,
+  descent: Descent,
+  now: Int,
+) {
+  require is_filed(before), only_books(before, after, descent, now), before.tower == tower
+  require every stage in descent.stages {
+    was_booked(before, descent, stage)
+      or free_times.has_the_cradle(before, tower, stage, descent.began())
+  }
+
+  claim leaves_plans_workable(before, after, now)
+  claim every stage in descent.stages {
+    if free_times.has_the_cradle(before, tower, stage, descent.began()) {
+      free_times.has_the_cradle(after, tower, stage, descent.began())
+    }
+  }
+
+  prove every stage in descent.stages {
+    if free_times.has_the_cradle(before, tower, stage, descent.began()) {
+      free_times.has_the_cradle(after, tower, stage, descent.began())
+    }
+  } by {
+    own_stage_keeps_the_cradle(before, after, tower, descent, stage, now)
+  }
+
+  prove every name: Text {
+    if name != descent.strip.name() and before.booked.row(name) is some(other) {
+      every stage in other.stages {
+        if free_times.has_the_cradle(before, tower, stage, other.began()) {
+          free_times.has_the_cradle(after, tower, stage, other.began())
         }
       }
-    } by {
-      others_keep_the_cradle(before, after, tower, descent, name, now)
     }
+  } by {
+    others_keep_the_cradle(before, after, tower, descent, name, now)
   }
 }
 
@@ -342,7 +402,7 @@ proof fn others_keep_the_cradle(
 ) {
   require is_filed(before), only_books(before, after, descent, now)
   require every stage in descent.stages {
-    (before.booked.row(descent.strip.name()) is some(earlier) and earlier.stages.has(stage))
+    was_booked(before, descent, stage)
       or free_times.has_the_cradle(before, tower, stage, descent.began())
   }
 

@@ -36,6 +36,7 @@ pub view LateButton(seen: Seen<Descent>, position: KeptCount) {
   var is_asking = false
 
   stage = seen.value.stages.get(position) else return
+
   if tower_clock.now < stage.end() {
     <button
       class="no-print"
