@@ -2,7 +2,7 @@
 
 A window cleaning planner for a tower in Dubai. It works out when the cradle passes each floor, and fits descents round residents' private hours.
 
-- **Supervisors** record the tower and its apartments, see which strips have waited longest, and book one of the starting times that disturb nobody. If the tower has landings, a descent goes down in stages, and stops at a landing until the next is free. They can print a descent's times for the crew, and move it or the rest of it, call it off or sign it off.
+- **Supervisors** record the tower and its apartments, see which strips have waited longest, and book one of the starting times that disturb nobody. If the tower has landings, a descent goes down in stages, and stops at a landing until the next is free, and the times that give such a stop are marked. They can print a descent's times for the crew, say that a stage is starting late, move the descent or the rest of it, call it off or sign it off.
 - **Residents** see when the cradle will be at their own windows, and reserve private hours for one day or every week.
 
 NOTES.md has the rules, and the questions that are still open.
@@ -20,7 +20,7 @@ To check a change, run `stet prove --thorough` and `stet test --thorough --scrip
 These hold for every mutation, including any that's added later (src/state.stet):
 - Unless the server's clock has gone back, no stage of a booked descent has the cradle outside a home, on any of its strips, at a minute that its private hours cover, from the present on. An edit to an apartment keeps this by testing its own result, so there the rule is checked on every call.
 - If a fast clock has left such a clash, no change adds another, and no call gets a 500 because of it.
-- A stage is only booked when nothing is in its way (src/free_times.stet). It starts within the next year and within 168 hours of the chosen time, goes at the tower's pace, fits a working day, keeps the midday break, and leaves time to move the cradle from any other descent, even from a stage that was called off or replaced under way. The cradle is never booked for two strips at once.
+- A stage is only booked when nothing is in its way (src/free_times.stet). That goes for one that a late start shifts, too. It starts within the next year and, unless it's late, within 168 hours of the chosen time. It goes at the tower's pace, fits a working day, keeps the midday break, and leaves time to move the cradle from any other descent, even from a stage that was called off or replaced under way. The cradle is never booked for two strips at once.
 - A booked descent passes every floor exactly once, from the top down, in stages that never overlap and that end at the tower's landings and nowhere else but floor 1. So the landings can't change under it. The stages' order and times are part of its type (share/descent.stet), so that much is checked whenever one is made or read.
 - A stage that's still to start stays at the tower's pace, in working time and with time to move the cradle, whatever is changed. If it was already a misfit in one of those three ways, that holds for the other two.
 - A booked descent is kept under its own strip's name, and no two strips share a name, so a strip has at most one. It can't stop being booked without a new row in the history, which says when that was.
@@ -43,6 +43,9 @@ These hold for a supervisor's calls:
 - A strip's week offers a quarter hour exactly when its stage is free and each later one finds a time within the week. The plan that comes with it has each of those at the end of the one before if it's free then, and otherwise at the first quarter hour when it is.
 - Unless something has changed meanwhile, that plan can be booked, or the strip's descent moved to it if that's another plan. A whole descent can only be moved until it starts, and the rest of one at any time. Exactly the plan that's sent is saved, or else it's refused.
 - Moving the rest leaves the earlier stages as they were, and puts the old plan in the history as moved.
+- A late start is accepted exactly when the descent is as it was seen, the stage hasn't ended, every stage that shifts is free, and no visit would be earlier. That stage starts just that much later, earlier ones stay, and each later one keeps its time or starts as the one before ends.
+- A late start gets to no floor earlier, and changes no other strip's descent. The first follows from those times, unless the tower's pace has become faster, and for that case it's checked on every call.
+- A late start saves the new plan and puts the old one in the history as moved, or else changes nothing.
 - A descent can be called off whenever it's booked, and signed off exactly when its last stage has ended. Signing off makes that stage's day the strip's last cleaning, unless a later one is recorded.
 - The descents that are sent as clashing are just the booked ones that still clash with anyone's private hours.
 - The list of strips has every strip of the tower with its saved date, longest-neglected first.
@@ -63,10 +66,12 @@ The compiler also checks that only two functions can look inside saved hours. On
 ## What's only tested
 
 - Turning the server's clock, and the times that people enter, into minutes in Dubai.
-- The reason that's given for a time that isn't offered. A slow model checks it and each plan, with landings, kept stages, weekly and overnight hours, other descents, days off and the midday break.
+- The reason that's given for a time that isn't offered, or a late start that's refused. A slow model checks what's in the way, and each plan, with landings, kept stages, weekly and overnight hours, other descents, days off and the midday break.
 - That a change to the tower is accepted unless it upsets a descent, which strips a refusal names, and that a saved misfit can't be made worse. A slow model checks which stages are upset.
 - That a tower is refused if a stage wouldn't fit in its working day.
-- That a descent that an earlier release saved is read as one stage.
+- That a descent that was saved before there were landings is read as one stage.
+- That a descent's own replaced stages are told from an earlier descent's, through any run of late starts and moves. The proofs go by when each began (share/descent.stet).
+- Which offered times are marked as having a stop.
 - The first free time that's shown beside each strip, and the order of strips that tie. The planner is proved to find the earliest time, but not that the list shows it.
 - Showing the history on the schedule.
 - Telling residents of a visit that was moved or called off, that those notices give away no other stage, and the order of their hours.
@@ -80,7 +85,7 @@ The compiler also checks that only two functions can look inside saved hours. On
 
 A search also sends generated calls to each route, looking for a panic or a broken rule. It can't follow a mailed code, so only scenes test choosing a password by a link.
 
-Nothing knows where the cradle really is, so a crew that runs late should have the rest moved, or the descent called off. The data folder isn't encrypted, so whoever runs the server can read private hours.
+Nothing knows where the cradle really is, so the supervisor has to say when a crew is starting late. A late stage is planned again from its top floor. The data folder isn't encrypted, so whoever runs the server can read private hours.
 
 ## The code
 
