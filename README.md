@@ -17,22 +17,24 @@ To check a change, run `stet prove --thorough` and `stet test --thorough --scrip
 
 ## What's proved
 
-These hold for every mutation, including any that's added later (src/state.stet):
-- Unless the server's clock has gone back, no stage of a booked descent has the cradle outside a home, on any of its strips, at a minute that its private hours cover, from the present on. An edit to an apartment keeps this by testing its own result, so there the rule is checked on every call.
-- If a fast clock has left such a clash, no change adds another, and no call gets a 500 because of it.
-- A stage is only booked when nothing is in its way (src/free_times.stet). That goes for one that a late start shifts, too. It starts within the next year and, unless it's late, within 168 hours of the chosen time. It goes at the tower's pace, fits a working day, keeps the midday break, and leaves time to move the cradle from any other descent, even from a stage that was called off or replaced under way. The cradle is never booked for two strips at once.
-- A booked descent passes every floor exactly once, from the top down, in stages that never overlap and that end at the tower's landings and nowhere else but floor 1. So the landings can't change under it. The stages' order and times are part of its type (share/descent.stet), so that much is checked whenever one is made or read.
-- A stage that's still to start stays at the tower's pace, in working time and with time to move the cradle, whatever is changed. If it was already a misfit in one of those three ways, that holds for the other two.
-- A booked descent is kept under its own strip's name, and no two strips share a name, so a strip has at most one. It can't stop being booked without a new row in the history, which says when that was.
+These hold for every change to the data, including any kind that's added later (src/state.stet):
+- **The main rule:** from the present on, the cradle is never planned outside a home, on any of its strips, during its private hours, unless the server's clock has gone back. For an edit to an apartment, this is checked on every call.
+- If a clock that was put back has left such a clash, no change adds another, and the old one never makes the main rule refuse a change.
+- A stage is only booked, or shifted by a late start, when it's free (src/free_times.stet). A free stage starts within the next year, goes at the tower's pace, fits a working day, keeps any midday break and passes no home in its private hours. It also leaves time to move the cradle to and from any other descent, even one that was called off or replaced under way.
+- Unless it's late, a stage starts within 168 hours of the chosen time.
+- The cradle is never booked for two strips at once.
+- A booked descent passes every floor exactly once, from the top down. Its stages never overlap, and end at just the tower's landings and floor 1, so the landings can't change under it. The stages' order and times are checked whenever a descent is made or read (share/descent.stet).
+- No change leaves a stage that's still to start off the tower's pace, outside working time or without time to move the cradle, unless it already had that fault.
+- A strip has at most one booked descent. It can't stop being booked without a new row in the history, which says when that was.
 - No row of the history is ever changed or removed, and one is only added for a descent that has just stopped being booked.
 - Only supervisors and admins change the tower, apartments, who lives in them, descents and cleanings.
 - Your private hours only change when you reserve or release some, or are moved out.
 - Whoever is moved out has a notice saved, with that apartment's number and the time. Only they can dismiss it, and only a later move out replaces it. The exception is an invitation that's withdrawn, which leaves no account to tell.
-- No change to any of the app's other data also alters an apartment.
+- An apartment is never altered as a side effect of another change.
 - Every apartment's windows are on the tower, and every resident's apartment exists.
 
 These hold for a resident's calls:
-- Hours are accepted exactly when they aren't over, clash with no booked descent and are within the limit of 50, or when you have them already. They're then saved where the main rule looks for them.
+- New hours are accepted exactly when they aren't over, clash with no booked descent and are within the limit of 50. The main rule then protects them. Asking again for hours that you have changes nothing.
 - Reserving keeps all your other hours that aren't over, and releasing removes just the ones that you name. Hours count as over only when they cover no minute from the present on. Your list has all those that aren't, and no others.
 - You're sent one visit for each booked descent that passes your home, and no other, soonest first. Each has that descent's strip, and just the minutes that it's outside.
 - The notice of a move out that you're sent is your own, and dismissing it is refused exactly when it has been replaced.
@@ -41,21 +43,23 @@ These hold for a resident's calls:
 These hold for a supervisor's calls:
 - A home that's added, repeated up the tower or edited is saved with exactly the floor and strips that were given, and no other home changes. The list of apartments has each as it's saved. The tower is saved as it was given, too, and only if its landings are different floors from 2 to the top.
 - A strip's week offers a quarter hour exactly when its stage is free and each later one finds a time within the week. The plan that comes with it has each of those at the end of the one before if it's free then, and otherwise at the first quarter hour when it is.
-- Unless something has changed meanwhile, that plan can be booked, or the strip's descent moved to it if that's another plan. A whole descent can only be moved until it starts, and the rest of one at any time. Exactly the plan that's sent is saved, or else it's refused.
+- Unless something has changed meanwhile, that plan can be booked, or the strip's descent moved to it if that's another plan. A whole descent can only be moved before its planned start, and the rest of one at any time. Exactly the plan that's sent is saved, or else it's refused.
 - Moving the rest leaves the earlier stages as they were, and puts the old plan in the history as moved.
-- A late start is accepted exactly when the descent is as it was seen, the stage hasn't ended, every stage that shifts is free, and no visit would be earlier. That stage starts just that much later, earlier ones stay, and each later one keeps its time or starts as the one before ends.
-- A late start gets to no floor earlier, and changes no other strip's descent. The first follows from those times, unless the tower's pace has become faster, and for that case it's checked on every call.
+- A late start is accepted exactly when the booked plan is the one that the supervisor saw, the stage hasn't ended, every stage that shifts is free, and no visit would be earlier.
+- The late stage starts later by just the minutes that were given, and earlier ones stay. Each later one keeps its time, or starts as the one before ends. A stage that shifts takes the tower's current pace, so if that has changed, a visit can move by more or less than those minutes.
+- A late start changes no other strip's descent, and makes no visit earlier. If the tower's pace has become faster, the visits are checked on every call.
 - A late start saves the new plan and puts the old one in the history as moved, or else changes nothing.
 - A descent can be called off whenever it's booked, and signed off exactly when its last stage has ended. Signing off makes that stage's day the strip's last cleaning, unless a later one is recorded.
-- The descents that are sent as clashing are just the booked ones that still clash with anyone's private hours.
-- The list of strips has every strip of the tower with its saved date, longest-neglected first.
+- The server reports a booked descent as clashing exactly while it still clashes with someone's private hours.
+- The list of strips has every strip of the tower with its last cleaning, longest-neglected first.
 
-The compiler also checks that only two functions can look inside saved hours. One reads your own. A call can only reach the other, which is behind every planner and every answer about whether a descent would intrude, through three functions that are proved to refuse any account that lives in the tower. Supervisors can still work out a home's hours from those answers. The rules that check each change use it too (src/main.stet).
+The compiler also checks that saved hours are only read in three ways: for their owner, by the checks after each change, and to answer whether a descent would pass a home in them (src/main.stet). Any account that lives in the tower is proved to be refused those answers. Supervisors get them, and could work out a home's hours from them.
 
 ### Where the proofs stop
 - They're about calls that return or are refused, and not ones that panic. They rely on sign-in naming the right caller, and on Stet's store saving each change whole, one at a time.
 - They go by the server's clock. If it runs fast, hours may be deleted before they're really over, or accepted though a descent will pass in them, which is then marked on the schedule. The tower can also be changed from under a descent that only seems to have started.
 - They start from a new server. Rows that another release saved are tested at a start, by `State.invariants`, which doesn't include the main rule.
+- They take who lives where, and who is a supervisor, as saved. Moving someone into the right apartment, and giving out roles, are only tested.
 - They end at the server's reply, so nothing on the page is proved.
 
 ## What's checked as it runs
@@ -67,13 +71,14 @@ The compiler also checks that only two functions can look inside saved hours. On
 
 - Turning the server's clock, and the times that people enter, into minutes in Dubai.
 - The reason that's given for a time that isn't offered, or a late start that's refused. A slow model checks what's in the way, and each plan, with landings, kept stages, weekly and overnight hours, other descents, days off and the midday break.
-- That a change to the tower is accepted unless it upsets a descent, which strips a refusal names, and that a saved misfit can't be made worse. A slow model checks which stages are upset.
+- That a change to the tower is accepted unless it upsets a descent, which strips a refusal names, and that a stage that already doesn't fit can't be made worse. A slow model checks which stages are upset.
 - That a tower is refused if a stage wouldn't fit in its working day.
 - That a descent that was saved before there were landings is read as one stage.
 - That a descent's own replaced stages are told from an earlier descent's, through any run of late starts and moves. The proofs go by when each began (share/descent.stet).
 - Which offered times are marked as having a stop.
 - The first free time that's shown beside each strip, and the order of strips that tie. The planner is proved to find the earliest time, but not that the list shows it.
-- Showing the history on the schedule.
+- That the schedule, its history, the strip's screen and the crew's sheet are sent the descents as they're saved.
+- Recording a strip's last cleaning by hand.
 - Telling residents of a visit that was moved or called off, that those notices give away no other stage, and the order of their hours.
 - That when calls arrive together, they're answered as if one came first. The simulated races try a dozen or so orders each.
 - That no other route tells a neighbor about private hours or a move out, and that a supervisor can't also be a resident.
