@@ -24,3 +24,29 @@ Each of these follows NOTES.md, and could still hurt someone.
 - **The page, in scenes.** Late starts, a move and a calling off in turn on one screen, and a late start while the rest was being moved. Lost and slow replies, and pressing again. Going back between two strips with a time chosen. A resident's screen and half-filled form over midnight. A supervisor demoted with a screen open. The phone layout, and the crew's sheet for 200 floors in print styles.
 - **The built server.** A stranger and a resident on supervisors' calls, a forged plan, 16 identical late starts at once, and 600 in turn. The years 0 and 9999, and landings at floor 2 and the top. A kill and restart, a second server on the same data, a journal cut in half, and a resident's address as ADMIN_EMAIL.
 - **Size.** test/largest_tower.py with 1,100 residents. The slowest call was the list of strips, at 0.9 seconds.
+
+## 9 January 2027, of 004f7cd
+
+Two bugs, both in the Tower screen's Landings field. I found no leak of private hours, and no plan that passes a home in them. The review above tried the page in scenes and on new data, so this one used the built server in Chromium, with key presses and clicks, and data from earlier releases.
+
+### Bug 1: a landing that's typed isn't saved, though the page says that it is
+- **Input.** On the Tower screen, with 10 floors and no landings, type 8 in Landings and press "Save tower". It's the same after Tab, and with "8, 4".
+- **Right answer.** The landing is saved, or the form says that it has to be chosen from the list. Every other field there saves what it shows.
+- **What it did.** It said "The tower has been saved.", and the field went on showing 8, but the saved tower had no landings. Descents are then planned as one ride. Once one is booked, the landings can't be put right until it's called off or signed off.
+
+### Bug 2: typing a landing's floor and Enter can add another floor
+- **Input.** With 45 floors, type 4 in Landings, press Enter, and save.
+- **Right answer.** A landing at floor 4, which is just what was typed, and is in the list.
+- **What it did.** It added and saved floor 45. With 30 floors, 2 gave 29, and with 120 floors, 10 gave 109. The wrong floor does show in the field, but if it's missed, the crew can be planned to step off where there's no landing.
+
+### For the owner to decide
+Each of these follows NOTES.md, and could still mislead a resident.
+1. **Old times push the real one off a phone's screen.** Each late start adds a "was moved" notice above "Expect the cradle", and none can be dismissed or gives the new time. On a screen of 390 by 664, after six late starts of 5 minutes, the resident has to scroll past six old times to read the right one.
+2. **A resident isn't told when a window stops being private.** 501 has every hour private, and is edited from N2 and E1 to just N2. E1 can then be booked past floor 5. The resident's hours are listed as before, with "No visit is planned", and only "Your windows" has changed. You've settled that edits aren't limited, but not whether the resident is told, as they are of a move out.
+
+### What I tried
+- **Forms.** The tower, with two people editing it, and apartments, hours and a last cleaning, with half-typed dates, short and long years, and a browser in another time zone. "1.5", "+5" and "٥" as minutes late. Odd addresses for a strip's screen, and double clicks on "Confirm".
+- **Accounts.** Joining by a code, and resetting a password. Inviting again, or withdrawing, an admin, a resident and someone already moved in. Moving in by the keyboard. Signing out with a second tab open and going back, and a session that ends under an open dialog.
+- **Time.** A restart while a booking was being sent. In scenes, a stage that ends while its "Starting late" is open, and signing off after a late start. A fast clock still deletes hours, as README.md says and the owner has accepted.
+- **Upgrades.** Data saved by a1def04, f35c37e and c4f1596 kept its hours, visits, notices and history, and its descents could start late. `stet release` passed. I couldn't try backups, or the verifying in `--verify`, since Stet's tools for those weren't installed.
+- **Size.** The largest tower with 96 descents and 576 late starts. Strips, Schedule, Apartments and People each opened in under half a second. With six lists of strips open and no free time, reserving and releasing took 12 ms at most.
