@@ -96,7 +96,7 @@ Nothing knows where the cradle really is, so the supervisor has to say when a cr
 
 - share/ has the times and types that both sides use. Start with descent.stet and private_hours.stet.
 - src/ is the server. state.stet has the data and its rules, access.stet says who may see what, privacy.stet holds the main rule, free_times.stet says when a stage may start, and planner.stet finds those times.
-- site/ is the page. It uses Stet's look, data tables, dialogs, tabs, menus, toasts, tooltips and combobox. It leaves the range slider, since private hours can run past midnight, and extra/zoomable, since the drawing of the tower wraps to fit and has no finer detail.
+- site/ is the page. It uses Stet's look, data tables, dialogs, tabs, menus, toasts, tooltips and combobox. It leaves the combobox's MultiSelect, since that keeps its text to itself and has Enter pick its first option, so the Landings field puts chips beside a plain Combobox. It also leaves the range slider, since private hours can run past midnight, and extra/zoomable, since the drawing of the tower wraps to fit and has no finer detail.
 
 ## Putting it online
 For a hosting service, run `stet release --verify --target x86_64-linux-gnu` and then `stet deploy docker`, which adds a Dockerfile and out/backup. Ship everything in out/, and give it these settings. `stet doc DEPLOY BACKUPS` has the rest.

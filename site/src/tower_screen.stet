@@ -1,11 +1,11 @@
 // Where a supervisor describes the tower, and how its cleaners work.
 import editing { Draft }
-import widgets/combobox
 import widgets/toasts
 import ../../share/clock { Weekday, clock_time }
-import ../../share/tower { Floor, Landings, StripCounts, Tower }
+import ../../share/tower { StripCounts, Tower }
 import ../../share/wording
 import ../../src/setup
+import ./landings_field { LandingsField }
 import ./layout { Field, Shell }
 
 const suggested = Tower {
@@ -51,7 +51,7 @@ view BuildingFields(edit draft: Draft<Tower?>) {
     <h2>"The building"</h2>
     <Field label="Name" value={edit @draft.name} required/>
     <Field label="Floors" type="number" value={edit @draft.floors} required/>
-    <LandingsField landings={edit @draft.landings} floors={@draft.floors.value() else 0}/>
+    <LandingsField landings={edit @draft.landings} floors={@draft.floors.value() else 1}/>
     <h3>"Strips of windows on each side"</h3>
     <div class="fields">
       <Field label="North" type="number" value={edit @draft.strip_counts.north} required/>
@@ -63,45 +63,6 @@ view BuildingFields(edit draft: Draft<Tower?>) {
       "A strip is what the cradle cleans on one way down. They're numbered clockwise round the tower, so N1 is at the northwest corner."
     </p>
   </div>
-}
-
-view LandingsField(edit landings: Draft<Landings>, floors: Int) {
-  var typed = ""
-  live chosen = (@landings.value() else [])
-  live is_full = @chosen.size == 9
-  live matches = List
-    .filled_by(max(floors - 1, 0), i => floors - i)
-    .filter(floor => not @is_full and "{floor}".starts_with(@typed.trim()))
-
-  fn choose(options: [combobox.Option]) {
-    numbers = options.filter_map(option => Floor.of(try option.value.to_int()))
-    @landings.set(Landings.of(numbers) else return)
-  }
-
-  <div class="stack landings" form-part={edit @landings}>
-    <label for="landings">"Landings"</label>
-    <combobox.MultiSelect
-      id="landings"
-      chosen={@chosen.map(floor => option_of(floor))}
-      options={@matches.map(option_of)}
-      no_options={
-        if @is_full {
-          "A tower has up to nine landings."
-        } else {
-          "Choose a floor from 2 to the top."
-        }
-      }
-      on.search={@typed = value}
-      on.change={choose(value)}
-    />
-    <small class="muted">
-      "Up to nine floors where the crew can step off once they've cleaned it, and go on later. They can't change while a descent is booked."
-    </small>
-  </div>
-}
-
-fn option_of(floor: Int) -> combobox.Option {
-  combobox.Option { value: "{floor}", label: "Floor {floor}" }
 }
 
 view CrewFields(edit draft: Draft<Tower?>) {
