@@ -4,7 +4,7 @@ import test_tabs { BrowserTab, css }
 import server/scenarios { TestClient }
 import ../share/tower { Floor, Tower }
 import ./main { play }
-import ./samples { save_tower, set_up_tower, small_tower }
+import ./samples { n2, offer, save_tower, set_up_tower, small_tower, times_of }
 import ./setup
 
 fn chips(tab: BrowserTab) -> List<Int> {
@@ -54,6 +54,57 @@ test "a landing can be chosen from the list, by a click or by the arrows"
     expect chips(tab).size == 2 and chips(tab)[0] == 42 and active == ["Floor {chips(tab)[1]}"]
     tab.click("Save tower")
     expect saved_landings(sam) == chips(tab).sorted()
+  })
+}
+
+const is_saved = "The tower has been saved."
+const not_a_landing = "A landing has to be from floor 2 to the top."
+const too_many = "A tower has up to nine landings."
+
+test "landings that are typed are saved, with no Enter" with scenarios, test_tabs {
+  play(() => {
+    sam = set_up_tower()
+    tab = sam.open_tab("/tower")
+    tab.type("Landings", each("8, 4", "8 4 8"))
+    tab.click("Save tower")
+    expect tab.is_visible(is_saved) and chips(tab) == [8, 4] and tab.value("Landings") == ""
+    tab.reload()
+    expect chips(tab) == [8, 4] and tab.value("Landings") == ""
+    expect times_of(offer(sam, n2, 3, 9, 0))
+      == ["Wed 3 Mar, 09:00–09:18", "Wed 3 Mar, 09:18–09:42", "Wed 3 Mar, 09:42–10:00"]
+  })
+}
+
+test "nothing is saved while what's typed can't be a landing" with scenarios, test_tabs {
+  play(() => {
+    sam = set_up_tower()
+    landed = Tower { ..small_tower, landings: [8] }
+    save_tower(sam, landed)
+    tab = sam.open_tab("/tower")
+    tab.type("Name", "Coral Tower")
+    tab.type("Landings", each("4, 11", "x"))
+    tab.click("Save tower")
+    expect tab.texts(css(".field-error")) == [not_a_landing] and not tab.is_visible(is_saved)
+    expect sam.send(Server.setup.current()) == landed
+
+    tab.type("Landings", "8")
+    tab.click("Save tower")
+    expect tab.is_visible(is_saved) and tab.count(css(".field-error")) == 0
+    expect sam.send(Server.setup.current()) == Tower { ..landed, name: "Coral Tower" }
+  })
+}
+
+test "a tenth landing is refused, but not one that's given twice" with scenarios, test_tabs {
+  play(() => {
+    sam = set_up_tower()
+    save_tower(sam, Tower { ..small_tower, floors: 12, landings: [2, 3, 4, 5, 6, 7, 8] })
+    tab = sam.open_tab("/tower")
+    tab.type("Landings", "9 10 11")
+    tab.click("Save tower")
+    expect tab.texts(css(".field-error")) == [too_many] and saved_landings(sam).size == 7
+    tab.type("Landings", "8 9 12 9")
+    tab.click("Save tower")
+    expect saved_landings(sam) == [2, 3, 4, 5, 6, 7, 8, 9, 12]
   })
 }
 
