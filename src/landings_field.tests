@@ -1,7 +1,7 @@
 // Typing and choosing landings on the Tower screen.
 import random
 import test_tabs { BrowserTab, css }
-import server/scenarios { TestClient }
+import server/scenarios { TestClient, becomes_true }
 import ../share/tower { Floor, Tower }
 import ./main { play }
 import ./samples { n2, offer, save_tower, set_up_tower, small_tower, times_of }
@@ -155,6 +155,46 @@ test "Enter adds just what was typed, or nothing" (seed: u64) with scenarios, te
       (before, entry) = (chips(tab).sorted(), any_entry(edit rng, floors))
       enter(tab, entry.text)
       expect chips(tab).sorted() == (landings_shown(before, entry, floors) else before)
+    }
+  })
+}
+
+test "the tower is saved with just the landings that the form shows, or isn't saved" (seed: u64)
+    with scenarios, test_tabs {
+  set_time_limit(2m)
+  play(() => {
+    var rng = random.new(seed)
+    sam = set_up_tower()
+    var floors = any_height(edit rng, sam)
+    tab = sam.open_tab("/tower")
+    for round in 0..6 {
+      before = sam.send(Server.setup.current()) else never
+      tab.type("Name", "Tower {round}")
+      entry = any_entry(edit rng, floors)
+      tab.type("Landings", entry.text)
+      match rng.below(6) {
+        0 => tab.press_in("Landings", "tab")
+        1 => tab.press_in("Landings", "escape")
+        2 => {
+          floors = 10 + rng.below(191)
+          tab.type("Floors", "{floors}")
+        }
+        3 if chips(tab).first() is some(floor) => tab.click("Remove: Floor {floor}")
+        else => {}
+      }
+
+      expect tab.value("Landings") == entry.text
+      shown = landings_shown(chips(tab), entry, floors)
+      if rng.below(2) == 0 { tab.click("Save tower") } else { tab.press_in("Name", "enter") }
+      expect tab.is_visible(is_saved) == (shown is not none)
+      if shown is some(landings) {
+        expect saved_landings(sam) == landings
+        expect chips(tab).sorted() == landings and tab.value("Landings") == ""
+        expect becomes_true(30s, () => not tab.is_visible(is_saved))
+      } else {
+        expect tab.is_visible(not_a_landing) or tab.is_visible(too_many)
+        expect sam.send(Server.setup.current()) == before
+      }
     }
   })
 }
