@@ -22,6 +22,7 @@
 15. A descent's stages pass every floor exactly once, from the top down, stop only at landings, and never overlap.
 16. A late start makes no visit earlier, and changes no other strip's descent.
 17. A late start is saved whole, or changes nothing.
+18. When the form says that the tower was saved, it has just the landings that the form showed.
 
 | Who | Sees | Does |
 |-|-|-|
@@ -35,7 +36,7 @@
 - Every date and time is Dubai's, wherever the reader is. The page goes by the server's clock, which it asks when it opens and then each minute.
 - Floors count from 1. A strip is named by its side and its place on that side, counting clockwise as seen from above, such as N1.
 - A tower has up to nine landings, on different floors from 2 to the top, given in any order. The crew can step off after cleaning such a floor, so landings at 8 and 4 divide ten floors into the stages 10–8, 7–4 and 3–1. With none, a descent is one stage. Each stage has to fit in a working day.
-- Enter in the Landings field adds just the floors that were typed, or none if any can't be a landing. A floor in its list is only chosen by a click, or by the arrows and Enter.
+- Landings can be typed, with commas or spaces between. Enter adds just those to the ones that are chosen, and so does saving the tower. A floor that's given twice counts once. If any isn't from 2 to the top, or there would be more than nine, the form says so, and nothing is added or saved. A floor in the field's list is only chosen by a click, or by the arrows and Enter.
 - Only the way down is planned, since the cradle goes back up empty. During a stop it's outside nobody's home, and other strips may use it.
 - Times include their start and not their end, so hours that end at 09:00 don't clash with a cradle that arrives at 09:00.
 - Private hours are for one day, or repeat on chosen weekdays. If they end at or before the time that they start, they run into the next day.

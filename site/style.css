@@ -139,6 +139,7 @@ fieldset[name=code] { display: contents }
 
 /* A descent's stages. The line beside them is dashed during a stop. */
 .landings { --gap: .375rem }
+.landings fieldset { display: contents }
 .stages { flex-basis: 100%; margin-block: .25rem; padding: 0; list-style: none; font-size: .9rem; font-variant-numeric: tabular-nums }
 .stages li, .sheet-stop { margin: 0; padding: .2rem 0 .2rem .75rem; border-inline-start: 3px solid var(--cradle) }
 .stages li { display: flex; flex-wrap: wrap; align-items: center; gap: .25rem .75rem }

@@ -1,11 +1,15 @@
 // Typing and choosing landings on the Tower screen.
 import random
 import test_tabs { BrowserTab, css }
-import server/scenarios { TestClient, becomes_true }
+import server/scenarios { TestClient, becomes_true, wait }
 import ../share/tower { Floor, Tower }
 import ./main { play }
-import ./samples { n2, offer, save_tower, set_up_tower, small_tower, times_of }
+import ./samples { n2, offer, save_tower, set_up_landings, set_up_tower, small_tower, times_of }
 import ./setup
+
+const is_saved = "The tower has been saved."
+const not_a_landing = "A landing has to be from floor 2 to the top."
+const too_many = "A tower has up to nine landings."
 
 fn chips(tab: BrowserTab) -> List<Int> {
   tab.texts(css(".landings .chip")).map(chip => {
@@ -36,6 +40,7 @@ test "Enter adds the floor that was typed, and not one that begins with it"
 
     enter(tab, "1")
     expect chips(tab) == [landing] and saved_landings(sam) == [landing]
+    expect tab.texts(css(".field-error")) == [not_a_landing]
   })
 }
 
@@ -56,10 +61,6 @@ test "a landing can be chosen from the list, by a click or by the arrows"
     expect saved_landings(sam) == chips(tab).sorted()
   })
 }
-
-const is_saved = "The tower has been saved."
-const not_a_landing = "A landing has to be from floor 2 to the top."
-const too_many = "A tower has up to nine landings."
 
 test "landings that are typed are saved, with no Enter" with scenarios, test_tabs {
   play(() => {
@@ -105,6 +106,22 @@ test "a tenth landing is refused, but not one that's given twice" with scenarios
     tab.type("Landings", "8 9 12 9")
     tab.click("Save tower")
     expect saved_landings(sam) == [2, 3, 4, 5, 6, 7, 8, 9, 12]
+  })
+}
+
+test "the landings that are shown can't change while they're being saved"
+    with scenarios, test_tabs {
+  play(() => {
+    sam = set_up_landings()
+    tab = sam.open_tab("/tower")
+    tab.type("Landings", "2")
+    tab.set_network(:late_request(5s))
+    tab.click("Save tower")
+    tab.click("Remove: Floor 8")
+    for key in ["backspace", "5", "down", "enter"] { tab.press_in("Landings", key) }
+    wait(6s)
+    expect tab.is_visible(is_saved) and chips(tab) == [8, 4, 2] and tab.value("Landings") == ""
+    expect saved_landings(sam) == [2, 4, 8]
   })
 }
 
@@ -190,6 +207,7 @@ test "the tower is saved with just the landings that the form shows, or isn't sa
       if shown is some(landings) {
         expect saved_landings(sam) == landings
         expect chips(tab).sorted() == landings and tab.value("Landings") == ""
+        tab.hover(css("h1"))  // A toast stays while the pointer is on it.
         expect becomes_true(30s, () => not tab.is_visible(is_saved))
       } else {
         expect tab.is_visible(not_a_landing) or tab.is_visible(too_many)

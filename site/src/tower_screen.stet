@@ -5,7 +5,7 @@ import ../../share/clock { Weekday, clock_time }
 import ../../share/tower { StripCounts, Tower }
 import ../../share/wording
 import ../../src/setup
-import ./landings_field { LandingsField }
+import ./landings_field { LandingsField, with_typed }
 import ./layout { Field, Shell }
 
 const suggested = Tower {
@@ -23,6 +23,12 @@ const suggested = Tower {
 view TowerScreen() at "/tower" in Shell {
   live saved = await Server.setup.current()
   var draft = Draft.of(@saved).preset((edit new) => if @saved is none { new.set(suggested) })
+  var typed = ""
+
+  fn add_landings(shown: Tower?, typed_landings: Text) {
+    tower = shown else return
+    @draft.landings.set(with_typed(tower.landings, typed_landings, tower.floors))
+  }
 
   <title>"Tower"</title>
   <hgroup>
@@ -34,24 +40,30 @@ view TowerScreen() at "/tower" in Shell {
     edits={edit @draft}
     key={1}
     on.submit={
+      add_landings(form)
       await Server.setup.save(form)
+      @typed = ""
       toasts.show("The tower has been saved.", kind: :success)
     }
   >
     <div class="columns">
-      <BuildingFields draft={edit @draft}/>
+      <BuildingFields draft={edit @draft} typed_landings={edit @typed}/>
       <CrewFields draft={edit @draft}/>
     </div>
     <footer><button class="primary">"Save tower"</button></footer>
   </form>
 }
 
-view BuildingFields(edit draft: Draft<Tower?>) {
+view BuildingFields(edit draft: Draft<Tower?>, edit typed_landings: Text) {
   <div class="card stack">
     <h2>"The building"</h2>
     <Field label="Name" value={edit @draft.name} required/>
     <Field label="Floors" type="number" value={edit @draft.floors} required/>
-    <LandingsField landings={edit @draft.landings} floors={@draft.floors.value() else 1}/>
+    <LandingsField
+      landings={edit @draft.landings}
+      typed={edit @typed_landings}
+      floors={@draft.floors.value() else 1}
+    />
     <h3>"Strips of windows on each side"</h3>
     <div class="fields">
       <Field label="North" type="number" value={edit @draft.strip_counts.north} required/>
