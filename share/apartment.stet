@@ -17,6 +17,15 @@ pub fn Apartment.is_on(self, tower: Tower) -> Bool {
   @floor <= tower.floors and @strips.all(strip => tower.has_strip(strip))
 }
 
+pub fn Apartment.has_same_windows(self, other: Apartment) -> Bool {
+  claim result
+    == (@floor == other.floor and every strip: Strip { @strips.has(strip) == other.strips.has(strip) })
+
+  @floor == other.floor
+    and @strips.all(strip => other.strips.has(strip))
+    and other.strips.all(strip => @strips.has(strip))
+}
+
 pub fn Apartment.is_corner(self) -> Bool { @strips.any(strip => strip.side != @strips[0].side) }
 
 // Numbers that have the same key name the same apartment, as "12 a" and "12A" do.

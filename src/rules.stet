@@ -42,6 +42,7 @@ pub fn leaves_plans_alone(before: State, after: State) -> Bool {
     names: _,
     requests: _,
     move_outs: _,
+    home_edits: _,
     private_hours: _,
   } = after
 
@@ -79,6 +80,40 @@ pub fn keeps_notices(before: State, after: State, user_id: Str) -> Bool {
     if notice is none { return id == user_id or not after.names.has(id) }
     before.residents.get(id) is some(home_id) and after.residents.get(id) != home_id
   })
+}
+
+// ## Changes to a home's floor or strips
+
+pub fn tells_of_each_home_edit(before: State, after: State, now: Moment) -> Bool {
+  after.apartments.all_changes(before.apartments, (home_id, old_home, new_home) => {
+    (some(was), some(home)) = (old_home, new_home) else return true
+    home.has_same_windows(was)
+      or after.residents_of(home_id).all(id => is_told_of_edit(before, after, id, was, now))
+  })
+}
+
+fn is_told_of_edit(before: State, after: State, id: Str, was: Apartment, now: Moment) -> Bool {
+  notice = after.home_edits.get(id) else return false
+  notice.at == now and match before.home_edits.get(id) {
+    some(earlier) => notice.floor == earlier.floor and notice.strips == earlier.strips
+    none => notice.floor == was.floor and notice.strips == was.strips
+  }
+}
+
+pub fn keeps_home_edits(before: State, after: State, user_id: Str) -> Bool {
+  have_cause = after.home_edits.all_changes(before.home_edits, (id, _, notice) => {
+    if notice is none { return id == user_id or not after.residents.has(id) }
+    after.residents.get(id) is some(home_id)
+      and before.apartments.get(home_id) is some(was)
+      and after.apartments.get(home_id) is some(home)
+      and not home.has_same_windows(was)
+  })
+
+  none_left_behind = after.residents.all_changes(before.residents, (id, old_home, _) => {
+    old_home is none or not after.home_edits.has(id)
+  })
+
+  have_cause and none_left_behind
 }
 
 // ## Descents

@@ -6,12 +6,12 @@ import server/members
 import server/private_rows { Private }
 import server/saved_state
 import server/store
-import ../share/apartment { Apartment, ApartmentNumber }
+import ../share/apartment { Apartment, ApartmentNumber, Windows }
 import ../share/clock
 import ../share/clock { Minute }
 import ../share/descent { Descent, Outcome }
 import ../share/private_hours { PrivateHours }
-import ../share/tower { Tower }
+import ../share/tower { Floor, Tower }
 import ./privacy
 import ./roles { Role }
 import ./rules
@@ -43,6 +43,13 @@ pub data MoveOut { number: ApartmentNumber, at: Moment }
 // The person who was moved out sees all of it.
 pub MoveOut is Json
 
+// The floor and strips that a home had before the first change that a resident hasn't dismissed.
+// `at` and `id` are the latest change's, and the id tells apart two that have the same time.
+pub data HomeEdit { floor: Floor, strips: Windows, at: Moment, id: Text }
+
+// That resident sees all of it.
+pub HomeEdit is Json
+
 pub type State {
   // By user id. Show these to others, and not email addresses.
   pub names: store.Table<Text, UserName> = store.Table(),
@@ -55,6 +62,9 @@ pub type State {
 
   // By user id, each person's latest move out, until they dismiss it.
   pub move_outs: store.Table<Text, MoveOut> = store.Table(),
+
+  // By user id, until they dismiss it or are moved out.
+  pub home_edits: store.Table<Text, HomeEdit> = store.Table(),
 
   // By apartment id and user id. Each row's owner is that user.
   pub private_hours: store.Table<(Text, Text), Private<List<PrivateHours>>> = store.Table(),
@@ -141,6 +151,18 @@ pub State is saved_state.Stored {
     )
     proved require kept_notices
 
+    kept_warned = tx.keeps_rule(
+      "when a home's floor or strips change, everyone who lives there is told",
+      rules.tells_of_each_home_edit(before, after, tx.now),
+    )
+    proved require kept_warned
+
+    kept_warnings = tx.keeps_rule(
+      "only they are told, and until they dismiss it or are moved out",
+      rules.keeps_home_edits(before, after, tx.user_id),
+    )
+    proved require kept_warnings
+
     kept_history = tx.keeps_rule(
       "what became of a descent is never changed or lost",
       after.history.all_old_rows(before.history, _ => false),
@@ -194,4 +216,11 @@ pub State is saved_state.Stored {
 
 pub fn State.resident_count(self, apartment_id: Str) -> Int {
   @residents.count_by(it => it.apartment, apartment_id)
+}
+
+// Their user ids.
+pub fn State.residents_of(self, apartment_id: Str) -> List<Text> {
+  claim every id: Text { result.has(id) == (@residents.row(id) == apartment_id) }
+
+  @residents.all_with_key(it => it.apartment, apartment_id).keys()
 }

@@ -49,8 +49,7 @@ test "only a supervisor changes the tower" {
 test "every apartment's windows are on the tower" {
   rule = "every apartment's windows are on the tower"
   no_east = StripCounts { ..small_tower.strip_counts, east: 0 }
-  too_high = Apartment { ..corner_501, floor: 11 }
-  expect broken_rule("sam", db => db.apartments.put("501", too_high)) == rule
+  expect broken_rule("sam", db => put_501_on(edit db, 11, was_501)) == rule
   expect broken_rule("sam", db => { db.tower = Tower { ..small_tower, strip_counts: no_east } })
     == rule
 }
@@ -108,6 +107,51 @@ test "the notice of a move out stays until you dismiss it" {
   expect broken_rule("bo", db => db.move_outs.remove("bo")) is none
   expect broken_rule(each("sam", "ann"), db => db.move_outs.remove("bo")) == rule
   expect broken_rule("sam", db => db.move_outs.put(each("ann", "bo"), out_of_501)) == rule
+}
+
+const was_501 = HomeEdit { floor: 5, strips: [n2, e1], at: Moment.epoch(), id: "1" }
+
+fn put_501_on(edit db: State, floor: Floor, notice: HomeEdit?) {
+  db.apartments.put("501", Apartment { ..corner_501, floor })
+  if notice is some(told) { db.home_edits.put("ann", told) }
+}
+
+test "when a home's floor or strips change, everyone who lives there is told" {
+  rule = "when a home's floor or strips change, everyone who lives there is told"
+  expect broken_rule("sam", db => put_501_on(edit db, 4, was_501)) is none
+  wrong: HomeEdit? = each(
+    none,
+    HomeEdit { ..was_501, floor: 4 },
+    HomeEdit { ..was_501, strips: [n2] },
+    HomeEdit { ..was_501, at: Moment.epoch() + 24h },
+  )
+  expect broken_rule("sam", db => put_501_on(edit db, 4, wrong)) == rule
+  expect broken_rule("sam", db => db.apartments.put("501", Apartment {
+    ..corner_501,
+    strips: [n2],
+  })) == rule
+
+  var shared = sample_state()
+  shared.residents.put("bo", "501")
+  expect broken_from(shared, "sam", db => put_501_on(edit db, 4, was_501)) == rule
+
+  var told = sample_state()
+  earlier = HomeEdit { ..was_501, floor: 9 }
+  told.home_edits.put("ann", earlier)
+  expect broken_from(told, "sam", db => put_501_on(edit db, 4, HomeEdit { ..earlier, id: "2" }))
+    is none
+  expect broken_from(told, "sam", db => put_501_on(edit db, 4, was_501)) == rule
+}
+
+test "only they are told, and until they dismiss it or are moved out" {
+  rule = "only they are told, and until they dismiss it or are moved out"
+  expect broken_rule("sam", db => db.home_edits.put(each("ann", "bo"), was_501)) == rule
+
+  var told = sample_state()
+  told.home_edits.put("ann", was_501)
+  expect broken_from(told, "ann", db => db.home_edits.remove("ann")) is none
+  expect broken_from(told, each("sam", "bo"), db => db.home_edits.remove("ann")) == rule
+  expect broken_from(told, "sam", db => move_ann_out(edit db, out_of_501)) == rule
 }
 
 test "no change puts the cradle outside a home during its private hours" {
