@@ -23,6 +23,7 @@
 16. A late start makes no visit earlier, and changes no other strip's descent.
 17. A late start is saved whole, or changes nothing.
 18. When the form says that the tower was saved, it has just the landings that the form showed.
+19. No home's floor or strips change without everyone who lives there being told, and no other resident is.
 
 | Who | Sees | Does |
 |-|-|-|
@@ -49,6 +50,7 @@
 - A clash is only old if it's between the same stage and the same person's same hours, on the same floor. So more hours over it are refused, and so is giving that home another floor that still clashes.
 - A person lives in one apartment, and has to be moved out of it before they're moved into another or made a supervisor.
 - Whoever is moved out, with private hours or without, is told on their first screen from which apartment and on what day, and that any hours ended then. Nobody else sees that. It stays until they dismiss it, even if they're moved in again or made a supervisor. A later move out replaces it, and dismissing the earlier one doesn't hide that.
+- When a home's floor or strips change, everyone who lives there then is told on their first screen, with private hours or without. Each has one notice at most. It gives the day of the latest change, and the floor and strips from before the first that they haven't dismissed, and says that their hours cover only the windows that they have now. It stays until they dismiss it or are moved out, even if the home is put back, and dismissing never hides a change that they haven't seen. A new number alone tells nobody.
 - A newcomer whose request is declined is shown the question again. Confirming or declining is refused if the request has changed or been answered since the supervisor saw it.
 - The schedule's history shows the latest 500 descents, going by their last stages.
 - People who share a home each have their own private hours, up to 50, and don't see each other's.

@@ -19,7 +19,8 @@ pub fn Apartment.is_on(self, tower: Tower) -> Bool {
 
 pub fn Apartment.has_same_windows(self, other: Apartment) -> Bool {
   claim result
-    == (@floor == other.floor and every strip: Strip { @strips.has(strip) == other.strips.has(strip) })
+    == (@floor == other.floor
+      and every strip: Strip { @strips.has(strip) == other.strips.has(strip) })
 
   @floor == other.floor
     and @strips.all(strip => other.strips.has(strip))

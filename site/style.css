@@ -209,9 +209,9 @@ fieldset[name=code] { display: contents }
 .visits .eyebrow { font-weight: 600; letter-spacing: .06em; text-transform: uppercase; color: #ffd9a0 }
 .visits ul:not(:empty) { margin-top: 1rem; padding: 1rem 0 0; border-top: 1px solid #ffffff50; list-style: none }
 .cleanings { margin: 0; padding: 0; list-style: none; text-align: start }
-.change, .moved-out { max-width: none }
-.moved-out { align-items: center }
-.moved-out span { flex: 1 }
+.change, .moved-out, .home-edit { max-width: none }
+.moved-out, .home-edit { align-items: center }
+.moved-out span, .home-edit span { flex: 1 }
 .private-icon { color: var(--private) }
 
 /* A resident's week. Each track is one day, with a line every three hours. */

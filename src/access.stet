@@ -11,7 +11,7 @@ import ../share/tower { Strip, Tower }
 import ./planner { Planner }
 import ./privacy
 import ./roles { Role }
-import ./state { MoveOut, State }
+import ./state { HomeEdit, MoveOut, State }
 
 // ## Supervisors
 
@@ -98,6 +98,8 @@ pub fn resident(db: State, user: User) -> Resident? {
 pub fn check_is_resident(db: State, user: User) -> Resident {
   resident(db, user) else fail calls.forbidden("Only someone who lives in the tower can do that.")
 }
+
+pub fn own_home_edit(db: State, resident: Resident) -> HomeEdit? { db.home_edits.get(resident.id) }
 
 pub fn own_hours(db: State, resident: Resident) -> List<PrivateHours> {
   claim if db.residents.row(resident.id) == resident.apartment_id {

@@ -85,6 +85,19 @@ test "no neighbor, housemate or stranger can tell that Ann was moved out" with s
   })
 }
 
+test "no neighbor or stranger can tell that Ann's home was changed" with scenarios {
+  set_time_limit(5m)
+  two_worlds.run(play, worlds => {
+    sam = set_up_tower()
+    ann = moved_in(sam, "ann", "501")
+    outsiders = [moved_in(sam, "bo", "802"), joined("di"), anonymous()]
+    change = Edit.of(corner_501, Apartment { ..corner_501, floor: 4 })
+    editing = Server.apartments.update(apartment_id(sam, "501"), change)
+    _ = worlds.secretly(owner: ann, outsiders: outsiders, () => sam.post_call(editing))
+    for outsider in outsiders { try_writes(sam, outsider) }
+  })
+}
+
 // Sends the writes that two_worlds can't make up, with arguments that would run into Ann's hours.
 fn try_writes(sam: TestClient, outsider: TestClient) {
   (home_id, booked) = (apartment_id(sam, "501"), Seen.of(descent_on(n2, 3, 9, 0)))
@@ -152,11 +165,19 @@ fn set_up_users(name: Str) -> Customer {
 
   // They share no strip, since those who do are rightly shown the same descents.
   (strip, day) = if name == access_test.names[0] { (n2, 3) } else { (e1, 4) }
-  _ = admin.send(Server.apartments.add(Apartment { number: name, floor: 5, strips: [strip] }, none))
+  home = Apartment { number: name, floor: 5, strips: [strip] }
+  _ = admin.send(Server.apartments.add(home, none))
   newcomer = moved_in(admin, "new-{name}", "0{name}")
   move_out(admin, "new-{name}", "0{name}")  // This leaves them a notice to dismiss.
   newcomer.send(Server.residents.ask_to_move_in(name))
   resident = moved_in(admin, name, name)
+
+  // This leaves them a notice too.
+  lower = Apartment { ..home, floor: 4 }
+  for change in [Edit.of(home, lower), Edit.of(lower, home)] {
+    _ = admin.send(Server.apartments.update(apartment_id(admin, name), change))
+  }
+
   resident.send(Server.my_hours.reserve(every_week([:tuesday], 14, 15)))
   resident.send(Server.my_hours.reserve(hours_on(5, 22, 7)))
   book(admin, strip, day, 9, 0)

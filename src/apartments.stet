@@ -1,12 +1,12 @@
 // The supervisor's record of each apartment's floor and strips.
 import calls { Edit, Seen }
 import unicode
-import server/backend { Now, Staff, Tx }
+import server/backend { Staff, Tx }
 import ../share/apartment { Apartment, ApartmentNumber, number_key }
 import ../share/clock
 import ../share/tower { Floor, Strip, Tower }
 import ./access
-import ./state { State }
+import ./state { HomeEdit, State }
 
 pub data Listed { key id: Text, apartment: Apartment }
 
@@ -69,7 +69,7 @@ export mutation add(
 export mutation update(
   staff: Staff,
   edit db: State,
-  now: Now,
+  edit tx: Tx,
   id: Text,
   change: Edit<Apartment>,
 ) -> Apartment {
@@ -83,12 +83,39 @@ export mutation update(
     db.apartments.row(id) == result and db.apartments.differs_only_at((old db).apartments, id)
   }
 
-  home = tidied(change.over(access.apartment(db, staff, id)))
+  earlier = access.apartment(db, staff, id)
+  home = tidied(change.over(earlier))
   check_fits(db, access.tower(db, staff), id, home)
   before = copy db
   db.apartments.put(id, home)
-  check_privacy(before, db, staff, now)
+  check_privacy(before, db, staff, tx.now)
+  if not home.has_same_windows(earlier) {
+    notice = HomeEdit { floor: earlier.floor, strips: earlier.strips, at: tx.now, id: tx.new_id() }
+    tell_residents(edit db, id, notice)
+  }
+
   home
+}
+
+// Everyone is told alike, so that nothing here depends on whether they have private hours.
+fn tell_residents(edit db: State, home_id: Str, notice: HomeEdit) {
+  people = db.residents_of(home_id)
+  for done, person_id in people {
+    invariant identical(db, State { ..old db, home_edits: db.home_edits })
+    invariant every id: Text {
+      earlier = (old db).home_edits.row(id)
+      db.home_edits.row(id)
+        == if people[..done].has(id) { some(merged(earlier, notice)) } else { earlier }
+    }
+
+    db.home_edits.put(person_id, merged(db.home_edits.get(person_id), notice))
+  }
+}
+
+// A notice that hasn't been dismissed keeps its floor and strips.
+fn merged(earlier: HomeEdit?, latest: HomeEdit) -> HomeEdit {
+  first = earlier else return latest
+  HomeEdit { ..latest, floor: first.floor, strips: first.strips }
 }
 
 // allow(mass-assignment): what was seen is only compared.

@@ -1,12 +1,19 @@
 // Being told that a home's floor or strips have changed.
-import calls { Edit }
+import calls { Edit, Seen }
+import tasks
 import test_tabs { BrowserTab, css }
-import server/scenarios { TestClient, kill, start }
+import server/scenarios { TestClient, kill, move_clock, start, wait }
 import ../share/apartment { Apartment }
 import ./apartments
 import ./main { play }
+import ./my_home
 import ./my_hours
-import ./samples { apartment_id, corner_501, hours_on, moved_in, n2, set_up_tower }
+import ./people { id_of }
+import ./residents
+import ./samples {
+  apartment_id, book, corner_501, e1, hours_on, move_out, moved_in, n1, n2, set_up_tower,
+}
+import ./state { HomeEdit }
 
 const north_501 = Apartment { ..corner_501, strips: [n2] }
 
@@ -39,5 +46,97 @@ test "everyone in a home that loses a strip is told, until they dismiss it"
     start([])
     for tab in [first, second] { tab.reload() }
     expect notices(first).is_empty() and notices(second) == told
+  })
+}
+
+fn sent_to(resident: TestClient) -> HomeEdit? {
+  :resident(home) = resident.send(Server.my_home.standing()) else never
+  home.edit_notice
+}
+
+fn dismiss(resident: TestClient, notice: HomeEdit?) {
+  resident.send(Server.my_home.dismiss_home_edit(Seen.of(notice else never)))
+}
+
+test "one notice has the latest day, and the windows from before what wasn't dismissed"
+    with scenarios, test_tabs {
+  play(() => {
+    sam = set_up_tower()
+    (ann, cy) = (moved_in(sam, "ann", "501"), moved_in(sam, "cy", "501"))
+    edit_home(sam, corner_501, north_501)
+    mondays = sent_to(cy)
+    dismiss(ann, sent_to(ann))
+    wait(11h)  // It's Tuesday in Dubai, and still Monday in UTC.
+    higher = Apartment { ..north_501, floor: 7 }
+    edit_home(sam, north_501, higher)
+    expect dismiss(cy, mondays) fails e and e.code == "changed_elsewhere"
+    (first, second) = (ann.open_tab("/", browser: "ann"), cy.open_tab("/", browser: "cy"))
+    expect notices(first) == [notice_of("Tue 2 Mar", "floor 5 with N2")]
+    expect notices(second) == [notice_of("Tue 2 Mar", "floor 5 with N2 and E1")]
+
+    for tab in [first, second] { tab.click("Dismiss") }
+    edit_home(sam, higher, Apartment { ..higher, number: "701" })
+    expect sent_to(ann) is none and sent_to(cy) is none
+  })
+}
+
+test "the notice stays if the home is put back or renumbered, and goes with a move out"
+    with scenarios {
+  play(() => {
+    sam = set_up_tower()
+    ann = moved_in(sam, "ann", "501")
+    edit_home(sam, corner_501, north_501)
+    edit_home(sam, north_501, corner_501)
+    told = sent_to(ann)
+    expect told?.strips == corner_501.strips
+    edit_home(sam, corner_501, Apartment { number: "5A", floor: 5, strips: [e1, n2, e1] })
+    expect sent_to(ann) == told and sent_to(moved_in(sam, "cy", "5A")) is none
+
+    move_out(sam, "ann", "5A")
+    sam.send(Server.residents.move_in(id_of(sam, "ann"), apartment_id(sam, each("5A", "802"))))
+    expect sent_to(ann) is none
+  })
+}
+
+test "an edit that's refused tells nobody" with scenarios {
+  play(() => {
+    sam = set_up_tower()
+    ann = moved_in(sam, "ann", "501")
+    ann.send(Server.my_hours.reserve(hours_on(2, 9, 10)))
+    book(sam, n1, 2, 9, 0)
+    expect edit_home(sam, corner_501, Apartment { ..corner_501, strips: [n1] }) fails _
+    expect sent_to(ann) is none
+  })
+}
+
+test "a dismissal doesn't hide a later change that has the same time" with scenarios {
+  play(() => {
+    sam = set_up_tower()
+    ann = moved_in(sam, "ann", "501")
+    edit_home(sam, corner_501, north_501)
+    seen = sent_to(ann)
+    move_clock(-30s)  // The store's clock stands still until it has caught up.
+    edit_home(sam, north_501, Apartment { ..north_501, floor: 7 })
+    expect sent_to(ann)?.at == seen?.at
+    expect dismiss(ann, seen) fails e and e.code == "changed_elsewhere"
+  })
+}
+
+test "of a dismissal and a change that arrive together, the change is still told" with scenarios {
+  play(() => {
+    sam = set_up_tower()
+    ann = moved_in(sam, "ann", "501")
+    edit_home(sam, corner_501, north_501)
+    dismissing = Server.my_home.dismiss_home_edit(Seen.of(sent_to(ann) else never))
+    change = Edit.of(north_501, Apartment { ..north_501, floor: 7 })
+    (editing, first) = (Server.apartments.update(apartment_id(sam, "501"), change), each(0, 1))
+    simulate(only: [], () => {
+      replies = tasks.map_index(2, i => {
+        if i == first { ann.post_call(dismissing) } else { sam.post_call(editing) }
+      })
+
+      unseen = if replies[first].status() == 200 { north_501 } else { corner_501 }
+      expect replies[1 - first].status() == 200 and sent_to(ann)?.strips == unseen.strips
+    })
   })
 }

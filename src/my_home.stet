@@ -9,7 +9,7 @@ import ../share/descent { Descent, Outcome }
 import ../share/tower { Strip, Tower }
 import ./access
 import ./privacy
-import ./state { MoveOut, State }
+import ./state { HomeEdit, MoveOut, State }
 
 // When the cradle is, or was going to be, at one of the home's windows.
 pub data Visit { strip: Strip, span: Span }
@@ -21,6 +21,7 @@ pub data Cleaning { strip: Strip, day: Date? }
 pub data Home {
   tower: Tower,
   apartment: Apartment,
+  edit_notice: HomeEdit?,
   visits: List<Visit>,
   changes: List<Change>,
   last_cleanings: List<Cleaning>,
@@ -34,18 +35,22 @@ export query standing(user: User, db: State, now: Now) -> Standing {
   claim succeeds
     and (result is :resident(_)) == (own_home is not none and not access.is_supervisor(user))
   claim if succeeds and result is :resident(shown) {
-    shown.apartment == own_home and are_the_visits(shown.visits, db, shown.apartment)
+    shown.apartment == own_home
+      and shown.edit_notice == db.home_edits.row(user.id)
+      and are_the_visits(shown.visits, db, shown.apartment)
   }
 
   if access.is_supervisor(user) { return :supervisor }
   resident = access.resident(db, user) else return :newcomer(access.own_request(db, user))
-  :resident(describe(db, resident.apartment, clock.date_of(clock.minute_of(now))))
+  :resident(describe(db, resident, clock.date_of(clock.minute_of(now))))
 }
 
-fn describe(db: State, home: Apartment, today: Date) -> Home {
+fn describe(db: State, resident: access.Resident, today: Date) -> Home {
+  home = resident.apartment
   Home {
     tower: db.tower else panic("a tower is set up before its apartments"),
     apartment: home,
+    edit_notice: access.own_home_edit(db, resident),
     visits: visits_to(db, home),
     changes: changes_since(db, home, today),
     last_cleanings: home.strips.map(strip => Cleaning {
@@ -116,6 +121,20 @@ fn visit_of(descent: Descent, home: Apartment) -> Visit {
   claim if descent.passes(home) { result.is_made_by(descent, home) }
 
   Visit { strip: descent.strip, span: descent.pass(home.floor) }
+}
+
+// allow(mass-assignment): what was seen is only compared.
+export mutation dismiss_home_edit(user: User, edit db: State, seen: Seen<HomeEdit>) {
+  // A later change is never dismissed unseen.
+  claim succeeds
+    == (privacy.home_of(old db, user.id) is not none
+      and ((old db).home_edits.row(user.id) is not some(saved) or saved == seen.value))
+  claim if succeeds { db.home_edits.row(user.id) is none }
+  claim identical(db, State { ..old db, home_edits: db.home_edits })
+
+  notice = access.own_home_edit(db, access.check_is_resident(db, user)) else return
+  seen.check_unchanged(notice)
+  db.home_edits.remove(user.id)
 }
 
 // ## Having been moved out

@@ -95,6 +95,7 @@ pub fn forget_home(edit db: State, person_id: Str) {
   db.requests.remove(person_id)
   apartment_id = db.residents.get(person_id) else return
   db.private_hours.remove((apartment_id, person_id))
+  db.home_edits.remove(person_id)
   db.residents.remove(person_id)
 }
 

@@ -463,10 +463,15 @@ proof fn others_keep_the_cradle(
 
 // ## Homes
 
-// So no home is altered as a side effect, out of sight of the claims in src/apartments.stet.
+// So no home is altered as a side effect, out of sight of the claims in src/apartments.stet. All
+// that goes with an edit is telling its residents.
 pub spec fn changes_homes_alone(before: State, after: State) -> Bool {
   (every id: Text { after.apartments.row(id) == before.apartments.row(id) })
-    or identical(after, State { ..before, apartments: after.apartments })
+    or identical(after, State {
+      ..before,
+      apartments: after.apartments,
+      home_edits: after.home_edits,
+    })
 }
 
 pub fn homes_fit(before: State, after: State) -> Bool {

@@ -6,6 +6,7 @@ import ../../share/wording
 import ../../src/my_home { Change, Home, Visit }
 import ../../src/my_hours
 import ./floor_plan { FloorPlan }
+import ./home_edit_notice { HomeEditNotice }
 import ./hours_form { HoursForm }
 import ./hours_list { HoursList }
 import ./tower_clock
@@ -20,6 +21,7 @@ pub view HomeScreen(home: Home) {
     <h1>"Apartment {home.apartment.number}"</h1>
     <p>"{home.tower.name}, floor {home.apartment.floor} · All times are Dubai's"</p>
   </hgroup>
+  if home.edit_notice is some(notice) { <HomeEditNotice notice={notice}/> }
   for i, change in home.changes key i { <ChangeNotice change={change}/> }
   <div class="two-columns">
     <Visits visits={@coming}/>
