@@ -40,6 +40,8 @@ export query standing(user: User, db: State, now: Now) -> Standing {
       and are_the_visits(shown.visits, db, shown.apartment)
   }
 
+  claim if succeeds and result is :resident(shown) { has_each_strip_once(shown.changes) }
+
   if access.is_supervisor(user) { return :supervisor }
   resident = access.resident(db, user) else return :newcomer(access.own_request(db, user))
   :resident(describe(db, resident, clock.date_of(clock.minute_of(now))))
@@ -93,6 +95,10 @@ fn visits_to(db: State, home: Apartment) -> List<Visit> {
 
   passing = db.booked.all().to_list().filter(row => row.1.passes(home))
   passing.map(row => visit_of(row.1, home)).sorted_by(visit => visit.span.start)
+}
+
+spec fn has_each_strip_once(changes: [Change]) -> Bool {
+  every strip: Strip { changes.count(change => change.visit.strip == strip) <= 1 }
 }
 
 // The visits that were planned for today or later, and then moved or called off. If one kept its

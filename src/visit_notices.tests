@@ -1,10 +1,24 @@
 // The notices of visits that were moved or called off, which mustn't bury the real time.
+import calls { Edit, Seen }
+import random
 import test_tabs { BrowserTab, css }
-import server/scenarios { becomes_true, move_clock }
+import server/scenarios { TestClient, becomes_true, move_clock }
+import ../share/apartment { Apartment }
+import ../share/clock
+import ../share/descent { Descent, Outcome }
+import ../share/tower { Strip, StripCounts, Tower }
+import ./apartments
+import ./descents
 import ./main { play }
+import ./my_home { Change, Visit }
+import ./people { id_of }
+import ./residents
+import ./server_clock
+import ./strips
 import ./samples {
   book_offer, call_off, changes_told_to, e1, move_rest, moved_in, n2, set_up_tower,
-  skip_to_wednesday, start_late,
+  skip_to_wednesday, start_late, apartment_id, corner_501, move_out, n1, save_tower,
+  set_up_landings, small_tower, unbroken, march,
 }
 
 fn shows_next_visit_on_a_phone(tab: BrowserTab) -> Bool {
@@ -46,4 +60,100 @@ test "each strip's notice is for its latest change whose day isn't over" with sc
     move_clock(59h)
     expect changes_told_to(ann) == [("Fri 5 Mar, 09:30–09:36", :moved)]
   })
+}
+
+test "however much a resident has to be told, a phone shows their next visit's time"
+    with scenarios, test_tabs {
+  set_time_limit(2m)
+  play(() => {
+    sam = set_up_tower()
+    strip_counts = StripCounts { north: 24, east: 24, south: 24, west: 24 }
+    tower = Tower { ..small_tower, name: "Wide Tower".repeat(6), strip_counts }
+    save_tower(sam, tower)
+    ann = moved_in(sam, "ann", "802")
+    move_out(sam, "ann", "802")
+    home_id = apartment_id(sam, "501")
+    sam.send(Server.residents.move_in(id_of(sam, "ann"), home_id))
+
+    wide = Apartment { ..corner_501, number: "Whole floor", strips: tower.strips()[..each(1, 96)] }
+    for change in [Edit.of(corner_501, wide), Edit.of(wide, Apartment { ..wide, floor: 6 })] {
+      :resident(home) = ann.send(Server.my_home.standing()) else never
+      if home.edit_notice is some(it) { ann.send(Server.my_home.dismiss_home_edit(Seen.of(it))) }
+      _ = sam.send(Server.apartments.update(home_id, change))
+    }
+
+    for strip in wide.strips {
+      plan = unbroken(tower, strip, clock.midnight(march(3)) + 9 * 60)
+      sam.send(Server.descents.book(plan))
+      call_off(sam, plan, "High wind ".repeat(12))
+    }
+
+    _ = book_offer(sam, n1, 4, 9, 0)
+    tab = ann.open_tab("/")
+    expect tab.count(css(".moved-out, .home-edit, .change")) == 2 + wide.strips.size
+    expect tab.is_visible("Thu 4 Mar, 09:24–09:30") and shows_next_visit_on_a_phone(tab)
+  })
+}
+
+// ## A slow model, which keeps 501's notices in a diary as each change is made
+
+fn visit_to_501(descent: Descent) -> Visit { Visit { strip: descent.strip, span: descent.pass(5) } }
+
+fn latest_for_each_strip(diary: [Change], now: Int) -> List<Change> {
+  current = diary.filter(it => clock.day_of(it.visit.span.start) >= clock.day_of(now))
+  [n2, e1].filter_map(strip => copy current.last_where(it => it.visit.strip == strip))
+}
+
+test "a resident has the notices that a slow model gives them" (seed: u64) with scenarios {
+  set_time_limit(2m)
+  play(() => {
+    var rng = random.new(seed), diary = List<Change>()
+    sam = set_up_landings()
+    ann = moved_in(sam, "ann", "501")
+    for _ in 0..25 {
+      move_clock([0m, 0m, 20m, 9h][rng.below(4)])
+      strip = [n2, n2, e1][rng.below(3)]
+      was = sam.send(Server.strips.details(strip)).booked
+      outcome = change_descent(edit rng, sam, strip, was)
+      descent = sam.send(Server.strips.details(strip)).booked
+      if was is some(it) and descent != was {
+        diary.push(Change { visit: visit_to_501(it), outcome })
+      }
+
+      if descent is some(it) { diary.retain(change => change.visit != visit_to_501(it)) }
+
+      now = clock.minute_of(sam.send(Server.server_clock.now()))
+      :resident(home) = ann.send(Server.my_home.standing()) else never
+      expect home.changes.sorted_by(it => Int(it.visit.strip.side))
+        == latest_for_each_strip(diary, now)
+      expect home.changes.is_sorted_by(it => it.visit.span.start)
+    }
+  })
+}
+
+// Returns what becomes of the booked plan, if the change is accepted. It draws from just a few
+// times, so that they often come round again.
+fn change_descent(
+  edit rng: random.Rng,
+  sam: TestClient,
+  strip: Strip,
+  booked: Descent?,
+) -> Outcome {
+  kept = if booked is none { 0 } else { rng.below(3) }
+  week = sam.send(Server.strips.week(strip, none, kept: kept))
+  offers = week.flat_map(day => day.slots.filter_map(slot => copy slot.plan))
+  plan = offers.get([0, 1, 30, 60][rng.below(4)])
+  reply = match (booked, plan, rng.below(4)) {
+    (some(seen), _, 0) => {
+      call_off(sam, seen, "Wind")
+      return :called_off("Wind")
+    }
+    (some(seen), some(it), 1 | 2) =>
+      sam.post_call(Server.descents.move(Seen.of(seen), it, kept: kept))
+    (some(seen), _, _) => sam.post_call(Server.descents.start_late(Seen.of(seen), kept, 15))
+    (none, _, _) => sam.post_call(Server.descents.book(plan else never))
+  }
+
+  expect reply.status() is 200 | 400
+  :moved
 }
