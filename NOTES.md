@@ -70,4 +70,5 @@
 - An apartment can't be given other windows if a booked descent would newly pass those in its private hours, and can't be removed while anyone lives in it.
 - No two apartments have the same number, whatever its capitals or spaces. One can be repeated up the tower if its number starts with its floor, so that 504 gives 604 and 704. If any of those is taken, none is added.
 - Two apartments may share a strip on one floor, since a cradle can span a wall.
-- Residents are told on their page, and not by mail. They see that their visit was moved or called off until that visit's own day is over, unless it kept its time or is booked again for the same time. Then they only see what last became of it.
+- Residents are told on their page, and not by mail. They see that their visit was moved or called off until that visit's own day is over, unless it kept its time or is booked again for the same time. Then they only see what last became of it. Of those notices, each strip shows only the one for its latest change.
+- On a screen of 390 by 664, a resident's next visit's time shows without scrolling, however many notices they have. Those about their visits and their home's windows come below it.

@@ -194,10 +194,12 @@ fieldset[name=code] { display: contents }
 }
 
 /* A resident's next visits. */
+.news { display: flex; flex-direction: column; align-self: stretch; gap: .75rem }
+.news > .alert { margin: 0 }
 .visits {
   display: grid;
+  flex: 1;
   align-content: center;
-  align-self: stretch;
   gap: .375rem;
   padding: 2rem;
   border-radius: calc(var(--radius) * 2);

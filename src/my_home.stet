@@ -102,8 +102,11 @@ spec fn has_each_strip_once(changes: [Change]) -> Bool {
 }
 
 // The visits that were planned for today or later, and then moved or called off. If one kept its
-// time, or was booked again for the same time, only what last became of it counts.
+// time, or was booked again for the same time, only what last became of it counts. Of those that
+// are left, each strip has just the one that was changed last.
 fn changes_since(db: State, home: Apartment, today: Date) -> List<Change> {
+  claim has_each_strip_once(result)
+
   midnight = clock.midnight(today)
   rows = db.history.all().from(midnight).to_list().filter(row => row.1.descent.passes(home))
   oldest_first = rows
@@ -113,11 +116,15 @@ fn changes_since(db: State, home: Apartment, today: Date) -> List<Change> {
   planned = visits_to(db, home)
   var changes = List<Change>()
   for i, it in oldest_first {
+    invariant has_each_strip_once(changes)
+
     if it.outcome is :cleaned or it.visit.span.start < midnight { continue }
     was_booked_again =
       planned.has(it.visit) or oldest_first[i + 1..].any(later => later.visit == it.visit)
 
-    if not was_booked_again { changes.push(it) }
+    if was_booked_again { continue }
+    changes.retain(earlier => earlier.visit.strip != it.visit.strip)
+    changes.push(it)
   }
 
   changes.sorted_by(change => change.visit.span.start)

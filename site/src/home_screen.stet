@@ -21,10 +21,13 @@ pub view HomeScreen(home: Home) {
     <h1>"Apartment {home.apartment.number}"</h1>
     <p>"{home.tower.name}, floor {home.apartment.floor} · All times are Dubai's"</p>
   </hgroup>
-  if home.edit_notice is some(notice) { <HomeEditNotice notice={notice}/> }
-  for i, change in home.changes key i { <ChangeNotice change={change}/> }
   <div class="two-columns">
-    <Visits visits={@coming}/>
+    // The notices can fill a phone's screen, so the next visit's time comes first.
+    <div class="news">
+      <Visits visits={@coming}/>
+      if home.edit_notice is some(notice) { <HomeEditNotice notice={notice}/> }
+      for i, change in home.changes key i { <ChangeNotice change={change}/> }
+    </div>
     <Windows home={home}/>
   </div>
   if @reserved is some(hours) {
