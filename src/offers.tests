@@ -1,0 +1,41 @@
+// Moving a descent whole, about the time that it starts.
+import calls { Seen }
+import test_tabs { css }
+import server/scenarios { wait }
+import ./descents
+import ./main { play }
+import ./samples {
+  book_offer, booked, march, n2, offer, set_up_landings, set_up_tower, skip_to_wednesday, slot_at,
+}
+import ./strips
+
+const has_started = "That descent has started, so it can't be moved whole."
+
+test "no time is offered for moving a descent whole once it has started, until it starts late"
+    with scenarios, test_tabs {
+  set_time_limit(2m)
+  play(() => {
+    has_landings = each(false, true)
+    sam = if has_landings { set_up_landings() } else { set_up_tower() }
+    plan = book_offer(sam, n2, 3, 9, 0)
+    skip_to_wednesday(8, 58)
+    (tab, at_eleven) = (sam.open_tab("/strips/N2"), offer(sam, n2, 3, 11, 0))
+    tab.click("Move")
+    tab.click("11:00")
+    expect tab.is_enabled("Move to 11:00")
+
+    wait(3m)
+    expect tab.count(css(".slot")) == 0 and not tab.is_visible("Move to 11:00")
+    expect tab.is_visible(has_started)
+    expect sam.send(Server.strips.week(n2, none)).all(day => day.slots.all(it => it.plan is none))
+    expect sam.send(Server.descents.move(Seen.of(plan), at_eleven)) fails e
+      and e.message == has_started
+
+    tab.click(if has_landings { "Starting late, floor 10" } else { "Starting late" })
+    tab.type("Minutes late", "10")
+    tab.click("Start late")
+    expect tab.is_visible("Wed 3 Mar, 09:10–10:10")
+    tab.click("Move to 11:00")
+    expect tab.is_visible("Wed 3 Mar, 11:00–12:00") and booked(sam)[0].stages == at_eleven.stages
+  })
+}
