@@ -441,13 +441,13 @@ fn change_something(edit rng: random.Rng, sam: TestClient, ann: TestClient) {
   }
 
   current = sam.send(Server.strips.details(strip)).booked
-  kept = if current is none { 0 } else { 1 + rng.below(2) }
+  kept = if current is none { 0 } else { rng.below(3) }
   week = sam.send(Server.strips.week(strip, none, kept: kept))
   offers = week.flat_map(day => day.slots.filter_map(slot => copy slot.plan))
   plan = offers.get(rng.below(12)) else return
   match current {
     none => sam.send(Server.descents.book(plan))
-    some(it) if it == plan or rng.below(4) == 0 => call_off(sam, it, "Wind")
+    some(it) if rng.below(4) == 0 => call_off(sam, it, "Wind")
     some(it) => sam.send(Server.descents.move(Seen.of(it), plan, kept: kept))
   }
 }

@@ -1,13 +1,9 @@
-// Moving a descent whole, about the time that it starts.
-import calls { Seen }
 import test_tabs { css }
 import server/scenarios { wait }
-import ./descents
 import ./main { play }
 import ./samples {
   book_offer, booked, march, n2, offer, set_up_landings, set_up_tower, skip_to_wednesday, slot_at,
 }
-import ./strips
 
 const has_started = "That descent has started, so it can't be moved whole."
 
@@ -37,5 +33,16 @@ test "no time is offered for moving a descent whole once it has started, until i
     expect tab.is_visible("Wed 3 Mar, 09:10–10:10")
     tab.click("Move to 11:00")
     expect tab.is_visible("Wed 3 Mar, 11:00–12:00") and booked(sam)[0].stages == at_eleven.stages
+  })
+}
+
+test "the plan that's booked isn't offered as a move" with scenarios, test_tabs {
+  play(() => {
+    sam = set_up_tower()
+    _ = book_offer(sam, n2, 3, 9, 0)
+    tab = sam.open_tab("/strips/N2?from=2027-03-03")
+    tab.click("Move")
+    expect tab.is_disabled("09:00") and tab.is_enabled("08:45") and tab.is_enabled("09:15")
+    expect tab.is_visible("09:00: That's the plan that it has now.")
   })
 }
