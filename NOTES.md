@@ -14,7 +14,7 @@
 7. Only supervisors change the tower, its apartments, who lives in them, and the descents.
 8. Every apartment's windows are on the tower, and every resident's apartment exists.
 9. A resident is shown exactly when each booked descent will be outside their home, and no other visit or stage.
-10. A quarter hour is offered exactly when nothing is in its first stage's way and the rest can follow within a week. A plan that's offered can be booked, and exactly that plan is.
+10. A quarter hour is offered exactly when nothing is in its first stage's way, the rest can follow within a week, and any booked descent may be moved to that plan. A plan that's offered can be booked, and exactly that plan is.
 11. Nobody who lives in the tower can ask which times private hours rule out.
 12. No change to the tower gives a stage that's still to start a plan that the crew can't keep.
 13. A home is saved with exactly the floor and strips that the supervisor gave.
@@ -62,6 +62,7 @@
 - The schedule, its history, the strip's screen and the crew's sheet show every stage and stop, but never why it stops.
 - From 15 June to 15 September, no stage runs between 12:30 and 15:00, which is the UAE's midday break. A supervisor can turn that off. A descent only pauses at landings, so a stage that's too long for either side of the break gets no time all summer.
 - A strip has one booked descent at a time. It can be moved whole until it starts, called off at any time, and signed off as cleaned once its last stage has ended. That stage's day becomes the strip's last cleaning.
+- Once a descent has started, no time is offered for moving it whole, even one that's already chosen, and such a move is refused: "That descent has started, so it can't be moved whole." The plan that's booked is never offered as a move.
 - While it's booked, a descent can be moved from any stage after the first, even one that has started or ended. The earlier stages keep their times and their pace. The rest is planned as above, at the tower's current pace, from a future time that's no earlier than their end, and its 168 hours count from that time. The history keeps the old plan as moved.
 - Any booked stage that hasn't ended can start late, by 1 to 60 whole minutes, as often as needed. Earlier stages stay as they are. Each later one keeps its time, unless the one before would now end after that, and then starts the minute that one ends. Neither quarter hours nor the 168 hours apply. The history keeps the old plan as moved.
 - A late start is refused if the descent has changed since the supervisor saw it, or if a stage that it shifts isn't free, for the reason that a booking would be. A stage that keeps its time isn't judged again. Once a late first stage is in the future again, the descent can be moved whole.

@@ -94,6 +94,9 @@ pub fn Descent.last_stage(self) -> Stage { @stages[@stages.size - 1] }
 
 pub fn Descent.start(self) -> Minute { @stages[0].start }
 
+// Whether the stages after the first `kept` can be planned again.
+pub fn Descent.can_be_moved(self, kept: Int, now: Int) -> Bool { kept > 0 or now < @start() }
+
 // Once this time has come, it's the same in all of a descent's plans. A new descent of the strip
 // can only begin later, so it tells which plans in the history are this one's.
 pub fn Descent.began(self) -> Minute { @first_due else @start() }

@@ -12,6 +12,8 @@ pub type Obstacle =
   | cradle_busy
   | private_hours
   | unfinished
+  | started
+  | already_booked
 
 pub table Obstacle.explanation(self) -> Str {
   :passed                => "That time has passed."
@@ -23,6 +25,8 @@ pub table Obstacle.explanation(self) -> Str {
   :cradle_busy           => "The cradle is needed on another strip then."
   :private_hours         => "That descent would pass a home during its private hours."
   :unfinished            => "That descent couldn't be finished within a week."
+  :started               => "That descent has started, so it can't be moved whole."
+  :already_booked        => "That's the plan that it has now."
 }
 
 // A starting time, which is offered, with the plan that it gives, if nothing is in its way.

@@ -4,6 +4,7 @@ import server/backend { Now, Staff, Tx }
 import ../share/clock
 import ../share/clock { Minute }
 import ../share/descent { Delay, Descent, KeptCount, Outcome, Reason }
+import ../share/slot { Obstacle }
 import ./access
 import ./free_times { can_be_booked, can_start_late }
 import ./planner { Planner }
@@ -55,8 +56,8 @@ export mutation move(
   claim if succeeds { is_recorded(old db, db, seen.value, :moved) }
 
   current = still_booked(db, seen)
-  if kept == 0 and current.start() <= clock.minute_of(tx.now) {
-    fail calls.invalid("That descent has started, so it can only be called off.")
+  if not current.can_be_moved(kept, clock.minute_of(tx.now)) {
+    fail calls.invalid(Obstacle.started.explanation())
   }
 
   if offered.strip != current.strip or offered == current {

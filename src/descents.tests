@@ -197,7 +197,7 @@ test "a descent that's under way can't be moved or signed off" with scenarios {
     seen = Seen.of(descent_on(n1, 1, 14, 0))
     wait(119m)
     expect sam.send(Server.descents.move(seen, descent_on(n1, 2, 9, 0))) fails e
-      and e.message == "That descent has started, so it can only be called off."
+      and e.message == "That descent has started, so it can't be moved whole."
     expect sam.send(Server.descents.sign_off(seen)) fails e
       and e.message == "That descent hasn't ended yet."
 

@@ -333,11 +333,12 @@ test "the rest is moved to the future, after the earlier stages, which can't be 
     expect sam.send(Server.descents.move(Seen.of(plan), later, kept: 3)) fails e
       and e.message == "That descent has no stage 4."
 
+    thursday = offer(sam, n2, 4, 9, 0)
     skip_to_wednesday(9, 30)
     expect sam.send(Server.descents.move(Seen.of(plan), later, kept: 1)) fails e
       and e.message == "That time has passed."
-    expect sam.send(Server.descents.move(Seen.of(plan), offer(sam, n2, 4, 9, 0))) fails e
-      and e.message == "That descent has started, so it can only be called off."
+    expect sam.send(Server.descents.move(Seen.of(plan), thursday)) fails e
+      and e.message == "That descent has started, so it can't be moved whole."
     expect booked(sam) == [plan]
   })
 }

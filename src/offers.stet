@@ -4,6 +4,7 @@ import calls { Seen }
 import time { Date }
 import server/backend { Staff, Tx }
 import ../share/descent { KeptCount }
+import ../share/slot { Slot }
 import ../share/tower { Strip }
 import ./descents
 import ./rules
@@ -24,6 +25,7 @@ pub fn any_offer_is_accepted(
 
   week = strips.week(staff, db, tx.now, strip, from, kept: kept) catch _ { return }
   plan = week.get(day)?.slots.get(slot)?.plan else return
+  prove week[day].slots.has(Slot { start: week[day].slots[slot].start, obstacle: none, plan })
   match db.booked.get(strip.name()) {
     none => descents.book(staff, edit db, edit tx, plan)
     some(booked) => descents.move(staff, edit db, edit tx, Seen.of(booked), plan, kept: kept)

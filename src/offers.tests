@@ -1,5 +1,5 @@
 import test_tabs { css }
-import server/scenarios { wait }
+import server/scenarios { move_clock, wait }
 import ./main { play }
 import ./samples {
   book_offer, booked, march, n2, offer, set_up_landings, set_up_tower, skip_to_wednesday, slot_at,
@@ -20,7 +20,8 @@ test "no time is offered for moving a descent whole once it has started, until i
     tab.click("11:00")
     expect tab.is_enabled("Move to 11:00")
 
-    wait(3m)
+    move_clock(2m)
+    wait(1m)
     expect tab.count(css(".slot")) == 0 and not tab.is_visible("Move to 11:00")
     expect tab.is_visible(has_started)
     expect sam.send(Server.strips.week(n2, none)).all(day => day.slots.all(it => it.plan is none))
@@ -44,5 +45,26 @@ test "the plan that's booked isn't offered as a move" with scenarios, test_tabs 
     tab.click("Move")
     expect tab.is_disabled("09:00") and tab.is_enabled("08:45") and tab.is_enabled("09:15")
     expect tab.is_visible("09:00: That's the plan that it has now.")
+  })
+}
+
+test "a chosen time can still be taken if a late start has changed none of its stages"
+    with scenarios, test_tabs {
+  play(() => {
+    sam = set_up_landings()
+    plan = book_offer(sam, n2, 3, 9, 0)
+    skip_to_wednesday(8, 58)
+    (tab, at_eleven) = (sam.open_tab("/strips/N2"), offer(sam, n2, 3, 11, 0))
+    tab.click("Move")
+    tab.click("11:00")
+
+    // The start passes before the page has asked the time again.
+    tab.click("Starting late, floor 10")
+    tab.type("Minutes late", "10")
+    move_clock(3m)
+    tab.click("Start late")
+    expect booked(sam)[0].first_due == plan.start()
+    tab.click("Move to 11:00")
+    expect booked(sam)[0].stages == at_eleven.stages
   })
 }

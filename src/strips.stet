@@ -10,6 +10,7 @@ import ../share/slot { Slot }
 import ../share/tower { Strip, Tower }
 import ./access
 import ./free_times { is_the_plan }
+import ./planner { Planner }
 import ./rules
 import ./state { State }
 
@@ -114,7 +115,7 @@ export query week(
     result.size == 7 and every i, day in result { day.date.day_number() == first_day + i }
   }
 
-  // A quarter hour is offered exactly when it gives a plan, which can then be booked.
+  // A quarter hour is offered exactly when it gives a plan that any booked descent may become.
   claim if succeeds and rules.is_filed(db) {
     every day in result {
       every start: Minute, plan: Descent {
@@ -123,17 +124,44 @@ export query week(
             and clock.day_of(start) == day.date.day_number()
             and plan.strip == strip
             and is_the_plan(db, plan, chosen, clock.minute_of(now))
-            and plan.stages[chosen].start == start)
+            and plan.stages[chosen].start == start
+            and may_become(booked, plan, kept, clock.minute_of(now)))
       }
     }
   }
 
-  (minute, is_booked) = (clock.minute_of(now), db.booked.has(strip.name()))
-  planner = access.planner(db, staff, strip, minute, kept: if is_booked { kept } else { 0 })
+  (minute, current) = (clock.minute_of(now), db.booked.get(strip.name()))
+  planner = access.planner(db, staff, strip, minute, kept: if current is none { 0 } else { kept })
   today = clock.date_of(minute)
   first = max(from else today, today)
   last = first.plus_days(6) else fail calls.not_found("That's too far ahead.")
-  first.through(last).map(date => Day { date, slots: planner.slots_on(date) })
+  first.through(last).map(date => Day { date, slots: slots_on(planner, current, date) })
+}
+
+spec fn may_become(booked: Descent?, plan: Descent, kept: Int, now: Int) -> Bool {
+  booked is not some(descent) or (plan != descent and (kept > 0 or now < descent.start()))
+}
+
+// The planner only says which plans are free, and not whether the booked descent can take them.
+fn slots_on(planner: Planner, booked: Descent?, date: Date) -> List<Slot> {
+  claim every start: Minute, plan: Descent {
+    result.has(Slot { start, obstacle: none, plan })
+      == (start % 15 == 0
+        and clock.day_of(start) == date.day_number()
+        and planner.gives(start, plan)
+        and may_become(booked, plan, planner.kept.size, planner.now))
+  }
+
+  planner.slots_on(date).map(slot => {
+    (some(descent), some(plan)) = (booked, slot.plan) else return slot
+    if not descent.can_be_moved(planner.kept.size, planner.now) {
+      Slot { ..slot, obstacle: :started, plan: none }
+    } else if plan == descent {
+      Slot { ..slot, obstacle: :already_booked, plan: none }
+    } else {
+      slot
+    }
+  })
 }
 
 // For a cleaning that wasn't booked here, such as the last one before the app was used.

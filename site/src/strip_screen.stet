@@ -4,6 +4,7 @@ import time { Date }
 import widgets/toasts
 import ../../share/clock { Minute, Span }
 import ../../share/descent { Descent, KeptCount, Stage }
+import ../../share/slot { Obstacle }
 import ../../share/tower { Floor, Strip }
 import ../../share/wording
 import ../../src/descents
@@ -74,7 +75,9 @@ view BookedStrip(
       @start = none
     }
   />
-  if @is_moving and descent.stages.get(@kept) is some(replaced) {
+  if @is_moving and not descent.can_be_moved(@kept, tower_clock.now) {
+    <p class="alert warning" role="status">{Obstacle.started.explanation()}</p>
+  } else if @is_moving and descent.stages.get(@kept) is some(replaced) {
     <Planning
       strip={descent.strip}
       top={replaced.top}
@@ -138,7 +141,9 @@ view BookedCard(descent: Descent, moving_from: KeptCount?, on.choose: KeptCount?
         <button on.click={on.choose(none)}>"Keep this time"</button>
       } else {
         <button class="ghost" on.click={Window.print()}>"Print for the crew"</button>
-        if descent.start() > tower_clock.now { <button on.click={on.choose(0)}>"Move"</button> }
+        if descent.can_be_moved(0, tower_clock.now) {
+          <button on.click={on.choose(0)}>"Move"</button>
+        }
         <ClosingButtons descent={descent}/>
       }
     </div>
@@ -184,7 +189,7 @@ view Proposal(
 ) {
   // Later stages could shift by days just before the button is pressed, so they stay as shown.
   var shown = offered
-  live is_held = @shown is some(it) and it.stages.size > 1
+  live is_held = @shown is some(it) and it.stages.size > 1 and it.stages != offered?.stages
   live plan = if @is_held { @shown } else { offered }
   live stages = @plan?.stages else [first]
 
