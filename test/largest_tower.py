@@ -210,6 +210,19 @@ def change_tower(admin):
     admin.call("setup/save", change={"was": tower, "now": tower | {"minutes_to_move": 10}})
 
 
+def narrow_a_home(admin, resident):
+    """The resident of a whole floor loses one of its 96 strips."""
+    whole = resident.call("my_home/standing")["resident"]["apartment"]
+    home = next(it for it in admin.call("apartments/list") if it["apartment"] == whole)
+    change = {"was": whole, "now": whole | {"strips": STRIPS[:-1]}}
+    admin.call("apartments/update", id=home["id"], change=change)
+    shown = resident.call("my_home/standing")["resident"]
+    assert shown["edit_notice"]["strips"] == STRIPS
+    assert [it["visit"]["strip"] for it in shown["changes"]] == ["N1"]
+    resident.call("my_home/dismiss_home_edit", seen=shown["edit_notice"])
+    assert resident.call("my_home/standing")["resident"].get("edit_notice") is None
+
+
 def move_someone_out(admin, first_resident):
     person = next(it for it in admin.call("people/list") if it["email"] == "0@example.com")
     admin.call("residents/move_out", person_id=person["id"], number=person["apartment"])
@@ -242,6 +255,7 @@ def run():
 
     assert admin.call("descents/clashing") == []
     change_tower(admin)
+    narrow_a_home(admin, crowd[0])
     move_someone_out(admin, residents[0])
 
     for route, seconds in slowest.items():
