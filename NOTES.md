@@ -1,8 +1,7 @@
 # Notes
 
 ## Open questions
-- **Should a late start be refused for private hours, or for another strip?** The ticket doesn't list those reasons. Here it's refused if a stage that it shifts would pass a home in its private hours (rule 1), or leave too little time to move the cradle to or from another descent (rule 5). The supervisor can then try other minutes, move the rest or call it off.
-- **What pace does a late stage take, if the tower's changed after it started?** The ticket doesn't say. Here it takes the tower's new pace (rule 6). If that's so much faster that the cradle would reach a floor earlier than planned, it's refused (rule 16).
+- **Should the plan that's booked be offered when it's being moved?** It was, and choosing it was always refused. The ticket says both that a time that's offered can be booked, and that moving the rest is unchanged. Here it isn't offered, for the whole descent or the rest of it (rule 10). Every move that was accepted still is.
 
 ## Rules that must always hold
 1. The cradle is never planned outside a home during its private hours, in any stage: nothing is accepted that newly puts it there. That goes for every strip that the home has windows on, so for both sides of a corner apartment.
@@ -65,7 +64,7 @@
 - Once a descent has started, no time is offered for moving it whole, even one that's already chosen, and such a move is refused: "That descent has started, so it can't be moved whole." The plan that's booked is never offered as a move.
 - While it's booked, a descent can be moved from any stage after the first, even one that has started or ended. The earlier stages keep their times and their pace. The rest is planned as above, at the tower's current pace, from a future time that's no earlier than their end, and its 168 hours count from that time. The history keeps the old plan as moved.
 - Any booked stage that hasn't ended can start late, by 1 to 60 whole minutes, as often as needed. Earlier stages stay as they are. Each later one keeps its time, unless the one before would now end after that, and then starts the minute that one ends. Neither quarter hours nor the 168 hours apply. The history keeps the old plan as moved.
-- A late start is refused if the descent has changed since the supervisor saw it, or if a stage that it shifts isn't free, for the reason that a booking would be. A stage that keeps its time isn't judged again. Once a late first stage is in the future again, the descent can be moved whole.
+- A late start is refused if the descent has changed since the supervisor saw it, or if a stage that it shifts isn't free, for the reason that a booking would be. A stage that shifts takes the tower's current pace. A stage that keeps its time isn't judged again. Once a late first stage is in the future again, the descent can be moved whole.
 - A change to the tower is refused whole if a booked stage that hasn't started, even of a descent that has, would then have another pace than the tower's, fall on a day off, outside working hours or in the midday break, or have too little time to move the cradle before or after it, judged as for a new booking. The refusal names every such strip, in the order of those stages. A stage that has started keeps its times. A change may leave or ease a misfit that's already saved, but not worsen it.
 - The number of floors and the landings can't change while any descent is booked.
 - An apartment can't be given other windows if a booked descent would newly pass those in its private hours, and can't be removed while anyone lives in it.

@@ -3,9 +3,17 @@
 A window cleaning planner for a tower in Dubai. It works out when the cradle passes each floor, and fits descents round residents' private hours.
 
 - **Supervisors** record the tower and its apartments, see which strips have waited longest, and book one of the starting times that disturb nobody. If the tower has landings, a descent goes down in stages, and stops at a landing until the next is free, and the times that give such a stop are marked. They can print a descent's times for the crew, say that a stage is starting late, move the descent or the rest of it, call it off or sign it off.
-- **Residents** see when the cradle will be at their own windows, and reserve private hours for one day or every week.
+- **Residents** see when the cradle will be at their own windows, and reserve private hours for one day or every week. They're told if their home's floor or strips change.
 
-NOTES.md has the rules, and the questions that are still open.
+NOTES.md has the rules, and any question that's still open.
+
+## Its limits
+
+- A late start is refused if it would pass a home in its private hours, or leave too little time to move the cradle to or from another strip. **A crew whose late start is refused must wait while the descent is moved or called off.** Once it has started, only the stages after the first can be moved.
+- A stage that starts late takes the tower's current pace. If that has changed, a visit can shift by more or less than the minutes that were entered.
+- A stage that has ended can't start late.
+- Calling off a descent tells even a home whose time has passed that day, since nobody knows how far the crew got.
+- Apartment numbers that only look alike, such as 501 and ٥٠١, are different apartments.
 
 ## Starting it
 
@@ -30,6 +38,7 @@ These hold for every change to the data, including any kind that's added later (
 - Only supervisors and admins change the tower, apartments, who lives in them, descents and cleanings.
 - Your private hours only change when you reserve or release some, or are moved out.
 - Whoever is moved out has a notice saved, with that apartment's number and the time. Only they can dismiss it, and only a later move out replaces it. The exception is an invitation that's withdrawn, which leaves no account to tell.
+- When a home's floor or strips change, everyone who lives there has a notice saved, with that time, and the floor and strips from before the first change that they haven't dismissed. Nobody else gets one, and a new number alone gives none. It only goes when they dismiss it or are moved out, and never stays after a move out.
 - An apartment is never altered as a side effect of another change.
 - Every apartment's windows are on the tower, and every resident's apartment exists.
 
@@ -37,13 +46,14 @@ These hold for a resident's calls:
 - New hours are accepted exactly when they aren't over, clash with no booked descent and are within the limit of 50. The main rule then protects them. Asking again for hours that you have changes nothing.
 - Reserving keeps all your other hours that aren't over, and releasing removes just the ones that you name. Hours count as over only when they cover no minute from the present on. Your list has all those that aren't, and no others.
 - You're sent one visit for each booked descent that passes your home, and no other, soonest first. Each has that descent's strip, and just the minutes that it's outside.
-- The notice of a move out that you're sent is your own, and dismissing it is refused exactly when it has been replaced.
+- You're sent at most one notice for each strip, of a visit that was moved or called off.
+- The notices of a move out and of a change to your home that you're sent are your own. Dismissing either is refused exactly when the one that's saved isn't the one that you saw.
 - Your home, your list of hours, reserving and releasing each give the same reply or refusal, whatever anyone else's private hours are (src/secrecy.stet).
 
 These hold for a supervisor's calls:
 - A home that's added, repeated up the tower or edited is saved with exactly the floor and strips that were given, and no other home changes. The list of apartments has each as it's saved. The tower is saved as it was given, too, and only if its landings are different floors from 2 to the top.
-- A strip's week offers a quarter hour exactly when its stage is free and each later one finds a time within the week. The plan that comes with it has each of those at the end of the one before if it's free then, and otherwise at the first quarter hour when it is.
-- Unless something has changed meanwhile, that plan can be booked, or the strip's descent moved to it if that's another plan. A whole descent can only be moved before its planned start, and the rest of one at any time. Exactly the plan that's sent is saved, or else it's refused.
+- A strip's week offers a quarter hour exactly when its stage is free and each later one finds a time within the week, unless that gives the plan that's booked, or would move the whole of a descent that has started. The plan that comes with it has each later stage at the end of the one before if it's free then, and otherwise at the first quarter hour when it is.
+- Unless the time or something else has changed meanwhile, every plan that's offered can be booked, or the strip's descent moved to it (src/offers.stet). A whole descent can only be moved before its planned start, and the rest of one at any time. Exactly the plan that's sent is saved, or else it's refused.
 - Moving the rest leaves the earlier stages as they were, and puts the old plan in the history as moved.
 - A late start is accepted exactly when the booked plan is the one that the supervisor saw, the stage hasn't ended, every stage that shifts is free, and no visit would be earlier.
 - The late stage starts later by just the minutes that were given, and earlier ones stay. Each later one keeps its time, or starts as the one before ends. A stage that shifts takes the tower's current pace, so if that has changed, a visit can move by more or less than those minutes.
@@ -79,13 +89,16 @@ The compiler also checks that saved hours are only read in three ways: for their
 - The first free time that's shown beside each strip, and the order of strips that tie. The planner is proved to find the earliest time, but not that the list shows it.
 - That the schedule, its history, the strip's screen and the crew's sheet are sent the descents as they're saved.
 - Recording a strip's last cleaning by hand.
-- Telling residents of a visit that was moved or called off, that those notices give away no other stage, and the order of their hours.
+- Telling residents of a visit that was moved or called off, that those notices give away no other stage, and the order of their hours. A slow model checks that each strip's notice is the one for its latest change.
+- That each change to a home makes its notice differ from the last, even at the same instant, so that a late dismissal can't hide it.
 - That when calls arrive together, they're answered as if one came first. The simulated races try a dozen or so orders each.
-- That no other route tells a neighbor about private hours or a move out, and that a supervisor can't also be a resident.
+- That no other route tells a neighbor about private hours, a move out or a change to a home, and that a supervisor can't also be a resident.
 - That an old clash doesn't stop an apartment from being added or edited.
 - That a newcomer's request is only answered as the supervisor saw it.
 - That the screens go by the server's clock. Until it first answers, they use the device's.
 - Speed. With nine landings, 10,000 reservations behind every strip and no free time, the list of strips takes under a second.
+- That Enter adds just the landings that were typed, and that the tower is saved with just those that its form shows. Both are tried with generated entries.
+- That a phone shows the next visit's time without scrolling, with up to 96 strips' notices.
 - Accounts, lost replies, crashes, and everything on the page.
 
 A search also sends generated calls to each route, looking for a panic or a broken rule. It can't follow a mailed code, so only scenes test choosing a password by a link.
