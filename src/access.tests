@@ -10,8 +10,8 @@ import ./main { play }
 import ./people { id_of, invited }
 import ./roles { Role }
 import ./samples {
-  apartment_id, book, corner_501, descent_on, e1, e2, every_week, flat_802, hours_on, march,
-  move_out, moved_in, n1, n2, s1, save_tower, set_up_tower, small_tower,
+  apartment_id, book, corner_501, descent_on, e1, e2, edit_home, every_week, flat_802, hours_on,
+  march, move_out, moved_in, n1, n2, s1, save_tower, set_up_tower, small_tower,
 }
 import ./apartments
 import ./residents
@@ -174,9 +174,8 @@ fn set_up_users(name: Str) -> Customer {
 
   // This leaves them a notice too.
   lower = Apartment { ..home, floor: 4 }
-  for change in [Edit.of(home, lower), Edit.of(lower, home)] {
-    _ = admin.send(Server.apartments.update(apartment_id(admin, name), change))
-  }
+  edit_home(admin, home, lower)
+  edit_home(admin, lower, home)
 
   resident.send(Server.my_hours.reserve(every_week([:tuesday], 14, 15)))
   resident.send(Server.my_hours.reserve(hours_on(5, 22, 7)))
@@ -209,8 +208,7 @@ fn add_rare_cases(admin: TestClient, name: Str) {
 
   empty = Apartment { number: "0{name}", floor: 1, strips: [s1] }
   _ = admin.send(Server.apartments.add(empty, none))
-  (id, higher) = (apartment_id(admin, empty.number), Apartment { ..empty, floor: 2 })
-  for change in [Edit.of(empty, higher), Edit.of(higher, empty)] {
-    _ = admin.send(Server.apartments.update(id, change))
-  }
+  higher = Apartment { ..empty, floor: 2 }
+  edit_home(admin, empty, higher)
+  edit_home(admin, higher, empty)
 }

@@ -4,8 +4,8 @@ import ../share/tower { Strip }
 import ./main { play }
 import ./my_hours
 import ./samples {
-  apartment_id, book, corner_501, e1, e2, flat_802, hours_on, moved_in, n1, n2, s1, save_tower,
-  set_up_tower, small_tower,
+  apartment_id, book, corner_501, e1, e2, edit_home, flat_802, hours_on, moved_in, n1, n2, s1,
+  save_tower, set_up_tower, small_tower,
 }
 
 fn numbers(sam: TestClient) -> List<Text> {
@@ -32,7 +32,7 @@ test "a home that's given three strips is listed with all three, and private on 
   play(() => {
     sam = set_up_tower()
     wider = Apartment { ..corner_501, strips: [n1, n2, e1] }
-    _ = sam.send(Server.apartments.update(apartment_id(sam, "501"), Edit.of(corner_501, wider)))
+    edit_home(sam, corner_501, wider)
     expect sam.send(Server.apartments.list()).map(it => copy it.apartment) == [wider, flat_802]
 
     moved_in(sam, "ann", "501").send(Server.my_hours.reserve(hours_on(3, 9, 11)))
@@ -77,7 +77,7 @@ test "an apartment isn't removed from a screen that's out of date" with scenario
   play(() => {
     sam = set_up_tower()
     (id, moved) = (apartment_id(sam, "501"), Apartment { ..corner_501, strips: [e1] })
-    _ = sam.send(Server.apartments.update(id, Edit.of(corner_501, moved)))
+    edit_home(sam, corner_501, moved)
     expect sam.send(Server.apartments.remove(id, Seen.of(corner_501))) fails e
       and e.code == "changed_elsewhere"
     sam.send(Server.apartments.remove(id, Seen.of(moved)))

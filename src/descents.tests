@@ -1,15 +1,13 @@
-import calls { Edit }
 import tasks
 import test_tabs { css }
 import server/scenarios { becomes_true, kill, start, wait }
 import ../share/apartment { Apartment }
 import ../share/tower { Strip, Tower }
 import ./account { joined }
-import ./apartments
 import ./main { play }
 import ./my_hours
 import ./samples {
-  apartment_id, book, corner_501, descent_on, e1, e2, every_week, hours_on, moved_in, n1, n2, s1,
+  book, corner_501, descent_on, e1, e2, edit_home, every_week, hours_on, moved_in, n1, n2, s1,
   save_tower, set_up_tower, small_tower, unbroken,
 }
 
@@ -151,8 +149,7 @@ test "a change to an apartment or the tower can't undermine a booked descent" wi
     sam = set_up_tower()
     moved_in(sam, "ann", "501").send(Server.my_hours.reserve(hours_on(2, 9, 10)))
     book(sam, n1, 2, 9, 0)
-    wider = Edit.of(corner_501, Apartment { ..corner_501, strips: [n1, n2, e1] })
-    expect sam.send(Server.apartments.update(apartment_id(sam, "501"), wider)) fails e
+    expect edit_home(sam, corner_501, Apartment { ..corner_501, strips: [n1, n2, e1] }) fails e
       and e.message.starts_with("The descent of N1 would then pass this home during its private")
     expect save_tower(sam, Tower { ..small_tower, floors: 11 }) fails e
       and e.message.starts_with("The descent of N1 wouldn't fit that tower.")

@@ -8,18 +8,13 @@ import ./apartments
 import ./main { play }
 import ./my_home
 import ./my_hours
-import ./people { id_of }
-import ./residents
 import ./samples {
-  apartment_id, book, corner_501, e1, hours_on, move_out, moved_in, n1, n2, set_up_tower,
+  apartment_id, book, corner_501, e1, edit_home, give_home, home_shown_to, hours_on, move_out,
+  moved_in, n1, n2, set_up_tower,
 }
 import ./state { HomeEdit }
 
 const north_501 = Apartment { ..corner_501, strips: [n2] }
-
-fn edit_home(sam: TestClient, was: Apartment, home: Apartment) {
-  _ = sam.send(Server.apartments.update(apartment_id(sam, was.number), Edit.of(was, home)))
-}
 
 fn notice_of(day: Str, windows: Str) -> Text {
   "Your home's floor or windows were changed on {day}. It had been {windows}. Your private hours cover only the windows that you have now."
@@ -49,10 +44,7 @@ test "everyone in a home that loses a strip is told, until they dismiss it"
   })
 }
 
-fn sent_to(resident: TestClient) -> HomeEdit? {
-  :resident(home) = resident.send(Server.my_home.standing()) else never
-  home.edit_notice
-}
+fn sent_to(resident: TestClient) -> HomeEdit? { copy home_shown_to(resident).edit_notice }
 
 fn dismiss(resident: TestClient, notice: HomeEdit?) {
   resident.send(Server.my_home.dismiss_home_edit(Seen.of(notice else never)))
@@ -93,7 +85,7 @@ test "the notice stays if the home is put back or renumbered, and goes with a mo
     expect sent_to(ann) == told and sent_to(moved_in(sam, "cy", "5A")) is none
 
     move_out(sam, "ann", "5A")
-    sam.send(Server.residents.move_in(id_of(sam, "ann"), apartment_id(sam, each("5A", "802"))))
+    give_home(sam, "ann", each("5A", "802"))
     expect sent_to(ann) is none
   })
 }

@@ -1,13 +1,11 @@
 // Landings, stages and stops on the supervisor's screens.
 import test_tabs { css, role }
 import server/scenarios { becomes_true, move_clock }
-import ../share/clock { Weekday, clock_time }
-import ../share/private_hours { PrivateHours }
 import ./descents
 import ./main { play }
 import ./my_hours
 import ./samples {
-  book_offer, call_off, every_week, hours_on, march, moved_in, n2, set_up_landings, set_up_tower,
+  book_offer, call_off, hours_on, moved_in, n2, reserve_a_week, set_up_landings, set_up_tower,
 }
 import ./setup
 
@@ -88,8 +86,7 @@ test "a plan that changes on the screen isn't booked unseen" with scenarios, tes
 test "the screen says which times couldn't be finished within a week" with scenarios, test_tabs {
   play(() => {
     sam = set_up_landings()
-    week = PrivateHours { ..every_week(Weekday.all, 0, 0), first_day: march(3), last_day: march(9) }
-    moved_in(sam, "ann", "501").send(Server.my_hours.reserve(week))
+    reserve_a_week(moved_in(sam, "ann", "501"))
     tab = sam.open_tab("/strips/N2?from=2027-03-03")
     expect tab.is_visible("08:00 to 08:15: That descent couldn't be finished within a week.")
     expect tab.is_disabled("08:15") and not tab.is_disabled("08:30")

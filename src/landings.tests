@@ -5,8 +5,8 @@ import tasks
 import time { Date }
 import server/scenarios { TestClient, kill, move_clock, start }
 import ../share/clock
-import ../share/clock { Weekday, clock_time }
-import ../share/descent { Descent, Outcome }
+import ../share/clock { clock_time }
+import ../share/descent { Descent }
 import ../share/private_hours { PrivateHours, spans_touching }
 import ../share/tower { Tower }
 import ./descents
@@ -14,9 +14,10 @@ import ./main { play }
 import ./my_home
 import ./my_hours
 import ./samples {
-  book_offer, booked, call_off, changes_told_to, e1, every_week, hours_on, landed_tower, march,
-  move_rest, moved_in, n1, n2, offer, reserve_on_wednesday, s1, save_tower, set_up_landings,
-  skip_to_wednesday, slot_at, small_tower, times_of, unbroken, visits_to,
+  book_offer, booked, call_off, e1, every_week, history, hours_on, landed_tower, march,
+  move_to_offer, moved_in, n1, n2, offer, reserve_a_week, reserve_on_wednesday, s1, save_tower,
+  set_up_landings, skip_to_wednesday, slot_at, small_tower, times_of, unbroken, visit_notices_to,
+  visits_to,
 }
 import ./server_clock
 import ./setup
@@ -112,15 +113,6 @@ test "a descent can stop for the midday break, but a stage can't" with scenarios
 }
 
 const too_long = "That descent couldn't be finished within a week."
-
-fn reserve_a_week(resident: TestClient) {
-  always = every_week(Weekday.all, 0, 0)
-  resident.send(Server.my_hours.reserve(PrivateHours {
-    ..always,
-    first_day: march(3),
-    last_day: march(9),
-  }))
-}
 
 test "every stage has to start within 168 hours of the chosen time" with scenarios {
   play(() => {
@@ -241,12 +233,12 @@ test "a resident is told of a calling off until their own visit's day is over" w
     plan = book_offer(sam, n2, 5, 15, 30)
     move_clock(144h)
     call_off(sam, plan, "Wind")
-    expect changes_told_to(ann) == [("Mon 8 Mar, 08:12–08:18", :called_off("Wind"))]
-    expect changes_told_to(bo).is_empty()
+    expect visit_notices_to(ann) == [("Mon 8 Mar, 08:12–08:18", :called_off("Wind"))]
+    expect visit_notices_to(bo).is_empty()
     move_clock(34h + 59m)
-    expect changes_told_to(ann).size == 1
+    expect visit_notices_to(ann).size == 1
     move_clock(1m)
-    expect changes_told_to(ann).is_empty()
+    expect visit_notices_to(ann).is_empty()
   })
 }
 
@@ -256,9 +248,9 @@ test "a resident whose time stays the same isn't told that the descent was moved
     (ann, bo) = (moved_in(sam, "ann", "501"), moved_in(sam, "bo", "802"))
     reserve_on_wednesday(ann, (9, 0), (11, 0))
     plan = book_offer(sam, n2, 3, 9, 0)
-    sam.send(Server.descents.move(Seen.of(plan), offer(sam, n2, 3, 9, 15)))
-    expect changes_told_to(ann).is_empty()
-    expect changes_told_to(bo) == [("Wed 3 Mar, 09:12–09:18", :moved)]
+    _ = move_to_offer(sam, plan, 3, 9, 15)
+    expect visit_notices_to(ann).is_empty()
+    expect visit_notices_to(bo) == [("Wed 3 Mar, 09:12–09:18", :moved)]
   })
 }
 
@@ -270,16 +262,14 @@ test "the rest is moved from a stage that's under way, which is done again" with
     (ann, bo) = (moved_in(sam, "ann", "501"), moved_in(sam, "bo", "802"))
     first = book_offer(sam, n2, 3, 9, 0)
     skip_to_wednesday(9, 35)
-    second = move_rest(sam, first, 1, 4, 8, 0)
+    second = move_to_offer(sam, first, 4, 8, 0, kept: 1)
     expect times_of(second)
       == ["Wed 3 Mar, 09:00–09:18", "Thu 4 Mar, 08:00–08:24", "Thu 4 Mar, 08:24–08:42"]
     expect visits_to(ann) == ["Thu 4 Mar, 08:12–08:18"]
-    expect changes_told_to(ann) == [("Wed 3 Mar, 09:30–09:36", :moved)]
-    expect visits_to(bo) == ["Wed 3 Mar, 09:12–09:18"] and changes_told_to(bo).is_empty()
+    expect visit_notices_to(ann) == [("Wed 3 Mar, 09:30–09:36", :moved)]
+    expect visits_to(bo) == ["Wed 3 Mar, 09:12–09:18"] and visit_notices_to(bo).is_empty()
 
-    schedule = sam.send(Server.descents.schedule())
-    expect schedule.booked == [second]
-    expect schedule.past.map(it => (copy it.descent, copy it.outcome)) == [(first, :moved)]
+    expect booked(sam) == [second] and history(sam) == [(first, :moved)]
     expect slot_at(sam, s1, march(3), 10, 0).obstacle is some(:cradle_busy)
     expect slot_at(sam, s1, march(3), 10, 15).obstacle is none
   })
@@ -291,8 +281,8 @@ test "a descent needs no time to move from its own stages, but a new one of its 
     sam = set_up_landings()
     var plan = book_offer(sam, n2, 3, 9, 0)
     skip_to_wednesday(9, 35)
-    plan = move_rest(sam, plan, 1, 4, 8, 0)
-    plan = move_rest(sam, plan, 1, 3, 9, 45)
+    plan = move_to_offer(sam, plan, 4, 8, 0, kept: 1)
+    plan = move_to_offer(sam, plan, 3, 9, 45, kept: 1)
     save_tower(sam, Tower { ..landed_tower, minutes_to_move: 31 })
     call_off(sam, plan, "Wind")
     expect slot_at(sam, n2, march(3), 10, 0).obstacle is some(:cradle_busy)
@@ -307,7 +297,7 @@ test "the rest can be moved after it has ended, at the new pace, and has a week 
     first = book_offer(sam, n2, 3, 9, 0)
     skip_to_wednesday(10, 0)
     save_tower(sam, Tower { ..landed_tower, minutes_per_floor: 10 })
-    second = move_rest(sam, first, 2, 19, 8, 0)
+    second = move_to_offer(sam, first, 19, 8, 0, kept: 2)
     expect times_of(second)
       == ["Wed 3 Mar, 09:00–09:18", "Wed 3 Mar, 09:18–09:42", "Fri 19 Mar, 08:00–08:30"]
     expect sam.send(Server.descents.sign_off(Seen.of(second))) fails e
@@ -315,7 +305,7 @@ test "the rest can be moved after it has ended, at the new pace, and has a week 
 
     // Weeks after the descent began, its last stage is stopped, and the cradle has to move.
     move_clock(382h + 10m)
-    _ = move_rest(sam, second, 1, 22, 8, 0)
+    _ = move_to_offer(sam, second, 22, 8, 0, kept: 1)
     expect slot_at(sam, s1, march(19), 8, 30).obstacle is some(:cradle_busy)
     expect slot_at(sam, s1, march(19), 8, 45).obstacle is none
   })
@@ -366,9 +356,9 @@ test "a resident is told what last became of a visit that two plans shared" with
   play(() => {
     sam = set_up_landings()
     bo = moved_in(sam, "bo", "802")
-    late = move_rest(sam, book_offer(sam, n2, 3, 9, 0), 1, 5, 8, 0)
-    call_off(sam, move_rest(sam, late, 1, 4, 8, 0), "Wind")
-    expect changes_told_to(bo) == [("Wed 3 Mar, 09:12–09:18", :called_off("Wind"))]
+    late = move_to_offer(sam, book_offer(sam, n2, 3, 9, 0), 5, 8, 0, kept: 1)
+    call_off(sam, move_to_offer(sam, late, 4, 8, 0, kept: 1), "Wind")
+    expect visit_notices_to(bo) == [("Wed 3 Mar, 09:12–09:18", :called_off("Wind"))]
   })
 }
 
@@ -382,7 +372,7 @@ test "a resident is sent the same whether or not later stages stop or are moved"
     reserve_on_wednesday(ann, (9, 0), (11, 0))
     with_a_stop = book_offer(sam, n2, 3, 9, 0)
     expect bo.send(Server.my_home.standing()) == sent
-    _ = move_rest(sam, with_a_stop, 1, 4, 9, 0)
+    _ = move_to_offer(sam, with_a_stop, 4, 9, 0, kept: 1)
     expect bo.send(Server.my_home.standing()) == sent
   })
 }
@@ -395,7 +385,7 @@ test "an old clash in a stage that's kept doesn't stop the rest from being moved
     move_clock(72h)
     bo.send(Server.my_hours.reserve(every_week([:wednesday], 9, 11)))
     move_clock(-72h)
-    moved = move_rest(sam, plan, 1, 4, 8, 0)
+    moved = move_to_offer(sam, plan, 4, 8, 0, kept: 1)
     expect sam.send(Server.descents.clashing()) == [moved]
   })
 }

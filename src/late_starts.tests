@@ -3,22 +3,17 @@ import calls { Seen }
 import json
 import tasks
 import time { Date }
-import server/scenarios { TestClient, kill, move_clock, start }
-import ../share/clock { Weekday, clock_time }
-import ../share/descent { Descent, Outcome }
+import server/scenarios { kill, move_clock, start }
+import ../share/clock { clock_time }
 import ../share/private_hours { PrivateHours }
 import ../share/tower { Tower }
 import ./descents
 import ./main { play }
 import ./my_hours
 import ./samples {
-  book_offer, booked, call_off, changes_told_to, every_week, landed_tower, march, move_rest,
-  moved_in, n2, offer, reserve_on_wednesday, s1, save_tower, set_up_landings, set_up_tower,
-  skip_to_wednesday, slot_at, small_tower, start_late, times_of, visits_to,
-}
-
-fn history(sam: TestClient) -> List<(Descent, Outcome)> {
-  sam.send(Server.descents.schedule()).past.map(it => (copy it.descent, copy it.outcome))
+  book_offer, booked, call_off, every_week, history, landed_tower, march, move_to_offer, moved_in,
+  n2, offer, reserve_a_week, reserve_on_wednesday, s1, save_tower, set_up_landings, set_up_tower,
+  skip_to_wednesday, slot_at, small_tower, start_late, times_of, visit_notices_to, visits_to,
 }
 
 test "a first stage whose time has come starts late, and the residents are told" with scenarios {
@@ -32,8 +27,8 @@ test "a first stage whose time has come starts late, and the residents are told"
       == ["Wed 3 Mar, 09:10–09:28", "Wed 3 Mar, 09:28–09:52", "Wed 3 Mar, 09:52–10:10"]
     expect visits_to(bo) == ["Wed 3 Mar, 09:22–09:28"]
     expect visits_to(ann) == ["Wed 3 Mar, 09:40–09:46"]
-    expect changes_told_to(bo) == [("Wed 3 Mar, 09:12–09:18", :moved)]
-    expect changes_told_to(ann) == [("Wed 3 Mar, 09:30–09:36", :moved)]
+    expect visit_notices_to(bo) == [("Wed 3 Mar, 09:12–09:18", :moved)]
+    expect visit_notices_to(ann) == [("Wed 3 Mar, 09:30–09:36", :moved)]
     expect history(sam) == [(plan, :moved)]
   })
 }
@@ -80,14 +75,14 @@ test "a later stage starts late after a stop, but one that has ended can't" with
       and e.message == "That stage has ended, so it can't start late."
     expect times_of(start_late(sam, plan, 1, 20))
       == ["Wed 3 Mar, 09:00–09:18", "Wed 3 Mar, 09:38–10:02", "Wed 3 Mar, 10:02–10:20"]
-    expect visits_to(ann) == ["Wed 3 Mar, 09:50–09:56"] and changes_told_to(bo).is_empty()
+    expect visits_to(ann) == ["Wed 3 Mar, 09:50–09:56"] and visit_notices_to(bo).is_empty()
   })
 }
 
 test "a stop takes up what it can of a late start" with scenarios {
   play(() => {
     sam = set_up_landings()
-    plan = move_rest(sam, book_offer(sam, n2, 3, 9, 0), 1, 3, 9, 30)
+    plan = move_to_offer(sam, book_offer(sam, n2, 3, 9, 0), 3, 9, 30, kept: 1)
     expect times_of(start_late(sam, plan, 0, 20))
       == ["Wed 3 Mar, 09:20–09:38", "Wed 3 Mar, 09:38–10:02", "Wed 3 Mar, 10:02–10:20"]
   })
@@ -102,7 +97,7 @@ test "a late stage has to end in working hours, and those after the weekend stay
       and e.message == "That descent doesn't fit in the working day."
     expect times_of(start_late(sam, plan, 0, 12))
       == ["Fri 5 Mar, 15:42–16:00", "Mon 8 Mar, 08:00–08:24", "Mon 8 Mar, 08:24–08:42"]
-    expect visits_to(bo) == ["Fri 5 Mar, 15:54–16:00"] and changes_told_to(ann).is_empty()
+    expect visits_to(bo) == ["Fri 5 Mar, 15:54–16:00"] and visit_notices_to(ann).is_empty()
   })
 }
 
@@ -157,8 +152,7 @@ test "no stage is pushed into private hours, or too close to another strip's" wi
 test "a stage may start late beyond the 168 hours" with scenarios {
   play(() => {
     sam = set_up_landings()
-    week = PrivateHours { ..every_week(Weekday.all, 0, 0), first_day: march(3), last_day: march(9) }
-    moved_in(sam, "ann", "501").send(Server.my_hours.reserve(week))
+    reserve_a_week(moved_in(sam, "ann", "501"))
     expect times_of(start_late(sam, book_offer(sam, n2, 3, 8, 30), 1, 31))
       == ["Wed 3 Mar, 08:30–08:48", "Wed 10 Mar, 08:31–08:55", "Wed 10 Mar, 08:55–09:13"]
   })
@@ -174,10 +168,10 @@ test "the start that a descent missed never keeps it waiting, but does keep a ne
     move_clock(3m)
     plan = start_late(sam, plan, 0, 3)
     save_tower(sam, Tower { ..landed_tower, minutes_to_move: 45 })
-    plan = move_rest(sam, plan, 1, 3, 9, 30)
-    plan = move_rest(sam, plan, 0, 3, 9, 15)
+    plan = move_to_offer(sam, plan, 3, 9, 30, kept: 1)
+    plan = move_to_offer(sam, plan, 3, 9, 15)
     plan = start_late(sam, plan, 1, 1)
-    plan = move_rest(sam, plan, 0, 4, 9, 0)
+    plan = move_to_offer(sam, plan, 4, 9, 0)
     expect slot_at(sam, s1, march(3), 9, 45).obstacle is some(:cradle_busy)
 
     call_off(sam, plan, "Wind")
@@ -206,7 +200,7 @@ test "an old clash only stops a late start if its own stage shifts" with scenari
   play(() => {
     sam = set_up_landings()
     ann = moved_in(sam, "ann", "501")
-    plan = move_rest(sam, book_offer(sam, n2, 3, 9, 0), 1, 3, 9, 30)
+    plan = move_to_offer(sam, book_offer(sam, n2, 3, 9, 0), 3, 9, 30, kept: 1)
     move_clock(72h)
     ann.send(Server.my_hours.reserve(every_week([:wednesday], 9, 11)))
     move_clock(-72h)

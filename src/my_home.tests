@@ -1,13 +1,13 @@
 import calls { Seen }
 import test_tabs { css }
-import server/scenarios { TestClient, becomes_true, host, wait }
+import server/scenarios { becomes_true, host, wait }
 import ./apartments
 import ./descents
 import ./main { play }
 import ./my_hours
 import ./samples {
   book, descent_on, e1, every_week, hours_on, moved_in, n1, n2, save_tower, set_up_tower,
-  small_tower,
+  small_tower, visit_notices_to,
 }
 import ./strips { record_cleaning }
 
@@ -110,14 +110,8 @@ test "a visit that's called off and then booked again isn't said to be off" with
     book(sam, n2, 2, 9, 0)
     sam.send(Server.descents.call_off(Seen.of(descent_on(n2, 2, 9, 0)), "High wind"))
     book(sam, n2, 2, 9, 0)
-    :resident(home) = ann.send(Server.my_home.standing()) else never
-    expect home.visits.size == 1 and home.changes.is_empty()
+    expect samples.visits_to(ann).size == 1 and visit_notices_to(ann).is_empty()
   })
-}
-
-fn outcomes_told_to(resident: TestClient) -> List<Outcome> {
-  :resident(home) = resident.send(Server.my_home.standing()) else never
-  home.changes.map(change => copy change.outcome)
 }
 
 test "a resident is only told what last became of a visit that was booked twice" with scenarios {
@@ -129,12 +123,12 @@ test "a resident is only told what last became of a visit that was booked twice"
       sam.send(Server.descents.call_off(seen, reason))
     }
 
-    expect outcomes_told_to(ann) == [:called_off("Sand")]
+    expect visit_notices_to(ann) == [("Mon 1 Mar, 14:30–14:36", :called_off("Sand"))]
 
     book(sam, n2, 1, 14, 0)
     wait(2h)
     sam.send(Server.descents.sign_off(seen))
-    expect outcomes_told_to(ann).is_empty()
+    expect visit_notices_to(ann).is_empty()
   })
 }
 
@@ -145,7 +139,7 @@ test "a floor that was added since isn't told of a descent that was called off" 
     sam.send(Server.descents.call_off(Seen.of(descent_on(n2, 2, 9, 0)), "Wrong height"))
     save_tower(sam, Tower { ..small_tower, floors: 11 })
     _ = sam.send(Server.apartments.add(Apartment { number: "1101", floor: 11, strips: [n2] }, none))
-    expect outcomes_told_to(moved_in(sam, "ann", "1101")).is_empty()
+    expect visit_notices_to(moved_in(sam, "ann", "1101")).is_empty()
   })
 }
 

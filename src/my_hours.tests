@@ -6,9 +6,8 @@ import ../share/clock { Weekday, clock_time }
 import ./account { joined }
 import ./main { play }
 import ./people { id_of }
-import ./residents
 import ./samples {
-  apartment_id, book, e1, every_week, hours_on, march, move_out, moved_in, set_up_tower,
+  book, e1, every_week, give_home, hours_on, march, move_out, moved_in, set_up_tower,
 }
 
 test "hours are listed once, soonest first, until they're over or released" with scenarios {
@@ -79,7 +78,7 @@ test "hours last through a restart, and end when their resident moves out" with 
     expect ann.send(Server.my_hours.list()) == [hours_on(2, 9, 10)]
 
     move_out(sam, "ann", "501")
-    sam.send(Server.residents.move_in(id_of(sam, "ann"), apartment_id(sam, "501")))
+    give_home(sam, "ann", "501")
     expect ann.send(Server.my_hours.list()).is_empty()
   })
 }

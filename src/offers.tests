@@ -1,9 +1,7 @@
 import test_tabs { css }
 import server/scenarios { move_clock, wait }
 import ./main { play }
-import ./samples {
-  book_offer, booked, march, n2, offer, set_up_landings, set_up_tower, skip_to_wednesday, slot_at,
-}
+import ./samples { book_offer, booked, n2, offer, set_up_landings, set_up_tower, skip_to_wednesday }
 
 const has_started = "That descent has started, so it can't be moved whole."
 

@@ -1,12 +1,14 @@
-import calls { Edit }
 import test_tabs { BrowserTab, css }
-import server/scenarios { TestClient, becomes_true, kill, start, wait }
+import server/scenarios { becomes_true, kill, start, wait }
 import ../share/apartment { Apartment }
 import ./account { joined }
 import ./main { play }
 import ./people
 import ./people { id_of, invited }
-import ./samples { apartment_id, corner_501, flat_802, hours_on, move_out, moved_in, set_up_tower }
+import ./samples {
+  apartment_id, corner_501, edit_home, flat_802, give_home, hours_on, move_out, moved_in,
+  set_up_tower,
+}
 import ./apartments
 import ./my_home
 import ./my_hours
@@ -42,8 +44,8 @@ test "nobody moves themselves in, or is moved into two apartments" with scenario
 test "a supervisor can't also be a resident, whichever comes first" with scenarios {
   play(() => {
     sam = set_up_tower()
-    (_, (_, bo_id)) = (moved_in(sam, "ann", "501"), invited("bo", :supervisor))
-    expect sam.send(Server.residents.move_in(bo_id, apartment_id(sam, "802"))) fails e
+    _ = (moved_in(sam, "ann", "501"), invited("bo", :supervisor))
+    expect give_home(sam, "bo", "802") fails e
       and e.message.starts_with("A supervisor can't also be a resident")
     expect sam.send(Server.people.set_role(id_of(sam, "ann"), each(:supervisor, :admin))) fails e
       and e.message.starts_with("A supervisor can't also be a resident")
@@ -127,10 +129,7 @@ test "no answer is saved for a request that has changed since it was shown"
     match change {
       :corrected => ann.send(Server.residents.ask_to_move_in("501"))
       :declined => colleague.click("Decline ann@example.com")
-      :renumbered => {
-        renumbering = Edit.of(flat_802, Apartment { ..flat_802, number: "803" })
-        _ = sam.send(Server.apartments.update(apartment_id(sam, "802"), renumbering))
-      }
+      :renumbered => edit_home(sam, flat_802, Apartment { ..flat_802, number: "803" })
     }
 
     standing = ann.send(Server.my_home.standing())
@@ -151,10 +150,6 @@ fn notice_of(number: Str, day: Str) -> Text {
 }
 
 fn notices(tab: BrowserTab) -> List<Text> { tab.texts(css(".moved-out span")) }
-
-fn give_home(sam: TestClient, name: Str, number: Str) {
-  sam.send(Server.residents.move_in(id_of(sam, name), apartment_id(sam, number)))
-}
 
 test "whoever is moved out is told, until they dismiss it" with scenarios, test_tabs {
   play(() => {

@@ -5,7 +5,7 @@ import server/scenarios { TestClient, move_clock }
 import ../share/apartment { Apartment }
 import ../share/descent { Delay, Descent, KeptCount, Outcome, Reason, Stage }
 import ../share/clock
-import ../share/clock { Minute, Weekdays, clock_time }
+import ../share/clock { Minute, Weekday, Weekdays, clock_time }
 import ../share/private_hours { PrivateHours }
 import ../share/slot { Slot }
 import ../share/wording
@@ -13,7 +13,7 @@ import ../share/tower { Strip, StripCounts, Tower }
 import ./account { joined, signed_in }
 import ./apartments
 import ./descents
-import ./my_home
+import ./my_home { Home }
 import ./my_hours
 import ./people { id_of }
 import ./residents
@@ -100,14 +100,14 @@ pub fn book_offer(
   plan
 }
 
-// Moves the stages after the first `kept`, and returns the new plan.
-pub fn move_rest(
+// Moves the whole descent, or the stages after the first `kept`, and returns the new plan.
+pub fn move_to_offer(
   supervisor: TestClient,
   booked: Descent,
-  kept: KeptCount,
   day: Int,
   hour: Int,
   minute: Int,
+  kept: KeptCount = 0,
 ) -> Descent {
   plan = slot_at(supervisor, booked.strip, march(day), hour, minute, kept: kept).plan
     else panic("not offered")
@@ -162,11 +162,21 @@ pub fn apartment_id(supervisor: TestClient, number: Str) -> Text {
   copy (listed.first_where(it => it.apartment.number == number) else panic("not listed")).id
 }
 
-pub fn moved_in(supervisor: TestClient, name: Str, number: Str) -> TestClient {
-  resident = joined(name)
+pub fn edit_home(supervisor: TestClient, was: Apartment, home: Apartment) {
+  id = apartment_id(supervisor, was.number)
+  _ = supervisor.send(Server.apartments.update(id, Edit.of(was, home)))
+}
+
+// For someone who has an account already.
+pub fn give_home(supervisor: TestClient, name: Str, number: Str) {
   supervisor.send(
     Server.residents.move_in(id_of(supervisor, name), apartment_id(supervisor, number))
   )
+}
+
+pub fn moved_in(supervisor: TestClient, name: Str, number: Str) -> TestClient {
+  resident = joined(name)
+  give_home(supervisor, name, number)
   resident
 }
 
@@ -177,19 +187,32 @@ pub fn move_out(supervisor: TestClient, name: Str, number: Str) {
 
 pub fn booked(sam: TestClient) -> List<Descent> { sam.send(Server.descents.schedule()).booked }
 
-pub fn visits_to(resident: TestClient) -> List<Text> {
-  :resident(home) = resident.send(Server.my_home.standing()) else never
-  home.visits.map(visit => wording.day_and_times(visit.span))
+pub fn history(sam: TestClient) -> List<(Descent, Outcome)> {
+  sam.send(Server.descents.schedule()).past.map(it => (copy it.descent, copy it.outcome))
 }
 
-pub fn changes_told_to(resident: TestClient) -> List<(Text, Outcome)> {
-  :resident(home) = resident.send(Server.my_home.standing()) else never
-  home.changes.map(it => (wording.day_and_times(it.visit.span), copy it.outcome))
+pub fn home_shown_to(resident: TestClient) -> Home {
+  :resident(home) = resident.send(Server.my_home.standing()) else panic("not a resident")
+  home
+}
+
+pub fn visits_to(resident: TestClient) -> List<Text> {
+  home_shown_to(resident).visits.map(visit => wording.day_and_times(visit.span))
+}
+
+pub fn visit_notices_to(resident: TestClient) -> List<(Text, Outcome)> {
+  home_shown_to(resident).changes.map(it => (wording.day_and_times(it.visit.span), copy it.outcome))
 }
 
 pub fn reserve_on_wednesday(resident: TestClient, from: (Int, Int), to: (Int, Int)) {
   hours = PrivateHours.once(march(3), clock_time(from.0, from.1), clock_time(to.0, to.1))
   resident.send(Server.my_hours.reserve(hours))
+}
+
+// Every hour from Wednesday 3 March through Tuesday 9 March.
+pub fn reserve_a_week(resident: TestClient) {
+  week = PrivateHours { ..every_week(Weekday.all, 0, 0), first_day: march(3), last_day: march(9) }
+  resident.send(Server.my_hours.reserve(week))
 }
 
 // From the start of a scene until this time on Wednesday.

@@ -1,4 +1,4 @@
-import calls { Edit, Seen }
+import calls { Seen }
 import test_tabs { css }
 import server/scenarios { TestClient, becomes_true, host, move_clock, wait }
 import ../share/apartment { Apartment }
@@ -9,8 +9,8 @@ import ./descents
 import ./main { play }
 import ./my_hours
 import ./samples {
-  apartment_id, book, call_off, corner_501, descent_on, e1, e2, every_week, flat_802, hours_on,
-  march, moved_in, n1, n2, s1, set_up_tower,
+  book, call_off, corner_501, descent_on, e1, e2, edit_home, every_week, flat_802, hours_on, march,
+  moved_in, n1, n2, s1, set_up_tower,
 }
 import ./strips { record_cleaning }
 
@@ -92,8 +92,7 @@ test "an old clash stops nothing that doesn't make a new one" with scenarios {
     ann.send(Server.my_hours.reserve(every_week([:wednesday], 9, 11)))
     ann.send(Server.my_hours.reserve(hours_on(5, 9, 10)))
     ann.send(Server.my_hours.release(hours_on(5, 9, 10)))
-    renamed = Apartment { number: "5A", floor: 5, strips: [e1, e2] }
-    _ = sam.send(Server.apartments.update(apartment_id(sam, "501"), Edit.of(corner_501, renamed)))
+    edit_home(sam, corner_501, Apartment { number: "5A", floor: 5, strips: [e1, e2] })
     call_off(sam, descent_on(s1, 4, 9, 0), "Wind")
   })
 }
@@ -109,9 +108,8 @@ test "an old clash is no cover for a new one, and the refusal names the new one"
       (flat_802, Apartment { ..flat_802, strips: [e1] }, e1),
     )
 
-    expect sam.send(
-      Server.apartments.update(apartment_id(sam, home.number), Edit.of(home, edited))
-    ) fails e and e.message.starts_with("The descent of {strip} would then pass this home")
+    expect edit_home(sam, home, edited) fails e
+      and e.message.starts_with("The descent of {strip} would then pass this home")
     expect sam.send(
       Server.descents.move(Seen.of(descent_on(e1, 3, 9, 0)), descent_on(e1, 3, 10, 0))
     ) fails e and e.message == "That descent would pass a home during its private hours."

@@ -1,5 +1,5 @@
 // The notices of visits that were moved or called off, which mustn't bury the real time.
-import calls { Edit, Seen }
+import calls { Seen }
 import random
 import test_tabs { BrowserTab, css }
 import server/scenarios { TestClient, becomes_true, move_clock }
@@ -7,18 +7,15 @@ import ../share/apartment { Apartment }
 import ../share/clock
 import ../share/descent { Descent, Outcome }
 import ../share/tower { Strip, StripCounts, Tower }
-import ./apartments
 import ./descents
 import ./main { play }
 import ./my_home { Change, Visit }
-import ./people { id_of }
-import ./residents
 import ./server_clock
 import ./strips
 import ./samples {
-  book_offer, call_off, changes_told_to, e1, move_rest, moved_in, n2, set_up_tower,
-  skip_to_wednesday, start_late, apartment_id, corner_501, move_out, n1, save_tower,
-  set_up_landings, small_tower, unbroken, march,
+  book_offer, call_off, corner_501, e1, edit_home, give_home, home_shown_to, march, move_out,
+  move_to_offer, moved_in, n1, n2, save_tower, set_up_landings, set_up_tower, skip_to_wednesday,
+  small_tower, start_late, unbroken, visit_notices_to,
 }
 
 fn shows_next_visit_on_a_phone(tab: BrowserTab) -> Bool {
@@ -51,14 +48,14 @@ test "each strip's notice is for its latest change whose day isn't over" with sc
   play(() => {
     sam = set_up_tower()
     ann = moved_in(sam, "ann", "501")
-    wednesday = move_rest(sam, book_offer(sam, n2, 5, 9, 0), 0, 3, 9, 0)
-    _ = move_rest(sam, wednesday, 0, 3, 11, 0)
+    wednesday = move_to_offer(sam, book_offer(sam, n2, 5, 9, 0), 3, 9, 0)
+    _ = move_to_offer(sam, wednesday, 3, 11, 0)
     call_off(sam, book_offer(sam, e1, 2, 9, 0), "Wind")
-    expect changes_told_to(ann)
+    expect visit_notices_to(ann)
       == [("Tue 2 Mar, 09:30–09:36", :called_off("Wind")), ("Wed 3 Mar, 09:30–09:36", :moved)]
 
     move_clock(59h)
-    expect changes_told_to(ann) == [("Fri 5 Mar, 09:30–09:36", :moved)]
+    expect visit_notices_to(ann) == [("Fri 5 Mar, 09:30–09:36", :moved)]
   })
 }
 
@@ -72,15 +69,12 @@ test "however much a resident has to be told, a phone shows their next visit's t
     save_tower(sam, tower)
     ann = moved_in(sam, "ann", "802")
     move_out(sam, "ann", "802")
-    home_id = apartment_id(sam, "501")
-    sam.send(Server.residents.move_in(id_of(sam, "ann"), home_id))
+    give_home(sam, "ann", "501")
 
     wide = Apartment { ..corner_501, number: "Whole floor", strips: tower.strips()[..each(1, 96)] }
-    for change in [Edit.of(corner_501, wide), Edit.of(wide, Apartment { ..wide, floor: 6 })] {
-      :resident(home) = ann.send(Server.my_home.standing()) else never
-      if home.edit_notice is some(it) { ann.send(Server.my_home.dismiss_home_edit(Seen.of(it))) }
-      _ = sam.send(Server.apartments.update(home_id, change))
-    }
+    edit_home(sam, corner_501, wide)
+    ann.send(Server.my_home.dismiss_home_edit(Seen.of(home_shown_to(ann).edit_notice else never)))
+    edit_home(sam, wide, Apartment { ..wide, floor: 6 })
 
     for strip in wide.strips {
       plan = unbroken(tower, strip, clock.midnight(march(3)) + 9 * 60)
@@ -123,7 +117,7 @@ test "a resident has the notices that a slow model gives them" (seed: u64) with 
       if descent is some(it) { diary.retain(change => change.visit != visit_to_501(it)) }
 
       now = clock.minute_of(sam.send(Server.server_clock.now()))
-      :resident(home) = ann.send(Server.my_home.standing()) else never
+      home = home_shown_to(ann)
       expect home.changes.sorted_by(it => Int(it.visit.strip.side))
         == latest_for_each_strip(diary, now)
       expect home.changes.is_sorted_by(it => it.visit.span.start)
