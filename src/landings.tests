@@ -11,7 +11,6 @@ import ../share/private_hours { PrivateHours, spans_touching }
 import ../share/tower { Tower }
 import ./descents
 import ./main { play }
-import ./my_home
 import ./my_hours
 import ./samples {
   book_offer, booked, call_off, e1, every_week, history, hours_on, landed_tower, march,
@@ -224,36 +223,6 @@ test "a descent that's stopped for the weekend is still to be worked, until Mond
   })
 }
 
-// ## What residents are told
-
-test "a resident is told of a calling off until their own visit's day is over" with scenarios {
-  play(() => {
-    sam = set_up_landings()
-    (ann, bo) = (moved_in(sam, "ann", "501"), moved_in(sam, "bo", "802"))
-    plan = book_offer(sam, n2, 5, 15, 30)
-    move_clock(144h)
-    call_off(sam, plan, "Wind")
-    expect visit_notices_to(ann) == [("Mon 8 Mar, 08:12–08:18", :called_off("Wind"))]
-    expect visit_notices_to(bo).is_empty()
-    move_clock(34h + 59m)
-    expect visit_notices_to(ann).size == 1
-    move_clock(1m)
-    expect visit_notices_to(ann).is_empty()
-  })
-}
-
-test "a resident whose time stays the same isn't told that the descent was moved" with scenarios {
-  play(() => {
-    sam = set_up_landings()
-    (ann, bo) = (moved_in(sam, "ann", "501"), moved_in(sam, "bo", "802"))
-    reserve_on_wednesday(ann, (9, 0), (11, 0))
-    plan = book_offer(sam, n2, 3, 9, 0)
-    _ = move_to_offer(sam, plan, 3, 9, 15)
-    expect visit_notices_to(ann).is_empty()
-    expect visit_notices_to(bo) == [("Wed 3 Mar, 09:12–09:18", :moved)]
-  })
-}
-
 // ## Moving the rest
 
 test "the rest is moved from a stage that's under way, which is done again" with scenarios {
@@ -349,31 +318,6 @@ test "of two moves of the rest and a booking that want one hour, exactly one get
 
       expect replies.count(reply => reply.status() == 200) == 1
     })
-  })
-}
-
-test "a resident is told what last became of a visit that two plans shared" with scenarios {
-  play(() => {
-    sam = set_up_landings()
-    bo = moved_in(sam, "bo", "802")
-    late = move_to_offer(sam, book_offer(sam, n2, 3, 9, 0), 5, 8, 0, kept: 1)
-    call_off(sam, move_to_offer(sam, late, 4, 8, 0, kept: 1), "Wind")
-    expect visit_notices_to(bo) == [("Wed 3 Mar, 09:12–09:18", :called_off("Wind"))]
-  })
-}
-
-test "a resident is sent the same whether or not later stages stop or are moved" with scenarios {
-  play(() => {
-    sam = set_up_landings()
-    (ann, bo) = (moved_in(sam, "ann", "501"), moved_in(sam, "bo", "802"))
-    unbroken_plan = book_offer(sam, n2, 3, 9, 0)
-    sent = bo.send(Server.my_home.standing())
-    call_off(sam, unbroken_plan, "Wind")
-    reserve_on_wednesday(ann, (9, 0), (11, 0))
-    with_a_stop = book_offer(sam, n2, 3, 9, 0)
-    expect bo.send(Server.my_home.standing()) == sent
-    _ = move_to_offer(sam, with_a_stop, 4, 9, 0, kept: 1)
-    expect bo.send(Server.my_home.standing()) == sent
   })
 }
 

@@ -1,14 +1,8 @@
-import calls { Seen }
 import test_tabs { css }
 import server/scenarios { becomes_true, host, wait }
-import ./apartments
-import ./descents
 import ./main { play }
 import ./my_hours
-import ./samples {
-  book, descent_on, e1, every_week, hours_on, moved_in, n1, n2, save_tower, set_up_tower,
-  small_tower, visit_notices_to,
-}
+import ./samples { book, e1, every_week, hours_on, moved_in, n1, n2, set_up_tower }
 import ./strips { record_cleaning }
 
 test "a resident sees when the cradle passes their own floor, on each of their strips"
@@ -56,30 +50,6 @@ test "a visit still shows on a phone whose clock is fast" with scenarios, test_t
   })
 }
 
-test "a resident is told of a visit that's moved or called off, until its day is over"
-    with scenarios, test_tabs {
-  play(() => {
-    sam = set_up_tower()
-    ann = moved_in(sam, "ann", "501")
-    for (strip, day) in [(n2, 2), (e1, 3), (n1, 4)] { book(sam, strip, day, 9, 0) }
-    sam.send(Server.descents.move(Seen.of(descent_on(n2, 2, 9, 0)), descent_on(n2, 5, 9, 0)))
-    for (strip, day) in [(e1, 3), (n1, 4)] {
-      sam.send(Server.descents.call_off(Seen.of(descent_on(strip, day, 9, 0)), "High wind"))
-    }
-
-    wait(34h)
-    tab = ann.open_tab("/")
-    expect tab.texts(css(".change")) == [
-      "The visit to your north window (N2) on Tue 2 Mar, 09:30–09:36 was moved.",
-      "The visit to your east window (E1) on Wed 3 Mar, 09:30–09:36 was called off: High wind",
-    ]
-
-    tab.close()
-    wait(1h)
-    expect ann.open_tab("/").count(css(".change")) == 1
-  })
-}
-
 test "the week shows private hours and visits on their days, to scale" with scenarios, test_tabs {
   play(() => {
     sam = set_up_tower()
@@ -100,57 +70,5 @@ test "the week shows private hours and visits on their days, to scale" with scen
 
     night = tab.attribute(css(".bar", text: "Private: Tue 2 Mar, 21:00–00:00"), "style") else ""
     expect night.contains("left: 87.5%") and night.contains("width: 12.5%")
-  })
-}
-
-test "a visit that's called off and then booked again isn't said to be off" with scenarios {
-  play(() => {
-    sam = set_up_tower()
-    ann = moved_in(sam, "ann", "501")
-    book(sam, n2, 2, 9, 0)
-    sam.send(Server.descents.call_off(Seen.of(descent_on(n2, 2, 9, 0)), "High wind"))
-    book(sam, n2, 2, 9, 0)
-    expect samples.visits_to(ann).size == 1 and visit_notices_to(ann).is_empty()
-  })
-}
-
-test "a resident is only told what last became of a visit that was booked twice" with scenarios {
-  play(() => {
-    sam = set_up_tower()
-    (ann, seen) = (moved_in(sam, "ann", "501"), Seen.of(descent_on(n2, 1, 14, 0)))
-    for reason in ["Wind", "Sand"] {
-      book(sam, n2, 1, 14, 0)
-      sam.send(Server.descents.call_off(seen, reason))
-    }
-
-    expect visit_notices_to(ann) == [("Mon 1 Mar, 14:30–14:36", :called_off("Sand"))]
-
-    book(sam, n2, 1, 14, 0)
-    wait(2h)
-    sam.send(Server.descents.sign_off(seen))
-    expect visit_notices_to(ann).is_empty()
-  })
-}
-
-test "a floor that was added since isn't told of a descent that was called off" with scenarios {
-  play(() => {
-    sam = set_up_tower()
-    book(sam, n2, 2, 9, 0)
-    sam.send(Server.descents.call_off(Seen.of(descent_on(n2, 2, 9, 0)), "Wrong height"))
-    save_tower(sam, Tower { ..small_tower, floors: 11 })
-    _ = sam.send(Server.apartments.add(Apartment { number: "1101", floor: 11, strips: [n2] }, none))
-    expect visit_notices_to(moved_in(sam, "ann", "1101")).is_empty()
-  })
-}
-
-test "a visit that's signed off shows as a cleaning, and not as a change"
-    with scenarios, test_tabs {
-  play(() => {
-    sam = set_up_tower()
-    book(sam, e1, 1, 14, 0)
-    wait(3h)
-    sam.send(Server.descents.sign_off(Seen.of(descent_on(e1, 1, 14, 0))))
-    tab = moved_in(sam, "ann", "501").open_tab("/")
-    expect tab.is_visible("E1: Cleaned today") and tab.count(css(".change")) == 0
   })
 }

@@ -1,8 +1,8 @@
-// The notices of visits that were moved or called off, which mustn't bury the real time.
+// Being told that a visit was moved or called off.
 import calls { Seen }
 import random
 import test_tabs { BrowserTab, css }
-import server/scenarios { TestClient, becomes_true, move_clock }
+import server/scenarios { TestClient, becomes_true, move_clock, wait }
 import ../share/apartment { Apartment }
 import ../share/clock
 import ../share/descent { Descent, Outcome }
@@ -13,10 +13,143 @@ import ./my_home { Change, Visit }
 import ./server_clock
 import ./strips
 import ./samples {
-  book_offer, call_off, corner_501, e1, edit_home, give_home, home_shown_to, march, move_out,
-  move_to_offer, moved_in, n1, n2, save_tower, set_up_landings, set_up_tower, skip_to_wednesday,
-  small_tower, start_late, unbroken, visit_notices_to,
+  book, book_offer, call_off, corner_501, descent_on, e1, edit_home, give_home, home_shown_to,
+  march, move_out, move_to_offer, moved_in, n1, n2, reserve_on_wednesday, save_tower,
+  set_up_landings, set_up_tower, skip_to_wednesday, small_tower, start_late, unbroken,
+  visit_notices_to, visits_to,
 }
+import ./apartments
+
+test "a resident is told of a visit that's moved or called off, until its day is over"
+    with scenarios, test_tabs {
+  play(() => {
+    sam = set_up_tower()
+    ann = moved_in(sam, "ann", "501")
+    for (strip, day) in [(n2, 2), (e1, 3), (n1, 4)] { book(sam, strip, day, 9, 0) }
+    sam.send(Server.descents.move(Seen.of(descent_on(n2, 2, 9, 0)), descent_on(n2, 5, 9, 0)))
+    for (strip, day) in [(e1, 3), (n1, 4)] {
+      sam.send(Server.descents.call_off(Seen.of(descent_on(strip, day, 9, 0)), "High wind"))
+    }
+
+    wait(34h)
+    tab = ann.open_tab("/")
+    expect tab.texts(css(".change")) == [
+      "The visit to your north window (N2) on Tue 2 Mar, 09:30–09:36 was moved.",
+      "The visit to your east window (E1) on Wed 3 Mar, 09:30–09:36 was called off: High wind",
+    ]
+
+    tab.close()
+    wait(1h)
+    expect ann.open_tab("/").count(css(".change")) == 1
+  })
+}
+
+test "a resident is told of a calling off until their own visit's day is over" with scenarios {
+  play(() => {
+    sam = set_up_landings()
+    (ann, bo) = (moved_in(sam, "ann", "501"), moved_in(sam, "bo", "802"))
+    plan = book_offer(sam, n2, 5, 15, 30)
+    move_clock(144h)
+    call_off(sam, plan, "Wind")
+    expect visit_notices_to(ann) == [("Mon 8 Mar, 08:12–08:18", :called_off("Wind"))]
+    expect visit_notices_to(bo).is_empty()
+    move_clock(34h + 59m)
+    expect visit_notices_to(ann).size == 1
+    move_clock(1m)
+    expect visit_notices_to(ann).is_empty()
+  })
+}
+
+test "a resident whose time stays the same isn't told that the descent was moved" with scenarios {
+  play(() => {
+    sam = set_up_landings()
+    (ann, bo) = (moved_in(sam, "ann", "501"), moved_in(sam, "bo", "802"))
+    reserve_on_wednesday(ann, (9, 0), (11, 0))
+    plan = book_offer(sam, n2, 3, 9, 0)
+    _ = move_to_offer(sam, plan, 3, 9, 15)
+    expect visit_notices_to(ann).is_empty()
+    expect visit_notices_to(bo) == [("Wed 3 Mar, 09:12–09:18", :moved)]
+  })
+}
+
+test "a visit that's called off and then booked again isn't said to be off" with scenarios {
+  play(() => {
+    sam = set_up_tower()
+    ann = moved_in(sam, "ann", "501")
+    book(sam, n2, 2, 9, 0)
+    sam.send(Server.descents.call_off(Seen.of(descent_on(n2, 2, 9, 0)), "High wind"))
+    book(sam, n2, 2, 9, 0)
+    expect visits_to(ann).size == 1 and visit_notices_to(ann).is_empty()
+  })
+}
+
+test "a resident is only told what last became of a visit that was booked twice" with scenarios {
+  play(() => {
+    sam = set_up_tower()
+    (ann, seen) = (moved_in(sam, "ann", "501"), Seen.of(descent_on(n2, 1, 14, 0)))
+    for reason in ["Wind", "Sand"] {
+      book(sam, n2, 1, 14, 0)
+      sam.send(Server.descents.call_off(seen, reason))
+    }
+
+    expect visit_notices_to(ann) == [("Mon 1 Mar, 14:30–14:36", :called_off("Sand"))]
+
+    book(sam, n2, 1, 14, 0)
+    wait(2h)
+    sam.send(Server.descents.sign_off(seen))
+    expect visit_notices_to(ann).is_empty()
+  })
+}
+
+test "a resident is told what last became of a visit that two plans shared" with scenarios {
+  play(() => {
+    sam = set_up_landings()
+    bo = moved_in(sam, "bo", "802")
+    late = move_to_offer(sam, book_offer(sam, n2, 3, 9, 0), 5, 8, 0, kept: 1)
+    call_off(sam, move_to_offer(sam, late, 4, 8, 0, kept: 1), "Wind")
+    expect visit_notices_to(bo) == [("Wed 3 Mar, 09:12–09:18", :called_off("Wind"))]
+  })
+}
+
+test "a resident is sent the same whether or not later stages stop or are moved" with scenarios {
+  play(() => {
+    sam = set_up_landings()
+    (ann, bo) = (moved_in(sam, "ann", "501"), moved_in(sam, "bo", "802"))
+    unbroken_plan = book_offer(sam, n2, 3, 9, 0)
+    sent = bo.send(Server.my_home.standing())
+    call_off(sam, unbroken_plan, "Wind")
+    reserve_on_wednesday(ann, (9, 0), (11, 0))
+    with_a_stop = book_offer(sam, n2, 3, 9, 0)
+    expect bo.send(Server.my_home.standing()) == sent
+    _ = move_to_offer(sam, with_a_stop, 4, 9, 0, kept: 1)
+    expect bo.send(Server.my_home.standing()) == sent
+  })
+}
+
+test "a floor that was added since isn't told of a descent that was called off" with scenarios {
+  play(() => {
+    sam = set_up_tower()
+    book(sam, n2, 2, 9, 0)
+    sam.send(Server.descents.call_off(Seen.of(descent_on(n2, 2, 9, 0)), "Wrong height"))
+    save_tower(sam, Tower { ..small_tower, floors: 11 })
+    _ = sam.send(Server.apartments.add(Apartment { number: "1101", floor: 11, strips: [n2] }, none))
+    expect visit_notices_to(moved_in(sam, "ann", "1101")).is_empty()
+  })
+}
+
+test "a visit that's signed off shows as a cleaning, and gives no notice"
+    with scenarios, test_tabs {
+  play(() => {
+    sam = set_up_tower()
+    book(sam, e1, 1, 14, 0)
+    wait(3h)
+    sam.send(Server.descents.sign_off(Seen.of(descent_on(e1, 1, 14, 0))))
+    tab = moved_in(sam, "ann", "501").open_tab("/")
+    expect tab.is_visible("E1: Cleaned today") and tab.count(css(".change")) == 0
+  })
+}
+
+// ## Old times mustn't bury the real one
 
 fn shows_next_visit_on_a_phone(tab: BrowserTab) -> Bool {
   tab.resize(390, 664)
