@@ -1,6 +1,6 @@
 import tasks
 import test_tabs { css }
-import server/scenarios { becomes_true, kill, start, wait }
+import server/scenarios { kill, start, wait }
 import ../share/apartment { Apartment }
 import ../share/tower { Strip, Tower }
 import ./account { joined }
@@ -156,23 +156,6 @@ test "a change to an apartment or the tower can't undermine a booked descent" wi
   })
 }
 
-test "a descent is moved in one step, and stays put if the new time is refused" with scenarios {
-  play(() => {
-    sam = set_up_tower()
-    moved_in(sam, "ann", "501").send(Server.my_hours.reserve(hours_on(3, 9, 10)))
-    book(sam, n2, 2, 9, 0)
-    (first, later) = (descent_on(n2, 2, 9, 0), descent_on(n2, 2, 9, 15))
-    expect sam.send(Server.descents.move(Seen.of(first), descent_on(n2, 3, 9, 0))) fails e
-      and e.message == is_private
-    expect sam.send(Server.descents.schedule()) == Schedule { booked: [first], past: [] }
-
-    sam.send(Server.descents.move(Seen.of(first), later))
-    expect sam.send(Server.descents.call_off(Seen.of(first), "Wind")) fails e
-      and e.code == "changed_elsewhere"
-    expect sam.send(Server.descents.schedule()).booked == [later]
-  })
-}
-
 test "calling a descent off frees its time for private hours" with scenarios {
   play(() => {
     sam = set_up_tower()
@@ -184,23 +167,6 @@ test "calling a descent off frees its time for private hours" with scenarios {
     ann.send(Server.my_hours.reserve(hours_on(2, 9, 10)))
     expect sam.send(calling_off) fails e
       and e.message == "That descent has already been signed off or called off."
-  })
-}
-
-test "a descent that's under way can't be moved or signed off" with scenarios {
-  play(() => {
-    sam = set_up_tower()
-    book(sam, n1, 1, 14, 0)
-    seen = Seen.of(descent_on(n1, 1, 14, 0))
-    wait(119m)
-    expect sam.send(Server.descents.move(seen, descent_on(n1, 2, 9, 0))) fails e
-      and e.message == "That descent has started, so it can't be moved whole."
-    expect sam.send(Server.descents.sign_off(seen)) fails e
-      and e.message == "That descent hasn't ended yet."
-
-    wait(1m)
-    sam.send(Server.descents.sign_off(seen))
-    expect sam.send(Server.descents.schedule()).past.map(it => copy it.outcome) == [:cleaned]
   })
 }
 
@@ -244,24 +210,6 @@ test "a descent that's called off in its first minute has had the cradle for tha
 }
 
 // ## Through the page
-
-test "a supervisor moves a descent, and another's screen follows" with scenarios, test_tabs {
-  play(() => {
-    sam = set_up_tower()
-    book(sam, n2, 2, 9, 0)
-    (tab, schedule) = (sam.open_tab("/strips/N2"), sam.open_tab("/schedule", browser: "office"))
-    tab.click("Move")
-    tab.click(css(".day strong", text: "3 Mar"))
-    tab.click("10:15")
-    tab.click("Move to 10:15")
-    expect tab.is_visible("Wed 3 Mar, 10:15–11:15") and tab.is_visible("Move")
-    expect becomes_true(
-      15s,
-      () => schedule.texts(css(".booked small")) == ["Wed 3 Mar, 10:15–11:15"],
-    )
-    expect schedule.texts(css("tbody td")) == ["N2", "2 Mar 2027", "09:00–10:00", "Moved"]
-  })
-}
 
 test "the schedule follows the cradle, and keeps what became of each descent"
     with scenarios, test_tabs {

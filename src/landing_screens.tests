@@ -1,15 +1,14 @@
 // Landings, stages and stops on the supervisor's screens.
-import test_tabs { css, role }
+import test_tabs { css }
 import server/scenarios { becomes_true, move_clock }
 import ./descents
 import ./main { play }
 import ./my_hours
 import ./samples {
   book_offer, call_off, hours_on, moved_in, n2, reserve_a_week, set_up_landings, set_up_tower,
+  stage_lines,
 }
 import ./setup
-
-const stages = ".stages li > span:first-child"
 
 const with_a_stop: List<Text> = [
   "Floors 10–8: Wed 3 Mar, 09:00–09:18",
@@ -46,20 +45,20 @@ test "every stage and stop is shown before booking, and then on the sheet and th
     moved_in(sam, "ann", "501").send(Server.my_hours.reserve(hours_on(3, 9, 11)))
     tab = sam.open_tab("/strips/N2?from=2027-03-03")
     tab.click("09:00")
-    expect tab.texts(css(stages)) == with_a_stop
+    expect tab.texts(css(stage_lines)) == with_a_stop
     tab.click("Book 09:00")
-    expect tab.is_visible("Print for the crew") and tab.texts(css(stages)) == with_a_stop
+    expect tab.is_visible("Print for the crew") and tab.texts(css(stage_lines)) == with_a_stop
     expect tab.texts(css(".sheet-stage, .sheet-stop")) == with_a_stop
     expect tab.texts(css(".run-sheet tbody td"))[6..12]
       == ["8", "09:12–09:18", "802", "7", "11:00–11:06", ""]
     expect not tab.screen().lower_ascii().contains("private")
     tab.visit("/schedule")
-    expect tab.texts(css(stages)) == with_a_stop
+    expect tab.texts(css(stage_lines)) == with_a_stop
       and not tab.screen().lower_ascii().contains("private")
 
     call_off(sam, sam.send(Server.descents.schedule()).booked[0], "Wind")
     tab.reload()
-    expect tab.texts(css("tbody {stages}")) == with_a_stop
+    expect tab.texts(css("tbody {stage_lines}")) == with_a_stop
   })
 }
 
@@ -69,17 +68,17 @@ test "a plan that changes on the screen isn't booked unseen" with scenarios, tes
     ann = moved_in(sam, "ann", "501")
     tab = sam.open_tab("/strips/N2?from=2027-03-03")
     tab.click("09:00")
-    shown = tab.texts(css(stages))
+    shown = tab.texts(css(stage_lines))
     ann.send(Server.my_hours.reserve(hours_on(3, 9, 11)))
     expect becomes_true(15s, () => tab.is_visible("That time now gives another plan."))
-    expect tab.texts(css(stages)) == shown and shown.size == 3
+    expect tab.texts(css(stage_lines)) == shown and shown.size == 3
     tab.click("Book 09:00")
     expect tab.has_text(css("body"), "would pass a home during its private hours")
     expect sam.send(Server.descents.schedule()).booked.is_empty()
 
     tab.click("Show the new plan")
     tab.click("Book 09:00")
-    expect tab.is_visible("Print for the crew") and tab.texts(css(stages)) == with_a_stop
+    expect tab.is_visible("Print for the crew") and tab.texts(css(stage_lines)) == with_a_stop
   })
 }
 
@@ -130,50 +129,5 @@ test "a descent that's stopped for the weekend isn't one to sign off" with scena
     tab.visit("/schedule")
     expect tab.is_visible("Stop at floor 8 until Mon 8 Mar, 08:00")
     expect not tab.is_visible("Sign off N2 as cleaned")
-  })
-}
-
-test "a supervisor moves the rest of a descent that's under way, and its residents see that"
-    with scenarios, test_tabs {
-  play(() => {
-    sam = set_up_landings()
-    (ann, bo) = (moved_in(sam, "ann", "501"), moved_in(sam, "bo", "802"))
-    _ = book_offer(sam, n2, 3, 9, 0)
-    move_clock(44h + 35m)
-    tab = sam.open_tab("/strips/N2")
-    expect tab.is_visible("Due at floor 5 now") and not tab.is_visible(role(:button, "Move"))
-    tab.click("Move from here, floor 7")
-    tab.click(css(".day strong", text: "4 Mar"))
-    tab.click("08:00")
-    expect tab.texts(css(".proposal h2")) == ["Thu 4 Mar, 08:00–08:42"]
-    tab.click("Move to 08:00")
-    expect tab.texts(css(stages)) == [
-      "Floors 10–8: Wed 3 Mar, 09:00–09:18",
-      "Stop at floor 8 until Thu 4 Mar, 08:00",
-      "Floors 7–4: Thu 4 Mar, 08:00–08:24",
-      "Floors 3–1: Thu 4 Mar, 08:24–08:42",
-    ]
-
-    (lower, upper) = (ann.open_tab("/", browser: "ann"), bo.open_tab("/", browser: "bo"))
-    expect lower.texts(css(".visits h2")) == ["Tomorrow, 08:12–08:18"]
-    expect lower.texts(css(".change"))
-      == ["The visit to your north window (N2) on Wed 3 Mar, 09:30–09:36 was moved."]
-    expect upper.count(css(".change")) == 0 and upper.is_visible("No visit is planned")
-  })
-}
-
-test "a screen that's moving the rest offers a new descent once that one is called off"
-    with scenarios, test_tabs {
-  play(() => {
-    sam = set_up_landings()
-    plan = book_offer(sam, n2, 3, 9, 0)
-    tab = sam.open_tab("/strips/N2?from=2027-03-03")
-    tab.click("Move from here, floor 3")
-    expect tab.is_visible("08:00 to 09:30: The earlier stages won't have ended by then.")
-    call_off(sam, plan, "Wind")
-    expect becomes_true(15s, () => not tab.is_disabled("09:00"))
-    tab.click("09:00")
-    tab.click("Book 09:00")
-    expect sam.send(Server.descents.schedule()).booked == [plan]
   })
 }

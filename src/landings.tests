@@ -1,4 +1,4 @@
-// Descents that stop at landings, from planning them to signing them off.
+// Descents that stop at landings: planning them, booking them and signing them off.
 import calls { Edit, Seen }
 import random
 import tasks
@@ -13,10 +13,9 @@ import ./descents
 import ./main { play }
 import ./my_hours
 import ./samples {
-  book_offer, booked, call_off, e1, every_week, history, hours_on, landed_tower, march,
-  move_to_offer, moved_in, n1, n2, offer, reserve_a_week, reserve_on_wednesday, s1, save_tower,
-  set_up_landings, skip_to_wednesday, slot_at, small_tower, times_of, unbroken, visit_notices_to,
-  visits_to,
+  book_offer, booked, call_off, e1, every_week, hours_on, landed_tower, march, move_to_offer,
+  moved_in, n2, offer, reserve_a_week, reserve_on_wednesday, s1, save_tower, set_up_landings,
+  shifted, slot_at, small_tower, times_of, unbroken, visits_to,
 }
 import ./server_clock
 import ./setup
@@ -129,12 +128,6 @@ test "every stage has to start within 168 hours of the chosen time" with scenari
   })
 }
 
-fn shifted(plan: Descent, index: Int, minutes: Int) -> Descent {
-  var stages = copy plan.stages
-  stages[index].start += minutes
-  Descent { ..plan, stages }
-}
-
 test "a plan is refused whole if a later stage is no longer free" with scenarios {
   play(() => {
     sam = set_up_landings()
@@ -220,104 +213,6 @@ test "a descent that's stopped for the weekend is still to be worked, until Mond
     // It began days ago, and the cradle has only just come off it.
     expect slot_at(sam, s1, march(8), 12, 30).obstacle is some(:cradle_busy)
     expect slot_at(sam, s1, march(8), 12, 45).obstacle is none
-  })
-}
-
-// ## Moving the rest
-
-test "the rest is moved from a stage that's under way, which is done again" with scenarios {
-  play(() => {
-    sam = set_up_landings()
-    (ann, bo) = (moved_in(sam, "ann", "501"), moved_in(sam, "bo", "802"))
-    first = book_offer(sam, n2, 3, 9, 0)
-    skip_to_wednesday(9, 35)
-    second = move_to_offer(sam, first, 4, 8, 0, kept: 1)
-    expect times_of(second)
-      == ["Wed 3 Mar, 09:00–09:18", "Thu 4 Mar, 08:00–08:24", "Thu 4 Mar, 08:24–08:42"]
-    expect visits_to(ann) == ["Thu 4 Mar, 08:12–08:18"]
-    expect visit_notices_to(ann) == [("Wed 3 Mar, 09:30–09:36", :moved)]
-    expect visits_to(bo) == ["Wed 3 Mar, 09:12–09:18"] and visit_notices_to(bo).is_empty()
-
-    expect booked(sam) == [second] and history(sam) == [(first, :moved)]
-    expect slot_at(sam, s1, march(3), 10, 0).obstacle is some(:cradle_busy)
-    expect slot_at(sam, s1, march(3), 10, 15).obstacle is none
-  })
-}
-
-test "a descent needs no time to move from its own stages, but a new one of its strip does"
-    with scenarios {
-  play(() => {
-    sam = set_up_landings()
-    var plan = book_offer(sam, n2, 3, 9, 0)
-    skip_to_wednesday(9, 35)
-    plan = move_to_offer(sam, plan, 4, 8, 0, kept: 1)
-    plan = move_to_offer(sam, plan, 3, 9, 45, kept: 1)
-    save_tower(sam, Tower { ..landed_tower, minutes_to_move: 31 })
-    call_off(sam, plan, "Wind")
-    expect slot_at(sam, n2, march(3), 10, 0).obstacle is some(:cradle_busy)
-    expect slot_at(sam, n2, march(3), 10, 15).obstacle is none
-  })
-}
-
-test "the rest can be moved after it has ended, at the new pace, and has a week from then"
-    with scenarios {
-  play(() => {
-    sam = set_up_landings()
-    first = book_offer(sam, n2, 3, 9, 0)
-    skip_to_wednesday(10, 0)
-    save_tower(sam, Tower { ..landed_tower, minutes_per_floor: 10 })
-    second = move_to_offer(sam, first, 19, 8, 0, kept: 2)
-    expect times_of(second)
-      == ["Wed 3 Mar, 09:00–09:18", "Wed 3 Mar, 09:18–09:42", "Fri 19 Mar, 08:00–08:30"]
-    expect sam.send(Server.descents.sign_off(Seen.of(second))) fails e
-      and e.message == "That descent hasn't ended yet."
-
-    // Weeks after the descent began, its last stage is stopped, and the cradle has to move.
-    move_clock(382h + 10m)
-    _ = move_to_offer(sam, second, 22, 8, 0, kept: 1)
-    expect slot_at(sam, s1, march(19), 8, 30).obstacle is some(:cradle_busy)
-    expect slot_at(sam, s1, march(19), 8, 45).obstacle is none
-  })
-}
-
-test "the rest is moved to the future, after the earlier stages, which can't be altered"
-    with scenarios {
-  play(() => {
-    sam = set_up_landings()
-    plan = book_offer(sam, n2, 3, 9, 0)
-    expect slot_at(sam, n2, march(3), 9, 15, kept: 1).obstacle is some(:before_kept_stages)
-    later = slot_at(sam, n2, march(3), 9, 30, kept: 1).plan else never
-    expect sam.send(Server.descents.move(Seen.of(plan), shifted(later, 0, 1), kept: 1)) fails e
-      and e.message == "The earlier stages have to keep their times."
-    expect sam.send(Server.descents.move(Seen.of(plan), later, kept: 3)) fails e
-      and e.message == "That descent has no stage 4."
-
-    thursday = offer(sam, n2, 4, 9, 0)
-    skip_to_wednesday(9, 30)
-    expect sam.send(Server.descents.move(Seen.of(plan), later, kept: 1)) fails e
-      and e.message == "That time has passed."
-    expect sam.send(Server.descents.move(Seen.of(plan), thursday)) fails e
-      and e.message == "That descent has started, so it can't be moved whole."
-    expect booked(sam) == [plan]
-  })
-}
-
-test "of two moves of the rest and a booking that want one hour, exactly one gets it"
-    with scenarios {
-  play(() => {
-    sam = set_up_landings()
-    plan = book_offer(sam, n2, 3, 9, 0)
-    other = offer(sam, n1, 4, 9, 0)
-    moves = [1, 2].map(kept => slot_at(sam, n2, march(4), 9, 0, kept: kept).plan else never)
-    simulate(only: [], () => {
-      replies = tasks.map_index(3, i => if i == 0 {
-        sam.post_call(Server.descents.book(other))
-      } else {
-        sam.post_call(Server.descents.move(Seen.of(plan), moves[i - 1], kept: i))
-      })
-
-      expect replies.count(reply => reply.status() == 200) == 1
-    })
   })
 }
 

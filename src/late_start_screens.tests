@@ -3,11 +3,9 @@ import test_tabs { css }
 import server/scenarios { becomes_true }
 import ./main { play }
 import ./samples {
-  book_offer, booked, moved_in, n2, set_up_landings, set_up_tower, skip_to_wednesday, start_late,
-  times_of,
+  book_offer, booked, moved_in, n2, set_up_landings, set_up_tower, skip_to_wednesday, stage_lines,
+  start_late, times_of,
 }
-
-const stages = ".stages li > span:first-child"
 
 test "a supervisor starts a stage late, and the sheet, the schedule and a resident show it"
     with scenarios, test_tabs {
@@ -40,11 +38,13 @@ test "a supervisor starts a stage late, and the sheet, the schedule and a reside
       "Floors 3–1: Wed 3 Mar, 10:02–10:20",
     ]
 
-    expect tab.texts(css(stages)) == late and tab.texts(css(".sheet-stage, .sheet-stop")) == late
+    expect tab.texts(css(stage_lines)) == late
+      and tab.texts(css(".sheet-stage, .sheet-stop")) == late
     expect tab.texts(css(".run-sheet tbody td"))[15..18] == ["5", "09:50–09:56", "501"]
     tab.visit("/schedule")
-    expect tab.texts(css(".booked {stages}")) == late and not tab.screen().contains("Starting late")
-    expect tab.texts(css("tbody {stages}"))[1] == "Floors 7–4: Wed 3 Mar, 09:18–09:42"
+    expect tab.texts(css(".booked {stage_lines}")) == late
+      and not tab.screen().contains("Starting late")
+    expect tab.texts(css("tbody {stage_lines}"))[1] == "Floors 7–4: Wed 3 Mar, 09:18–09:42"
     expect tab.texts(css("tbody td:last-child")) == ["Moved"]
 
     home = ann.open_tab("/", browser: "ann")

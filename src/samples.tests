@@ -70,6 +70,13 @@ pub fn descent_on(strip: Strip, day: Int, hour: Int, minute: Int) -> Descent {
   unbroken(small_tower, strip, clock.at(march(day), clock_time(hour, minute)))
 }
 
+// The plan with one stage at another time.
+pub fn shifted(plan: Descent, index: Int, minutes: Int) -> Descent {
+  var stages = copy plan.stages
+  stages[index].start += minutes
+  Descent { ..plan, stages }
+}
+
 // What the strip's week has for this starting time.
 pub fn slot_at(
   supervisor: TestClient,
@@ -217,3 +224,6 @@ pub fn reserve_a_week(resident: TestClient) {
 
 // From the start of a scene until this time on Wednesday.
 pub fn skip_to_wednesday(hour: Int, minute: Int) { move_clock(35h + 1h * hour + 1m * minute) }
+
+// On a screen, each line in a list of stages and stops.
+pub const stage_lines = ".stages li > span:first-child"
