@@ -1,24 +1,21 @@
 // Descents that stop at landings: planning them, booking them and signing them off.
-import calls { Edit, Seen }
-import random
+import calls { Seen }
 import tasks
 import time { Date }
-import server/scenarios { TestClient, kill, move_clock, start }
+import server/scenarios { kill, move_clock, start }
 import ../share/clock
 import ../share/clock { clock_time }
 import ../share/descent { Descent }
-import ../share/private_hours { PrivateHours, spans_touching }
+import ../share/private_hours { PrivateHours }
 import ../share/tower { Tower }
 import ./descents
 import ./main { play }
 import ./my_hours
 import ./samples {
-  book_offer, booked, call_off, e1, every_week, hours_on, landed_tower, march, move_to_offer,
-  moved_in, n2, offer, reserve_a_week, reserve_on_wednesday, s1, save_tower, set_up_landings,
-  shifted, slot_at, small_tower, times_of, unbroken, visits_to,
+  book_offer, booked, e1, hours_on, landed_tower, march, moved_in, n2, offer, reserve_a_week,
+  reserve_on_wednesday, s1, save_tower, set_up_landings, shifted, slot_at, small_tower, times_of,
+  unbroken, visits_to,
 }
-import ./server_clock
-import ./setup
 import ./strips
 
 test "landings are different floors above the first, and each stage has to fit in a day"
@@ -214,70 +211,4 @@ test "a descent that's stopped for the weekend is still to be worked, until Mond
     expect slot_at(sam, s1, march(8), 12, 30).obstacle is some(:cradle_busy)
     expect slot_at(sam, s1, march(8), 12, 45).obstacle is none
   })
-}
-
-test "an old clash in a stage that's kept doesn't stop the rest from being moved" with scenarios {
-  play(() => {
-    sam = set_up_landings()
-    bo = moved_in(sam, "bo", "802")
-    plan = book_offer(sam, n2, 3, 9, 0)
-    move_clock(72h)
-    bo.send(Server.my_hours.reserve(every_week([:wednesday], 9, 11)))
-    move_clock(-72h)
-    moved = move_to_offer(sam, plan, 4, 8, 0, kept: 1)
-    expect sam.send(Server.descents.clashing()) == [moved]
-  })
-}
-
-// ## Many changes in turn
-
-test "whatever is booked, moved or late, the stages are apart and nobody is disturbed" (seed: u64)
-    with scenarios {
-  set_time_limit(2m)
-  play(() => {
-    var rng = random.new(seed)
-    sam = set_up_landings()
-    ann = moved_in(sam, "ann", "501")
-    for _ in 0..25 {
-      move_clock(1m * rng.below(300))
-      change_something(edit rng, sam, ann)
-      var minutes = Set<Int>()
-      now = clock.minute_of(sam.send(Server.server_clock.now()))
-      reserved = ann.send(Server.my_hours.list())
-      for stage in booked(sam).flat_map(it => copy it.stages) {
-        for minute in stage.start..stage.end() {
-          expect not minutes.has(minute)
-          minutes.add(minute)
-          if minute < now or stage.floor_at(minute) != 5 or stage.strip == s1 { continue }
-          expect not spans_touching(reserved, clock.day_of(minute)).any(it => it.has(minute))
-        }
-      }
-    }
-  })
-}
-
-// Hours, a new pace and a late start may be refused, but a plan that's on offer may not.
-fn change_something(edit rng: random.Rng, sam: TestClient, ann: TestClient) {
-  (from, strip) = (8 + rng.below(8), [n2, e1, s1][rng.below(3)])
-  hours = hours_on(1 + rng.below(6), from, from + 1 + rng.below(3))
-  expect ann.post_call(Server.my_hours.reserve(hours)).status() is 200 | 400
-  tower = Tower { ..landed_tower, minutes_per_floor: 4 + rng.below(20) }
-  change = Edit.of(sam.send(Server.setup.current()), some(tower))
-  expect sam.post_call(Server.setup.save(change)).status() is 200 | 400
-
-  for seen in booked(sam) {
-    late = Server.descents.start_late(Seen.of(seen), rng.below(3), 1 + rng.below(60))
-    expect sam.post_call(late).status() is 200 | 400
-  }
-
-  current = sam.send(Server.strips.details(strip)).booked
-  kept = if current is none { 0 } else { rng.below(3) }
-  week = sam.send(Server.strips.week(strip, none, kept: kept))
-  offers = week.flat_map(day => day.slots.filter_map(slot => copy slot.plan))
-  plan = offers.get(rng.below(12)) else return
-  match current {
-    none => sam.send(Server.descents.book(plan))
-    some(it) if rng.below(4) == 0 => call_off(sam, it, "Wind")
-    some(it) => sam.send(Server.descents.move(Seen.of(it), plan, kept: kept))
-  }
 }

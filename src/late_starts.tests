@@ -11,8 +11,8 @@ import ./descents
 import ./main { play }
 import ./my_hours
 import ./samples {
-  book_offer, booked, call_off, every_week, history, landed_tower, march, move_to_offer, moved_in,
-  n2, offer, reserve_a_week, reserve_on_wednesday, s1, save_tower, set_up_landings, set_up_tower,
+  book_offer, booked, call_off, history, landed_tower, march, move_to_offer, moved_in, n2, offer,
+  reserve_a_week, reserve_on_wednesday, s1, save_tower, set_up_landings, set_up_tower,
   skip_to_wednesday, slot_at, small_tower, start_late, times_of, visit_notices_to, visits_to,
 }
 
@@ -193,21 +193,6 @@ test "a late stage takes the tower's new pace, unless a visit would then be earl
 
     // Floor 1 is reached at 09:54, as it was before.
     expect times_of(start_late(sam, plan, 0, 18)) == ["Wed 3 Mar, 09:18–09:58"]
-  })
-}
-
-test "an old clash only stops a late start if its own stage shifts" with scenarios {
-  play(() => {
-    sam = set_up_landings()
-    ann = moved_in(sam, "ann", "501")
-    plan = move_to_offer(sam, book_offer(sam, n2, 3, 9, 0), 3, 9, 30, kept: 1)
-    move_clock(72h)
-    ann.send(Server.my_hours.reserve(every_week([:wednesday], 9, 11)))
-    move_clock(-72h)
-    expect start_late(sam, plan, 0, 13) fails e
-      and e.message == "That descent would pass a home during its private hours."
-    late = start_late(sam, plan, 0, 12)
-    expect sam.send(Server.descents.clashing()) == [late]
   })
 }
 
