@@ -9,8 +9,8 @@ import ./main { play }
 import ./my_home
 import ./my_hours
 import ./samples {
-  apartment_id, book, corner_501, e1, edit_home, give_home, home_shown_to, hours_on, move_out,
-  moved_in, n1, n2, set_up_tower,
+  apartment_id, book, book_offer, corner_501, e1, edit_home, give_home, home_shown_to, hours_on,
+  move_out, moved_in, n1, n2, set_up_landings, set_up_tower, visit_notices_to, visits_to,
 }
 import ./state { HomeEdit }
 
@@ -87,6 +87,36 @@ test "the notice stays if the home is put back or renumbered, and goes with a mo
     move_out(sam, "ann", "5A")
     give_home(sam, "ann", each("5A", "802"))
     expect sent_to(ann) is none
+  })
+}
+
+test "a new floor gives a new visit, and no notice that the old one was moved"
+    with scenarios, test_tabs {
+  play(() => {
+    sam = set_up_landings()
+    ann = moved_in(sam, "ann", "501")
+    _ = book_offer(sam, n2, 3, 9, 0)
+    edit_home(sam, corner_501, Apartment { ..corner_501, floor: 7 })
+    expect visits_to(ann) == ["Wed 3 Mar, 09:18–09:24"] and visit_notices_to(ann).is_empty()
+    expect notices(ann.open_tab("/")) == [notice_of("Mon 1 Mar", "floor 5 with N2 and E1")]
+  })
+}
+
+test "of this notice and one of a move out, dismissing either leaves the other"
+    with scenarios, test_tabs {
+  play(() => {
+    sam = set_up_landings()
+    ann = moved_in(sam, "ann", "802")
+    move_out(sam, "ann", "802")
+    give_home(sam, "ann", "501")
+    edit_home(sam, corner_501, north_501)
+    (dismissed, left) = each((".moved-out", ".home-edit"), (".home-edit", ".moved-out"))
+    tab = ann.open_tab("/")
+    expect tab.count(css(dismissed)) == 1 and tab.count(css(left)) == 1
+    tab.click(css("{dismissed} button"))
+    expect tab.count(css(dismissed)) == 0 and tab.count(css(left)) == 1
+    tab.reload()
+    expect tab.count(css(dismissed)) == 0 and tab.count(css(left)) == 1
   })
 }
 

@@ -1,12 +1,14 @@
 // Landings, stages and stops on the supervisor's screens.
 import test_tabs { css }
 import server/scenarios { becomes_true, move_clock }
+import ../share/apartment { Apartment }
+import ./apartments
 import ./descents
 import ./main { play }
 import ./my_hours
 import ./samples {
-  book_offer, call_off, hours_on, moved_in, n2, reserve_a_week, set_up_landings, set_up_tower,
-  stage_lines,
+  book_offer, call_off, e1, hours_on, moved_in, n2, offer, reserve_a_week, set_up_landings,
+  set_up_tower, stage_lines, times_of, visits_to,
 }
 import ./setup
 
@@ -59,6 +61,23 @@ test "every stage and stop is shown before booking, and then on the sheet and th
     call_off(sam, sam.send(Server.descents.schedule()).booked[0], "Wind")
     tab.reload()
     expect tab.texts(css("tbody {stage_lines}")) == with_a_stop
+  })
+}
+
+test "a descent stops for either of two homes that share a window, and the sheet has both"
+    with scenarios, test_tabs {
+  play(() => {
+    sam = set_up_landings()
+    _ = sam.send(Server.apartments.add(Apartment { number: "502", floor: 5, strips: [n2] }, none))
+    (ann, cy) = (moved_in(sam, "ann", "501"), moved_in(sam, "cy", "502"))
+    cy.send(Server.my_hours.reserve(hours_on(3, 9, 11)))
+    expect times_of(offer(sam, e1, 3, 9, 0))
+      == ["Wed 3 Mar, 09:00–09:18", "Wed 3 Mar, 09:18–09:42", "Wed 3 Mar, 09:42–10:00"]
+    _ = book_offer(sam, n2, 3, 9, 0)
+    for resident in [ann, cy] { expect visits_to(resident) == ["Wed 3 Mar, 11:12–11:18"] }
+    tab = sam.open_tab("/strips/N2")
+    expect tab.texts(css(stage_lines)) == with_a_stop
+    expect tab.texts(css(".run-sheet tbody td"))[15..18] == ["5", "11:12–11:18", "501, 502"]
   })
 }
 

@@ -44,6 +44,25 @@ test "Enter adds the floor that was typed, and not one that begins with it"
   })
 }
 
+test "Enter takes a leading zero and spare commas, but no word or other mark"
+    with scenarios, test_tabs {
+  play(() => {
+    sam = set_up_tower()
+    tab = sam.open_tab("/tower")
+    enter(tab, "08")
+    expect chips(tab) == [8]
+    for text in ["Floor 4", "4;6"] {
+      enter(tab, text)
+      expect chips(tab) == [8] and tab.texts(css(".field-error")) == [not_a_landing]
+    }
+
+    enter(tab, "4,,6,")
+    expect chips(tab) == [8, 4, 6]
+    tab.click("Save tower")
+    expect saved_landings(sam) == [4, 6, 8]
+  })
+}
+
 test "a landing can be chosen from the list, by a click or by the arrows"
     with scenarios, test_tabs {
   play(() => {

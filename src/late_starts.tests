@@ -196,6 +196,20 @@ test "a late stage takes the tower's new pace, unless a visit would then be earl
   })
 }
 
+test "only the stages that shift take a new pace, so the homes above them aren't told"
+    with scenarios {
+  play(() => {
+    sam = set_up_landings()
+    ann = moved_in(sam, "ann", "501")
+    plan = book_offer(sam, n2, 3, 9, 0)
+    skip_to_wednesday(9, 45)
+    save_tower(sam, Tower { ..landed_tower, minutes_per_floor: 10 })
+    expect times_of(start_late(sam, plan, 2, 5))
+      == ["Wed 3 Mar, 09:00–09:18", "Wed 3 Mar, 09:18–09:42", "Wed 3 Mar, 09:47–10:17"]
+    expect visit_notices_to(ann).is_empty()
+  })
+}
+
 // ## Races and crashes
 
 test "of two late starts, and hours and a booking in their way, only one side is accepted"

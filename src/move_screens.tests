@@ -5,8 +5,8 @@ import server/scenarios { becomes_true, move_clock, wait }
 import ./descents
 import ./main { play }
 import ./samples {
-  book, book_offer, booked, call_off, moved_in, n2, offer, set_up_landings, set_up_tower,
-  skip_to_wednesday, stage_lines,
+  book, book_offer, booked, call_off, move_to_offer, moved_in, n2, offer, set_up_landings,
+  set_up_tower, skip_to_wednesday, stage_lines, times_of,
 }
 import ./strips
 
@@ -120,6 +120,21 @@ test "a supervisor moves the rest of a descent that's under way, and its residen
     expect lower.texts(css(".change"))
       == ["The visit to your north window (N2) on Wed 3 Mar, 09:30–09:36 was moved."]
     expect upper.count(css(".change")) == 0 and upper.is_visible("No visit is planned")
+  })
+}
+
+test "the plan that's booked isn't offered as a move of the rest either" with scenarios, test_tabs {
+  play(() => {
+    sam = set_up_landings()
+    _ = move_to_offer(sam, book_offer(sam, n2, 3, 9, 0), 4, 8, 0, kept: 1)
+    tab = sam.open_tab("/strips/N2")
+    tab.click("Move from here, floor 7")
+    tab.click(css(".day strong", text: "4 Mar"))
+    expect tab.is_disabled("08:00") and tab.is_visible("08:00: That's the plan that it has now.")
+    tab.click("08:15")
+    tab.click("Move to 08:15")
+    expect booked(sam).flat_map(times_of)
+      == ["Wed 3 Mar, 09:00–09:18", "Thu 4 Mar, 08:15–08:39", "Thu 4 Mar, 08:39–08:57"]
   })
 }
 

@@ -46,6 +46,18 @@ test "a descent that's under way can't be moved whole, or signed off" with scena
   })
 }
 
+test "a move to the plan that's booked, or to another strip, is refused" with scenarios {
+  play(() => {
+    sam = set_up_tower()
+    plan = book_offer(sam, n2, 3, 9, 0)
+    moving = Server.descents.move(Seen.of(plan), each(plan, descent_on(n1, 4, 9, 0)))
+    expect sam.send(moving) fails e and e.message == "Choose another time for N2."
+    skip_to_wednesday(9, 0)
+    expect sam.send(moving) fails e
+      and e.message == "That descent has started, so it can't be moved whole."
+  })
+}
+
 // ## Moving the rest
 
 test "the rest is moved from a stage that's under way, which is done again" with scenarios {

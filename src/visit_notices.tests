@@ -60,6 +60,18 @@ test "a resident is told of a calling off until their own visit's day is over" w
   })
 }
 
+test "a calling off is told even to a home whose stage has ended" with scenarios, test_tabs {
+  play(() => {
+    sam = set_up_landings()
+    bo = moved_in(sam, "bo", "802")
+    plan = book_offer(sam, n2, 3, 9, 0)
+    skip_to_wednesday(9, 50)
+    call_off(sam, plan, "Wind")
+    expect bo.open_tab("/").texts(css(".change"))
+      == ["The visit to your north window (N2) on Wed 3 Mar, 09:12–09:18 was called off: Wind"]
+  })
+}
+
 test "a resident whose time stays the same isn't told that the descent was moved" with scenarios {
   play(() => {
     sam = set_up_landings()
