@@ -8,9 +8,10 @@ import ../share/descent { Outcome }
 import ../share/private_hours { PrivateHours }
 import ../share/slot { Obstacle, Slot }
 import ../share/tower { Floor, Strip }
-import ./planner { Planner, is_upset_by_change }
+import ./planner { Planner }
 import ./samples { e1, e2, n1, n2, s1, small_tower, unbroken }
 import ./state { Ended }
+import ./tower_change
 
 data Wish { home: Apartment, hours: PrivateHours }
 
@@ -75,7 +76,7 @@ test "a change to the tower upsets the descents that a slow model says, and no o
 
     was_wrong = misfits(world, stage)
     is_worse = misfits(World { ..world, tower }, stage).any(it => not was_wrong.has(it))
-    expect is_upset_by_change(saved(world), world.tower, tower, stage, stage.start, world.now)
+    expect tower_change.upsets(saved(world), world.tower, tower, stage, stage.start, world.now)
       == (stage.start > world.now and is_worse)
   }
 }

@@ -3,21 +3,20 @@
 import time { Date }
 import ../share/clock
 import ../share/clock { Minute, Span, minutes_per_day }
-import ../share/descent { Delay, Descent, KeptCount, Stage, stages_go_down_in_turn }
+import ../share/descent { Delay, Descent, KeptCount, Stage }
 import ../share/slot { Obstacle, Slot }
-import ../share/tower { Floor, Strip, Tower, names_differ }
-import ./free_times { has_the_cradle, is_in_working_time, is_working_minute, leave_time_to_move }
+import ../share/tower { Floor, Strip, Tower }
+import ./cradle
+import ./free_times { is_in_working_time, leave_time_to_move }
 import ./free_times
 import ./privacy
 import ./rules
-import ./state { Ended, State }
+import ./state { State }
+import ./working_day
 
 const minutes_between_offers = 15
 const longest_wait = 168 * 60  // from the chosen time until any later stage starts
 const furthest_ahead = 366 * minutes_per_day
-
-// The tallest tower at the slowest pace, and then the longest move.
-const longest_use_of_cradle = 200 * 60 + 240
 
 pub type Planner {
   pub readonly tower: Tower,
@@ -80,7 +79,7 @@ pub fn Planner.new(
     now,
     kept: kept_stages,
     first_due: booked?.first_due,
-    in_the_way: uses_of_cradle(db, tower, strip, began, now),
+    in_the_way: cradle.other_uses(db, tower, strip, began, now),
     reserved: privacy.Reserved(db, strip),
   }
 
@@ -136,119 +135,6 @@ fn first_stages(db: State, tower: Tower, strip: Strip, count: KeptCount) -> List
   }
 
   booked.stages[..count]
-}
-
-fn uses_of_cradle(
-  db: State,
-  tower: Tower,
-  strip: Strip,
-  began: Minute?,
-  now: Minute,
-) -> List<Span> {
-  claim every name: Text {
-    if db.booked.row(name) is some(other) and name != strip.name() {
-      every stage in other.stages { result.has(stage.span()) }
-    }
-  }
-
-  claim if rules.is_filed(db) {
-    every stage: Stage {
-      if stage.strip == strip and stage.start > now {
-        (every other in result { leave_time_to_move(tower, stage.span(), other) })
-          == has_the_cradle(db, tower, stage, began)
-      }
-    }
-  }
-
-  own_name = strip.name()
-  prove every other: Strip { (other.name() == own_name) == (other == strip) } by {
-    names_differ(other, strip)
-  }
-
-  spans_of(booked_apart_from(db, own_name)) + still_moving_from(db, tower, strip, began, now)
-}
-
-fn spans_of(descents: [Descent]) -> List<Span> {
-  claim every span: Span {
-    result.has(span) == any descent in descents {
-      any stage in descent.stages { stage.span() == span }
-    }
-  }
-
-  descents.flat_map(descent => descent.stages.map(stage => stage.span()))
-}
-
-// The strip's own descent is no obstacle, since a new one would replace it.
-fn booked_apart_from(db: State, own_name: Text) -> List<Descent> {
-  claim every other: Descent {
-    result.has(other) == any name: Text { name != own_name and db.booked.row(name) == other }
-  }
-
-  rows = db.booked.all().to_list()
-  prove every row in rows { db.booked.row(row.0) == row.1 }
-  rows.filter(row => row.0 != own_name).map(row => row.1)
-}
-
-// The rides that are over, but that the cradle may still be on its way from.
-fn still_moving_from(
-  db: State,
-  tower: Tower,
-  strip: Strip,
-  began: Minute?,
-  now: Minute,
-) -> List<Span> {
-  claim if rules.is_filed(db) {
-    every ride: Span {
-      result.has(ride)
-        == (ride.end + tower.minutes_to_move > now and any key: (Int, Text) {
-          db.history.row(key) is some(ended) and is_ride_of(ended, strip, began, ride)
-        })
-    }
-  }
-
-  rides = ended_since(db, now - longest_use_of_cradle).flat_map(it => rides_of(it, strip, began))
-  rides.filter(ride => ride.end + tower.minutes_to_move > now)
-}
-
-fn ended_since(db: State, earliest: Int) -> List<Ended> {
-  claim every ended in result {
-    any key: (Int, Text) { db.history.row(key) == ended }
-  }
-
-  claim every key: (Int, Text) {
-    if key.0 >= earliest and db.history.row(key) is some(ended) { result.has(ended) }
-  }
-
-  db.history.all().from(earliest).values()
-}
-
-spec fn is_ride_of(ended: Ended, strip: Strip, began: Minute?, ride: Span) -> Bool {
-  claim if result { ride.end <= ended.descent.last_stage().start + 200 * 60 } by {
-    stages_go_down_in_turn(ended.descent)
-  }
-
-  not free_times.is_earlier_plan(ended, strip, began)
-    and any stage in ended.descent.stages { free_times.time_on_the_ropes(ended, stage) == ride }
-}
-
-fn rides_of(ended: Ended, strip: Strip, began: Minute?) -> List<Span> {
-  claim every ride: Span { result.has(ride) == is_ride_of(ended, strip, began, ride) }
-
-  is_own = ended.descent.strip == strip and began == ended.descent.began()
-  if is_own and ended.outcome is :moved { return [] }
-  ended.descent.stages.filter_map(stage => ride_of(ended, stage))
-}
-
-// A stage that's called off or replaced once it has started has had the cradle through that minute.
-fn ride_of(ended: Ended, stage: Stage) -> Span? {
-  claim result == free_times.time_on_the_ropes(ended, stage)
-
-  planned = stage.span()
-  match ended.closed_at {
-    _ if ended.outcome is :cleaned => planned
-    some(stop) if stop >= planned.start => Span { ..planned, end: min(stop + 1, planned.end) }
-    else => none
-  }
 }
 
 // This and the next two are those of `free_times`, of the rows that the planner has gathered.
@@ -698,92 +584,11 @@ fn Planner.obstacle_given(self, private: privacy.ReservedDay, stage: Stage) -> O
 
   if stage.start <= @now { return :passed }
   if stage.start > @now + furthest_ahead { return :too_far_ahead }
-  if working_day_obstacle(@tower, stage) is some(obstacle) { return obstacle }
-  if @in_the_way.any(other => are_too_close(stage.span(), other, @tower.minutes_to_move)) {
+  if working_day.obstacle(@tower, stage) is some(obstacle) { return obstacle }
+  if @in_the_way.any(other => cradle.are_too_close(stage.span(), other, @tower.minutes_to_move)) {
     return :cradle_busy
   }
 
   if private.rules_out(stage) { return :private_hours }
   none
-}
-
-fn working_day_obstacle(tower: Tower, stage: Stage) -> Obstacle? {
-  claim (result is none) == is_in_working_time(tower, stage)
-
-  span = stage.span()
-  date = clock.date_of(span.start)
-  if not tower.workdays.has(clock.weekday_of(date.day_number())) { return :day_off }
-  if span.start < clock.at(date, tower.work_starts) or span.end > clock.at(date, tower.work_ends) {
-    prove not is_working_minute(tower, date, span.start)
-      or not is_working_minute(tower, date, span.end - 1)
-    return :outside_working_hours
-  }
-
-  if tower.keeps_midday_break and midday_break(date)?.overlaps(span) == true {
-    prove not is_working_minute(tower, date, max(span.start, clock.midnight(date) + 750))
-    return :midday_break
-  }
-
-  none
-}
-
-// The UAE bans work in the sun at these times.
-fn midday_break(date: Date) -> Span? {
-  day_of_year: (Int, Int) = (date.month, date.day)
-  if day_of_year < (6, 15) or day_of_year > (9, 15) { return none }
-  Span {
-    start: clock.at(date, clock.clock_time(12, 30)),
-    end: clock.at(date, clock.clock_time(15)),
-  }
-}
-
-fn are_too_close(a: Span, b: Span, minutes_to_move: Int) -> Bool {
-  a.start < b.end + minutes_to_move and b.start < a.end + minutes_to_move
-}
-
-// ## A change to the tower
-
-// Whether going from `was` to `tower` would give a booked stage a plan that the crew can't keep.
-// A limit only counts if it's been tightened, so that a misfit that's already saved stops nothing.
-// `began` is that of the stage's descent.
-pub fn is_upset_by_change(
-  db: State,
-  was: Tower,
-  tower: Tower,
-  stage: Stage,
-  began: Minute,
-  now: Minute,
-) -> Bool {
-  claim if rules.is_filed(db) {
-    if result {
-      stage.start > now and not free_times.can_be_kept(db, tower, stage, began)
-    } else {
-      stage.start <= now or free_times.still_fits(db, was, db, tower, stage, began)
-    }
-  }
-
-  if stage.start <= now { return false }
-  (span, pace, move) = (stage.span(), tower.minutes_per_floor, tower.minutes_to_move)
-  is_off_pace = pace != was.minutes_per_floor and pace != stage.minutes_per_floor
-  is_too_close = move > was.minutes_to_move
-    and uses_of_cradle(db, tower, stage.strip, began, now)
-      .any(other => are_too_close(span, other, move))
-
-  is_off_pace or is_too_close or loses_working_time(was, tower, stage)
-}
-
-fn loses_working_time(was: Tower, tower: Tower, stage: Stage) -> Bool {
-  claim if result { working_day_obstacle(tower, stage) is not none }
-  claim if working_day_obstacle(was, stage) is none {
-    result == (working_day_obstacle(tower, stage) is not none)
-  }
-
-  (span, date) = (stage.span(), clock.date_of(stage.start))
-  weekday = clock.weekday_of(date.day_number())
-  (opens, closes) = (clock.at(date, tower.work_starts), clock.at(date, tower.work_ends))
-  has_new_break = tower.keeps_midday_break and not was.keeps_midday_break
-  (was.workdays.has(weekday) and not tower.workdays.has(weekday))
-    or opens > max(span.start, clock.at(date, was.work_starts))
-    or closes < min(span.end, clock.at(date, was.work_ends))
-    or (has_new_break and midday_break(date)?.overlaps(span) == true)
 }

@@ -6,9 +6,9 @@ import ../share/clock { Minute }
 import ../share/tower { Tower }
 import ../share/wording
 import ./free_times
-import ./planner
 import ./rules
 import ./state { State }
+import ./tower_change
 
 export query current(_: Staff, db: State) -> Tower? { db.tower }
 
@@ -87,7 +87,7 @@ fn check_keeps_plans(db: State, tower: Tower, now: Minute) {
   was = db.tower else return
   upset = db.booked.all().values().filter_map(descent => {
     descent.stages.first_where(
-      stage => planner.is_upset_by_change(db, was, tower, stage, descent.began(), now)
+      stage => tower_change.upsets(db, was, tower, stage, descent.began(), now)
     )
   })
 
