@@ -7,7 +7,6 @@ import ../share/descent { Delay, Descent, KeptCount, Outcome, Reason }
 import ../share/slot { Obstacle }
 import ./access
 import ./free_times { can_be_booked, can_start_late }
-import ./planner { Planner }
 import ./privacy
 import ./rules
 import ./state { Ended, State }
@@ -216,7 +215,7 @@ fn place(staff: Staff, edit db: State, tx: Tx, offered: Descent, kept: KeptCount
   claim if succeeds { is_harmless(old db, offered, clock.minute_of(tx.now)) }
 
   planner = access.planner(db, staff, offered.strip, clock.minute_of(tx.now), kept: kept)
-  check_can_book(planner, offered)
+  planner.check_can_book(offered)
   db.booked.put(offered.strip.name(), offered)
 }
 
@@ -230,29 +229,6 @@ spec fn is_harmless(db: State, offered: Descent, now: Int) -> Bool {
         and rules.is_apart(db, name, stage)
         and not privacy.disturbs(db, stage, now))
   }
-}
-
-fn check_can_book(planner: Planner, offered: Descent) {
-  proved require offered.strip == planner.strip
-  claim succeeds == planner.can_book(offered)
-
-  if offered.first_due != planner.first_due {
-    fail calls.invalid("That descent has changed. Check the new times.")
-  }
-
-  if not planner.keeps_stages(offered) {
-    fail calls.invalid("The earlier stages have to keep their times.")
-  }
-
-  if not planner.has_figures_of(offered) {
-    fail calls.invalid("The tower's floors, landings or pace have changed. Check the new times.")
-  }
-
-  if not planner.has_regular_times(offered) {
-    fail calls.invalid("After a stop, a stage starts on a quarter hour.")
-  }
-
-  if planner.obstacle_to(offered) is some(obstacle) { fail calls.invalid(obstacle.explanation()) }
 }
 
 // Books the late plan, in place of the one that its strip has.
@@ -279,30 +255,7 @@ fn place_late(
   }
 
   planner = access.planner(db, staff, booked.strip, now, kept: kept)
-  db.booked.put(booked.strip.name(), checked_late_plan(planner, booked, minutes))
-}
-
-fn checked_late_plan(planner: Planner, booked: Descent, minutes: Delay) -> Descent {
-  proved require booked.strip == planner.strip and planner.kept.size < booked.stages.size
-  claim succeeds == any late: Descent { planner.can_start_late(booked, late, minutes) }
-  claim if succeeds {
-    planner.can_start_late(booked, result, minutes) and result.covers(planner.tower)
-  }
-
-  if booked.stages[planner.kept.size].end() <= planner.now {
-    fail calls.invalid("That stage has ended, so it can't start late.")
-  }
-
-  late = planner.late_plan(booked, minutes)
-  if planner.obstacle_to_late(booked, late) is some(obstacle) {
-    fail calls.invalid(obstacle.explanation())
-  }
-
-  if late.is_ever_ahead_of(booked) {
-    fail calls.invalid("The tower's pace is faster now, so that would make a visit earlier.")
-  }
-
-  late
+  db.booked.put(booked.strip.name(), planner.checked_late_plan(booked, minutes))
 }
 
 fn still_booked(db: State, seen: Seen<Descent>) -> Descent {

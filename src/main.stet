@@ -14,7 +14,7 @@ import server/private_rows
 import server/saved_state
 import ./access
 import ./my_hours
-import ./offers  // so that its proof is part of a release
+import ./offer_proof  // so that its proof is part of a release
 import ./people
 import ./privacy
 import ./routes
