@@ -4,9 +4,9 @@ import server/backend { Now, Staff, Tx }
 import ../share/clock
 import ../share/clock { Minute }
 import ../share/descent { Delay, Descent, KeptCount, Outcome, Reason }
-import ../share/slot { Obstacle }
 import ./access
 import ./free_times { can_be_booked, can_start_late }
+import ./planner { check_can_move }
 import ./privacy
 import ./rules
 import ./state { Ended, State }
@@ -55,14 +55,7 @@ export mutation move(
   claim if succeeds { is_recorded(old db, db, seen.value, :moved) }
 
   current = still_booked(db, seen)
-  if not current.can_be_moved(kept, clock.minute_of(tx.now)) {
-    fail calls.invalid(Obstacle.started.explanation())
-  }
-
-  if offered.strip != current.strip or offered == current {
-    fail calls.invalid("Choose another time for {current.strip}.")
-  }
-
+  check_can_move(current, offered, kept, clock.minute_of(tx.now))
   place(staff, edit db, tx, offered, kept)
   record(edit db, edit tx, current, :moved)
   proof rules.booking_keeps_one_cradle(old db, db, offered)

@@ -27,6 +27,11 @@ pub spec fn keeps_stages(db: State, descent: Descent, kept: Int) -> Bool {
     and every i in 0..kept { descent.stages[i] == booked.stages[i] }
 }
 
+// Whether a strip's booked descent, if it has one, may be moved to this plan.
+pub spec fn may_become(booked: Descent?, plan: Descent, kept: Int, now: Int) -> Bool {
+  booked is not some(descent) or (plan != descent and (kept > 0 or now < descent.start()))
+}
+
 // When the descent that a new plan carries on began. One that's planned again from the top before
 // its time has come is as good as new.
 pub spec fn began_of(db: State, strip: Strip, kept: Int, now: Int) -> Minute? {

@@ -35,8 +35,13 @@ test "each quarter hour has the plan that a slow model gives it, or is refused f
   for _ in 0..10 {
     var world = any_world(edit rng)
     if rng.below(2) == 0 { begin_descent(edit rng, edit world) }
-    planner = Planner(saved(world), world.tower, n2, world.now, kept: world.kept.size)
-    expect planner.slots_on(world.date) == model_slots(world)
+    slots = model_slots(world)
+    expect planner_of(world).slots_on(world.date) == slots
+
+    // A drawn descent is hardly ever on offer, so this takes a plan that is, and looks again.
+    plan = slots.filter_map(slot => copy slot.plan).last() else continue
+    book_n2(edit world, plan)
+    expect planner_of(world).slots_on(world.date) == model_slots(world)
   }
 }
 
@@ -52,7 +57,7 @@ test "a late start has the plan that a slow model gives it, or is refused for it
     world.date = Date.from_day_number(due / 1440)  // The model's calendar begins on that day.
     if rng.below(2) == 0 { world.now = due + rng.below(30) }
 
-    planner = Planner(saved(world), world.tower, n2, world.now, kept: world.kept.size)
+    planner = planner_of(world)
     late = planner.late_plan(booked, minutes)
     expect late.stages == model_late_stages(world, booked, minutes)
 
@@ -69,9 +74,7 @@ test "a change to the tower upsets the descents that a slow model says, and no o
     var world = any_world(edit rng)
     tower = any_change(edit rng, world)
     stage = any_booking(edit rng, world, tower)
-    descent = Descent { strip: n2, stages: [stage] }
-    world.rides.retain(ride => ride.outcome is not none or ride.descent.strip != n2)
-    world.rides.push(Ride { descent, outcome: none, closed_at: 0 })
+    book_n2(edit world, Descent { strip: n2, stages: [stage] })
     world.kept = [stage]
 
     was_wrong = misfits(world, stage)
@@ -79,6 +82,16 @@ test "a change to the tower upsets the descents that a slow model says, and no o
     expect tower_change.upsets(saved(world), world.tower, tower, stage, stage.start, world.now)
       == (stage.start > world.now and is_worse)
   }
+}
+
+fn planner_of(world: World) -> Planner {
+  Planner(saved(world), world.tower, n2, world.now, kept: world.kept.size)
+}
+
+// It takes the place of any that N2 has.
+fn book_n2(edit world: World, descent: Descent) {
+  world.rides.retain(ride => ride.outcome is not none or ride.descent.strip != n2)
+  world.rides.push(Ride { descent, outcome: none, closed_at: 0 })
 }
 
 fn saved(world: World) -> State {
@@ -122,11 +135,19 @@ fn model_slots(world: World) -> List<Slot> {
     }
 
     plan = if obstacle is none { model_plan(world, calendar, first) } else { none }
-    is_unfinished = obstacle is none and plan is none
-    slots.push(Slot { start, plan, obstacle: if is_unfinished { :unfinished } else { obstacle } })
+    reason = if obstacle is none { why_not_offered(world, plan) } else { obstacle }
+    slots.push(Slot { start, obstacle: reason, plan: if reason is none { plan } else { none } })
   }
 
   slots
+}
+
+// For a time whose first stage is free.
+fn why_not_offered(world: World, plan: Descent?) -> Obstacle? {
+  if plan is none { return :unfinished }
+  booked = try booked_of(world)
+  if world.kept.is_empty() and booked.stages[0].start <= world.now { return :started }
+  if plan == booked { :already_booked } else { none }
 }
 
 fn model_plan(world: World, calendar: Calendar, first: Stage) -> Descent? {
@@ -329,7 +350,6 @@ fn any_world(edit rng: random.Rng) -> World {
 fn begin_descent(edit rng: random.Rng, edit world: World) {
   start = midnight_of(world.date) + rng.below(1440) - 1440 * rng.below(2)
   descent = unbroken(Tower { ..world.tower, minutes_per_floor: 1 + rng.below(10) }, n2, start)
-  world.rides.retain(ride => ride.outcome is not none or ride.descent.strip != n2)
   minutes_late = rng.below(2) * rng.below(120)
   var stages = copy descent.stages, behind = minutes_late
   for edit stage in stages {
@@ -338,7 +358,7 @@ fn begin_descent(edit rng: random.Rng, edit world: World) {
   }
 
   booked = Descent { strip: n2, stages, first_due: if minutes_late > 0 { start } else { none } }
-  world.rides.push(Ride { descent: booked, outcome: none, closed_at: 0 })
+  book_n2(edit world, booked)
   world.kept = booked.stages[..rng.below(booked.stages.size)]
   if rng.below(2) == 0 {
     world.rides.push(Ride { descent, outcome: :moved, closed_at: start + rng.below(60) })

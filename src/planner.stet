@@ -1,5 +1,9 @@
 // A Planner has all that bears on one strip's plans, and says what's in the way of a stage. Each
 // job that needs that is a part, in planner/.
+//
+// An offer and a booking or a move agree because they ask the same two questions:
+// `Planner.obstacle_given` of each new stage, and `obstacle_to_move` of any plan that would replace
+// a booked one. offer_proof.stet proves that every offer is accepted.
 import calls
 import time { Date }
 import ../share/clock
@@ -25,9 +29,9 @@ pub type Planner {
   pub readonly tower: Tower,
   pub readonly strip: Strip,
   pub readonly now: Minute,
-  pub readonly kept: List<Stage>,   // of the strip's booked descent, if only its rest is planned
-  pub readonly first_due: Minute?,  // of that descent, which each new plan carries on
-  in_the_way: List<Span>,           // when other descents have the cradle
+  pub readonly booked: Descent?,   // the strip's, which a new plan would replace
+  pub readonly kept: List<Stage>,  // of that descent, if only its rest is planned
+  in_the_way: List<Span>,          // when other descents have the cradle
   reserved: privacy.Reserved,
 }
   claim @reserved.strip == @strip and @tower.has_strip(@strip)
@@ -43,6 +47,7 @@ pub fn Planner.new(
 ) -> Planner {
   require tower.has_strip(strip)
   claim result.tower == tower and result.strip == strip and result.now == now
+  claim result.booked == db.booked.row(strip.name())
   claim result.kept.size == kept and are_first_stages(db, strip, result.kept)
   claim every stage: Stage {
     if stage.strip == strip and result.is_free(stage) {
@@ -80,8 +85,8 @@ pub fn Planner.new(
     tower,
     strip,
     now,
+    booked,
     kept: kept_stages,
-    first_due: booked?.first_due,
     in_the_way: cradle.other_uses(db, tower, strip, began, now),
     reserved: privacy.Reserved(db, strip),
   }
@@ -110,7 +115,7 @@ pub spec fn are_first_stages(db: State, strip: Strip, stages: [Stage]) -> Bool {
 
 spec fn Planner.has_the_rows_of(self, db: State) -> Bool {
   began = free_times.began_of(db, @strip, @kept.size, @now)
-  @first_due == db.booked.row(@strip.name())?.first_due and every stage: Stage {
+  @booked == db.booked.row(@strip.name()) and every stage: Stage {
     if stage.strip == @strip {
       @is_free(stage) == free_times.is_free(db, @tower, stage, began, @now)
     }
@@ -150,7 +155,7 @@ pub spec fn Planner.is_free(self, stage: Stage) -> Bool {
 
 pub spec fn Planner.can_book(self, descent: Descent) -> Bool {
   descent.strip == @strip
-    and descent.first_due == @first_due
+    and descent.first_due == @booked?.first_due
     and free_times.is_laid_out(@tower, descent, @kept.size)
     and (every i in 0..@kept.size { descent.stages[i] == @kept[i] })
     and every i in @kept.size..descent.stages.size { @is_free(descent.stages[i]) }
@@ -168,7 +173,16 @@ spec fn Planner.is_soonest(self, before: Stage, stage: Stage) -> Bool {
   }
 }
 
-// ## One stage
+// ## What can be in the way
+
+// Why a booked descent can't be moved to this plan, however free its stages are.
+fn obstacle_to_move(booked: Descent, plan: Descent, kept: KeptCount, now: Minute) -> Obstacle? {
+  claim (result is none) == free_times.may_become(booked, plan, kept, now)
+
+  if not booked.can_be_moved(kept, now) { return :started }
+  if plan == booked { return :already_booked }
+  none
+}
 
 // What's in this stage's way, if anything.
 fn Planner.obstacle(self, stage: Stage) -> Obstacle? {

@@ -9,8 +9,7 @@ import ../share/descent { Descent, KeptCount }
 import ../share/slot { Slot }
 import ../share/tower { Strip, Tower }
 import ./access
-import ./free_times { is_the_plan }
-import ./planner { Planner }
+import ./free_times { is_the_plan, may_become }
 import ./rules
 import ./state { State }
 
@@ -130,38 +129,12 @@ export query week(
     }
   }
 
-  (minute, current) = (clock.minute_of(now), db.booked.get(strip.name()))
-  planner = access.planner(db, staff, strip, minute, kept: if current is none { 0 } else { kept })
+  (minute, is_booked) = (clock.minute_of(now), db.booked.has(strip.name()))
+  planner = access.planner(db, staff, strip, minute, kept: if is_booked { kept } else { 0 })
   today = clock.date_of(minute)
   first = max(from else today, today)
   last = first.plus_days(6) else fail calls.not_found("That's too far ahead.")
-  first.through(last).map(date => Day { date, slots: slots_on(planner, current, date) })
-}
-
-spec fn may_become(booked: Descent?, plan: Descent, kept: Int, now: Int) -> Bool {
-  booked is not some(descent) or (plan != descent and (kept > 0 or now < descent.start()))
-}
-
-// The planner only says which plans are free, and not whether the booked descent can take them.
-fn slots_on(planner: Planner, booked: Descent?, date: Date) -> List<Slot> {
-  claim every start: Minute, plan: Descent {
-    result.has(Slot { start, obstacle: none, plan })
-      == (start % 15 == 0
-        and clock.day_of(start) == date.day_number()
-        and planner.gives(start, plan)
-        and may_become(booked, plan, planner.kept.size, planner.now))
-  }
-
-  planner.slots_on(date).map(slot => {
-    (some(descent), some(plan)) = (booked, slot.plan) else return slot
-    if not descent.can_be_moved(planner.kept.size, planner.now) {
-      Slot { ..slot, obstacle: :started, plan: none }
-    } else if plan == descent {
-      Slot { ..slot, obstacle: :already_booked, plan: none }
-    } else {
-      slot
-    }
-  })
+  first.through(last).map(date => Day { date, slots: planner.slots_on(date) })
 }
 
 // For a cleaning that wasn't booked here, such as the last one before the app was used.

@@ -1,11 +1,23 @@
-// The check on a plan that a supervisor sends to be booked.
+// The checks on a plan that a supervisor sends, to book it or to move a descent to it.
 part of planner
+
+// A move has to pass this, and then `check_can_book`.
+pub fn check_can_move(booked: Descent, offered: Descent, kept: KeptCount, now: Minute) {
+  claim succeeds
+    == (offered.strip == booked.strip and free_times.may_become(booked, offered, kept, now))
+
+  match obstacle_to_move(booked, offered, kept, now) {
+    none if offered.strip == booked.strip => {}
+    some(:started) => fail calls.invalid(Obstacle.started.explanation())
+    else => fail calls.invalid("Choose another time for {booked.strip}.")
+  }
+}
 
 pub fn Planner.check_can_book(self, offered: Descent) {
   proved require offered.strip == @strip
   claim succeeds == @can_book(offered)
 
-  if offered.first_due != @first_due {
+  if offered.first_due != @booked?.first_due {
     fail calls.invalid("That descent has changed. Check the new times.")
   }
 

@@ -10,7 +10,7 @@ pub spec fn Planner.can_start_late(self, booked: Descent, late: Descent, minutes
 }
 
 pub fn Planner.checked_late_plan(self, booked: Descent, minutes: Delay) -> Descent {
-  proved require booked.strip == @strip and @kept.size < booked.stages.size
+  proved require booked == @booked and booked.strip == @strip and @kept.size < booked.stages.size
   claim succeeds == any late: Descent { @can_start_late(booked, late, minutes) }
   claim if succeeds {
     @can_start_late(booked, result, minutes) and result.covers(@tower)

@@ -23,6 +23,10 @@ pub spec fn Planner.gives(self, start: Int, plan: Descent) -> Bool {
   @is_the_plan(plan) and plan.stages[@kept.size].start == start
 }
 
+pub spec fn Planner.offers(self, start: Int, plan: Descent) -> Bool {
+  @gives(start, plan) and free_times.may_become(@booked, plan, @kept.size, @now)
+}
+
 fn Planner.stage(self, top: Floor, start: Minute) -> Stage {
   claim @is_stage(result, top) and result.start == start
 
@@ -73,7 +77,7 @@ spec fn Planner.agrees_with(self, memo: Memo) -> Bool {
 pub fn Planner.slots_on(self, date: Date) -> List<Slot> {
   claim every start: Minute, plan: Descent {
     result.has(Slot { start, obstacle: none, plan })
-      == (start % 15 == 0 and clock.day_of(start) == date.day_number() and @gives(start, plan))
+      == (start % 15 == 0 and clock.day_of(start) == date.day_number() and @offers(start, plan))
   }
 
   claim result.is_sorted_by(slot => slot.start)
@@ -117,7 +121,7 @@ fn Planner.quarter_hours(self, date: Date) -> List<Minute> {
 }
 
 spec fn Planner.is_right(self, slot: Slot) -> Bool {
-  every plan: Descent { (slot.plan == plan) == @gives(slot.start, plan) }
+  every plan: Descent { (slot.plan == plan) == @offers(slot.start, plan) }
 }
 
 fn Planner.slot_at(self, edit memo: Memo, private: privacy.ReservedDay, start: Minute) -> Slot {
@@ -135,6 +139,10 @@ fn Planner.slot_at(self, edit memo: Memo, private: privacy.ReservedDay, start: M
   }
 
   plan = @plan_from(edit memo, first) else return Slot { start, obstacle: :unfinished, plan: none }
+  if @booked is some(booked) and obstacle_to_move(booked, plan, @kept.size, @now) is some(why) {
+    return Slot { start, obstacle: why, plan: none }
+  }
+
   Slot { start, obstacle: none, plan }
 }
 
@@ -173,7 +181,7 @@ fn Planner.plan_from(self, edit memo: Memo, first: Stage) -> Descent? {
     stages.push(last)
   }
 
-  found = Descent { strip: @strip, stages, first_due: @first_due }
+  found = Descent { strip: @strip, stages, first_due: @booked?.first_due }
   prove every plan: Descent {
     if @gives(first.start, plan) {
       plan.stages.size == found.stages.size and plan.stages == found.stages
@@ -255,12 +263,14 @@ fn Planner.soonest_on(self, edit known: StageDay, top: Floor, day: Int, end: Int
 
 pub fn Planner.first_offer(self, days: Int) -> Minute? {
   claim if result is some(first) {
-    first % 15 == 0 and any plan: Descent { @gives(first, plan) }
+    first % 15 == 0 and any plan: Descent { @offers(first, plan) }
   }
 
   // None on those days is earlier, or if it finds none, there are none.
   claim every start: Minute, plan: Descent {
-    if start % 15 == 0 and @gives(start, plan) and clock.day_of(start) < clock.day_of(@now) + days {
+    if start % 15 == 0
+        and @offers(start, plan)
+        and clock.day_of(start) < clock.day_of(@now) + days {
       result is some(first) and first <= start
     }
   }
@@ -269,7 +279,7 @@ pub fn Planner.first_offer(self, days: Int) -> Minute? {
   for ahead in 0..days {
     invariant @agrees_with(memo)
     invariant every start: Minute, plan: Descent {
-      if start % 15 == 0 and @gives(start, plan) {
+      if start % 15 == 0 and @offers(start, plan) {
         clock.day_of(start) >= clock.day_of(@now) + ahead
       }
     }
@@ -279,7 +289,7 @@ pub fn Planner.first_offer(self, days: Int) -> Minute? {
     for done, start in starts {
       invariant @agrees_with(memo)
       invariant every i in 0..done {
-        every plan: Descent { not @gives(starts[i], plan) }
+        every plan: Descent { not @offers(starts[i], plan) }
       }
 
       if @slot_at(edit memo, private, start).obstacle is none { return start }
