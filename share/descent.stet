@@ -75,7 +75,8 @@ fn DescentV1.as_one_stage(self) -> Descent {
   Descent { strip, stages: [Stage { strip, top: floors, bottom: 1, start, minutes_per_floor }] }
 }
 
-// How many stages of a strip's booked descent keep their times, while the rest is planned again.
+// How many stages of a booked descent stay as they are, when it's moved or starts late. It's always
+// called `kept`, and `stages[kept]` is the first that changes.
 pub type KeptCount = Int where 0 <= it <= 9
 
 // How many minutes late a stage starts.

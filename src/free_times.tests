@@ -18,14 +18,14 @@ data Wish { home: Apartment, hours: PrivateHours }
 // It's still booked if it has no outcome, and otherwise it was until `closed_at`.
 data Ride { descent: Descent, outcome: Outcome?, closed_at: Minute }
 
-// What bears on the plans for N2 whose chosen time is on `date`. They begin with the stages `kept`.
+// What bears on the plans for N2 whose chosen time is on `date`. They begin with `kept_stages`.
 data World {
   tower: Tower,
   date: Date,
   now: Minute,
   wishes: List<Wish>,
   rides: List<Ride>,
-  kept: List<Stage> = [],
+  kept_stages: List<Stage> = [],
 }
 
 test "each quarter hour has the plan that a slow model gives it, or is refused for its reason" (
@@ -53,7 +53,7 @@ test "a late start has the plan that a slow model gives it, or is refused for it
     var world = any_world(edit rng)
     begin_descent(edit rng, edit world)
     (booked, minutes) = (booked_of(world) else never, 1 + rng.below(60))
-    due = booked.stages[world.kept.size].start
+    due = booked.stages[world.kept_stages.size].start
     world.date = Date.from_day_number(due / 1440)  // The model's calendar begins on that day.
     if rng.below(2) == 0 { world.now = due + rng.below(30) }
 
@@ -75,7 +75,7 @@ test "a change to the tower upsets the descents that a slow model says, and no o
     tower = any_change(edit rng, world)
     stage = any_booking(edit rng, world, tower)
     book_n2(edit world, Descent { strip: n2, stages: [stage] })
-    world.kept = [stage]
+    world.kept_stages = [stage]
 
     was_wrong = misfits(world, stage)
     is_worse = misfits(World { ..world, tower }, stage).any(it => not was_wrong.has(it))
@@ -85,7 +85,7 @@ test "a change to the tower upsets the descents that a slow model says, and no o
 }
 
 fn planner_of(world: World) -> Planner {
-  Planner(saved(world), world.tower, n2, world.now, kept: world.kept.size)
+  Planner(saved(world), world.tower, n2, world.now, kept: world.kept_stages.size)
 }
 
 // It takes the place of any that N2 has.
@@ -124,10 +124,11 @@ fn model_slots(world: World) -> List<Slot> {
   var slots = List<Slot>()
   for time in 0..1440 by 15 {
     start = midnight_of(world.date) + time
-    top = if world.kept.last() is some(last) { last.bottom - 1 } else { world.tower.floors }
+    top = if world.kept_stages.last() is some(last) { last.bottom - 1 } else { world.tower.floors }
     first = stage_from(world.tower, top, start)
     if not is_in_hours(world, first) { continue }
-    is_too_soon = start > world.now and world.kept.any(it => start < it.start + length_of(it))
+    is_too_soon =
+      start > world.now and world.kept_stages.any(it => start < it.start + length_of(it))
     obstacle: Obstacle? = if is_too_soon {
       :before_kept_stages
     } else {
@@ -146,12 +147,12 @@ fn model_slots(world: World) -> List<Slot> {
 fn why_not_offered(world: World, plan: Descent?) -> Obstacle? {
   if plan is none { return :unfinished }
   booked = try booked_of(world)
-  if world.kept.is_empty() and booked.stages[0].start <= world.now { return :started }
+  if world.kept_stages.is_empty() and booked.stages[0].start <= world.now { return :started }
   if plan == booked { :already_booked } else { none }
 }
 
 fn model_plan(world: World, calendar: Calendar, first: Stage) -> Descent? {
-  var stages = world.kept + [first]
+  var stages = world.kept_stages + [first]
   while stages.last() is some(before) and before.bottom > 1 {
     var next = stage_from(world.tower, before.bottom - 1, before.start + length_of(before))
     loop {
@@ -168,9 +169,9 @@ fn model_plan(world: World, calendar: Calendar, first: Stage) -> Descent? {
 
 // Each stage waits, a minute at a time, until the crew is ready for it.
 fn model_late_stages(world: World, booked: Descent, minutes: Int) -> List<Stage> {
-  var stages = copy world.kept
-  for was in booked.stages[world.kept.size..] {
-    var start = was.start + if stages.size == world.kept.size { minutes } else { 0 }
+  var stages = copy world.kept_stages
+  for was in booked.stages[world.kept_stages.size..] {
+    var start = was.start + if stages.size == world.kept_stages.size { minutes } else { 0 }
     while stages.any(it => start < it.start + length_of(it)) { start += 1 }
     stages.push(if start == was.start { was } else { stage_from(world.tower, was.top, start) })
   }
@@ -186,7 +187,7 @@ fn booked_of(world: World) -> Descent? {
 fn is_the_same_descent(world: World, plan: Descent) -> Bool {
   booked = booked_of(world) else return false
   due = booked.first_due else booked.stages[0].start
-  is_carried_on = not world.kept.is_empty() or due <= world.now
+  is_carried_on = not world.kept_stages.is_empty() or due <= world.now
   is_carried_on and plan.strip == n2 and due == (plan.first_due else plan.stages[0].start)
 }
 
@@ -359,7 +360,7 @@ fn begin_descent(edit rng: random.Rng, edit world: World) {
 
   booked = Descent { strip: n2, stages, first_due: if minutes_late > 0 { start } else { none } }
   book_n2(edit world, booked)
-  world.kept = booked.stages[..rng.below(booked.stages.size)]
+  world.kept_stages = booked.stages[..rng.below(booked.stages.size)]
   if rng.below(2) == 0 {
     world.rides.push(Ride { descent, outcome: :moved, closed_at: start + rng.below(60) })
   }

@@ -29,14 +29,13 @@ pub type Planner {
   pub readonly tower: Tower,
   pub readonly strip: Strip,
   pub readonly now: Minute,
-  pub readonly booked: Descent?,   // the strip's, which a new plan would replace
-  pub readonly kept: List<Stage>,  // of that descent, if only its rest is planned
-  in_the_way: List<Span>,          // when other descents have the cradle
+  pub readonly booked: Descent?,  // the strip's, which a new plan would replace
+  pub readonly kept: KeptCount,   // how many of its stages stay
+  in_the_way: List<Span>,         // when other descents have the cradle
   reserved: privacy.Reserved,
 }
   claim @reserved.strip == @strip and @tower.has_strip(@strip)
-  claim every stage in @kept { stage.bottom == @tower.stage_bottom(stage.top) }
-  claim @kept.is_empty() or @kept[0].top == @tower.floors
+  claim @kept == 0 or (@booked is some(it) and @kept < it.stages.size and it.covers(@tower))
 
 pub fn Planner.new(
   db: State,
@@ -47,8 +46,7 @@ pub fn Planner.new(
 ) -> Planner {
   require tower.has_strip(strip)
   claim result.tower == tower and result.strip == strip and result.now == now
-  claim result.booked == db.booked.row(strip.name())
-  claim result.kept.size == kept and are_first_stages(db, strip, result.kept)
+  claim result.booked == db.booked.row(strip.name()) and result.kept == kept
   claim every stage: Stage {
     if stage.strip == strip and result.is_free(stage) {
       not privacy.disturbs(db, stage, now) and rules.is_apart(db, strip.name(), stage)
@@ -73,8 +71,11 @@ pub fn Planner.new(
     }
   }
 
-  kept_stages = first_stages(db, tower, strip, kept)
   booked = db.booked.get(strip.name())
+  if kept > 0 and not (booked is some(it) and kept < it.stages.size and it.covers(tower)) {
+    panic("stages are only kept from a booked descent that fits the tower, and has more")
+  }
+
   began: Minute? = if booked is some(it) and (kept > 0 or it.began() <= now) {
     it.began()
   } else {
@@ -86,7 +87,7 @@ pub fn Planner.new(
     strip,
     now,
     booked,
-    kept: kept_stages,
+    kept,
     in_the_way: cradle.other_uses(db, tower, strip, began, now),
     reserved: privacy.Reserved(db, strip),
   }
@@ -106,15 +107,8 @@ pub fn Planner.new(
   planner
 }
 
-pub spec fn are_first_stages(db: State, strip: Strip, stages: [Stage]) -> Bool {
-  stages.is_empty()
-    or (db.booked.row(strip.name()) is some(booked)
-      and stages.size < booked.stages.size
-      and every i in 0..stages.size { stages[i] == booked.stages[i] })
-}
-
 spec fn Planner.has_the_rows_of(self, db: State) -> Bool {
-  began = free_times.began_of(db, @strip, @kept.size, @now)
+  began = free_times.began_of(db, @strip, @kept, @now)
   @booked == db.booked.row(@strip.name()) and every stage: Stage {
     if stage.strip == @strip {
       @is_free(stage) == free_times.is_free(db, @tower, stage, began, @now)
@@ -123,26 +117,18 @@ spec fn Planner.has_the_rows_of(self, db: State) -> Bool {
 }
 
 proof fn judges_plans_alike(planner: Planner, db: State, descent: Descent) {
-  require planner.has_the_rows_of(db), are_first_stages(db, planner.strip, planner.kept)
+  require planner.has_the_rows_of(db)
   require db.tower == planner.tower, descent.strip == planner.strip
 
-  spec kept = planner.kept.size
+  spec kept = planner.kept
   claim planner.can_book(descent) == free_times.can_be_booked(db, descent, kept, planner.now)
   claim planner.is_the_plan(descent) == free_times.is_the_plan(db, descent, kept, planner.now)
 }
 
-fn first_stages(db: State, tower: Tower, strip: Strip, count: KeptCount) -> List<Stage> {
-  claim result.size == count and are_first_stages(db, strip, result)
-  claim every stage in result { stage.bottom == tower.stage_bottom(stage.top) }
-  claim result.is_empty() or result[0].top == tower.floors
+fn Planner.kept_stages(self) -> [Stage] {
+  claim result.size == @kept
 
-  if count == 0 { return [] }
-  booked = db.booked.get(strip.name()) else panic("only a booked descent has stages to keep")
-  if count >= booked.stages.size or not booked.covers(tower) {
-    panic("a booked descent fits the tower, and has a stage left to move")
-  }
-
-  booked.stages[..count]
+  if @booked is some(booked) { booked.stages[..@kept] } else { [] }
 }
 
 // This and the next two are those of `free_times`, of the rows that the planner has gathered.
@@ -156,13 +142,13 @@ pub spec fn Planner.is_free(self, stage: Stage) -> Bool {
 pub spec fn Planner.can_book(self, descent: Descent) -> Bool {
   descent.strip == @strip
     and descent.first_due == @booked?.first_due
-    and free_times.is_laid_out(@tower, descent, @kept.size)
-    and (every i in 0..@kept.size { descent.stages[i] == @kept[i] })
-    and every i in @kept.size..descent.stages.size { @is_free(descent.stages[i]) }
+    and free_times.is_laid_out(@tower, descent, @kept)
+    and (every i in 0..@kept { descent.stages[i] == @kept_stages()[i] })
+    and every i in @kept..descent.stages.size { @is_free(descent.stages[i]) }
 }
 
 pub spec fn Planner.is_the_plan(self, descent: Descent) -> Bool {
-  @can_book(descent) and every i in @kept.size + 1..descent.stages.size {
+  @can_book(descent) and every i in @kept + 1..descent.stages.size {
     @is_soonest(descent.stages[i - 1], descent.stages[i])
   }
 }

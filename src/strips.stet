@@ -103,7 +103,7 @@ export query week(
   kept: KeptCount = 0,
 ) -> List<Day> {
   spec booked = db.booked.row(strip.name())
-  spec chosen = if booked is none { 0 } else { kept }
+  spec still_kept = if booked is none { 0 } else { kept }
   spec first_day = max(from?.day_number() else Int.min_value(), clock.day_of(clock.minute_of(now)))
   claim succeeds
     == (db.residents.row(staff.id) is none
@@ -122,9 +122,9 @@ export query week(
           == (start % 15 == 0
             and clock.day_of(start) == day.date.day_number()
             and plan.strip == strip
-            and is_the_plan(db, plan, chosen, clock.minute_of(now))
-            and plan.stages[chosen].start == start
-            and may_become(booked, plan, kept, clock.minute_of(now)))
+            and is_the_plan(db, plan, still_kept, clock.minute_of(now))
+            and plan.stages[still_kept].start == start
+            and may_become(booked, plan, still_kept, clock.minute_of(now)))
       }
     }
   }

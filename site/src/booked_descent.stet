@@ -29,13 +29,13 @@ pub view ClashMark(descent: Descent) {
   }
 }
 
-// It's for the stage at `position`. The stages share one decision, so that someone else's change
-// stops just one press.
-pub view LateButton(seen: Seen<Descent>, position: KeptCount) {
+// It's for the stage after the first `kept`. The stages share one decision, so that someone else's
+// change stops just one press.
+pub view LateButton(seen: Seen<Descent>, kept: KeptCount) {
   live has_others = seen.value.stages.size > 1
   var is_asking = false
 
-  stage = seen.value.stages.get(position) else return
+  stage = seen.value.stages.get(kept) else return
 
   if tower_clock.now < stage.end() {
     <button
@@ -53,7 +53,7 @@ pub view LateButton(seen: Seen<Descent>, position: KeptCount) {
       <p>{stage_list.describe(stage)}</p>
       <form
         on.submit={
-          await Server.descents.start_late(seen, position, form)
+          await Server.descents.start_late(seen, kept, form)
           toasts.show("Saved. Residents can now see the new times.", kind: :success)
           @is_asking = false
         }

@@ -20,7 +20,7 @@ pub fn has_stop(stages: [Stage]) -> Bool {
   false
 }
 
-// A descent that's one stage needs no list. `beside` is given each stage's position.
+// A descent that's one stage needs no list. `beside` is given each stage's index.
 pub view StageList(stages: List<Stage>, beside: view(Int)) {
   if stages.size > 1 {
     <ol class="stages" aria-label="Stages">

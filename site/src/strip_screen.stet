@@ -68,7 +68,7 @@ view BookedStrip(
 
   <BookedCard
     descent={descent}
-    moving_from={if @is_moving { @kept } else { none }}
+    kept={if @is_moving { @kept } else { none }}
     on.choose={
       @is_moving = value is not none
       @kept = value else 0
@@ -126,18 +126,17 @@ view Planning(
   </div>
 }
 
-// `moving_from` and `on.choose` have the position of the first stage to move, or none to keep them
-// all.
-view BookedCard(descent: Descent, moving_from: KeptCount?, on.choose: KeptCount?) {
+// `kept` is none unless the descent is being moved, and `on.choose` gives its next value.
+view BookedCard(descent: Descent, kept: KeptCount?, on.choose: KeptCount?) {
   live decision = calls.deciding_on(descent)
 
   <div class="card row">
     <h2>{wording.days_and_times(descent.span())}</h2>
     <ClashMark descent={descent}/>
     <Progress descent={descent}/>
-    if descent.stages.size == 1 { <LateButton seen={@decision.seen} position={0}/> }
+    if descent.stages.size == 1 { <LateButton seen={@decision.seen} kept={0}/> }
     <div class="row end no-print">
-      if moving_from is not none {
+      if kept is not none {
         <button on.click={on.choose(none)}>"Keep this time"</button>
       } else {
         <button class="ghost" on.click={Window.print()}>"Print for the crew"</button>
@@ -148,15 +147,16 @@ view BookedCard(descent: Descent, moving_from: KeptCount?, on.choose: KeptCount?
       }
     </div>
     <StageList stages={descent.stages}>
-      view beside(position) {
-        <LateButton seen={@decision.seen} position={position}/>
-        if position == moving_from {
+      // To change the stage at an index is to keep that many.
+      view beside(index) {
+        <LateButton seen={@decision.seen} kept={index}/>
+        if index == kept {
           <span class="badge primary">"Moving from here"</span>
-        } else if position > 0 {
+        } else if index > 0 {
           <button
             class="small no-print"
-            aria-label="Move from here, floor {descent.stages[position].top}"
-            on.click={on.choose(KeptCount.of(position))}
+            aria-label="Move from here, floor {descent.stages[index].top}"
+            on.click={on.choose(KeptCount.of(index))}
           >
             "Move from here"
           </button>

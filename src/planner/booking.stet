@@ -38,22 +38,22 @@ pub fn Planner.check_can_book(self, offered: Descent) {
 
 // Whether it begins with the stages that are kept, and has more.
 fn Planner.keeps_stages(self, descent: Descent) -> Bool {
-  @kept.size < descent.stages.size and descent.stages[..@kept.size] == @kept
+  @kept < descent.stages.size and descent.stages[..@kept] == @kept_stages()
 }
 
 // Whether it has this tower's stages, and the new ones are at its pace.
 fn Planner.has_figures_of(self, descent: Descent) -> Bool {
   descent.covers(@tower)
-    and descent.stages[@kept.size..].all(it => it.minutes_per_floor == @tower.minutes_per_floor)
+    and descent.stages[@kept..].all(it => it.minutes_per_floor == @tower.minutes_per_floor)
 }
 
 // Whether each stage after the chosen time starts as the one before ends, or on a quarter hour.
 fn Planner.has_regular_times(self, descent: Descent) -> Bool {
-  claim result == every i in @kept.size + 1..descent.stages.size {
+  claim result == every i in @kept + 1..descent.stages.size {
     free_times.may_follow(descent.stages[i - 1].end(), descent.stages[i].start)
   }
 
-  for i in @kept.size + 1..descent.stages.size {
+  for i in @kept + 1..descent.stages.size {
     start = descent.stages[i].start
     if start != descent.stages[i - 1].end() and start % minutes_between_offers != 0 { return false }
   }
@@ -64,13 +64,13 @@ fn Planner.has_regular_times(self, descent: Descent) -> Bool {
 // Why a plan can't be booked any longer, if it can't. A stage may have come free sooner since it
 // was shown, which doesn't matter.
 fn Planner.obstacle_to(self, descent: Descent) -> Obstacle? {
-  proved require descent.strip == @strip and @kept.size < descent.stages.size
-  claim (result is none) == every i in @kept.size..descent.stages.size {
+  proved require descent.strip == @strip and @kept < descent.stages.size
+  claim (result is none) == every i in @kept..descent.stages.size {
     @is_free(descent.stages[i])
-      and descent.stages[i].start <= descent.stages[@kept.size].start + longest_wait
+      and descent.stages[i].start <= descent.stages[@kept].start + longest_wait
   }
 
-  rest = descent.stages[@kept.size..]
+  rest = descent.stages[@kept..]
   for stage in rest {
     if stage.start > rest[0].start + longest_wait { return :unfinished }
     if @obstacle(stage) is some(obstacle) { return obstacle }

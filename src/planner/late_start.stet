@@ -3,20 +3,20 @@ part of planner
 
 // That of `free_times`, of the rows that the planner has gathered.
 pub spec fn Planner.can_start_late(self, booked: Descent, late: Descent, minutes: Int) -> Bool {
-  free_times.is_put_back(@tower, booked, late, @kept.size, minutes, @now)
-    and @now < booked.stages[@kept.size].end()
+  free_times.is_put_back(@tower, booked, late, @kept, minutes, @now)
+    and @now < booked.stages[@kept].end()
     and free_times.makes_no_visit_earlier(booked, late)
     and every stage in late.stages { booked.stages.has(stage) or @is_free(stage) }
 }
 
 pub fn Planner.checked_late_plan(self, booked: Descent, minutes: Delay) -> Descent {
-  proved require booked == @booked and booked.strip == @strip and @kept.size < booked.stages.size
+  proved require booked == @booked and booked.strip == @strip and @kept < booked.stages.size
   claim succeeds == any late: Descent { @can_start_late(booked, late, minutes) }
   claim if succeeds {
     @can_start_late(booked, result, minutes) and result.covers(@tower)
   }
 
-  if booked.stages[@kept.size].end() <= @now {
+  if booked.stages[@kept].end() <= @now {
     fail calls.invalid("That stage has ended, so it can't start late.")
   }
 
@@ -35,25 +35,25 @@ pub fn Planner.checked_late_plan(self, booked: Descent, minutes: Delay) -> Desce
 // The plan if the first stage that isn't kept starts late. Like any new stage, one that shifts goes
 // at the tower's pace, which may have changed since it was due.
 pub fn Planner.late_plan(self, booked: Descent, minutes: Delay) -> Descent {
-  require booked.covers(@tower), @kept.size < booked.stages.size
+  require booked.covers(@tower), @kept < booked.stages.size
   claim result.covers(@tower)
   claim every late: Descent {
-    (result == late) == free_times.is_put_back(@tower, booked, late, @kept.size, minutes, @now)
+    (result == late) == free_times.is_put_back(@tower, booked, late, @kept, minutes, @now)
   }
 
-  var stages = copy booked.stages, earliest = booked.stages[@kept.size].start + minutes
-  for i in @kept.size..booked.stages.size {
+  var stages = copy booked.stages, earliest = booked.stages[@kept].start + minutes
+  for i in @kept..booked.stages.size {
     invariant stages.size == booked.stages.size
     invariant earliest
-      == if i == @kept.size { booked.stages[i].start + minutes } else { stages[i - 1].end() }
+      == if i == @kept { booked.stages[i].start + minutes } else { stages[i - 1].end() }
     invariant every j in i..stages.size { stages[j] == booked.stages[j] }
     invariant every j in 0..i {
-      free_times.is_put_back_at(@tower, booked.stages, stages, @kept.size, minutes, j)
+      free_times.is_put_back_at(@tower, booked.stages, stages, @kept, minutes, j)
     }
 
     // No other plan has those times.
     invariant every late: Descent {
-      if free_times.is_put_back(@tower, booked, late, @kept.size, minutes, @now) {
+      if free_times.is_put_back(@tower, booked, late, @kept, minutes, @now) {
         every j in 0..i { late.stages[j] == stages[j] }
       }
     }
@@ -69,7 +69,7 @@ pub fn Planner.late_plan(self, booked: Descent, minutes: Delay) -> Descent {
     earliest = stages[i].end()
   }
 
-  has_missed_start = @kept.is_empty() and booked.start() <= @now
+  has_missed_start = @kept == 0 and booked.start() <= @now
   Descent {
     ..booked,
     stages,

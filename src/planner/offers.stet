@@ -20,11 +20,11 @@ spec fn Planner.is_next(self, before: Stage, stage: Stage) -> Bool {
 
 // Whether it's the plan that choosing `start` gives.
 pub spec fn Planner.gives(self, start: Int, plan: Descent) -> Bool {
-  @is_the_plan(plan) and plan.stages[@kept.size].start == start
+  @is_the_plan(plan) and plan.stages[@kept].start == start
 }
 
 pub spec fn Planner.offers(self, start: Int, plan: Descent) -> Bool {
-  @gives(start, plan) and free_times.may_become(@booked, plan, @kept.size, @now)
+  @gives(start, plan) and free_times.may_become(@booked, plan, @kept, @now)
 }
 
 fn Planner.stage(self, top: Floor, start: Minute) -> Stage {
@@ -35,7 +35,7 @@ fn Planner.stage(self, top: Floor, start: Minute) -> Stage {
 
 // The floor that the chosen time is for.
 fn Planner.top(self) -> Floor {
-  if @kept.last() is some(last) { last.bottom - 1 } else { @tower.floors }
+  if @kept_stages().last() is some(last) { last.bottom - 1 } else { @tower.floors }
 }
 
 // ## What's been found out so far
@@ -129,7 +129,7 @@ fn Planner.slot_at(self, edit memo: Memo, private: privacy.ReservedDay, start: M
   claim @agrees_with(memo)
   claim result.start == start and @is_right(result)
 
-  if @kept.last() is some(last) and @now < start < last.end() {
+  if @kept_stages().last() is some(last) and @now < start < last.end() {
     return Slot { start, obstacle: :before_kept_stages, plan: none }
   }
 
@@ -139,7 +139,7 @@ fn Planner.slot_at(self, edit memo: Memo, private: privacy.ReservedDay, start: M
   }
 
   plan = @plan_from(edit memo, first) else return Slot { start, obstacle: :unfinished, plan: none }
-  if @booked is some(booked) and obstacle_to_move(booked, plan, @kept.size, @now) is some(why) {
+  if @booked is some(booked) and obstacle_to_move(booked, plan, @kept, @now) is some(why) {
     return Slot { start, obstacle: why, plan: none }
   }
 
@@ -152,12 +152,12 @@ fn Planner.plan_from(self, edit memo: Memo, first: Stage) -> Descent? {
   claim @agrees_with(memo)
   claim every plan: Descent { (result == plan) == @gives(first.start, plan) }
 
-  var stages = @kept + [first], last = first
+  var stages = @kept_stages() + [first], last = first
   while last.bottom > 1 {
     invariant @agrees_with(memo)
-    invariant stages.size > @kept.size and stages[stages.size - 1] == last
-    invariant stages[@kept.size] == first and every i in 0..@kept.size { stages[i] == @kept[i] }
-    invariant every i in @kept.size + 1..stages.size {
+    invariant stages.size > @kept and stages[stages.size - 1] == last
+    invariant stages[@kept] == first and every i in 0..@kept { stages[i] == @kept_stages()[i] }
+    invariant every i in @kept + 1..stages.size {
       @is_next(stages[i - 1], stages[i]) and stages[i].start <= first.start + longest_wait
     }
 
@@ -191,7 +191,7 @@ fn Planner.plan_from(self, edit memo: Memo, first: Stage) -> Descent? {
   prove every i in 0..found.stages.size {
     found.stages[i].bottom == @tower.stage_bottom(found.stages[i].top)
   } by {
-    cases i < @kept.size, i == @kept.size
+    cases i < @kept, i == @kept
   }
 
   prove found.floors() == @tower.floors
