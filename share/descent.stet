@@ -47,7 +47,7 @@ pub spec fn Stage.is_outside(self, home: Apartment, minute: Int) -> Bool {
 }
 
 // Each stage takes up below the one before, once that has ended, and the last ends at floor 1.
-// `first_due` is the start that it first missed, if that time came and the crew then started late.
+// `first_due` is explained at `original_start`.
 pub data Descent { strip: Strip, stages: List<Stage>, first_due: Minute? = none }
   where 1 <= stages.size <= 10
     and stages[stages.size - 1].bottom == 1
@@ -98,9 +98,19 @@ pub fn Descent.start(self) -> Minute { @stages[0].start }
 // Whether the stages after the first `kept` can be planned again.
 pub fn Descent.can_be_moved(self, kept: Int, now: Int) -> Bool { kept > 0 or now < @start() }
 
-// Once this time has come, it's the same in all of a descent's plans. A new descent of the strip
-// can only begin later, so it tells which plans in the history are this one's.
-pub fn Descent.began(self) -> Minute { @first_due else @start() }
+// This tells which of the replaced plans in the history are this descent's own: those of its strip
+// that have the same original start. It needs no time to move the cradle after those, and does
+// after any other.
+//
+// Say that N2 is booked for 09:00, and at 09:05 the crew is said to be 10 minutes late. The 09:00
+// plan goes in the history as having had the cradle through 09:05, so a move of 30 minutes would
+// rule out 09:10. But the late plan saves the start that it missed as `first_due`, and every later
+// plan carries that on, so they all have the original start 09:00. If it's called off, a new
+// descent of N2 can only start in the future. Its original start is later, so it has to wait.
+//
+// A descent that's moved whole before that time has come hasn't had the cradle, so it's as good as
+// new, and takes its new start as the original.
+pub fn Descent.original_start(self) -> Minute { @first_due else @start() }
 
 pub fn Descent.end(self) -> Int { @last_stage().end() }
 

@@ -14,11 +14,13 @@ pub fn are_too_close(a: Span, b: Span, minutes_to_move: Int) -> Bool {
   a.start < b.end + minutes_to_move and b.start < a.end + minutes_to_move
 }
 
+// The times that a stage of this strip has to keep clear of. `original_start` is that of its
+// descent, or none for a new one (see `Descent.original_start`).
 pub fn other_uses(
   db: State,
   tower: Tower,
   strip: Strip,
-  began: Minute?,
+  original_start: Minute?,
   now: Minute,
 ) -> List<Span> {
   claim every name: Text {
@@ -31,7 +33,7 @@ pub fn other_uses(
     every stage: Stage {
       if stage.strip == strip and stage.start > now {
         (every other in result { leave_time_to_move(tower, stage.span(), other) })
-          == has_the_cradle(db, tower, stage, began)
+          == has_the_cradle(db, tower, stage, original_start)
       }
     }
   }
@@ -41,7 +43,8 @@ pub fn other_uses(
     names_differ(other, strip)
   }
 
-  spans_of(booked_apart_from(db, own_name)) + still_moving_from(db, tower, strip, began, now)
+  spans_of(booked_apart_from(db, own_name))
+    + still_moving_from(db, tower, strip, original_start, now)
 }
 
 fn spans_of(descents: [Descent]) -> List<Span> {
@@ -70,19 +73,20 @@ fn still_moving_from(
   db: State,
   tower: Tower,
   strip: Strip,
-  began: Minute?,
+  original_start: Minute?,
   now: Minute,
 ) -> List<Span> {
   claim if rules.is_filed(db) {
     every ride: Span {
       result.has(ride)
         == (ride.end + tower.minutes_to_move > now and any key: (Int, Text) {
-          db.history.row(key) is some(ended) and is_ride_of(ended, strip, began, ride)
+          db.history.row(key) is some(ended) and is_ride_of(ended, strip, original_start, ride)
         })
     }
   }
 
-  rides = ended_since(db, now - longest_use_of_cradle).flat_map(it => rides_of(it, strip, began))
+  rides =
+    ended_since(db, now - longest_use_of_cradle).flat_map(it => rides_of(it, strip, original_start))
   rides.filter(ride => ride.end + tower.minutes_to_move > now)
 }
 
@@ -98,20 +102,22 @@ fn ended_since(db: State, earliest: Int) -> List<Ended> {
   db.history.all().from(earliest).values()
 }
 
-spec fn is_ride_of(ended: Ended, strip: Strip, began: Minute?, ride: Span) -> Bool {
+spec fn is_ride_of(ended: Ended, strip: Strip, original_start: Minute?, ride: Span) -> Bool {
   claim if result { ride.end <= ended.descent.last_stage().start + 200 * 60 } by {
     stages_go_down_in_turn(ended.descent)
   }
 
-  not free_times.is_earlier_plan(ended, strip, began)
+  not free_times.is_own_replaced_plan(ended, strip, original_start)
     and any stage in ended.descent.stages { free_times.time_on_the_ropes(ended, stage) == ride }
 }
 
-fn rides_of(ended: Ended, strip: Strip, began: Minute?) -> List<Span> {
-  claim every ride: Span { result.has(ride) == is_ride_of(ended, strip, began, ride) }
+fn rides_of(ended: Ended, strip: Strip, original_start: Minute?) -> List<Span> {
+  claim every ride: Span {
+    result.has(ride) == is_ride_of(ended, strip, original_start, ride)
+  }
 
-  is_own = ended.descent.strip == strip and began == ended.descent.began()
-  if is_own and ended.outcome is :moved { return [] }
+  is_own_plan = ended.descent.strip == strip and original_start == ended.descent.original_start()
+  if is_own_plan and ended.outcome is :moved { return [] }
   ended.descent.stages.filter_map(stage => ride_of(ended, stage))
 }
 

@@ -16,7 +16,7 @@ pub spec fn can_be_booked(db: State, descent: Descent, kept: Int, now: Int) -> B
     and (kept == 0 or keeps_stages(db, descent, kept))
     and descent.first_due == db.booked.row(descent.strip.name())?.first_due
     and every i in kept..descent.stages.size {
-      is_free(db, tower, descent.stages[i], began_of(db, descent.strip, kept, now), now)
+      is_free(db, tower, descent.stages[i], original_start_for(db, descent.strip, kept, now), now)
     }
 }
 
@@ -32,11 +32,11 @@ pub spec fn may_become(booked: Descent?, plan: Descent, kept: Int, now: Int) -> 
   booked is not some(descent) or (plan != descent and (kept > 0 or now < descent.start()))
 }
 
-// When the descent that a new plan carries on began. One that's planned again from the top before
-// its time has come is as good as new.
-pub spec fn began_of(db: State, strip: Strip, kept: Int, now: Int) -> Minute? {
+// The original start that a new plan of this strip inherits, or none if it's as good as new. Here
+// and below, see `Descent.original_start`.
+pub spec fn original_start_for(db: State, strip: Strip, kept: Int, now: Int) -> Minute? {
   booked = db.booked.row(strip.name()) else return none
-  if kept > 0 or booked.began() <= now { booked.began() } else { none }
+  if kept > 0 or booked.original_start() <= now { booked.original_start() } else { none }
 }
 
 // Whether it's the plan that the chosen time gives, in which no later stage could start sooner.
@@ -46,7 +46,7 @@ pub spec fn is_the_plan(db: State, descent: Descent, kept: Int, now: Int) -> Boo
     and every i in kept + 1..descent.stages.size {
       every sooner: Stage {
         if is_sooner(descent.stages[i - 1], descent.stages[i], sooner) {
-          not is_free(db, tower, sooner, began_of(db, descent.strip, kept, now), now)
+          not is_free(db, tower, sooner, original_start_for(db, descent.strip, kept, now), now)
         }
       }
     }
@@ -83,7 +83,7 @@ pub spec fn can_start_late(db: State, late: Descent, kept: Int, minutes: Int, no
     and makes_no_visit_earlier(booked, late)
     and every stage in late.stages {
       booked.stages.has(stage)
-        or is_free(db, tower, stage, began_of(db, late.strip, kept, now), now)
+        or is_free(db, tower, stage, original_start_for(db, late.strip, kept, now), now)
     }
 }
 
@@ -99,7 +99,8 @@ pub spec fn is_put_back(
   has_missed_start = kept == 0 and booked.start() <= now
   0 <= kept < booked.stages.size
     and late.strip == booked.strip
-    and late.first_due == (if has_missed_start { some(booked.began()) } else { booked.first_due })
+    and late.first_due
+      == (if has_missed_start { some(booked.original_start()) } else { booked.first_due })
     and late.stages.size == booked.stages.size
     and every i in 0..late.stages.size {
       is_put_back_at(tower, booked.stages, late.stages, kept, minutes, i)
@@ -150,22 +151,27 @@ pub proof fn only_a_faster_pace_is_earlier(
   }
 }
 
-// Whether nothing is in this stage's way. Here and below, `began` is that of the booked descent
-// that it's part of, or none in a new one.
-pub spec fn is_free(db: State, tower: Tower, stage: Stage, began: Minute?, now: Int) -> Bool {
+// Whether nothing is in this stage's way.
+pub spec fn is_free(
+  db: State,
+  tower: Tower,
+  stage: Stage,
+  original_start: Minute?,
+  now: Int,
+) -> Bool {
   opaque
 
   now < stage.start <= now + 366 * minutes_per_day
     and is_in_working_time(tower, stage)
-    and has_the_cradle(db, tower, stage, began)
+    and has_the_cradle(db, tower, stage, original_start)
     and not privacy.disturbs(db, stage, now)
 }
 
 // Whether the crew of this tower could keep to a stage that's booked.
-pub spec fn can_be_kept(db: State, tower: Tower, stage: Stage, began: Minute) -> Bool {
+pub spec fn can_be_kept(db: State, tower: Tower, stage: Stage, original_start: Minute) -> Bool {
   is_at_pace(tower, stage)
     and is_in_working_time(tower, stage)
-    and has_the_cradle(db, tower, stage, began)
+    and has_the_cradle(db, tower, stage, original_start)
 }
 
 // Each part stands alone, so a stage that's a misfit in one way can't be made one in another.
@@ -175,12 +181,12 @@ pub spec fn still_fits(
   after: State,
   tower: Tower,
   stage: Stage,
-  began: Minute,
+  original_start: Minute,
 ) -> Bool {
   (if is_at_pace(was, stage) { is_at_pace(tower, stage) })
     and (if is_in_working_time(was, stage) { is_in_working_time(tower, stage) })
-    and (if has_the_cradle(before, was, stage, began) {
-      has_the_cradle(after, tower, stage, began)
+    and (if has_the_cradle(before, was, stage, original_start) {
+      has_the_cradle(after, tower, stage, original_start)
     })
 }
 
@@ -204,9 +210,9 @@ pub spec fn is_working_minute(tower: Tower, date: Date, minute: Int) -> Bool {
       < clock.since_midnight(tower.work_ends)
 }
 
-// A descent needs no time to move between its own stages, even those that it has replaced. The
-// strip's booked descent is left out, since this stage is either part of it or would replace it.
-pub spec fn has_the_cradle(db: State, tower: Tower, stage: Stage, began: Minute?) -> Bool {
+// The strip's booked descent is left out, since this stage is either part of it or would replace
+// it.
+pub spec fn has_the_cradle(db: State, tower: Tower, stage: Stage, original_start: Minute?) -> Bool {
   clear_of_booked = every name: Text {
     if db.booked.row(name) is some(other) and other.strip != stage.strip {
       every theirs in other.stages { leave_time_to_move(tower, stage.span(), theirs.span()) }
@@ -214,7 +220,8 @@ pub spec fn has_the_cradle(db: State, tower: Tower, stage: Stage, began: Minute?
   }
 
   clear_of_ridden = every key: (Int, Text) {
-    if db.history.row(key) is some(ended) and not is_earlier_plan(ended, stage.strip, began) {
+    if db.history.row(key) is some(ended)
+        and not is_own_replaced_plan(ended, stage.strip, original_start) {
       every theirs in ended.descent.stages {
         if time_on_the_ropes(ended, theirs) is some(ride) {
           leave_time_to_move(tower, stage.span(), ride)
@@ -226,8 +233,10 @@ pub spec fn has_the_cradle(db: State, tower: Tower, stage: Stage, began: Minute?
   clear_of_booked and clear_of_ridden
 }
 
-pub spec fn is_earlier_plan(ended: Ended, strip: Strip, began: Minute?) -> Bool {
-  ended.outcome is :moved and ended.descent.strip == strip and began == ended.descent.began()
+pub spec fn is_own_replaced_plan(ended: Ended, strip: Strip, original_start: Minute?) -> Bool {
+  ended.outcome is :moved
+    and ended.descent.strip == strip
+    and original_start == ended.descent.original_start()
 }
 
 // Whatever became of a descent, the cradle was out for as much of each stage as passed while it was

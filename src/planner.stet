@@ -76,19 +76,15 @@ pub fn Planner.new(
     panic("stages are only kept from a booked descent that fits the tower, and has more")
   }
 
-  began: Minute? = if booked is some(it) and (kept > 0 or it.began() <= now) {
-    it.began()
-  } else {
-    none
-  }
-
+  is_carried_on = booked is some(it) and (kept > 0 or it.original_start() <= now)
+  original_start = if is_carried_on { booked?.original_start() } else { none }
   planner = Planner {
     tower,
     strip,
     now,
     booked,
     kept,
-    in_the_way: cradle.other_uses(db, tower, strip, began, now),
+    in_the_way: cradle.other_uses(db, tower, strip, original_start, now),
     reserved: privacy.Reserved(db, strip),
   }
 
@@ -108,10 +104,10 @@ pub fn Planner.new(
 }
 
 spec fn Planner.has_the_rows_of(self, db: State) -> Bool {
-  began = free_times.began_of(db, @strip, @kept, @now)
+  original_start = free_times.original_start_for(db, @strip, @kept, @now)
   @booked == db.booked.row(@strip.name()) and every stage: Stage {
     if stage.strip == @strip {
-      @is_free(stage) == free_times.is_free(db, @tower, stage, began, @now)
+      @is_free(stage) == free_times.is_free(db, @tower, stage, original_start, @now)
     }
   }
 }

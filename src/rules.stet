@@ -148,7 +148,7 @@ spec fn is_booked_free(before: State, after: State, descent: Descent, now: Int) 
     free_times.can_be_booked(before, descent, kept, now)
       and after.tower is some(tower)
       and every i in kept..descent.stages.size {
-        free_times.has_the_cradle(after, tower, descent.stages[i], descent.began())
+        free_times.has_the_cradle(after, tower, descent.stages[i], descent.original_start())
       }
   }
 }
@@ -160,7 +160,7 @@ spec fn is_started_late(before: State, after: State, descent: Descent, now: Int)
     and after.tower is some(tower)
     and every stage in descent.stages {
       was_booked(before, descent, stage)
-        or free_times.has_the_cradle(after, tower, stage, descent.began())
+        or free_times.has_the_cradle(after, tower, stage, descent.original_start())
     }
 }
 
@@ -176,7 +176,7 @@ pub spec fn leaves_plans_workable(before: State, after: State, now: Int) -> Bool
     if before.booked.row(name) is some(earlier) and after.booked.row(name) is some(descent) {
       every stage in descent.stages {
         if earlier.stages.has(stage) and stage.start > now {
-          free_times.still_fits(before, was, after, tower, stage, descent.began())
+          free_times.still_fits(before, was, after, tower, stage, descent.original_start())
         }
       }
     }
@@ -288,7 +288,7 @@ fn is_whole(db: State, descent: Descent) -> Bool {
 // ## Why a booking takes only free times, and leaves the other plans workable
 
 // Whether all that's changed is that `descent` is booked, and any that it replaces is in the
-// history as moved. That one either hadn't started, or began when it did.
+// history as moved. That one either hadn't started, or has the same original start.
 pub spec fn only_books(before: State, after: State, descent: Descent, now: Int) -> Bool {
   name = descent.strip.name()
   after.tower == before.tower
@@ -300,7 +300,8 @@ pub spec fn only_books(before: State, after: State, descent: Descent, now: Int) 
           and ended.descent.strip == descent.strip
           and ended.outcome is :moved
           and ended.closed_at == now
-          and (now < ended.descent.start() or ended.descent.began() == descent.began())
+          and (now < ended.descent.start()
+            or ended.descent.original_start() == descent.original_start())
       }
     }
 }
@@ -322,7 +323,7 @@ pub proof fn booking_keeps_the_rules(
 
   if before.tower is some(tower) {
     prove every i in kept..descent.stages.size {
-      free_times.has_the_cradle(before, tower, descent.stages[i], descent.began())
+      free_times.has_the_cradle(before, tower, descent.stages[i], descent.original_start())
     }
 
     plans_keep_the_cradle(before, after, tower, descent, now)
@@ -359,19 +360,19 @@ proof fn plans_keep_the_cradle(
   require is_filed(before), only_books(before, after, descent, now), before.tower == tower
   require every stage in descent.stages {
     was_booked(before, descent, stage)
-      or free_times.has_the_cradle(before, tower, stage, descent.began())
+      or free_times.has_the_cradle(before, tower, stage, descent.original_start())
   }
 
   claim leaves_plans_workable(before, after, now)
   claim every stage in descent.stages {
-    if free_times.has_the_cradle(before, tower, stage, descent.began()) {
-      free_times.has_the_cradle(after, tower, stage, descent.began())
+    if free_times.has_the_cradle(before, tower, stage, descent.original_start()) {
+      free_times.has_the_cradle(after, tower, stage, descent.original_start())
     }
   }
 
   prove every stage in descent.stages {
-    if free_times.has_the_cradle(before, tower, stage, descent.began()) {
-      free_times.has_the_cradle(after, tower, stage, descent.began())
+    if free_times.has_the_cradle(before, tower, stage, descent.original_start()) {
+      free_times.has_the_cradle(after, tower, stage, descent.original_start())
     }
   } by {
     own_stage_keeps_the_cradle(before, after, tower, descent, stage, now)
@@ -380,8 +381,8 @@ proof fn plans_keep_the_cradle(
   prove every name: Text {
     if name != descent.strip.name() and before.booked.row(name) is some(other) {
       every stage in other.stages {
-        if free_times.has_the_cradle(before, tower, stage, other.began()) {
-          free_times.has_the_cradle(after, tower, stage, other.began())
+        if free_times.has_the_cradle(before, tower, stage, other.original_start()) {
+          free_times.has_the_cradle(after, tower, stage, other.original_start())
         }
       }
     }
@@ -420,8 +421,8 @@ proof fn own_stage_keeps_the_cradle(
   now: Int,
 ) {
   require only_books(before, after, descent, now), stage.strip == descent.strip
-  claim if free_times.has_the_cradle(before, tower, stage, descent.began()) {
-    free_times.has_the_cradle(after, tower, stage, descent.began())
+  claim if free_times.has_the_cradle(before, tower, stage, descent.original_start()) {
+    free_times.has_the_cradle(after, tower, stage, descent.original_start())
   }
 
   if before.booked.row(descent.strip.name()) is some(earlier) { stages_go_down_in_turn(earlier) }
@@ -438,13 +439,13 @@ proof fn others_keep_the_cradle(
   require is_filed(before), only_books(before, after, descent, now)
   require every stage in descent.stages {
     was_booked(before, descent, stage)
-      or free_times.has_the_cradle(before, tower, stage, descent.began())
+      or free_times.has_the_cradle(before, tower, stage, descent.original_start())
   }
 
   claim if name != descent.strip.name() and before.booked.row(name) is some(other) {
     every stage in other.stages {
-      if free_times.has_the_cradle(before, tower, stage, other.began()) {
-        free_times.has_the_cradle(after, tower, stage, other.began())
+      if free_times.has_the_cradle(before, tower, stage, other.original_start()) {
+        free_times.has_the_cradle(after, tower, stage, other.original_start())
       }
     }
   }
@@ -452,7 +453,7 @@ proof fn others_keep_the_cradle(
   if name != descent.strip.name() and before.booked.row(name) is some(other) {
     prove other.strip != descent.strip
     prove every stage in other.stages {
-      if free_times.has_the_cradle(before, tower, stage, other.began()) {
+      if free_times.has_the_cradle(before, tower, stage, other.original_start()) {
         every theirs in descent.stages {
           free_times.leave_time_to_move(tower, stage.span(), theirs.span())
         }

@@ -78,7 +78,8 @@ fn check_keeps_plans(db: State, tower: Tower, now: Minute) {
     every name: Text {
       if db.booked.row(name) is some(descent) {
         every stage in descent.stages {
-          stage.start <= now or free_times.still_fits(db, was, db, tower, stage, descent.began())
+          stage.start <= now
+            or free_times.still_fits(db, was, db, tower, stage, descent.original_start())
         }
       }
     }
@@ -87,7 +88,7 @@ fn check_keeps_plans(db: State, tower: Tower, now: Minute) {
   was = db.tower else return
   upset = db.booked.all().values().filter_map(descent => {
     descent.stages.first_where(
-      stage => tower_change.upsets(db, was, tower, stage, descent.began(), now)
+      stage => tower_change.upsets(db, was, tower, stage, descent.original_start(), now)
     )
   })
 

@@ -11,20 +11,20 @@ import ./working_day
 
 // Whether going from `was` to `tower` would give a booked stage a plan that the crew can't keep.
 // A limit only counts if it's been tightened, so that a misfit that's already saved stops nothing.
-// `began` is that of the stage's descent.
+// `original_start` is that of the stage's descent.
 pub fn upsets(
   db: State,
   was: Tower,
   tower: Tower,
   stage: Stage,
-  began: Minute,
+  original_start: Minute,
   now: Minute,
 ) -> Bool {
   claim if rules.is_filed(db) {
     if result {
-      stage.start > now and not free_times.can_be_kept(db, tower, stage, began)
+      stage.start > now and not free_times.can_be_kept(db, tower, stage, original_start)
     } else {
-      stage.start <= now or free_times.still_fits(db, was, db, tower, stage, began)
+      stage.start <= now or free_times.still_fits(db, was, db, tower, stage, original_start)
     }
   }
 
@@ -32,7 +32,7 @@ pub fn upsets(
   (span, pace, move) = (stage.span(), tower.minutes_per_floor, tower.minutes_to_move)
   is_off_pace = pace != was.minutes_per_floor and pace != stage.minutes_per_floor
   is_too_close = move > was.minutes_to_move
-    and cradle.other_uses(db, tower, stage.strip, began, now)
+    and cradle.other_uses(db, tower, stage.strip, original_start, now)
       .any(other => cradle.are_too_close(span, other, move))
 
   is_off_pace or is_too_close or loses_working_time(was, tower, stage)

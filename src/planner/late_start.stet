@@ -73,7 +73,7 @@ pub fn Planner.late_plan(self, booked: Descent, minutes: Delay) -> Descent {
   Descent {
     ..booked,
     stages,
-    first_due: if has_missed_start { booked.began() } else { booked.first_due },
+    first_due: if has_missed_start { booked.original_start() } else { booked.first_due },
   }
 }
 
