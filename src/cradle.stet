@@ -4,7 +4,7 @@ import ../share/clock { Minute, Span }
 import ../share/descent { Descent, Stage, stages_go_down_in_turn }
 import ../share/tower { Strip, Tower, names_differ }
 import ./free_times { has_the_cradle, leave_time_to_move }
-import ./rules
+import ./proved_rules { is_filed }
 import ./state { Ended, State }
 
 // The tallest tower at the slowest pace, and then the longest move.
@@ -29,7 +29,7 @@ pub fn other_uses(
     }
   }
 
-  claim if rules.is_filed(db) {
+  claim if is_filed(db) {
     every stage: Stage {
       if stage.strip == strip and stage.start > now {
         (every other in result { leave_time_to_move(tower, stage.span(), other) })
@@ -76,7 +76,7 @@ fn still_moving_from(
   original_start: Minute?,
   now: Minute,
 ) -> List<Span> {
-  claim if rules.is_filed(db) {
+  claim if is_filed(db) {
     every ride: Span {
       result.has(ride)
         == (ride.end + tower.minutes_to_move > now and any key: (Int, Text) {

@@ -5,10 +5,11 @@ import ../share/clock
 import ../share/clock { Minute }
 import ../share/descent { Delay, Descent, KeptCount, Outcome, Reason }
 import ./access
+import ./booking_proofs
 import ./free_times { can_be_booked, can_start_late }
 import ./planner { check_can_move }
 import ./privacy
-import ./rules
+import ./proved_rules { is_apart, is_filed }
 import ./state { Ended, State }
 
 // `offered` is the descent that the supervisor was shown. Whatever has been saved since counts,
@@ -16,7 +17,7 @@ import ./state { Ended, State }
 // allow(mass-assignment): it's only saved if the planner finds nothing wrong with it.
 export mutation book(staff: Staff, edit db: State, edit tx: Tx, offered: Descent) {
   spec name = offered.strip.name()
-  claim if rules.is_filed(old db) {
+  claim if is_filed(old db) {
     succeeds
       == (may_place(old db, staff, offered, 0, old tx.now) and (old db).booked.row(name) is none)
   }
@@ -28,9 +29,9 @@ export mutation book(staff: Staff, edit db: State, edit tx: Tx, offered: Descent
   }
 
   place(staff, edit db, tx, offered, 0)
-  proof rules.booking_keeps_one_cradle(old db, db, offered)
-  proof if rules.is_filed(old db) {
-    rules.booking_keeps_the_rules(old db, db, offered, 0, clock.minute_of(tx.now))
+  proof booking_proofs.booking_keeps_one_cradle(old db, db, offered)
+  proof if is_filed(old db) {
+    booking_proofs.booking_keeps_the_rules(old db, db, offered, 0, clock.minute_of(tx.now))
   }
 }
 
@@ -47,7 +48,7 @@ export mutation move(
   spec is_a_move =
     is_booked(old db, seen.value) and offered.strip == seen.value.strip and offered != seen.value
   spec is_in_time = kept > 0 or clock.minute_of(old tx.now) < seen.value.start()
-  claim if rules.is_filed(old db) {
+  claim if is_filed(old db) {
     succeeds == (is_a_move and is_in_time and may_place(old db, staff, offered, kept, old tx.now))
   }
 
@@ -58,9 +59,9 @@ export mutation move(
   check_can_move(current, offered, kept, clock.minute_of(tx.now))
   place(staff, edit db, tx, offered, kept)
   record(edit db, edit tx, current, :moved)
-  proof rules.booking_keeps_one_cradle(old db, db, offered)
-  proof if rules.is_filed(old db) {
-    rules.booking_keeps_the_rules(old db, db, offered, kept, clock.minute_of(tx.now))
+  proof booking_proofs.booking_keeps_one_cradle(old db, db, offered)
+  proof if is_filed(old db) {
+    booking_proofs.booking_keeps_the_rules(old db, db, offered, kept, clock.minute_of(tx.now))
   }
 }
 
@@ -76,13 +77,13 @@ export mutation start_late(
 ) {
   spec name = seen.value.strip.name()
   spec now = clock.minute_of(old tx.now)
-  claim if rules.is_filed(old db) {
+  claim if is_filed(old db) {
     succeeds
       == (is_booked(old db, seen.value)
         and may_start_late(old db, staff, seen.value, kept, minutes, now))
   }
 
-  claim if succeeds and rules.is_filed(old db) {
+  claim if succeeds and is_filed(old db) {
     db.booked.row(name) is some(late) and can_start_late(old db, late, kept, minutes, now)
   }
 
@@ -106,9 +107,9 @@ export mutation start_late(
   record(edit db, edit tx, current, :moved)
   prove privacy.adds_no_clash(old db, db, now)
   proof if db.booked.row(name) is some(late) {
-    rules.booking_keeps_one_cradle(old db, db, late)
-    if rules.is_filed(old db) {
-      rules.late_start_keeps_the_rules(old db, db, late, kept, minutes, now)
+    booking_proofs.booking_keeps_one_cradle(old db, db, late)
+    if is_filed(old db) {
+      booking_proofs.late_start_keeps_the_rules(old db, db, late, kept, minutes, now)
     }
   }
 }
@@ -181,7 +182,7 @@ spec fn is_placed(before: State, after: State, descent: Descent, kept: Int) -> B
   name = descent.strip.name()
   after.booked.row(name) == descent
     and after.booked.differs_only_at(before.booked, name)
-    and every i in kept..descent.stages.size { rules.is_apart(after, name, descent.stages[i]) }
+    and every i in kept..descent.stages.size { is_apart(after, name, descent.stages[i]) }
 }
 
 spec fn is_closed(before: State, after: State, descent: Descent, outcome: Outcome) -> Bool {
@@ -203,7 +204,7 @@ spec fn is_recorded(before: State, after: State, descent: Descent, outcome: Outc
 
 // Books the descent, in place of any other that its strip has.
 fn place(staff: Staff, edit db: State, tx: Tx, offered: Descent, kept: KeptCount) {
-  claim if rules.is_filed(old db) { succeeds == may_place(old db, staff, offered, kept, tx.now) }
+  claim if is_filed(old db) { succeeds == may_place(old db, staff, offered, kept, tx.now) }
   claim if succeeds { is_placed(old db, db, offered, kept) }
   claim if succeeds { is_harmless(old db, offered, clock.minute_of(tx.now)) }
 
@@ -219,7 +220,7 @@ spec fn is_harmless(db: State, offered: Descent, now: Int) -> Bool {
     (db.booked.row(name) is some(booked) and booked.stages.has(stage))
       or (stage.start > now
         and stage.minutes_per_floor == tower.minutes_per_floor
-        and rules.is_apart(db, name, stage)
+        and is_apart(db, name, stage)
         and not privacy.disturbs(db, stage, now))
   }
 }
@@ -234,7 +235,7 @@ fn place_late(
   minutes: Delay,
 ) {
   proved require is_booked(db, booked)
-  claim if rules.is_filed(old db) {
+  claim if is_filed(old db) {
     succeeds == may_start_late(old db, staff, booked, kept, minutes, now)
   }
 
@@ -244,7 +245,7 @@ fn place_late(
       and free_times.is_put_back(tower, booked, late, kept, minutes, now)
       and free_times.makes_no_visit_earlier(booked, late)
       and is_harmless(old db, late, now)
-      and if rules.is_filed(old db) { can_start_late(old db, late, kept, minutes, now) }
+      and if is_filed(old db) { can_start_late(old db, late, kept, minutes, now) }
   }
 
   planner = access.planner(db, staff, booked.strip, now, kept: kept)

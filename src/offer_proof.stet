@@ -7,7 +7,7 @@ import ../share/descent { KeptCount }
 import ../share/slot { Slot }
 import ../share/tower { Strip }
 import ./descents
-import ./rules
+import ./proved_rules { is_filed }
 import ./state { State }
 import ./strips
 
@@ -21,7 +21,7 @@ pub fn any_offer_is_accepted(
   day: Int,
   slot: Int,
 ) {
-  claim if rules.is_filed(old db) { succeeds }
+  claim if is_filed(old db) { succeeds }
 
   week = strips.week(staff, db, tx.now, strip, from, kept: kept) catch _ { return }
   plan = week.get(day)?.slots.get(slot)?.plan else return

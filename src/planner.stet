@@ -15,7 +15,7 @@ import ./cradle
 import ./free_times { is_in_working_time, leave_time_to_move }
 import ./free_times
 import ./privacy
-import ./rules
+import ./proved_rules { is_apart, is_filed }
 import ./state { State }
 import ./working_day
 
@@ -49,11 +49,11 @@ pub fn Planner.new(
   claim result.booked == db.booked.row(strip.name()) and result.kept == kept
   claim every stage: Stage {
     if stage.strip == strip and result.is_free(stage) {
-      not privacy.disturbs(db, stage, now) and rules.is_apart(db, strip.name(), stage)
+      not privacy.disturbs(db, stage, now) and is_apart(db, strip.name(), stage)
     }
   }
 
-  claim if rules.is_filed(db) and db.tower == tower {
+  claim if is_filed(db) and db.tower == tower {
     every descent: Descent {
       if descent.strip == strip {
         result.can_book(descent) == free_times.can_be_booked(db, descent, kept, now)
@@ -62,7 +62,7 @@ pub fn Planner.new(
     }
   }
 
-  claim if rules.is_filed(db) and db.tower == tower and db.booked.row(strip.name()) is some(it) {
+  claim if is_filed(db) and db.tower == tower and db.booked.row(strip.name()) is some(it) {
     every late: Descent, minutes: Delay {
       if late.strip == strip {
         result.can_start_late(it, late, minutes)
@@ -88,7 +88,7 @@ pub fn Planner.new(
     reserved: privacy.Reserved(db, strip),
   }
 
-  proof if rules.is_filed(db) and db.tower == tower {
+  proof if is_filed(db) and db.tower == tower {
     prove planner.has_the_rows_of(db)
     prove every descent: Descent {
       if descent.strip == strip {

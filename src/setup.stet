@@ -6,7 +6,7 @@ import ../share/clock { Minute }
 import ../share/tower { Tower }
 import ../share/wording
 import ./free_times
-import ./rules
+import ./proved_rules { is_filed }
 import ./state { State }
 import ./tower_change
 
@@ -74,7 +74,7 @@ fn check_keeps_descents(db: State, tower: Tower) {
 }
 
 fn check_keeps_plans(db: State, tower: Tower, now: Minute) {
-  claim if succeeds and rules.is_filed(db) and db.tower is some(was) {
+  claim if succeeds and is_filed(db) and db.tower is some(was) {
     every name: Text {
       if db.booked.row(name) is some(descent) {
         every stage in descent.stages {

@@ -13,6 +13,7 @@ import ../share/descent { Descent, Outcome }
 import ../share/private_hours { PrivateHours }
 import ../share/tower { Floor, Tower }
 import ./privacy
+import ./proved_rules { has_one_cradle, is_filed }
 import ./roles { Role }
 import ./rules
 
@@ -113,13 +114,13 @@ pub State is saved_state.Stored {
     if not tx.skips_proof {
       proved require privacy.adds_no_clash(before, after, now)
       proved require if privacy.is_kept(before, now) { privacy.is_kept(after, now) }
-      proved require if rules.has_one_cradle(before) { rules.has_one_cradle(after) }
-      proved require if rules.is_filed(before) { rules.is_filed(after) }
-      proved require if rules.is_filed(before) { rules.books_only_free_times(before, after, now) }
-      proved require if rules.is_filed(before) { rules.leaves_plans_workable(before, after, now) }
-      proved require if rules.is_filed(before) { rules.records_each_ending(before, after, now) }
-      proved require rules.records_only_endings(before, after, now)
-      proved require rules.changes_homes_alone(before, after)
+      proved require if has_one_cradle(before) { has_one_cradle(after) }
+      proved require if is_filed(before) { is_filed(after) }
+      proved require if is_filed(before) { proved_rules.books_only_free_times(before, after, now) }
+      proved require if is_filed(before) { proved_rules.leaves_plans_workable(before, after, now) }
+      proved require if is_filed(before) { proved_rules.records_each_ending(before, after, now) }
+      proved require proved_rules.records_only_endings(before, after, now)
+      proved require proved_rules.changes_homes_alone(before, after)
     }
 
     tx.guard_rule(

@@ -10,7 +10,7 @@ import ../share/slot { Slot }
 import ../share/tower { Strip, Tower }
 import ./access
 import ./free_times { is_the_plan, may_become }
-import ./rules
+import ./proved_rules { is_filed }
 import ./state { State }
 
 // `first_offer` is none if it's booked, or if there's no time to start in the next two weeks.
@@ -115,7 +115,7 @@ export query week(
   }
 
   // A quarter hour is offered exactly when it gives a plan that any booked descent may become.
-  claim if succeeds and rules.is_filed(db) {
+  claim if succeeds and is_filed(db) {
     every day in result {
       every start: Minute, plan: Descent {
         day.slots.has(Slot { start, obstacle: none, plan })

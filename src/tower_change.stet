@@ -5,7 +5,7 @@ import ../share/descent { Stage }
 import ../share/tower { Tower }
 import ./cradle
 import ./free_times
-import ./rules
+import ./proved_rules { is_filed }
 import ./state { State }
 import ./working_day
 
@@ -20,7 +20,7 @@ pub fn upsets(
   original_start: Minute,
   now: Minute,
 ) -> Bool {
-  claim if rules.is_filed(db) {
+  claim if is_filed(db) {
     if result {
       stage.start > now and not free_times.can_be_kept(db, tower, stage, original_start)
     } else {
