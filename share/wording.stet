@@ -2,6 +2,7 @@
 import time { Date }
 import ./clock
 import ./clock { Span }
+import ./tower { Strip }
 
 // As in "2 h 8 min".
 pub fn duration(minutes: Int) -> Text {
@@ -48,6 +49,9 @@ pub fn days_and_times(span: Span) -> Text {
 pub fn floors(top: Int, bottom: Int) -> Text {
   if top == bottom { "Floor {top}" } else { "Floors {top}–{bottom}" }
 }
+
+// As in "north window (N2)".
+pub fn window(strip: Strip) -> Text { "{strip.side.name} window ({strip})" }
 
 pub fn last_cleaned(days_ago: Int?) -> Text {
   match days_ago {

@@ -1,4 +1,5 @@
-// What a resident sees of their own home.
+// What a resident sees of their own home. That includes three kinds of notice: a `MoveOut` and a
+// `HomeEdit` are saved until they're dismissed, and a `VisitNotice` is worked out from the history.
 import calls { Seen }
 import time { Date }
 import server/backend { Now, User }
@@ -14,7 +15,8 @@ import ./state { HomeEdit, MoveOut, State }
 // When the cradle is, or was going to be, at one of the home's windows.
 pub data Visit { strip: Strip, span: Span }
 
-pub data Change { visit: Visit, outcome: Outcome }
+// A visit that was moved or called off.
+pub data VisitNotice { visit: Visit, outcome: Outcome }
 
 pub data Cleaning { strip: Strip, day: Date? }
 
@@ -23,7 +25,7 @@ pub data Home {
   apartment: Apartment,
   edit_notice: HomeEdit?,
   visits: List<Visit>,
-  changes: List<Change>,
+  changes: List<VisitNotice>,
   last_cleanings: List<Cleaning>,
 }
 
@@ -54,7 +56,7 @@ fn describe(db: State, resident: access.Resident, today: Date) -> Home {
     apartment: home,
     edit_notice: access.own_home_edit(db, resident),
     visits: visits_to(db, home),
-    changes: changes_since(db, home, today),
+    changes: visit_notices(db, home, today),
     last_cleanings: home.strips.map(strip => Cleaning {
       strip,
       day: db.last_cleaned.get(strip.name()),
@@ -97,44 +99,49 @@ fn visits_to(db: State, home: Apartment) -> List<Visit> {
   passing.map(row => visit_of(row.1, home)).sorted_by(visit => visit.span.start)
 }
 
-spec fn has_each_strip_once(changes: [Change]) -> Bool {
-  every strip: Strip { changes.count(change => change.visit.strip == strip) <= 1 }
+fn visit_of(descent: Descent, home: Apartment) -> Visit {
+  claim if descent.passes(home) { result.is_made_by(descent, home) }
+
+  Visit { strip: descent.strip, span: descent.pass(home.floor) }
+}
+
+// ## Notices of visits
+
+spec fn has_each_strip_once(notices: [VisitNotice]) -> Bool {
+  every strip: Strip { notices.count(notice => notice.visit.strip == strip) <= 1 }
 }
 
 // The visits that were planned for today or later, and then moved or called off. If one kept its
 // time, or was booked again for the same time, only what last became of it counts. Of those that
 // are left, each strip has just the one that was changed last.
-fn changes_since(db: State, home: Apartment, today: Date) -> List<Change> {
+fn visit_notices(db: State, home: Apartment, today: Date) -> List<VisitNotice> {
   claim has_each_strip_once(result)
 
   midnight = clock.midnight(today)
   rows = db.history.all().from(midnight).to_list().filter(row => row.1.descent.passes(home))
-  oldest_first = rows
-    .sorted_by(row => row.0.1[..])
-    .map(((_, ended)) => Change { visit: visit_of(ended.descent, home), outcome: ended.outcome })
+  oldest_first = rows.sorted_by(row => row.0.1[..]).map(((_, ended)) => VisitNotice {
+    visit: visit_of(ended.descent, home),
+    outcome: ended.outcome,
+  })
 
   planned = visits_to(db, home)
-  var changes = List<Change>()
+  var notices = List<VisitNotice>()
   for i, it in oldest_first {
-    invariant has_each_strip_once(changes)
+    invariant has_each_strip_once(notices)
 
     if it.outcome is :cleaned or it.visit.span.start < midnight { continue }
     was_booked_again =
       planned.has(it.visit) or oldest_first[i + 1..].any(later => later.visit == it.visit)
 
     if was_booked_again { continue }
-    changes.retain(earlier => earlier.visit.strip != it.visit.strip)
-    changes.push(it)
+    notices.retain(earlier => earlier.visit.strip != it.visit.strip)
+    notices.push(it)
   }
 
-  changes.sorted_by(change => change.visit.span.start)
+  notices.sorted_by(notice => notice.visit.span.start)
 }
 
-fn visit_of(descent: Descent, home: Apartment) -> Visit {
-  claim if descent.passes(home) { result.is_made_by(descent, home) }
-
-  Visit { strip: descent.strip, span: descent.pass(home.floor) }
-}
+// ## The notice of a home edit
 
 // allow(mass-assignment): what was seen is only compared.
 export mutation dismiss_home_edit(user: User, edit db: State, seen: Seen<HomeEdit>) {
@@ -150,7 +157,7 @@ export mutation dismiss_home_edit(user: User, edit db: State, seen: Seen<HomeEdi
   db.home_edits.remove(user.id)
 }
 
-// ## Having been moved out
+// ## The notice of a move out
 
 export query move_out_notice(user: User, db: State) -> MoveOut? {
   claim succeeds and result == db.move_outs.row(user.id)
@@ -158,6 +165,7 @@ export query move_out_notice(user: User, db: State) -> MoveOut? {
   access.own_move_out(db, user)
 }
 
+// This only dismisses a move out. Its name is the call's address, so it stays.
 // allow(mass-assignment): what was seen is only compared.
 export mutation dismiss_notice(user: User, edit db: State, seen: Seen<MoveOut>) {
   // A later move out is never dismissed unseen.

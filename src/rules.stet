@@ -93,7 +93,7 @@ pub fn hours_are_at_home(before: State, after: State) -> Bool {
   are_at_home and none_left_behind
 }
 
-// ## Moving out
+// ## The notice of a move out
 // Someone who has no name has no account, since their invitation was withdrawn.
 
 pub fn tells_of_each_move_out(before: State, after: State, now: Moment) -> Bool {
@@ -107,14 +107,14 @@ pub fn tells_of_each_move_out(before: State, after: State, now: Moment) -> Bool 
   })
 }
 
-pub fn keeps_notices(before: State, after: State, user_id: Str) -> Bool {
+pub fn keeps_move_out_notices(before: State, after: State, user_id: Str) -> Bool {
   after.move_outs.all_changes(before.move_outs, (id, _, notice) => {
     if notice is none { return id == user_id or not after.names.has(id) }
     before.residents.get(id) is some(home_id) and after.residents.get(id) != home_id
   })
 }
 
-// ## Changes to a home's floor or strips
+// ## The notice of a home edit, which is a change to its floor or strips
 
 pub fn tells_of_each_home_edit(before: State, after: State, now: Moment) -> Bool {
   after.apartments.all_changes(before.apartments, (home_id, old_home, new_home) => {
@@ -132,7 +132,7 @@ fn is_told_of_edit(before: State, after: State, id: Str, was: Apartment, now: Mo
   }
 }
 
-pub fn keeps_home_edits(before: State, after: State, user_id: Str) -> Bool {
+pub fn keeps_home_edit_notices(before: State, after: State, user_id: Str) -> Bool {
   have_cause = after.home_edits.all_changes(before.home_edits, (id, _, notice) => {
     if notice is none { return id == user_id or not after.residents.has(id) }
     after.residents.get(id) is some(home_id)

@@ -140,29 +140,29 @@ pub State is saved_state.Stored {
     )
     proved require kept_own_hours
 
-    kept_told = tx.keeps_rule(
+    told_of_move_outs = tx.keeps_rule(
       "whoever is moved out is told",
       rules.tells_of_each_move_out(before, after, tx.now),
     )
-    proved require kept_told
+    proved require told_of_move_outs
 
-    kept_notices = tx.keeps_rule(
+    kept_move_out_notices = tx.keeps_rule(
       "the notice of a move out stays until you dismiss it, or are moved out again",
-      rules.keeps_notices(before, after, tx.user_id),
+      rules.keeps_move_out_notices(before, after, tx.user_id),
     )
-    proved require kept_notices
+    proved require kept_move_out_notices
 
-    kept_warned = tx.keeps_rule(
+    told_of_home_edits = tx.keeps_rule(
       "when a home's floor or strips change, everyone who lives there is told",
       rules.tells_of_each_home_edit(before, after, tx.now),
     )
-    proved require kept_warned
+    proved require told_of_home_edits
 
-    kept_warnings = tx.keeps_rule(
-      "only they are told, and until they dismiss it or are moved out",
-      rules.keeps_home_edits(before, after, tx.user_id),
+    kept_home_edit_notices = tx.keeps_rule(
+      "only its residents are told of a home edit, until they dismiss that or are moved out",
+      rules.keeps_home_edit_notices(before, after, tx.user_id),
     )
-    proved require kept_warnings
+    proved require kept_home_edit_notices
 
     kept_history = tx.keeps_rule(
       "what became of a descent is never changed or lost",

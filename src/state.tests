@@ -143,8 +143,8 @@ test "when a home's floor or strips change, everyone who lives there is told" {
   expect broken_from(told, "sam", db => put_501_on(edit db, 4, was_501)) == rule
 }
 
-test "only they are told, and until they dismiss it or are moved out" {
-  rule = "only they are told, and until they dismiss it or are moved out"
+test "only its residents are told of a home edit, until they dismiss that or are moved out" {
+  rule = "only its residents are told of a home edit, until they dismiss that or are moved out"
   expect broken_rule("sam", db => db.home_edits.put(each("ann", "bo"), was_501)) == rule
 
   var told = sample_state()

@@ -9,7 +9,7 @@ import ../share/descent { Descent, Outcome }
 import ../share/tower { Strip, StripCounts, Tower }
 import ./descents
 import ./main { play }
-import ./my_home { Change, Visit }
+import ./my_home { Visit, VisitNotice }
 import ./server_clock
 import ./strips
 import ./samples {
@@ -238,7 +238,7 @@ test "however much a resident has to be told, a phone shows their next visit's t
 
 fn visit_to_501(descent: Descent) -> Visit { Visit { strip: descent.strip, span: descent.pass(5) } }
 
-fn latest_for_each_strip(diary: [Change], now: Int) -> List<Change> {
+fn latest_for_each_strip(diary: [VisitNotice], now: Int) -> List<VisitNotice> {
   current = diary.filter(it => clock.day_of(it.visit.span.start) >= clock.day_of(now))
   [n2, e1].filter_map(strip => copy current.last_where(it => it.visit.strip == strip))
 }
@@ -246,7 +246,7 @@ fn latest_for_each_strip(diary: [Change], now: Int) -> List<Change> {
 test "a resident has the notices that a slow model gives them" (seed: u64) with scenarios {
   set_time_limit(2m)
   play(() => {
-    var rng = random.new(seed), diary = List<Change>()
+    var rng = random.new(seed), diary = List<VisitNotice>()
     sam = set_up_landings()
     ann = moved_in(sam, "ann", "501")
     for _ in 0..25 {
@@ -256,10 +256,10 @@ test "a resident has the notices that a slow model gives them" (seed: u64) with 
       outcome = change_descent(edit rng, sam, strip, was)
       descent = sam.send(Server.strips.details(strip)).booked
       if was is some(it) and descent != was {
-        diary.push(Change { visit: visit_to_501(it), outcome })
+        diary.push(VisitNotice { visit: visit_to_501(it), outcome })
       }
 
-      if descent is some(it) { diary.retain(change => change.visit != visit_to_501(it)) }
+      if descent is some(it) { diary.retain(notice => notice.visit != visit_to_501(it)) }
 
       now = clock.minute_of(sam.send(Server.server_clock.now()))
       home = home_shown_to(ann)

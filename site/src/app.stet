@@ -7,8 +7,8 @@ import ./layout { Layout, Shell }
 import ./account_screen
 import ./apartments_screen
 import ./home_screen { HomeScreen }
-import ./move_out_notice { MoveOutNotice }
 import ./newcomer { Newcomer }
+import ./notices { MoveOutAlert }
 import ./people_screen
 import ./reset_screens
 import ./schedule_screen
@@ -23,7 +23,7 @@ view FirstScreen() at "/" in Shell {
   live standing = await Server.my_home.standing()
   live moved_out = await Server.my_home.move_out_notice()
 
-  if @moved_out is some(notice) { <MoveOutNotice notice={notice}/> }
+  if @moved_out is some(notice) { <MoveOutAlert notice={notice}/> }
   match @standing {
     :supervisor => <StripsScreen/>
     :newcomer(asked_for) => <Newcomer asked_for={asked_for}/>

@@ -1,14 +1,13 @@
 // A resident's first screen: when to expect the cradle, and when to keep it away.
-import icons { Icon }
 import time
 import ../../share/clock
 import ../../share/wording
-import ../../src/my_home { Change, Home, Visit }
+import ../../src/my_home { Home, Visit }
 import ../../src/my_hours
 import ./floor_plan { FloorPlan }
-import ./home_edit_notice { HomeEditNotice }
 import ./hours_form { HoursForm }
 import ./hours_list { HoursList }
+import ./notices { HomeEditAlert, VisitAlert }
 import ./tower_clock
 import ./week_chart { WeekChart }
 
@@ -25,8 +24,8 @@ pub view HomeScreen(home: Home) {
     // The notices can fill a phone's screen, so the next visit's time comes first.
     <div class="news">
       <Visits visits={@coming}/>
-      if home.edit_notice is some(notice) { <HomeEditNotice notice={notice}/> }
-      for i, change in home.changes key i { <ChangeNotice change={change}/> }
+      if home.edit_notice is some(notice) { <HomeEditAlert notice={notice}/> }
+      for i, notice in home.changes key i { <VisitAlert notice={notice}/> }
     </div>
     <Windows home={home}/>
   </div>
@@ -50,10 +49,10 @@ view Visits(visits: List<Visit>) {
         }
       </p>
       <h2>"{near_day(next.span.start, tower_clock.now)}, {wording.times(next.span)}"</h2>
-      <p>"at your {window_name(next)}"</p>
+      <p>"at your {wording.window(next.strip)}"</p>
       <ul>
         for visit in visits[1..] key visit.strip.name() {
-          <li>"Then {wording.day_and_times(visit.span)}, at your {window_name(visit)}"</li>
+          <li>"Then {wording.day_and_times(visit.span)}, at your {wording.window(visit.strip)}"</li>
         }
       </ul>
     } else {
@@ -69,18 +68,6 @@ fn near_day(minute: Int, now: Int) -> Text {
     1 => "Tomorrow"
     else => wording.day(clock.date_of(minute))
   }
-}
-
-fn window_name(visit: Visit) -> Text { "{visit.strip.side.name} window ({visit.strip})" }
-
-view ChangeNotice(change: Change) {
-  <p class="alert warning change">
-    <Icon name={icons.calendar_x}/>
-    <span>
-      "The visit to your {window_name(change.visit)} on {wording.day_and_times(change.visit.span)} "
-      if change.outcome is :called_off(reason) { "was called off: {reason}" } else { "was moved." }
-    </span>
-  </p>
 }
 
 view Windows(home: Home) {
