@@ -3,7 +3,7 @@ import bytes { Bytes, InStore }
 import json { Json }
 import ./apartment { Apartment }
 import ./clock { Minute, Span }
-import ./tower { Floor, Pace, Strip, Tower }
+import ./tower { Floor, Pace, Strip, Tower, most_landings }
 
 // One unbroken ride, which cleans the floors from `top` to `bottom`. It has its own copy of the
 // tower's figures, so the times that residents were given don't shift.
@@ -49,7 +49,7 @@ pub spec fn Stage.is_outside(self, home: Apartment, minute: Int) -> Bool {
 // Each stage takes up below the one before, once that has ended, and the last ends at floor 1.
 // `first_due` is explained at `original_start`.
 pub data Descent { strip: Strip, stages: List<Stage>, first_due: Minute? = none }
-  where 1 <= stages.size <= 10
+  where 1 <= stages.size <= most_landings + 1
     and stages[stages.size - 1].bottom == 1
     and (every stage in stages { stage.strip == strip })
     and every i in 1..stages.size {
@@ -77,7 +77,7 @@ fn DescentV1.as_one_stage(self) -> Descent {
 
 // How many stages of a booked descent stay as they are, when it's moved or starts late. It's always
 // called `kept`, and `stages[kept]` is the first that changes.
-pub type KeptCount = Int where 0 <= it <= 9
+pub type KeptCount = Int where 0 <= it <= most_landings
 
 // How many minutes late a stage starts.
 pub type Delay = Int where 1 <= it <= 60, "Enter a whole number from 1 to 60."

@@ -50,7 +50,15 @@ pub type StripCount = Int where 0 <= it <= most_strips, "Enter a number from 0 t
 pub type Pace = Int where 1 <= it <= 60, "Enter from 1 to 60 minutes."
 pub type Changeover = Int where 0 <= it <= 240, "Enter from 0 to 240 minutes."
 
-pub type Landings = List<Floor> where it.size <= 9, "Choose up to nine landings."
+// The limits on landings, which the server and the Landings field both go by.
+pub const most_landings = 9
+pub const most_landings_in_words = "nine"
+pub const not_a_landing = "A landing has to be from floor 2 to the top."
+
+pub fn can_be_landing(floor: Int, top: Floor) -> Bool { 2 <= floor <= top }
+
+// A `where` can't take its message from a constant, so this one spells the number out.
+pub type Landings = List<Floor> where it.size <= most_landings, "Choose up to nine landings."
 
 pub data StripCounts { north: StripCount, east: StripCount, south: StripCount, west: StripCount }
 
@@ -114,9 +122,10 @@ pub fn Tower.stage_bottom(self, top: Floor) -> Floor {
 
 // The top floor of each stage, from the roof down.
 pub fn Tower.stage_tops(self) -> List<Floor> {
-  var tops: List<Floor> = [@floors]
-  for landing in @landings.sorted().reversed() {
-    if 2 <= landing <= @floors { tops.push(landing - 1) }
+  var tops: List<Floor> = [@floors], bottom = @stage_bottom(@floors)
+  while bottom > 1 {
+    tops.push(bottom - 1)
+    bottom = @stage_bottom(bottom - 1)
   }
 
   tops

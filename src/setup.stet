@@ -3,7 +3,7 @@ import calls { Edit }
 import server/backend { Now, Staff }
 import ../share/clock
 import ../share/clock { Minute }
-import ../share/tower { Tower }
+import ../share/tower { Tower, can_be_landing, not_a_landing }
 import ../share/wording
 import ./free_times
 import ./proved_rules { is_filed }
@@ -36,8 +36,8 @@ export mutation save(_: Staff, edit db: State, now: Now, change: Edit<Tower?>) -
 
 fn check_landings(tower: Tower) {
   for i, landing in tower.landings {
-    if landing < 2 or landing > tower.floors {
-      fail calls.invalid("A landing has to be from floor 2 to the top.", field: "landings")
+    if not can_be_landing(landing, tower.floors) {
+      fail calls.invalid(not_a_landing, field: "landings")
     }
 
     if tower.landings[..i].has(landing) {

@@ -3,33 +3,33 @@ import calls
 import editing { Draft }
 import unicode
 import widgets/combobox
-import ../../share/tower { Floor, Landings }
+import ../../share/tower {
+  Floor, Landings, can_be_landing, most_landings, most_landings_in_words, not_a_landing,
+}
 
-const too_many = "A tower has up to nine landings."
+const too_many = "A tower has up to {most_landings_in_words} landings."
 
 // Those that are chosen, and then each other floor in the text, between its commas or spaces.
 pub fn with_typed(chosen: [Floor], typed: Str, floors: Floor) -> Landings {
   var all: List<Floor> = chosen
   for word in unicode.words(typed.replace(",", " ")) {
-    floor = word.parse_digits(10) else fail not_a_landing()
-    if floor < 2 or floor > floors { fail not_a_landing() }
+    floor = word.parse_digits(10) else fail refusal(not_a_landing)
+    if not can_be_landing(floor, floors) { fail refusal(not_a_landing) }
     if not all.has(floor) { all.push(floor) }
   }
 
-  Landings.of(all) else fail calls.invalid(too_many, field: "typed_landings")
+  Landings.of(all) else fail refusal(too_many)
 }
 
-fn not_a_landing() -> calls.CallError {
-  calls.invalid("A landing has to be from floor 2 to the top.", field: "typed_landings")
-}
+fn refusal(message: Str) -> calls.CallError { calls.invalid(message, field: "typed_landings") }
 
 // The draft doesn't have what's `typed`, so the form has to add that before it's sent.
 pub view LandingsField(edit landings: Draft<Landings>, edit typed: Text, floors: Floor) {
   live chosen = (@landings.value() else [])
-  live is_full = @chosen.size == 9
+  live is_full = @chosen.size == most_landings
   live matches = List
-    .filled_by(floors - 1, i => Floor(floors - i))
-    .filter(floor => not @is_full and not @chosen.has(floor))
+    .filled_by(floors, i => Floor(floors - i))
+    .filter(floor => can_be_landing(floor, floors) and not @is_full and not @chosen.has(floor))
     .filter(floor => "{floor}".starts_with(@typed.trim()))
 
   fn add(text: Str) {
@@ -91,7 +91,7 @@ pub view LandingsField(edit landings: Draft<Landings>, edit typed: Text, floors:
       "Chosen: {if @chosen.is_empty() { "none" } else { @chosen.map(it => "{it}").join(", ") }}"
     </span>
     <small class="muted">
-      "Up to nine floors where the crew can step off once they've cleaned it, and go on later. They can't change while a descent is booked."
+      "Up to {most_landings_in_words} floors where the crew can step off once they've cleaned it, and go on later. They can't change while a descent is booked."
     </small>
   </div>
 }

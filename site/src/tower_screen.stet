@@ -25,7 +25,8 @@ view TowerScreen() at "/tower" in Shell {
   var draft = Draft.of(@saved).preset((edit new) => if @saved is none { new.set(suggested) })
   var typed = ""
 
-  fn add_landings(shown: Tower?, typed_landings: Text) {
+  // It fails if the text can't be landings, which ends the handler before anything is sent.
+  fn add_typed_landings(shown: Tower?, typed_landings: Text) {
     tower = shown else return
     @draft.landings.set(with_typed(tower.landings, typed_landings, tower.floors))
   }
@@ -40,7 +41,8 @@ view TowerScreen() at "/tower" in Shell {
     edits={edit @draft}
     key={1}
     on.submit={
-      add_landings(form)
+      // Each call that's given `form` reads the draft afresh, so the save has what this adds.
+      add_typed_landings(form)
       await Server.setup.save(form)
       @typed = ""
       toasts.show("The tower has been saved.", kind: :success)
