@@ -123,6 +123,9 @@ proof fn judges_plans_alike(planner: Planner, db: State, descent: Descent) {
 
 fn Planner.kept_stages(self) -> [Stage] {
   claim result.size == @kept
+  claim if @booked is some(it) {
+    every i in 0..@kept { result[i] == it.stages[i] }
+  }
 
   if @booked is some(booked) { booked.stages[..@kept] } else { [] }
 }

@@ -23,6 +23,7 @@ pub spec fn Planner.gives(self, start: Int, plan: Descent) -> Bool {
   @is_the_plan(plan) and plan.stages[@kept].start == start
 }
 
+// A plan is offered unless the booked descent couldn't be moved to it.
 pub spec fn Planner.offers(self, start: Int, plan: Descent) -> Bool {
   @gives(start, plan) and free_times.may_become(@booked, plan, @kept, @now)
 }
