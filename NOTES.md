@@ -33,7 +33,7 @@ README.md explains the words that are used here, and gives the program's limits.
 ## Other rules
 
 ### Time
-- Every date and time is Dubai's, wherever the reader is. The page goes by the server's clock, which it asks when it opens and then each minute.
+- Every date and time is Dubai's, wherever the reader is. The page goes by the server's clock, which it asks when it opens and then each minute. Until the first answer, it uses the device's.
 - Times include their start and not their end, so hours that end at 09:00 don't clash with a cradle that arrives at 09:00.
 
 ### The tower and its apartments

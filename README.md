@@ -1,119 +1,112 @@
 # Cradle Descents
 
-A window cleaning planner for a tower in Dubai. It works out when the cradle passes each floor, and fits descents round residents' private hours.
+This web app plans the window cleaning of a tower in Dubai. The cleaners ride down the outside of the tower in a hanging cradle, so they pass close by people's homes. Residents reserve *private hours*, for one day or every week, when they don't want the cradle outside. The app offers the supervisor only the starting times that disturb nobody, and then shows each resident when to expect the cradle.
 
-- **Supervisors** record the tower and its apartments, see which strips have waited longest, and book one of the starting times that disturb nobody. If the tower has landings, a descent goes down in stages, and stops at a landing until the next is free, and the times that give such a stop are marked. They can print a descent's times for the crew, say that a stage is starting late, move the descent or the rest of it, call it off or sign it off.
-- **Residents** see when the cradle will be at their own windows, and reserve private hours for one day or every week. They're told if their home's floor or strips change.
+It uses a few words of its own:
+- A **strip** is one column of windows, from the roof to the ground. It's named by its side of the tower and its place there, so N2 is the second on the north side. A corner apartment has windows on two sides.
+- A **descent** is the cradle's trip down one strip. It spends the same number of minutes at each floor, which is the tower's **pace**.
+- A **landing** is a floor where the crew can step off once they've cleaned it, and go on later.
+- A **stage** is the part of a descent that's ridden without a break. Landings at 8 and 4 divide ten floors into the stages 10–8, 7–4 and 3–1. With no landings, a descent is one stage.
+- A **stop** is a wait at a landing until the next stage can start.
+- A **visit** is the few minutes when a descent is outside one home.
 
-NOTES.md has the rules, and any question that's still open.
+The supervisor records the tower and its apartments, sees which strips have waited longest, and books descents. They can then print a descent's times for the crew, say that a stage is starting late, move the descent or the rest of it, call it off, or sign it off as cleaned. Residents are told on their page if a visit is moved or called off, if their home's floor or strips change, or if they're moved out.
+
+## Try it
+
+You need Stet, and Node 22.15 or later. In a new checkout, this starts an empty server with one admin, who can do all that a supervisor does:
+
+    ADMIN_EMAIL=admin@example.com ADMIN_PASSWORD=a-password stet run --watch
+
+1. **Describe the tower.** Open http://127.0.0.1:8081, sign in with that address and password, and press "Set up the tower". Enter `10` for Floors, `8, 4` for Landings and `6` for Minutes per floor, and press "Save tower".
+2. **Add an apartment.** Under Apartments, press "Add apartments". Enter `501` for Number and `5` for Floor, choose the windows N2 and E1, and press "Add".
+3. **Join as its resident.** Open the same address in a private window, and press "Create an account". Enter `ann@example.com`, a name and a password, and press "Join". The server prints its mail in the terminal, so copy the code from there and press "Join" again. Then enter `501`, and press "Ask the supervisor".
+4. **Let her in.** As the admin, open People and press "Confirm".
+5. **Reserve private hours.** As Ann, press "Every week", choose Wed, enter `09:00` for From and `11:00` for To, and press "Reserve".
+6. **Book a descent round them.** As the admin, open Strips and choose N2. Press the arrow for a later week, and choose Wednesday and then 09:00. The plan waits at a landing until Ann's hours are over, though your date will differ:
+
+       Floors 10–8: Wed 10 Mar, 09:00–09:18
+       Stop at floor 8 until Wed 10 Mar, 11:00
+       Floors 7–4: Wed 10 Mar, 11:00–11:24
+       Floors 3–1: Wed 10 Mar, 11:24–11:42
+
+   Press "Book 09:00".
+7. **See the visit.** Ann's page now says:
+
+       Expect the cradle
+       Wed 10 Mar, 11:12–11:18
+       at your north window (N2)
+
+The server saves all this in the folder data/, so delete that to start again. Under People, admins can make supervisors, and can demote or disable each other.
 
 ## Its limits
 
-- A late start is refused if it would pass a home in its private hours, or leave too little time to move the cradle to or from another strip. **A crew whose late start is refused must wait while the descent is moved or called off.** Once it has started, only the stages after the first can be moved.
-- A stage that starts late takes the tower's current pace. If that has changed, a visit can shift by more or less than the minutes that were entered.
-- A stage that has ended can't start late.
+- Nothing knows where the cradle really is, so the supervisor has to say when a crew is starting late. A late stage is planned again from its top floor, and a stage that has ended can't start late.
+- A late start is refused if a stage that it shifts couldn't be booked then, as when it would pass a home in its private hours, or leave too little time to move the cradle to or from another strip. **A crew whose late start is refused must wait while the descent is moved or called off.** Once it has started, only the stages after the first can be moved.
+- A stage that a late start shifts takes the tower's current pace. If that has changed, a visit can shift by more or less than the minutes that were entered.
 - Calling off a descent tells even a home whose time has passed that day, since nobody knows how far the crew got.
+- Each resident can have 50 reservations, of any length, so one resident can keep the cradle off a strip.
+- Supervisors aren't shown private hours, but they're trusted. They see which starting times aren't free and can edit a home as often as they like, so they could work its hours out. The resident's screen says so.
+- The data folder isn't encrypted, so whoever runs the server can read private hours.
 - Apartment numbers that only look alike, such as 501 and ٥٠١, are different apartments.
 
-## Starting it
-
-    ADMIN_EMAIL=you@example.com ADMIN_PASSWORD=… stet run --watch
-
-Open http://127.0.0.1:8081, sign in, and set up the tower and its apartments. Residents create their own accounts and say where they live, and you confirm that under People. `stet run` prints the mail that it would send, and needs Node 22.15 or later. Admins make supervisors, and can demote or disable each other.
-
-To check a change, run `stet prove --thorough` and `stet test --thorough --scripts`.
+NOTES.md has the rest of the rules.
 
 ## What's proved
 
-These hold for every change to the data, including any kind that's added later (src/state.stet):
-- **The main rule:** from the present on, the cradle is never planned outside a home, on any of its strips, during its private hours, unless the server's clock has gone back. For an edit to an apartment, this is checked on every call.
-- If a clock that was put back has left such a clash, no change adds another, and the old one never makes the main rule refuse a change.
-- A stage is only booked, or shifted by a late start, when it's free (src/free_times.stet). A free stage starts within the next year, goes at the tower's pace, fits a working day, keeps any midday break and passes no home in its private hours. It also leaves time to move the cradle to and from any other descent, even one that was called off or replaced under way.
-- Unless it's late, a stage starts within 168 hours of the chosen time.
-- The cradle is never booked for two strips at once.
-- A booked descent passes every floor exactly once, from the top down. Its stages never overlap, and end at just the tower's landings and floor 1, so the landings can't change under it. The stages' order and times are checked whenever a descent is made or read (share/descent.stet).
-- No change leaves a stage that's still to start off the tower's pace, outside working time or without time to move the cradle, unless it already had that fault.
-- A strip has at most one booked descent. It can't stop being booked without a new row in the history, which says when that was.
-- No row of the history is ever changed or removed, and one is only added for a descent that has just stopped being booked.
-- Only supervisors and admins change the tower, apartments, who lives in them, descents and cleanings.
-- Your private hours only change when you reserve or release some, or are moved out.
-- Whoever is moved out has a notice saved, with that apartment's number and the time. Only they can dismiss it, and only a later move out replaces it. The exception is an invitation that's withdrawn, which leaves no account to tell.
-- When a home's floor or strips change, everyone who lives there has a notice saved, with that time, and the floor and strips from before the first change that they haven't dismissed. Nobody else gets one, and a new number alone gives none. It only goes when they dismiss it or are moved out, and never stays after a move out.
-- An apartment is never altered as a side effect of another change.
-- Every apartment's windows are on the tower, and every resident's apartment exists.
+Stet proves these for every input. The first three hold for every change to the data, including any kind that's added later.
 
-These hold for a resident's calls:
-- New hours are accepted exactly when they aren't over, clash with no booked descent and are within the limit of 50. The main rule then protects them. Asking again for hours that you have changes nothing.
-- Reserving keeps all your other hours that aren't over, and releasing removes just the ones that you name. Hours count as over only when they cover no minute from the present on. Your list has all those that aren't, and no others.
-- You're sent one visit for each booked descent that passes your home, and no other, soonest first. Each has that descent's strip, and just the minutes that it's outside.
-- You're sent at most one notice for each strip, of a visit that was moved or called off.
-- The notices of a move out and of a change to your home that you're sent are your own. Dismissing either is refused exactly when the one that's saved isn't the one that you saw.
-- Your home, your list of hours, reserving and releasing each give the same reply or refusal, whatever anyone else's private hours are (src/secrecy.stet).
-
-These hold for a supervisor's calls:
-- A home that's added, repeated up the tower or edited is saved with exactly the floor and strips that were given, and no other home changes. The list of apartments has each as it's saved. The tower is saved as it was given, too, and only if its landings are different floors from 2 to the top.
-- A strip's week offers a quarter hour exactly when its stage is free and each later one finds a time within the week, unless that gives the plan that's booked, or would move the whole of a descent that has started. The plan that comes with it has each later stage at the end of the one before if it's free then, and otherwise at the first quarter hour when it is.
-- Unless the time or something else has changed meanwhile, every plan that's offered can be booked, or the strip's descent moved to it (src/offers.stet). A whole descent can only be moved before its planned start, and the rest of one at any time. Exactly the plan that's sent is saved, or else it's refused.
-- Moving the rest leaves the earlier stages as they were, and puts the old plan in the history as moved.
-- A late start is accepted exactly when the booked plan is the one that the supervisor saw, the stage hasn't ended, every stage that shifts is free, and no visit would be earlier.
-- The late stage starts later by just the minutes that were given, and earlier ones stay. Each later one keeps its time, or starts as the one before ends. A stage that shifts takes the tower's current pace, so if that has changed, a visit can move by more or less than those minutes.
-- A late start changes no other strip's descent, and makes no visit earlier. If the tower's pace has become faster, the visits are checked on every call.
-- A late start saves the new plan and puts the old one in the history as moved, or else changes nothing.
-- A descent can be called off whenever it's booked, and signed off exactly when its last stage has ended. Signing off makes that stage's day the strip's last cleaning, unless a later one is recorded.
-- The server reports a booked descent as clashing exactly while it still clashes with someone's private hours.
-- The list of strips has every strip of the tower with its last cleaning, longest-neglected first.
-
-The compiler also checks that saved hours are only read in three ways: for their owner, by the checks after each change, and to answer whether a descent would pass a home in them (src/main.stet). Any account that lives in the tower is proved to be refused those answers. Supervisors get them, and could work out a home's hours from them.
+- **The main rule.** From the present on, the cradle is never planned outside a home, on any of its strips, during its private hours. If a clock that was put back has left such a clash, no change adds another. For an edit to an apartment, the rule is checked on every call.
+- **The crew can keep to a plan.** A descent passes every floor once, from the top down, and stops only at landings. Each stage is booked in the future, at the tower's pace, in working time, and with time to move the cradle, which is never booked for two strips at once. No later change takes that from a stage that's still to start. The order of a descent's stages is checked whenever one is made or read.
+- **Nothing changes unseen.** Only supervisors and admins change the tower, its homes and its descents, and the history is never rewritten. Your private hours only change when you change them or are moved out. If you're moved out, or your home's floor or strips change, a notice is saved for your account, and nobody else can dismiss it.
+- **Offers can be trusted.** A quarter hour is offered exactly when it gives a plan that has nothing in its way, and that any booked descent may be moved to. Each later stage is at the first time that it may take. Unless the time or something else has changed meanwhile, any plan that's offered can be booked or moved to, and exactly that plan is saved.
+- **A late start does no harm.** It's accepted exactly when the descent is as the supervisor saw it, the stage hasn't ended, nothing is in the way of the stages that shift, and no visit would be earlier. It's saved whole or not at all, and changes no other strip's descent. If the tower's pace has become faster, the visits are checked on every call.
+- **A supervisor's records are right.** The tower, and each home's floor and strips, are saved as they were given. The strips are listed longest-neglected first. A booked descent can always be called off, and can be signed off exactly when it has ended.
+- **A resident gets the right answers.** New hours are accepted exactly when they aren't over, clash with no booked descent and are within the limit. A resident is sent one visit for each booked descent that passes their home, with exactly its minutes, and no other.
+- **Private hours stay private.** Looking at your home or your hours, reserving and releasing each give the same answer, whatever anyone else has reserved. Nobody who lives in the tower can ask which times those hours rule out.
 
 ### Where the proofs stop
+- They end at the server's reply, so nothing on the page is proved.
 - They're about calls that return or are refused, and not ones that panic. They rely on sign-in naming the right caller, and on Stet's store saving each change whole, one at a time.
 - They go by the server's clock. If it runs fast, hours may be deleted before they're really over, or accepted though a descent will pass in them, which is then marked on the schedule. The tower can also be changed from under a descent that only seems to have started.
 - They start from a new server. Rows that another release saved are tested at a start, by `State.invariants`, which doesn't include the main rule.
 - They take who lives where, and who is a supervisor, as saved. Moving someone into the right apartment, and giving out roles, are only tested.
-- They end at the server's reply, so nothing on the page is proved.
-
-## What's checked as it runs
-
-- That only a supervisor changes someone else's name or request. This isn't proved.
-- The main rule and most of the others in src/state.stet, which are tested again after each change. A change that breaks one saves nothing.
 
 ## What's only tested
 
-- Turning the server's clock, and the times that people enter, into minutes in Dubai.
-- The reason that's given for a time that isn't offered, or a late start that's refused. A slow model checks what's in the way, and each plan, with landings, kept stages, weekly and overnight hours, other descents, days off and the midday break.
-- That a change to the tower is accepted unless it upsets a descent, which strips a refusal names, and that a stage that already doesn't fit can't be made worse. A slow model checks which stages are upset.
-- That a tower is refused if a stage wouldn't fit in its working day.
-- That a descent that was saved before there were landings is read as one stage.
-- That a descent's own replaced stages are told from an earlier descent's, through any run of late starts and moves. The proofs go by when each began (share/descent.stet).
-- Which offered times are marked as having a stop.
-- The first free time that's shown beside each strip, and the order of strips that tie. The planner is proved to find the earliest time, but not that the list shows it.
-- That the schedule, its history, the strip's screen and the crew's sheet are sent the descents as they're saved.
-- Recording a strip's last cleaning by hand.
-- Telling residents of a visit that was moved or called off, that those notices give away no other stage, and the order of their hours. A slow model checks that each strip's notice is the one for its latest change.
-- That each change to a home makes its notice differ from the last, even at the same instant, so that a late dismissal can't hide it.
-- That when calls arrive together, they're answered as if one came first. The simulated races try a dozen or so orders each.
-- That no other route tells a neighbor about private hours, a move out or a change to a home, and that a supervisor can't also be a resident.
-- That an old clash doesn't stop an apartment from being added or edited.
-- That a newcomer's request is only answered as the supervisor saw it.
-- That the screens go by the server's clock. Until it first answers, they use the device's.
-- Speed. With nine landings, 10,000 reservations behind every strip and no free time, the list of strips takes under a second.
-- That Enter adds just the landings that were typed, and that the tower is saved with just those that its form shows. Both are tried with generated entries.
-- That a phone shows the next visit's time without scrolling, with up to 96 strips' notices.
-- Accounts, lost replies, crashes, and everything on the page.
+- Tests drive the page, the example above and accounts, and try lost replies, crashes and calls that arrive together. Each race is tried in only a dozen or so orders.
+- Slow, plain models check the reason that's given when a time or a late start is refused, which stages a change to the tower upsets, and which notice a resident gets of a visit that was moved or called off.
+- Examples check that the schedule, the strip's screen and the crew's sheet get the descents as they're saved, and that each strip shows its first free time. They also cover Dubai's time, data from earlier releases, and telling a descent's own replaced plans from an earlier descent's.
+- Generated calls go to each route, looking for a panic, a broken rule, or a leak to a neighbor. They can't follow a mailed code, so only examples test choosing a password by a link.
+- A script times the largest tower. With 200 floors, 96 strips, 10,000 reservations behind each and no free time, the list of strips takes under a second.
 
-A search also sends generated calls to each route, looking for a panic or a broken rule. It can't follow a mailed code, so only scenes test choosing a password by a link.
+That only a supervisor changes someone else's name or request isn't proved, but is checked after every change. So are the main rule and most of the others in src/state.stet, and a change that breaks one saves nothing.
 
-Nothing knows where the cradle really is, so the supervisor has to say when a crew is starting late. A late stage is planned again from its top floor. The data folder isn't encrypted, so whoever runs the server can read private hours.
+To check your own changes, run `stet prove --thorough` and then `stet test --thorough --scripts`.
 
 ## The code
 
-- share/ has the times and types that both sides use. Start with descent.stet and private_hours.stet.
-- src/ is the server. state.stet has the data and its rules, access.stet says who may see what, privacy.stet holds the main rule, free_times.stet says when a stage may start, and planner.stet finds those times.
-- site/ is the page. It uses Stet's look, data tables, dialogs, tabs, menus, toasts, tooltips and combobox. It leaves the combobox's MultiSelect, since that keeps its text to itself and has Enter pick its first option, so the Landings field puts chips beside a plain Combobox. It also leaves the range slider, since private hours can run past midnight, and extra/zoomable, since the drawing of the tower wraps to fit and has no finer detail.
+share/ has the times and types that both sides use, so start there with descent.stet and private_hours.stet. The server is in src/, where routes.stet lists the files that have its calls. These do the work behind them:
+
+| To find | Read |
+|-|-|
+| What's saved, and the rules for every change | state.stet, then rules.stet for those that run, and proved_rules.stet for those that are only proved |
+| Who may see what | access.stet |
+| The main rule, and the only code that reads everyone's hours | privacy.stet |
+| When a stage may start, as a definition to prove the code against | free_times.stet |
+| What's in a stage's way | planner.stet, with cradle.stet and working_day.stet |
+| Offers, the checks on a booking or a move, and late starts | planner/ |
+| Whether a change to the tower upsets a descent | tower_change.stet |
+| The longer proofs | booking_proofs.stet, offer_proof.stet and secrecy.stet |
+
+Each .tests file covers one subject, and samples.tests has the tower and the helpers that they share.
+
+The page is in site/. It uses Stet's look, data tables, dialogs, tabs, menus, toasts, tooltips and combobox. It leaves the combobox's MultiSelect, since that keeps its text to itself and has Enter pick its first option, so the Landings field puts chips beside a plain Combobox. It also leaves the range slider, since private hours can run past midnight, and extra/zoomable, since the drawing of the tower wraps to fit and has no finer detail.
 
 ## Putting it online
+
 For a hosting service, run `stet release --verify --target x86_64-linux-gnu` and then `stet deploy docker`, which adds a Dockerfile and out/backup. Ship everything in out/, and give it these settings. `stet doc DEPLOY BACKUPS` has the rest.
-- HOST=0.0.0.0 serves other machines, and PORT is 8080 by default. HOSTS lists the names that people call it by, separated by commas, such as notes.example.com or a router's nas.lan or nas.fritz.box. The server refuses any other, apart from an address or a local name such as localhost.
+- HOST=0.0.0.0 serves other machines, and PORT is 8080 by default. HOSTS lists the names that people call it by, separated by commas, such as windows.pearl-tower.example or, on the tower's own network, cradle.lan. The server refuses any other, apart from an address or a local name such as localhost.
 - STET_BEHIND_PROXY=https says that a proxy in front of it handles TLS. With no proxy, as on a local network, set it to `none`. Passwords and cookies then travel unencrypted.
 - DATA is the folder that it saves in, which has to be on a disk that lasts. After the first start, set DATA_THERE=1, so that it won't start empty if that disk is missing. Back it up with `out/backup --from FOLDER --to NEW_FOLDER`, and never with cp.
 - ADMIN_EMAIL and ADMIN_PASSWORD add an admin. Use an address that's yours, since its mail can reset the password. If no admin can sign in, a new address adds another.
