@@ -116,6 +116,12 @@ fn Planner.quarter_hours(self, date: Date) -> List<Minute> {
   first =
     clock.at(date, @tower.work_starts).ceil_div(minutes_between_offers) * minutes_between_offers
   last = clock.at(date, @tower.work_ends) - @tower.stage_minutes(@top())
+  prove every start: Minute, plan: Descent {
+    if clock.day_of(start) == date.day_number() and @gives(start, plan) {
+      @is_stage(plan.stages[@kept], @top()) and clock.at(date, @tower.work_starts) <= start <= last
+    }
+  }
+
   var starts = List<Minute>()
   for start in first..=last by minutes_between_offers { starts.push(start) }
   starts
